@@ -1,0 +1,73 @@
+// The fields that a module's tables and its code both use, and the ways that bytes can be wrong.
+
+import cursor { Cursor }
+import leb128
+
+// Why a module's bytes were refused.
+pub table Defect     | description: Str {
+  not_a_module       | "it doesn't begin as a module does"
+  unknown_version    | "its format version isn't supported"
+  unknown_flag       | "it has an unknown flag"
+  truncated          | "it ends too soon"
+  trailing_bytes     | "it has bytes left over"
+  number_too_large   | "a number is too large"
+  invalid_text       | "a name or a text isn't UTF-8"
+  unknown_dependency | "an import comes from a module that isn't listed"
+  unknown_symbol     | "it uses a variable, a function or an import that isn't declared"
+  unsorted_exports   | "its exports aren't sorted by name"
+  unknown_opcode     | "it has an unknown instruction"
+  read_only_symbol   | "it stores into a function or an import"
+  jump_out_of_range  | "a jump leaves its function"
+  runs_past_end      | "its code doesn't end with a return, a throw or a jump"
+}
+
+Defect is Shown {
+  fn text(self) -> Text { @description }
+}
+
+// Something that a module's code can load and the module can export, by its position in one of the
+// module's own tables.
+pub type Symbol = variable(Size) | function(Size) | imported(Size)
+
+// How many symbols of each kind a module declares.
+pub data Scope { variables: Size, functions: Size, imports: Size }
+
+pub fn Scope.has(self, symbol: Symbol) -> Bool {
+  match symbol {
+    :variable(index) => index < @variables
+    :function(index) => index < @functions
+    :imported(index) => index < @imports
+  }
+}
+
+// A symbol is one varint, whose two low bits give its kind.
+pub fn put_symbol(edit out: List<u8>, symbol: Symbol) {
+  leb128.put(edit out, match symbol {
+    :variable(index) => u64(index) * 4
+    :function(index) => u64(index) * 4 + 1
+    :imported(index) => u64(index) * 4 + 2
+  })
+}
+
+pub fn read_symbol(edit input: Cursor, scope: Scope) -> Symbol {
+  claim if succeeds { scope.has(result) }
+
+  number = input.varint()
+  index = Size.of(Int(number / 4)) else fail Defect.unknown_symbol
+  symbol: Symbol = match number % 4 {
+    0 => :variable(index)
+    1 => :function(index)
+    2 => :imported(index)
+    else => fail Defect.unknown_symbol
+  }
+
+  if not scope.has(symbol) { fail Defect.unknown_symbol }
+  symbol
+}
+
+pub fn defect_of(error: cursor.Error) -> Defect {
+  match error.kind {
+    :truncated => :truncated
+    :too_large => :number_too_large
+  }
+}

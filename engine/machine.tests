@@ -1,0 +1,123 @@
+const first = FunctionId { index: 0 }
+const second = FunctionId { index: 1 }
+const origin = Bases { slot: 0, function: 0 }
+
+// A machine with two slots and two functions, about to run `code` as the first one.
+fn started(code: [Instruction], arguments: [Value] = []) -> Machine {
+  var machine = Machine(1000)
+  _ = machine.reserve(2, 2)
+  machine.install(first, Body { arity: u8(arguments.size), code }, origin)
+  machine.enter(first, arguments)
+  machine
+}
+
+fn result_of(code: [Instruction], arguments: [Value] = []) -> Value {
+  var machine = started(code, arguments)
+  :returned(answer) = machine.run() else panic("the code stopped early")
+  answer
+}
+
+// Runs an instruction that reads registers 0 and 1 and writes register 2.
+fn apply(instruction: Instruction, a: Value, b: Value) -> Value {
+  result_of([instruction, :ret(2)], [a, b])
+}
+
+fn expect_exact(instruction: Instruction, a: Int, b: Int, exact: i128) {
+  if Int.of(exact) is some(number) {
+    expect apply(instruction, :int(a), :int(b)) == :int(number)
+  } else {
+    expect apply(instruction, :int(a), :int(b)) fails :overflow
+  }
+}
+
+test "arithmetic is exact, or else it's a fault" {
+  numbers = [Int.min_value(), -7, -1, 0, 1, 2, Int.max_value()]
+  for a in numbers {
+    for b in numbers {
+      expect_exact(:add(2, 0, 1), a, b, i128(a) + b)
+      expect_exact(:subtract(2, 0, 1), a, b, i128(a) - b)
+      expect_exact(:multiply(2, 0, 1), a, b, i128(a) * b)
+      expect apply(:less(2, 0, 1), :int(a), :int(b)) == :bool(a < b)
+      if b == 0 {
+        expect apply(:divide(2, 0, 1), :int(a), :int(b)) fails :division_by_zero
+        expect apply(:remainder(2, 0, 1), :int(a), :int(b)) fails :division_by_zero
+      } else {
+        expect_exact(:divide(2, 0, 1), a, b, i128(a) / b)
+        expect_exact(:remainder(2, 0, 1), a, b, i128(a) % b)
+      }
+    }
+  }
+}
+
+test "any two values can be compared and joined" {
+  expect apply(:equal(2, 0, 1), Value.of_text("a"), Value.of_text("a")) == :bool(true)
+  expect apply(:equal(2, 0, 1), Value.of_text("1"), :int(1)) == :bool(false)
+  expect apply(:join(2, 0, 1), Value.of_text("n="), :int(-4)) == Value.of_text("n=-4")
+  expect result_of([
+    :text(0, "é"),
+    :bool(1, true),
+    :join(0, 0, 1),
+    :nil(1),
+    :join(0, 0, 1),
+    :ret(0),
+  ]) == Value.of_text("étruenil")
+}
+
+test "a value of the wrong type is a fault" {
+  expect apply(:add(2, 0, 1), :int(1), :nil) fails :not_an_int(:nil)
+  expect apply(:jump_if(0, 1), :int(1), :nil) fails :not_a_bool(:int(1))
+  expect apply(:call(2, 0, 0), :int(1), :nil) fails :not_a_function(:int(1))
+  expect apply(:call(2, 0, 1), :function(first), :nil) fails :wrong_argument_count(ArgumentCount {
+    expected: 2,
+    given: 1,
+  })
+
+  expect apply(:throw(1), :nil, :int(9)) fails :thrown(:int(9))
+}
+
+const triangle: List<Instruction> = [
+  :int(1, 1),
+  :less(2, 1, 0),
+  :jump_unless(2, 7),
+  :load(2, :function(0)),
+  :subtract(3, 0, 1),
+  :call(1, 2, 1),
+  :add(0, 0, 1),
+  :ret(0),
+]
+
+test "recursion can use exactly max_registers" {
+  expect result_of(triangle, [:int(250)]) == :int(250 * 251 / 2)
+  expect result_of(triangle, [:int(251)]) fails :stack_full
+}
+
+test "a call never sees what an earlier one left in its registers" {
+  var machine = started([:load(255, :function(1)), :call(0, 255, 1), :call(0, 255, 1), :ret(0)])
+  expect machine.run() == :needs_code(second)
+  machine.install(second, Body { arity: 1, code: [:move(0, 1), :int(1, 5), :ret(0)] }, origin)
+  expect machine.run() == :returned(:nil)
+}
+
+test "a linked import reads its slot without stopping, until it's unlinked" {
+  var machine = started([:store(:variable(1), 0), :load(1, :imported(7)), :ret(1)], [:int(1)])
+  expect machine.run() == :needs_link(7)
+  patch = machine.link(:slot(1))
+  expect machine.run() == :returned(:int(1))
+
+  machine.enter(first, [:int(2)])
+  expect machine.run() == :returned(:int(2))
+
+  machine.unlink(patch)
+  machine.enter(first, [:int(3)])
+  expect machine.run() == :needs_link(7)
+}
+
+test "a stopped call resumes after another has run on top of it" {
+  var machine = started([:load(1, :variable(0)), :add(0, 0, 1), :ret(0)], [:int(40)])
+  expect machine.run() == :empty_slot(0)
+  code: List<Instruction> = [:int(0, 2), :store(:variable(0), 0), :ret(1)]
+  machine.install(second, Body { arity: 0, code }, origin)
+  machine.enter(second, [])
+  expect machine.run() == :returned(:nil)
+  expect machine.run() == :returned(:int(42))
+}

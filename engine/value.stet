@@ -1,0 +1,51 @@
+// What bytecode computes with, and how a computation goes wrong.
+
+// A function of one runtime. It means nothing to another.
+pub type FunctionId { internal index: Size }
+
+pub FunctionId is Equal
+
+// A text is shared, so copying any value takes constant time.
+pub type Value = nil | bool(Bool) | int(Int) | text(Frozen<Text>) | function(FunctionId)
+
+pub fn Value.of_text(take text: Text) -> Value { :text(Frozen.of(text)) }
+
+pub Value is Shown {
+  fn text(self) -> Text {
+    match self {
+      :nil => "nil"
+      :bool(truth) => "{truth}"
+      :int(number) => "{number}"
+      :text(text) => text.value
+      :function(_) => "<function>"
+    }
+  }
+}
+
+pub type Fault =
+  | thrown(Value)
+  | not_an_int(Value)
+  | not_a_bool(Value)
+  | not_a_function(Value)
+  | wrong_argument_count(ArgumentCount)
+  | overflow
+  | division_by_zero
+  | stack_full
+
+pub data ArgumentCount { expected: Int, given: Int }
+
+pub Fault is Shown {
+  fn text(self) -> Text {
+    match self {
+      :thrown(value) => "threw {value}"
+      :not_an_int(value) => "{value} isn't an integer"
+      :not_a_bool(value) => "{value} isn't true or false"
+      :not_a_function(value) => "{value} isn't a function"
+      :wrong_argument_count(count) =>
+        "expected {count.expected.with_noun("argument")}, but was given {count.given}"
+      :overflow => "the result doesn't fit in 64 bits"
+      :division_by_zero => "division by zero"
+      :stack_full => "the calls need more registers than max_registers allows"
+    }
+  }
+}

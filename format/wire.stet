@@ -21,7 +21,7 @@ pub table Defect     | description: Str {
   runs_past_end      | "its code doesn't end with a return, a throw or a jump"
 }
 
-Defect is Shown {
+pub Defect is Shown {
   fn text(self) -> Text { @description }
 }
 

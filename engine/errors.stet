@@ -1,0 +1,43 @@
+// What a runtime's calls fail with. Each error owns its names, so it outlives the runtime.
+
+import /format/wire { Defect }
+import ./value { Fault }
+
+// A variable, a function or an exported name, and the module that has it.
+pub data Member { module: Text, name: Text }
+
+pub Member is Shown {
+  fn text(self) -> Text { "{@module}.{@name}" }
+}
+
+pub type Error =
+  | duplicate_module(Text)
+  | missing_module(MissingModule)
+  | malformed(Malformed)
+  | missing_export(Member)
+  | unset(Member)  // The variable's module is set up, but has never stored into it.
+  | fault(FaultAt)
+
+// `importer` is none if the host asked for the module.
+pub data MissingModule { name: Text, importer: Text? }
+
+// `function` is none if the defect is in the module's header or tables.
+pub data Malformed { module: Text, function: Text?, defect: Defect }
+
+pub data FaultAt { function: Member, fault: Fault }
+
+pub Error is Shown {
+  fn text(self) -> Text {
+    match self {
+      :duplicate_module(name) => "there's already a module named {name}"
+      :missing_module(missing) => "{missing.importer else "the host"} needs the module {missing.name}, which hasn't been added"
+      :malformed(bad) => match bad.function {
+        some(function) => "{bad.module}.{function} is malformed: {bad.defect}"
+        none => "{bad.module} is malformed: {bad.defect}"
+      }
+      :missing_export(wanted) => "{wanted.module} doesn't export {wanted.name}"
+      :unset(variable) => "{variable} was read, but nothing has been stored in it"
+      :fault(at) => "in {at.function}: {at.fault}"
+    }
+  }
+}

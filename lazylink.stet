@@ -6,12 +6,15 @@
 pub module
 
 import ./engine/errors
+import ./engine/lifecycle
 import ./engine/runtime
 import ./engine/value
 import ./format/builder
 import ./format/code
 import ./format/image
 import ./format/wire
+
+pub type Link = runtime.Link
 
 // Building modules.
 pub type ModuleBuilder = builder.ModuleBuilder
@@ -21,6 +24,7 @@ pub type Symbol = wire.Symbol
 
 // Running them.
 pub type Runtime = runtime.Runtime
+pub type Status = lifecycle.Status
 pub type Value = value.Value
 pub type FunctionId = value.FunctionId
 

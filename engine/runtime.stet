@@ -1,8 +1,11 @@
 // Holds the modules, and does for the machine whatever it stops to ask for.
 
+part setups, linking
+
 import /format/builder { ModuleBuilder }
 import /format/image { Image }
 import ./errors { Error, FaultAt, Malformed, Member, MissingModule }
+import ./lifecycle { Lifecycle, Status }
 import ./machine { Bases, Machine, Place }
 import ./value { Fault, FunctionId, Value }
 
@@ -16,6 +19,9 @@ type Module {
   image: Image,
   is_open: Bool = false,
   bases: Bases = Bases { slot: 0, function: 0 },  // Set when the module is opened.
+  links: List<Place?> = [],                       // Where each import leads, once it's been used.
+  lifecycle: Lifecycle = Lifecycle(),
+  importers: List<ModuleId> = [],  // The modules that fail if this one does.
 }
 
 // It's unique because a copy could run a setup that the original then runs again.
@@ -24,7 +30,12 @@ pub unique type Runtime {
   modules: List<Module> = [],
   ids: Map<Text, ModuleId> = Map(),
   owners: List<ModuleId> = [],  // Each function's module, by FunctionId.
+  pending: List<Pending> = [],  // Outermost first. It's empty between the host's calls.
+  provisional: List<ProvisionalLink> = [],
 }
+
+// The host's direct reference to an export. Use it only with the runtime that made it.
+pub type Link { place: Place }
 
 // `max_registers` limits the registers of all the calls that are in progress at once.
 pub fn Runtime.new(max_registers: Size = default_max_registers) -> Runtime {
@@ -46,19 +57,34 @@ pub fn Runtime.add_bytes(edit self, name: Str, take bytes: List<u8>) fails Error
   @ids[name] = ModuleId.at(@modules, @modules.size - 1)
 }
 
-// Returns an export's current value.
-pub fn Runtime.get(edit self, module: Str, name: Str) -> Value fails Error {
-  id = @find(module, none)
-  @open(id)
-  wanted = Member { module, name }
-  [entry] = @modules[id].image.exports_named(name) else fail :missing_export(wanted)
-  place: Place = match entry.symbol {
-    :variable(index) => :slot(@modules[id].bases.slot + index)
-    :function(index) => :function(@modules[id].bases.function_id(index))
-    :imported(_) => panic("imports aren't linked yet")
-  }
+// Sets a module up, after the modules that it imports, unless that's been done.
+pub fn Runtime.initialize(edit self, module: Str) fails Error {
+  if not @demand(@find(module, none)) { _ = @run() }
+}
 
-  @machine.read(place) else fail :unset(wanted)
+// Returns none if there's no such module. The host never sees one that's waiting or running.
+pub fn Runtime.status(self, module: Str) -> Status? {
+  @modules[try @ids.get(module)].lifecycle.status
+}
+
+// Returns an export's current value. Like `call`, it first sets up the modules that it needs.
+pub fn Runtime.get(edit self, module: Str, name: Str) -> Value fails Error {
+  link = @link(module, name)
+  @read(link)
+}
+
+// Does all that `get` does, but returns a reference to the export in place of its value.
+pub fn Runtime.link(edit self, module: Str, name: Str) -> Link fails Error {
+  source = @find(module, none)
+  loop {
+    if @export_place(source, name) is some(place) { return Link { place } }
+    _ = @run()
+  }
+}
+
+// Returns a linked export's current value, with no lookup.
+pub fn Runtime.read(self, link: Link) -> Value {
+  @machine.read(link.place) else panic("a Link is only made to a slot that has a value")
 }
 
 // Calls an exported function, or the function that an exported variable holds.
@@ -82,17 +108,24 @@ pub fn Runtime.call_function(edit self, function: FunctionId, arguments: [Value]
 fn Runtime.run(edit self) -> Value fails Error {
   @run_to_end() catch error {
     @machine.abandon_calls()
+    @fail_pending(error)
+    @undo_provisional_links()
     fail error
   }
 }
 
+// Runs until no setup is pending and no call is in progress.
 fn Runtime.run_to_end(edit self) -> Value fails Error {
   loop {
+    while @is_walking_imports() { @walk_imports() }
     stop = @machine.run() catch fault { fail @fault_in(@running_function(), fault) }
     match stop {
-      :returned(answer) => return answer
+      :returned(answer) => {
+        if @pending.pop() is some(finished) { @finish_setup(finished.module) }
+        if @pending.is_empty() and @machine.depth() == 0 { return answer }
+      }
       :needs_code(function) => @decode(function)
-      :needs_link(_) => panic("imports aren't linked yet")
+      :needs_link(index) => @link_import(@running_module(), index)
       :empty_slot(slot) => fail @empty_slot_error(@running_module(), slot)
     }
   }
@@ -115,6 +148,7 @@ fn Runtime.open(edit self, id: ModuleId) fails Error {
 
   function_count = module.image.setup_index() + 1
   module.bases = @machine.reserve(module.image.tables.variables.size, function_count)
+  module.links = List.filled(module.image.tables.imports.size, none)
   module.is_open = true
   @owners.grow_by(function_count, id)
 }
@@ -126,6 +160,7 @@ fn Runtime.enter(edit self, function: FunctionId, arguments: [Value]) fails Erro
 
 fn Runtime.decode(edit self, function: FunctionId) fails Error {
   module = @modules[@owners[function.index]]
+  if module.lifecycle.status is :failed(error) { fail error.value }
   index = function.index - module.bases.function
   body = module.image.decode(index) catch defect {
     name = module.image.function_name(index)

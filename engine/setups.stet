@@ -1,0 +1,77 @@
+// Runs the modules' setups: each one's imports first, depth first and in the order that it lists
+// them. An import that's already on its way closes a cycle, and is passed over.
+//
+// The walk keeps its own stack, so a chain of imports can be as long as memory allows.
+
+part of runtime
+
+// A module that's waiting or running, and how many of its dependencies have been visited.
+data Pending { module: ModuleId, visited: Size = 0 }
+
+// Returns true if the module's exports can be looked at now. If it's dormant, this schedules its
+// setup and returns false, so run and then ask again.
+fn Runtime.demand(edit self, id: ModuleId) -> Bool fails Error {
+  match @modules[id].lifecycle.status {
+    :waiting | :running | :ready => true
+    :failed(error) => fail error.value
+    :dormant => {
+      @modules[id].lifecycle.wait_for_imports()
+      @pending.push(Pending { module: id })
+      false
+    }
+  }
+}
+
+fn Runtime.is_walking_imports(self) -> Bool {
+  @pending.last() is some(top) and @modules[top.module].lifecycle.status is :waiting
+}
+
+// Visits the next dependency of the innermost pending module, or starts its setup if that was all.
+fn Runtime.walk_imports(edit self) fails Error {
+  top = @pending.size - 1
+  Pending { module: id, visited } = @pending[top]
+  @open(id)
+  if visited == @modules[id].image.tables.dependencies.size { return @start_setup(id) }
+
+  @pending[top].visited += 1
+  dependency = @dependency(id, visited)
+  @modules[dependency].importers.push(id)
+  _ = @demand(dependency)
+}
+
+fn Runtime.dependency(self, importer: ModuleId, index: Size) -> ModuleId fails Error {
+  image = @modules[importer].image
+  @find(image.name(image.tables.dependencies[index].name), importer)
+}
+
+fn Runtime.start_setup(edit self, id: ModuleId) fails Error {
+  edit module = @modules[id]
+  module.lifecycle.start_setup()
+  setup = module.bases.function_id(module.image.setup_index())
+  @enter(setup, [])
+}
+
+fn Runtime.finish_setup(edit self, id: ModuleId) {
+  @modules[id].lifecycle.finish_setup()
+
+  // With nothing pending, no module that has been started can fail any more.
+  if @pending.is_empty() { @provisional.clear() }
+}
+
+// Gives the error to each pending module, and to each module that imports a failed one. Such an
+// importer can have finished already, if the two are in a cycle.
+fn Runtime.fail_pending(edit self, error: Error) {
+  shared_error = Frozen.of(error)
+  var failing = @pending.map(pending => pending.module)
+  @pending.clear()
+  while failing.pop() is some(id) {
+    edit module = @modules[id]
+    if not module.lifecycle.mark_failed(shared_error) { continue }
+    failing.extend(module.importers)
+
+    // Another module may have been handed one of these functions, and mustn't run it now.
+    for index in 0..module.image.tables.functions.size {
+      @machine.uninstall(module.bases.function_id(index))
+    }
+  }
+}

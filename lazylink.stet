@@ -34,6 +34,7 @@ pub type Member = errors.Member
 pub type MissingModule = errors.MissingModule
 pub type Malformed = errors.Malformed
 pub type Defect = wire.Defect
+pub type Ambiguous = errors.Ambiguous
 pub type FaultAt = errors.FaultAt
 pub type Fault = value.Fault
 pub type ArgumentCount = value.ArgumentCount

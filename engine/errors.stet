@@ -15,6 +15,7 @@ pub type Error =
   | missing_module(MissingModule)
   | malformed(Malformed)
   | missing_export(Member)
+  | ambiguous(Ambiguous)
   | unset(Member)  // The variable's module is set up, but has never stored into it.
   | fault(FaultAt)
 
@@ -23,6 +24,9 @@ pub data MissingModule { name: Text, importer: Text? }
 
 // `function` is none if the defect is in the module's header or tables.
 pub data Malformed { module: Text, function: Text?, defect: Defect }
+
+// `sources` has each variable or function that the name could mean, nearest first.
+pub data Ambiguous { wanted: Member, sources: List<Member> }
 
 pub data FaultAt { function: Member, fault: Fault }
 
@@ -36,6 +40,10 @@ pub Error is Shown {
         none => "{bad.module} is malformed: {bad.defect}"
       }
       :missing_export(wanted) => "{wanted.module} doesn't export {wanted.name}"
+      :ambiguous(clash) => {
+        sources = clash.sources.map(source => "{source}").join(" or ")
+        "{clash.wanted} is ambiguous: it could be {sources}"
+      }
       :unset(variable) => "{variable} was read, but nothing has been stored in it"
       :fault(at) => "in {at.function}: {at.fault}"
     }

@@ -1,12 +1,13 @@
 // Holds the modules, and does for the machine whatever it stops to ask for.
 
-part setups, linking
+part setups, linking, resolving
 
 import /format/builder { ModuleBuilder }
 import /format/image { Image }
-import ./errors { Error, FaultAt, Malformed, Member, MissingModule }
+import /format/wire { Symbol }
+import ./errors { Ambiguous, Error, FaultAt, Malformed, Member, MissingModule }
 import ./lifecycle { Lifecycle, Status }
-import ./machine { Bases, Machine, Place }
+import ./machine { Bases, Machine, Patch, Place }
 import ./value { Fault, FunctionId, Value }
 
 // Stops a runaway recursion at 64 MB of registers.

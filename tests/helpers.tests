@@ -85,3 +85,21 @@ pub fn early_reader(source: Str, name: Str) -> ModuleBuilder {
   built.set_setup([:load(0, :function(0)), :call(0, 0, 0), :ret(0)])
   built
 }
+
+// Forwards every name of these modules.
+pub fn barrel(sources: [Str]) -> ModuleBuilder {
+  var built = ModuleBuilder()
+  for source in sources { built.forward_all(source) }
+  built
+}
+
+// Adds an export that forwards another module's under a new name.
+pub fn forwarding(
+  take built: ModuleBuilder,
+  name: Str,
+  source: Str,
+  original: Str,
+) -> ModuleBuilder {
+  built.export_as(name, built.import_name(source, original))
+  built
+}

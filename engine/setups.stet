@@ -1,5 +1,6 @@
 // Runs the modules' setups: each one's imports first, depth first and in the order that it lists
-// them. An import that's already on its way closes a cycle, and is passed over.
+// them. An import that's already on its way closes a cycle, and is passed over. So is a late
+// module, which is set up when linking demands it.
 //
 // The walk keeps its own stack, so a chain of imports can be as long as memory allows.
 
@@ -35,6 +36,7 @@ fn Runtime.walk_imports(edit self) fails Error {
 
   @pending[top].visited += 1
   dependency = @dependency(id, visited)
+  if @modules[dependency].image.timing is :late { return }
   @modules[dependency].importers.push(id)
   _ = @demand(dependency)
 }

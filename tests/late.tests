@@ -1,0 +1,80 @@
+// Modules that ask to be set up late.
+
+import lazylink { ModuleBuilder }
+import ./helpers {
+  barrel, counter, early_reader, error_of, forwarding, log_of, logging, reader, runtime_of,
+  throwing, thrown_by,
+}
+
+test "a late module and its imports are set up by the first use, in the middle of a call" {
+  var app = logging("app")
+  bump = app.import_name("late", "bump")
+  app.export_as("add", app.function("add", 1, [
+    :load(1, bump),
+    :call(1, 1, 0),
+    :add(0, 0, 1),
+    :ret(0),
+  ]))
+  var runtime = runtime_of([
+    ("app", app),
+    ("late", counter("late", ["heavy"], :late)),
+    ("heavy", logging("heavy")),
+  ])
+
+  runtime.initialize("app")
+  expect log_of(edit runtime) == "app"
+  expect runtime.call("app", "add", [:int(10)]) == :int(11)
+  expect runtime.call("app", "add", [:int(10)]) == :int(12)
+  expect log_of(edit runtime) == "app heavy late"
+}
+
+test "a forwarded name sets up the late modules that it passes through, and no others" {
+  var runtime = runtime_of([
+    ("index", barrel(["other", "middle"])),
+    ("other", logging("other", [], :late)),
+    ("middle", forwarding(logging("middle", [], :late), "total", "owner", "count")),
+    ("owner", counter("owner", [], :late)),
+  ])
+
+  expect runtime.get("index", "total") == :int(0)
+  expect log_of(edit runtime) == "middle owner"
+}
+
+test "a late module's failure goes to each use of it, and only fails an importer's own setup" {
+  var runtime = runtime_of([
+    ("late", throwing("late", [], :late)),
+    ("patient", reader("late", "x")),
+    ("hasty", early_reader("late", "x")),
+  ])
+
+  for _ in 0..2 {
+    expect error_of(() => runtime.initialize("hasty")) == thrown_by("late")
+    expect error_of(() => runtime.call("patient", "read")) == thrown_by("late")
+  }
+
+  expect runtime.status("patient") == :ready and log_of(edit runtime) == "late"
+}
+
+test "an import that was linked before a late module failed gives its error afterward" {
+  var runtime = runtime_of([
+    ("late", forwarding(throwing("late", ["app"], :late), "count", "counter", "count")),
+    ("app", early_reader("late", "count")),
+    ("counter", counter("counter")),
+  ])
+
+  expect error_of(() => runtime.initialize("late")) == thrown_by("late")
+  expect runtime.status("app") == :ready
+  expect error_of(() => runtime.call("app", "read")) == thrown_by("late")
+}
+
+test "a module that's used before its turn in a cycle is set up then" {
+  var runtime = runtime_of([
+    ("index", barrel(["hasty", "between", "counter"])),
+    ("hasty", early_reader("index", "count")),
+    ("between", logging("between")),
+    ("counter", counter("counter")),
+  ])
+
+  runtime.initialize("index")
+  expect log_of(edit runtime) == "counter between"
+}

@@ -35,6 +35,7 @@ pub type MissingModule = errors.MissingModule
 pub type Malformed = errors.Malformed
 pub type Defect = wire.Defect
 pub type Ambiguous = errors.Ambiguous
+pub type Uninitialized = errors.Uninitialized
 pub type FaultAt = errors.FaultAt
 pub type Fault = value.Fault
 pub type ArgumentCount = value.ArgumentCount

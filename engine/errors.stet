@@ -16,6 +16,7 @@ pub type Error =
   | malformed(Malformed)
   | missing_export(Member)
   | ambiguous(Ambiguous)
+  | uninitialized(Uninitialized)
   | unset(Member)  // The variable's module is set up, but has never stored into it.
   | fault(FaultAt)
 
@@ -27,6 +28,10 @@ pub data Malformed { module: Text, function: Text?, defect: Defect }
 
 // `sources` has each variable or function that the name could mean, nearest first.
 pub data Ambiguous { wanted: Member, sources: List<Member> }
+
+// `cycle` begins and ends with the variable's module, and each module in it imported, called or
+// read from the next.
+pub data Uninitialized { variable: Member, cycle: List<Text> }
 
 pub data FaultAt { function: Member, fault: Fault }
 
@@ -43,6 +48,10 @@ pub Error is Shown {
       :ambiguous(clash) => {
         sources = clash.sources.map(source => "{source}").join(" or ")
         "{clash.wanted} is ambiguous: it could be {sources}"
+      }
+      :uninitialized(early) => {
+        cycle = early.cycle.join(" -> ")
+        "{early.variable} was read before it was initialized, in the cycle {cycle}"
       }
       :unset(variable) => "{variable} was read, but nothing has been stored in it"
       :fault(at) => "in {at.function}: {at.fault}"

@@ -38,7 +38,7 @@ fn Runtime.export_place(edit self, source: ModuleId, name: Str) -> Place? fails 
   }
 
   if binding.place is :slot(slot) and @machine.read(binding.place) is none {
-    fail @empty_slot_error(binding.owner, slot)
+    fail @empty_slot_error(route, slot)
   }
 
   binding.place

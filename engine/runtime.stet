@@ -1,11 +1,11 @@
 // Holds the modules, and does for the machine whatever it stops to ask for.
 
-part setups, linking, resolving
+part setups, linking, resolving, cycles
 
 import /format/builder { ModuleBuilder }
 import /format/image { Image }
 import /format/wire { Symbol }
-import ./errors { Ambiguous, Error, FaultAt, Malformed, Member, MissingModule }
+import ./errors { Ambiguous, Error, FaultAt, Malformed, Member, MissingModule, Uninitialized }
 import ./lifecycle { Lifecycle, Status }
 import ./machine { Bases, Machine, Patch, Place }
 import ./value { Fault, FunctionId, Value }
@@ -127,7 +127,7 @@ fn Runtime.run_to_end(edit self) -> Value fails Error {
       }
       :needs_code(function) => @decode(function)
       :needs_link(index) => @link_import(@running_module(), index)
-      :empty_slot(slot) => fail @empty_slot_error(@running_module(), slot)
+      :empty_slot(slot) => fail @empty_slot_error([@running_module()], slot)
     }
   }
 }
@@ -188,8 +188,4 @@ fn Runtime.variable_member(self, owner: ModuleId, slot: Size) -> Member {
 
 fn Runtime.fault_in(self, function: FunctionId, fault: Fault) -> Error {
   :fault(FaultAt { function: @function_member(function), fault })
-}
-
-fn Runtime.empty_slot_error(self, owner: ModuleId, slot: Size) -> Error {
-  :unset(@variable_member(owner, slot))
 }

@@ -6,8 +6,12 @@
 
 part of runtime
 
-// A module that's waiting or running, and how many of its dependencies have been visited.
-data Pending { module: ModuleId, visited: Size = 0 }
+// A module that's waiting or running.
+data Pending {
+  module: ModuleId,
+  call_depth: Size,   // How many calls were in progress when it was demanded.
+  visited: Size = 0,  // How many of its dependencies have been visited.
+}
 
 // Returns true if the module's exports can be looked at now. If it's dormant, this schedules its
 // setup and returns false, so run and then ask again.
@@ -17,7 +21,7 @@ fn Runtime.demand(edit self, id: ModuleId) -> Bool fails Error {
     :failed(error) => fail error.value
     :dormant => {
       @modules[id].lifecycle.wait_for_imports()
-      @pending.push(Pending { module: id })
+      @pending.push(Pending { module: id, call_depth: @machine.depth() })
       false
     }
   }
@@ -30,7 +34,7 @@ fn Runtime.is_walking_imports(self) -> Bool {
 // Visits the next dependency of the innermost pending module, or starts its setup if that was all.
 fn Runtime.walk_imports(edit self) fails Error {
   top = @pending.size - 1
-  Pending { module: id, visited } = @pending[top]
+  Pending { module: id, visited, .. } = @pending[top]
   @open(id)
   if visited == @modules[id].image.tables.dependencies.size { return @start_setup(id) }
 

@@ -6,6 +6,7 @@
 pub module
 
 import ./engine/errors
+import ./engine/events
 import ./engine/lifecycle
 import ./engine/runtime
 import ./engine/value
@@ -39,3 +40,13 @@ pub type Uninitialized = errors.Uninitialized
 pub type FaultAt = errors.FaultAt
 pub type Fault = value.Fault
 pub type ArgumentCount = value.ArgumentCount
+
+// The trace.
+pub type Event = events.Event
+pub type Need = events.Need
+pub type Reason = events.Reason
+pub type Use = events.Use
+pub type Import = events.Import
+pub type Failure = events.Failure
+pub type FirstCall = events.FirstCall
+pub type Linking = events.Linking

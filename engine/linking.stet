@@ -11,10 +11,14 @@ data ProvisionalLink { importer: ModuleId, index: Size, patch: Patch }
 fn Runtime.link_import(edit self, importer: ModuleId, index: Size) fails Error {
   place = @modules[importer].links[index] else {
     query = @import_query(importer, index)
-    @export_place(query.module, query.name) else return
+    imported = Member { module: @modules[query.module].name, name: query.name }
+    use = Use { function: @function_member(@running_function()), imported }
+    binding = @usable_binding(query.module, query.name, :used(use)) else return
+    @modules[importer].links[index] = binding.place
+    @events.push(:linked(Linking { use, target: @binding_member(binding) }))
+    binding.place
   }
 
-  @modules[importer].links[index] = place
   patch = @machine.link(place)
   if not @pending.is_empty() {
     @provisional.push(ProvisionalLink { importer, index, patch })
@@ -28,18 +32,19 @@ fn Runtime.undo_provisional_links(edit self) {
   }
 }
 
-// Returns a place that holds a value, and always will. Returns none if it had to schedule a setup.
-fn Runtime.export_place(edit self, source: ModuleId, name: Str) -> Place? fails Error {
+// Returns a binding that has a value, and always will, or none if it had to schedule a setup.
+fn Runtime.usable_binding(edit self, source: ModuleId, name: Str, reason: Reason) -> Binding?
+    fails Error {
   // This comes first so that a failed module gives its error, whatever name it's asked for.
-  if not @demand(source) { return none }
+  if not @demand(source, reason) { return none }
   Resolution { binding, route } = @resolve(source, name)
   for id in route {
-    if not @demand(id) { return none }
+    if not @demand(id, reason) { return none }
   }
 
   if binding.place is :slot(slot) and @machine.read(binding.place) is none {
     fail @empty_slot_error(route, slot)
   }
 
-  binding.place
+  binding
 }

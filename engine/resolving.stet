@@ -84,10 +84,5 @@ fn Runtime.forwarded_modules(self, id: ModuleId) -> List<ModuleId> fails Error {
 fn Runtime.resolution_error(self, source: ModuleId, name: Str, found: [Binding]) -> Error {
   wanted = Member { module: @modules[source].name, name }
   if found.is_empty() { return :missing_export(wanted) }
-  sources = found.map(binding => match binding.place {
-    :slot(slot) => @variable_member(binding.owner, slot)
-    :function(function) => @function_member(function)
-  })
-
-  :ambiguous(Ambiguous { wanted, sources })
+  :ambiguous(Ambiguous { wanted, sources: found.map(binding => @binding_member(binding)) })
 }

@@ -6,6 +6,7 @@ import /format/builder { ModuleBuilder }
 import /format/image { Image }
 import /format/wire { Symbol }
 import ./errors { Ambiguous, Error, FaultAt, Malformed, Member, MissingModule, Uninitialized }
+import ./events { Event, Failure, FirstCall, Import, Linking, Need, Reason, Use }
 import ./lifecycle { Lifecycle, Status }
 import ./machine { Bases, Machine, Patch, Place }
 import ./value { Fault, FunctionId, Value }
@@ -33,6 +34,7 @@ pub unique type Runtime {
   owners: List<ModuleId> = [],  // Each function's module, by FunctionId.
   pending: List<Pending> = [],  // Outermost first. It's empty between the host's calls.
   provisional: List<ProvisionalLink> = [],
+  events: List<Event> = [],
 }
 
 // The host's direct reference to an export. Use it only with the runtime that made it.
@@ -60,7 +62,7 @@ pub fn Runtime.add_bytes(edit self, name: Str, take bytes: List<u8>) fails Error
 
 // Sets a module up, after the modules that it imports, unless that's been done.
 pub fn Runtime.initialize(edit self, module: Str) fails Error {
-  if not @demand(@find(module, none)) { _ = @run() }
+  if not @demand(@find(module, none), :host) { _ = @run() }
 }
 
 // Returns none if there's no such module. The host never sees one that's waiting or running.
@@ -78,7 +80,10 @@ pub fn Runtime.get(edit self, module: Str, name: Str) -> Value fails Error {
 pub fn Runtime.link(edit self, module: Str, name: Str) -> Link fails Error {
   source = @find(module, none)
   loop {
-    if @export_place(source, name) is some(place) { return Link { place } }
+    if @usable_binding(source, name, :host) is some(binding) {
+      return Link { place: binding.place }
+    }
+
     _ = @run()
   }
 }
@@ -104,6 +109,9 @@ pub fn Runtime.call_function(edit self, function: FunctionId, arguments: [Value]
   @enter(function, arguments)
   @run()
 }
+
+// Returns what has happened since the last call of this, oldest first.
+pub fn Runtime.take_trace(edit self) -> List<Event> { replace(edit @events, []) }
 
 // Bytecode can't catch an error, so one ends everything that's in progress.
 fn Runtime.run(edit self) -> Value fails Error {
@@ -152,6 +160,7 @@ fn Runtime.open(edit self, id: ModuleId) fails Error {
   module.links = List.filled(module.image.tables.imports.size, none)
   module.is_open = true
   @owners.grow_by(function_count, id)
+  @events.push(:opened(module.name))
 }
 
 fn Runtime.enter(edit self, function: FunctionId, arguments: [Value]) fails Error {
@@ -169,6 +178,10 @@ fn Runtime.decode(edit self, function: FunctionId) fails Error {
   }
 
   @machine.install(function, body, module.bases)
+  if index != module.image.setup_index() {
+    caller = if @machine.depth() > 0 { @function_member(@running_function()) } else { none }
+    @events.push(:decoded(FirstCall { function: @function_member(function), caller }))
+  }
 }
 
 fn Runtime.running_function(self) -> FunctionId { @machine.function_at(@machine.depth() - 1) }
@@ -184,6 +197,13 @@ fn Runtime.variable_member(self, owner: ModuleId, slot: Size) -> Member {
   module = @modules[owner]
   name = module.image.name(module.image.tables.variables[slot - module.bases.slot])
   Member { module: module.name, name }
+}
+
+fn Runtime.binding_member(self, binding: Binding) -> Member {
+  match binding.place {
+    :slot(slot) => @variable_member(binding.owner, slot)
+    :function(function) => @function_member(function)
+  }
 }
 
 fn Runtime.fault_in(self, function: FunctionId, fault: Fault) -> Error {

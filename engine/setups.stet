@@ -15,13 +15,14 @@ data Pending {
 
 // Returns true if the module's exports can be looked at now. If it's dormant, this schedules its
 // setup and returns false, so run and then ask again.
-fn Runtime.demand(edit self, id: ModuleId) -> Bool fails Error {
+fn Runtime.demand(edit self, id: ModuleId, reason: Reason) -> Bool fails Error {
   match @modules[id].lifecycle.status {
     :waiting | :running | :ready => true
     :failed(error) => fail error.value
     :dormant => {
       @modules[id].lifecycle.wait_for_imports()
       @pending.push(Pending { module: id, call_depth: @machine.depth() })
+      @events.push(:needed(Need { module: @modules[id].name, reason }))
       false
     }
   }
@@ -39,10 +40,19 @@ fn Runtime.walk_imports(edit self) fails Error {
   if visited == @modules[id].image.tables.dependencies.size { return @start_setup(id) }
 
   @pending[top].visited += 1
-  dependency = @dependency(id, visited)
-  if @modules[dependency].image.timing is :late { return }
-  @modules[dependency].importers.push(id)
-  _ = @demand(dependency)
+  @visit_import(id, @dependency(id, visited))
+}
+
+fn Runtime.visit_import(edit self, importer: ModuleId, dependency: ModuleId) fails Error {
+  names = Import { importer: @modules[importer].name, module: @modules[dependency].name }
+  if @modules[dependency].image.timing is :late { return @events.push(:deferred(names)) }
+
+  @modules[dependency].importers.push(importer)
+  if @modules[dependency].lifecycle.status is :waiting | :running {
+    @events.push(:circular(names))
+  } else {
+    _ = @demand(dependency, :imported_by(names.importer))
+  }
 }
 
 fn Runtime.dependency(self, importer: ModuleId, index: Size) -> ModuleId fails Error {
@@ -53,12 +63,14 @@ fn Runtime.dependency(self, importer: ModuleId, index: Size) -> ModuleId fails E
 fn Runtime.start_setup(edit self, id: ModuleId) fails Error {
   edit module = @modules[id]
   module.lifecycle.start_setup()
+  @events.push(:started(module.name))
   setup = module.bases.function_id(module.image.setup_index())
   @enter(setup, [])
 }
 
 fn Runtime.finish_setup(edit self, id: ModuleId) {
   @modules[id].lifecycle.finish_setup()
+  @events.push(:finished(@modules[id].name))
 
   // With nothing pending, no module that has been started can fail any more.
   if @pending.is_empty() { @provisional.clear() }
@@ -74,6 +86,7 @@ fn Runtime.fail_pending(edit self, error: Error) {
     edit module = @modules[id]
     if not module.lifecycle.mark_failed(shared_error) { continue }
     failing.extend(module.importers)
+    @events.push(:failed(Failure { module: module.name, error: shared_error }))
 
     // Another module may have been handed one of these functions, and mustn't run it now.
     for index in 0..module.image.tables.functions.size {

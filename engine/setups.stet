@@ -9,19 +9,21 @@ part of runtime
 // A module that's waiting or running.
 data Pending {
   module: ModuleId,
-  call_depth: Size,   // How many calls were in progress when it was demanded.
-  visited: Size = 0,  // How many of its dependencies have been visited.
+  forwarders: List<ModuleId>,  // The modules that forwarded the name it was demanded for.
+  call_depth: Size,            // How many calls were in progress when it was demanded.
+  visited: Size = 0,           // How many of its dependencies have been visited.
 }
 
 // Returns true if the module's exports can be looked at now. If it's dormant, this schedules its
 // setup and returns false, so run and then ask again.
-fn Runtime.demand(edit self, id: ModuleId, reason: Reason) -> Bool fails Error {
+fn Runtime.demand(edit self, id: ModuleId, reason: Reason, forwarders: [ModuleId] = []) -> Bool
+    fails Error {
   match @modules[id].lifecycle.status {
     :waiting | :running | :ready => true
     :failed(error) => fail error.value
     :dormant => {
       @modules[id].lifecycle.wait_for_imports()
-      @pending.push(Pending { module: id, call_depth: @machine.depth() })
+      @pending.push(Pending { module: id, forwarders, call_depth: @machine.depth() })
       @events.push(:needed(Need { module: @modules[id].name, reason }))
       false
     }

@@ -62,6 +62,15 @@ test "a cycle can go through a late module's first use" {
   ]) == "a b late c a"
 }
 
+test "a module that forwarded a late module's name is in the cycle" {
+  expect cycle_of([
+    ("a", calling_in_setup(counter("a"), "index", "bump")),
+    ("index", barrel(["late"])),
+    ("late", counter("late", ["c"], :late)),
+    ("c", early_reader("a", "count")),
+  ]) == "a index late c a"
+}
+
 test "a setup that reads its own variable too early is a cycle of one" {
   var a = counter("a")
   a.set_setup([:load(0, :variable(0)), :ret(0)])

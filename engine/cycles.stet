@@ -18,7 +18,10 @@ fn Runtime.empty_slot_error(self, route: [ModuleId], slot: Size) -> Error {
 fn Runtime.modules_in_progress(self, first: Int) -> List<ModuleId> {
   var chain = List<ModuleId>()
   for at in first..@pending.size {
-    if at > first { chain.extend(@pending[at].forwarders) }
+    if at > first and @pending[at].route is some(route) {
+      chain.extend(route.modules[..route.done])
+    }
+
     chain.push(@pending[at].module)
     end = @pending.get(at + 1)?.call_depth else @machine.depth()
     for depth in @pending[at].call_depth..end {

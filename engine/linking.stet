@@ -38,9 +38,7 @@ fn Runtime.usable_binding(edit self, source: ModuleId, name: Str, reason: Reason
   // This comes first so that a failed module gives its error, whatever name it's asked for.
   if not @demand(source, reason) { return none }
   Resolution { binding, route } = @resolve(source, name)
-  for at, id in route {
-    if not @demand(id, reason, route[..at]) { return none }
-  }
+  if not @demand_route(Route { modules: route, reason }) { return none }
 
   if binding.place is :slot(slot) and @machine.read(binding.place) is none {
     fail @empty_slot_error(route, slot)

@@ -130,7 +130,7 @@ fn Runtime.run_to_end(edit self) -> Value fails Error {
     stop = @machine.run() catch fault { fail @fault_in(@running_function(), fault) }
     match stop {
       :returned(answer) => {
-        if @pending.pop() is some(finished) { @finish_setup(finished.module) }
+        if @pending.pop() is some(finished) { @finish_setup(finished) }
         if @pending.is_empty() and @machine.depth() == 0 { return answer }
       }
       :needs_code(function) => @decode(function)

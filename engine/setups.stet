@@ -9,25 +9,42 @@ part of runtime
 // A module that's waiting or running.
 data Pending {
   module: ModuleId,
-  forwarders: List<ModuleId>,  // The modules that forwarded the name it was demanded for.
-  call_depth: Size,            // How many calls were in progress when it was demanded.
-  visited: Size = 0,           // How many of its dependencies have been visited.
+  call_depth: Size,      // How many calls were in progress when it was demanded.
+  visited: Size = 0,     // How many of its dependencies have been visited.
+  route: Route? = none,  // Set if it was demanded because a name passes through it.
 }
+
+// The modules that a name passes through, of which the first `done` have been demanded.
+data Route { modules: List<ModuleId>, reason: Reason, done: Size = 0 }
 
 // Returns true if the module's exports can be looked at now. If it's dormant, this schedules its
 // setup and returns false, so run and then ask again.
-fn Runtime.demand(edit self, id: ModuleId, reason: Reason, forwarders: [ModuleId] = []) -> Bool
-    fails Error {
+fn Runtime.demand(edit self, id: ModuleId, reason: Reason) -> Bool fails Error {
   match @modules[id].lifecycle.status {
     :waiting | :running | :ready => true
     :failed(error) => fail error.value
     :dormant => {
       @modules[id].lifecycle.wait_for_imports()
-      @pending.push(Pending { module: id, forwarders, call_depth: @machine.depth() })
+      @pending.push(Pending { module: id, call_depth: @machine.depth() })
       @events.push(:needed(Need { module: @modules[id].name, reason }))
       false
     }
   }
+}
+
+// Like `demand`, for each module in turn. When one's setup finishes, this carries on from there, so
+// that the name isn't resolved again for every late module that it passes through.
+fn Runtime.demand_route(edit self, take route: Route) -> Bool fails Error {
+  while route.done < route.modules.size {
+    if not @demand(route.modules[route.done], route.reason) {
+      @pending[@pending.size - 1].route = route
+      return false
+    }
+
+    route.done += 1
+  }
+
+  true
 }
 
 fn Runtime.is_walking_imports(self) -> Bool {
@@ -70,12 +87,14 @@ fn Runtime.start_setup(edit self, id: ModuleId) fails Error {
   @enter(setup, [])
 }
 
-fn Runtime.finish_setup(edit self, id: ModuleId) {
-  @modules[id].lifecycle.finish_setup()
-  @events.push(:finished(@modules[id].name))
+fn Runtime.finish_setup(edit self, take finished: Pending) fails Error {
+  edit module = @modules[finished.module]
+  module.lifecycle.finish_setup()
+  @events.push(:finished(module.name))
 
   // With nothing pending, no module that has been started can fail any more.
   if @pending.is_empty() { @provisional.clear() }
+  if finished.route.take() is some(route) { _ = @demand_route(route) }
 }
 
 // Gives the error to each pending module, and to each module that imports a failed one. Such an

@@ -12,6 +12,17 @@ data Resolution { binding: Binding, route: List<ModuleId> }
 // "What does this module export under this name?"
 data Query { module: ModuleId, name: Text }
 
+// Asking this many modules for a name is cheaper than indexing all of their names.
+const max_unindexed = 8
+
+// The modules whose names one module forwards in bulk. The other fields hold positions in
+// `sources`.
+data ForwardIndex {
+  sources: List<ModuleId> = [],
+  by_name: Map<Text, List<Int>> = Map(),
+  always_ask: List<Int> = [],
+}
+
 // The search is breadth first, and goes on after a find, since a second one makes the name
 // ambiguous. No query is made twice, so forwards can go round in a circle.
 fn Runtime.resolve(edit self, source: ModuleId, name: Str) -> Resolution fails Error {
@@ -34,7 +45,7 @@ fn Runtime.resolve(edit self, source: ModuleId, name: Str) -> Resolution fails E
     }
 
     if entries.is_empty() {
-      for forwarded in @forwarded_modules(query.module) {
+      for forwarded in @forwarded_modules(query) {
         _ = queries.position_or_insert(Query { module: forwarded, name: query.name }, at)
       }
     }
@@ -72,13 +83,46 @@ fn Runtime.own_binding(self, owner: ModuleId, symbol: Symbol) -> Binding {
   }
 }
 
-fn Runtime.forwarded_modules(self, id: ModuleId) -> List<ModuleId> fails Error {
-  var forwarded = List<ModuleId>()
-  for index, dependency in @modules[id].image.tables.dependencies {
-    if dependency.forwards_all { forwarded.push(@dependency(id, index)) }
+// The modules that the query's name might be forwarded from in bulk, in the order they're listed.
+fn Runtime.forwarded_modules(edit self, query: Query) -> List<ModuleId> fails Error {
+  if @modules[query.module].forwards is some(index) { return index.sources_of(query.name) }
+  index = @index_forwards(query.module)
+  sources = index.sources_of(query.name)
+  @modules[query.module].forwards = Box.of(index)
+  sources
+}
+
+fn ForwardIndex.sources_of(self, name: Str) -> List<ModuleId> {
+  var positions = copy @always_ask
+  if @by_name.get(name) is some(exporters) {
+    positions.extend(exporters)
+    positions.sort()
   }
 
-  forwarded
+  positions.map(position => @sources[position])
+}
+
+fn Runtime.index_forwards(edit self, id: ModuleId) -> ForwardIndex fails Error {
+  var index = ForwardIndex {}
+  for at, dependency in @modules[id].image.tables.dependencies {
+    if dependency.forwards_all { index.sources.push(@dependency(id, at)) }
+  }
+
+  for position, source in index.sources {
+    @open(source)
+    image = @modules[source].image
+    has_unlisted_names = image.tables.dependencies.any(dependency => dependency.forwards_all)
+    if has_unlisted_names or index.sources.size <= max_unindexed {
+      index.always_ask.push(position)
+      continue
+    }
+
+    for entry in image.tables.exports {
+      index.by_name.get_or_insert(image.name(entry.name), []).push(position)
+    }
+  }
+
+  index
 }
 
 fn Runtime.resolution_error(self, source: ModuleId, name: Str, found: [Binding]) -> Error {

@@ -21,7 +21,8 @@ type Module {
   image: Image,
   is_open: Bool = false,
   bases: Bases = Bases { slot: 0, function: 0 },  // Set when the module is opened.
-  links: List<Place?> = [],                       // Where each import leads, once it's been used.
+  links: List<Place?> = [],  // Where each import leads, once it's been used.
+  forwards: Box<ForwardIndex>? = none,  // Made when it's first asked for a name that it lacks.
   lifecycle: Lifecycle = Lifecycle(),
   importers: List<ModuleId> = [],  // The modules that fail if this one does.
 }

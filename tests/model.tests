@@ -129,10 +129,17 @@ fn Model.answer(edit self, request: Request) -> Text {
 
 // The same programs and requests, for the runtime.
 
+// Half of the modules forward these too, so that they have enough sources to be indexed.
+const empty_modules: List<Text> = List.filled_by(9, number => "empty{number}")
+
 fn build(module: Int, plan: Plan) -> ModuleBuilder {
   var built = ModuleBuilder(if plan.is_late { :late } else { :eager })
   for other in plan.imports { built.import_module("{other}") }
   for other in plan.forwards_all { built.forward_all("{other}") }
+  if module % 2 == 0 {
+    for name in empty_modules { built.forward_all(name) }
+  }
+
   for variable in 0..2 { _ = built.variable("{variable}") }
   for (name, source) in plan.exports {
     match source {
@@ -262,6 +269,7 @@ fn compare(seed: u64) -> List<Text> {
   module_count = 1 + rng.below(7)
   plans = List.filled_by(module_count, module => random_plan(edit rng, module, module_count))
   var model = Model { plans }, runtime = runtime_of([])
+  for name in empty_modules { runtime.add(name, ModuleBuilder()) }
   for module, plan in plans { runtime.add("{module}", build(module, plan)) }
 
   List.filled_by(30, _ => {

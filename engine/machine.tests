@@ -75,6 +75,20 @@ test "a value of the wrong type is a fault" {
   expect apply(:throw(1), :nil, :int(9)) fails :thrown(:int(9))
 }
 
+test "jumps land in their own function, wherever it's installed" {
+  var machine = started([:load(0, :function(1)), :int(1, 1), :int(2, 100), :call(0, 0, 2), :ret(0)])
+  doubling: List<Instruction> = [
+    :less(2, 0, 1),
+    :jump_if(2, 3),
+    :jump_unless(2, 5),
+    :add(0, 0, 0),
+    :jump(0),
+    :ret(0),
+  ]
+  machine.install(second, Body { arity: 2, code: doubling }, origin)
+  expect machine.run() == :returned(:int(128))
+}
+
 const triangle: List<Instruction> = [
   :int(1, 1),
   :less(2, 1, 0),

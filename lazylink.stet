@@ -15,8 +15,6 @@ import ./format/code
 import ./format/image
 import ./format/wire
 
-pub type Link = runtime.Link
-
 // Building modules.
 pub type ModuleBuilder = builder.ModuleBuilder
 pub type Timing = image.Timing
@@ -25,6 +23,7 @@ pub type Symbol = wire.Symbol
 
 // Running them.
 pub type Runtime = runtime.Runtime
+pub type Link = runtime.Link
 pub type Status = lifecycle.Status
 pub type Value = value.Value
 pub type FunctionId = value.FunctionId

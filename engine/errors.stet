@@ -1,6 +1,6 @@
 // What a runtime's calls fail with. Each error owns its names, so it outlives the runtime.
 
-import /format/wire { Defect }
+import ../format/wire { Defect }
 import ./value { Fault }
 
 // A variable, a function or an exported name, and the module that has it.

@@ -2,9 +2,9 @@
 
 part setups, linking, resolving, cycles
 
-import /format/builder { ModuleBuilder }
-import /format/image { Image }
-import /format/wire { Symbol }
+import ../format/builder { ModuleBuilder }
+import ../format/image { Image }
+import ../format/wire { Symbol }
 import ./errors { Ambiguous, Error, FaultAt, Malformed, Member, MissingModule, Uninitialized }
 import ./events { Event, Failure, FirstCall, Import, Linking, Need, Reason, Use }
 import ./lifecycle { Lifecycle, Status }

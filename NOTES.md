@@ -13,3 +13,13 @@
 5. I never get a value from an export that isn't initialized. I get an error that names the cycle.
 6. A name that's forwarded from two different sources is reported as ambiguous, and never picked for me.
 7. Damaged bytes give me an error, and never crash my program.
+
+## Other rules
+- An import of a module that's missing or malformed fails the importer's setup for good, even if the module is added afterward. The host's own request for a missing module can be tried again.
+- A module whose setup depends on two failed modules keeps the first error that it met.
+- A module can't be replaced or removed once it's added.
+- A setup that fails doesn't undo what it did to other modules' variables.
+- A function that a failed module had already given away gives that module's error when it's called.
+- A module that exports one name twice, for different things, makes it ambiguous.
+- If a name reaches its variable by several routes, only the late modules on the shortest one are set up. A tie goes to the route that's listed first.
+- A reported cycle lists the modules that forwarded the variable, but not those that forwarded a function that was called on the way. A recursion's laps are listed once.

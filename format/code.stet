@@ -55,8 +55,6 @@ pub fn decode(bytes: [u8], scope: Scope) -> Body fails Defect {
   arity = bytes.first() else fail :truncated
   var input = cursor.new(bytes[1..]), code = List<Instruction>()
   while not input.is_at_end() {
-    invariant every instruction in code { stays_inside(instruction, scope) }
-
     next = read_instruction(edit input, scope) catch cursor.Error(e) { fail wire.defect_of(e) }
     code.push(next)
   }

@@ -5,6 +5,10 @@ pub type FunctionId { internal index: Size }
 
 pub FunctionId is Equal
 
+// These are for the plain runtime in tests/. The package's callers can't reach them.
+pub fn function_id(index: Size) -> FunctionId { FunctionId { index } }
+pub fn index_of(function: FunctionId) -> Size { function.index }
+
 // A text is shared, so copying any value takes constant time.
 pub type Value = nil | bool(Bool) | int(Int) | text(Frozen<Text>) | function(FunctionId)
 

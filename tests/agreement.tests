@@ -1,0 +1,157 @@
+// Runs random programs on the runtime and on the plain one in plain/. Every answer, error and
+// event has to be the same, even when modules are damaged, missing or added late.
+
+import lazylink { Error, Runtime, Value }
+import random { Rng }
+import ./plain/image { Image }
+import ./plain/runtime as plain
+import ./programs { Shape, export_name, module_name, random_exporter }
+
+type Pair { real: Runtime, plain: plain.Runtime, kinds: Set<Text> = Set() }
+
+// The two number their functions differently, so their answers are compared as text.
+fn outcome(attempt: fn() -> Value fails Error) -> Text {
+  answer = attempt() catch error { return "{kind_of(error)} {error}" }
+  "{if answer is :text(_) { "text" } else { "value" }} {answer}"
+}
+
+fn kind_of(error: Error) -> Str {
+  match error {
+    :duplicate_module(_) => "duplicate"
+    :missing_module(_) => "missing_module"
+    :malformed(_) => "malformed"
+    :missing_export(_) => "missing_export"
+    :ambiguous(_) => "ambiguous"
+    :uninitialized(_) => "uninitialized"
+    :unset(_) => "unset"
+    :fault(at) => if at.fault is :stack_full { "stack_full" } else { "fault" }
+  }
+}
+
+fn Pair.agree(edit self, real: Str, expected: Str) {
+  expect real == expected
+  @kinds.add(real.cut(' ').0)
+}
+
+fn Pair.add(edit self, module: Str, bytes: [u8]) {
+  real = outcome(() => {
+    @real.add_bytes(module, bytes)
+    :nil
+  })
+
+  expected = outcome(() => {
+    @plain.add_bytes(module, bytes)
+    :nil
+  })
+
+  @agree(real, expected)
+}
+
+fn Pair.request(edit self, edit rng: Rng, shape: Shape) {
+  number = rng.below(shape.name_count + 1)
+  name = export_name(number)
+  module = module_name(random_exporter(edit rng, number, shape))
+  argument: Value = if rng.below(10) == 0 { Value.of_text("é") } else { :int(rng.below(5)) }
+  (real, expected) = match rng.below(8) {
+    0 => (
+      outcome(() => {
+        @real.initialize(module)
+        :nil
+      }),
+      outcome(() => {
+        @plain.initialize(module)
+        :nil
+      }),
+    )
+    1..=2 => (outcome(() => @real.get(module, name)), outcome(() => @plain.get(module, name)))
+    else => (
+      outcome(() => @real.call(module, name, [argument])),
+      outcome(() => @plain.call(module, name, [argument])),
+    )
+  }
+
+  @agree(real, expected)
+  expect @real.status(module).map(status => status_text(status))
+    == @plain.status(module).map(status => status_text(status))
+}
+
+fn status_text(status: lazylink.Status) -> Text {
+  match status {
+    :dormant => "dormant"
+    :waiting | :running => "unfinished"
+    :ready => "ready"
+    :failed(error) => "{error.value}"
+  }
+}
+
+fn Pair.compare_traces(edit self) {
+  expect @real.take_trace().map(event => "{event}") == @plain.take_trace().map(event => "{event}")
+}
+
+// Damage can make a valid endless loop, which a runtime would rightly run forever.
+fn has_loop(bytes: [u8]) -> Bool {
+  var image = Image(bytes) catch _ { return false }
+  image.open() catch _ { return false }
+  for index in 0..=image.setup_index() {
+    body = image.decode(index) catch _ { continue }
+    for at, instruction in body.code {
+      if instruction is :jump(target) | :jump_if(_, target) | :jump_unless(_, target)
+          and target <= at {
+        return true
+      }
+    }
+  }
+
+  false
+}
+
+fn damaged(edit rng: Rng, bytes: [u8]) -> List<u8> {
+  var result = copy bytes
+  at = rng.below(bytes.size)
+  match rng.below(4) {
+    0 => result.truncate(at)
+    1 => result[at..min(at + rng.below(12), bytes.size)].fill(0xff)
+    else => result[at] = u8(rng.below([24, 256][rng.below(2)]))
+  }
+
+  if has_loop(result) { bytes } else { result }
+}
+
+// Returns the kinds of answer that were given.
+fn compare(seed: u64) -> Set<Text> {
+  var rng = random.new(seed)
+  shape = programs.random_shape(edit rng)
+  max_registers = 200 + rng.below(400)
+  var pair = Pair { real: Runtime(max_registers), plain: plain.Runtime(max_registers) }
+  is_flawed = rng.below(3) == 0
+  for module in 0..shape.module_count {
+    bytes = programs.random_module(edit rng, module, shape)
+    match if is_flawed { rng.below(shape.module_count + 1) } else { -1 } {
+      0 => {}
+      1..=2 => pair.add(module_name(module), damaged(edit rng, bytes))
+      else => pair.add(module_name(module), bytes)
+    }
+  }
+
+  for _ in 0..80 {
+    pair.request(edit rng, shape)
+    if rng.below(3) == 0 { pair.compare_traces() }
+    if rng.below(10) == 0 {
+      module = rng.below(shape.module_count + 1)
+      pair.add(module_name(module), programs.random_module(edit rng, module, shape))
+    }
+  }
+
+  pair.compare_traces()
+  pair.kinds
+}
+
+test "the runtime agrees with the plain one" (seed: u64) { _ = compare(seed) }
+
+test "the runtime agrees with the plain one on 2,000 programs, which give every kind of answer" {
+  set_time_limit(120s)
+  var kinds = Set<Text>()
+  for seed in 0..2000 { kinds.add_all(compare(u64(seed))) }
+  expect kinds.keys().sorted().join(" ")
+    == "ambiguous duplicate fault malformed missing_export missing_module stack_full text uninitialized unset value"
+}

@@ -1,0 +1,215 @@
+// The runtime as it was before it was tuned. tests/agreement.tests compares the real one with it,
+// so keep this folder simple, and change it only when a rule changes.
+
+part setups, linking, resolving, cycles
+
+import ../../format/builder { ModuleBuilder }
+import ./image { Image }
+import ../../format/wire { Symbol }
+import ../../engine/errors {
+  Ambiguous, Error, FaultAt, Malformed, Member, MissingModule, Uninitialized,
+}
+import ../../engine/events { Event, Failure, FirstCall, Import, Linking, Need, Reason, Use }
+import ../../engine/lifecycle { Lifecycle, Status }
+import ./machine { Bases, Machine, Patch, Place }
+import ../../engine/value { Fault, FunctionId, Value }
+
+// Stops a runaway recursion at 64 MB of registers.
+pub const default_max_registers = 1 << 22
+
+type ModuleId = index of Runtime.modules
+
+type Module {
+  name: Text,
+  image: Image,
+  is_open: Bool = false,
+  bases: Bases = Bases { slot: 0, function: 0 },  // Set when the module is opened.
+  links: List<Place?> = [],  // Where each import leads, once it's been used.
+  forwards: Box<ForwardIndex>? = none,  // Made when it's first asked for a name that it lacks.
+  lifecycle: Lifecycle = Lifecycle(),
+  importers: List<ModuleId> = [],  // The modules that fail if this one does.
+}
+
+// It's unique because a copy could run a setup that the original then runs again.
+pub unique type Runtime {
+  machine: Machine,
+  modules: List<Module> = [],
+  ids: Map<Text, ModuleId> = Map(),
+  owners: List<ModuleId> = [],  // Each function's module, by FunctionId.
+  pending: List<Pending> = [],  // Outermost first. It's empty between the host's calls.
+  provisional: List<ProvisionalLink> = [],
+  events: List<Event> = [],
+}
+
+// The host's direct reference to an export. Use it only with the runtime that made it.
+pub type Link { place: Place }
+
+// `max_registers` limits the registers of all the calls that are in progress at once.
+pub fn Runtime.new(max_registers: Size = default_max_registers) -> Runtime {
+  Runtime { machine: Machine(max_registers) }
+}
+
+pub fn Runtime.add(edit self, name: Str, built: ModuleBuilder) fails Error {
+  @add_bytes(name, built.to_bytes())
+}
+
+// Checks only the module's header. Modules can be added in any order, and between any two calls.
+pub fn Runtime.add_bytes(edit self, name: Str, take bytes: List<u8>) fails Error {
+  if @ids.has(name) { fail :duplicate_module(name) }
+  image = Image(bytes) catch defect {
+    fail :malformed(Malformed { module: name, function: none, defect })
+  }
+
+  @modules.push(Module { name, image })
+  @ids[name] = ModuleId.at(@modules, @modules.size - 1)
+}
+
+// Sets a module up, after the modules that it imports, unless that's been done.
+pub fn Runtime.initialize(edit self, module: Str) fails Error {
+  if not @demand(@find(module, none), :host) { _ = @run() }
+}
+
+// Returns none if there's no such module. The host never sees one that's waiting or running.
+pub fn Runtime.status(self, module: Str) -> Status? {
+  @modules[try @ids.get(module)].lifecycle.status
+}
+
+// Returns an export's current value. Like `call`, it first sets up the modules that it needs.
+pub fn Runtime.get(edit self, module: Str, name: Str) -> Value fails Error {
+  link = @link(module, name)
+  @read(link)
+}
+
+// Does all that `get` does, but returns a reference to the export in place of its value.
+pub fn Runtime.link(edit self, module: Str, name: Str) -> Link fails Error {
+  source = @find(module, none)
+  loop {
+    if @usable_binding(source, name, :host) is some(binding) {
+      return Link { place: binding.place }
+    }
+
+    _ = @run()
+  }
+}
+
+// Returns a linked export's current value, with no lookup.
+pub fn Runtime.read(self, link: Link) -> Value {
+  @machine.read(link.place) else panic("a Link is only made to a slot that has a value")
+}
+
+// Calls an exported function, or the function that an exported variable holds.
+pub fn Runtime.call(edit self, module: Str, name: Str, arguments: [Value] = []) -> Value
+    fails Error {
+  callee = @get(module, name)
+  :function(function) = callee
+    else fail :fault(FaultAt { function: Member { module, name }, fault: :not_a_function(callee) })
+
+  @call_function(function, arguments)
+}
+
+// Calls a function that this runtime returned, with no lookup.
+pub fn Runtime.call_function(edit self, function: FunctionId, arguments: [Value] = []) -> Value
+    fails Error {
+  @enter(function, arguments)
+  @run()
+}
+
+// Returns what has happened since the last call of this, oldest first.
+pub fn Runtime.take_trace(edit self) -> List<Event> { replace(edit @events, []) }
+
+// Bytecode can't catch an error, so one ends everything that's in progress.
+fn Runtime.run(edit self) -> Value fails Error {
+  @run_to_end() catch error {
+    @machine.abandon_calls()
+    @fail_pending(error)
+    @undo_provisional_links()
+    fail error
+  }
+}
+
+// Runs until no setup is pending and no call is in progress.
+fn Runtime.run_to_end(edit self) -> Value fails Error {
+  loop {
+    while @is_walking_imports() { @walk_imports() }
+    stop = @machine.run() catch fault { fail @fault_in(@running_function(), fault) }
+    match stop {
+      :returned(answer) => {
+        if @pending.pop() is some(finished) { @finish_setup(finished) }
+        if @pending.is_empty() and @machine.depth() == 0 { return answer }
+      }
+      :needs_code(function) => @decode(function)
+      :needs_link(index) => @link_import(@running_module(), index)
+      :empty_slot(slot) => fail @empty_slot_error([@running_module()], slot)
+    }
+  }
+}
+
+fn Runtime.find(self, name: Str, importer: ModuleId?) -> ModuleId fails Error {
+  @ids.get(name) else fail :missing_module(MissingModule {
+    name,
+    importer: importer.map(id => @modules[id].name),
+  })
+}
+
+// Reads a module's tables and gives it its slots, unless that's been done.
+fn Runtime.open(edit self, id: ModuleId) fails Error {
+  edit module = @modules[id]
+  if module.is_open { return }
+  module.image.open() catch defect {
+    fail :malformed(Malformed { module: module.name, function: none, defect })
+  }
+
+  function_count = module.image.setup_index() + 1
+  module.bases = @machine.reserve(module.image.tables.variables.size, function_count)
+  module.links = List.filled(module.image.tables.imports.size, none)
+  module.is_open = true
+  @owners.grow_by(function_count, id)
+  @events.push(:opened(module.name))
+}
+
+fn Runtime.enter(edit self, function: FunctionId, arguments: [Value]) fails Error {
+  if not @machine.has_code(function) { @decode(function) }
+  @machine.enter(function, arguments) catch fault { fail @fault_in(function, fault) }
+}
+
+fn Runtime.decode(edit self, function: FunctionId) fails Error {
+  module = @modules[@owners[value.index_of(function)]]
+  if module.lifecycle.status is :failed(error) { fail error.value }
+  index = value.index_of(function) - module.bases.function
+  body = module.image.decode(index) catch defect {
+    name = module.image.function_name(index)
+    fail :malformed(Malformed { module: module.name, function: name, defect })
+  }
+
+  @machine.install(function, body, module.bases)
+  if index != module.image.setup_index() {
+    caller = if @machine.depth() > 0 { @function_member(@running_function()) } else { none }
+    @events.push(:decoded(FirstCall { function: @function_member(function), caller }))
+  }
+}
+
+fn Runtime.running_function(self) -> FunctionId { @machine.function_at(@machine.depth() - 1) }
+fn Runtime.running_module(self) -> ModuleId { @owners[value.index_of(@running_function())] }
+
+fn Runtime.function_member(self, function: FunctionId) -> Member {
+  module = @modules[@owners[value.index_of(function)]]
+  name = module.image.function_name(value.index_of(function) - module.bases.function)
+  Member { module: module.name, name }
+}
+
+fn Runtime.variable_member(self, owner: ModuleId, slot: Size) -> Member {
+  module = @modules[owner]
+  name = module.image.name(module.image.tables.variables[slot - module.bases.slot])
+  Member { module: module.name, name }
+}
+
+fn Runtime.binding_member(self, binding: Binding) -> Member {
+  match binding.place {
+    :slot(slot) => @variable_member(binding.owner, slot)
+    :function(function) => @function_member(function)
+  }
+}
+
+fn Runtime.fault_in(self, function: FunctionId, fault: Fault) -> Error {
+  :fault(FaultAt { function: @function_member(function), fault })
+}

@@ -11,7 +11,7 @@ fn Runtime.empty_slot_error(self, route: [ModuleId], slot: Size) -> Error {
   // The owner's setup led to this read, so the way from there to here and back is the cycle.
   var cycle = without_repeats(@modules_in_progress(first) + route)
   if cycle.size == 1 { cycle.push(owner) }
-  :uninitialized(Uninitialized { variable, cycle: cycle.map(id => @modules[id].name) })
+  :uninitialized(Uninitialized { variable, cycle: cycle.map(id => copy @name(id)) })
 }
 
 // The module of each import and call that's in progress, from the pending module at `first` inward.

@@ -11,7 +11,7 @@ data ProvisionalLink { importer: ModuleId, index: Size, patch: Patch }
 fn Runtime.link_import(edit self, importer: ModuleId, index: Size) fails Error {
   place = @modules[importer].links[index] else {
     query = @import_query(importer, index)
-    imported = Member { module: @modules[query.module].name, name: query.name }
+    imported = Member { module: @name(query.module), name: query.name }
     use = Use { function: @function_member(@running_function()), imported }
     binding = @usable_binding(query.module, query.name, :used(use)) else return
     @modules[importer].links[index] = binding.place

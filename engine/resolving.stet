@@ -34,17 +34,17 @@ fn Runtime.resolve(edit self, source: ModuleId, name: Str) -> Resolution fails E
   while at < queries.size {
     query = copy queries.key_at(at)
     @open(query.module)
-    module = @modules[query.module]
-    entries = module.image.exports_named(query.name)
-    for entry in entries {
-      if entry.symbol is :imported(index) {
+    exports = @modules[query.module].image.exports_named(query.name, names.hash(query.name))
+    for position in exports.first..exports.end {
+      symbol = @modules[query.module].image.exported(position).symbol
+      if symbol is :imported(index) {
         _ = queries.position_or_insert(@import_query(query.module, index), at)
       } else {
-        _ = found.position_or_insert(@own_binding(query.module, entry.symbol), at)
+        _ = found.position_or_insert(@own_binding(query.module, symbol), at)
       }
     }
 
-    if entries.is_empty() {
+    if exports.first == exports.end {
       for forwarded in @forwarded_modules(query) {
         _ = queries.position_or_insert(Query { module: forwarded, name: query.name }, at)
       }
@@ -68,10 +68,10 @@ fn route_to(last: Int, queries: Map<Query, Int?>) -> List<ModuleId> {
   route
 }
 
-fn Runtime.import_query(self, importer: ModuleId, index: Size) -> Query fails Error {
-  image = @modules[importer].image
-  entry = image.tables.imports[index]
-  Query { module: @dependency(importer, entry.dependency), name: image.name(entry.name) }
+fn Runtime.import_query(edit self, importer: ModuleId, index: Size) -> Query fails Error {
+  dependency = @modules[importer].image.imported(index).dependency
+  module = @dependency(importer, dependency)
+  Query { module, name: names.text(@modules[importer].image.imported(index).name) }
 }
 
 fn Runtime.own_binding(self, owner: ModuleId, symbol: Symbol) -> Binding {
@@ -104,21 +104,20 @@ fn ForwardIndex.sources_of(self, name: Str) -> List<ModuleId> {
 
 fn Runtime.index_forwards(edit self, id: ModuleId) -> ForwardIndex fails Error {
   var index = ForwardIndex {}
-  for at, dependency in @modules[id].image.tables.dependencies {
-    if dependency.forwards_all { index.sources.push(@dependency(id, at)) }
+  for at in 0..@modules[id].image.dependency_count {
+    if @modules[id].image.dependency(at).forwards_all { index.sources.push(@dependency(id, at)) }
   }
 
   for position, source in index.sources {
     @open(source)
     image = @modules[source].image
-    has_unlisted_names = image.tables.dependencies.any(dependency => dependency.forwards_all)
-    if has_unlisted_names or index.sources.size <= max_unindexed {
+    if image.forwards_any or index.sources.size <= max_unindexed {
       index.always_ask.push(position)
       continue
     }
 
-    for entry in image.tables.exports {
-      index.by_name.get_or_insert(image.name(entry.name), []).push(position)
+    for at in 0..image.export_hashes.size {
+      index.by_name.get_or_insert(names.text(image.exported(at).name), []).push(position)
     }
   }
 
@@ -126,7 +125,7 @@ fn Runtime.index_forwards(edit self, id: ModuleId) -> ForwardIndex fails Error {
 }
 
 fn Runtime.resolution_error(self, source: ModuleId, name: Str, found: [Binding]) -> Error {
-  wanted = Member { module: @modules[source].name, name }
+  wanted = Member { module: @name(source), name }
   if found.is_empty() { return :missing_export(wanted) }
   :ambiguous(Ambiguous { wanted, sources: found.map(binding => @binding_member(binding)) })
 }

@@ -3,8 +3,11 @@
 part setups, linking, resolving, cycles
 
 import ../format/builder { ModuleBuilder }
+import ../format/code
 import ../format/image { Image }
+import ../format/names
 import ../format/wire { Symbol }
+import ./directory { Directory }
 import ./errors { Ambiguous, Error, FaultAt, Malformed, Member, MissingModule, Uninitialized }
 import ./events { Event, Failure, FirstCall, Import, Linking, Need, Reason, Use }
 import ./lifecycle { Lifecycle, Status }
@@ -17,23 +20,24 @@ pub const default_max_registers = 1 << 22
 type ModuleId = index of Runtime.modules
 
 type Module {
-  name: Text,
   image: Image,
   is_open: Bool = false,
   bases: Bases = Bases { slot: 0, function: 0 },  // Set when the module is opened.
+  first_dependency: Size = 0,  // Its position in the runtime's `dependencies`.
   links: List<Place?> = [],  // Where each import leads, once it's been used.
   forwards: Box<ForwardIndex>? = none,  // Made when it's first asked for a name that it lacks.
   lifecycle: Lifecycle = Lifecycle(),
-  importers: List<ModuleId> = [],  // The modules that fail if this one does.
 }
 
 // It's unique because a copy could run a setup that the original then runs again.
 pub unique type Runtime {
   machine: Machine,
   modules: List<Module> = [],
-  ids: Map<Text, ModuleId> = Map(),
+  directory: Directory = Directory(),
+  dependencies: List<ModuleId?> = [],  // Each open module's, once they've been looked up.
   owners: List<ModuleId> = [],  // Each function's module, by FunctionId.
   pending: List<Pending> = [],  // Outermost first. It's empty between the host's calls.
+  edges: List<Edge> = [],  // The imports that were visited since nothing was last pending.
   provisional: List<ProvisionalLink> = [],
   events: List<Event> = [],
 }
@@ -52,13 +56,13 @@ pub fn Runtime.add(edit self, name: Str, built: ModuleBuilder) fails Error {
 
 // Checks only the module's header. Modules can be added in any order, and between any two calls.
 pub fn Runtime.add_bytes(edit self, name: Str, take bytes: List<u8>) fails Error {
-  if @ids.has(name) { fail :duplicate_module(name) }
+  if @directory.find(name) is not none { fail :duplicate_module(name) }
   image = Image(bytes) catch defect {
     fail :malformed(Malformed { module: name, function: none, defect })
   }
 
-  @modules.push(Module { name, image })
-  @ids[name] = ModuleId.at(@modules, @modules.size - 1)
+  @modules.push(Module { image })
+  @directory.add(name)
 }
 
 // Sets a module up, after the modules that it imports, unless that's been done.
@@ -68,7 +72,7 @@ pub fn Runtime.initialize(edit self, module: Str) fails Error {
 
 // Returns none if there's no such module. The host never sees one that's waiting or running.
 pub fn Runtime.status(self, module: Str) -> Status? {
-  @modules[try @ids.get(module)].lifecycle.status
+  @modules[ModuleId(try @directory.find(module))].lifecycle.status
 }
 
 // Returns an export's current value. Like `call`, it first sets up the modules that it needs.
@@ -141,27 +145,32 @@ fn Runtime.run_to_end(edit self) -> Value fails Error {
   }
 }
 
-fn Runtime.find(self, name: Str, importer: ModuleId?) -> ModuleId fails Error {
-  @ids.get(name) else fail :missing_module(MissingModule {
-    name,
-    importer: importer.map(id => @modules[id].name),
+fn Runtime.find(self, name: [u8], importer: ModuleId?) -> ModuleId fails Error {
+  if @directory.find(name) is some(position) { return ModuleId(position) }
+  fail :missing_module(MissingModule {
+    name: names.text(name),
+    importer: importer.map(id => copy @name(id)),
   })
 }
+
+inline fn Runtime.name(self, id: ModuleId) -> Str { @directory.name(Int(id)) }
 
 // Reads a module's tables and gives it its slots, unless that's been done.
 fn Runtime.open(edit self, id: ModuleId) fails Error {
   edit module = @modules[id]
   if module.is_open { return }
   module.image.open() catch defect {
-    fail :malformed(Malformed { module: module.name, function: none, defect })
+    fail :malformed(Malformed { module: @name(id), function: none, defect })
   }
 
   function_count = module.image.setup_index() + 1
-  module.bases = @machine.reserve(module.image.tables.variables.size, function_count)
-  module.links = List.filled(module.image.tables.imports.size, none)
+  module.bases = @machine.reserve(module.image.scope.variables, function_count)
+  module.links = List.filled(module.image.scope.imports, none)
+  module.first_dependency = @dependencies.size
+  @dependencies.grow_by(module.image.dependency_count, none)
   module.is_open = true
   @owners.grow_by(function_count, id)
-  @events.push(:opened(module.name))
+  @events.push(:opened(@name(id)))
 }
 
 fn Runtime.enter(edit self, function: FunctionId, arguments: [Value]) fails Error {
@@ -173,9 +182,9 @@ fn Runtime.decode(edit self, function: FunctionId) fails Error {
   module = @modules[@owners[function.index]]
   if module.lifecycle.status is :failed(error) { fail error.value }
   index = function.index - module.bases.function
-  body = module.image.decode(index) catch defect {
-    name = module.image.function_name(index)
-    fail :malformed(Malformed { module: module.name, function: name, defect })
+  body = code.decode(module.image.body(index), module.image.scope) catch defect {
+    member = @function_member(function)
+    fail :malformed(Malformed { module: member.module, function: member.name, defect })
   }
 
   @machine.install(function, body, module.bases)
@@ -189,15 +198,15 @@ fn Runtime.running_function(self) -> FunctionId { @machine.function_at(@machine.
 fn Runtime.running_module(self) -> ModuleId { @owners[@running_function().index] }
 
 fn Runtime.function_member(self, function: FunctionId) -> Member {
-  module = @modules[@owners[function.index]]
-  name = module.image.function_name(function.index - module.bases.function)
-  Member { module: module.name, name }
+  owner = @owners[function.index]
+  name = @modules[owner].image.function_name(function.index - @modules[owner].bases.function)
+  Member { module: @name(owner), name: names.text(name) }
 }
 
 fn Runtime.variable_member(self, owner: ModuleId, slot: Size) -> Member {
   module = @modules[owner]
-  name = module.image.name(module.image.tables.variables[slot - module.bases.slot])
-  Member { module: module.name, name }
+  name = module.image.variable_name(slot - module.bases.slot)
+  Member { module: @name(owner), name: names.text(name) }
 }
 
 fn Runtime.binding_member(self, binding: Binding) -> Member {

@@ -14,6 +14,9 @@ data Pending {
   route: Route? = none,  // Set if it was demanded because a name passes through it.
 }
 
+// If the dependency fails, so does the importer.
+data Edge { importer: ModuleId, dependency: ModuleId }
+
 // The modules that a name passes through, of which the first `done` have been demanded.
 data Route { modules: List<ModuleId>, reason: Reason, done: Size = 0 }
 
@@ -26,7 +29,7 @@ fn Runtime.demand(edit self, id: ModuleId, reason: Reason) -> Bool fails Error {
     :dormant => {
       @modules[id].lifecycle.wait_for_imports()
       @pending.push(Pending { module: id, call_depth: @machine.depth() })
-      @events.push(:needed(Need { module: @modules[id].name, reason }))
+      @events.push(:needed(Need { module: @name(id), reason }))
       false
     }
   }
@@ -56,17 +59,17 @@ fn Runtime.walk_imports(edit self) fails Error {
   top = @pending.size - 1
   Pending { module: id, visited, .. } = @pending[top]
   @open(id)
-  if visited == @modules[id].image.tables.dependencies.size { return @start_setup(id) }
+  if visited == @modules[id].image.dependency_count { return @start_setup(id) }
 
   @pending[top].visited += 1
   @visit_import(id, @dependency(id, visited))
 }
 
 fn Runtime.visit_import(edit self, importer: ModuleId, dependency: ModuleId) fails Error {
-  names = Import { importer: @modules[importer].name, module: @modules[dependency].name }
+  names = Import { importer: @name(importer), module: @name(dependency) }
   if @modules[dependency].image.timing is :late { return @events.push(:deferred(names)) }
 
-  @modules[dependency].importers.push(importer)
+  @edges.push(Edge { importer, dependency })
   if @modules[dependency].lifecycle.status is :waiting | :running {
     @events.push(:circular(names))
   } else {
@@ -74,26 +77,32 @@ fn Runtime.visit_import(edit self, importer: ModuleId, dependency: ModuleId) fai
   }
 }
 
-fn Runtime.dependency(self, importer: ModuleId, index: Size) -> ModuleId fails Error {
-  image = @modules[importer].image
-  @find(image.name(image.tables.dependencies[index].name), importer)
+inline fn Runtime.dependency(edit self, importer: ModuleId, index: Size) -> ModuleId fails Error {
+  position = @modules[importer].first_dependency + index
+  if @dependencies[position] is some(found) { return found }
+  found = @find(@modules[importer].image.dependency(index).name, importer)
+  @dependencies[position] = found
+  found
 }
 
 fn Runtime.start_setup(edit self, id: ModuleId) fails Error {
-  edit module = @modules[id]
-  module.lifecycle.start_setup()
-  @events.push(:started(module.name))
-  setup = module.bases.function_id(module.image.setup_index())
+  @modules[id].lifecycle.start_setup()
+  @events.push(:started(@name(id)))
+  setup = @modules[id].bases.function_id(@modules[id].image.setup_index())
   @enter(setup, [])
 }
 
 fn Runtime.finish_setup(edit self, take finished: Pending) fails Error {
   edit module = @modules[finished.module]
   module.lifecycle.finish_setup()
-  @events.push(:finished(module.name))
+  @events.push(:finished(@name(finished.module)))
 
   // With nothing pending, no module that has been started can fail any more.
-  if @pending.is_empty() { @provisional.clear() }
+  if @pending.is_empty() {
+    @provisional.clear()
+    @edges.clear()
+  }
+
   if finished.route.take() is some(route) { _ = @demand_route(route) }
 }
 
@@ -103,14 +112,15 @@ fn Runtime.fail_pending(edit self, error: Error) {
   shared_error = Frozen.of(error)
   var failing = @pending.map(pending => pending.module)
   @pending.clear()
+  importers = @edges.take().group_by(edge => edge.dependency)
   while failing.pop() is some(id) {
-    edit module = @modules[id]
-    if not module.lifecycle.mark_failed(shared_error) { continue }
-    failing.extend(module.importers)
-    @events.push(:failed(Failure { module: module.name, error: shared_error }))
+    if not @modules[id].lifecycle.mark_failed(shared_error) { continue }
+    if importers.get(id) is some(edges) { failing.extend(edges.map(edge => edge.importer)) }
+    @events.push(:failed(Failure { module: @name(id), error: shared_error }))
 
     // Another module may have been handed one of these functions, and mustn't run it now.
-    for index in 0..module.image.tables.functions.size {
+    module = @modules[id]
+    for index in 0..module.image.scope.functions {
       @machine.uninstall(module.bases.function_id(index))
     }
   }

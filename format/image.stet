@@ -1,42 +1,38 @@
-// A module's bytes, and the tables that say what's in them. README.md describes the layout.
+// A module's bytes, and where each entry of its tables is. README.md describes the layout.
 //
-// Names and function bodies stay where they are in the bytes, so opening a module allocates a few
-// lists however many names it has, and never looks inside a function.
+// Opening a module checks its tables, and keeps only each entry's offset and each export's hash. An
+// entry is read again when it's wanted, and a function's body isn't looked at until then.
 
-import cursor { Cursor }
-import ./code
+import ./names
 import ./wire { Defect, Scope, Symbol }
 
 pub const magic = "LZLK"
 pub const version: u8 = 1
 const header_size = 6
 
+// Up to this many exports are searched by their hashes, and more by their order.
+const max_scanned = 128
+
 // When a module's setup runs: before its importer's, or when one of its exports is first used.
 pub type Timing = eager | late
 
-// A part of a module's bytes.
-pub data Span { start: Size, end: Size }
+pub data Dependency { name: [u8], forwards_all: Bool }
+pub data Import { dependency: Size, name: [u8] }
+pub data Export { name: [u8], symbol: Symbol }
 
-pub data Dependency { name: Span, forwards_all: Bool }
-pub data Import { dependency: Size, name: Span }
-pub data Function { name: Span, body: Span }
-pub data Export { name: Span, symbol: Symbol }
-
-pub data Tables {
-  dependencies: List<Dependency> = [],
-  imports: List<Import> = [],
-  variables: List<Span> = [],
-  functions: List<Function> = [],
-  exports: List<Export> = [],  // Sorted by name. A name can be there more than once.
-  setup: Span = Span { start: 0, end: 0 },
-}
+// The exports from `first` up to `end`.
+pub data Exports { first: Size, end: Size }
 
 // The tables are empty until the image is opened.
 pub type Image {
   bytes: List<u8>,
   pub readonly timing: Timing,
-  pub readonly tables: Tables = Tables {},
-}
+  pub readonly forwards_any: Bool = false,
+  pub readonly dependency_count: Size = 0,
+  pub readonly scope: Scope = Scope { variables: 0, functions: 0, imports: 0 },
+  pub readonly export_hashes: List<u32> = [],
+  offsets: Offsets = Offsets {},  // In the order of the bytes, but with the setup as a function.
+} where bytes.size >= header_size
 
 // Reads only the header.
 pub fn Image.new(take bytes: List<u8>) -> Image fails Defect {
@@ -50,95 +46,235 @@ pub fn Image.new(take bytes: List<u8>) -> Image fails Defect {
 }
 
 pub fn Image.open(edit self) fails Defect {
-  claim never panics
+  tested claim never panics
 
-  @tables = read_tables(@bytes) catch cursor.Error(e) { fail wire.defect_of(e) }
+  @prefetch()
+  tables = read_tables(@bytes)
+  @offsets = Offsets.pack(tables.offsets, @bytes.size)
+  @export_hashes = copy tables.export_hashes[..]
+  (@forwards_any, @dependency_count, @scope) =
+    (tables.forwards_any, tables.dependencies, tables.scope)
 }
 
-pub fn Image.name(self, span: Span) -> Str {
-  @bytes_of(span).utf8() else panic("names are checked when an image is opened")
+// Each function's entry says where the next one is, so without this they'd be fetched one by one.
+fn Image.prefetch(self) {
+  for at in 0..min(@bytes.size, 16_384) by 64 { @bytes.prefetch(at) }
+}
+
+pub inline fn Image.dependency(self, index: Size) -> Dependency {
+  from self
+
+  var at = @offsets.get(index)
+  name = @field(edit at)
+  Dependency { name, forwards_all: @bytes[at] == 1 }
+}
+
+pub inline fn Image.imported(self, index: Size) -> Import {
+  from self
+
+  var at = @offsets.get(@dependency_count + index)
+  dependency = @size(edit at)
+  Import { dependency, name: @field(edit at) }
+}
+
+pub inline fn Image.variable_name(self, index: Size) -> [u8] {
+  var at = @offsets.get(@dependency_count + @scope.imports + index)
+  @field(edit at)
 }
 
 // The setup is numbered after the functions. No symbol can have that number, so no code can call
 // the setup, and no module can export it.
-pub fn Image.setup_index(self) -> Size { @tables.functions.size }
+pub fn Image.setup_index(self) -> Size { @scope.functions }
 
-pub fn Image.function_name(self, index: Int) -> Str {
-  if index == @setup_index() { "<setup>" } else { @name(@tables.functions[index].name) }
+pub inline fn Image.function_name(self, index: Size) -> [u8] {
+  if index == @setup_index() { return "<setup>" }
+  var at = @offsets.get(@first_function() + index)
+  @field(edit at)
 }
 
-pub fn Image.decode(self, index: Int) -> code.Body fails Defect {
-  body = if index == @setup_index() { @tables.setup } else { @tables.functions[index].body }
-  code.decode(@bytes_of(body), @tables.scope())
+pub inline fn Image.body(self, index: Size) -> [u8] {
+  var at = @offsets.get(@first_function() + index)
+  if index != @setup_index() { _ = @field(edit at) }
+  @field(edit at)
 }
 
-pub fn Image.exports_named(self, name: Str) -> [Export] {
+pub inline fn Image.exported(self, position: Size) -> Export {
   from self
 
-  first = @tables.exports.partition_point(entry => @bytes_of(entry.name) < name.bytes)
-  rest = @tables.exports[first..]
-  rest[..rest.find_where(entry => @bytes_of(entry.name) != name.bytes) else rest.size]
+  var at = @offsets.get(@first_function() + @scope.functions + 1 + position)
+  name = @field(edit at)
+  symbol = wire.symbol_of(u64(@size(edit at))) else panic("symbols are checked on opening")
+  Export { name, symbol }
 }
 
-fn Image.bytes_of(self, span: Span) -> [u8] { @bytes[span.start..span.end] }
+// A name can be exported more than once. `hash` is the name's.
+pub inline fn Image.exports_named(self, name: [u8], hash: u32) -> Exports {
+  count = @export_hashes.size
+  var first: Size = if count > max_scanned { @first_export_from(name) } else { 0 }
+  loop {
+    if count <= max_scanned {
+      first += @export_hashes[first..].find(hash) else return Exports { first: 0, end: 0 }
+    }
 
-fn Tables.scope(self) -> Scope {
-  Scope { variables: @variables.size, functions: @functions.size, imports: @imports.size }
+    var end = first
+    while end < count and @export_hashes[end] == hash and names.same(@exported(end).name, name) {
+      end += 1
+    }
+
+    if end > first or count > max_scanned { return Exports { first, end } }
+    first += 1  // Another name has the same hash.
+  }
+}
+
+// The position of the first export whose name isn't before this one.
+fn Image.first_export_from(self, name: [u8]) -> Size {
+  var low: Size = 0, high = @export_hashes.size
+  while low < high {
+    middle = (low + high) / 2
+    if @exported(middle).name < name { low = middle + 1 } else { high = middle }
+  }
+
+  low
+}
+
+inline fn Image.first_function(self) -> Size {
+  @dependency_count + @scope.imports + @scope.variables
+}
+
+inline fn Image.size(self, edit at: Size) -> Size {
+  wire.read_size(@bytes, edit at) catch _ { panic("the tables are checked on opening") }
+}
+
+inline fn Image.field(self, edit at: Size) -> [u8] {
+  from self
+
+  size = @size(edit at)
+  at += size
+  @bytes[at - size..at]
+}
+
+// Numbers that each take as few bytes as the module's size needs, which is usually two.
+type Offsets { packed: List<u8> = [], width: Width = 1 }
+type Width = u8 where 1 <= it <= 8
+
+inline fn Offsets.pack(offsets: [Size], largest: Size) -> Offsets {
+  width = max(1, u64(largest).bit_width().ceil_div(8))
+  var packed = List.filled(offsets.size * width + 8, u8(0))
+  for index, offset in offsets { packed.store_le64(index * width, u64(offset)) }
+  Offsets { packed, width: u8(width) }
+}
+
+inline fn Offsets.get(self, index: Size) -> Size {
+  Int(@packed.load_le64(index * @width) & (u64.max_value() >> (64 - 8 * Int(@width))))
+}
+
+data Tables {
+  offsets: List<Size>,
+  export_hashes: List<u32>,
+  dependencies: Size,
+  forwards_any: Bool,
+  scope: Scope,
 }
 
 // No list is sized by a count from the input, so a false count just runs out of bytes.
-fn read_tables(bytes: [u8]) -> Tables {
-  var input = cursor.new(bytes), tables = Tables {}
-  _ = input.bytes(header_size)
-  for _ in 0..input.varint_size() {
-    name = read_name(edit input).span
-    tables.dependencies.push(Dependency { name, forwards_all: to_flag(input.u8()) })
+simd fn read_tables(bytes: [u8]) -> Tables fails Defect {
+  var at: Size = header_size, offsets = List<Size>(), forwards_any = false
+  offsets.reserve(128)
+  dependencies = wire.read_size(bytes, edit at)
+  for _ in 0..dependencies {
+    offsets.push(at)
+    _ = read_name(bytes, edit at)
+    if to_flag(bytes.get(at) else fail :truncated) { forwards_any = true }
+    at += 1
   }
 
-  for _ in 0..input.varint_size() {
-    dependency = input.varint_size()
-    if dependency >= tables.dependencies.size { fail Defect.unknown_dependency }
-    tables.imports.push(Import { dependency, name: read_name(edit input).span })
+  imports = wire.read_size(bytes, edit at)
+  for _ in 0..imports {
+    offsets.push(at)
+    if wire.read_size(bytes, edit at) >= dependencies { fail :unknown_dependency }
+    _ = read_name(bytes, edit at)
   }
 
-  for _ in 0..input.varint_size() { tables.variables.push(read_name(edit input).span) }
-
-  for _ in 0..input.varint_size() {
-    name = read_name(edit input).span
-    tables.functions.push(Function { name, body: read_field(edit input).span })
+  variables = wire.read_size(bytes, edit at)
+  for _ in 0..variables {
+    offsets.push(at)
+    _ = read_name(bytes, edit at)
   }
 
-  var previous = bytes[..0]
-  for _ in 0..input.varint_size() {
-    name = read_name(edit input)
-    if name.bytes < previous { fail Defect.unsorted_exports }  // A search could miss a name.
-    previous = name.bytes
-    symbol = wire.read_symbol(edit input, tables.scope())
-    tables.exports.push(Export { name: name.span, symbol })
+  functions = wire.read_size(bytes, edit at)
+  for _ in 0..functions {
+    offsets.push(at)
+    _ = read_name(bytes, edit at)
+    _ = read_field(bytes, edit at)
   }
 
-  tables.setup = read_field(edit input).span
-  if not input.is_at_end() { fail Defect.trailing_bytes }
-  tables
+  setup = offsets.size
+  offsets.push(0)
+  scope = Scope { variables, functions, imports }
+  var export_hashes = List<u32>(), previous = Span { start: 0, end: 0 }
+  export_hashes.reserve(64)
+  for _ in 0..wire.read_size(bytes, edit at) {
+    offsets.push(at)
+    name = read_name(bytes, edit at)
+    if is_before(bytes, name, previous) { fail :unsorted_exports }  // A search could miss a name.
+    previous = name
+    if not scope.has_number(wire.read_number(bytes, edit at)) { fail :unknown_symbol }
+    export_hashes.push(names.hash(bytes[name.start..name.end]))
+  }
+
+  offsets[setup] = at
+  _ = read_field(bytes, edit at)
+  if at != bytes.size { fail :trailing_bytes }
+  Tables { offsets, export_hashes, dependencies, forwards_any, scope }
 }
 
-// Some bytes that had their size in front of them, and where they were.
-data Field { bytes: [u8], span: Span }
+// A part of a module's bytes.
+data Span { start: Size, end: Size }
 
-fn read_field(edit input: Cursor) -> Field {
-  size = input.varint_size()
-  start = input.position()
-  bytes = input.bytes(size)
-  Field { bytes, span: Span { start, end: input.position() } }
+// Reads some bytes that have their size in front of them.
+inline fn read_field(bytes: [u8], edit at: Size) -> Span fails Defect {
+  size = wire.read_size(bytes, edit at)
+  if size > bytes.size - at { fail :truncated }
+  at += size
+  Span { start: at - size, end: at }
 }
 
-fn read_name(edit input: Cursor) -> Field {
-  field = read_field(edit input)
-  if field.bytes.utf8() is none { fail Defect.invalid_text }
-  field
+inline fn read_name(bytes: [u8], edit at: Size) -> Span fails Defect {
+  if bytes.size - at > 64 and bytes[at] < 64 {
+    (start, size) = (at + 1, Int(bytes[at]))
+    var high_bits: u64 = 0
+    for k in 0..64 {
+      high_bits |= if bytes[start + k] >= 128 { u64(1) << k } else { 0 }
+    }
+
+    if high_bits.trailing_zeros() >= size {
+      at = start + size
+      return Span { start, end: at }
+    }
+  }
+
+  name = read_field(bytes, edit at)
+  if bytes[name.start..name.end].utf8() is none { fail :invalid_text }
+  name
 }
 
-fn to_flag(byte: u8) -> Bool {
-  if byte > 1 { fail Defect.unknown_flag }
+inline fn is_before(bytes: [u8], a: Span, b: Span) -> Bool {
+  if bytes.size - a.start >= 32 and bytes.size - b.start >= 32 {
+    var differences: u32 = 0
+    for k in 0..32 {
+      differences |= if bytes[a.start + k] != bytes[b.start + k] { u32(1) << k } else { 0 }
+    }
+
+    k = differences.trailing_zeros()
+    if k < min(32, min(a.end - a.start, b.end - b.start)) {
+      return bytes[a.start + k] < bytes[b.start + k]
+    }
+  }
+
+  bytes[a.start..a.end] < bytes[b.start..b.end]
+}
+
+fn to_flag(byte: u8) -> Bool fails Defect {
+  if byte > 1 { fail :unknown_flag }
   byte == 1
 }

@@ -1,4 +1,5 @@
 import ./builder { ModuleBuilder }
+import ./code
 
 fn sample() -> List<u8> {
   var built = ModuleBuilder(:late)
@@ -20,23 +21,44 @@ fn opened(bytes: [u8]) -> Image {
 // A module's header, followed by these tables.
 fn with_header(tables: [u8]) -> List<u8> { concat(["LZLK", [1, 0], tables]) }
 
+fn decoded(image: Image, index: Size) -> code.Body { code.decode(image.body(index), image.scope) }
+
+fn symbols_named(image: Image, name: Str) -> List<Symbol> {
+  found = image.exports_named(name, names.hash(name))
+  List.filled_by(found.end - found.first, offset => image.exported(found.first + offset).symbol)
+}
+
 test "an image has what its builder was given" {
   image = opened(sample())
-  expect image.timing == :late
-  expect image.tables.dependencies.map(entry => (image.name(entry.name), entry.forwards_all))
-    == [("log", false), ("shapes", true)]
-  expect image.tables.imports.map(entry => (entry.dependency, image.name(entry.name)))
-    == [(1, "width")]
-  expect image.tables.variables.map(name => image.name(name)) == ["n"]
-  expect image.function_name(0) == "first" and image.decode(0).arity == 2
-  expect image.decode(image.setup_index()).code == [:throw(1)]
+  expect image.timing == :late and image.dependency_count == 2 and image.forwards_any
+  expect image.scope == Scope { variables: 1, functions: 1, imports: 1 }
+  expect image.dependency(0) == Dependency { name: "log", forwards_all: false }
+  expect image.dependency(1) == Dependency { name: "shapes", forwards_all: true }
+  expect image.imported(0) == Import { dependency: 1, name: "width" }
+  expect image.variable_name(0) == "n".bytes
+  expect image.function_name(0) == "first".bytes and decoded(image, 0).arity == 2
+  expect decoded(image, image.setup_index()).code == [:throw(1)]
 }
 
 test "a search finds every export that has the name" {
   image = opened(sample())
-  expect image.exports_named("count").map(entry => entry.symbol) == [:variable(0)]
-  expect image.exports_named("size").map(entry => entry.symbol) == [:imported(0), :function(0)]
-  expect image.exports_named(each("", "n", "sizes")).is_empty()
+  expect symbols_named(image, "count") == [:variable(0)]
+  expect symbols_named(image, "size") == [:imported(0), :function(0)]
+  expect symbols_named(image, each("", "n", "sizes")).is_empty()
+}
+
+test "a search works in a module of any size" {
+  count = each(1, max_scanned - 1, max_scanned, 5000)
+  var built = ModuleBuilder()
+  for number in 0..count { built.export_as("name{number}", built.variable("{number}")) }
+  built.export_as("name0", :variable(0))
+  image = opened(built.to_bytes())
+  for number in 1..count {
+    expect symbols_named(image, "name{number}") == [:variable(number)]
+  }
+
+  expect symbols_named(image, "name0") == [:variable(0), :variable(0)]
+  expect symbols_named(image, each("", "name", "other")).is_empty()
 }
 
 test "the layout is the one that README.md gives" {
@@ -88,7 +110,7 @@ test "a bad table is refused" {
 test "a setup can't be exported or loaded as a function" {
   var built = ModuleBuilder()
   built.set_setup([:load(0, :function(0)), :ret(0)])
-  expect opened(built.to_bytes()).decode(0) fails :unknown_symbol
+  expect decoded(opened(built.to_bytes()), 0) fails :unknown_symbol
   built.export_as("again", :function(0))
   expect opened(built.to_bytes()) fails :unknown_symbol
 }

@@ -1,6 +1,7 @@
 // The fields that a module's tables and its code both use, and the ways that bytes can be wrong.
 
 import cursor { Cursor }
+import hint
 import leb128
 
 // Why a module's bytes were refused.
@@ -40,6 +41,21 @@ pub fn Scope.has(self, symbol: Symbol) -> Bool {
   }
 }
 
+// Says whether a symbol's number, as `put_symbol` writes it, is one that the module declares.
+pub inline fn Scope.has_number(self, number: u64) -> Bool {
+  number / 4 < u64([@variables, @functions, @imports, 0][number % 4])
+}
+
+pub inline fn symbol_of(number: u64) -> Symbol? {
+  index = try Size.of(Int(number / 4))
+  match number % 4 {
+    0 => :variable(index)
+    1 => :function(index)
+    2 => :imported(index)
+    else => none
+  }
+}
+
 // A symbol is one varint, whose two low bits give its kind.
 pub fn put_symbol(edit out: List<u8>, symbol: Symbol) {
   leb128.put(edit out, match symbol {
@@ -70,4 +86,32 @@ pub fn defect_of(error: cursor.Error) -> Defect {
     :truncated => :truncated
     :too_large => :number_too_large
   }
+}
+
+// Reads a varint. One of up to two bytes takes no branch on its length.
+pub inline fn read_number(bytes: [u8], edit at: Size) -> u64 fails Defect {
+  if bytes.size - at >= 2 and bytes.load_le16(at) & 0x8080 != 0x8080 {
+    (low, high) = (u64(bytes[at]), u64(bytes[at + 1]))
+    more = low >> 7
+    at += 1 + Int(more)
+    return (low & 0x7f) | ((high << 7) * more)
+  }
+
+  (number, size) = read_long_number(bytes[at..])
+  at += size
+  number
+}
+
+// Returns the varint that the bytes begin with, and its size.
+fn read_long_number(bytes: [u8]) -> (u64, Size) fails Defect {
+  hint.no_inline()
+  var input = cursor.new(bytes)
+  number = input.varint() catch error { fail defect_of(error) }
+  (number, input.position())
+}
+
+pub inline fn read_size(bytes: [u8], edit at: Size) -> Size fails Defect {
+  number = read_number(bytes, edit at)
+  if number > u64(Size.largest()) { fail :number_too_large }
+  Int(number)
 }

@@ -1,7 +1,7 @@
 // Damaged bytes, all the way through the runtime.
 
 import lazylink { ModuleBuilder, Runtime }
-import /format/image { Image }
+import ./plain/image { Image }
 import ./helpers { error_of }
 
 // It imports itself, so that one module has every part of the format.

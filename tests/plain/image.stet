@@ -11,7 +11,6 @@ pub const magic = "LZLK"
 pub const version: u8 = 1
 const header_size = 6
 
-// When a module's setup runs: before its importer's, or when one of its exports is first used.
 pub type Timing = eager | late
 
 // A part of a module's bytes.

@@ -10,10 +10,14 @@ data ProvisionalLink { importer: ModuleId, index: Size, patch: Patch }
 // schedules it, and the machine stops here again afterward.
 fn Runtime.link_import(edit self, importer: ModuleId, index: Size) fails Error {
   place = @modules[importer].links[index] else {
-    query = @import_query(importer, index)
-    imported = Member { module: @name(query.module), name: query.name }
+    source = @import_source(importer, index)
+    imported = Member {
+      module: @name(source),
+      name: names.text(@modules[importer].image.imported(index).name),
+    }
+
     use = Use { function: @function_member(@running_function()), imported }
-    binding = @usable_binding(query.module, query.name, :used(use)) else return
+    binding = @usable_binding(source, use.imported.name, :used(use)) else return
     @modules[importer].links[index] = binding.place
     @events.push(:linked(Linking { use, target: @binding_member(binding) }))
     binding.place
@@ -37,12 +41,16 @@ fn Runtime.usable_binding(edit self, source: ModuleId, name: Str, reason: Reason
     fails Error {
   // This comes first so that a failed module gives its error, whatever name it's asked for.
   if not @demand(source, reason) { return none }
-  Resolution { binding, route } = @resolve(source, name)
-  if not @demand_route(Route { modules: route, reason }) { return none }
+  var route = @route.take()
+  binding = @follow(source, name, edit route) else @search(source, name, edit route)
+  if route.any(id => @modules[id].lifecycle.status is :dormant | :failed(_)) {
+    if not @demand_route(Route { modules: route, reason }) { return none }
+  }
 
   if binding.place is :slot(slot) and @machine.read(binding.place) is none {
     fail @empty_slot_error(route, slot)
   }
 
+  @route = route
   binding
 }

@@ -6,59 +6,109 @@ part of runtime
 // A module's own variable or function.
 data Binding { owner: ModuleId, place: Place }
 
-// `route` has the modules that the name passed through, from the one that was asked to the owner.
-data Resolution { binding: Binding, route: List<ModuleId> }
+// "What does this module export under this name?" The name is a position among a search's names.
+data Query { module: ModuleId, name: Size }
 
-// "What does this module export under this name?"
-data Query { module: ModuleId, name: Text }
+// `follow` gives up after this many renames, since it doesn't notice when they go in a circle.
+const max_renames = 16
 
-// Asking this many modules for a name is cheaper than indexing all of their names.
-const max_unindexed = 8
+// Does what `search` does, when there's only one way for the name to go and nothing has to be
+// opened on the way. Otherwise it returns none.
+inline fn Runtime.follow(
+  self,
+  source: ModuleId,
+  wanted: [u8],
+  edit route: List<ModuleId>,
+) -> Binding? {
+  var id = source, name = wanted
+  route.clear()
+  for _ in 0..=max_renames {
+    route.push(id)
+    hash = names.hash(name)
+    if @modules[id].forwards is :indexed(listing) {
+      id = try only_exporter(listing, hash, edit route)
+    }
 
-// The modules whose names one module forwards in bulk. The other fields hold positions in
-// `sources`.
-data ForwardIndex {
-  sources: List<ModuleId> = [],
-  by_name: Map<Text, List<Int>> = Map(),
-  always_ask: List<Int> = [],
+    module = @modules[id]
+    symbol = try module.image.only_export(name, hash)
+    :imported(index) = symbol else return @own_binding(id, symbol)
+    entry = module.image.imported(index)
+    id = @dependencies[module.first_dependency + entry.dependency]
+      else ModuleId(try @directory.find(module.image.dependency(entry.dependency).name))
+    name = entry.name
+  }
+
+  none
 }
 
+// If just one member could have the name, apart from any that it would hide, this returns that one,
+// and adds the way there to the route.
+inline fn only_exporter(listing: Listing, hash: u32, edit route: List<ModuleId>) -> ModuleId? {
+  members = listing.index.members[..]
+  end = Int(members[listing.member].end)
+  found = try listing.index.next_listed(hash, listing.member, end)
+  after = Int(members[found].end)
+  if listing.index.next_listed(hash, after, end) is not none
+      or listing.index.next_unlisted(listing.member, found) is not none
+      or listing.index.next_unlisted(after, end) is not none {
+    return none
+  }
+
+  var member = found
+  start = route.size
+  while member != listing.member {
+    route.push(ModuleId(members[member].module))
+    member = members[member].parent
+  }
+
+  route[start..].reverse()
+  ModuleId(members[found].module)
+}
+
+// Sets `route` to the modules that the name passes through, from `source` to the owner.
+//
 // The search is breadth first, and goes on after a find, since a second one makes the name
 // ambiguous. No query is made twice, so forwards can go round in a circle.
-fn Runtime.resolve(edit self, source: ModuleId, name: Str) -> Resolution fails Error {
-  // Both hold the position of the query that first led to the key.
-  var queries = Map<Query, Int?>(), found = Map<Binding, Int>()
-  queries[Query { module: source, name }] = none
+fn Runtime.search(edit self, source: ModuleId, wanted: Str, edit route: List<ModuleId>) -> Binding
+    fails Error {
+  // `queries` and `found` hold the position of the query that first led to the key.
+  var queries = Map<Query, Size?>(), found = Map<Binding, Size>(), hashes = Map<Text, u32>()
+  hashes[wanted] = names.hash(wanted)
+  queries[Query { module: source, name: 0 }] = none
 
-  var at = 0
+  var at: Size = 0
   while at < queries.size {
-    query = copy queries.key_at(at)
-    @open(query.module)
-    exports = @modules[query.module].image.exports_named(query.name, names.hash(query.name))
+    Query { module: id, name } = queries.key_at(at)
+    @open(id)
+    exports = @modules[id].image.exports_named(hashes.key_at(name), hashes.value_at(name))
     for position in exports.first..exports.end {
-      symbol = @modules[query.module].image.exported(position).symbol
+      symbol = @modules[id].image.exported(position).symbol
       if symbol is :imported(index) {
-        _ = queries.position_or_insert(@import_query(query.module, index), at)
+        module = @import_source(id, index)
+        original = names.text(@modules[id].image.imported(index).name)
+        renamed = hashes.position_or_insert(original, names.hash(original))
+        _ = queries.position_or_insert(Query { module, name: renamed }, at)
       } else {
-        _ = found.position_or_insert(@own_binding(query.module, symbol), at)
+        _ = found.position_or_insert(@own_binding(id, symbol), at)
       }
     }
 
-    if exports.first == exports.end {
-      for forwarded in @forwarded_modules(query) {
-        _ = queries.position_or_insert(Query { module: forwarded, name: query.name }, at)
+    if exports.first == exports.end and @modules[id].image.forwards_any {
+      for module in @forwarded_modules(id, hashes.value_at(name)) {
+        _ = queries.position_or_insert(Query { module, name }, at)
       }
     }
 
     at += 1
   }
 
-  if found.size != 1 { fail @resolution_error(source, name, found.keys()) }
-  Resolution { binding: found.key_at(0), route: route_to(found.value_at(0), queries) }
+  if found.size != 1 { fail @resolution_error(source, wanted, found.keys()) }
+  route = route_to(found.value_at(0), queries)
+  found.key_at(0)
 }
 
-fn route_to(last: Int, queries: Map<Query, Int?>) -> List<ModuleId> {
-  var route = List<ModuleId>(), step: Int? = last
+fn route_to(last: Size, queries: Map<Query, Size?>) -> List<ModuleId> {
+  var route = List<ModuleId>(), step: Size? = last
   while step is some(at) {
     route.push(queries.key_at(at).module)
     step = queries.value_at(at)
@@ -68,60 +118,18 @@ fn route_to(last: Int, queries: Map<Query, Int?>) -> List<ModuleId> {
   route
 }
 
-fn Runtime.import_query(edit self, importer: ModuleId, index: Size) -> Query fails Error {
-  dependency = @modules[importer].image.imported(index).dependency
-  module = @dependency(importer, dependency)
-  Query { module, name: names.text(@modules[importer].image.imported(index).name) }
+inline fn Runtime.import_source(edit self, importer: ModuleId, index: Size) -> ModuleId
+    fails Error {
+  @dependency(importer, @modules[importer].image.imported(index).dependency)
 }
 
-fn Runtime.own_binding(self, owner: ModuleId, symbol: Symbol) -> Binding {
+inline fn Runtime.own_binding(self, owner: ModuleId, symbol: Symbol) -> Binding {
   bases = @modules[owner].bases
   match symbol {
     :variable(index) => Binding { owner, place: :slot(bases.slot + index) }
     :function(index) => Binding { owner, place: :function(bases.function_id(index)) }
     :imported(_) => panic("an import isn't a module's own")
   }
-}
-
-// The modules that the query's name might be forwarded from in bulk, in the order they're listed.
-fn Runtime.forwarded_modules(edit self, query: Query) -> List<ModuleId> fails Error {
-  if @modules[query.module].forwards is some(index) { return index.sources_of(query.name) }
-  index = @index_forwards(query.module)
-  sources = index.sources_of(query.name)
-  @modules[query.module].forwards = Box.of(index)
-  sources
-}
-
-fn ForwardIndex.sources_of(self, name: Str) -> List<ModuleId> {
-  var positions = copy @always_ask
-  if @by_name.get(name) is some(exporters) {
-    positions.extend(exporters)
-    positions.sort()
-  }
-
-  positions.map(position => @sources[position])
-}
-
-fn Runtime.index_forwards(edit self, id: ModuleId) -> ForwardIndex fails Error {
-  var index = ForwardIndex {}
-  for at in 0..@modules[id].image.dependency_count {
-    if @modules[id].image.dependency(at).forwards_all { index.sources.push(@dependency(id, at)) }
-  }
-
-  for position, source in index.sources {
-    @open(source)
-    image = @modules[source].image
-    if image.forwards_any or index.sources.size <= max_unindexed {
-      index.always_ask.push(position)
-      continue
-    }
-
-    for at in 0..image.export_hashes.size {
-      index.by_name.get_or_insert(names.text(image.exported(at).name), []).push(position)
-    }
-  }
-
-  index
 }
 
 fn Runtime.resolution_error(self, source: ModuleId, name: Str, found: [Binding]) -> Error {

@@ -1,6 +1,6 @@
 // Holds the modules, and does for the machine whatever it stops to ask for.
 
-part setups, linking, resolving, cycles
+part setups, linking, resolving, indexing, cycles
 
 import ../format/builder { ModuleBuilder }
 import ../format/code
@@ -10,6 +10,7 @@ import ../format/wire { Symbol }
 import ./directory { Directory }
 import ./errors { Ambiguous, Error, FaultAt, Malformed, Member, MissingModule, Uninitialized }
 import ./events { Event, Failure, FirstCall, Import, Linking, Need, Reason, Use }
+import ./forwards { ForwardIndex }
 import ./lifecycle { Lifecycle, Status }
 import ./machine { Bases, Machine, Patch, Place }
 import ./value { Fault, FunctionId, Value }
@@ -23,9 +24,10 @@ type Module {
   image: Image,
   is_open: Bool = false,
   bases: Bases = Bases { slot: 0, function: 0 },  // Set when the module is opened.
-  first_dependency: Size = 0,  // Its position in the runtime's `dependencies`.
-  links: List<Place?> = [],  // Where each import leads, once it's been used.
-  forwards: Box<ForwardIndex>? = none,  // Made when it's first asked for a name that it lacks.
+  first_dependency: Size = 0,                     // Its position in the runtime's `dependencies`.
+  links: List<Place?> = [],                       // Where each import leads, once it's been used.
+  forwards: Forwards = :unvisited,
+  listed_under: Size? = none,  // The position in `dependencies` of the forward that indexes use.
   lifecycle: Lifecycle = Lifecycle(),
 }
 
@@ -39,6 +41,7 @@ pub unique type Runtime {
   pending: List<Pending> = [],  // Outermost first. It's empty between the host's calls.
   edges: List<Edge> = [],  // The imports that were visited since nothing was last pending.
   provisional: List<ProvisionalLink> = [],
+  route: List<ModuleId> = [],  // Only kept to save allocating it for each link.
   events: List<Event> = [],
 }
 
@@ -171,6 +174,10 @@ fn Runtime.open(edit self, id: ModuleId) fails Error {
   module.is_open = true
   @owners.grow_by(function_count, id)
   @events.push(:opened(@name(id)))
+}
+
+inline fn Runtime.prefetch_unopened(self, id: ModuleId) {
+  if not @modules[id].is_open { @modules[id].image.prefetch() }
 }
 
 fn Runtime.enter(edit self, function: FunctionId, arguments: [Value]) fails Error {

@@ -57,7 +57,7 @@ pub fn Image.open(edit self) fails Defect {
 }
 
 // Each function's entry says where the next one is, so without this they'd be fetched one by one.
-fn Image.prefetch(self) {
+pub fn Image.prefetch(self) {
   for at in 0..min(@bytes.size, 16_384) by 64 { @bytes.prefetch(at) }
 }
 
@@ -124,6 +124,22 @@ pub inline fn Image.exports_named(self, name: [u8], hash: u32) -> Exports {
     if end > first or count > max_scanned { return Exports { first, end } }
     first += 1  // Another name has the same hash.
   }
+}
+
+// A quicker search, which gives up if the name is exported twice or another has the same hash.
+pub inline fn Image.only_export(self, name: [u8], hash: u32) -> Symbol? {
+  position = if @export_hashes.size > max_scanned {
+    @first_export_from(name)
+  } else {
+    try @export_hashes.find(hash)
+  }
+
+  if @export_hashes.get(position) != hash or @export_hashes.get(position + 1) == hash {
+    return none
+  }
+
+  entry = @exported(position)
+  if names.same(entry.name, name) { entry.symbol } else { none }
 }
 
 // The position of the first export whose name isn't before this one.

@@ -11,15 +11,10 @@ data ProvisionalLink { importer: ModuleId, index: Size, patch: Patch }
 fn Runtime.link_import(edit self, importer: ModuleId, index: Size) fails Error {
   place = @modules[importer].links[index] else {
     source = @import_source(importer, index)
-    imported = Member {
-      module: @name(source),
-      name: names.text(@modules[importer].image.imported(index).name),
-    }
-
-    use = Use { function: @function_member(@running_function()), imported }
-    binding = @usable_binding(source, use.imported.name, :used(use)) else return
+    use = ImportUse { function: @running_function(), index }
+    binding = @usable_binding(source, :imported(importer, index), :used(use)) else return
     @modules[importer].links[index] = binding.place
-    @events.push(:linked(Linking { use, target: @binding_member(binding) }))
+    @records.push(:linked(use, binding.place, binding.owner))
     binding.place
   }
 
@@ -36,15 +31,29 @@ fn Runtime.undo_provisional_links(edit self) {
   }
 }
 
+// A name from the host, or that of a module's import.
+type Wanted = given(Str) | imported(ModuleId, Size)
+
+inline fn Runtime.wanted_name(self, wanted: Wanted) -> [u8] {
+  match wanted {
+    :given(name) => name
+    :imported(importer, index) => @modules[importer].image.imported(index).name
+  }
+}
+
 // Returns a binding that has a value, and always will, or none if it had to schedule a setup.
-fn Runtime.usable_binding(edit self, source: ModuleId, name: Str, reason: Reason) -> Binding?
+fn Runtime.usable_binding(edit self, source: ModuleId, wanted: Wanted, cause: Cause) -> Binding?
     fails Error {
   // This comes first so that a failed module gives its error, whatever name it's asked for.
-  if not @demand(source, reason) { return none }
+  if not @demand(source, cause) { return none }
   var route = @route.take()
-  binding = @follow(source, name, edit route) else @search(source, name, edit route)
+  binding = @follow(source, @wanted_name(wanted), edit route) else {
+    name: Text = names.text(@wanted_name(wanted))
+    @search(source, name, edit route)
+  }
+
   if route.any(id => @modules[id].lifecycle.status is :dormant | :failed(_)) {
-    if not @demand_route(Route { modules: route, reason }) { return none }
+    if not @demand_route(Route { modules: route, cause }) { return none }
   }
 
   if binding.place is :slot(slot) and @machine.read(binding.place) is none {

@@ -1,6 +1,6 @@
 // Holds the modules, and does for the machine whatever it stops to ask for.
 
-part setups, linking, resolving, indexing, cycles
+part setups, linking, resolving, indexing, cycles, tracing
 
 import ../format/builder { ModuleBuilder }
 import ../format/code
@@ -42,7 +42,7 @@ pub unique type Runtime {
   edges: List<Edge> = [],  // The imports that were visited since nothing was last pending.
   provisional: List<ProvisionalLink> = [],
   route: List<ModuleId> = [],  // Only kept to save allocating it for each link.
-  events: List<Event> = [],
+  records: List<Record> = [],
 }
 
 // The host's direct reference to an export. Use it only with the runtime that made it.
@@ -88,7 +88,7 @@ pub fn Runtime.get(edit self, module: Str, name: Str) -> Value fails Error {
 pub fn Runtime.link(edit self, module: Str, name: Str) -> Link fails Error {
   source = @find(module, none)
   loop {
-    if @usable_binding(source, name, :host) is some(binding) {
+    if @usable_binding(source, :given(name), :host) is some(binding) {
       return Link { place: binding.place }
     }
 
@@ -117,9 +117,6 @@ pub fn Runtime.call_function(edit self, function: FunctionId, arguments: [Value]
   @enter(function, arguments)
   @run()
 }
-
-// Returns what has happened since the last call of this, oldest first.
-pub fn Runtime.take_trace(edit self) -> List<Event> { replace(edit @events, []) }
 
 // Bytecode can't catch an error, so one ends everything that's in progress.
 fn Runtime.run(edit self) -> Value fails Error {
@@ -173,7 +170,7 @@ fn Runtime.open(edit self, id: ModuleId) fails Error {
   @dependencies.grow_by(module.image.dependency_count, none)
   module.is_open = true
   @owners.grow_by(function_count, id)
-  @events.push(:opened(@name(id)))
+  @records.push(:opened(id))
 }
 
 inline fn Runtime.prefetch_unopened(self, id: ModuleId) {
@@ -196,8 +193,8 @@ fn Runtime.decode(edit self, function: FunctionId) fails Error {
 
   @machine.install(function, body, module.bases)
   if index != module.image.setup_index() {
-    caller = if @machine.depth() > 0 { @function_member(@running_function()) } else { none }
-    @events.push(:decoded(FirstCall { function: @function_member(function), caller }))
+    caller = if @machine.depth() > 0 { @running_function() } else { none }
+    @records.push(:decoded(function, caller))
   }
 }
 

@@ -1,44 +1,14 @@
 // The interpreter. It knows nothing about modules: when it meets a function that isn't decoded, an
 // import that isn't linked or an empty slot, it stops, and can be resumed at the same instruction.
 
-import ../format/code { Body, Instruction, Register }
+import arrays
+import ../format/code { Register }
+import ../format/wire { Defect, Scope }
+import ./ops { Bases, Code }
 import ./value { ArgumentCount, Fault, FunctionId, Value }
 
 // The stack always has this many registers from a frame's base, so a Register needs no range check.
 const window_size = 256
-
-// An Instruction whose symbols and jump targets have been made absolute.
-type Op =
-  | nil(Register)
-  | bool(Register, Bool)
-  | int(Register, Int)
-  | constant(Register, Size)
-  | function(Register, FunctionId)
-  | move(Register, Register)
-  | load(Register, Size)
-  | load_import(Register, Size)  // Linking replaces this with a `load` or a `function`.
-  | store(Register, Size)
-  | add(Register, Register, Register)
-  | subtract(Register, Register, Register)
-  | multiply(Register, Register, Register)
-  | divide(Register, Register, Register)
-  | remainder(Register, Register, Register)
-  | less(Register, Register, Register)
-  | equal(Register, Register, Register)
-  | join(Register, Register, Register)
-  | jump(Size)
-  | jump_if(Register, Size)
-  | jump_unless(Register, Size)
-  | call(Register, Register, u8)
-  | ret(Register)
-  | throw(Register)
-
-// Where a module's variables and functions begin in the machine's tables.
-pub data Bases { slot: Size, function: Size }
-
-pub fn Bases.function_id(self, index: Size) -> FunctionId {
-  FunctionId { index: @function + index }
-}
 
 // What an import refers to once it's linked.
 pub type Place = slot(Size) | function(FunctionId)
@@ -47,10 +17,7 @@ pub type Place = slot(Size) | function(FunctionId)
 pub type Stop = returned(Value) | needs_code(FunctionId) | needs_link(Size) | empty_slot(Size)
 
 // What it takes to undo a link.
-pub type Patch { position: Size, original: Op }
-
-// A decoded function.
-data Entry { start: Size, frame_size: u16, arity: u8 }
+pub type Patch { position: Size, original: u64 }
 
 // A call in progress. Its registers are base..top, and its result goes to its caller's `result_to`,
 // or out of `run` if it was started by `enter`.
@@ -58,9 +25,8 @@ data Frame { function: FunctionId, position: Size, base: Size, top: Size, result
 
 pub type Machine {
   max_registers: Size,
-  ops: List<Op> = [],
-  constants: List<Value> = [],
-  entries: List<Entry?> = [],
+  code: Code = Code(),
+  entries: List<Size?> = [],  // Where each function's header is, once it's decoded.
   slots: List<Value?> = [],
   registers: List<Value> = [],
   frames: List<Frame> = [],
@@ -85,15 +51,9 @@ pub fn Machine.read(self, place: Place) -> Value? {
 
 pub fn Machine.has_code(self, function: FunctionId) -> Bool { @entries[function.index] is not none }
 
-pub fn Machine.install(edit self, function: FunctionId, body: Body, bases: Bases) {
-  start = @ops.size
-  var frame_size = max(Int(body.arity), 1)
-  for instruction in body.code {
-    frame_size = max(frame_size, highest_register(instruction) + 1)
-    @ops.push(lower(instruction, start, bases, edit @constants))
-  }
-
-  @entries[function.index] = Entry { start, frame_size: u16(frame_size), arity: body.arity }
+pub fn Machine.install(edit self, function: FunctionId, body: [u8], scope: Scope, bases: Bases)
+    fails Defect {
+  @entries[function.index] = @code.append(body, scope, bases)
 }
 
 // Makes each later call of the function stop with `needs_code`.
@@ -102,17 +62,20 @@ pub fn Machine.uninstall(edit self, function: FunctionId) { @entries[function.in
 // Rewrites the instruction that stopped with `needs_link`.
 pub fn Machine.link(edit self, place: Place) -> Patch {
   position = @frames[@frames.size - 1].position
-  original = @ops[position]
-  :load_import(to, _) = original else panic("the machine has stopped at an import")
-  @ops[position] = match place {
-    :slot(slot) => :load(to, slot)
-    :function(function) => :function(to, function)
-  }
+  original = @code.bytes.load_le64(position)
+  if u8.wrap(original) != ops.load_import { panic("the machine has stopped at an import") }
+  to = u8.wrap(original >> 8)
+  @code.bytes.store_le64(position, match place {
+    :slot(slot) => ops.with_operand(ops.load, to, slot)
+    :function(function) => ops.with_operand(ops.load_function, to, function.index)
+  })
 
   Patch { position, original }
 }
 
-pub fn Machine.unlink(edit self, patch: Patch) { @ops[patch.position] = patch.original }
+pub fn Machine.unlink(edit self, patch: Patch) {
+  @code.bytes.store_le64(patch.position, patch.original)
+}
 
 pub fn Machine.depth(self) -> Size { @frames.size }
 
@@ -133,20 +96,21 @@ pub fn Machine.enter(edit self, function: FunctionId, arguments: [Value]) fails 
 inline fn Machine.push_frame(
   edit self,
   function: FunctionId,
-  entry: Entry,
+  entry: Size,
   given: Int,
   base: Size,
   result_to: Register?,
 ) fails Fault {
-  if given != entry.arity {
-    fail :wrong_argument_count(ArgumentCount { expected: entry.arity, given })
+  arity = @code.bytes[entry]
+  if given != arity {
+    fail :wrong_argument_count(ArgumentCount { expected: arity, given })
   }
 
-  top = base + entry.frame_size
+  top = base + @code.bytes.load_le16(entry + 1)
   if top > @max_registers { fail :stack_full }
   if top + window_size > @registers.size { @registers.grow_to(top + window_size, :nil) }
   for edit register in @registers[base + given..top] { register = :nil }
-  @frames.push(Frame { function, position: entry.start, base, top, result_to })
+  @frames.push(Frame { function, position: entry + ops.header_size, base, top, result_to })
 }
 
 pub fn Machine.run(edit self) -> Stop fails Fault {
@@ -154,35 +118,37 @@ pub fn Machine.run(edit self) -> Stop fails Fault {
     edit frame = @frames[@frames.size - 1]
     base = frame.base
     frame.position = run_frame(
-      @ops,
+      @code.bytes,
       frame.position,
-      @constants,
+      @code.long_texts,
       edit @slots,
       edit @registers[base..base + window_size],
     )
 
-    match @ops[frame.position] {
-      :call(to, callee, count) => {
+    word = @code.bytes.load_le64(frame.position)
+    match u8.wrap(word) {
+      ops.call => {
+        (to, callee, count) = (u8.wrap(word >> 8), u8.wrap(word >> 16), u8.wrap(word >> 24))
         :function(function) =
           @registers[base + callee] else fail :not_a_function(@registers[base + callee])
 
         entry = @entries[function.index] else return :needs_code(function)
-        frame.position += 1
+        frame.position += 4
         top = frame.top
         @push_frame(function, entry, count, top, to)
         for offset in 0..Int(count) {
           @registers[top + offset] = @registers[base + callee + 1 + offset]
         }
       }
-      :ret(source) => {
+      ops.ret => {
         result_to = frame.result_to
-        answer = replace(edit @registers[base + source], :nil)
+        answer = replace(edit @registers[base + u8.wrap(word >> 8)], :nil)
         @frames.truncate(@frames.size - 1)
         to = result_to else return :returned(answer)
         @registers[@frames[@frames.size - 1].base + to] = answer
       }
-      :load_import(_, index) => return :needs_link(index)
-      :load(_, slot) => return :empty_slot(slot)
+      ops.load_import => return :needs_link(ops.operand(word))
+      ops.load => return :empty_slot(ops.operand(word))
       else => panic("run_frame runs every other instruction")
     }
   }
@@ -191,9 +157,9 @@ pub fn Machine.run(edit self) -> Stop fails Fault {
 // The hot loop. Returns the position of the first instruction that needs more than one frame's
 // registers and the slots.
 inline fn run_frame(
-  ops: [Op],
+  code: [u8],
   start: Size,
-  constants: [Value],
+  long_texts: [Frozen<Text>],
   edit slots: [Value?],
   edit registers: [Value],
 ) -> Size fails Fault {
@@ -202,35 +168,49 @@ inline fn run_frame(
   var next = start
   loop {
     position = next
-    op = ops[position]
-    next += 1
-    match op {
-      :nil(to) => registers[to] = :nil
-      :bool(to, truth) => registers[to] = :bool(truth)
-      :int(to, number) => registers[to] = :int(number)
-      :constant(to, index) => registers[to] = constants[index]
-      :function(to, function) => registers[to] = :function(function)
-      :move(to, source) => registers[to] = registers[source]
-      :load(to, slot) => registers[to] = slots[slot] else return position
-      :store(source, slot) => slots[slot] = registers[source]
-      :add(to, a, b) => registers[to] = checked(int(registers[a]).checked_add(int(registers[b])))
-      :subtract(to, a, b) =>
-        registers[to] = checked(int(registers[a]).checked_sub(int(registers[b])))
-      :multiply(to, a, b) =>
-        registers[to] = checked(int(registers[a]).checked_mul(int(registers[b])))
-      :divide(to, a, b) => registers[to] = quotient(int(registers[a]), int(registers[b]))
-      :remainder(to, a, b) => registers[to] = remainder(int(registers[a]), int(registers[b]))
-      :less(to, a, b) => registers[to] = :bool(int(registers[a]) < int(registers[b]))
-      :equal(to, a, b) => registers[to] = :bool(registers[a] == registers[b])
-      :join(to, a, b) => registers[to] = joined(registers[a], registers[b])
-      :jump(target) => next = target
-      :jump_if(flag, target) => if is_true(registers[flag]) { next = target }
-      :jump_unless(flag, target) => if not is_true(registers[flag]) { next = target }
-      :throw(source) => fail :thrown(registers[source])
-      :call(_, _, _) | :ret(_) | :load_import(_, _) => return position
+    word = code.load_le64(position)
+    (to, a, b) = (u8.wrap(word >> 8), u8.wrap(word >> 16), u8.wrap(word >> 24))
+    next += sizes[u8.wrap(word)]
+    match u8.wrap(word) {
+      ops.nil => registers[to] = :nil
+      ops.false_ => registers[to] = :bool(false)
+      ops.true_ => registers[to] = :bool(true)
+      ops.int => registers[to] = :int(i32.wrap(word >> 16))
+      ops.wide_int => registers[to] = :int(Int.wrap(code.load_le64(position + 2)))
+      ops.text => {
+        registers[to] = Value.of_text(code[next..next + a].utf8() else panic("texts are checked"))
+        next += a
+      }
+      ops.long_text => registers[to] = :text(long_texts[ops.operand(word)])
+      ops.load_function => registers[to] = :function(FunctionId { index: ops.operand(word) })
+      ops.move => registers[to] = registers[a]
+      ops.load => registers[to] = slots[ops.operand(word)] else return position
+      ops.store => slots[ops.operand(word)] = registers[to]
+      ops.add => registers[to] = checked(int(registers[a]).checked_add(int(registers[b])))
+      ops.subtract => registers[to] = checked(int(registers[a]).checked_sub(int(registers[b])))
+      ops.multiply => registers[to] = checked(int(registers[a]).checked_mul(int(registers[b])))
+      ops.divide => registers[to] = quotient(int(registers[a]), int(registers[b]))
+      ops.remainder => registers[to] = remainder(int(registers[a]), int(registers[b]))
+      ops.less => registers[to] = :bool(int(registers[a]) < int(registers[b]))
+      ops.equal => registers[to] = :bool(registers[a] == registers[b])
+      ops.join => registers[to] = joined(registers[a], registers[b])
+      ops.jump => next = ops.operand(word)
+      ops.jump_if => if is_true(registers[to]) { next = ops.operand(word) }
+      ops.jump_unless => if not is_true(registers[to]) { next = ops.operand(word) }
+      ops.throw => fail :thrown(registers[to])
+      else => return position
     }
   }
 }
+
+const sizes: [u8; 256] = arrays.filled_by(opcode => match u8(opcode) {
+  ops.nil | ops.false_ | ops.true_ => 2
+  ops.move | ops.text => 3
+  ops.add..=ops.join => 4
+  ops.int => 6
+  ops.wide_int => 10
+  else => 8
+})
 
 inline fn int(value: Value) -> Int fails Fault {
   :int(number) = value else fail :not_an_int(value)
@@ -255,47 +235,3 @@ fn remainder(a: Int, b: Int) -> Value fails Fault {
 }
 
 fn joined(a: Value, b: Value) -> Value { Value.of_text("{a}{b}") }
-
-fn lower(instruction: Instruction, start: Size, bases: Bases, edit constants: List<Value>) -> Op {
-  match instruction {
-    :nil(to) => :nil(to)
-    :bool(to, truth) => :bool(to, truth)
-    :int(to, number) => :int(to, number)
-    :text(to, text) => {
-      constants.push(Value.of_text(text))
-      :constant(to, constants.size - 1)
-    }
-    :move(to, source) => :move(to, source)
-    :load(to, :variable(index)) => :load(to, bases.slot + index)
-    :load(to, :function(index)) => :function(to, bases.function_id(index))
-    :load(to, :imported(index)) => :load_import(to, index)
-    :store(:variable(index), source) => :store(source, bases.slot + index)
-    :store(_, _) => panic("decoded code only stores into variables")
-    :add(to, a, b) => :add(to, a, b)
-    :subtract(to, a, b) => :subtract(to, a, b)
-    :multiply(to, a, b) => :multiply(to, a, b)
-    :divide(to, a, b) => :divide(to, a, b)
-    :remainder(to, a, b) => :remainder(to, a, b)
-    :less(to, a, b) => :less(to, a, b)
-    :equal(to, a, b) => :equal(to, a, b)
-    :join(to, a, b) => :join(to, a, b)
-    :jump(target) => :jump(start + target)
-    :jump_if(flag, target) => :jump_if(flag, start + target)
-    :jump_unless(flag, target) => :jump_unless(flag, start + target)
-    :call(to, callee, count) => :call(to, callee, count)
-    :ret(source) => :ret(source)
-    :throw(source) => :throw(source)
-  }
-}
-
-fn highest_register(instruction: Instruction) -> Int {
-  match instruction {
-    :jump(_) => 0
-    :nil(a) | :bool(a, _) | :int(a, _) | :text(a, _) | :load(a, _) | :store(_, a) => a
-    :jump_if(a, _) | :jump_unless(a, _) | :ret(a) | :throw(a) => a
-    :move(a, b) => max(a, b)
-    :add(a, b, c) | :subtract(a, b, c) | :multiply(a, b, c) | :divide(a, b, c) => max(a, max(b, c))
-    :remainder(a, b, c) | :less(a, b, c) | :equal(a, b, c) | :join(a, b, c) => max(a, max(b, c))
-    :call(to, callee, count) => max(Int(to), Int(callee) + count)
-  }
-}

@@ -1,12 +1,19 @@
+import ../format/code as format { Instruction }
+
 const first = FunctionId { index: 0 }
 const second = FunctionId { index: 1 }
 const origin = Bases { slot: 0, function: 0 }
+
+fn Machine.define(edit self, function: FunctionId, arity: u8, code: [Instruction]) {
+  scope = Scope { variables: 2, functions: 2, imports: 8 }
+  @install(function, format.encode(arity, code), scope, origin) catch defect { panic("{defect}") }
+}
 
 // A machine with two slots and two functions, about to run `code` as the first one.
 fn started(code: [Instruction], arguments: [Value] = []) -> Machine {
   var machine = Machine(1000)
   _ = machine.reserve(2, 2)
-  machine.install(first, Body { arity: u8(arguments.size), code }, origin)
+  machine.define(first, u8(arguments.size), code)
   machine.enter(first, arguments)
   machine
 }
@@ -85,7 +92,7 @@ test "jumps land in their own function, wherever it's installed" {
     :jump(0),
     :ret(0),
   ]
-  machine.install(second, Body { arity: 2, code: doubling }, origin)
+  machine.define(second, 2, doubling)
   expect machine.run() == :returned(:int(128))
 }
 
@@ -108,7 +115,7 @@ test "recursion can use exactly max_registers" {
 test "a call never sees what an earlier one left in its registers" {
   var machine = started([:load(255, :function(1)), :call(0, 255, 1), :call(0, 255, 1), :ret(0)])
   expect machine.run() == :needs_code(second)
-  machine.install(second, Body { arity: 1, code: [:move(0, 1), :int(1, 5), :ret(0)] }, origin)
+  machine.define(second, 1, [:move(0, 1), :int(1, 5), :ret(0)])
   expect machine.run() == :returned(:nil)
 }
 
@@ -130,7 +137,7 @@ test "a stopped call resumes after another has run on top of it" {
   var machine = started([:load(1, :variable(0)), :add(0, 0, 1), :ret(0)], [:int(40)])
   expect machine.run() == :empty_slot(0)
   code: List<Instruction> = [:int(0, 2), :store(:variable(0), 0), :ret(1)]
-  machine.install(second, Body { arity: 0, code }, origin)
+  machine.define(second, 0, code)
   machine.enter(second, [])
   expect machine.run() == :returned(:nil)
   expect machine.run() == :returned(:int(42))

@@ -3,7 +3,6 @@
 part setups, linking, resolving, indexing, cycles, tracing
 
 import ../format/builder { ModuleBuilder }
-import ../format/code
 import ../format/image { Image }
 import ../format/names
 import ../format/wire { Symbol }
@@ -12,7 +11,8 @@ import ./errors { Ambiguous, Error, FaultAt, Malformed, Member, MissingModule, U
 import ./events { Event, Failure, FirstCall, Import, Linking, Need, Reason, Use }
 import ./forwards { ForwardIndex }
 import ./lifecycle { Lifecycle, Status }
-import ./machine { Bases, Machine, Patch, Place }
+import ./machine { Machine, Patch, Place }
+import ./ops { Bases }
 import ./value { Fault, FunctionId, Value }
 
 // Stops a runaway recursion at 64 MB of registers.
@@ -186,12 +186,16 @@ fn Runtime.decode(edit self, function: FunctionId) fails Error {
   module = @modules[@owners[function.index]]
   if module.lifecycle.status is :failed(error) { fail error.value }
   index = function.index - module.bases.function
-  body = code.decode(module.image.body(index), module.image.scope) catch defect {
+  @machine.install(
+    function,
+    module.image.body(index),
+    module.image.scope,
+    module.bases,
+  ) catch defect {
     member = @function_member(function)
     fail :malformed(Malformed { module: member.module, function: member.name, defect })
   }
 
-  @machine.install(function, body, module.bases)
   if index != module.image.setup_index() {
     caller = if @machine.depth() > 0 { @running_function() } else { none }
     @records.push(:decoded(function, caller))

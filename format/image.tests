@@ -1,3 +1,4 @@
+import ../engine/ops { Bases, Code }
 import ./builder { ModuleBuilder }
 import ./code
 
@@ -21,8 +22,6 @@ fn opened(bytes: [u8]) -> Image {
 // A module's header, followed by these tables.
 fn with_header(tables: [u8]) -> List<u8> { concat(["LZLK", [1, 0], tables]) }
 
-fn decoded(image: Image, index: Size) -> code.Body { code.decode(image.body(index), image.scope) }
-
 fn symbols_named(image: Image, name: Str) -> List<Symbol> {
   found = image.exports_named(name, names.hash(name))
   List.filled_by(found.end - found.first, offset => image.exported(found.first + offset).symbol)
@@ -36,8 +35,8 @@ test "an image has what its builder was given" {
   expect image.dependency(1) == Dependency { name: "shapes", forwards_all: true }
   expect image.imported(0) == Import { dependency: 1, name: "width" }
   expect image.variable_name(0) == "n".bytes
-  expect image.function_name(0) == "first".bytes and decoded(image, 0).arity == 2
-  expect decoded(image, image.setup_index()).code == [:throw(1)]
+  expect image.function_name(0) == "first".bytes and image.body(0) == code.encode(2, [:ret(0)])
+  expect image.body(image.setup_index()) == code.encode(0, [:throw(1)])
 }
 
 test "a search finds every export that has the name" {
@@ -110,7 +109,13 @@ test "a bad table is refused" {
 test "a setup can't be exported or loaded as a function" {
   var built = ModuleBuilder()
   built.set_setup([:load(0, :function(0)), :ret(0)])
-  expect decoded(opened(built.to_bytes()), 0) fails :unknown_symbol
+  image = opened(built.to_bytes())
+  var decoded = Code()
+  expect decoded.append(image.body(0), image.scope, Bases {
+    slot: 0,
+    function: 0,
+  }) fails :unknown_symbol
+
   built.export_as("again", :function(0))
   expect opened(built.to_bytes()) fails :unknown_symbol
 }

@@ -1,6 +1,6 @@
 // The fields that a module's tables and its code both use, and the ways that bytes can be wrong.
 
-import cursor { Cursor }
+import cursor
 import hint
 import leb128
 
@@ -33,14 +33,6 @@ pub type Symbol = variable(Size) | function(Size) | imported(Size)
 // How many symbols of each kind a module declares.
 pub data Scope { variables: Size, functions: Size, imports: Size }
 
-pub fn Scope.has(self, symbol: Symbol) -> Bool {
-  match symbol {
-    :variable(index) => index < @variables
-    :function(index) => index < @functions
-    :imported(index) => index < @imports
-  }
-}
-
 // Says whether a symbol's number, as `put_symbol` writes it, is one that the module declares.
 pub inline fn Scope.has_number(self, number: u64) -> Bool {
   number / 4 < u64([@variables, @functions, @imports, 0][number % 4])
@@ -63,22 +55,6 @@ pub fn put_symbol(edit out: List<u8>, symbol: Symbol) {
     :function(index) => u64(index) * 4 + 1
     :imported(index) => u64(index) * 4 + 2
   })
-}
-
-pub fn read_symbol(edit input: Cursor, scope: Scope) -> Symbol {
-  claim if succeeds { scope.has(result) }
-
-  number = input.varint()
-  index = Size.of(Int(number / 4)) else fail Defect.unknown_symbol
-  symbol: Symbol = match number % 4 {
-    0 => :variable(index)
-    1 => :function(index)
-    2 => :imported(index)
-    else => fail Defect.unknown_symbol
-  }
-
-  if not scope.has(symbol) { fail Defect.unknown_symbol }
-  symbol
 }
 
 pub fn defect_of(error: cursor.Error) -> Defect {

@@ -4,7 +4,7 @@
 // lists however many names it has, and never looks inside a function.
 
 import cursor { Cursor }
-import ../../format/code
+import ./decoder
 import ../../format/wire { Defect, Scope, Symbol }
 
 pub const magic = "LZLK"
@@ -66,9 +66,9 @@ pub fn Image.function_name(self, index: Int) -> Str {
   if index == @setup_index() { "<setup>" } else { @name(@tables.functions[index].name) }
 }
 
-pub fn Image.decode(self, index: Int) -> code.Body fails Defect {
+pub fn Image.decode(self, index: Int) -> decoder.Body fails Defect {
   body = if index == @setup_index() { @tables.setup } else { @tables.functions[index].body }
-  code.decode(@bytes_of(body), @tables.scope())
+  decoder.decode(@bytes_of(body), @tables.scope())
 }
 
 pub fn Image.exports_named(self, name: Str) -> [Export] {
@@ -112,7 +112,7 @@ fn read_tables(bytes: [u8]) -> Tables {
     name = read_name(edit input)
     if name.bytes < previous { fail Defect.unsorted_exports }  // A search could miss a name.
     previous = name.bytes
-    symbol = wire.read_symbol(edit input, tables.scope())
+    symbol = decoder.read_symbol(edit input, tables.scope())
     tables.exports.push(Export { name: name.span, symbol })
   }
 

@@ -1,7 +1,8 @@
 // The interpreter. It knows nothing about modules: when it meets a function that isn't decoded, an
 // import that isn't linked or an empty slot, it stops, and can be resumed at the same instruction.
 
-import ../../format/code { Body, Instruction, Register }
+import ../../format/code { Instruction, Register }
+import ./decoder { Body }
 import ../../engine/value { ArgumentCount, Fault, FunctionId, Value }
 
 // The stack always has this many registers from a frame's base, so a Register needs no range check.

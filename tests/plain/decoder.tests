@@ -1,3 +1,5 @@
+import ../../format/code as format
+
 const scope = Scope { variables: 2, functions: 1, imports: 40 }
 
 test "every instruction is decoded as it was written" (a: u8, b: u8, c: u8, n: Int, text: Text) {
@@ -28,15 +30,15 @@ test "every instruction is decoded as it was written" (a: u8, b: u8, c: u8, n: I
     :throw(a),
   ]
 
-  expect decode(encode(c, code), scope) == Body { arity: c, code }
+  expect decode(format.encode(c, code), scope) == Body { arity: c, code }
 }
 
 test "code that would leave its function or its module is refused" {
-  expect decode(encode(0, []), scope) fails :runs_past_end
-  expect decode(encode(0, [:jump_if(0, 0)]), scope) fails :runs_past_end
-  expect decode(encode(0, [:jump(1)]), scope) fails :jump_out_of_range
-  expect decode(encode(0, [:load(0, :variable(2)), :ret(0)]), scope) fails :unknown_symbol
-  expect decode(encode(0, [:store(:imported(0), 0), :ret(0)]), scope) fails :read_only_symbol
+  expect decode(format.encode(0, []), scope) fails :runs_past_end
+  expect decode(format.encode(0, [:jump_if(0, 0)]), scope) fails :runs_past_end
+  expect decode(format.encode(0, [:jump(1)]), scope) fails :jump_out_of_range
+  expect decode(format.encode(0, [:load(0, :variable(2)), :ret(0)]), scope) fails :unknown_symbol
+  expect decode(format.encode(0, [:store(:imported(0), 0), :ret(0)]), scope) fails :read_only_symbol
 }
 
 test "bytes that aren't code are refused" {

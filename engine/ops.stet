@@ -1,0 +1,209 @@
+// Checks a function's body, and turns it into the operations that the machine runs.
+//
+// An operation is an instruction whose numbers have a fixed size, and whose symbols and jump
+// targets have been made absolute. Its first byte is its opcode, and its second is a register. A
+// function's operations follow its header, which is a byte for its arity and two for its frame's
+// size.
+
+import arrays
+import leb128
+import ../format/wire { Defect, Scope }
+import ./value { FunctionId }
+
+// These are as in a module. The first group keep their bytes, too.
+pub const nil: u8 = 0
+pub const false_: u8 = 1
+pub const true_: u8 = 2
+pub const move: u8 = 5
+pub const add: u8 = 8
+pub const subtract: u8 = 9
+pub const multiply: u8 = 10
+pub const divide: u8 = 11
+pub const remainder: u8 = 12
+pub const less: u8 = 13
+pub const equal: u8 = 14
+pub const join: u8 = 15
+pub const call: u8 = 19
+pub const ret: u8 = 20
+pub const throw: u8 = 21
+
+pub const int: u8 = 3        // Has a 32-bit number.
+pub const text: u8 = 4       // Has a byte for its size, and then its bytes.
+pub const wide_int: u8 = 22  // Has a 64-bit number.
+
+// These have a 48-bit operand, which is enough for a position in anything that fits in memory.
+pub const load: u8 = 6
+pub const store: u8 = 7
+pub const jump: u8 = 16
+pub const jump_if: u8 = 17
+pub const jump_unless: u8 = 18
+pub const load_function: u8 = 23
+pub const load_import: u8 = 24  // Linking replaces this with a `load` or a `load_function`.
+pub const long_text: u8 = 25
+
+pub const header_size = 3
+pub const max_short_text = 30
+
+// The code has this many bytes from each operation, so one can be read or written in whole words.
+const padding = 40
+
+pub inline fn operand(word: u64) -> Size { Int(word >> 16) }
+
+pub inline fn with_operand(opcode: u8, register: u8, number: Size) -> u64 {
+  u64(opcode) | (u64(register) << 8) | (u64(number) << 16)
+}
+
+// Where a module's variables and functions begin in the machine's tables.
+pub data Bases { slot: Size, function: Size }
+
+pub fn Bases.function_id(self, index: Size) -> FunctionId {
+  FunctionId { index: @function + index }
+}
+
+pub type Code {
+  pub bytes: List<u8> = [],
+  pub readonly long_texts: List<Frozen<Text>> = [],
+  used: Size = 0,
+  // Only kept to save allocating them for each function.
+  positions: List<Size> = [],
+  jumps: List<Size> = [],
+}
+
+pub fn Code.new() -> Code { Code {} }
+
+// Returns the position of the function's header.
+pub fn Code.append(edit self, body: [u8], scope: Scope, bases: Bases) -> Size fails Defect {
+  start = @used
+  @positions.clear()
+  @jumps.clear()
+  text_count = @long_texts.size
+  @used = translate(
+    body,
+    scope,
+    bases,
+    start,
+    edit @bytes,
+    edit @positions,
+    edit @jumps,
+    edit @long_texts,
+  ) catch defect {
+    @long_texts.truncate(text_count)
+    fail defect
+  }
+
+  start
+}
+
+// The size of each instruction that has only registers, or else 0.
+const plain_sizes: [u8; 256] = arrays.filled_by(opcode => match u8(opcode) {
+  ops.nil | ops.false_ | ops.true_ | ops.ret | ops.throw => 2
+  ops.move => 3
+  ops.add..=ops.join | ops.call => 4
+  else => 0
+})
+
+// Writes the operations from `start`, and returns where they end.
+inline fn translate(
+  body: [u8],
+  scope: Scope,
+  bases: Bases,
+  start: Size,
+  edit out: List<u8>,
+  edit positions: List<Size>,
+  edit jumps: List<Size>,
+  edit long_texts: List<Frozen<Text>>,
+) -> Size fails Defect {
+  arity = body.first() else fail :truncated
+  var at: Size = 1, end: Size = start + header_size
+  var opcode = nil, highest = max(Int(arity) - 1, 0)
+  while at < body.size {
+    word = if body.size - at >= 4 { body.load_le32(at) } else { u32(body[at..].load_le64_padded()) }
+    opcode = u8.wrap(word)
+    positions.push(end)
+    if out.size - end < padding { out.grow_to(end + 512, 0) }
+    size = Int(plain_sizes[opcode])
+    if size > 0 {
+      out.store_le32(end, word)
+      highest = max(highest, highest_register(word, size))
+      (at, end) = (at + size, end + size)
+      continue
+    }
+
+    if opcode > jump_unless { fail :unknown_opcode }
+    register = if opcode == jump { 0 } else { u8.wrap(word >> 8) }
+    highest = max(highest, register)
+    at += if opcode == jump { 1 } else { 2 }
+    if at > body.size { fail :truncated }
+    number = wire.read_number(body, edit at)
+    if opcode == int {
+      end = put_int(edit out, end, register, leb128.from_zigzag(number))
+    } else if opcode == load or opcode == store {
+      out.store_le64(end, access(opcode, register, number, scope, bases))
+      end += 8
+    } else if number > u64(Size.largest()) {
+      fail :number_too_large
+    } else if opcode == text {
+      bytes = body.slice(at, at + Int(number)) else fail :truncated
+      end = put_text(edit out, end, register, bytes.utf8() else fail :invalid_text, edit long_texts)
+      at += bytes.size
+    } else {
+      // A target past the body's size is out of range, as that one is.
+      out.store_le64(end, with_operand(opcode, register, min(Int(number), body.size)))
+      jumps.push(end)
+      end += 8
+    }
+  }
+
+  if at > body.size { fail :truncated }
+  if opcode != ret and opcode != throw and opcode != jump { fail :runs_past_end }
+  for position in jumps {
+    word = out.load_le64(position)
+    target = positions.get(operand(word)) else fail :jump_out_of_range
+    out.store_le64(position, (word & 0xffff) | (u64(target) << 16))
+  }
+
+  out[start] = arity
+  out.store_le16(start + 1, u16(highest + 1))
+  end
+}
+
+// A call's last argument is in the sum of its last two bytes.
+inline fn highest_register(word: u32, size: Int) -> Int {
+  registers = Int(word) & ((1 << (8 * size)) - 1)
+  (a, b, c) = ((registers >> 8) & 0xff, (registers >> 16) & 0xff, registers >> 24)
+  max(max(a, b), c + b * Int(u8.wrap(word) == call))
+}
+
+inline fn access(opcode: u8, register: u8, symbol: u64, scope: Scope, bases: Bases) -> u64
+    fails Defect {
+  if not scope.has_number(symbol) { fail :unknown_symbol }
+  kind = symbol % 4
+  if (opcode == store) & (kind != 0) { fail :read_only_symbol }
+  base = [bases.slot, bases.function, 0, 0][kind]
+  with_operand([opcode, load_function, load_import, 0][kind], register, base + Int(symbol / 4))
+}
+
+inline fn put_int(edit out: [u8], at: Size, register: u8, number: Int) -> Size {
+  is_narrow = i32.of(number) is not none
+  out.store_le16(at, u16(if is_narrow { int } else { wide_int }) | (u16(register) << 8))
+  out.store_le64(at + 2, u64.wrap(number))
+  at + if is_narrow { 6 } else { 10 }
+}
+
+fn put_text(
+  edit out: [u8],
+  at: Size,
+  register: u8,
+  content: Str,
+  edit long_texts: List<Frozen<Text>>,
+) -> Size {
+  if content.size > max_short_text {
+    out.store_le64(at, with_operand(long_text, register, long_texts.size))
+    long_texts.push(Frozen.of(content))
+    return at + 8
+  }
+
+  out[at..at + 3].copy_from([text, register, u8(content.size)])
+  out[at + 3..at + 3 + content.size].copy_from(content)
+  at + 3 + content.size
+}

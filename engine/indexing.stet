@@ -68,6 +68,7 @@ fn Runtime.add_listed(
   parent: u32,
   depth: Int,
 ) -> Bool {
+  // allow(may-not-terminate): claim_for_index refuses any module at max_index_depth.
   position = add_member(edit tree, id, parent, true) else return false
   module = @modules[id]
   if not module.image.forwards_any { return true }

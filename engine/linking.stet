@@ -56,7 +56,7 @@ fn Runtime.usable_binding(edit self, source: ModuleId, wanted: Wanted, cause: Ca
     if not @demand_route(Route { modules: route, cause }) { return none }
   }
 
-  if binding.place is :slot(slot) and @machine.read(binding.place) is none {
+  if binding.place is :slot(slot) and @machine.is_empty(slot) {
     fail @empty_slot_error(route, slot)
   }
 

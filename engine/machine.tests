@@ -122,7 +122,7 @@ test "a call never sees what an earlier one left in its registers" {
 test "a linked import reads its slot without stopping, until it's unlinked" {
   var machine = started([:store(:variable(1), 0), :load(1, :imported(7)), :ret(1)], [:int(1)])
   expect machine.run() == :needs_link(7)
-  patch = machine.link(:slot(1))
+  patch = machine.link(:slot(origin.slot_of(1)))
   expect machine.run() == :returned(:int(1))
 
   machine.enter(first, [:int(2)])
@@ -141,4 +141,37 @@ test "a stopped call resumes after another has run on top of it" {
   machine.enter(second, [])
   expect machine.run() == :returned(:nil)
   expect machine.run() == :returned(:int(42))
+}
+
+test "a text of any size survives moves, slots, calls and joins" {
+  content = Value.of_text("a".repeat(each(0, 1, 29, 30, 31, 300)))
+  var machine = started(
+    [
+      :store(:variable(0), 0),
+      :store(:variable(1), 0),
+      :int(0, 1),
+      :store(:variable(0), 0),
+      :text(2, "other"),
+      :store(:variable(0), 2),
+      :load(2, :variable(1)),
+      :load(1, :function(1)),
+      :call(0, 1, 1),
+      :equal(1, 0, 2),
+      :join(0, 0, 1),
+      :ret(0),
+    ],
+    [content],
+  )
+  machine.define(second, 1, [:text(1, ""), :join(2, 0, 1), :move(3, 2), :ret(3)])
+  expect machine.run() == :returned(Value.of_text("{content}true"))
+  expect machine.read(:slot(origin.slot_of(0))) == Value.of_text("other")
+  expect machine.read(:slot(origin.slot_of(1))) == content
+}
+
+test "each of a call's arguments arrives in its own register" {
+  arguments: List<Value> = [:int(1), Value.of_text("b"), :bool(true), Value.of_text("d"), :int(5)]
+  wanted = each(0..5)
+  var machine = started([:load(0, :function(1)), :call(0, 0, 5), :ret(0)], [Value.nil] + arguments)
+  machine.define(second, 5, [:ret(u8(wanted))])
+  expect machine.run() == :returned(arguments[wanted])
 }

@@ -41,6 +41,9 @@ pub const load_function: u8 = 23
 pub const load_import: u8 = 24  // Linking replaces this with a `load` or a `load_function`.
 pub const long_text: u8 = 25
 
+// A slot is a tag and then a number, and is known by the position of its tag.
+pub const slot_size = 9
+
 pub const header_size = 3
 pub const max_short_text = 30
 
@@ -59,6 +62,9 @@ pub data Bases { slot: Size, function: Size }
 pub fn Bases.function_id(self, index: Size) -> FunctionId {
   FunctionId { index: @function + index }
 }
+
+pub fn Bases.slot_of(self, variable: Size) -> Size { @slot + variable * slot_size }
+pub fn Bases.variable_in(self, slot: Size) -> Size { (slot - @slot) / slot_size }
 
 pub type Code {
   pub bytes: List<u8> = [],
@@ -180,7 +186,11 @@ inline fn access(opcode: u8, register: u8, symbol: u64, scope: Scope, bases: Bas
   kind = symbol % 4
   if (opcode == store) & (kind != 0) { fail :read_only_symbol }
   base = [bases.slot, bases.function, 0, 0][kind]
-  with_operand([opcode, load_function, load_import, 0][kind], register, base + Int(symbol / 4))
+  with_operand(
+    [opcode, load_function, load_import, 0][kind],
+    register,
+    base + Int(symbol / 4) * [slot_size, 1, 1, 0][kind],
+  )
 }
 
 inline fn put_int(edit out: [u8], at: Size, register: u8, number: Int) -> Size {

@@ -126,7 +126,7 @@ inline fn Runtime.import_source(edit self, importer: ModuleId, index: Size) -> M
 inline fn Runtime.own_binding(self, owner: ModuleId, symbol: Symbol) -> Binding {
   bases = @modules[owner].bases
   match symbol {
-    :variable(index) => Binding { owner, place: :slot(bases.slot + index) }
+    :variable(index) => Binding { owner, place: :slot(bases.slot_of(index)) }
     :function(index) => Binding { owner, place: :function(bases.function_id(index)) }
     :imported(_) => panic("an import isn't a module's own")
   }

@@ -213,7 +213,7 @@ fn Runtime.function_member(self, function: FunctionId) -> Member {
 
 fn Runtime.variable_member(self, owner: ModuleId, slot: Size) -> Member {
   module = @modules[owner]
-  name = module.image.variable_name(slot - module.bases.slot)
+  name = module.image.variable_name(module.bases.variable_in(slot))
   Member { module: @name(owner), name: names.text(name) }
 }
 

@@ -34,7 +34,9 @@ fn main() {
     "{application.sources.size} modules, {megabytes} MB, {application.function_count} functions"
   )
   Console.print("{totals}")
-  Log.line("The median round: {all.sorted_by(times => times.total)[all.size / 2]}")
+  all.sort_by(times => times.total)
+  Log.line("The best round:   {all[0]}")
+  Log.line("The median round: {all[all.size / 2]}")
 }
 
 fn run_round(application: Program, edit times: Times, is_printing: Bool) -> Totals {

@@ -1,0 +1,175 @@
+// Where the machine keeps values: in its registers, and in the slots of the modules' variables.
+//
+// A value is a tag and a number, so writing one never has to release what was there. A text has its
+// content in a list at the side, which only the operations on texts look at.
+
+import hint
+import ./ops
+import ./texts { Held }
+import ./value { FunctionId, Value }
+
+pub const empty: u8 = 0  // Only in a slot.
+pub const nil: u8 = 1
+pub const bool: u8 = 2
+pub const int: u8 = 3
+pub const function: u8 = 4
+pub const text: u8 = 5
+
+// The stack always has this many registers from a frame's base, so a Register needs no range check.
+pub const window_size = 256
+
+// The registers of all the calls in progress. A nil's number is left over from anything.
+pub type Stack {
+  pub tags: List<u8> = [],
+  pub numbers: List<Int> = [],
+  pub texts: StackTexts = StackTexts {},
+}
+
+// By register. A text stays here until another replaces it, or until `release`.
+pub type StackTexts { held: List<Held> = [], has_long: Bool = false, joined: List<u8> = [] }
+
+pub fn Stack.new() -> Stack { Stack {} }
+
+pub fn Stack.grow_to(edit self, size: Size) {
+  hint.no_inline()
+  @tags.grow_to(size, nil)
+  @numbers.grow_to(size, 0)
+}
+
+// Sets the registers to nil, and perhaps some of the unused ones after them.
+pub inline fn Stack.clear(edit self, first: Size, end: Size) {
+  @tags[first..first + 32].fill(nil)
+  if end - first > 32 { @tags[first..end].fill(nil) }
+}
+
+pub inline fn Stack.get(self, at: Size) -> Value {
+  if @tags[at] == text {
+    :text(@texts.held[at].shared())
+  } else {
+    plain_value(@tags[at], @numbers[at])
+  }
+}
+
+pub inline fn Stack.set(edit self, at: Size, value: Value) {
+  (@tags[at], @numbers[at]) = match value {
+    :nil => (nil, 0)
+    :bool(truth) => (bool, Int(truth))
+    :int(number) => (int, number)
+    :function(id) => (function, id.index)
+    :text(content) => {
+      @texts.set(at, Held.of(content))
+      (text, 0)
+    }
+  }
+}
+
+pub inline fn Stack.move(edit self, to: Size, source: Size) {
+  tag = @tags[source]
+  (@tags[to], @numbers[to]) = (tag, @numbers[source])
+  if tag == text { @texts.move(to, source) }
+}
+
+// Most calls have one or two arguments, which aren't worth starting a loop for.
+pub inline fn Stack.move_arguments(edit self, to: Size, source: Size, count: Size) {
+  if count > 0 { @move(to, source) }
+  if count > 1 { @move(to + 1, source + 1) }
+  if count > 2 { @move_many(to + 2, source + 2, count - 2) }
+}
+
+fn Stack.move_many(edit self, to: Size, source: Size, count: Size) {
+  hint.no_inline()
+  @tags.copy_items(source, to, count)
+  @numbers.copy_items(source, to, count)
+  for offset in 0..count {
+    if @tags[to + offset] == text { @texts.move(to + offset, source + offset) }
+  }
+}
+
+inline fn plain_value(tag: u8, number: Int) -> Value {
+  match tag {
+    cells.int => :int(number)
+    cells.bool => :bool(number != 0)
+    cells.function => :function(FunctionId { index: number })
+    else => :nil
+  }
+}
+
+pub inline fn StackTexts.get(self, at: Size) -> read Held { @held[at] }
+
+pub inline fn StackTexts.set(edit self, at: Size, take content: Held) {
+  if at >= @held.size { @held.grow_to(at + 1, texts.empty) }
+  if content is :long(_) { @has_long = true }
+  @held[at] = content
+}
+
+pub fn StackTexts.move(edit self, to: Size, source: Size) {
+  hint.no_inline()
+  @set(to, @held[source])
+}
+
+// A register's value, and where it is on the stack.
+pub data Cell { tag: u8, number: Int, at: Size }
+
+pub fn StackTexts.join(edit self, to: Size, a: Cell, b: Cell) {
+  hint.no_inline()
+  @joined.clear()
+  @append(a)
+  @append(b)
+  size = @joined.size
+  if size > ops.max_short_text {
+    content = @joined.take().into_text() else panic("two texts join into a text")
+    return @set(to, :long(Frozen.of(content)))
+  }
+
+  @joined.extend([u8(0); ops.max_short_text])
+  @set(to, Held.of_padded(@joined, u8(size)))
+}
+
+inline fn StackTexts.append(edit self, cell: Cell) {
+  match cell.tag {
+    cells.text => @joined.extend(@held[cell.at].bytes())
+    cells.int => @joined.extend_number(cell.number, 10)
+    else => @joined.extend("{plain_value(cell.tag, cell.number)}")
+  }
+}
+
+// Lets go of the long texts, when no call is in progress.
+pub inline fn StackTexts.release(edit self) {
+  if @has_long { self = StackTexts {} }
+}
+
+pub type Slots { pub bytes: List<u8> = [], pub texts: SlotTexts = SlotTexts {} }
+
+// A slot that holds a text has its position in `held` as its number.
+pub type SlotTexts { held: List<Held> = [], unused: List<Size> = [] }
+
+pub fn Slots.new() -> Slots { Slots {} }
+
+pub inline fn Slots.is_empty(self, slot: Size) -> Bool { @bytes[slot] == empty }
+
+pub fn Slots.get(self, slot: Size) -> Value? {
+  (tag, number) = (@bytes[slot], Int.wrap(@bytes.load_le64(slot + 1)))
+  match tag {
+    cells.empty => none
+    cells.text => Value.text(@texts.held[number].shared())
+    else => plain_value(tag, number)
+  }
+}
+
+pub inline fn SlotTexts.get(self, position: Int) -> read Held { @held[position] }
+
+// Puts a text in a slot whose text is at `position`, if it has one. Returns its new position.
+pub inline fn SlotTexts.set(edit self, position: Int?, take content: Held) -> Int {
+  if (position else @unused.pop()) is some(at) {
+    @held[at] = content
+    return at
+  }
+
+  @held.push(content)
+  @held.size - 1
+}
+
+pub fn SlotTexts.remove(edit self, position: Int) {
+  @held[position] = texts.empty
+  @unused.push(position)
+}

@@ -24,9 +24,7 @@ fn Runtime.modules_in_progress(self, first: Int) -> List<ModuleId> {
 
     chain.push(@pending[at].module)
     end = @pending.get(at + 1)?.call_depth else @machine.depth()
-    for depth in @pending[at].call_depth..end {
-      chain.push(@owners[@machine.function_at(depth).index])
-    }
+    for depth in @pending[at].call_depth..end { chain.push(@owner(@machine.function_at(depth))) }
   }
 
   chain

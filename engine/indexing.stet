@@ -68,7 +68,6 @@ fn Runtime.add_listed(
   parent: u32,
   depth: Int,
 ) -> Bool {
-  // allow(may-not-terminate): claim_for_index refuses any module at max_index_depth.
   position = add_member(edit tree, id, parent, true) else return false
   module = @modules[id]
   if not module.image.forwards_any { return true }
@@ -80,6 +79,7 @@ fn Runtime.add_listed(
   for edge in edges {
     source = @dependencies[edge] else panic("a visited module's sources have been found")
     fits = if @claim_for_index(source, edge, depth + 1, edges.size) {
+      // allow(may-not-terminate): claim_for_index refuses any module at max_index_depth.
       @add_listed(edit tree, source, position, depth + 1)
     } else {
       add_member(edit tree, source, position, false) is not none

@@ -2,33 +2,15 @@
 
 part of runtime
 
-// A link that was made during a setup. It may lead to or through a module that goes on to fail, so
-// it's undone if that happens, and a linked read never has to ask whether its module has failed.
-data ProvisionalLink { importer: ModuleId, index: Size, patch: Patch }
-
 // Links the import that the machine has stopped at. If that needs a setup to run first, this only
 // schedules it, and the machine stops here again afterward.
-fn Runtime.link_import(edit self, importer: ModuleId, index: Size) fails Error {
-  place = @modules[importer].links[index] else {
-    source = @import_source(importer, index)
-    use = ImportUse { function: @running_function(), index }
-    binding = @usable_binding(source, :imported(importer, index), :used(use)) else return
-    @modules[importer].links[index] = binding.place
-    @records.push(:linked(use, binding.place, binding.owner))
-    binding.place
-  }
-
-  patch = @machine.link(place)
-  if not @pending.is_empty() {
-    @provisional.push(ProvisionalLink { importer, index, patch })
-  }
-}
-
-fn Runtime.undo_provisional_links(edit self) {
-  while @provisional.pop() is some(link) {
-    @modules[link.importer].links[link.index] = none
-    @machine.unlink(link.patch)
-  }
+fn Runtime.link_import(edit self, link: Size) fails Error {
+  importer = @running_module()
+  use = ImportUse { function: @running_function(), index: link - @modules[importer].bases.link }
+  source = @import_source(importer, use.index)
+  binding = @usable_binding(source, :imported(importer, use.index), :used(use)) else return
+  @machine.link(link, binding.place)
+  @records.push(:linked(use, binding.place, binding.owner))
 }
 
 // A name from the host, or that of a module's import.
@@ -44,6 +26,8 @@ inline fn Runtime.wanted_name(self, wanted: Wanted) -> [u8] {
 // Returns a binding that has a value, and always will, or none if it had to schedule a setup.
 fn Runtime.usable_binding(edit self, source: ModuleId, wanted: Wanted, cause: Cause) -> Binding?
     fails Error {
+  @prefetch_exports(source)
+
   // This comes first so that a failed module gives its error, whatever name it's asked for.
   if not @demand(source, cause) { return none }
   var route = @route.take()

@@ -2,6 +2,7 @@
 // import that isn't linked or an empty slot, it stops, and can be resumed at the same instruction.
 
 import ../format/code { Register }
+import ../format/memory
 import ../format/wire { Defect, Scope }
 import ./cells { Slots, Stack, window_size }
 import ./frame as hot
@@ -15,7 +16,7 @@ pub type Place = slot(Size) | function(FunctionId)
 pub type Stop = returned(Value) | needs_code(FunctionId) | needs_link(Size) | empty_slot(Size)
 
 // What it takes to undo a link.
-pub type Patch { position: Size, original: u64 }
+data Patch { position: Size, original: u64 }
 
 // A call in progress. Its registers are base..top, and its result goes to its caller's `result_to`,
 // or out of `run` if it was started by `enter`.
@@ -24,7 +25,10 @@ data Frame { function: FunctionId, position: Size, base: Size, top: Size, result
 pub type Machine {
   max_registers: Size,
   code: Code = Code(),
-  entries: List<Size?> = [],  // Where each function's header is, once it's decoded.
+  // Where each function's header is, or until it's decoded, -1 less its module's number.
+  entries: List<Int> = [],
+  links: List<u64> = [],  // The operation that loads each import, or 0 if it isn't linked.
+  provisional: List<Patch> = [],
   slots: Slots = Slots(),
   stack: Stack = Stack(),
   frames: List<Frame> = [],
@@ -32,11 +36,12 @@ pub type Machine {
 
 pub fn Machine.new(max_registers: Size) -> Machine { Machine { max_registers } }
 
-// Makes room for a module, with empty slots and no code.
-pub fn Machine.reserve(edit self, slots: Size, functions: Size) -> Bases {
-  bases = Bases { slot: @slots.bytes.size, function: @entries.size }
-  @slots.bytes.grow_by(slots * ops.slot_size, cells.empty)
-  @entries.grow_by(functions, none)
+// Makes room for a module, with empty slots, no links, and no code for its functions or setup.
+pub fn Machine.reserve(edit self, owner: u32, scope: Scope) -> Bases {
+  bases = Bases { slot: @slots.bytes.size, function: @entries.size, link: @links.size }
+  @slots.bytes.grow_by(scope.variables * ops.slot_size, cells.empty)
+  @entries.grow_by(scope.functions + 1, -1 - Int(owner))
+  @links.grow_by(scope.imports, 0)
   bases
 }
 
@@ -49,32 +54,40 @@ pub fn Machine.read(self, place: Place) -> Value? {
 
 pub inline fn Machine.is_empty(self, slot: Size) -> Bool { @slots.is_empty(slot) }
 
-pub fn Machine.has_code(self, function: FunctionId) -> Bool { @entries[function.index] is not none }
+pub fn Machine.has_code(self, function: FunctionId) -> Bool { @entries[function.index] >= 0 }
+
+pub inline fn Machine.owner(self, function: FunctionId) -> u32 {
+  entry = @entries[function.index]
+  if entry >= 0 { @code.bytes.load_le32(entry + 3) } else { u32(-1 - entry) }
+}
+
+pub fn Machine.last_imports(self) -> u64 { @code.last_imports }
 
 pub fn Machine.install(edit self, function: FunctionId, body: [u8], scope: Scope, bases: Bases)
     fails Defect {
-  @entries[function.index] = @code.append(body, scope, bases)
+  @entries[function.index] = @code.append(body, @owner(function), scope, bases)
 }
 
 // Makes each later call of the function stop with `needs_code`.
-pub fn Machine.uninstall(edit self, function: FunctionId) { @entries[function.index] = none }
-
-// Rewrites the instruction that stopped with `needs_link`.
-pub fn Machine.link(edit self, place: Place) -> Patch {
-  position = @frames[@frames.size - 1].position
-  original = @code.bytes.load_le64(position)
-  if u8.wrap(original) != ops.load_import { panic("the machine has stopped at an import") }
-  to = u8.wrap(original >> 8)
-  @code.bytes.store_le64(position, match place {
-    :slot(slot) => ops.with_operand(ops.load, to, slot)
-    :function(function) => ops.with_operand(ops.load_function, to, function.index)
-  })
-
-  Patch { position, original }
+pub fn Machine.uninstall(edit self, function: FunctionId) {
+  @entries[function.index] = -1 - Int(@owner(function))
 }
 
-pub fn Machine.unlink(edit self, patch: Patch) {
-  @code.bytes.store_le64(patch.position, patch.original)
+// Each operation that loads the import is rewritten when it's next run.
+pub fn Machine.link(edit self, link: Size, place: Place) {
+  @links[link] = match place {
+    :slot(slot) => ops.with_operand(ops.load, 0, slot)
+    :function(function) => ops.with_operand(ops.load_function, 0, function.index)
+  }
+}
+
+pub fn Machine.keep_provisional_links(edit self) { @provisional.clear() }
+
+pub fn Machine.undo_provisional_links(edit self) {
+  while @provisional.pop() is some(patch) {
+    @code.bytes.store_le64(patch.position, patch.original)
+    @links[ops.operand(patch.original)] = 0
+  }
 }
 
 pub fn Machine.depth(self) -> Size { @frames.size }
@@ -86,7 +99,8 @@ pub fn Machine.abandon_calls(edit self) { @frames.clear() }
 
 // Starts a call on top of any that are stopped. `run` stops again when this one returns.
 pub fn Machine.enter(edit self, function: FunctionId, arguments: [Value]) fails Fault {
-  entry = @entries[function.index] else panic("a function is installed before it's entered")
+  entry = @entries[function.index]
+  if entry < 0 { panic("a function is installed before it's entered") }
   if @frames.is_empty() { @stack.texts.release() }
   base = @frames.last()?.top else 0
   @push_frame(function, entry, arguments.size, base, none)
@@ -114,7 +128,9 @@ inline fn Machine.push_frame(
   @frames.push(Frame { function, position: entry + ops.header_size, base, top, result_to })
 }
 
-pub fn Machine.run(edit self) -> Stop fails Fault {
+// A link that's used during a setup may lead to or through a module that goes on to fail. It's then
+// provisional, so that it can be undone, and a linked read never has to ask whether that happened.
+pub fn Machine.run(edit self, is_provisional: Bool = false) -> Stop fails Fault {
   var position = @frames[@frames.size - 1].position, base = @frames[@frames.size - 1].base
   loop {
     position = hot.run(
@@ -137,9 +153,11 @@ pub fn Machine.run(edit self) -> Stop fails Fault {
       ops.call => {
         if @stack.tags[callee] != cells.function { fail :not_a_function(@stack.get(callee)) }
         function = FunctionId { index: @stack.numbers[callee] }
-        entry = @entries[function.index] else return :needs_code(function)
+        entry = @entries[function.index]
+        if entry < 0 { return :needs_code(function) }
         frame.position += 4
         (position, base) = (entry + ops.header_size, frame.top)
+        @prefetch_code(function)
         @push_frame(function, entry, count, base, to)
         @stack.move_arguments(base, callee + 1, count)
       }
@@ -151,7 +169,12 @@ pub fn Machine.run(edit self) -> Stop fails Fault {
         (position, base) = (caller.position, caller.base)
         @stack.move(base + register, answer)
       }
-      ops.load_import => return :needs_link(ops.operand(word))
+      ops.load_import => {
+        link = @links[ops.operand(word)]
+        if link == 0 { return :needs_link(ops.operand(word)) }
+        @code.bytes.store_le64(position, link | (u64(to) << 8))
+        if is_provisional { @provisional.push(Patch { position, original: word }) }
+      }
       ops.load => return :empty_slot(ops.operand(word))
       else => fail @fault_of(word, base)
     }
@@ -170,4 +193,33 @@ fn Machine.fault_of(self, word: u64, base: Size) -> Fault {
   if a is not :int(_) { return :not_an_int(a) }
   if b is not :int(_) { return :not_an_int(b) }
   if b == :int(0) { :division_by_zero } else { :overflow }
+}
+
+pub inline fn Machine.prefetch_code(self, function: FunctionId) {
+  entry = @entries[function.index]
+  for line in 0..5 {
+    @code.bytes.prefetch(if entry < 0 { 0 } else { entry + line * 64 })
+  }
+}
+
+pub inline fn Machine.prefetch_entries(self, first: Size, count: Size) {
+  memory.prefetch(@entries, first, first + count, 8, 4)
+}
+
+pub inline fn Machine.prefetch_links(self, first: Size, count: Size) {
+  memory.prefetch(@links, first, first + count, 8, 3)
+}
+
+pub inline fn Machine.prefetch_slot(self, slot: Size) { @slots.bytes.prefetch(slot) }
+
+// Returns false if the import isn't linked.
+pub inline fn Machine.prefetch_linked(self, link: Size) -> Bool {
+  word = @links[link]
+  if u8.wrap(word) == ops.load {
+    @prefetch_slot(ops.operand(word))
+  } else {
+    @entries.prefetch(ops.operand(word))
+  }
+
+  word != 0
 }

@@ -2,17 +2,17 @@ import ../format/code as format { Instruction }
 
 const first = FunctionId { index: 0 }
 const second = FunctionId { index: 1 }
-const origin = Bases { slot: 0, function: 0 }
+const origin = Bases { slot: 0, function: 0, link: 0 }
+const scope = Scope { variables: 2, functions: 2, imports: 8 }
 
 fn Machine.define(edit self, function: FunctionId, arity: u8, code: [Instruction]) {
-  scope = Scope { variables: 2, functions: 2, imports: 8 }
   @install(function, format.encode(arity, code), scope, origin) catch defect { panic("{defect}") }
 }
 
 // A machine with two slots and two functions, about to run `code` as the first one.
 fn started(code: [Instruction], arguments: [Value] = []) -> Machine {
   var machine = Machine(1000)
-  _ = machine.reserve(2, 2)
+  _ = machine.reserve(0, scope)
   machine.define(first, u8(arguments.size), code)
   machine.enter(first, arguments)
   machine
@@ -122,13 +122,13 @@ test "a call never sees what an earlier one left in its registers" {
 test "a linked import reads its slot without stopping, until it's unlinked" {
   var machine = started([:store(:variable(1), 0), :load(1, :imported(7)), :ret(1)], [:int(1)])
   expect machine.run() == :needs_link(7)
-  patch = machine.link(:slot(origin.slot_of(1)))
-  expect machine.run() == :returned(:int(1))
+  machine.link(7, :slot(origin.slot_of(1)))
+  expect machine.run(is_provisional: true) == :returned(:int(1))
 
   machine.enter(first, [:int(2)])
   expect machine.run() == :returned(:int(2))
 
-  machine.unlink(patch)
+  machine.undo_provisional_links()
   machine.enter(first, [:int(3)])
   expect machine.run() == :needs_link(7)
 }

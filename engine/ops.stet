@@ -2,8 +2,8 @@
 //
 // An operation is an instruction whose numbers have a fixed size, and whose symbols and jump
 // targets have been made absolute. Its first byte is its opcode, and its second is a register. A
-// function's operations follow its header, which is a byte for its arity and two for its frame's
-// size.
+// function's operations follow its header, which is a byte for its arity, two for its frame's size
+// and four for its module.
 
 import arrays
 import leb128
@@ -44,7 +44,7 @@ pub const long_text: u8 = 25
 // A slot is a tag and then a number, and is known by the position of its tag.
 pub const slot_size = 9
 
-pub const header_size = 3
+pub const header_size = 7
 pub const max_short_text = 30
 
 // The code has this many bytes from each operation, so one can be read or written in whole words.
@@ -56,8 +56,8 @@ pub inline fn with_operand(opcode: u8, register: u8, number: Size) -> u64 {
   u64(opcode) | (u64(register) << 8) | (u64(number) << 16)
 }
 
-// Where a module's variables and functions begin in the machine's tables.
-pub data Bases { slot: Size, function: Size }
+// Where a module's variables, functions and imports begin in the machine's tables.
+pub data Bases { slot: Size, function: Size, link: Size }
 
 pub fn Bases.function_id(self, index: Size) -> FunctionId {
   FunctionId { index: @function + index }
@@ -69,6 +69,8 @@ pub fn Bases.variable_in(self, slot: Size) -> Size { (slot - @slot) / slot_size 
 pub type Code {
   pub bytes: List<u8> = [],
   pub readonly long_texts: List<Frozen<Text>> = [],
+  // A bit for each of the first 64 that the last function loads.
+  pub readonly last_imports: u64 = 0,
   used: Size = 0,
   // Only kept to save allocating them for each function.
   positions: List<Size> = [],
@@ -78,11 +80,13 @@ pub type Code {
 pub fn Code.new() -> Code { Code {} }
 
 // Returns the position of the function's header.
-pub fn Code.append(edit self, body: [u8], scope: Scope, bases: Bases) -> Size fails Defect {
+pub fn Code.append(edit self, body: [u8], owner: u32, scope: Scope, bases: Bases) -> Size
+    fails Defect {
   start = @used
   @positions.clear()
   @jumps.clear()
   text_count = @long_texts.size
+  @last_imports = 0
   @used = translate(
     body,
     scope,
@@ -92,11 +96,13 @@ pub fn Code.append(edit self, body: [u8], scope: Scope, bases: Bases) -> Size fa
     edit @positions,
     edit @jumps,
     edit @long_texts,
+    edit @last_imports,
   ) catch defect {
     @long_texts.truncate(text_count)
     fail defect
   }
 
+  @bytes.store_le32(start + 3, owner)
   start
 }
 
@@ -118,6 +124,7 @@ inline fn translate(
   edit positions: List<Size>,
   edit jumps: List<Size>,
   edit long_texts: List<Frozen<Text>>,
+  edit imports: u64,
 ) -> Size fails Defect {
   arity = body.first() else fail :truncated
   var at: Size = 1, end: Size = start + header_size
@@ -145,6 +152,7 @@ inline fn translate(
       end = put_int(edit out, end, register, leb128.from_zigzag(number))
     } else if opcode == load or opcode == store {
       out.store_le64(end, access(opcode, register, number, scope, bases))
+      imports |= u64(Int((number % 4 == 2) & (number < 256))) << Int(number / 4 % 64)
       end += 8
     } else if number > u64(Size.largest()) {
       fail :number_too_large
@@ -185,7 +193,7 @@ inline fn access(opcode: u8, register: u8, symbol: u64, scope: Scope, bases: Bas
   if not scope.has_number(symbol) { fail :unknown_symbol }
   kind = symbol % 4
   if (opcode == store) & (kind != 0) { fail :read_only_symbol }
-  base = [bases.slot, bases.function, 0, 0][kind]
+  base = [bases.slot, bases.function, bases.link, 0][kind]
   with_operand(
     [opcode, load_function, load_import, 0][kind],
     register,

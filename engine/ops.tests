@@ -6,7 +6,7 @@ const scope = Scope { variables: 2, functions: 1, imports: 40 }
 
 fn decode(body: [u8]) {
   var decoded = Code()
-  _ = decoded.append(body, scope, Bases { slot: 9, function: 9 })
+  _ = decoded.append(body, 0, scope, Bases { slot: 9, function: 9, link: 9 })
 }
 
 fn defect_of(attempt: fn() fails Defect) -> Defect? {

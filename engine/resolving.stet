@@ -29,8 +29,11 @@ inline fn Runtime.follow(
       id = try only_exporter(listing, hash, edit route)
     }
 
+    @modules.prefetch(Int(id))
+    if id != source { @prefetch_exports(id) }
     module = @modules[id]
     symbol = try module.image.only_export(name, hash)
+    @prefetch_target(id, symbol)
     :imported(index) = symbol else return @own_binding(id, symbol)
     entry = module.image.imported(index)
     id = @dependencies[module.first_dependency + entry.dependency]

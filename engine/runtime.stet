@@ -1,6 +1,6 @@
 // Holds the modules, and does for the machine whatever it stops to ask for.
 
-part setups, linking, resolving, indexing, cycles, tracing
+part setups, linking, resolving, indexing, cycles, tracing, prefetching
 
 import ../format/builder { ModuleBuilder }
 import ../format/image { Image }
@@ -11,7 +11,7 @@ import ./errors { Ambiguous, Error, FaultAt, Malformed, Member, MissingModule, U
 import ./events { Event, Failure, FirstCall, Import, Linking, Need, Reason, Use }
 import ./forwards { ForwardIndex }
 import ./lifecycle { Lifecycle, Status }
-import ./machine { Machine, Patch, Place }
+import ./machine { Machine, Place }
 import ./ops { Bases }
 import ./value { Fault, FunctionId, Value }
 
@@ -23,9 +23,8 @@ type ModuleId = index of Runtime.modules
 type Module {
   image: Image,
   is_open: Bool = false,
-  bases: Bases = Bases { slot: 0, function: 0 },  // Set when the module is opened.
-  first_dependency: Size = 0,                     // Its position in the runtime's `dependencies`.
-  links: List<Place?> = [],                       // Where each import leads, once it's been used.
+  bases: Bases = Bases { slot: 0, function: 0, link: 0 },  // Set when the module is opened.
+  first_dependency: Size = 0,  // Its position in the runtime's `dependencies`.
   forwards: Forwards = :unvisited,
   listed_under: Size? = none,  // The position in `dependencies` of the forward that indexes use.
   lifecycle: Lifecycle = Lifecycle(),
@@ -37,10 +36,8 @@ pub unique type Runtime {
   modules: List<Module> = [],
   directory: Directory = Directory(),
   dependencies: List<ModuleId?> = [],  // Each open module's, once they've been looked up.
-  owners: List<ModuleId> = [],  // Each function's module, by FunctionId.
   pending: List<Pending> = [],  // Outermost first. It's empty between the host's calls.
   edges: List<Edge> = [],  // The imports that were visited since nothing was last pending.
-  provisional: List<ProvisionalLink> = [],
   route: List<ModuleId> = [],  // Only kept to save allocating it for each link.
   records: List<Record> = [],
 }
@@ -123,7 +120,7 @@ fn Runtime.run(edit self) -> Value fails Error {
   @run_to_end() catch error {
     @machine.abandon_calls()
     @fail_pending(error)
-    @undo_provisional_links()
+    @machine.undo_provisional_links()
     fail error
   }
 }
@@ -132,21 +129,28 @@ fn Runtime.run(edit self) -> Value fails Error {
 fn Runtime.run_to_end(edit self) -> Value fails Error {
   loop {
     while @is_walking_imports() { @walk_imports() }
-    stop = @machine.run() catch fault { fail @fault_in(@running_function(), fault) }
+    stop = @machine.run(is_provisional: not @pending.is_empty()) catch fault {
+      fail @fault_in(@running_function(), fault)
+    }
+
     match stop {
       :returned(answer) => {
         if @pending.pop() is some(finished) { @finish_setup(finished) }
         if @pending.is_empty() and @machine.depth() == 0 { return answer }
       }
       :needs_code(function) => @decode(function)
-      :needs_link(index) => @link_import(@running_module(), index)
+      :needs_link(link) => @link_import(link)
       :empty_slot(slot) => fail @empty_slot_error([@running_module()], slot)
     }
   }
 }
 
 fn Runtime.find(self, name: [u8], importer: ModuleId?) -> ModuleId fails Error {
-  if @directory.find(name) is some(position) { return ModuleId(position) }
+  if @directory.find(name) is some(position) {
+    @modules.prefetch(Int(position))
+    return ModuleId(position)
+  }
+
   fail :missing_module(MissingModule {
     name: names.text(name),
     importer: importer.map(id => copy @name(id)),
@@ -163,18 +167,11 @@ fn Runtime.open(edit self, id: ModuleId) fails Error {
     fail :malformed(Malformed { module: @name(id), function: none, defect })
   }
 
-  function_count = module.image.setup_index() + 1
-  module.bases = @machine.reserve(module.image.scope.variables, function_count)
-  module.links = List.filled(module.image.scope.imports, none)
+  module.bases = @machine.reserve(u32(Int(id)), module.image.scope)
   module.first_dependency = @dependencies.size
   @dependencies.grow_by(module.image.dependency_count, none)
   module.is_open = true
-  @owners.grow_by(function_count, id)
   @records.push(:opened(id))
-}
-
-inline fn Runtime.prefetch_unopened(self, id: ModuleId) {
-  if not @modules[id].is_open { @modules[id].image.prefetch() }
 }
 
 fn Runtime.enter(edit self, function: FunctionId, arguments: [Value]) fails Error {
@@ -183,9 +180,11 @@ fn Runtime.enter(edit self, function: FunctionId, arguments: [Value]) fails Erro
 }
 
 fn Runtime.decode(edit self, function: FunctionId) fails Error {
-  module = @modules[@owners[function.index]]
+  owner = @owner(function)
+  module = @modules[owner]
   if module.lifecycle.status is :failed(error) { fail error.value }
   index = function.index - module.bases.function
+  @prefetch_surroundings(owner, index)
   @machine.install(
     function,
     module.image.body(index),
@@ -196,6 +195,7 @@ fn Runtime.decode(edit self, function: FunctionId) fails Error {
     fail :malformed(Malformed { module: member.module, function: member.name, defect })
   }
 
+  @prefetch_sources(owner, @machine.last_imports())
   if index != module.image.setup_index() {
     caller = if @machine.depth() > 0 { @running_function() } else { none }
     @records.push(:decoded(function, caller))
@@ -203,10 +203,14 @@ fn Runtime.decode(edit self, function: FunctionId) fails Error {
 }
 
 fn Runtime.running_function(self) -> FunctionId { @machine.function_at(@machine.depth() - 1) }
-fn Runtime.running_module(self) -> ModuleId { @owners[@running_function().index] }
+fn Runtime.running_module(self) -> ModuleId { @owner(@running_function()) }
+
+inline fn Runtime.owner(self, function: FunctionId) -> ModuleId {
+  ModuleId(@machine.owner(function))
+}
 
 fn Runtime.function_member(self, function: FunctionId) -> Member {
-  owner = @owners[function.index]
+  owner = @owner(function)
   name = @modules[owner].image.function_name(function.index - @modules[owner].bases.function)
   Member { module: @name(owner), name: names.text(name) }
 }

@@ -99,7 +99,7 @@ fn Runtime.finish_setup(edit self, take finished: Pending) fails Error {
 
   // With nothing pending, no module that has been started can fail any more.
   if @pending.is_empty() {
-    @provisional.clear()
+    @machine.keep_provisional_links()
     @edges.clear()
   }
 

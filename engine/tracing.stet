@@ -58,7 +58,7 @@ inline fn Runtime.edge_names(self, edge: Edge) -> Import {
 }
 
 inline fn Runtime.use_names(self, use: ImportUse) -> Use {
-  importer = @modules[@owners[use.function.index]]
+  importer = @modules[@owner(use.function)]
   entry = importer.image.imported(use.index)
   Use {
     function: @function_member(use.function),

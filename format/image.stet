@@ -3,6 +3,7 @@
 // Opening a module checks its tables, and keeps only each entry's offset and each export's hash. An
 // entry is read again when it's wanted, and a function's body isn't looked at until then.
 
+import ./memory
 import ./names
 import ./wire { Defect, Scope, Symbol }
 
@@ -31,7 +32,8 @@ pub type Image {
   pub readonly dependency_count: Size = 0,
   pub readonly scope: Scope = Scope { variables: 0, functions: 0, imports: 0 },
   pub readonly export_hashes: List<u32> = [],
-  offsets: Offsets = Offsets {},  // In the order of the bytes, but with the setup as a function.
+  // In the order of the bytes, but with the setup as a function, and each export's symbol after it.
+  offsets: Offsets = Offsets {},
 } where bytes.size >= header_size
 
 // Reads only the header.
@@ -50,7 +52,7 @@ pub fn Image.open(edit self) fails Defect {
 
   @prefetch()
   tables = read_tables(@bytes)
-  @offsets = Offsets.pack(tables.offsets, @bytes.size)
+  @offsets = Offsets.pack(tables.offsets)
   @export_hashes = copy tables.export_hashes[..]
   (@forwards_any, @dependency_count, @scope) =
     (tables.forwards_any, tables.dependencies, tables.scope)
@@ -59,6 +61,32 @@ pub fn Image.open(edit self) fails Defect {
 // Each function's entry says where the next one is, so without this they'd be fetched one by one.
 pub fn Image.prefetch(self) {
   for at in 0..min(@bytes.size, 16_384) by 64 { @bytes.prefetch(at) }
+}
+
+pub inline fn Image.prefetch_tables(self) {
+  memory.prefetch(@export_hashes, 0, @export_hashes.size, 16, 3)
+  memory.prefetch(@offsets.packed, 0, @offsets.packed.size, 64, 5)
+}
+
+pub inline fn Image.prefetch_imports(self) {
+  end = @offsets.get(@dependency_count + @scope.imports)
+  memory.prefetch(@bytes, @offsets.get(@dependency_count), end, 64, 7)
+}
+
+pub inline fn Image.prefetch_variable(self, index: Size) {
+  at = @offsets.get(@dependency_count + @scope.imports + index)
+  memory.prefetch(@bytes, at, at + 32, 64, 1)
+}
+
+pub inline fn Image.prefetch_function(self, index: Size, with_body: Bool) {
+  at = @offsets.get(@first_function() + index)
+  end = if index < @setup_index() {
+    @offsets.get(@first_function() + index + 1)
+  } else {
+    @bytes.size
+  }
+
+  memory.prefetch(@bytes, at, if with_body { end } else { at + 32 }, 64, 5)
 }
 
 pub inline fn Image.dependency(self, index: Size) -> Dependency {
@@ -101,10 +129,10 @@ pub inline fn Image.body(self, index: Size) -> [u8] {
 pub inline fn Image.exported(self, position: Size) -> Export {
   from self
 
-  var at = @offsets.get(@first_function() + @scope.functions + 1 + position)
-  name = @field(edit at)
-  symbol = wire.symbol_of(u64(@size(edit at))) else panic("symbols are checked on opening")
-  Export { name, symbol }
+  entry = @first_function() + @scope.functions + 1 + position * 2
+  var at = @offsets.get(entry)
+  symbol = wire.symbol_of(u64(@offsets.get(entry + 1))) else panic("symbols are checked on opening")
+  Export { name: @field(edit at), symbol }
 }
 
 // A name can be exported more than once. `hash` is the name's.
@@ -169,11 +197,13 @@ inline fn Image.field(self, edit at: Size) -> [u8] {
   @bytes[at - size..at]
 }
 
-// Numbers that each take as few bytes as the module's size needs, which is usually two.
+// Numbers that each take as few bytes as the largest needs, which is usually two.
 type Offsets { packed: List<u8> = [], width: Width = 1 }
 type Width = u8 where 1 <= it <= 8
 
-inline fn Offsets.pack(offsets: [Size], largest: Size) -> Offsets {
+inline fn Offsets.pack(offsets: [Size]) -> Offsets {
+  var largest: Size = 0
+  for offset in offsets { largest = max(largest, offset) }
   width = max(1, u64(largest).bit_width().ceil_div(8))
   var packed = List.filled(offsets.size * width + 8, u8(0))
   for index, offset in offsets { packed.store_le64(index * width, u64(offset)) }
@@ -195,7 +225,7 @@ data Tables {
 // No list is sized by a count from the input, so a false count just runs out of bytes.
 simd fn read_tables(bytes: [u8]) -> Tables fails Defect {
   var at: Size = header_size, offsets = List<Size>(), forwards_any = false
-  offsets.reserve(128)
+  offsets.reserve(192)
   dependencies = wire.read_size(bytes, edit at)
   for _ in 0..dependencies {
     offsets.push(at)
@@ -234,7 +264,9 @@ simd fn read_tables(bytes: [u8]) -> Tables fails Defect {
     name = read_name(bytes, edit at)
     if is_before(bytes, name, previous) { fail :unsorted_exports }  // A search could miss a name.
     previous = name
-    if not scope.has_number(wire.read_number(bytes, edit at)) { fail :unknown_symbol }
+    symbol = wire.read_number(bytes, edit at)
+    if not scope.has_number(symbol) { fail :unknown_symbol }
+    offsets.push(Int(symbol))
     export_hashes.push(names.hash(bytes[name.start..name.end]))
   }
 

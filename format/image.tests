@@ -111,9 +111,10 @@ test "a setup can't be exported or loaded as a function" {
   built.set_setup([:load(0, :function(0)), :ret(0)])
   image = opened(built.to_bytes())
   var decoded = Code()
-  expect decoded.append(image.body(0), image.scope, Bases {
+  expect decoded.append(image.body(0), 0, image.scope, Bases {
     slot: 0,
     function: 0,
+    link: 0,
   }) fails :unknown_symbol
 
   built.export_as("again", :function(0))

@@ -5,7 +5,7 @@ part of runtime
 // `route` has the modules that the read went through, ending with the variable's owner.
 fn Runtime.empty_slot_error(self, route: [ModuleId], slot: Size) -> Error {
   owner = route[route.size - 1]
-  variable = @variable_member(owner, slot)
+  variable = @binding_member(Binding { owner, place: :slot(slot) })
   first = @pending.find_where(pending => pending.module == owner) else return :unset(variable)
 
   // The owner's setup led to this read, so the way from there to here and back is the cycle.

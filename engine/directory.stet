@@ -18,6 +18,11 @@ pub inline fn Directory.name(self, position: Size) -> Str {
   @text[@ends[position]..@ends[position + 1]]
 }
 
+pub inline fn Directory.prefetch_name(self, position: Size) {
+  @text.bytes.prefetch(@ends[position])
+  @text.bytes.prefetch(@ends[position + 1] - 1)
+}
+
 pub inline fn Directory.find(self, name: [u8]) -> u32? {
   tag = names.hash(name) | 1
   var at = Int(tag >> 1)

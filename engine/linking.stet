@@ -6,11 +6,17 @@ part of runtime
 // schedules it, and the machine stops here again afterward.
 fn Runtime.link_import(edit self, link: Size) fails Error {
   importer = @running_module()
-  use = ImportUse { function: @running_function(), index: link - @modules[importer].bases.link }
-  source = @import_source(importer, use.index)
-  binding = @usable_binding(source, :imported(importer, use.index), :used(use)) else return
+  index = link - @modules[importer].bases.link
+  source = @import_source(importer, index)
+  use = ImportUse {
+    function: @running_function(),
+    edge: Edge { importer, dependency: source },
+    index,
+  }
+
+  binding = @usable_binding(source, :imported(importer, index), :used(use)) else return
   @machine.link(link, binding.place)
-  @records.push(:linked(use, binding.place, binding.owner))
+  @record_link(use, binding)
 }
 
 // A name from the host, or that of a module's import.
@@ -24,7 +30,7 @@ inline fn Runtime.wanted_name(self, wanted: Wanted) -> [u8] {
 }
 
 // Returns a binding that has a value, and always will, or none if it had to schedule a setup.
-fn Runtime.usable_binding(edit self, source: ModuleId, wanted: Wanted, cause: Cause) -> Binding?
+fn Runtime.usable_binding(edit self, source: ModuleId, wanted: Wanted, cause: Demand) -> Binding?
     fails Error {
   @prefetch_exports(source)
 

@@ -56,3 +56,8 @@ inline fn Runtime.prefetch_sources(self, id: ModuleId, imports: u64) {
     @modules.prefetch(Int(source))
   }
 }
+
+// Most of the modules that a trace names are those of decoded functions and of links' targets.
+inline fn Runtime.prefetch_module_names(self, record: Record) {
+  if record is :decoded(id, _) | :linked(_, id) { @directory.prefetch_name(Int(id)) }
+}

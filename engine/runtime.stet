@@ -39,7 +39,7 @@ pub unique type Runtime {
   pending: List<Pending> = [],  // Outermost first. It's empty between the host's calls.
   edges: List<Edge> = [],  // The imports that were visited since nothing was last pending.
   route: List<ModuleId> = [],  // Only kept to save allocating it for each link.
-  records: List<Record> = [],
+  trace: Trace = Trace {},
 }
 
 // The host's direct reference to an export. Use it only with the runtime that made it.
@@ -171,7 +171,7 @@ fn Runtime.open(edit self, id: ModuleId) fails Error {
   module.first_dependency = @dependencies.size
   @dependencies.grow_by(module.image.dependency_count, none)
   module.is_open = true
-  @records.push(:opened(id))
+  @trace.records.push(:opened(id))
 }
 
 fn Runtime.enter(edit self, function: FunctionId, arguments: [Value]) fails Error {
@@ -198,7 +198,7 @@ fn Runtime.decode(edit self, function: FunctionId) fails Error {
   @prefetch_sources(owner, @machine.last_imports())
   if index != module.image.setup_index() {
     caller = if @machine.depth() > 0 { @running_function() } else { none }
-    @records.push(:decoded(function, caller))
+    @record_decode(function, caller)
   }
 }
 
@@ -209,23 +209,20 @@ inline fn Runtime.owner(self, function: FunctionId) -> ModuleId {
   ModuleId(@machine.owner(function))
 }
 
-fn Runtime.function_member(self, function: FunctionId) -> Member {
-  owner = @owner(function)
-  name = @modules[owner].image.function_name(function.index - @modules[owner].bases.function)
-  Member { module: @name(owner), name: names.text(name) }
-}
-
-fn Runtime.variable_member(self, owner: ModuleId, slot: Size) -> Member {
-  module = @modules[owner]
-  name = module.image.variable_name(module.bases.variable_in(slot))
-  Member { module: @name(owner), name: names.text(name) }
+inline fn Module.name_of(self, place: Place) -> [u8] {
+  match place {
+    :slot(slot) => @image.variable_name(@bases.variable_in(slot))
+    :function(function) => @image.function_name(function.index - @bases.function)
+  }
 }
 
 fn Runtime.binding_member(self, binding: Binding) -> Member {
-  match binding.place {
-    :slot(slot) => @variable_member(binding.owner, slot)
-    :function(function) => @function_member(function)
-  }
+  name = names.text(@modules[binding.owner].name_of(binding.place))
+  Member { module: @name(binding.owner), name }
+}
+
+fn Runtime.function_member(self, function: FunctionId) -> Member {
+  @binding_member(Binding { owner: @owner(function), place: :function(function) })
 }
 
 fn Runtime.fault_in(self, function: FunctionId, fault: Fault) -> Error {

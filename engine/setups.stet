@@ -14,22 +14,22 @@ data Pending {
   route: Route? = none,  // Set if it was demanded because a name passes through it.
 }
 
-// If the dependency fails, so does the importer.
+// A module and one that it imports.
 data Edge { importer: ModuleId, dependency: ModuleId }
 
 // The modules that a name passes through, of which the first `done` have been demanded.
-data Route { modules: List<ModuleId>, cause: Cause, done: Size = 0 }
+data Route { modules: List<ModuleId>, cause: Demand, done: Size = 0 }
 
 // Returns true if the module's exports can be looked at now. If it's dormant, this schedules its
 // setup and returns false, so run and then ask again.
-fn Runtime.demand(edit self, id: ModuleId, cause: Cause) -> Bool fails Error {
+fn Runtime.demand(edit self, id: ModuleId, cause: Demand) -> Bool fails Error {
   match @modules[id].lifecycle.status {
     :waiting | :running | :ready => true
     :failed(error) => fail error.value
     :dormant => {
       @modules[id].lifecycle.wait_for_imports()
       @pending.push(Pending { module: id, call_depth: @machine.depth() })
-      @records.push(:needed(id, cause))
+      @record_need(id, cause)
       false
     }
   }
@@ -67,11 +67,11 @@ fn Runtime.walk_imports(edit self) fails Error {
 
 fn Runtime.visit_import(edit self, importer: ModuleId, dependency: ModuleId) fails Error {
   edge = Edge { importer, dependency }
-  if @modules[dependency].image.timing is :late { return @records.push(:deferred(edge)) }
+  if @modules[dependency].image.timing is :late { return @trace.records.push(:deferred(edge)) }
 
   @edges.push(edge)
   if @modules[dependency].lifecycle.status is :waiting | :running {
-    @records.push(:circular(edge))
+    @trace.records.push(:circular(edge))
   } else {
     _ = @demand(dependency, :imported_by(importer))
   }
@@ -87,7 +87,7 @@ inline fn Runtime.dependency(edit self, importer: ModuleId, index: Size) -> Modu
 
 fn Runtime.start_setup(edit self, id: ModuleId) fails Error {
   @modules[id].lifecycle.start_setup()
-  @records.push(:started(id))
+  @trace.records.push(:started(id))
   setup = @modules[id].bases.function_id(@modules[id].image.setup_index())
   @enter(setup, [])
 }
@@ -95,7 +95,7 @@ fn Runtime.start_setup(edit self, id: ModuleId) fails Error {
 fn Runtime.finish_setup(edit self, take finished: Pending) fails Error {
   edit module = @modules[finished.module]
   module.lifecycle.finish_setup()
-  @records.push(:finished(finished.module))
+  @trace.records.push(:finished(finished.module))
 
   // With nothing pending, no module that has been started can fail any more.
   if @pending.is_empty() {
@@ -116,7 +116,7 @@ fn Runtime.fail_pending(edit self, error: Error) {
   while failing.pop() is some(id) {
     if not @modules[id].lifecycle.mark_failed(shared_error) { continue }
     if importers.get(id) is some(edges) { failing.extend(edges.map(edge => edge.importer)) }
-    @records.push(:failed(id))
+    @trace.records.push(:failed(id))
 
     // Another module may have been handed one of these functions, and mustn't run it now.
     module = @modules[id]

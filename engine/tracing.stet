@@ -1,8 +1,9 @@
-// The trace is kept as numbers, and is only given its names when the host takes it.
+// The trace is kept in a compact form, and only becomes Events when the host takes it.
 
 part of runtime
 
-// These stand for the cases of Event and Reason that have the same names.
+// These stand for the cases of Event and Reason that have the same names. A function's, variable's
+// or import's name is in `record_names`, since it's cheap to copy just when it has been used.
 type Record =
   | needed(ModuleId, Cause)
   | opened(ModuleId)
@@ -11,22 +12,79 @@ type Record =
   | started(ModuleId)
   | finished(ModuleId)
   | failed(ModuleId)
-  | decoded(FunctionId, FunctionId?)
-  | linked(ImportUse, Place, ModuleId)
+  | decoded(ModuleId, ModuleId?)  // The modules of the function and its caller.
+  | linked(Edge, ModuleId)        // The import, and the module that it leads to.
 
-type Cause = host | imported_by(ModuleId) | used(ImportUse)
+type Cause = host | imported_by(ModuleId) | used(Edge)
 
-// A function's use of its module's import at `index`.
-data ImportUse { function: FunctionId, index: Size }
+// Why a module is demanded. A use is by this function, of its module's import at `index`.
+type Demand = host | imported_by(ModuleId) | used(ImportUse)
+data ImportUse { function: FunctionId, edge: Edge, index: Size }
+
+type Trace { records: List<Record> = [], names: List<u8> = [], name_ends: List<Size> = [] }
+
+inline fn Trace.add_name(edit self, name: [u8]) {
+  @names.extend(name)
+  @name_ends.push(@names.size)
+}
+
+fn Runtime.record_need(edit self, id: ModuleId, demand: Demand) {
+  cause: Cause = match demand {
+    :host => :host
+    :imported_by(importer) => :imported_by(importer)
+    :used(use) => {
+      @record_use(use)
+      :used(use.edge)
+    }
+  }
+
+  @trace.records.push(:needed(id, cause))
+}
+
+inline fn Runtime.record_decode(edit self, function: FunctionId, caller: FunctionId?) {
+  owner = @record_function(function)
+  caller_owner = if caller is some(known) { @record_function(known) } else { none }
+  @trace.records.push(:decoded(owner, caller_owner))
+}
+
+inline fn Runtime.record_link(edit self, use: ImportUse, binding: Binding) {
+  @record_use(use)
+  @trace.add_name(@modules[binding.owner].name_of(binding.place))
+  @trace.records.push(:linked(use.edge, binding.owner))
+}
+
+inline fn Runtime.record_use(edit self, use: ImportUse) {
+  module = @modules[use.edge.importer]
+  @trace.add_name(module.name_of(:function(use.function)))
+  @trace.add_name(module.image.imported(use.index).name)
+}
+
+// Returns the function's module.
+inline fn Runtime.record_function(edit self, function: FunctionId) -> ModuleId {
+  owner = @owner(function)
+  @trace.add_name(@modules[owner].name_of(:function(function)))
+  owner
+}
 
 // Returns what has happened since the last call of this, oldest first.
 pub fn Runtime.take_trace(edit self) -> List<Event> {
-  @records.take().map(record => @event(record))
+  Trace { records, names: bytes, name_ends } = replace(edit @trace, Trace {})
+  for record in records { @prefetch_module_names(record) }
+  var reader = NameReader { text: names.text(bytes), ends: name_ends }
+  records.map(record => @event(record, edit reader))
 }
 
-inline fn Runtime.event(self, record: Record) -> Event {
+type NameReader { text: Str, ends: [Size], at: Size = 0, count: Size = 0 }
+
+inline fn Runtime.next_member(self, id: ModuleId, edit reader: NameReader) -> Member {
+  start = replace(edit reader.at, reader.ends[reader.count])
+  reader.count += 1
+  Member { module: @name(id), name: reader.text[start..reader.at] }
+}
+
+inline fn Runtime.event(self, record: Record, edit reader: NameReader) -> Event {
   match record {
-    :needed(id, cause) => :needed(Need { module: @name(id), reason: @reason(cause) })
+    :needed(id, cause) => :needed(Need { module: @name(id), reason: @reason(cause, edit reader) })
     :opened(id) => :opened(@name(id))
     :deferred(edge) => :deferred(@edge_names(edge))
     :circular(edge) => :circular(@edge_names(edge))
@@ -36,20 +94,23 @@ inline fn Runtime.event(self, record: Record) -> Event {
       :failed(error) = @modules[id].lifecycle.status else panic("a module fails for good")
       :failed(Failure { module: @name(id), error })
     }
-    :decoded(function, caller) => :decoded(FirstCall {
-      function: @function_member(function),
-      caller: caller.map(known => @function_member(known)),
-    })
-    :linked(use, place, owner) =>
-      :linked(Linking { use: @use_names(use), target: @binding_member(Binding { owner, place }) })
+    :decoded(owner, caller_owner) => {
+      function = @next_member(owner, edit reader)
+      caller = if caller_owner is some(id) { @next_member(id, edit reader) } else { none }
+      :decoded(FirstCall { function, caller })
+    }
+    :linked(edge, owner) => {
+      use = @next_use(edge, edit reader)
+      :linked(Linking { use, target: @next_member(owner, edit reader) })
+    }
   }
 }
 
-inline fn Runtime.reason(self, cause: Cause) -> Reason {
+inline fn Runtime.reason(self, cause: Cause, edit reader: NameReader) -> Reason {
   match cause {
     :host => :host
     :imported_by(importer) => :imported_by(@name(importer))
-    :used(use) => :used(@use_names(use))
+    :used(edge) => :used(@next_use(edge, edit reader))
   }
 }
 
@@ -57,14 +118,7 @@ inline fn Runtime.edge_names(self, edge: Edge) -> Import {
   Import { importer: @name(edge.importer), module: @name(edge.dependency) }
 }
 
-inline fn Runtime.use_names(self, use: ImportUse) -> Use {
-  importer = @modules[@owner(use.function)]
-  entry = importer.image.imported(use.index)
-  Use {
-    function: @function_member(use.function),
-    imported: Member {
-      module: names.text(importer.image.dependency(entry.dependency).name),
-      name: names.text(entry.name),
-    },
-  }
+inline fn Runtime.next_use(self, edge: Edge, edit reader: NameReader) -> Use {
+  function = @next_member(edge.importer, edit reader)
+  Use { function, imported: @next_member(edge.dependency, edit reader) }
 }

@@ -22,19 +22,19 @@ pub inline fn run(
 
   var at = start
   loop {
-    word = code.load_le64(at)
-    (to, a, b) = (u8.wrap(word >> 8), u8.wrap(word >> 16), u8.wrap(word >> 24))
-    match u8.wrap(word) {
+    op = code[at..at + 8]
+    (to, a, b) = (op[1], op[2], op[3])
+    match op[0] {
       ops.nil => {
         tags[to] = cells.nil
         at += 2
       }
       ops.false_ | ops.true_ => {
-        (tags[to], numbers[to]) = (cells.bool, Int(u8.wrap(word) == ops.true_))
+        (tags[to], numbers[to]) = (cells.bool, Int(op[0] == ops.true_))
         at += 2
       }
       ops.int => {
-        (tags[to], numbers[to]) = (cells.int, Int(i32.wrap(word >> 16)))
+        (tags[to], numbers[to]) = (cells.int, Int(i32.wrap(op.load_le32(2))))
         at += 6
       }
       ops.wide_int => {
@@ -48,11 +48,11 @@ pub inline fn run(
       }
       ops.long_text => {
         tags[to] = cells.text
-        set_long(edit stack_texts, base + to, long_texts[ops.operand(word)])
+        set_long(edit stack_texts, base + to, long_texts[ops.operand(op.load_le64(0))])
         at += 8
       }
       ops.load_function => {
-        (tags[to], numbers[to]) = (cells.function, ops.operand(word))
+        (tags[to], numbers[to]) = (cells.function, ops.operand(op.load_le64(0)))
         at += 8
       }
       ops.move => {
@@ -62,7 +62,7 @@ pub inline fn run(
         at += 3
       }
       ops.load => {
-        slot = slots[ops.operand(word)..ops.operand(word) + ops.slot_size]
+        slot = slots[ops.operand(op.load_le64(0))..ops.operand(op.load_le64(0)) + ops.slot_size]
         (tag, number) = (slot[0], Int.wrap(slot.load_le64(1)))
         if tag == cells.empty { return at }
         (tags[to], numbers[to]) = (tag, number)
@@ -70,7 +70,7 @@ pub inline fn run(
         at += 8
       }
       ops.store => {
-        (slot, tag) = (ops.operand(word), tags[to])
+        (slot, tag) = (ops.operand(op.load_le64(0)), tags[to])
         var number = numbers[to]
         if (tag == cells.text) | (slots[slot] == cells.text) {
           position = if slots[slot] == cells.text {
@@ -117,8 +117,9 @@ pub inline fn run(
       }
       ops.less => {
         if not are_ints(tags[a], tags[b]) { return at }
-        (tags[to], numbers[to]) = (cells.bool, Int(numbers[a] < numbers[b]))
-        at += 4
+        is_less = numbers[a] < numbers[b]
+        (tags[to], numbers[to]) = (cells.bool, Int(is_less))
+        at = after_comparison(code, at + 4, to, is_less)
       }
       ops.equal => {
         tag = tags[a]
@@ -131,7 +132,7 @@ pub inline fn run(
         }
 
         (tags[to], numbers[to]) = (cells.bool, Int(is_equal))
-        at += 4
+        at = after_comparison(code, at + 4, to, is_equal)
       }
       ops.join => {
         stack_texts.join(
@@ -142,18 +143,26 @@ pub inline fn run(
         tags[to] = cells.text
         at += 4
       }
-      ops.jump => at = ops.operand(word)
+      ops.jump => at = ops.operand(op.load_le64(0))
       ops.jump_if => {
         if tags[to] != cells.bool { return at }
-        at = if numbers[to] != 0 { ops.operand(word) } else { at + 8 }
+        at = if numbers[to] != 0 { ops.operand(op.load_le64(0)) } else { at + 8 }
       }
       ops.jump_unless => {
         if tags[to] != cells.bool { return at }
-        at = if numbers[to] == 0 { ops.operand(word) } else { at + 8 }
+        at = if numbers[to] == 0 { ops.operand(op.load_le64(0)) } else { at + 8 }
       }
       else => return at
     }
   }
+}
+
+// A jump on a comparison's result usually comes next, and is made here to save dispatching it.
+inline fn after_comparison(code: [u8], at: Size, result: u8, is_true: Bool) -> Size {
+  word = code.load_le64(at)
+  kind = u16.wrap(word) -% u16(ops.with_operand(ops.jump_if, result, 0))
+  if kind > 1 { return at }
+  if is_true == (kind == 0) { ops.operand(word) } else { at + 8 }
 }
 
 inline fn are_ints(a: u8, b: u8) -> Bool { a == cells.int and b == cells.int }

@@ -175,3 +175,13 @@ test "each of a call's arguments arrives in its own register" {
   machine.define(second, 5, [:ret(u8(wanted))])
   expect machine.run() == :returned(arguments[wanted])
 }
+
+test "a jump after a comparison tests its own register, and the result is kept" {
+  (a, b, flag) = (each(1, 2), each(1, 2), each(u8(2), 3))
+  (compare, truth) = each((Instruction.less(2, 0, 1), a < b), (Instruction.equal(2, 0, 1), a == b))
+  (jump, jumps_on) =
+    each((Instruction.jump_if(flag, 4), true), (Instruction.jump_unless(flag, 4), false))
+  code: List<Instruction> = [:bool(3, true), compare, jump, :nil(2), :ret(2)]
+  is_taken = (truth or flag == 3) == jumps_on
+  expect result_of(code, [:int(a), :int(b)]) == if is_taken { Value.bool(truth) } else { :nil }
+}

@@ -146,11 +146,11 @@ pub inline fn run(
       ops.jump => at = ops.operand(op.load_le64(0))
       ops.jump_if => {
         if tags[to] != cells.bool { return at }
-        at = if numbers[to] != 0 { ops.operand(op.load_le64(0)) } else { at + 8 }
+        at = branch(numbers[to] != 0, ops.operand(op.load_le64(0)), at + 8)
       }
       ops.jump_unless => {
         if tags[to] != cells.bool { return at }
-        at = if numbers[to] == 0 { ops.operand(op.load_le64(0)) } else { at + 8 }
+        at = branch(numbers[to] == 0, ops.operand(op.load_le64(0)), at + 8)
       }
       else => return at
     }
@@ -162,7 +162,15 @@ inline fn after_comparison(code: [u8], at: Size, result: u8, is_true: Bool) -> S
   word = code.load_le64(at)
   kind = u16.wrap(word) -% u16(ops.with_operand(ops.jump_if, result, 0))
   if kind > 1 { return at }
-  if is_true == (kind == 0) { ops.operand(word) } else { at + 8 }
+  branch(is_true == (kind == 0), ops.operand(word), at + 8)
+}
+
+// The hint keeps this a branch, which the processor can guess. Otherwise the next operation would
+// have to wait for the condition.
+inline fn branch(is_taken: Bool, target: Size, next: Size) -> Size {
+  if is_taken { return target }
+  hint.cold_path()
+  next
 }
 
 inline fn are_ints(a: u8, b: u8) -> Bool { a == cells.int and b == cells.int }

@@ -48,7 +48,7 @@ pub fn Image.new(take bytes: List<u8>) -> Image fails Defect {
 }
 
 pub fn Image.open(edit self) fails Defect {
-  tested claim never panics
+  claim never panics
 
   @prefetch()
   tables = read_tables(@bytes)

@@ -190,6 +190,16 @@ inline fn highest_register(word: u32, size: Int) -> Int {
 
 inline fn access(opcode: u8, register: u8, symbol: u64, scope: Scope, bases: Bases) -> u64
     fails Defect {
+  // Code reads only what its module declares, and writes only its module's own variables.
+  claim if succeeds {
+    match symbol % 4 {
+      0 => Int(symbol / 4) < scope.variables
+      1 => Int(symbol / 4) < scope.functions and opcode != store
+      2 => Int(symbol / 4) < scope.imports and opcode != store
+      else => false
+    }
+  }
+
   if not scope.has_number(symbol) { fail :unknown_symbol }
   kind = symbol % 4
   if (opcode == store) & (kind != 0) { fail :read_only_symbol }

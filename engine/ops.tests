@@ -1,5 +1,5 @@
 import random
-import ../format/code { encode }
+import ../format/code { Instruction, encode }
 import ../tests/plain/decoder
 
 const scope = Scope { variables: 2, functions: 1, imports: 40 }
@@ -43,4 +43,32 @@ test "a body is refused just as the plain decoder refuses it" {
   }
 
   expect defects.size == 9  // Every defect that a body can have, and none.
+}
+
+// Follows the operations of a function that has only loads, stores and jumps, which take 8 bytes.
+test "decoded code stays inside its function and its module" (steps: List<(u8, u8)>) {
+  instructions = steps.map(((kind, number)) => match kind % 6 {
+    0 => Instruction.jump(number % (steps.size + 2))
+    1 => :jump_unless(0, number % (steps.size + 2))
+    2 => :load(0, :variable(number % 3))
+    3 => :load(0, :function(number % 2))
+    4 => :load(0, :imported(number % 41))
+    else => :store(:variable(number % 3), 0)
+  })
+
+  var decoded = Code()
+  bases = Bases { slot: 900, function: 50, link: 70 }
+  _ = decoded.append(encode(0, [:ret(0)]), 0, scope, bases)
+  start = header_size
+    + (decoded.append(encode(0, instructions + [:jump(0)]), 0, scope, bases) catch _ { return })
+  for at in start..decoded.used by 8 {
+    number = operand(decoded.bytes.load_le64(at))
+    expect match decoded.bytes[at] {
+      ops.jump | ops.jump_unless => start <= number < decoded.used and (number - start) % 8 == 0
+      ops.load | ops.store => number == 900 or number == 900 + slot_size
+      ops.load_function => number == 50
+      ops.load_import => 70 <= number < 110
+      else => false
+    }
+  }
 }

@@ -3,7 +3,6 @@
 // A value is a tag and a number, so writing one never has to release what was there. A text has its
 // content in a list at the side, which only the operations on texts look at.
 
-import hint
 import ./ops
 import ./texts { Held }
 import ./value { FunctionId, Value }
@@ -31,7 +30,6 @@ pub type StackTexts { held: List<Held> = [], has_long: Bool = false, joined: Lis
 pub fn Stack.new() -> Stack { Stack {} }
 
 pub fn Stack.grow_to(edit self, size: Size) {
-  hint.no_inline()
   @tags.grow_to(size, nil)
   @numbers.grow_to(size, 0)
 }
@@ -77,7 +75,6 @@ pub inline fn Stack.move_arguments(edit self, to: Size, source: Size, count: Siz
 }
 
 fn Stack.move_many(edit self, to: Size, source: Size, count: Size) {
-  hint.no_inline()
   @tags.copy_items(source, to, count)
   @numbers.copy_items(source, to, count)
   for offset in 0..count {
@@ -102,16 +99,12 @@ pub inline fn StackTexts.set(edit self, at: Size, take content: Held) {
   @held[at] = content
 }
 
-pub fn StackTexts.move(edit self, to: Size, source: Size) {
-  hint.no_inline()
-  @set(to, @held[source])
-}
+pub fn StackTexts.move(edit self, to: Size, source: Size) { @set(to, @held[source]) }
 
 // A register's value, and where it is on the stack.
 pub data Cell { tag: u8, number: Int, at: Size }
 
 pub fn StackTexts.join(edit self, to: Size, a: Cell, b: Cell) {
-  hint.no_inline()
   @joined.clear()
   @append(a)
   @append(b)

@@ -1,6 +1,5 @@
 // The hot loop, which runs the operations that need only one frame's registers and the slots.
 
-import hint
 import ./cells { Cell, SlotTexts, StackTexts, window_size }
 import ./ops
 import ./texts { Held }
@@ -146,11 +145,11 @@ pub inline fn run(
       ops.jump => at = ops.operand(op.load_le64(0))
       ops.jump_if => {
         if tags[to] != cells.bool { return at }
-        at = branch(numbers[to] != 0, ops.operand(op.load_le64(0)), at + 8)
+        at = if numbers[to] != 0 { ops.operand(op.load_le64(0)) } else { at + 8 }
       }
       ops.jump_unless => {
         if tags[to] != cells.bool { return at }
-        at = branch(numbers[to] == 0, ops.operand(op.load_le64(0)), at + 8)
+        at = if numbers[to] == 0 { ops.operand(op.load_le64(0)) } else { at + 8 }
       }
       else => return at
     }
@@ -162,33 +161,20 @@ inline fn after_comparison(code: [u8], at: Size, result: u8, is_true: Bool) -> S
   word = code.load_le64(at)
   kind = u16.wrap(word) -% u16(ops.with_operand(ops.jump_if, result, 0))
   if kind > 1 { return at }
-  branch(is_true == (kind == 0), ops.operand(word), at + 8)
-}
-
-// The hint keeps this a branch, which the processor can guess. Otherwise the next operation would
-// have to wait for the condition.
-inline fn branch(is_taken: Bool, target: Size, next: Size) -> Size {
-  if is_taken { return target }
-  hint.cold_path()
-  next
+  if is_true == (kind == 0) { ops.operand(word) } else { at + 8 }
 }
 
 inline fn are_ints(a: u8, b: u8) -> Bool { a == cells.int and b == cells.int }
 
-// The operations on texts are kept out of the loop, which leaves it the processor's registers.
-
 fn set_short(edit stack_texts: StackTexts, to: Size, padded: [u8], size: u8) {
-  hint.no_inline()
   stack_texts.set(to, Held.of_padded(padded, size))
 }
 
 fn set_long(edit stack_texts: StackTexts, to: Size, content: Frozen<Text>) {
-  hint.no_inline()
   stack_texts.set(to, :long(content))
 }
 
 fn load_text(edit stack_texts: StackTexts, to: Size, slot_texts: SlotTexts, position: Int) {
-  hint.no_inline()
   stack_texts.set(to, slot_texts.get(position))
 }
 
@@ -199,13 +185,11 @@ fn store_text(
   source: Cell,
   stack_texts: StackTexts,
 ) -> Int {
-  hint.no_inline()
   if source.tag == cells.text { return slot_texts.set(position, stack_texts.get(source.at)) }
   if position is some(replaced) { slot_texts.remove(replaced) }
   source.number
 }
 
 fn same_text(stack_texts: StackTexts, a: Size, b: Size) -> Bool {
-  hint.no_inline()
   stack_texts.get(a).bytes() == stack_texts.get(b).bytes()
 }

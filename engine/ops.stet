@@ -5,7 +5,6 @@
 // function's operations follow its header, which is a byte for its arity, two for its frame's size
 // and four for its module.
 
-import arrays
 import leb128
 import ../format/wire { Defect, Scope }
 import ./value { FunctionId }
@@ -107,7 +106,7 @@ pub fn Code.append(edit self, body: [u8], owner: u32, scope: Scope, bases: Bases
 }
 
 // The size of each instruction that has only registers, or else 0.
-const plain_sizes: [u8; 256] = arrays.filled_by(opcode => match u8(opcode) {
+const plain_sizes: List<u8> = List.filled_by(256, opcode => match u8(opcode) {
   ops.nil | ops.false_ | ops.true_ | ops.ret | ops.throw => 2
   ops.move => 3
   ops.add..=ops.join | ops.call => 4

@@ -1,7 +1,6 @@
 // The fields that a module's tables and its code both use, and the ways that bytes can be wrong.
 
 import cursor
-import hint
 import leb128
 
 // Why a module's bytes were refused.
@@ -80,7 +79,6 @@ pub inline fn read_number(bytes: [u8], edit at: Size) -> u64 fails Defect {
 
 // Returns the varint that the bytes begin with, and its size.
 fn read_long_number(bytes: [u8]) -> (u64, Size) fails Defect {
-  hint.no_inline()
   var input = cursor.new(bytes)
   number = input.varint() catch error { fail defect_of(error) }
   (number, input.position())

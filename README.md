@@ -82,26 +82,43 @@ A module's bytes are `LZLK`, the version 1, and a flag that says it's late. Five
 | Exports, sorted by name | A name, and a symbol: 4 times its position, plus 0 for a variable, 1 for a function or 2 for an import |
 
 ## Speed
-These are from bench/main.stet, on one core of a shared machine.
+These are from one core of a shared machine, where they vary by a fifth from run to run.
+
+bench/application/main.stet starts an application of 20,000 modules (128 MB), which import through package indexes, and makes 100,000 calls by name. Those decode 108,000 functions, link 142,000 imports and run 62 million instructions. A round takes about 0.9 s:
 
 | | |
 |-|-:|
-| Adding 20,000 modules that are in memory, with a million functions in 184 MB | 5 ms |
-| The first call, if they're all late | 0.04 ms |
-| The first call, if they all have to be set up | 100 ms |
-| Looking up, decoding and calling every function | 1.7 s |
-| A loop of four instructions that reads its own variable, or an imported one | 11 ns a pass |
-| Linking every name of a module that forwards 20,000 others | 20 ms |
-| Linking a name through a chain of 200,000 modules | 0.3 s |
+| Copying and adding the modules | 35 ms |
+| The entry point, which sets up most of them | 60 ms |
+| The 100,000 calls | 730 ms |
+| Taking the trace's 366,000 events | 55 ms |
 
-Each import follows its own chain of forwards, once.
+bench/main.stet times other shapes:
+
+| | |
+|-|-:|
+| Adding 20,000 modules that are in memory, with a million functions in 184 MB | 4 ms |
+| The first call, if they're all late | 0.04 ms |
+| The first call, if they all have to be set up | 40 ms |
+| Looking up, decoding and calling every function | 0.75 s |
+| A loop of four instructions that reads its own variable, or an imported one | 9 ns a pass |
+| Linking every name of a module that forwards 20,000 others | 15 ms |
+| Linking a name through a chain of 200,000 modules | 0.12 s |
+
+A module that forwards others in bulk gets an index of their names, up to six levels deep, the second time that it's searched. Names are found by a hash that isn't secret, so modules could be written to make lookups slow.
+
+package.counts has the application's branch counts, which only affect speed. To take them again, run `stet build bench/application/main.stet -o tmp/app --profile --for-package -- tmp/app 2`.
 
 ## What's proved and what's tested
 **Proved:**
-- Reading a module's header, its tables or a function's body can't panic, whatever the bytes are.
-- Code that the decoder accepts can't jump out of its function or run past its end, loads only what its module declares, and stores only into that module's own variables. That it accepts valid code is only tested.
+- Reading a module's header or checking its tables can't panic, whatever the bytes are.
+- The decoder's check of a load or a store passes only what the module declares, and only stores into that module's own variables. Turning that into the right slot is only tested.
 - None of the methods that change a module's status moves it backward, or replaces its first error.
 
 **Checked on every call:** a setup only starts if its module is waiting for it, so a second start would panic and not run.
 
-**Only tested:** the order of setups, who a failure reaches, live links, forwarding and ambiguity, the cycle that's named, the trace and the interpreter. Besides the examples, 2,000 random programs have to give the same answers and order of setups as a plain model, with every reported cycle a real one. A sample module is also run with each byte changed to every value, apart from those that make an endless loop.
+**Only tested:** that decoding a function's body can't panic, that decoded code can't jump out of its function or run past its end, reading a table's entries after they've been checked, the order of setups, who a failure reaches, live links, forwarding and ambiguity, the cycle that's named, the trace and the interpreter.
+- 2,000 random programs have to give the same answers and order of setups as a plain model, with every reported cycle a real one.
+- Another 2,000, some with damaged or missing modules, have to give the same answers, errors and trace as the untuned runtime in tests/plain/.
+- 100,000 random bodies have to be accepted or refused just as they are by the decoder in tests/plain/. That decoder is proved not to panic and to keep code inside its function and module, but the package doesn't run it.
+- A sample module is run with each byte changed to every value, apart from those that make an endless loop.

@@ -15,7 +15,7 @@ import ./machine { Machine, Place }
 import ./ops { Bases }
 import ./value { Fault, FunctionId, Value }
 
-// Stops a runaway recursion at 64 MB of registers.
+// Stops a runaway recursion at about 4 million registers.
 pub const default_max_registers = 1 << 22
 
 type ModuleId = index of Runtime.modules

@@ -4,6 +4,7 @@
 - **Who asks for a late setup?** Taken to be the module itself, for all of its importers. An importer can't defer a module that didn't ask.
 - **What are "two different sources"?** Taken to be two different variables or functions. One variable that arrives by two routes isn't ambiguous.
 - **What does the bytecode compute with?** The spec doesn't say. It has nil, Bools, 64-bit integers, text and functions. It has no lists or objects, can't catch an error, and can't call the host.
+- **May the package use a port?** Two runtimes with the same history can only be told apart by something from outside, so `Runtime()` draws a random number. A project that already uses the package has to add `may use Random` to its entry, and `read` can now fail.
 
 ## Rules that must always hold
 1. A module's setup never runs twice.
@@ -13,6 +14,7 @@
 5. I never get a value from an export that isn't initialized. I get an error that names the cycle.
 6. A name that's forwarded from two different sources is reported as ambiguous, and never picked for me.
 7. Damaged bytes give me an error, and never crash my program.
+8. A link or a function from another runtime gives me an error, and never some other module's value.
 
 ## Other rules
 - An import of a module that's missing or malformed fails the importer's setup for good, even if the module is added afterward. The host's own request for a missing module can be tried again.

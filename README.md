@@ -2,7 +2,7 @@
 
 A bytecode module runtime, as a Stet package, that does each piece of work on first use. Adding a module reads six bytes of it. A function is decoded when it's first called. An import is linked when it's first read, by rewriting the instruction to point at the exporter's slot, so it stays live and costs the same as a module's own variable.
 
-Add it to your project with `stet add PATH_TO_THIS_FOLDER local/lazylink`.
+Add it to your project with `stet add PATH_TO_THIS_FOLDER local/lazylink`, and put `may use Random` below its entry in your package.stet.
 
 ```stet
 import local/lazylink { ModuleBuilder, Runtime }
@@ -55,7 +55,7 @@ demo/main.stet also shows forwarding, a cycle and an ambiguous name. Build it wi
 |-|-|
 | `add(name, builder)`, `add_bytes(name, bytes)` | Add modules, in any order. |
 | `call(module, name, arguments)`, `get(module, name)` | Use an export, after any setups that it needs. |
-| `link(module, name)`, `read(link)`, `call_function(id, arguments)` | Look a name up once, and use it many times. A link or a function only means something to the runtime that it came from. |
+| `link(module, name)`, `read(link)`, `call_function(id, arguments)` | Look a name up once, and use it many times. Another runtime's link is refused with `:foreign_link`, and its function with `:foreign_function`, even as an argument. To tell them apart, each runtime draws a 63-bit number from `Random`, which is the only port that the package uses. |
 | `initialize(module)`, `status(module)` | Run a module's setup now, and ask how it went. |
 | `take_trace()` | Returns the events since it was last called, as values that also print. |
 

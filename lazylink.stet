@@ -22,7 +22,6 @@ pub type Instruction = code.Instruction
 pub type Symbol = wire.Symbol
 
 // Running them.
-pub type Runtime = runtime.Runtime
 pub type Link = runtime.Link
 pub type Status = lifecycle.Status
 pub type Value = value.Value
@@ -49,3 +48,57 @@ pub type Import = events.Import
 pub type Failure = events.Failure
 pub type FirstCall = events.FirstCall
 pub type Linking = events.Linking
+
+// Stops a runaway recursion at about 4 million registers.
+const default_max_registers = 1 << 22
+
+// The engine uses no port, so this gives it the random number that marks its links and functions.
+pub unique type Runtime { engine: runtime.Runtime }
+
+// `max_registers` limits the registers of all the calls that are in progress at once.
+pub fn Runtime.new(max_registers: Size = default_max_registers) -> Runtime uses Random {
+  Runtime { engine: runtime.Runtime(max_registers, origin: Random.below(Int.max_value())) }
+}
+
+pub fn Runtime.add(edit self, name: Str, built: ModuleBuilder) fails Error {
+  @add_bytes(name, built.to_bytes())
+}
+
+// Checks only the module's header. Modules can be added in any order, and between any two calls.
+pub fn Runtime.add_bytes(edit self, name: Str, take bytes: List<u8>) fails Error {
+  @engine.add_bytes(name, bytes)
+}
+
+// Sets a module up, after the modules that it imports, unless that's been done.
+pub fn Runtime.initialize(edit self, module: Str) fails Error { @engine.initialize(module) }
+
+// Returns none if there's no such module. The host never sees one that's waiting or running.
+pub fn Runtime.status(self, module: Str) -> Status? { @engine.status(module) }
+
+// Returns an export's current value. Like `call`, it first sets up the modules that it needs.
+pub fn Runtime.get(edit self, module: Str, name: Str) -> Value fails Error {
+  @engine.get(module, name)
+}
+
+// Does all that `get` does, but returns a reference to the export in place of its value.
+pub fn Runtime.link(edit self, module: Str, name: Str) -> Link fails Error {
+  @engine.link(module, name)
+}
+
+// Returns a linked export's current value, with no lookup. Only another runtime's link fails.
+pub fn Runtime.read(self, link: Link) -> Value fails Error { @engine.read(link) }
+
+// Calls an exported function, or the function that an exported variable holds.
+pub fn Runtime.call(edit self, module: Str, name: Str, arguments: [Value] = []) -> Value
+    fails Error {
+  @engine.call(module, name, arguments)
+}
+
+// Calls a function that this runtime returned, with no lookup.
+pub fn Runtime.call_function(edit self, function: FunctionId, arguments: [Value] = []) -> Value
+    fails Error {
+  @engine.call_function(function, arguments)
+}
+
+// Returns what has happened since the last call of this, oldest first.
+pub fn Runtime.take_trace(edit self) -> List<Event> { @engine.take_trace() }

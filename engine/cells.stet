@@ -5,7 +5,7 @@
 
 import ./ops
 import ./texts { Held }
-import ./value { FunctionId, Value }
+import ./value { FunctionId, Origin, Value }
 
 pub const empty: u8 = 0  // Only in a slot.
 pub const nil: u8 = 1
@@ -40,11 +40,11 @@ pub inline fn Stack.clear(edit self, first: Size, end: Size) {
   if end - first > 32 { @tags[first..end].fill(nil) }
 }
 
-pub inline fn Stack.get(self, at: Size) -> Value {
+pub inline fn Stack.get(self, at: Size, origin: Origin) -> Value {
   if @tags[at] == text {
     :text(@texts.held[at].shared())
   } else {
-    plain_value(@tags[at], @numbers[at])
+    plain_value(@tags[at], @numbers[at], origin)
   }
 }
 
@@ -82,11 +82,11 @@ fn Stack.move_many(edit self, to: Size, source: Size, count: Size) {
   }
 }
 
-inline fn plain_value(tag: u8, number: Int) -> Value {
+inline fn plain_value(tag: u8, number: Int, origin: Origin) -> Value {
   match tag {
     cells.int => :int(number)
     cells.bool => :bool(number != 0)
-    cells.function => :function(FunctionId { index: number })
+    cells.function => :function(FunctionId { origin, index: number })
     else => :nil
   }
 }
@@ -122,7 +122,7 @@ inline fn StackTexts.append(edit self, cell: Cell) {
   match cell.tag {
     cells.text => @joined.extend(@held[cell.at].bytes())
     cells.int => @joined.extend_number(cell.number, 10)
-    else => @joined.extend("{plain_value(cell.tag, cell.number)}")
+    else => @joined.extend("{plain_value(cell.tag, cell.number, 0)}")  // No origin is shown.
   }
 }
 
@@ -140,12 +140,12 @@ pub fn Slots.new() -> Slots { Slots {} }
 
 pub inline fn Slots.is_empty(self, slot: Size) -> Bool { @bytes[slot] == empty }
 
-pub fn Slots.get(self, slot: Size) -> Value? {
+pub fn Slots.get(self, slot: Size, origin: Origin) -> Value? {
   (tag, number) = (@bytes[slot], Int.wrap(@bytes.load_le64(slot + 1)))
   match tag {
     cells.empty => none
     cells.text => Value.text(@texts.held[number].shared())
-    else => plain_value(tag, number)
+    else => plain_value(tag, number, origin)
   }
 }
 

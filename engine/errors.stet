@@ -19,6 +19,8 @@ pub type Error =
   | uninitialized(Uninitialized)
   | unset(Member)  // The variable's module is set up, but has never stored into it.
   | fault(FaultAt)
+  | foreign_link  // The host gave this runtime a link that another one made.
+  | foreign_function
 
 // `importer` is none if the host asked for the module.
 pub data MissingModule { name: Text, importer: Text? }
@@ -55,6 +57,8 @@ pub Error is Shown {
       }
       :unset(variable) => "{variable} was read, but nothing has been stored in it"
       :fault(at) => "in {at.function}: {at.fault}"
+      :foreign_link => "the link came from another runtime"
+      :foreign_function => "a function came from another runtime"
     }
   }
 }

@@ -12,14 +12,16 @@ test message {
   :malformed(Malformed { module: "app", function: "f", defect: :truncated }) => "app.f is malformed: it ends too soon"
   :missing_export(member)  => "app doesn't export f"
   :unset(member)           => "app.f was read, but nothing has been stored in it"
+  :foreign_link            => "the link came from another runtime"
+  :foreign_function        => "a function came from another runtime"
 }
 
 fn fault_message(fault: Fault) -> Text { message(:fault(FaultAt { function: member, fault })) }
 
 test fault_message {
-  :not_an_int(:function(FunctionId { index: 0 })) => "in app.f: <function> isn't an integer"
-  :not_a_bool(:nil)                               => "in app.f: nil isn't true or false"
-  :not_a_function(:int(3))                        => "in app.f: 3 isn't a function"
+  :not_an_int(:function(FunctionId { origin: 0, index: 0 })) => "in app.f: <function> isn't an integer"
+  :not_a_bool(:nil)        => "in app.f: nil isn't true or false"
+  :not_a_function(:int(3)) => "in app.f: 3 isn't a function"
   :wrong_argument_count(ArgumentCount { expected: 1, given: 2 }) => "in app.f: expected 1 argument, but was given 2"
-  :stack_full                                     => "in app.f: the calls need more registers than max_registers allows"
+  :stack_full              => "in app.f: the calls need more registers than max_registers allows"
 }

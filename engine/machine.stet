@@ -6,24 +6,25 @@ import ../format/memory
 import ../format/wire { Defect, Scope }
 import ./cells { Slots, Stack, window_size }
 import ./frame as hot
-import ./ops { Bases, Code }
-import ./value { ArgumentCount, Fault, FunctionId, Value }
+import ./ops { Bases, Code, FunctionNumber }
+import ./value { ArgumentCount, Fault, FunctionId, Origin, Value }
 
 // What an import refers to once it's linked.
-pub type Place = slot(Size) | function(FunctionId)
+pub type Place = slot(Size) | function(FunctionNumber)
 
 // Why `run` stopped. An import or a slot belongs to the module of the innermost call.
-pub type Stop = returned(Value) | needs_code(FunctionId) | needs_link(Size) | empty_slot(Size)
+pub type Stop = returned(Value) | needs_code(FunctionNumber) | needs_link(Size) | empty_slot(Size)
 
 // What it takes to undo a link.
 data Patch { position: Size, original: u64 }
 
 // A call in progress. Its registers are base..top, and its result goes to its caller's `result_to`,
 // or out of `run` if it was started by `enter`.
-data Frame { function: FunctionId, position: Size, base: Size, top: Size, result_to: Register? }
+data Frame { function: FunctionNumber, position: Size, base: Size, top: Size, result_to: Register? }
 
 pub type Machine {
   max_registers: Size,
+  pub readonly origin: Origin,
   code: Code = Code(),
   // Where each function's header is, or until it's decoded, -1 less its module's number.
   entries: List<Int> = [],
@@ -34,7 +35,9 @@ pub type Machine {
   frames: List<Frame> = [],
 }
 
-pub fn Machine.new(max_registers: Size) -> Machine { Machine { max_registers } }
+pub fn Machine.new(max_registers: Size, origin: Origin) -> Machine {
+  Machine { max_registers, origin }
+}
 
 // Makes room for a module, with empty slots, no links, and no code for its functions or setup.
 pub fn Machine.reserve(edit self, owner: u32, scope: Scope) -> Bases {
@@ -47,29 +50,34 @@ pub fn Machine.reserve(edit self, owner: u32, scope: Scope) -> Bases {
 
 pub fn Machine.read(self, place: Place) -> Value? {
   match place {
-    :slot(slot) => @slots.get(slot)
-    :function(function) => Value.function(function)
+    :slot(slot) => @slots.get(slot, @origin)
+    :function(function) => Value.function(FunctionId { origin: @origin, index: function.index })
   }
+}
+
+// Says whether the value is a function that this machine didn't give out.
+pub inline fn Machine.is_foreign(self, given: Value) -> Bool {
+  given is :function(id) and (id.origin != @origin or id.index >= @entries.size)
 }
 
 pub inline fn Machine.is_empty(self, slot: Size) -> Bool { @slots.is_empty(slot) }
 
-pub fn Machine.has_code(self, function: FunctionId) -> Bool { @entries[function.index] >= 0 }
+pub fn Machine.has_code(self, function: FunctionNumber) -> Bool { @entries[function.index] >= 0 }
 
-pub inline fn Machine.owner(self, function: FunctionId) -> u32 {
+pub inline fn Machine.owner(self, function: FunctionNumber) -> u32 {
   entry = @entries[function.index]
   if entry >= 0 { @code.bytes.load_le32(entry + 3) } else { u32(-1 - entry) }
 }
 
 pub fn Machine.last_imports(self) -> u64 { @code.last_imports }
 
-pub fn Machine.install(edit self, function: FunctionId, body: [u8], scope: Scope, bases: Bases)
+pub fn Machine.install(edit self, function: FunctionNumber, body: [u8], scope: Scope, bases: Bases)
     fails Defect {
   @entries[function.index] = @code.append(body, @owner(function), scope, bases)
 }
 
 // Makes each later call of the function stop with `needs_code`.
-pub fn Machine.uninstall(edit self, function: FunctionId) {
+pub fn Machine.uninstall(edit self, function: FunctionNumber) {
   @entries[function.index] = -1 - Int(@owner(function))
 }
 
@@ -93,12 +101,12 @@ pub fn Machine.undo_provisional_links(edit self) {
 pub fn Machine.depth(self) -> Size { @frames.size }
 
 // The function of a call in progress, where the outermost is at depth 0.
-pub fn Machine.function_at(self, depth: Int) -> FunctionId { @frames[depth].function }
+pub fn Machine.function_at(self, depth: Int) -> FunctionNumber { @frames[depth].function }
 
 pub fn Machine.abandon_calls(edit self) { @frames.clear() }
 
 // Starts a call on top of any that are stopped. `run` stops again when this one returns.
-pub fn Machine.enter(edit self, function: FunctionId, arguments: [Value]) fails Fault {
+pub fn Machine.enter(edit self, function: FunctionNumber, arguments: [Value]) fails Fault {
   entry = @entries[function.index]
   if entry < 0 { panic("a function is installed before it's entered") }
   if @frames.is_empty() { @stack.texts.release() }
@@ -110,7 +118,7 @@ pub fn Machine.enter(edit self, function: FunctionId, arguments: [Value]) fails 
 // Leaves the arguments' registers for the caller to fill.
 inline fn Machine.push_frame(
   edit self,
-  function: FunctionId,
+  function: FunctionNumber,
   entry: Size,
   given: Int,
   base: Size,
@@ -151,8 +159,8 @@ pub fn Machine.run(edit self, is_provisional: Bool = false) -> Stop fails Fault 
     frame.position = position
     match u8.wrap(word) {
       ops.call => {
-        if @stack.tags[callee] != cells.function { fail :not_a_function(@stack.get(callee)) }
-        function = FunctionId { index: @stack.numbers[callee] }
+        if @stack.tags[callee] != cells.function { fail :not_a_function(@value_at(callee)) }
+        function = FunctionNumber { index: @stack.numbers[callee] }
         entry = @entries[function.index]
         if entry < 0 { return :needs_code(function) }
         frame.position += 4
@@ -164,7 +172,7 @@ pub fn Machine.run(edit self, is_provisional: Bool = false) -> Stop fails Fault 
       ops.ret => {
         (answer, result_to) = (base + to, frame.result_to)
         @frames.truncate(@frames.size - 1)
-        register = result_to else return :returned(@stack.get(answer))
+        register = result_to else return :returned(@value_at(answer))
         caller = @frames[@frames.size - 1]
         (position, base) = (caller.position, caller.base)
         @stack.move(base + register, answer)
@@ -181,21 +189,23 @@ pub fn Machine.run(edit self, is_provisional: Bool = false) -> Stop fails Fault 
   }
 }
 
+inline fn Machine.value_at(self, register: Size) -> Value { @stack.get(register, @origin) }
+
 // Says why the hot loop couldn't run an operation.
 fn Machine.fault_of(self, word: u64, base: Size) -> Fault {
   opcode = u8.wrap(word)
-  if opcode == ops.throw { return :thrown(@stack.get(base + u8.wrap(word >> 8))) }
+  if opcode == ops.throw { return :thrown(@value_at(base + u8.wrap(word >> 8))) }
   if opcode is ops.jump_if | ops.jump_unless {
-    return :not_a_bool(@stack.get(base + u8.wrap(word >> 8)))
+    return :not_a_bool(@value_at(base + u8.wrap(word >> 8)))
   }
 
-  (a, b) = (@stack.get(base + u8.wrap(word >> 16)), @stack.get(base + u8.wrap(word >> 24)))
+  (a, b) = (@value_at(base + u8.wrap(word >> 16)), @value_at(base + u8.wrap(word >> 24)))
   if a is not :int(_) { return :not_an_int(a) }
   if b is not :int(_) { return :not_an_int(b) }
   if b == :int(0) { :division_by_zero } else { :overflow }
 }
 
-pub inline fn Machine.prefetch_code(self, function: FunctionId) {
+pub inline fn Machine.prefetch_code(self, function: FunctionNumber) {
   entry = @entries[function.index]
   for line in 0..5 {
     @code.bytes.prefetch(if entry < 0 { 0 } else { entry + line * 64 })

@@ -1,17 +1,17 @@
 import ../format/code as format { Instruction }
 
-const first = FunctionId { index: 0 }
-const second = FunctionId { index: 1 }
-const origin = Bases { slot: 0, function: 0, link: 0 }
+const first = FunctionNumber { index: 0 }
+const second = FunctionNumber { index: 1 }
+const bases = Bases { slot: 0, function: 0, link: 0 }
 const scope = Scope { variables: 2, functions: 2, imports: 8 }
 
-fn Machine.define(edit self, function: FunctionId, arity: u8, code: [Instruction]) {
-  @install(function, format.encode(arity, code), scope, origin) catch defect { panic("{defect}") }
+fn Machine.define(edit self, function: FunctionNumber, arity: u8, code: [Instruction]) {
+  @install(function, format.encode(arity, code), scope, bases) catch defect { panic("{defect}") }
 }
 
 // A machine with two slots and two functions, about to run `code` as the first one.
 fn started(code: [Instruction], arguments: [Value] = []) -> Machine {
-  var machine = Machine(1000)
+  var machine = Machine(1000, origin: 7)
   _ = machine.reserve(0, scope)
   machine.define(first, u8(arguments.size), code)
   machine.enter(first, arguments)
@@ -74,10 +74,11 @@ test "a value of the wrong type is a fault" {
   expect apply(:add(2, 0, 1), :int(1), :nil) fails :not_an_int(:nil)
   expect apply(:jump_if(0, 1), :int(1), :nil) fails :not_a_bool(:int(1))
   expect apply(:call(2, 0, 0), :int(1), :nil) fails :not_a_function(:int(1))
-  expect apply(:call(2, 0, 1), :function(first), :nil) fails :wrong_argument_count(ArgumentCount {
-    expected: 2,
-    given: 1,
-  })
+  expect apply(
+    :call(2, 0, 1),
+    :function(FunctionId { origin: 7, index: 0 }),
+    :nil,
+  ) fails :wrong_argument_count(ArgumentCount { expected: 2, given: 1 })
 
   expect apply(:throw(1), :nil, :int(9)) fails :thrown(:int(9))
 }
@@ -122,7 +123,7 @@ test "a call never sees what an earlier one left in its registers" {
 test "a linked import reads its slot without stopping, until it's unlinked" {
   var machine = started([:store(:variable(1), 0), :load(1, :imported(7)), :ret(1)], [:int(1)])
   expect machine.run() == :needs_link(7)
-  machine.link(7, :slot(origin.slot_of(1)))
+  machine.link(7, :slot(bases.slot_of(1)))
   expect machine.run(is_provisional: true) == :returned(:int(1))
 
   machine.enter(first, [:int(2)])
@@ -164,8 +165,8 @@ test "a text of any size survives moves, slots, calls and joins" {
   )
   machine.define(second, 1, [:text(1, ""), :join(2, 0, 1), :move(3, 2), :ret(3)])
   expect machine.run() == :returned(Value.of_text("{content}true"))
-  expect machine.read(:slot(origin.slot_of(0))) == Value.of_text("other")
-  expect machine.read(:slot(origin.slot_of(1))) == content
+  expect machine.read(:slot(bases.slot_of(0))) == Value.of_text("other")
+  expect machine.read(:slot(bases.slot_of(1))) == content
 }
 
 test "each of a call's arguments arrives in its own register" {

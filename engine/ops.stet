@@ -7,7 +7,6 @@
 
 import leb128
 import ../format/wire { Defect, Scope }
-import ./value { FunctionId }
 
 // These are as in a module. The first group keep their bytes, too.
 pub const nil: u8 = 0
@@ -55,11 +54,14 @@ pub inline fn with_operand(opcode: u8, register: u8, number: Size) -> u64 {
   u64(opcode) | (u64(register) << 8) | (u64(number) << 16)
 }
 
+// A function's position in the machine's table. The host knows it by a FunctionId.
+pub data FunctionNumber { index: Size }
+
 // Where a module's variables, functions and imports begin in the machine's tables.
 pub data Bases { slot: Size, function: Size, link: Size }
 
-pub fn Bases.function_id(self, index: Size) -> FunctionId {
-  FunctionId { index: @function + index }
+pub fn Bases.function_number(self, index: Size) -> FunctionNumber {
+  FunctionNumber { index: @function + index }
 }
 
 pub fn Bases.slot_of(self, variable: Size) -> Size { @slot + variable * slot_size }

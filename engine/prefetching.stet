@@ -25,7 +25,7 @@ inline fn Runtime.prefetch_target(self, owner: ModuleId, symbol: Symbol) {
       module.image.prefetch_variable(index)
     }
     :function(index) => {
-      function = module.bases.function_id(index)
+      function = module.bases.function_number(index)
       module.image.prefetch_function(index, with_body: not @machine.has_code(function))
       @machine.prefetch_code(function)
     }

@@ -130,7 +130,7 @@ inline fn Runtime.own_binding(self, owner: ModuleId, symbol: Symbol) -> Binding 
   bases = @modules[owner].bases
   match symbol {
     :variable(index) => Binding { owner, place: :slot(bases.slot_of(index)) }
-    :function(index) => Binding { owner, place: :function(bases.function_id(index)) }
+    :function(index) => Binding { owner, place: :function(bases.function_number(index)) }
     :imported(_) => panic("an import isn't a module's own")
   }
 }

@@ -1,8 +1,8 @@
-// Holds the modules, and does for the machine whatever it stops to ask for.
+// Holds the modules, and does for the machine whatever it stops to ask for. The host's calls
+// are described in lazylink.stet.
 
 part setups, linking, resolving, indexing, cycles, tracing, prefetching
 
-import ../format/builder { ModuleBuilder }
 import ../format/image { Image }
 import ../format/names
 import ../format/wire { Symbol }
@@ -12,11 +12,8 @@ import ./events { Event, Failure, FirstCall, Import, Linking, Need, Reason, Use 
 import ./forwards { ForwardIndex }
 import ./lifecycle { Lifecycle, Status }
 import ./machine { Machine, Place }
-import ./ops { Bases }
-import ./value { Fault, FunctionId, Value }
-
-// Stops a runaway recursion at about 4 million registers.
-pub const default_max_registers = 1 << 22
+import ./ops { Bases, FunctionNumber }
+import ./value { Fault, FunctionId, Origin, Value }
 
 type ModuleId = index of Runtime.modules
 
@@ -42,19 +39,13 @@ pub unique type Runtime {
   trace: Trace = Trace {},
 }
 
-// The host's direct reference to an export. Use it only with the runtime that made it.
-pub type Link { place: Place }
+// The host's direct reference to an export. Only the runtime that made it will read it.
+pub type Link { origin: Origin, place: Place }
 
-// `max_registers` limits the registers of all the calls that are in progress at once.
-pub fn Runtime.new(max_registers: Size = default_max_registers) -> Runtime {
-  Runtime { machine: Machine(max_registers) }
+pub fn Runtime.new(max_registers: Size, origin: Origin) -> Runtime {
+  Runtime { machine: Machine(max_registers, origin) }
 }
 
-pub fn Runtime.add(edit self, name: Str, built: ModuleBuilder) fails Error {
-  @add_bytes(name, built.to_bytes())
-}
-
-// Checks only the module's header. Modules can be added in any order, and between any two calls.
 pub fn Runtime.add_bytes(edit self, name: Str, take bytes: List<u8>) fails Error {
   if @directory.find(name) is not none { fail :duplicate_module(name) }
   image = Image(bytes) catch defect {
@@ -65,42 +56,38 @@ pub fn Runtime.add_bytes(edit self, name: Str, take bytes: List<u8>) fails Error
   @directory.add(name)
 }
 
-// Sets a module up, after the modules that it imports, unless that's been done.
 pub fn Runtime.initialize(edit self, module: Str) fails Error {
   if not @demand(@find(module, none), :host) { _ = @run() }
 }
 
-// Returns none if there's no such module. The host never sees one that's waiting or running.
 pub fn Runtime.status(self, module: Str) -> Status? {
   @modules[ModuleId(try @directory.find(module))].lifecycle.status
 }
 
-// Returns an export's current value. Like `call`, it first sets up the modules that it needs.
 pub fn Runtime.get(edit self, module: Str, name: Str) -> Value fails Error {
   link = @link(module, name)
   @read(link)
 }
 
-// Does all that `get` does, but returns a reference to the export in place of its value.
 pub fn Runtime.link(edit self, module: Str, name: Str) -> Link fails Error {
   source = @find(module, none)
   loop {
     if @usable_binding(source, :given(name), :host) is some(binding) {
-      return Link { place: binding.place }
+      return Link { origin: @machine.origin, place: binding.place }
     }
 
     _ = @run()
   }
 }
 
-// Returns a linked export's current value, with no lookup.
-pub fn Runtime.read(self, link: Link) -> Value {
+pub fn Runtime.read(self, link: Link) -> Value fails Error {
+  claim fails == (link.origin != @machine.origin)
+
+  if link.origin != @machine.origin { fail :foreign_link }
   @machine.read(link.place) else panic("a Link is only made to a slot that has a value")
 }
 
-// Calls an exported function, or the function that an exported variable holds.
-pub fn Runtime.call(edit self, module: Str, name: Str, arguments: [Value] = []) -> Value
-    fails Error {
+pub fn Runtime.call(edit self, module: Str, name: Str, arguments: [Value]) -> Value fails Error {
   callee = @get(module, name)
   :function(function) = callee
     else fail :fault(FaultAt { function: Member { module, name }, fault: :not_a_function(callee) })
@@ -108,10 +95,14 @@ pub fn Runtime.call(edit self, module: Str, name: Str, arguments: [Value] = []) 
   @call_function(function, arguments)
 }
 
-// Calls a function that this runtime returned, with no lookup.
-pub fn Runtime.call_function(edit self, function: FunctionId, arguments: [Value] = []) -> Value
+pub fn Runtime.call_function(edit self, function: FunctionId, arguments: [Value]) -> Value
     fails Error {
-  @enter(function, arguments)
+  if @machine.is_foreign(:function(function))
+      or arguments.any(argument => @machine.is_foreign(argument)) {
+    fail :foreign_function
+  }
+
+  @enter(FunctionNumber { index: function.index }, arguments)
   @run()
 }
 
@@ -174,12 +165,12 @@ fn Runtime.open(edit self, id: ModuleId) fails Error {
   @trace.records.push(:opened(id))
 }
 
-fn Runtime.enter(edit self, function: FunctionId, arguments: [Value]) fails Error {
+fn Runtime.enter(edit self, function: FunctionNumber, arguments: [Value]) fails Error {
   if not @machine.has_code(function) { @decode(function) }
   @machine.enter(function, arguments) catch fault { fail @fault_in(function, fault) }
 }
 
-fn Runtime.decode(edit self, function: FunctionId) fails Error {
+fn Runtime.decode(edit self, function: FunctionNumber) fails Error {
   owner = @owner(function)
   module = @modules[owner]
   if module.lifecycle.status is :failed(error) { fail error.value }
@@ -202,10 +193,10 @@ fn Runtime.decode(edit self, function: FunctionId) fails Error {
   }
 }
 
-fn Runtime.running_function(self) -> FunctionId { @machine.function_at(@machine.depth() - 1) }
+fn Runtime.running_function(self) -> FunctionNumber { @machine.function_at(@machine.depth() - 1) }
 fn Runtime.running_module(self) -> ModuleId { @owner(@running_function()) }
 
-inline fn Runtime.owner(self, function: FunctionId) -> ModuleId {
+inline fn Runtime.owner(self, function: FunctionNumber) -> ModuleId {
   ModuleId(@machine.owner(function))
 }
 
@@ -221,10 +212,10 @@ fn Runtime.binding_member(self, binding: Binding) -> Member {
   Member { module: @name(binding.owner), name }
 }
 
-fn Runtime.function_member(self, function: FunctionId) -> Member {
+fn Runtime.function_member(self, function: FunctionNumber) -> Member {
   @binding_member(Binding { owner: @owner(function), place: :function(function) })
 }
 
-fn Runtime.fault_in(self, function: FunctionId, fault: Fault) -> Error {
+fn Runtime.fault_in(self, function: FunctionNumber, fault: Fault) -> Error {
   :fault(FaultAt { function: @function_member(function), fault })
 }

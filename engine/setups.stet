@@ -88,7 +88,7 @@ inline fn Runtime.dependency(edit self, importer: ModuleId, index: Size) -> Modu
 fn Runtime.start_setup(edit self, id: ModuleId) fails Error {
   @modules[id].lifecycle.start_setup()
   @trace.records.push(:started(id))
-  setup = @modules[id].bases.function_id(@modules[id].image.setup_index())
+  setup = @modules[id].bases.function_number(@modules[id].image.setup_index())
   @enter(setup, [])
 }
 
@@ -121,7 +121,7 @@ fn Runtime.fail_pending(edit self, error: Error) {
     // Another module may have been handed one of these functions, and mustn't run it now.
     module = @modules[id]
     for index in 0..module.image.scope.functions {
-      @machine.uninstall(module.bases.function_id(index))
+      @machine.uninstall(module.bases.function_number(index))
     }
   }
 }

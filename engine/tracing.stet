@@ -19,7 +19,7 @@ type Cause = host | imported_by(ModuleId) | used(Edge)
 
 // Why a module is demanded. A use is by this function, of its module's import at `index`.
 type Demand = host | imported_by(ModuleId) | used(ImportUse)
-data ImportUse { function: FunctionId, edge: Edge, index: Size }
+data ImportUse { function: FunctionNumber, edge: Edge, index: Size }
 
 type Trace { records: List<Record> = [], names: List<u8> = [], name_ends: List<Size> = [] }
 
@@ -41,7 +41,7 @@ fn Runtime.record_need(edit self, id: ModuleId, demand: Demand) {
   @trace.records.push(:needed(id, cause))
 }
 
-inline fn Runtime.record_decode(edit self, function: FunctionId, caller: FunctionId?) {
+inline fn Runtime.record_decode(edit self, function: FunctionNumber, caller: FunctionNumber?) {
   owner = @record_function(function)
   caller_owner = if caller is some(known) { @record_function(known) } else { none }
   @trace.records.push(:decoded(owner, caller_owner))
@@ -60,13 +60,12 @@ inline fn Runtime.record_use(edit self, use: ImportUse) {
 }
 
 // Returns the function's module.
-inline fn Runtime.record_function(edit self, function: FunctionId) -> ModuleId {
+inline fn Runtime.record_function(edit self, function: FunctionNumber) -> ModuleId {
   owner = @owner(function)
   @trace.add_name(@modules[owner].name_of(:function(function)))
   owner
 }
 
-// Returns what has happened since the last call of this, oldest first.
 pub fn Runtime.take_trace(edit self) -> List<Event> {
   Trace { records, names: bytes, name_ends } = replace(edit @trace, Trace {})
   for record in records { @prefetch_module_names(record) }

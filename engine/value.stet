@@ -1,12 +1,17 @@
 // What bytecode computes with, and how a computation goes wrong.
 
-// A function of one runtime. It means nothing to another.
-pub type FunctionId { internal index: Size }
+// A random number that a runtime marks its functions and links with, so that it can refuse
+// another's.
+pub type Origin = Int
+
+// A function of one runtime.
+pub type FunctionId { internal origin: Origin, internal index: Size }
 
 pub FunctionId is Equal
 
 // These are for the plain runtime in tests/. The package's callers can't reach them.
-pub fn function_id(index: Size) -> FunctionId { FunctionId { index } }
+pub fn function_id(origin: Origin, index: Size) -> FunctionId { FunctionId { origin, index } }
+pub fn origin_of(function: FunctionId) -> Origin { function.origin }
 pub fn index_of(function: FunctionId) -> Size { function.index }
 
 // A text is shared, so copying any value takes constant time.

@@ -25,6 +25,8 @@ fn kind_of(error: Error) -> Str {
     :uninitialized(_) => "uninitialized"
     :unset(_) => "unset"
     :fault(at) => if at.fault is :stack_full { "stack_full" } else { "fault" }
+    :foreign_link => "foreign_link"
+    :foreign_function => "foreign_function"
   }
 }
 

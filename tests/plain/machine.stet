@@ -3,7 +3,7 @@
 
 import ../../format/code { Instruction, Register }
 import ./decoder { Body }
-import ../../engine/value { ArgumentCount, Fault, FunctionId, Value }
+import ../../engine/value { ArgumentCount, Fault, FunctionId, Origin, Value }
 
 // The stack always has this many registers from a frame's base, so a Register needs no range check.
 const window_size = 256
@@ -35,9 +35,11 @@ type Op =
   | throw(Register)
 
 // Where a module's variables and functions begin in the machine's tables.
-pub data Bases { slot: Size, function: Size }
+pub data Bases { origin: Origin, slot: Size, function: Size }
 
-pub fn Bases.function_id(self, index: Size) -> FunctionId { value.function_id(@function + index) }
+pub fn Bases.function_id(self, index: Size) -> FunctionId {
+  value.function_id(@origin, @function + index)
+}
 
 // What an import refers to once it's linked.
 pub type Place = slot(Size) | function(FunctionId)
@@ -57,6 +59,7 @@ data Frame { function: FunctionId, position: Size, base: Size, top: Size, result
 
 pub type Machine {
   max_registers: Size,
+  pub readonly origin: Origin,
   ops: List<Op> = [],
   constants: List<Value> = [],
   entries: List<Entry?> = [],
@@ -65,11 +68,13 @@ pub type Machine {
   frames: List<Frame> = [],
 }
 
-pub fn Machine.new(max_registers: Size) -> Machine { Machine { max_registers } }
+pub fn Machine.new(max_registers: Size) -> Machine {
+  Machine { max_registers, origin: Random.below(Int.max_value()) }
+}
 
 // Makes room for a module, with empty slots and no code.
 pub fn Machine.reserve(edit self, slots: Size, functions: Size) -> Bases {
-  bases = Bases { slot: @slots.size, function: @entries.size }
+  bases = Bases { origin: @origin, slot: @slots.size, function: @entries.size }
   @slots.grow_by(slots, none)
   @entries.grow_by(functions, none)
   bases

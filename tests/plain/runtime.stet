@@ -12,7 +12,7 @@ import ../../engine/errors {
 import ../../engine/events { Event, Failure, FirstCall, Import, Linking, Need, Reason, Use }
 import ../../engine/lifecycle { Lifecycle, Status }
 import ./machine { Bases, Machine, Patch, Place }
-import ../../engine/value { Fault, FunctionId, Value }
+import ../../engine/value { Fault, FunctionId, Origin, Value }
 
 // Stops a runaway recursion at 64 MB of registers.
 pub const default_max_registers = 1 << 22
@@ -23,7 +23,7 @@ type Module {
   name: Text,
   image: Image,
   is_open: Bool = false,
-  bases: Bases = Bases { slot: 0, function: 0 },  // Set when the module is opened.
+  bases: Bases = Bases { origin: 0, slot: 0, function: 0 },  // Set when the module is opened.
   links: List<Place?> = [],  // Where each import leads, once it's been used.
   forwards: Box<ForwardIndex>? = none,  // Made when it's first asked for a name that it lacks.
   lifecycle: Lifecycle = Lifecycle(),
@@ -41,8 +41,8 @@ pub unique type Runtime {
   events: List<Event> = [],
 }
 
-// The host's direct reference to an export. Use it only with the runtime that made it.
-pub type Link { place: Place }
+// The host's direct reference to an export. Only the runtime that made it will read it.
+pub type Link { origin: Origin, place: Place }
 
 // `max_registers` limits the registers of all the calls that are in progress at once.
 pub fn Runtime.new(max_registers: Size = default_max_registers) -> Runtime {
@@ -85,7 +85,7 @@ pub fn Runtime.link(edit self, module: Str, name: Str) -> Link fails Error {
   source = @find(module, none)
   loop {
     if @usable_binding(source, name, :host) is some(binding) {
-      return Link { place: binding.place }
+      return Link { origin: @machine.origin, place: binding.place }
     }
 
     _ = @run()
@@ -93,7 +93,8 @@ pub fn Runtime.link(edit self, module: Str, name: Str) -> Link fails Error {
 }
 
 // Returns a linked export's current value, with no lookup.
-pub fn Runtime.read(self, link: Link) -> Value {
+pub fn Runtime.read(self, link: Link) -> Value fails Error {
+  if link.origin != @machine.origin { fail :foreign_link }
   @machine.read(link.place) else panic("a Link is only made to a slot that has a value")
 }
 
@@ -110,6 +111,10 @@ pub fn Runtime.call(edit self, module: Str, name: Str, arguments: [Value] = []) 
 // Calls a function that this runtime returned, with no lookup.
 pub fn Runtime.call_function(edit self, function: FunctionId, arguments: [Value] = []) -> Value
     fails Error {
+  for given in [Value.function(function)] + arguments {
+    if given is :function(id) and value.origin_of(id) != @machine.origin { fail :foreign_function }
+  }
+
   @enter(function, arguments)
   @run()
 }

@@ -12,7 +12,7 @@ pub const version: u8 = 1
 const header_size = 6
 
 // Up to this many exports are searched by their hashes, and more by their order.
-const max_scanned = 128
+pub const max_scanned = 128
 
 // When a module's setup runs: before its importer's, or when one of its exports is first used.
 pub type Timing = eager | late

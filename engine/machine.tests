@@ -120,6 +120,22 @@ test "a call never sees what an earlier one left in its registers" {
   expect machine.run() == :returned(:nil)
 }
 
+test "every register after the arguments starts as nil, in a frame of any size" {
+  arity = u8(each(0, 1, 2, 200))
+  dirty = List.filled_by(256, register => Instruction.int(u8(register), 1)) + [:ret(0)]
+  for last in Int(arity)..256 {
+    var machine = started(dirty)
+    expect machine.run() == :returned(:int(1))
+
+    // This joins all of those registers, and the last one is the frame's last.
+    joins =
+      List.filled_by(last + 1 - arity, offset => Instruction.join(arity, arity, u8(last - offset)))
+    machine.define(second, arity, joins[..joins.size - 1] + [:ret(arity)])
+    machine.enter(second, List.filled(arity, Value.int(2)))
+    expect machine.run() is :returned(answer) and "{answer}" == "nil".repeat(joins.size)
+  }
+}
+
 test "a linked import reads its slot without stopping, until it's unlinked" {
   var machine = started([:store(:variable(1), 0), :load(1, :imported(7)), :ret(1)], [:int(1)])
   expect machine.run() == :needs_link(7)

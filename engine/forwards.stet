@@ -17,6 +17,9 @@ pub type ForwardIndex {
   bucket_shift: Bits,
 }
 
+// A bucket with more entries than this is searched by halves.
+pub const max_scanned_entries = 16
+
 type Bits = Int where 0 <= it <= 32
 
 // `hashes` has the hashes of each member's names, or none if it's unlisted. Returns none if there
@@ -52,7 +55,7 @@ inline fn tag(hash: u32, bits: Bits) -> Int { Int(hash) & ((1 << bits) - 1) }
 pub inline fn ForwardIndex.next_listed(self, hash: u32, first: Size, end: Size) -> Size? {
   bucket = Int(hash) >> @bucket_shift
   var entries = @entries[@starts[bucket]..@starts[bucket + 1]]
-  if entries.size > 16 {
+  if entries.size > max_scanned_entries {
     entries = entries[entries.partition_point(entry => Int(entry) >> @tag_bits < first)..]
   }
 

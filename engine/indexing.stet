@@ -11,11 +11,11 @@ type Forwards =
 data Listing { index: Frozen<ForwardIndex>, member: Size }
 
 // An index goes this many forwards deep, which limits how often one name can be indexed.
-const max_index_depth = 6
+pub const max_index_depth = 6
 
 // Asking this many modules for a name is cheaper than indexing more than `max_cheap_names` of each.
-const max_unindexed = 8
-const max_cheap_names = 128
+pub const max_unindexed = 8
+pub const max_cheap_names = 128
 
 // The modules that a name might be forwarded from in bulk, in the order they're listed. The first
 // search visits them all, so the second can index everything that the first one opened.

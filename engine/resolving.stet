@@ -10,7 +10,7 @@ data Binding { owner: ModuleId, place: Place }
 data Query { module: ModuleId, name: Size }
 
 // `follow` gives up after this many renames, since it doesn't notice when they go in a circle.
-const max_renames = 16
+pub const max_renames = 16
 
 // Does what `search` does, when there's only one way for the name to go and nothing has to be
 // opened on the way. Otherwise it returns none.

@@ -3,9 +3,10 @@
 
 import lazylink { Error, Runtime, Value }
 import random { Rng }
+import ./limits
 import ./plain/image { Image }
 import ./plain/runtime as plain
-import ./programs { Shape, export_name, module_name, random_exporter }
+import ./programs { export_name, module_name, random_exporter }
 
 type Pair { real: Runtime, plain: plain.Runtime, kinds: Set<Text> = Set() }
 
@@ -49,10 +50,7 @@ fn Pair.add(edit self, module: Str, bytes: [u8]) {
   @agree(real, expected)
 }
 
-fn Pair.request(edit self, edit rng: Rng, shape: Shape) {
-  number = rng.below(shape.name_count + 1)
-  name = export_name(number)
-  module = module_name(random_exporter(edit rng, number, shape))
+fn Pair.request(edit self, edit rng: Rng, module: Str, name: Str) {
   argument: Value = if rng.below(10) == 0 { Value.of_text("é") } else { :int(rng.below(5)) }
   (real, expected) = match rng.below(8) {
     0 => (
@@ -136,7 +134,8 @@ fn compare(seed: u64) -> Set<Text> {
   }
 
   for _ in 0..80 {
-    pair.request(edit rng, shape)
+    name = rng.below(shape.name_count + 1)
+    pair.request(edit rng, module_name(random_exporter(edit rng, name, shape)), export_name(name))
     if rng.below(3) == 0 { pair.compare_traces() }
     if rng.below(10) == 0 {
       module = rng.below(shape.module_count + 1)
@@ -156,4 +155,34 @@ test "the runtime agrees with the plain one on 2,000 programs, which give every 
   for seed in 0..2000 { kinds.add_all(compare(u64(seed))) }
   expect kinds.keys().sorted().join(" ")
     == "ambiguous duplicate fault malformed missing_export missing_module stack_full text uninitialized unset value"
+}
+
+// Returns the program's aims, each with the kinds of answer that a request for it was given.
+fn compare_at_limits(seed: u64) -> Set<Text> {
+  var rng = random.new(seed), reached = Set<Text>()
+  program = limits.random_program(edit rng)
+  var pair = Pair { real: Runtime(), plain: plain.Runtime() }
+  for (name, bytes) in program.modules { pair.add(name, bytes) }
+  for _ in 0..60 {
+    probe = program.probes[rng.below(program.probes.size)]
+    pair.kinds.clear()
+    pair.request(edit rng, probe.module, probe.name)
+    pair.compare_traces()
+    for kind in pair.kinds { reached.add("{probe.aim}: {kind}") }
+  }
+
+  reached
+}
+
+test "the runtime agrees with the plain one around its limits" (seed: u64) {
+  _ = compare_at_limits(seed)
+}
+
+test "the runtime agrees with the plain one on 600 programs, which reach both sides of each limit" {
+  set_time_limit(120s)
+  var reached = Set<Text>()
+  for seed in 0..600 { reached.add_all(compare_at_limits(u64(seed))) }
+  for aim in limits.every_aim() {
+    expect reached.has("{aim}: text") and reached.has("{aim}: ambiguous")
+  }
 }

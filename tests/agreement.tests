@@ -1,14 +1,19 @@
 // Runs random programs on the runtime and on the plain one in plain/. Every answer, error and
 // event has to be the same, even when modules are damaged, missing or added late.
 
-import lazylink { Error, Runtime, Value }
+import lazylink { Error, Link, Runtime, Value }
 import random { Rng }
 import ./limits
 import ./plain/image { Image }
 import ./plain/runtime as plain
 import ./programs { export_name, module_name, random_exporter }
 
-type Pair { real: Runtime, plain: plain.Runtime, kinds: Set<Text> = Set() }
+type Pair {
+  real: Runtime,
+  plain: plain.Runtime,
+  links: List<(Link, plain.Link)> = [],  // Every one that the host has been given.
+  kinds: Set<Text> = Set(),
+}
 
 // The two number their functions differently, so their answers are compared as text.
 fn outcome(attempt: fn() -> Value fails Error) -> Text {
@@ -52,7 +57,7 @@ fn Pair.add(edit self, module: Str, bytes: [u8]) {
 
 fn Pair.request(edit self, edit rng: Rng, module: Str, name: Str) {
   argument: Value = if rng.below(10) == 0 { Value.of_text("é") } else { :int(rng.below(5)) }
-  (real, expected) = match rng.below(8) {
+  (real, expected) = match rng.below(9) {
     0 => (
       outcome(() => {
         @real.initialize(module)
@@ -64,6 +69,7 @@ fn Pair.request(edit self, edit rng: Rng, module: Str, name: Str) {
       }),
     )
     1..=2 => (outcome(() => @real.get(module, name)), outcome(() => @plain.get(module, name)))
+    3 => @link(module, name)
     else => (
       outcome(() => @real.call(module, name, [argument])),
       outcome(() => @plain.call(module, name, [argument])),
@@ -73,6 +79,35 @@ fn Pair.request(edit self, edit rng: Rng, module: Str, name: Str) {
   @agree(real, expected)
   expect @real.status(module).map(status => status_text(status))
     == @plain.status(module).map(status => status_text(status))
+  if rng.below(4) == 0 { @use_a_link(edit rng, argument) }
+}
+
+fn Pair.link(edit self, module: Str, name: Str) -> (Text, Text) {
+  var made: Link? = none
+  real = outcome(() => {
+    made = @real.link(module, name)
+    :nil
+  })
+
+  expected = outcome(() => {
+    link = @plain.link(module, name)
+    if made is some(other) { @links.push((other, link)) }
+    :nil
+  })
+
+  (real, expected)
+}
+
+// Reads an earlier link, and calls it if it's a function. Sometimes each gets the other's function.
+fn Pair.use_a_link(edit self, edit rng: Rng, argument: Value) {
+  (real_link, plain_link) = rng.choice(@links) else return
+  var real = @real.read(real_link), expected = @plain.read(plain_link)
+  @agree(outcome(() => real), outcome(() => expected))
+  if rng.below(10) == 0 { swap(edit real, edit expected) }
+  if real is :function(real_id) and expected is :function(plain_id) {
+    answer = outcome(() => @real.call_function(real_id, [argument]))
+    @agree(answer, outcome(() => @plain.call_function(plain_id, [argument])))
+  }
 }
 
 fn status_text(status: lazylink.Status) -> Text {
@@ -154,7 +189,7 @@ test "the runtime agrees with the plain one on 2,000 programs, which give every 
   var kinds = Set<Text>()
   for seed in 0..2000 { kinds.add_all(compare(u64(seed))) }
   expect kinds.keys().sorted().join(" ")
-    == "ambiguous duplicate fault malformed missing_export missing_module stack_full text uninitialized unset value"
+    == "ambiguous duplicate fault foreign_function malformed missing_export missing_module stack_full text uninitialized unset value"
 }
 
 // Returns the program's aims, each with the kinds of answer that a request for it was given.

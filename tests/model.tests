@@ -13,34 +13,58 @@ data Plan {
   exports: List<(Text, Source)>,
   setup: List<Step>,
   work: List<Step>,
+  damage: Damage?,
 }
+
+type Damage = header | tables | setup | work
 
 type Source = own(Size) | forwarded(Int, Text)
 type Step = set(Size, Int) | fetch(Size, Int, Text) | call(Int) | throw
-type Request = initialize(Int) | get(Int, Text) | work(Int)
+type Request = add(Int) | initialize(Int) | get(Int, Text) | work(Int)
 
 // The model.
 
 data Refusal { text: Text }
 data Found { route: List<Int>, variable: (Int, Size) }
+data Search { found: List<Found> = [], obstacles: List<Refusal> = [] }
 
 type Model {
   plans: List<Plan>,
+  added: Set<Int> = Set(),
   begun: Set<Int> = Set(),
   finished: Set<Int> = Set(),
   failures: Map<Int, Refusal> = Map(),
   values: Map<(Int, Size), Int> = Map(),
   log: List<Text> = [],
+  // No rule says which is reported when a search meets several missing or damaged modules. If this
+  // is one of them, the model chooses it.
+  preferred_obstacle: Text = "",
+}
+
+fn Model.add(edit self, module: Int) fails Refusal {
+  if @added.has(module) { fail Refusal { text: "duplicate {module}" } }
+  if @plans[module].damage == :header { fail malformed("{module}") }
+  @added.add(module)
+}
+
+fn malformed(what: Str) -> Refusal { Refusal { text: "malformed {what}" } }
+
+fn absent(module: Int, importer: Str) -> Refusal {
+  Refusal { text: "absent {module} for {importer}" }
 }
 
 fn Model.initialize(edit self, module: Int) fails Refusal {
+  if not @added.has(module) { fail absent(module, "the host") }
   if @failures.get(module) is some(refusal) { fail refusal }
   if not @begun.add(module) { return }
   plan = copy @plans[module]
+  if plan.damage == :tables { fail malformed("{module}") }
   for other in plan.imports {
+    if not @added.has(other) { fail absent(other, "{module}") }
     if not @plans[other].is_late { @initialize(other) }
   }
 
+  if plan.damage == :setup { fail malformed("{module}.<setup>") }
   @log.push("{module}")
   @run(module, "<setup>", plan.setup)
   @finished.add(module)
@@ -62,12 +86,19 @@ fn Model.run(edit self, module: Int, function: Str, steps: [Step]) fails Refusal
 
 fn Model.work(edit self, module: Int) fails Refusal {
   @initialize(module)
+  if @plans[module].damage == :work { fail malformed("{module}.work") }
   @run(module, "work", @plans[module].work)
 }
 
 fn Model.get(edit self, module: Int, name: Str) -> Int fails Refusal {
   @initialize(module)
-  found = @every_route(module, name, [])
+  var search = Search {}
+  @search(module, name, [], edit search)
+  Search { found, obstacles } = search
+  if obstacles.first() is some(first) {
+    fail obstacles.first_where(each => each.text == @preferred_obstacle) else first
+  }
+
   sources = Set.of(found.map(each => "{each.variable.0}.{each.variable.1}")).keys().sorted()
   if sources.size > 1 { fail Refusal { text: "ambiguous {module}.{name} {sources}" } }
   nearest = found.min_by(each => each.route.size)
@@ -77,26 +108,25 @@ fn Model.get(edit self, module: Int, name: Str) -> Int fails Refusal {
   @values.get(nearest.variable) else fail Refusal { text: "{kind} {sources[0]}" }
 }
 
-fn Model.every_route(self, module: Int, name: Str, asked: List<Text>) -> List<Found> {
-  if asked.has("{module}.{name}") { return [] }
+// Tries every route that doesn't repeat itself. `asked` is the route so far.
+fn Model.search(self, module: Int, name: Str, asked: List<(Int, Text)>, edit search: Search) {
+  if asked.has((module, name)) { return }
+  if @plans[module].damage == :tables { return search.obstacles.push(malformed("{module}")) }
   var sources = @plans[module].exports.filter(entry => entry.0 == name).map(entry => entry.1)
   if sources.is_empty() {
     sources = @plans[module].forwards_all.map(other => Source.forwarded(other, name))
   }
 
-  var found = List<Found>()
+  route = asked + [(module, name)]
   for source in sources {
     match source {
-      :own(variable) => found.push(Found { route: [module], variable: (module, variable) })
-      :forwarded(other, original) => {
-        for rest in @every_route(other, original, asked + ["{module}.{name}"]) {
-          found.push(Found { ..rest, route: [module] + rest.route })
-        }
-      }
+      :own(variable) =>
+        search.found.push(Found { route: route.map(step => step.0), variable: (module, variable) })
+      :forwarded(other, _) if not @added.has(other) =>
+        search.obstacles.push(absent(other, "{module}"))
+      :forwarded(other, original) => @search(other, original, route, edit search)
     }
   }
-
-  found
 }
 
 // Every setup that was cut short has failed, and so has whoever imports a failed module.
@@ -115,6 +145,7 @@ fn Model.spread(edit self, refusal: Refusal) {
 fn Model.answer(edit self, request: Request) -> Text {
   {
     match request {
+      :add(module) => @add(module)
       :initialize(module) => @initialize(module)
       :work(module) => @work(module)
       :get(module, name) => return "value {@get(module, name)}"
@@ -127,12 +158,18 @@ fn Model.answer(edit self, request: Request) -> Text {
   "done"
 }
 
+fn Model.status(self, module: Int) -> Text {
+  if not @added.has(module) { return "absent" }
+  if @failures.get(module) is some(refusal) { return refusal.text }
+  if @finished.has(module) { "ready" } else { "dormant" }
+}
+
 // The same programs and requests, for the runtime.
 
 // Half of the modules forward these too, so that they have enough sources to be indexed.
 const empty_modules: List<Text> = List.filled_by(9, number => "empty{number}")
 
-fn build(module: Int, plan: Plan) -> ModuleBuilder {
+fn build(module: Int, plan: Plan) -> List<u8> {
   var built = ModuleBuilder(if plan.is_late { :late } else { :eager })
   for other in plan.imports { built.import_module("{other}") }
   for other in plan.forwards_all { built.forward_all("{other}") }
@@ -148,14 +185,17 @@ fn build(module: Int, plan: Plan) -> ModuleBuilder {
     }
   }
 
-  work = compile(edit built, plan.work)
+  work = compile(edit built, plan.work, plan.damage == :work)
   built.export_as("work", built.function("work", 0, work))
-  setup = compile(edit built, plan.setup)
+  setup = compile(edit built, plan.setup, plan.damage == :setup)
   set_logged_setup(edit built, "{module}", setup)
-  built
+  var bytes = built.to_bytes()
+  if plan.damage == :header { bytes[0] = '?' }
+  if plan.damage == :tables { bytes.truncate(bytes.size - 1) }
+  bytes
 }
 
-fn compile(edit built: ModuleBuilder, steps: [Step]) -> List<Instruction> {
+fn compile(edit built: ModuleBuilder, steps: [Step], is_damaged: Bool) -> List<Instruction> {
   var code = List<Instruction>()
   for step in steps {
     match step {
@@ -167,12 +207,13 @@ fn compile(edit built: ModuleBuilder, steps: [Step]) -> List<Instruction> {
     }
   }
 
-  code + [:ret(0)]
+  code + [if is_damaged { :jump(1000) } else { :ret(0) }]
 }
 
 fn answer(edit runtime: Runtime, request: Request, plans: [Plan]) -> Text {
   {
     match request {
+      :add(module) => runtime.add_bytes("{module}", build(module, plans[module]))
       :initialize(module) => runtime.initialize("{module}")
       :work(module) => _ = runtime.call("{module}", "work")
       :get(module, name) => return "value {runtime.get("{module}", name)}"
@@ -183,6 +224,15 @@ fn answer(edit runtime: Runtime, request: Request, plans: [Plan]) -> Text {
   }
 
   "done"
+}
+
+fn status_of(runtime: Runtime, module: Int) -> Text {
+  match runtime.status("{module}") else return "absent" {
+    :dormant => "dormant"
+    :waiting | :running => "unfinished"
+    :ready => "ready"
+    :failed(error) => describe(error.value)
+  }
 }
 
 fn is_cycle(cycle: [Text], owner: Str, plans: [Plan]) -> Bool {
@@ -200,6 +250,9 @@ fn describe(error: Error) -> Text {
     :missing_export(wanted) => "missing {wanted}"
     :unset(variable) => "unset {variable}"
     :uninitialized(early) => "uninitialized {early.variable}"
+    :duplicate_module(name) => "duplicate {name}"
+    :missing_module(missing) => "absent {missing.name} for {missing.importer else "the host"}"
+    :malformed(bad) => "malformed {bad.module}{bad.function.map(name => ".{name}") else ""}"
     else => "unexpected: {error}"
   }
 }
@@ -208,7 +261,7 @@ fn describe(error: Error) -> Text {
 
 fn random_name(edit rng: Rng) -> Text { ["x", "y", "z"][rng.below(3)] }
 
-fn random_plan(edit rng: Rng, module: Int, module_count: Size) -> Plan {
+fn random_plan(edit rng: Rng, module: Int, module_count: Size, may_be_damaged: Bool) -> Plan {
   var imports = List.filled_by(module_count, other => other)
   rng.shuffle(edit imports)
   imports.truncate(rng.below(4))
@@ -236,6 +289,7 @@ fn random_plan(edit rng: Rng, module: Int, module_count: Size) -> Plan {
     exports,
     setup,
     work: random_steps(edit rng, imports, module) + [:set(rng.below(2), rng.below(1000))],
+    damage: if may_be_damaged and rng.below(4) == 0 { Damage.all[rng.below(4)] } else { none },
   }
 }
 
@@ -256,9 +310,10 @@ fn random_steps(edit rng: Rng, imports: [Int], callee_limit: Int) -> List<Step> 
 
 fn random_request(edit rng: Rng, module_count: Size) -> Request {
   module = rng.below(module_count)
-  match rng.below(5) {
+  match rng.below(6) {
     0 => :initialize(module)
     1 | 2 => :work(module)
+    3 => :add(module)
     else => :get(module, random_name(edit rng))
   }
 }
@@ -267,15 +322,21 @@ fn random_request(edit rng: Rng, module_count: Size) -> Request {
 fn compare(seed: u64) -> List<Text> {
   var rng = random.new(seed)
   module_count = 1 + rng.below(7)
-  plans = List.filled_by(module_count, module => random_plan(edit rng, module, module_count))
+  (has_damage, has_gaps) = (rng.below(3) == 0, rng.below(3) == 0)
+  plans =
+    List.filled_by(module_count, module => random_plan(edit rng, module, module_count, has_damage))
   var model = Model { plans }, runtime = runtime_of([])
   for name in empty_modules { runtime.add(name, ModuleBuilder()) }
-  for module, plan in plans { runtime.add("{module}", build(module, plan)) }
+  var requests = List.filled_by(module_count, module => Request.add(module))
+  if has_gaps { requests.retain(_ => rng.below(4) > 0) }
+  for _ in 0..40 { requests.push(random_request(edit rng, module_count)) }
 
-  List.filled_by(30, _ => {
-    request = random_request(edit rng, module_count)
+  requests.map(request => {
+    actual = answer(edit runtime, request, plans)
+    model.preferred_obstacle = actual
     expected = model.answer(request)
-    expect answer(edit runtime, request, plans) == expected
+    expect actual == expected
+    for module in 0..module_count { expect status_of(runtime, module) == model.status(module) }
     log = log_of(edit runtime)
     expect log == model.log.join(" ")
     expect Set.of(log.words().list()).size == log.words().count()  // No setup ran twice.
@@ -285,10 +346,10 @@ fn compare(seed: u64) -> List<Text> {
 
 test "the runtime agrees with the model" (seed: u64) { _ = compare(seed) }
 
-test "the runtime agrees with the model on 2,000 programs, which give every kind of answer" {
+test "the runtime agrees with the model on 4,000 programs, which give every kind of answer" {
   set_time_limit(120s)
   var kinds = Set<Text>()
-  for seed in 0..2000 { kinds.extend(compare(u64(seed))) }
-  expect kinds.keys().sorted()
-    == ["ambiguous", "done", "missing", "thrown", "uninitialized", "unset", "value"]
+  for seed in 0..4000 { kinds.extend(compare(u64(seed))) }
+  expect kinds.keys().sorted().join(" ")
+    == "absent ambiguous done duplicate malformed missing thrown uninitialized unset value"
 }

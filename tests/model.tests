@@ -1,11 +1,12 @@
 // Runs random programs on the runtime and on a plain model. The model has no bytecode, slots or
 // links: it recurses over the imports, and looks every name up again each time.
 
-import lazylink { Error, Instruction, ModuleBuilder, Runtime }
+import lazylink { Error, FunctionId, Instruction, Link, ModuleBuilder, Runtime, Uninitialized }
 import random { Rng }
 import ./helpers { log_of, runtime_of, set_logged_setup }
 
-// Modules are numbered. Each has the variables 0 and 1, and exports its `work` as a function.
+// Modules are numbered. Each has the variables 0 and 1, and two functions. It exports `work`, and
+// `callback` only gets out as a value. A callback calls nothing, and returns its module's number.
 data Plan {
   is_late: Bool,
   imports: List<Int>,
@@ -13,16 +14,41 @@ data Plan {
   exports: List<(Text, Source)>,
   setup: List<Step>,
   work: List<Step>,
+  callback: List<Step>,
   damage: Damage?,
 }
 
-type Damage = header | tables | setup | work
+type Damage = header | tables | setup | work | callback
 
 type Source = own(Size) | forwarded(Int, Text)
-type Step = set(Size, Int) | fetch(Size, Int, Text) | call(Int) | throw
-type Request = add(Int) | initialize(Int) | get(Int, Text) | work(Int)
+
+type Step =
+  | set(Size, Int)
+  | offer(Size)  // Stores the module's callback.
+  | keep(Size)   // Stores `work`'s argument.
+  | fetch(Size, Int, Text)
+  | call(Int)          // Calls that module's `work` with this one's callback.
+  | invoke(Int, Text)  // Calls what an imported variable holds.
+  | throw
+
+// The last two name one of the links or functions that the host has been given so far.
+type Request =
+  | add(Int)
+  | initialize(Int)
+  | get(Int, Text)
+  | work(Int)
+  | invoke(Int, Text)
+  | link(Int, Text)
+  | read(Size)
+  | call_held(Size)
 
 // The model.
+
+type Content = number(Int) | callback(Int)
+
+fn shown(content: Content) -> Text {
+  if content is :number(n) { "{n}" } else { "<function>" }
+}
 
 data Refusal { text: Text }
 data Found { route: List<Int>, variable: (Int, Size) }
@@ -34,7 +60,10 @@ type Model {
   begun: Set<Int> = Set(),
   finished: Set<Int> = Set(),
   failures: Map<Int, Refusal> = Map(),
-  values: Map<(Int, Size), Int> = Map(),
+  values: Map<(Int, Size), Content> = Map(),
+  invocations: Set<(Int, Int)> = Set(),  // Which modules have called which others' callbacks.
+  links: List<(Int, Size)> = [],
+  held: List<Content> = [],
   log: List<Text> = [],
   // No rule says which is reported when a search meets several missing or damaged modules. If this
   // is one of them, the model chooses it.
@@ -70,27 +99,54 @@ fn Model.initialize(edit self, module: Int) fails Refusal {
   @finished.add(module)
 }
 
-fn Model.run(edit self, module: Int, function: Str, steps: [Step]) fails Refusal {
+fn Model.run(edit self, module: Int, function: Str, steps: [Step], argument: Content = :number(0))
+    fails Refusal {
   for step in steps {
+    // In a cycle, this module's code can run before all of its imports have been looked for.
+    if step is :fetch(_, source, _) | :call(source) | :invoke(source, _)
+        and not @added.has(source) {
+      fail absent(source, "{module}")
+    }
+
     match step {
-      :set(variable, number) => @values[(module, variable)] = number
+      :set(variable, number) => @values[(module, variable)] = :number(number)
+      :offer(variable) => @values[(module, variable)] = :callback(module)
+      :keep(variable) => @values[(module, variable)] = argument
       :fetch(variable, source, name) => {
-        number = @get(source, name)
-        @values[(module, variable)] = number
+        content = @get(source, name)
+        @values[(module, variable)] = content
       }
-      :call(other) => @work(other)
+      :call(other) => @work(other, :callback(module))
+      :invoke(source, name) => {
+        callee = @get(source, name)
+        if callee is :callback(other) { @invocations.add((module, other)) }
+        _ = @invoke(callee, "{module}.{function}")
+      }
       :throw => fail Refusal { text: "thrown {module}.{function}" }
     }
   }
 }
 
-fn Model.work(edit self, module: Int) fails Refusal {
+fn Model.work(edit self, module: Int, argument: Content) fails Refusal {
   @initialize(module)
   if @plans[module].damage == :work { fail malformed("{module}.work") }
-  @run(module, "work", @plans[module].work)
+  @run(module, "work", @plans[module].work, argument)
 }
 
-fn Model.get(edit self, module: Int, name: Str) -> Int fails Refusal {
+fn Model.invoke(edit self, callee: Content, caller: Str) -> Int fails Refusal {
+  :callback(module) = callee else fail Refusal { text: "uncallable {shown(callee)} in {caller}" }
+  if @failures.get(module) is some(refusal) { fail refusal }
+  if @plans[module].damage == :callback { fail malformed("{module}.callback") }
+  @run(module, "callback", @plans[module].callback)
+  module
+}
+
+fn Model.get(edit self, module: Int, name: Str) -> Content fails Refusal {
+  variable = @link(module, name)
+  @values[variable]
+}
+
+fn Model.link(edit self, module: Int, name: Str) -> (Int, Size) fails Refusal {
   @initialize(module)
   var search = Search {}
   @search(module, name, [], edit search)
@@ -105,7 +161,8 @@ fn Model.get(edit self, module: Int, name: Str) -> Int fails Refusal {
     else fail Refusal { text: "missing {module}.{name}" }
   for other in nearest.route { @initialize(other) }
   kind = if @finished.has(nearest.variable.0) { "unset" } else { "uninitialized" }
-  @values.get(nearest.variable) else fail Refusal { text: "{kind} {sources[0]}" }
+  if not @values.has(nearest.variable) { fail Refusal { text: "{kind} {sources[0]}" } }
+  nearest.variable
 }
 
 // Tries every route that doesn't repeat itself. `asked` is the route so far.
@@ -147,8 +204,16 @@ fn Model.answer(edit self, request: Request) -> Text {
     match request {
       :add(module) => @add(module)
       :initialize(module) => @initialize(module)
-      :work(module) => @work(module)
-      :get(module, name) => return "value {@get(module, name)}"
+      :work(module) => @work(module, :number(-1))
+      :get(module, name) => {
+        content = @get(module, name)
+        if content is :callback(_) { @held.push(content) }
+        return "value {shown(content)}"
+      }
+      :invoke(module, name) => return "returned {@invoke(@get(module, name), "{module}.{name}")}"
+      :link(module, name) => @links.push(@link(module, name))
+      :read(at) => if at < @links.size { return "read {shown(@values[@links[at]])}" }
+      :call_held(at) => if at < @held.size { return "called {@invoke(@held[at], "")}" }
     }
   } catch refusal {
     @spread(refusal)
@@ -185,9 +250,11 @@ fn build(module: Int, plan: Plan) -> List<u8> {
     }
   }
 
-  work = compile(edit built, plan.work, plan.damage == :work)
-  built.export_as("work", built.function("work", 0, work))
-  setup = compile(edit built, plan.setup, plan.damage == :setup)
+  callback = compile(edit built, module, plan.callback, plan.damage == :callback)
+  _ = built.function("callback", 0, callback)
+  work = compile(edit built, module, plan.work, plan.damage == :work)
+  built.export_as("work", built.function("work", 1, work))
+  setup = compile(edit built, module, plan.setup, plan.damage == :setup)
   set_logged_setup(edit built, "{module}", setup)
   var bytes = built.to_bytes()
   if plan.damage == :header { bytes[0] = '?' }
@@ -195,32 +262,51 @@ fn build(module: Int, plan: Plan) -> List<u8> {
   bytes
 }
 
-fn compile(edit built: ModuleBuilder, steps: [Step], is_damaged: Bool) -> List<Instruction> {
+// The callback is function 0, and an argument stays in register 0.
+fn compile(
+  edit built: ModuleBuilder,
+  module: Int,
+  steps: [Step],
+  is_damaged: Bool,
+) -> List<Instruction> {
   var code = List<Instruction>()
   for step in steps {
     match step {
-      :set(variable, number) => code.extend([:int(0, number), :store(:variable(variable), 0)])
+      :set(variable, number) => code.extend([:int(1, number), :store(:variable(variable), 1)])
+      :offer(variable) => code.extend([:load(1, :function(0)), :store(:variable(variable), 1)])
+      :keep(variable) => code.push(:store(:variable(variable), 0))
       :fetch(variable, source, name) =>
-        code.extend([:load(0, built.import_name("{source}", name)), :store(:variable(variable), 0)])
-      :call(other) => code.extend([:load(0, built.import_name("{other}", "work")), :call(0, 0, 0)])
+        code.extend([:load(1, built.import_name("{source}", name)), :store(:variable(variable), 1)])
+      :call(other) => code.extend([
+        :load(1, built.import_name("{other}", "work")),
+        :load(2, :function(0)),
+        :call(1, 1, 1),
+      ])
+      :invoke(source, name) =>
+        code.extend([:load(1, built.import_name("{source}", name)), :call(1, 1, 0)])
       :throw => code.push(:throw(0))
     }
   }
 
-  code + [if is_damaged { :jump(1000) } else { :ret(0) }]
+  code + [:int(1, module), if is_damaged { :jump(1000) } else { :ret(1) }]
 }
 
-fn answer(edit runtime: Runtime, request: Request, plans: [Plan]) -> Text {
-  {
-    match request {
-      :add(module) => runtime.add_bytes("{module}", build(module, plans[module]))
-      :initialize(module) => runtime.initialize("{module}")
-      :work(module) => _ = runtime.call("{module}", "work")
-      :get(module, name) => return "value {runtime.get("{module}", name)}"
+type Host { runtime: Runtime, links: List<Link> = [], held: List<FunctionId> = [] }
+
+fn Host.answer(edit self, request: Request, plans: [Plan]) -> Text fails Error {
+  match request {
+    :add(module) => @runtime.add_bytes("{module}", build(module, plans[module]))
+    :initialize(module) => @runtime.initialize("{module}")
+    :work(module) => _ = @runtime.call("{module}", "work", [:int(-1)])
+    :get(module, name) => {
+      content = @runtime.get("{module}", name)
+      if content is :function(id) { @held.push(id) }
+      return "value {content}"
     }
-  } catch error {
-    if error is :uninitialized(early) { expect is_cycle(early.cycle, early.variable.module, plans) }
-    return describe(error)
+    :invoke(module, name) => return "returned {@runtime.call("{module}", name)}"
+    :link(module, name) => @links.push(@runtime.link("{module}", name))
+    :read(at) => if at < @links.size { return "read {@runtime.read(@links[at])}" }
+    :call_held(at) => if at < @held.size { return "called {@runtime.call_function(@held[at])}" }
   }
 
   "done"
@@ -235,17 +321,21 @@ fn status_of(runtime: Runtime, module: Int) -> Text {
   }
 }
 
-fn is_cycle(cycle: [Text], owner: Str, plans: [Plan]) -> Bool {
+fn Model.is_cycle(self, cycle: [Text], owner: Str) -> Bool {
   modules = cycle.map(name => name.to_int() else panic("modules are numbered"))
   cycle.size >= 2
     and cycle.first() == owner
     and cycle.last() == owner
-    and every at in 1..modules.size { plans[modules[at - 1]].imports.has(modules[at]) }
+    and every at in 1..modules.size {
+      @plans[modules[at - 1]].imports.has(modules[at])
+        or @invocations.has((modules[at - 1], modules[at]))
+    }
 }
 
 fn describe(error: Error) -> Text {
   match error {
     :fault(at) if at.fault is :thrown(_) => "thrown {at.function}"
+    :fault(at) if at.fault is :not_a_function(callee) => "uncallable {callee} in {at.function}"
     :ambiguous(clash) => "ambiguous {clash.wanted} {clash.sources.map(each => "{each}").sorted()}"
     :missing_export(wanted) => "missing {wanted}"
     :unset(variable) => "unset {variable}"
@@ -278,18 +368,27 @@ fn random_plan(edit rng: Rng, module: Int, module_count: Size, may_be_damaged: B
 
   var setup = random_steps(edit rng, imports, module_count)
   for variable in 0..2 {
-    if rng.below(10) > 0 { setup.push(:set(variable, rng.below(1000))) }
+    if rng.below(10) == 0 { continue }
+    setup.push(if rng.below(2) == 0 { :offer(variable) } else { :set(variable, rng.below(1000)) })
   }
 
   rng.shuffle(edit setup)
+  last_of_work: Step = if rng.below(2) == 0 {
+    :keep(rng.below(2))
+  } else {
+    :set(rng.below(2), rng.below(1000))
+  }
+
   Plan {
     is_late: rng.below(3) == 0,
     imports,
     forwards_all: imports.filter(_ => rng.below(2) == 0),
     exports,
     setup,
-    work: random_steps(edit rng, imports, module) + [:set(rng.below(2), rng.below(1000))],
-    damage: if may_be_damaged and rng.below(4) == 0 { Damage.all[rng.below(4)] } else { none },
+    work: random_steps(edit rng, imports, module) + [last_of_work],
+    callback: random_steps(edit rng, imports, 0).filter(step => step is not :invoke(_, _))
+      + [:set(rng.below(2), rng.below(1000))],
+    damage: if may_be_damaged and rng.below(4) == 0 { rng.choice(Damage.all) } else { none },
   }
 }
 
@@ -302,6 +401,7 @@ fn random_steps(edit rng: Rng, imports: [Int], callee_limit: Int) -> List<Step> 
     }
 
     if rng.below(4) == 0 and other < callee_limit { steps.push(:call(other)) }
+    if rng.below(12) == 0 { steps.push(:invoke(other, random_name(edit rng))) }
   }
 
   if rng.below(15) == 0 { steps.push(:throw) }
@@ -310,10 +410,14 @@ fn random_steps(edit rng: Rng, imports: [Int], callee_limit: Int) -> List<Step> 
 
 fn random_request(edit rng: Rng, module_count: Size) -> Request {
   module = rng.below(module_count)
-  match rng.below(6) {
-    0 => :initialize(module)
-    1 | 2 => :work(module)
-    3 => :add(module)
+  match rng.below(12) {
+    0 => :add(module)
+    1 => :initialize(module)
+    2..=4 => :work(module)
+    5 => :invoke(module, random_name(edit rng))
+    6 => :link(module, random_name(edit rng))
+    7 => :read(rng.below(3))
+    8 => :call_held(rng.below(3))
     else => :get(module, random_name(edit rng))
   }
 }
@@ -325,19 +429,28 @@ fn compare(seed: u64) -> List<Text> {
   (has_damage, has_gaps) = (rng.below(3) == 0, rng.below(3) == 0)
   plans =
     List.filled_by(module_count, module => random_plan(edit rng, module, module_count, has_damage))
-  var model = Model { plans }, runtime = runtime_of([])
-  for name in empty_modules { runtime.add(name, ModuleBuilder()) }
+  var model = Model { plans }, host = Host { runtime: runtime_of([]) }
+  for name in empty_modules { host.runtime.add(name, ModuleBuilder()) }
   var requests = List.filled_by(module_count, module => Request.add(module))
   if has_gaps { requests.retain(_ => rng.below(4) > 0) }
-  for _ in 0..40 { requests.push(random_request(edit rng, module_count)) }
+  for _ in 0..60 { requests.push(random_request(edit rng, module_count)) }
 
   requests.map(request => {
-    actual = answer(edit runtime, request, plans)
+    var cycle: Uninitialized? = none
+    actual = host.answer(request, plans) catch error {
+      if error is :uninitialized(early) { cycle = early }
+      describe(error)
+    }
+
     model.preferred_obstacle = actual
     expected = model.answer(request)
     expect actual == expected
-    for module in 0..module_count { expect status_of(runtime, module) == model.status(module) }
-    log = log_of(edit runtime)
+    if cycle is some(early) { expect model.is_cycle(early.cycle, early.variable.module) }
+    for module in 0..module_count {
+      expect status_of(host.runtime, module) == model.status(module)
+    }
+
+    log = log_of(edit host.runtime)
     expect log == model.log.join(" ")
     expect Set.of(log.words().list()).size == log.words().count()  // No setup ran twice.
     "{expected.cut(' ').0}"
@@ -351,5 +464,5 @@ test "the runtime agrees with the model on 4,000 programs, which give every kind
   var kinds = Set<Text>()
   for seed in 0..4000 { kinds.extend(compare(u64(seed))) }
   expect kinds.keys().sorted().join(" ")
-    == "absent ambiguous done duplicate malformed missing thrown uninitialized unset value"
+    == "absent ambiguous called done duplicate malformed missing read returned thrown uncallable uninitialized unset value"
 }

@@ -1,7 +1,9 @@
 // Runs random programs on the runtime and on a plain model. The model has no bytecode, slots or
 // links: it recurses over the imports, and looks every name up again each time.
 
-import lazylink { Error, FunctionId, Instruction, Link, ModuleBuilder, Runtime, Uninitialized }
+import lazylink {
+  Error, Event, FunctionId, Instruction, Link, ModuleBuilder, Runtime, Uninitialized,
+}
 import random { Rng }
 import ./helpers { log_of, runtime_of, set_logged_setup }
 
@@ -29,6 +31,7 @@ type Step =
   | fetch(Size, Int, Text)
   | call(Int)          // Calls that module's `work` with this one's callback.
   | invoke(Int, Text)  // Calls what an imported variable holds.
+  | call_back          // Calls `work`'s argument.
   | throw
 
 // The last two name one of the links or functions that the host has been given so far.
@@ -50,9 +53,10 @@ fn shown(content: Content) -> Text {
   if content is :number(n) { "{n}" } else { "<function>" }
 }
 
-data Refusal { text: Text }
+// For an early read, `chain` is the modules from the variable's own setup to the read and back.
+data Refusal { text: Text, chain: List<Int> = [] }
 data Found { route: List<Int>, variable: (Int, Size) }
-data Search { found: List<Found> = [], obstacles: List<Refusal> = [] }
+data Search { found: List<Found> = [], obstacles: List<Refusal> = [], visited: List<Int> = [] }
 
 type Model {
   plans: List<Plan>,
@@ -65,6 +69,10 @@ type Model {
   links: List<(Int, Size)> = [],
   held: List<Content> = [],
   log: List<Text> = [],
+  trail: List<Int> = [],  // The module of each import, forward and call that's in progress.
+  last_chain: List<Int> = [],
+  setups_in_trail: Map<Int, Size> = Map(),
+  needed: Set<Text> = Set(),  // The work that the runtime has had a reason to do.
   // No rule says which is reported when a search meets several missing or damaged modules. If this
   // is one of them, the model chooses it.
   preferred_obstacle: Text = "",
@@ -87,6 +95,9 @@ fn Model.initialize(edit self, module: Int) fails Refusal {
   if @failures.get(module) is some(refusal) { fail refusal }
   if not @begun.add(module) { return }
   plan = copy @plans[module]
+  @needed.add("open {module}")
+  @setups_in_trail[module] = @trail.size
+  @trail.push(module)
   if plan.damage == :tables { fail malformed("{module}") }
   for other in plan.imports {
     if not @added.has(other) { fail absent(other, "{module}") }
@@ -97,11 +108,19 @@ fn Model.initialize(edit self, module: Int) fails Refusal {
   @log.push("{module}")
   @run(module, "<setup>", plan.setup)
   @finished.add(module)
+  _ = @trail.pop()
 }
 
 fn Model.run(edit self, module: Int, function: Str, steps: [Step], argument: Content = :number(0))
     fails Refusal {
+  @needed.add("decode {module}.{function}")
+  @trail.push(module)
   for step in steps {
+    if step is :call(source) { @needed.add("link {source}.work in {module}.{function}") }
+    if step is :fetch(_, source, name) | :invoke(source, name) {
+      @needed.add("link {source}.{name} in {module}.{function}")
+    }
+
     // In a cycle, this module's code can run before all of its imports have been looked for.
     if step is :fetch(_, source, _) | :call(source) | :invoke(source, _)
         and not @added.has(source) {
@@ -117,14 +136,16 @@ fn Model.run(edit self, module: Int, function: Str, steps: [Step], argument: Con
         @values[(module, variable)] = content
       }
       :call(other) => @work(other, :callback(module))
-      :invoke(source, name) => {
-        callee = @get(source, name)
+      :invoke(_, _) | :call_back => {
+        callee = if step is :invoke(source, name) { @get(source, name) } else { argument }
         if callee is :callback(other) { @invocations.add((module, other)) }
         _ = @invoke(callee, "{module}.{function}")
       }
       :throw => fail Refusal { text: "thrown {module}.{function}" }
     }
   }
+
+  _ = @trail.pop()
 }
 
 fn Model.work(edit self, module: Int, argument: Content) fails Refusal {
@@ -150,7 +171,8 @@ fn Model.link(edit self, module: Int, name: Str) -> (Int, Size) fails Refusal {
   @initialize(module)
   var search = Search {}
   @search(module, name, [], edit search)
-  Search { found, obstacles } = search
+  Search { found, obstacles, visited } = search
+  for other in visited { @needed.add("open {other}") }
   if obstacles.first() is some(first) {
     fail obstacles.first_where(each => each.text == @preferred_obstacle) else first
   }
@@ -159,15 +181,26 @@ fn Model.link(edit self, module: Int, name: Str) -> (Int, Size) fails Refusal {
   if sources.size > 1 { fail Refusal { text: "ambiguous {module}.{name} {sources}" } }
   nearest = found.min_by(each => each.route.size)
     else fail Refusal { text: "missing {module}.{name}" }
-  for other in nearest.route { @initialize(other) }
-  kind = if @finished.has(nearest.variable.0) { "unset" } else { "uninitialized" }
-  if not @values.has(nearest.variable) { fail Refusal { text: "{kind} {sources[0]}" } }
+  depth = @trail.size
+  for other in nearest.route {
+    @initialize(other)
+    @trail.push(other)
+  }
+
+  if not @values.has(nearest.variable) {
+    owner = nearest.variable.0
+    if @finished.has(owner) { fail Refusal { text: "unset {sources[0]}" } }
+    fail Refusal { text: "uninitialized {sources[0]}", chain: @trail[@setups_in_trail[owner]..] }
+  }
+
+  @trail.truncate(depth)
   nearest.variable
 }
 
 // Tries every route that doesn't repeat itself. `asked` is the route so far.
 fn Model.search(self, module: Int, name: Str, asked: List<(Int, Text)>, edit search: Search) {
   if asked.has((module, name)) { return }
+  search.visited.push(module)
   if @plans[module].damage == :tables { return search.obstacles.push(malformed("{module}")) }
   var sources = @plans[module].exports.filter(entry => entry.0 == name).map(entry => entry.1)
   if sources.is_empty() {
@@ -200,6 +233,7 @@ fn Model.spread(edit self, refusal: Refusal) {
 }
 
 fn Model.answer(edit self, request: Request) -> Text {
+  @trail.clear()
   {
     match request {
       :add(module) => @add(module)
@@ -217,6 +251,7 @@ fn Model.answer(edit self, request: Request) -> Text {
     }
   } catch refusal {
     @spread(refusal)
+    @last_chain = refusal.chain
     return refusal.text
   }
 
@@ -284,6 +319,7 @@ fn compile(
       ])
       :invoke(source, name) =>
         code.extend([:load(1, built.import_name("{source}", name)), :call(1, 1, 0)])
+      :call_back => code.push(:call(1, 0, 0))
       :throw => code.push(:throw(0))
     }
   }
@@ -332,6 +368,34 @@ fn Model.is_cycle(self, cycle: [Text], owner: Str) -> Bool {
     }
 }
 
+// The steps from one module to another, without those that stay in one.
+fn steps_of(modules: [Int]) -> List<(Int, Int)> {
+  List.filled_by(modules.size - 1, at => (modules[at], modules[at + 1])).filter(((a, b)) => a != b)
+}
+
+// A cycle has to be the way that the read was really reached, less any laps that it repeated.
+fn expect_same_way(cycle: [Text], chain: [Int]) {
+  named = steps_of(cycle.map(name => name.to_int() else panic("modules are numbered")))
+  taken = steps_of(chain)
+  if Set.of(taken).size == taken.size {
+    expect named == taken
+  } else {
+    expect Set.of(named).size == named.size and Set.of(taken).has_all(Set.of(named))
+  }
+}
+
+// Returns the work that an event reports, if it was done on one of the numbered modules.
+fn work_of(event: Event) -> Text? {
+  (module, work) = match event {
+    :opened(name) => (name, "open {name}")
+    :decoded(call) => (call.function.module, "decode {call.function}")
+    :linked(link) => (link.target.module, "link {link.use.imported} in {link.use.function}")
+    else => return none
+  }
+
+  if module.to_int() is none { none } else { work }
+}
+
 fn describe(error: Error) -> Text {
   match error {
     :fault(at) if at.fault is :thrown(_) => "thrown {at.function}"
@@ -373,19 +437,16 @@ fn random_plan(edit rng: Rng, module: Int, module_count: Size, may_be_damaged: B
   }
 
   rng.shuffle(edit setup)
-  last_of_work: Step = if rng.below(2) == 0 {
-    :keep(rng.below(2))
-  } else {
-    :set(rng.below(2), rng.below(1000))
-  }
-
+  var end_of_work: List<Step> = [:set(rng.below(2), rng.below(1000))]
+  if rng.below(2) == 0 { end_of_work.push(:keep(rng.below(2))) }
+  if rng.below(4) == 0 { end_of_work.push(:call_back) }
   Plan {
-    is_late: rng.below(3) == 0,
+    is_late: rng.below(if module_count % 2 == 0 { 3 } else { 2 }) == 0,
     imports,
     forwards_all: imports.filter(_ => rng.below(2) == 0),
     exports,
     setup,
-    work: random_steps(edit rng, imports, module) + [last_of_work],
+    work: random_steps(edit rng, imports, module) + end_of_work,
     callback: random_steps(edit rng, imports, 0).filter(step => step is not :invoke(_, _))
       + [:set(rng.below(2), rng.below(1000))],
     damage: if may_be_damaged and rng.below(4) == 0 { rng.choice(Damage.all) } else { none },
@@ -445,7 +506,15 @@ fn compare(seed: u64) -> List<Text> {
     model.preferred_obstacle = actual
     expected = model.answer(request)
     expect actual == expected
-    if cycle is some(early) { expect model.is_cycle(early.cycle, early.variable.module) }
+    if cycle is some(early) {
+      expect model.is_cycle(early.cycle, early.variable.module)
+      expect_same_way(early.cycle, model.last_chain)
+    }
+
+    for event in host.runtime.take_trace() {
+      if work_of(event) is some(work) { expect model.needed.has(work) }
+    }
+
     for module in 0..module_count {
       expect status_of(host.runtime, module) == model.status(module)
     }
@@ -459,10 +528,10 @@ fn compare(seed: u64) -> List<Text> {
 
 test "the runtime agrees with the model" (seed: u64) { _ = compare(seed) }
 
-test "the runtime agrees with the model on 4,000 programs, which give every kind of answer" {
+test "the runtime agrees with the model on 10,000 programs, which give every kind of answer" {
   set_time_limit(120s)
   var kinds = Set<Text>()
-  for seed in 0..4000 { kinds.extend(compare(u64(seed))) }
+  for seed in 0..10_000 { kinds.extend(compare(u64(seed))) }
   expect kinds.keys().sorted().join(" ")
     == "absent ambiguous called done duplicate malformed missing read returned thrown uncallable uninitialized unset value"
 }

@@ -93,7 +93,7 @@ pub fn Machine.keep_provisional_links(edit self) { @provisional.clear() }
 
 pub fn Machine.undo_provisional_links(edit self) {
   while @provisional.pop() is some(patch) {
-    @code.bytes.store_le64(patch.position, patch.original)
+    @code.patch(patch.position, patch.original)
     @links[ops.operand(patch.original)] = 0
   }
 }
@@ -180,7 +180,7 @@ pub fn Machine.run(edit self, is_provisional: Bool = false) -> Stop fails Fault 
       ops.load_import => {
         link = @links[ops.operand(word)]
         if link == 0 { return :needs_link(ops.operand(word)) }
-        @code.bytes.store_le64(position, link | (u64(to) << 8))
+        @code.patch(position, link | (u64(to) << 8))
         if is_provisional { @provisional.push(Patch { position, original: word }) }
       }
       ops.load => return :empty_slot(ops.operand(word))

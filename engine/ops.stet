@@ -48,6 +48,11 @@ pub const max_short_text = 30
 // The code has this many bytes from each operation, so one can be read or written in whole words.
 const padding = 40
 
+// A call can name this register, as its 255th argument after register 255.
+const max_register = 510
+
+const operand_limit = 1 << 48
+
 pub inline fn operand(word: u64) -> Size { Int(word >> 16) }
 
 pub inline fn with_operand(opcode: u8, register: u8, number: Size) -> u64 {
@@ -67,8 +72,15 @@ pub fn Bases.function_number(self, index: Size) -> FunctionNumber {
 pub fn Bases.slot_of(self, variable: Size) -> Size { @slot + variable * slot_size }
 pub fn Bases.variable_in(self, slot: Size) -> Size { (slot - @slot) / slot_size }
 
+// An operand has room for the number of each of the module's slots, functions and links.
+pub fn Bases.can_number(self, scope: Scope) -> Bool {
+  @slot + scope.variables * slot_size <= operand_limit
+    and @function + scope.functions <= operand_limit
+    and @link + scope.imports <= operand_limit
+}
+
 pub type Code {
-  pub bytes: List<u8> = [],
+  pub readonly bytes: List<u8> = [],
   pub readonly long_texts: List<Frozen<Text>> = [],
   // A bit for each of the first 64 that the last function loads.
   pub readonly last_imports: u64 = 0,
@@ -77,12 +89,17 @@ pub type Code {
   positions: List<Size> = [],
   jumps: List<Size> = [],
 }
+  claim @used <= @bytes.size
 
 pub fn Code.new() -> Code { Code {} }
 
 // Returns the position of the function's header.
 pub fn Code.append(edit self, body: [u8], owner: u32, scope: Scope, bases: Bases) -> Size
     fails Defect {
+  require body.size < operand_limit, bases.can_number(scope)
+  claim never panics
+  claim terminates
+
   start = @used
   @positions.clear()
   @jumps.clear()
@@ -107,6 +124,9 @@ pub fn Code.append(edit self, body: [u8], owner: u32, scope: Scope, bases: Bases
   start
 }
 
+// Replaces one operation of eight bytes with another.
+pub inline fn Code.patch(edit self, position: Size, word: u64) { @bytes.store_le64(position, word) }
+
 // The size of each instruction that has only registers, or else 0.
 const plain_sizes: List<u8> = List.filled_by(256, opcode => match u8(opcode) {
   ops.nil | ops.false_ | ops.true_ | ops.ret | ops.throw => 2
@@ -127,59 +147,117 @@ inline fn translate(
   edit long_texts: List<Frozen<Text>>,
   edit imports: u64,
 ) -> Size fails Defect {
+  proved require body.size < operand_limit, bases.can_number(scope), start <= out.size
+  proved require positions.is_empty(), jumps.is_empty()
+  claim never panics
+  claim out.size >= old out.size
+  claim if succeeds { start + header_size <= result <= out.size }
+
   arity = body.first() else fail :truncated
   var at: Size = 1, end: Size = start + header_size
   var opcode = nil, highest = max(Int(arity) - 1, 0)
   while at < body.size {
-    word = if body.size - at >= 4 { body.load_le32(at) } else { u32(body[at..].load_le64_padded()) }
-    opcode = u8.wrap(word)
-    positions.push(end)
-    if out.size - end < padding { out.grow_to(end + 512, 0) }
-    size = Int(plain_sizes[opcode])
-    if size > 0 {
-      out.store_le32(end, word)
-      highest = max(highest, highest_register(word, size))
-      (at, end) = (at + size, end + size)
-      continue
+    invariant out.size >= old out.size and start + header_size <= end and highest <= max_register
+    invariant if positions.is_empty() {
+      opcode == nil and end == start + header_size
+    } else {
+      end <= out.size
     }
 
-    if opcode > jump_unless { fail :unknown_opcode }
-    register = if opcode == jump { 0 } else { u8.wrap(word >> 8) }
-    highest = max(highest, register)
-    at += if opcode == jump { 1 } else { 2 }
-    if at > body.size { fail :truncated }
-    number = wire.read_number(body, edit at)
-    if opcode == int {
-      end = put_int(edit out, end, register, leb128.from_zigzag(number))
-    } else if opcode == load or opcode == store {
-      out.store_le64(end, access(opcode, register, number, scope, bases))
-      imports |= u64(Int((number % 4 == 2) & (number < 256))) << Int(number / 4 % 64)
-      end += 8
-    } else if number > u64(Size.largest()) {
-      fail :number_too_large
-    } else if opcode == text {
-      bytes = body.slice(at, at + Int(number)) else fail :truncated
-      end = put_text(edit out, end, register, bytes.utf8() else fail :invalid_text, edit long_texts)
-      at += bytes.size
-    } else {
-      // A target past the body's size is out of range, as that one is.
-      out.store_le64(end, with_operand(opcode, register, min(Int(number), body.size)))
-      jumps.push(end)
-      end += 8
-    }
+    invariant every position in positions { position + padding <= out.size }
+    invariant every position in jumps { position + padding <= out.size }
+
+    positions.push(end)
+    if out.size - end < padding { out.grow_to(end + 512, 0) }
+    written = put_operation(
+      body,
+      edit at,
+      scope,
+      bases,
+      edit out,
+      end,
+      edit jumps,
+      edit long_texts,
+      edit imports,
+    )
+    (opcode, highest, end) = (written.opcode, max(highest, written.highest_register), written.end)
   }
 
   if at > body.size { fail :truncated }
   if opcode != ret and opcode != throw and opcode != jump { fail :runs_past_end }
+  resolve_jumps(edit out, positions, jumps)
+  out[start] = arity
+  out.store_le16(start + 1, u16(highest + 1))
+  end
+}
+
+// `opcode` is the instruction's, which its operation may not have.
+data Written { opcode: u8, highest_register: Int, end: Size }
+
+// Translates the instruction at `at`, and writes it at `to`. If it has only registers, `at` may be
+// left past the body's end.
+inline fn put_operation(
+  body: [u8],
+  edit at: Size,
+  scope: Scope,
+  bases: Bases,
+  edit out: [u8],
+  to: Size,
+  edit jumps: List<Size>,
+  edit long_texts: List<Frozen<Text>>,
+  edit imports: u64,
+) -> Written fails Defect {
+  proved require at < body.size < operand_limit, bases.can_number(scope), to + padding <= out.size
+  claim never panics
+  claim if succeeds {
+    at > old at and to < result.end <= to + padding and result.highest_register <= max_register
+  }
+
+  claim jumps == old jumps or jumps == old jumps + [to]
+
+  word = if body.size - at >= 4 { body.load_le32(at) } else { u32(body[at..].load_le64_padded()) }
+  opcode = u8.wrap(word)
+  size = Int(plain_sizes[opcode])
+  if size > 0 {
+    out.store_le32(to, word)
+    at += size
+    return Written { opcode, highest_register: highest_register(word, size), end: to + size }
+  }
+
+  if opcode > jump_unless { fail :unknown_opcode }
+  register = if opcode == jump { 0 } else { u8.wrap(word >> 8) }
+  at += if opcode == jump { 1 } else { 2 }
+  if at > body.size { fail :truncated }
+  number = wire.read_number(body, edit at)
+  end = if opcode == int {
+    put_int(edit out, to, register, leb128.from_zigzag(number))
+  } else if opcode == load or opcode == store {
+    out.store_le64(to, access(opcode, register, number, scope, bases))
+    imports |= u64(Int((number % 4 == 2) & (number < 256))) << Int(number / 4 % 64)
+    to + 8
+  } else if number > u64(Size.largest()) {
+    fail :number_too_large
+  } else if opcode == text {
+    bytes = body.slice(at, at + Int(number)) else fail :truncated
+    at += bytes.size
+    put_text(edit out, to, register, bytes.utf8() else fail :invalid_text, edit long_texts)
+  } else {
+    // A target past the body's size is out of range, as that one is.
+    out.store_le64(to, with_operand(opcode, register, min(Int(number), body.size)))
+    jumps.push(to)
+    to + 8
+  }
+
+  Written { opcode, highest_register: register, end }
+}
+
+// Changes each jump's target from an instruction's number to its operation's position.
+inline fn resolve_jumps(edit out: [u8], positions: [Size], jumps: [Size]) fails Defect {
   for position in jumps {
     word = out.load_le64(position)
     target = positions.get(operand(word)) else fail :jump_out_of_range
     out.store_le64(position, (word & 0xffff) | (u64(target) << 16))
   }
-
-  out[start] = arity
-  out.store_le16(start + 1, u16(highest + 1))
-  end
 }
 
 // A call's last argument is in the sum of its last two bytes.
@@ -227,8 +305,8 @@ fn put_text(
   edit long_texts: List<Frozen<Text>>,
 ) -> Size {
   if content.size > max_short_text {
-    out.store_le64(at, with_operand(long_text, register, long_texts.size))
     long_texts.push(Frozen.of(content))
+    out.store_le64(at, with_operand(long_text, register, long_texts.size - 1))
     return at + 8
   }
 

@@ -7,6 +7,9 @@
 
 import leb128
 import ../format/wire { Defect, Scope }
+import ./layout {
+  Op, fills, frame_size, leads_to, has_operand, is_final, is_jump, op_at, op_of, stays_in_module,
+}
 
 // These are as in a module. The first group keep their bytes, too.
 pub const nil: u8 = 0
@@ -46,7 +49,7 @@ pub const header_size = 7
 pub const max_short_text = 30
 
 // The code has this many bytes from each operation, so one can be read or written in whole words.
-const padding = 40
+pub const padding = 40
 
 // A call can name this register, as its 255th argument after register 255.
 const max_register = 510
@@ -56,6 +59,9 @@ const operand_limit = 1 << 48
 pub inline fn operand(word: u64) -> Size { Int(word >> 16) }
 
 pub inline fn with_operand(opcode: u8, register: u8, number: Size) -> u64 {
+  claim op_of(result)
+    == Op { opcode, size: 8, highest_register: register, operand: number, is_valid: true }
+
   u64(opcode) | (u64(register) << 8) | (u64(number) << 16)
 }
 
@@ -100,6 +106,33 @@ pub fn Code.append(edit self, body: [u8], owner: u32, scope: Scope, bases: Bases
   claim never panics
   claim terminates
 
+  // The function is whole operations, from its header to its end.
+  claim if succeeds {
+    result == old @used
+      and not @positions.is_empty()
+      and fills(@bytes, @positions, result + header_size, @used)
+  }
+
+  // It can't jump out of itself or into the middle of an operation, or run past its end.
+  claim if succeeds {
+    every at in @positions { leads_to(op_at(@bytes, at), at, @positions) }
+  }
+
+  // It only names its own module's slots, functions and links.
+  claim if succeeds {
+    every at in @positions { stays_in_module(op_at(@bytes, at), scope, bases) }
+  }
+
+  // Its frame has its arguments, and every register that it names.
+  claim if succeeds {
+    @bytes[result] <= frame_size(@bytes, result) and every at in @positions {
+      op_at(@bytes, at).highest_register < frame_size(@bytes, result)
+    }
+  }
+
+  // Earlier functions are left alone, even by a body that's refused.
+  claim @used >= old @used and every k in 0..old @used { @bytes[k] == (old @bytes)[k] }
+
   start = @used
   @positions.clear()
   @jumps.clear()
@@ -107,6 +140,7 @@ pub fn Code.append(edit self, body: [u8], owner: u32, scope: Scope, bases: Bases
   @last_imports = 0
   @used = translate(
     body,
+    owner,
     scope,
     bases,
     start,
@@ -120,7 +154,6 @@ pub fn Code.append(edit self, body: [u8], owner: u32, scope: Scope, bases: Bases
     fail defect
   }
 
-  @bytes.store_le32(start + 3, owner)
   start
 }
 
@@ -138,6 +171,7 @@ const plain_sizes: List<u8> = List.filled_by(256, opcode => match u8(opcode) {
 // Writes the operations from `start`, and returns where they end.
 inline fn translate(
   body: [u8],
+  owner: u32,
   scope: Scope,
   bases: Bases,
   start: Size,
@@ -151,7 +185,24 @@ inline fn translate(
   proved require positions.is_empty(), jumps.is_empty()
   claim never panics
   claim out.size >= old out.size
+  claim every k in 0..start { out[k] == (old out)[k] }
+  claim long_texts.size >= old long_texts.size
   claim if succeeds { start + header_size <= result <= out.size }
+  claim if succeeds {
+    not positions.is_empty() and fills(out, positions, start + header_size, result)
+  }
+
+  claim if succeeds {
+    every at in positions { leads_to(op_at(out, at), at, positions) }
+  }
+
+  claim if succeeds {
+    every at in positions {
+      is_within(op_at(out, at), scope, bases, frame_size(out, start), long_texts.size)
+    }
+  }
+
+  claim if succeeds { out[start] <= frame_size(out, start) <= max_register + 1 }
 
   arity = body.first() else fail :truncated
   var at: Size = 1, end: Size = start + header_size
@@ -164,9 +215,28 @@ inline fn translate(
       end <= out.size
     }
 
-    invariant every position in positions { position + padding <= out.size }
-    invariant every position in jumps { position + padding <= out.size }
+    invariant highest >= arity - 1 and long_texts.size >= old long_texts.size
+    invariant every k in 0..start { out[k] == (old out)[k] }
+    invariant fills(out, positions, start + header_size, end)
+    invariant if positions.last() is some(last) {
+      is_final(op_at(out, last).opcode) == is_final(opcode)
+    }
 
+    invariant every position in positions {
+      is_within(op_at(out, position), scope, bases, highest + 1, long_texts.size)
+    }
+
+    invariant every position in jumps {
+      positions.has(position) and is_jump(op_at(out, position).opcode)
+    }
+
+    invariant every position in positions {
+      if is_jump(op_at(out, position).opcode) { jumps.has(position) }
+    }
+
+    spec before = out
+    spec earlier = positions
+    spec from = end
     positions.push(end)
     if out.size - end < padding { out.grow_to(end + 512, 0) }
     written = put_operation(
@@ -181,14 +251,26 @@ inline fn translate(
       edit imports,
     )
     (opcode, highest, end) = (written.opcode, max(highest, written.highest_register), written.end)
+    proof layout.ops_are_kept(before, out, earlier, start + header_size, from)
+    proof layout.fills_one_more(out, earlier, start + header_size, from)
   }
 
   if at > body.size { fail :truncated }
   if opcode != ret and opcode != throw and opcode != jump { fail :runs_past_end }
-  resolve_jumps(edit out, positions, jumps)
+  resolve_jumps(edit out, positions, jumps, proof_only(start + header_size), proof_only(end))
+  spec resolved = out
   out[start] = arity
   out.store_le16(start + 1, u16(highest + 1))
+  out.store_le32(start + 3, owner)
+  proof layout.ops_are_kept(resolved, out, positions, start + header_size, end)
+  proof layout.only_the_last_runs_off(out, positions, start + header_size, end)
   end
+}
+
+spec fn is_within(op: Op, scope: Scope, bases: Bases, registers: Int, texts: Int) -> Bool {
+  stays_in_module(op, scope, bases)
+    and op.highest_register < registers
+    and (op.opcode != long_text or op.operand < texts)
 }
 
 // `opcode` is the instruction's, which its operation may not have.
@@ -214,14 +296,31 @@ inline fn put_operation(
   }
 
   claim jumps == old jumps or jumps == old jumps + [to]
+  claim every k in 0..to { out[k] == (old out)[k] }
+  claim long_texts.size >= old long_texts.size
+  claim if succeeds {
+    op = op_at(out, to)
+    op.is_valid
+      and result.end == to + op.size
+      and result.highest_register == op.highest_register
+      and is_final(result.opcode) == is_final(op.opcode)
+  }
+
+  claim if succeeds { stays_in_module(op_at(out, to), scope, bases) }
+  claim if succeeds and op_at(out, to).opcode == long_text {
+    op_at(out, to).operand < long_texts.size
+  }
+
+  claim if succeeds {
+    jumps == if is_jump(op_at(out, to).opcode) { old jumps + [to] } else { old jumps }
+  }
 
   word = if body.size - at >= 4 { body.load_le32(at) } else { u32(body[at..].load_le64_padded()) }
   opcode = u8.wrap(word)
   size = Int(plain_sizes[opcode])
   if size > 0 {
-    out.store_le32(to, word)
     at += size
-    return Written { opcode, highest_register: highest_register(word, size), end: to + size }
+    return Written { opcode, highest_register: put_plain(edit out, to, word, size), end: to + size }
   }
 
   if opcode > jump_unless { fail :unknown_opcode }
@@ -232,7 +331,7 @@ inline fn put_operation(
   end = if opcode == int {
     put_int(edit out, to, register, leb128.from_zigzag(number))
   } else if opcode == load or opcode == store {
-    out.store_le64(to, access(opcode, register, number, scope, bases))
+    put_word(edit out, to, access(opcode, register, number, scope, bases))
     imports |= u64(Int((number % 4 == 2) & (number < 256))) << Int(number / 4 % 64)
     to + 8
   } else if number > u64(Size.largest()) {
@@ -243,7 +342,7 @@ inline fn put_operation(
     put_text(edit out, to, register, bytes.utf8() else fail :invalid_text, edit long_texts)
   } else {
     // A target past the body's size is out of range, as that one is.
-    out.store_le64(to, with_operand(opcode, register, min(Int(number), body.size)))
+    put_word(edit out, to, with_operand(opcode, register, min(Int(number), body.size)))
     jumps.push(to)
     to + 8
   }
@@ -252,18 +351,74 @@ inline fn put_operation(
 }
 
 // Changes each jump's target from an instruction's number to its operation's position.
-inline fn resolve_jumps(edit out: [u8], positions: [Size], jumps: [Size]) fails Defect {
-  for position in jumps {
+inline fn resolve_jumps(
+  edit out: [u8],
+  positions: [Size],
+  jumps: [Size],
+  first: ProofOnly<Int>,
+  end: ProofOnly<Int>,
+) fails Defect {
+  proved require fills(out, positions, first, end), out.size <= operand_limit
+  proved require every at in jumps { positions.has(at) and is_jump(op_at(out, at).opcode) }
+  claim never panics
+  claim every k in 0..out.size { k >= first or out[k] == (old out)[k] }
+  claim fills(out, positions, first, end)
+  claim every at in positions { is_retargeted(op_at(old out, at), op_at(out, at)) }
+  claim if succeeds {
+    every at in jumps {
+      any target in positions { target == op_at(out, at).operand }
+    }
+  }
+
+  for done, position in jumps {
+    invariant every k in 0..out.size { k >= first or out[k] == (old out)[k] }
+    invariant fills(out, positions, first, end)
+    invariant every at in positions { is_retargeted(op_at(old out, at), op_at(out, at)) }
+    invariant every i in 0..done {
+      any target in positions { target == op_at(out, jumps[i]).operand }
+    }
+
+    spec before = out
+    proof layout.word_is_op(out, position)
     word = out.load_le64(position)
     target = positions.get(operand(word)) else fail :jump_out_of_range
-    out.store_le64(position, (word & 0xffff) | (u64(target) << 16))
+    put_word(edit out, position, with_operand(u8.wrap(word), u8.wrap(word >> 8), target))
+    proof layout.one_op_changes(before, out, positions, first, end, position)
   }
 }
 
-// A call's last argument is in the sum of its last two bytes.
-inline fn highest_register(word: u32, size: Int) -> Int {
+spec fn is_retargeted(before: Op, after: Op) -> Bool {
+  after == if is_jump(before.opcode) { Op { ..before, operand: after.operand } } else { before }
+}
+
+inline fn put_word(edit out: [u8], at: Size, word: u64) {
+  proved require at + padding <= out.size, has_operand(op_of(word).opcode)
+  claim op_at(out, at) == op_of(word)
+  claim every k in 0..out.size { at <= k < at + 8 or out[k] == (old out)[k] }
+
+  out.store_le64(at, word)
+  proof layout.word_is_op(out, at)
+}
+
+// Writes an operation that has only registers, and returns the highest. A call's last argument is
+// in the sum of its last two bytes.
+inline fn put_plain(edit out: [u8], at: Size, word: u32, size: Int) -> Int {
+  proved require at + padding <= out.size, size > 0, size == plain_sizes[u8.wrap(word)]
+  claim op_at(out, at)
+    == Op { opcode: u8.wrap(word), size, highest_register: result, operand: 0, is_valid: true }
+  claim not has_operand(u8.wrap(word))
+  claim every k in 0..at { out[k] == (old out)[k] }
+
+  out.store_le32(at, word)
   registers = Int(word) & ((1 << (8 * size)) - 1)
   (a, b, c) = ((registers >> 8) & 0xff, (registers >> 16) & 0xff, registers >> 24)
+  prove size is 2 | 3 | 4
+  prove a == out[at + 1]
+      and b == (if size > 2 { out[at + 2] } else { 0 })
+      and c == (if size > 3 { out[at + 3] } else { 0 }) by {
+    cases size
+  }
+
   max(max(a, b), c + b * Int(u8.wrap(word) == call))
 }
 
@@ -279,6 +434,16 @@ inline fn access(opcode: u8, register: u8, symbol: u64, scope: Scope, bases: Bas
     }
   }
 
+  // It names the very slot, function or link that the symbol stands for.
+  claim if succeeds {
+    (op, index) = (op_of(result), Int(symbol / 4))
+    op.highest_register == register and match symbol % 4 {
+      0 => op.opcode == opcode and op.operand == bases.slot + index * slot_size
+      1 => op.opcode == load_function and op.operand == bases.function + index
+      else => op.opcode == load_import and op.operand == bases.link + index
+    }
+  }
+
   if not scope.has_number(symbol) { fail :unknown_symbol }
   kind = symbol % 4
   if (opcode == store) & (kind != 0) { fail :read_only_symbol }
@@ -291,6 +456,17 @@ inline fn access(opcode: u8, register: u8, symbol: u64, scope: Scope, bases: Bas
 }
 
 inline fn put_int(edit out: [u8], at: Size, register: u8, number: Int) -> Size {
+  proved require at + padding <= out.size
+  claim op_at(out, at) == Op {
+    opcode: if result == at + 6 { int } else { wide_int },
+    size: result - at,
+    highest_register: register,
+    operand: 0,
+    is_valid: true,
+  }
+
+  claim every k in 0..at { out[k] == (old out)[k] }
+
   is_narrow = i32.of(number) is not none
   out.store_le16(at, u16(if is_narrow { int } else { wide_int }) | (u16(register) << 8))
   out.store_le64(at + 2, u64.wrap(number))
@@ -304,13 +480,26 @@ fn put_text(
   content: Str,
   edit long_texts: List<Frozen<Text>>,
 ) -> Size {
+  proved require at + padding <= out.size
+  claim op_at(out, at) == Op {
+    opcode: if content.size > max_short_text { long_text } else { text },
+    size: result - at,
+    highest_register: register,
+    operand: if content.size > max_short_text { old long_texts.size } else { 0 },
+    is_valid: true,
+  }
+
+  claim long_texts.size == old long_texts.size + Int(content.size > max_short_text)
+  claim every k in 0..at { out[k] == (old out)[k] }
+
   if content.size > max_short_text {
     long_texts.push(Frozen.of(content))
-    out.store_le64(at, with_operand(long_text, register, long_texts.size - 1))
+    put_word(edit out, at, with_operand(long_text, register, long_texts.size - 1))
     return at + 8
   }
 
   out[at..at + 3].copy_from([text, register, u8(content.size)])
   out[at + 3..at + 3 + content.size].copy_from(content)
+  prove out[at + 3..at + 3 + content.size] == content.bytes
   at + 3 + content.size
 }

@@ -113,6 +113,64 @@ pub spec fn stays_in_module(op: Op, scope: Scope, bases: Bases) -> Bool {
   }
 }
 
+// What a byte of the code is. An operation's first byte has the size of its function's frame.
+pub spec type Mark = header | op(Int) | inside
+
+pub spec fn is_op(marks: [Mark], at: Int, registers: Int) -> Bool {
+  0 <= at < marks.size and marks[at] == :op(registers)
+}
+
+// Each marked operation is whole and fits its frame, and leads only to others with that frame.
+pub spec fn is_runnable(code: [u8], marks: [Mark], texts: Int) -> Bool {
+  every at, mark in marks {
+    if mark is :op(registers) { can_run(op_at(code, at), at, registers, marks, texts) }
+  }
+}
+
+pub spec fn can_run(op: Op, at: Int, registers: Int, marks: [Mark], texts: Int) -> Bool {
+  op.is_valid
+    and at + op.size <= marks.size
+    and (every k in at + 1..at + op.size { marks[k] == :inside })
+    and op.highest_register < registers
+    and (is_final(op.opcode) or is_op(marks, at + op.size, registers))
+    and (not is_jump(op.opcode) or is_op(marks, op.operand, registers))
+    and (op.opcode != ops.long_text or op.operand < texts)
+}
+
+// A function begins here, and its frame has room for its arguments.
+pub spec fn is_header(code: [u8], marks: [Mark], at: Int) -> Bool {
+  0 <= at
+    and at + header_size <= code.size
+    and is_op(marks, at + header_size, frame_size(code, at))
+    and (every k in at..at + header_size { marks[k] == :header })
+    and code[at] <= frame_size(code, at)
+}
+
+// The marks for one more function, which has these operations.
+pub spec fn with_function(
+  marks: [Mark],
+  positions: [Size],
+  end: Int,
+  registers: Int,
+) -> List<Mark> {
+  opaque
+
+  require end >= marks.size
+  claim result.size == end
+  claim every k in 0..marks.size { result[k] == marks[k] }
+  claim every k in marks.size..end { result[k] == mark_at(k, marks.size, positions, registers) }
+
+  marks + range_list(marks.size, end).map(k => mark_at(k, marks.size, positions, registers))
+}
+
+pub spec fn mark_at(k: Int, header: Int, positions: [Size], registers: Int) -> Mark {
+  if k < header + header_size { return :header }
+  if (any at in positions { at == k }) { :op(registers) } else { :inside }
+}
+
+// Linking changes one of these into another.
+pub spec fn is_load(opcode: u8) -> Bool { opcode is ops.load | ops.load_function | ops.load_import }
+
 // An operation is the same in any code that has the same bytes there, and its padding.
 pub proof fn op_is_kept(before: [u8], after: [u8], at: Int) {
   require op_at(before, at).is_valid, at + padding <= after.size
@@ -175,5 +233,69 @@ pub proof fn only_the_last_runs_off(code: [u8], positions: [Size], first: Int, e
   claim every at in positions {
     at == positions[positions.size - 1]
       or any next in positions { next == at + op_at(code, at).size }
+  }
+}
+
+// Writing after the marked code leaves it as it was.
+pub proof fn marked_code_is_kept(before: [u8], after: [u8], marks: [Mark], texts: Int) {
+  require is_runnable(before, marks, texts), marks.size <= before.size <= after.size
+  require every k in 0..marks.size { after[k] == before[k] }
+  claim every at, mark in marks {
+    if mark is :op(_) { op_at(after, at) == op_at(before, at) }
+  }
+
+  claim is_runnable(after, marks, texts)
+
+  prove every at, mark in marks {
+    if mark is :op(_) { op_at(after, at) == op_at(before, at) }
+  } by {
+    op_is_kept(before, after, at)
+  }
+}
+
+pub proof fn new_function_is_runnable(
+  code: [u8],
+  marks: [Mark],
+  positions: [Size],
+  end: Int,
+  registers: Int,
+  texts: Int,
+) {
+  require is_runnable(code, marks, texts), fills(code, positions, marks.size + header_size, end)
+  require every at in positions {
+    op = op_at(code, at)
+    leads_to(op, at, positions)
+      and op.highest_register < registers
+      and (op.opcode != ops.long_text or op.operand < texts)
+  }
+
+  claim is_runnable(code, with_function(marks, positions, end, registers), texts)
+
+  all = with_function(marks, positions, end, registers)
+  prove every at in positions { can_run(op_at(code, at), at, registers, all, texts) }
+  prove every at, mark in marks {
+    if mark is :op(n) { can_run(op_at(code, at), at, n, all, texts) }
+  }
+}
+
+pub proof fn one_load_changes(before: [u8], after: [u8], marks: [Mark], texts: Int, changed: Int) {
+  require is_runnable(before, marks, texts), marks.size <= before.size, after.size == before.size
+  require 0 <= changed < marks.size,
+    marks[changed] is :op(_),
+    is_load(op_at(before, changed).opcode)
+  require every k in 0..after.size { changed <= k < changed + 8 or after[k] == before[k] }
+  claim every at, mark in marks {
+    if mark is :op(_) and at != changed { op_at(after, at) == op_at(before, at) }
+  }
+
+  claim every at, mark in marks {
+    if mark is :header { after[at] == before[at] }
+  }
+
+  prove every at, mark in marks {
+    if mark is :op(_) and at != changed { op_at(after, at) == op_at(before, at) }
+  } by {
+    prove at + op_at(before, at).size <= changed or changed + 8 <= at
+    op_is_kept(before, after, at)
   }
 }

@@ -8,7 +8,8 @@
 import leb128
 import ../format/wire { Defect, Scope }
 import ./layout {
-  Op, fills, frame_size, leads_to, has_operand, is_final, is_jump, op_at, op_of, stays_in_module,
+  Mark, is_header, is_load, is_runnable, Op, fills, frame_size, leads_to, has_operand, is_final,
+  is_jump, op_at, op_of, stays_in_module,
 }
 
 // These are as in a module. The first group keep their bytes, too.
@@ -94,8 +95,10 @@ pub type Code {
   // Only kept to save allocating them for each function.
   positions: List<Size> = [],
   jumps: List<Size> = [],
+  pub readonly marks: ProofOnly<List<Mark>> = proof_only([]),
 }
-  claim @used <= @bytes.size
+  claim @marks.size == @used <= @bytes.size
+  claim is_runnable(@bytes, @marks, @long_texts.size)
 
 pub fn Code.new() -> Code { Code {} }
 
@@ -133,6 +136,18 @@ pub fn Code.append(edit self, body: [u8], owner: u32, scope: Scope, bases: Bases
   // Earlier functions are left alone, even by a body that's refused.
   claim @used >= old @used and every k in 0..old @used { @bytes[k] == (old @bytes)[k] }
 
+  // The same in terms of the marks, for the machine.
+  claim (old @marks).is_prefix_of(@marks)
+  claim every at, mark in old @marks {
+    if mark is :op(_) { op_at(@bytes, at) == op_at(old @bytes, at) }
+  }
+
+  claim every at in (old @marks).size..@marks.size {
+    if @marks[at] is :op(_) { stays_in_module(op_at(@bytes, at), scope, bases) }
+  }
+
+  claim if succeeds { is_header(@bytes, @marks, result) }
+
   start = @used
   @positions.clear()
   @jumps.clear()
@@ -151,14 +166,43 @@ pub fn Code.append(edit self, body: [u8], owner: u32, scope: Scope, bases: Bases
     edit @last_imports,
   ) catch defect {
     @long_texts.truncate(text_count)
+    proof layout.marked_code_is_kept(old @bytes, @bytes, @marks, text_count)
     fail defect
   }
 
+  spec registers = frame_size(@bytes, start)
+  proof layout.marked_code_is_kept(old @bytes, @bytes, @marks, text_count)
+  proof layout.new_function_is_runnable(
+    @bytes, @marks, @positions, @used, registers, @long_texts.size,
+  )
+  @marks = proof_only(layout.with_function(@marks, @positions, @used, registers))
   start
 }
 
-// Replaces one operation of eight bytes with another.
-pub inline fn Code.patch(edit self, position: Size, word: u64) { @bytes.store_le64(position, word) }
+// Replaces one load with another.
+pub inline fn Code.patch(edit self, position: Size, word: u64) {
+  proved require @can_patch(position, word)
+  claim never panics
+  claim op_at(@bytes, position) == op_of(word)
+  claim @marks == old @marks and @bytes.size == old @bytes.size
+  claim every at, mark in @marks {
+    if mark is :op(_) and at != position { op_at(@bytes, at) == op_at(old @bytes, at) }
+  }
+
+  claim every at, mark in @marks {
+    if mark is :header { @bytes[at] == (old @bytes)[at] }
+  }
+
+  put_word(edit @bytes, position, word)
+  proof layout.one_load_changes(old @bytes, @bytes, @marks, @long_texts.size, position)
+}
+
+pub spec fn Code.can_patch(self, position: Size, word: u64) -> Bool {
+  @marks.get(position) is some(:op(registers))
+    and is_load(op_at(@bytes, position).opcode)
+    and is_load(op_of(word).opcode)
+    and op_of(word).highest_register < registers
+}
 
 // The size of each instruction that has only registers, or else 0.
 const plain_sizes: List<u8> = List.filled_by(256, opcode => match u8(opcode) {

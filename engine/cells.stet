@@ -17,6 +17,26 @@ pub const text: u8 = 5
 // The stack always has this many registers from a frame's base, so a Register needs no range check.
 pub const window_size = 256
 
+// A cell has a value, and one that's a function is among this many.
+pub spec fn is_value(tag: u8, number: Int, functions: Int) -> Bool {
+  tag != empty and (tag != function or 0 <= number < functions)
+}
+
+// These registers have values, and those with texts have them in `texts`. The lists begin at
+// `base`.
+pub spec fn have_values(
+  tags: [u8],
+  numbers: [Int],
+  count: Int,
+  base: Int,
+  texts: StackTexts,
+  functions: Int,
+) -> Bool {
+  count <= tags.size and tags.size == numbers.size and every at in 0..count {
+    is_value(tags[at], numbers[at], functions) and (tags[at] != text or base + at < texts.held.size)
+  }
+}
+
 // The registers of all the calls in progress. A nil's number is left over from anything.
 pub type Stack {
   pub tags: List<u8> = [],
@@ -25,7 +45,22 @@ pub type Stack {
 }
 
 // By register. A text stays here until another replaces it, or until `release`.
-pub type StackTexts { held: List<Held> = [], has_long: Bool = false, joined: List<u8> = [] }
+pub type StackTexts {
+  pub readonly held: List<Held> = [],
+  has_long: Bool = false,
+  joined: List<u8> = [],
+}
+
+pub spec fn Stack.has_values(self, count: Int, functions: Int) -> Bool {
+  have_values(@tags, @numbers, count, 0, @texts, functions)
+}
+
+// The register is in the stack, and if it has a text, that's there too.
+pub spec fn Stack.can_read(self, at: Int) -> Bool {
+  0 <= at < @tags.size
+    and @tags.size == @numbers.size
+    and (@tags[at] != text or at < @texts.held.size)
+}
 
 pub fn Stack.new() -> Stack { Stack {} }
 
@@ -36,6 +71,9 @@ pub fn Stack.grow_to(edit self, size: Size) {
 
 // Sets the registers to nil, and perhaps some of the unused ones after them.
 pub inline fn Stack.clear(edit self, first: Size, end: Size) {
+  claim every at in first..end { @tags[at] == nil }
+  claim @tags.size == old @tags.size and every at in 0..first { @tags[at] == (old @tags)[at] }
+
   @tags[first..first + 32].fill(nil)
   if end - first > 32 { @tags[first..end].fill(nil) }
 }
@@ -69,15 +107,40 @@ pub inline fn Stack.move(edit self, to: Size, source: Size) {
 
 // Most calls have one or two arguments, which aren't worth starting a loop for.
 pub inline fn Stack.move_arguments(edit self, to: Size, source: Size, count: Size) {
+  proved require source + count <= to, to + count <= @tags.size
+  proved require every at in source..source + count { @can_read(at) }
+  claim never panics
+  claim has_moved(old self, self, to, source, count)
+
   if count > 0 { @move(to, source) }
   if count > 1 { @move(to + 1, source + 1) }
   if count > 2 { @move_many(to + 2, source + 2, count - 2) }
 }
 
+spec fn has_moved(before: Stack, after: Stack, to: Int, source: Int, count: Int) -> Bool {
+  after.tags.size == before.tags.size
+    and after.numbers.size == before.numbers.size
+    and after.texts.held.size >= before.texts.held.size
+    and every at in 0..after.tags.size {
+      from = if to <= at < to + count { source + at - to } else { at }
+      after.tags.get(at) == before.tags.get(from)
+        and after.numbers.get(at) == before.numbers.get(from)
+        and (from == at or after.can_read(at))
+    }
+}
+
 fn Stack.move_many(edit self, to: Size, source: Size, count: Size) {
+  proved require count > 0, source + count <= to, to + count <= @tags.size
+  proved require every at in source..source + count { @can_read(at) }
+  claim never panics
+  claim has_moved(old self, self, to, source, count)
+
   @tags.copy_items(source, to, count)
   @numbers.copy_items(source, to, count)
   for offset in 0..count {
+    invariant @texts.held.size >= old @texts.held.size
+    invariant every at in to..to + offset { @can_read(at) }
+
     if @tags[to + offset] == text { @texts.move(to + offset, source + offset) }
   }
 }
@@ -94,6 +157,8 @@ inline fn plain_value(tag: u8, number: Int, origin: Origin) -> Value {
 pub inline fn StackTexts.get(self, at: Size) -> read Held { @held[at] }
 
 pub inline fn StackTexts.set(edit self, at: Size, take content: Held) {
+  claim @held.size == max(old @held.size, at + 1)
+
   if at >= @held.size { @held.grow_to(at + 1, texts.empty) }
   if content is :long(_) { @has_long = true }
   @held[at] = content
@@ -105,6 +170,10 @@ pub fn StackTexts.move(edit self, to: Size, source: Size) { @set(to, @held[sourc
 pub data Cell { tag: u8, number: Int, at: Size }
 
 pub fn StackTexts.join(edit self, to: Size, a: Cell, b: Cell) {
+  proved require @can_show(a), @can_show(b), to < Size.largest()
+  claim never panics
+  claim @held.size == max(old @held.size, to + 1)
+
   @joined.clear()
   @append(a)
   @append(b)
@@ -114,11 +183,22 @@ pub fn StackTexts.join(edit self, to: Size, a: Cell, b: Cell) {
     return @set(to, :long(Frozen.of(content)))
   }
 
+  spec whole = @joined
   @joined.extend([u8(0); ops.max_short_text])
+  prove @joined[..size] == whole
   @set(to, Held.of_padded(@joined, u8(size)))
 }
 
+pub spec fn StackTexts.can_show(self, cell: Cell) -> Bool {
+  (cell.tag != text or cell.at < @held.size)
+    and (cell.tag != function or 0 <= cell.number <= Size.largest())
+}
+
 inline fn StackTexts.append(edit self, cell: Cell) {
+  proved require @can_show(cell), is_utf8(@joined)
+  claim never panics
+  claim is_utf8(@joined) and @held.size == old @held.size
+
   match cell.tag {
     cells.text => @joined.extend(@held[cell.at].bytes())
     cells.int => @joined.extend_number(cell.number, 10)
@@ -134,7 +214,33 @@ pub inline fn StackTexts.release(edit self) {
 pub type Slots { pub bytes: List<u8> = [], pub texts: SlotTexts = SlotTexts {} }
 
 // A slot that holds a text has its position in `held` as its number.
-pub type SlotTexts { held: List<Held> = [], unused: List<Size> = [] }
+pub type SlotTexts { pub readonly held: List<Held> = [], unused: List<Size> = [] }
+  claim every position in @unused { position < @held.size }
+
+pub spec fn is_slot(bytes: [u8], at: Int) -> Bool {
+  0 <= at and at % ops.slot_size == 0 and at + ops.slot_size <= bytes.size
+}
+
+// Each slot is empty or has a value, and those with texts have them in `texts`.
+pub spec fn are_slots(bytes: [u8], texts: SlotTexts, functions: Int) -> Bool {
+  bytes.size % ops.slot_size == 0 and every at in 0..bytes.size {
+    if is_slot(bytes, at) { slot_is_sound(bytes, at, texts.held.size, functions) }
+  }
+}
+
+pub spec fn slot_is_sound(bytes: [u8], at: Int, texts: Int, functions: Int) -> Bool {
+  require is_slot(bytes, at)
+
+  number = Int.wrap(bytes.load_le64(at + 1))
+  (bytes[at] != function or 0 <= number < functions) and (bytes[at] != text or 0 <= number < texts)
+}
+
+// No slot has lost its value.
+pub spec fn stay_filled(before: [u8], after: [u8]) -> Bool {
+  before.size <= after.size and every at in 0..before.size {
+    if is_slot(before, at) and before[at] != empty { after[at] != empty }
+  }
+}
 
 pub fn Slots.new() -> Slots { Slots {} }
 
@@ -153,6 +259,9 @@ pub inline fn SlotTexts.get(self, position: Int) -> read Held { @held[position] 
 
 // Puts a text in a slot whose text is at `position`, if it has one. Returns its new position.
 pub inline fn SlotTexts.set(edit self, position: Int?, take content: Held) -> Int {
+  proved require if position is some(at) { 0 <= at < @held.size }
+  claim 0 <= result < @held.size and @held.size >= old @held.size
+
   if (position else @unused.pop()) is some(at) {
     @held[at] = content
     return at
@@ -163,6 +272,8 @@ pub inline fn SlotTexts.set(edit self, position: Int?, take content: Held) -> In
 }
 
 pub fn SlotTexts.remove(edit self, position: Int) {
+  claim @held.size == old @held.size
+
   @held[position] = texts.empty
   @unused.push(position)
 }

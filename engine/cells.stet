@@ -277,3 +277,15 @@ pub fn SlotTexts.remove(edit self, position: Int) {
   @held[position] = texts.empty
   @unused.push(position)
 }
+
+pub proof fn new_slots_are_sound(before: [u8], after: [u8], texts: SlotTexts, functions: Int) {
+  require are_slots(before, texts, functions),
+    before.is_prefix_of(after),
+    after.size % ops.slot_size == 0
+  require every at in before.size..after.size { after[at] == empty }
+  claim are_slots(after, texts, functions)
+
+  prove every at in 0..before.size {
+    if is_slot(before, at) { after.load_le64(at + 1) == before.load_le64(at + 1) }
+  }
+}

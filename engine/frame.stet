@@ -1,8 +1,19 @@
 // The hot loop, which runs the operations that need only one frame's registers and the slots.
 
-import ./cells { Cell, SlotTexts, StackTexts, window_size }
+import ./cells {
+  Cell, SlotTexts, StackTexts, are_slots, have_values, is_slot, stay_filled, window_size,
+}
+import ./layout { Limits, Mark, is_op, is_runnable, op_at, stays_in_tables }
 import ./ops
 import ./texts { Held }
+
+// What the machine knows for the hot loop's proof.
+pub spec data Known { marks: List<Mark>, frame_size: Int, limits: Limits }
+
+pub spec fn is_left_to_machine(opcode: u8) -> Bool {
+  opcode is ops.call | ops.ret | ops.throw | ops.load_import | ops.load | ops.jump_if
+    | ops.jump_unless | ops.add..=ops.less
+}
 
 // Returns the position of the first operation that it leaves to the machine: a call, a return, an
 // import that isn't linked, an empty slot or a fault. The registers are those from `base`.
@@ -16,12 +27,38 @@ pub inline fn run(
   edit stack_texts: StackTexts,
   edit slots: [u8],
   edit slot_texts: SlotTexts,
+  known: ProofOnly<Known>,
 ) -> Size {
   require tags.size == window_size, numbers.size == window_size
 
+  spec registers = min(known.frame_size, window_size)
+  spec functions = known.limits.functions
+
+  proved require is_runnable(code, known.marks, long_texts.size),
+    stays_in_tables(code, known.marks, known.limits)
+  proved require is_op(known.marks, start, known.frame_size), base <= 1 << 48
+  proved require have_values(tags, numbers, registers, base, stack_texts, functions)
+  proved require slots.size == known.limits.slot_bytes, are_slots(slots, slot_texts, functions)
+  claim never panics
+  claim is_op(known.marks, result, known.frame_size)
+  claim have_values(tags, numbers, registers, base, stack_texts, functions)
+  claim stack_texts.held.size >= old stack_texts.held.size
+  claim are_slots(slots, slot_texts, functions) and stay_filled(old slots, slots)
+
+  // It only stops where the machine has something to do.
+  claim is_left_to_machine(code[result])
+
   var at = start
   loop {
+    invariant is_op(known.marks, at, known.frame_size)
+    invariant have_values(tags, numbers, registers, base, stack_texts, functions)
+    invariant stack_texts.held.size >= old stack_texts.held.size
+    invariant are_slots(slots, slot_texts, functions) and stay_filled(old slots, slots)
+
+    prove layout.can_run(op_at(code, at), at, known.frame_size, known.marks, long_texts.size)
+    prove layout.is_in_tables(op_at(code, at), known.limits)
     op = code[at..at + 8]
+    prove op.load_le64(0) == code.load_le64(at)
     (to, a, b) = (op[1], op[2], op[3])
     match op[0] {
       ops.nil => {
@@ -63,27 +100,23 @@ pub inline fn run(
       ops.load => {
         slot = slots[ops.operand(op.load_le64(0))..ops.operand(op.load_le64(0)) + ops.slot_size]
         (tag, number) = (slot[0], Int.wrap(slot.load_le64(1)))
+        prove slot.load_le64(1) == slots.load_le64(op_at(code, at).operand + 1)
+        prove cells.slot_is_sound(slots, op_at(code, at).operand, slot_texts.held.size, functions)
         if tag == cells.empty { return at }
         (tags[to], numbers[to]) = (tag, number)
         if tag == cells.text { load_text(edit stack_texts, base + to, slot_texts, number) }
         at += 8
       }
       ops.store => {
-        (slot, tag) = (ops.operand(op.load_le64(0)), tags[to])
-        var number = numbers[to]
-        if (tag == cells.text) | (slots[slot] == cells.text) {
-          position = if slots[slot] == cells.text {
-            Int.wrap(slots.load_le64(slot + 1))
-          } else {
-            none
-          }
-
-          number =
-            store_text(edit slot_texts, position, Cell { tag, number, at: base + to }, stack_texts)
-        }
-
-        slots.store_le64(slot + 1, u64.wrap(number))
-        slots[slot] = tag
+        source = Cell { tag: tags[to], number: numbers[to], at: base + to }
+        store(
+          edit slots,
+          edit slot_texts,
+          ops.operand(op.load_le64(0)),
+          source,
+          stack_texts,
+          proof_only(functions),
+        )
         at += 8
       }
       ops.add => {
@@ -156,10 +189,45 @@ pub inline fn run(
   }
 }
 
+inline fn store(
+  edit slots: [u8],
+  edit slot_texts: SlotTexts,
+  slot: Size,
+  source: Cell,
+  stack_texts: StackTexts,
+  functions: ProofOnly<Int>,
+) {
+  proved require are_slots(slots, slot_texts, functions), is_slot(slots, slot)
+  proved require cells.is_value(source.tag, source.number, functions), stack_texts.can_show(source)
+  claim never panics
+  claim are_slots(slots, slot_texts, functions) and stay_filled(old slots, slots)
+
+  var number = source.number
+  if (source.tag == cells.text) | (slots[slot] == cells.text) {
+    position = if slots[slot] == cells.text { Int.wrap(slots.load_le64(slot + 1)) } else { none }
+    number = store_text(edit slot_texts, position, source, stack_texts)
+  }
+
+  slots[slot] = source.tag
+  slots.store_le64(slot + 1, u64.wrap(number))
+  prove every other in 0..slots.size {
+    if is_slot(slots, other) and other != slot {
+      slots[other] == (old slots)[other]
+        and slots.load_le64(other + 1) == (old slots).load_le64(other + 1)
+    }
+  }
+}
+
 // A jump on a comparison's result usually comes next, and is made here to save dispatching it.
-inline fn after_comparison(code: [u8], at: Size, result: u8, is_true: Bool) -> Size {
+inline fn after_comparison(code: [u8], at: Size, flag: u8, is_true: Bool) -> Size {
+  proved require op_at(code, at).is_valid
+  claim result == at
+    or (op_at(code, at).opcode is ops.jump_if | ops.jump_unless
+      and (result == at + 8 or result == op_at(code, at).operand))
+
+  proof layout.word_is_op(code, at)
   word = code.load_le64(at)
-  kind = u16.wrap(word) -% u16(ops.with_operand(ops.jump_if, result, 0))
+  kind = u16.wrap(word) -% u16(ops.with_operand(ops.jump_if, flag, 0))
   if kind > 1 { return at }
   if is_true == (kind == 0) { ops.operand(word) } else { at + 8 }
 }
@@ -167,6 +235,8 @@ inline fn after_comparison(code: [u8], at: Size, result: u8, is_true: Bool) -> S
 inline fn are_ints(a: u8, b: u8) -> Bool { a == cells.int and b == cells.int }
 
 fn set_short(edit stack_texts: StackTexts, to: Size, padded: [u8], size: u8) {
+  proved require size <= ops.max_short_text <= padded.size, is_utf8(padded[..size])
+
   stack_texts.set(to, Held.of_padded(padded, size))
 }
 
@@ -185,6 +255,8 @@ fn store_text(
   source: Cell,
   stack_texts: StackTexts,
 ) -> Int {
+  proved require if position is some(at) { 0 <= at < slot_texts.held.size }
+
   if source.tag == cells.text { return slot_texts.set(position, stack_texts.get(source.at)) }
   if position is some(replaced) { slot_texts.remove(replaced) }
   source.number

@@ -168,6 +168,25 @@ pub spec fn mark_at(k: Int, header: Int, positions: [Size], registers: Int) -> M
   if (any at in positions { at == k }) { :op(registers) } else { :inside }
 }
 
+// The sizes of the machine's tables.
+pub data Limits { slot_bytes: Size, functions: Size, links: Size }
+
+pub spec fn is_in_tables(op: Op, limits: Limits) -> Bool {
+  match op.opcode {
+    ops.load | ops.store =>
+      op.operand % slot_size == 0 and op.operand + slot_size <= limits.slot_bytes
+    ops.load_function => op.operand < limits.functions
+    ops.load_import => op.operand < limits.links
+    else => true
+  }
+}
+
+pub spec fn stays_in_tables(code: [u8], marks: [Mark], limits: Limits) -> Bool {
+  every at, mark in marks {
+    if mark is :op(_) { is_in_tables(op_at(code, at), limits) }
+  }
+}
+
 // Linking changes one of these into another.
 pub spec fn is_load(opcode: u8) -> Bool { opcode is ops.load | ops.load_function | ops.load_import }
 

@@ -4,8 +4,11 @@
 import ../format/code { Register }
 import ../format/memory
 import ../format/wire { Defect, Scope }
-import ./cells { Slots, Stack, window_size }
+import ./cells { Slots, Stack, are_slots, stay_filled, window_size }
 import ./frame as hot
+import ./layout {
+  Limits, frame_size, is_header, is_in_tables, is_op, op_at, op_of, stays_in_tables,
+}
 import ./ops { Bases, Code, FunctionNumber }
 import ./value { ArgumentCount, Fault, FunctionId, Origin, Value }
 
@@ -34,6 +37,50 @@ pub type Machine {
   stack: Stack = Stack(),
   frames: List<Frame> = [],
 }
+  // These are what let the machine run decoded code without checking it again.
+  claim stays_in_tables(@code.bytes, @code.marks, limits_of(@slots, @entries, @links))
+  claim are_slots(@slots.bytes, @slots.texts, @entries.size)
+  claim every entry in @entries {
+    -1 - u32.max_value() <= entry < 0 or is_header(@code.bytes, @code.marks, entry)
+  }
+  claim every link in @links {
+    link == 0 or is_link(link, limits_of(@slots, @entries, @links))
+  }
+  claim every patch in @provisional { can_undo(patch, @code, @links.size) }
+  claim every depth in 0..@frames.size { is_resumable(@frames, depth, @code, @stack.tags.size) }
+  claim @stack.has_values(top_of(@frames), @entries.size)
+  // A variable that has been given a value always has one.
+  claim every method { stay_filled(old @slots.bytes, @slots.bytes) }
+
+spec fn is_link(word: u64, limits: Limits) -> Bool {
+  op = op_of(word)
+  op.opcode is ops.load | ops.load_function
+    and op.highest_register == 0
+    and is_in_tables(op, limits)
+}
+
+spec fn can_undo(patch: Patch, code: Code, links: Int) -> Bool {
+  code.can_patch(patch.position, patch.original)
+    and op_of(patch.original).opcode == ops.load_import
+    and op_of(patch.original).operand < links
+}
+
+spec fn top_of(frames: [Frame]) -> Int {
+  if frames.size == 0 { 0 } else { frames[frames.size - 1].top }
+}
+
+spec fn is_resumable(frames: [Frame], depth: Int, code: Code, stack_size: Int) -> Bool {
+  require 0 <= depth < frames.size
+
+  frame = frames[depth]
+  is_op(code.marks, frame.position, frame.top - frame.base)
+    and frame.top + window_size <= stack_size
+    and if depth == 0 { frame.result_to is none } else { frame.base == frames[depth - 1].top }
+}
+
+fn limits_of(slots: Slots, entries: [Int], links: [u64]) -> Limits {
+  Limits { slot_bytes: slots.bytes.size, functions: entries.size, links: links.size }
+}
 
 pub fn Machine.new(max_registers: Size, origin: Origin) -> Machine {
   Machine { max_registers, origin }
@@ -41,14 +88,37 @@ pub fn Machine.new(max_registers: Size, origin: Origin) -> Machine {
 
 // Makes room for a module, with empty slots, no links, and no code for its functions or setup.
 pub fn Machine.reserve(edit self, owner: u32, scope: Scope) -> Bases {
+  claim never panics
+  claim @has_room(scope, result)
+
   bases = Bases { slot: @slots.bytes.size, function: @entries.size, link: @links.size }
   @slots.bytes.grow_by(scope.variables * ops.slot_size, cells.empty)
   @entries.grow_by(scope.functions + 1, -1 - Int(owner))
   @links.grow_by(scope.imports, 0)
+  proof cells.new_slots_are_sound(old @slots.bytes, @slots.bytes, @slots.texts, @entries.size)
   bases
 }
 
+// The tables have a place for each of a module's variables, functions and imports.
+fn Machine.has_room(self, scope: Scope, bases: Bases) -> Bool {
+  bases.slot % ops.slot_size == 0
+    and bases.slot + scope.variables * ops.slot_size <= @slots.bytes.size
+    and bases.function + scope.functions <= @entries.size
+    and bases.link + scope.imports <= @links.size
+}
+
+fn Machine.has_place(self, place: Place) -> Bool {
+  match place {
+    :slot(slot) => slot % ops.slot_size == 0 and slot + ops.slot_size <= @slots.bytes.size
+    :function(function) => function.index < @entries.size
+  }
+}
+
 pub fn Machine.read(self, place: Place) -> Value? {
+  require @has_place(place)
+  claim never panics
+  claim (result is none) == (place is :slot(slot) and @is_empty(slot))
+
   match place {
     :slot(slot) => @slots.get(slot, @origin)
     :function(function) => Value.function(FunctionId { origin: @origin, index: function.index })
@@ -73,6 +143,9 @@ pub fn Machine.last_imports(self) -> u64 { @code.last_imports }
 
 pub fn Machine.install(edit self, function: FunctionNumber, body: [u8], scope: Scope, bases: Bases)
     fails Defect {
+  require function.index < @entries.size, body.size < ops.operand_limit, @has_room(scope, bases)
+  claim never panics
+
   @entries[function.index] = @code.append(body, @owner(function), scope, bases)
 }
 
@@ -83,6 +156,9 @@ pub fn Machine.uninstall(edit self, function: FunctionNumber) {
 
 // Each operation that loads the import is rewritten when it's next run.
 pub fn Machine.link(edit self, link: Size, place: Place) {
+  require link < @links.size, @has_place(place)
+  claim never panics
+
   @links[link] = match place {
     :slot(slot) => ops.with_operand(ops.load, 0, slot)
     :function(function) => ops.with_operand(ops.load_function, 0, function.index)
@@ -92,6 +168,8 @@ pub fn Machine.link(edit self, link: Size, place: Place) {
 pub fn Machine.keep_provisional_links(edit self) { @provisional.clear() }
 
 pub fn Machine.undo_provisional_links(edit self) {
+  claim never panics
+
   while @provisional.pop() is some(patch) {
     @code.patch(patch.position, patch.original)
     @links[ops.operand(patch.original)] = 0
@@ -107,81 +185,99 @@ pub fn Machine.abandon_calls(edit self) { @frames.clear() }
 
 // Starts a call on top of any that are stopped. `run` stops again when this one returns.
 pub fn Machine.enter(edit self, function: FunctionNumber, arguments: [Value]) fails Fault {
+  require function.index < @entries.size, @has_code(function)
+  require arguments.all(argument => not @is_foreign(argument))
+  claim never panics
+
   entry = @entries[function.index]
-  if entry < 0 { panic("a function is installed before it's entered") }
   if @frames.is_empty() { @stack.texts.release() }
   base = @frames.last()?.top else 0
-  @push_frame(function, entry, arguments.size, base, none)
-  for offset, argument in arguments { @stack.set(base + offset, argument) }
+  top = clear_frame(edit @stack, @code.bytes, entry, arguments.size, base, @max_registers)
+  for offset, argument in arguments {
+    invariant @stack.tags.size >= max(top + window_size, old @stack.tags.size)
+      and @stack.has_values(base + offset, @entries.size)
+    invariant every at in base + arguments.size..top { @stack.tags[at] == cells.nil }
+
+    @stack.set(base + offset, argument)
+  }
+
+  @frames.push(Frame { function, position: entry + ops.header_size, base, top, result_to: none })
 }
 
-// Leaves the arguments' registers for the caller to fill.
-inline fn Machine.push_frame(
-  edit self,
-  function: FunctionNumber,
+// Makes room for a call, and returns its frame's top. The caller has to fill in the arguments.
+inline fn clear_frame(
+  edit stack: Stack,
+  code: [u8],
   entry: Size,
-  given: Int,
+  given: Size,
   base: Size,
-  result_to: Register?,
-) fails Fault {
-  arity = @code.bytes[entry]
+  max_registers: Size,
+) -> Size fails Fault {
+  proved require entry + ops.header_size <= code.size, code[entry] <= frame_size(code, entry)
+  proved require base <= stack.tags.size, stack.numbers.size == stack.tags.size
+  claim never panics
+  claim if fails { identical(stack, old stack) }
+  claim if succeeds {
+    base + given <= result
+      and result == base + frame_size(code, entry)
+      and result <= max_registers
+      and result + window_size <= stack.tags.size
+  }
+
+  // A call never sees what an earlier one left in its registers, and leaves its callers' alone.
+  claim if succeeds {
+    every at in base + given..result { stack.tags[at] == cells.nil }
+  }
+
+  claim stack.numbers.size == stack.tags.size >= old stack.tags.size
+    and identical(stack.texts, old stack.texts)
+  claim every at in 0..base {
+    stack.tags[at] == (old stack.tags)[at] and stack.numbers[at] == (old stack.numbers)[at]
+  }
+
+  arity = code[entry]
   if given != arity {
     fail :wrong_argument_count(ArgumentCount { expected: arity, given })
   }
 
-  top = base + @code.bytes.load_le16(entry + 1)
-  if top > @max_registers { fail :stack_full }
-  if top + window_size > @stack.tags.size { @stack.grow_to(top + window_size) }
-  @stack.clear(base + given, top)
-  @frames.push(Frame { function, position: entry + ops.header_size, base, top, result_to })
+  top = base + code.load_le16(entry + 1)
+  if top > max_registers { fail :stack_full }
+  if top + window_size > stack.tags.size { stack.grow_to(top + window_size) }
+  stack.clear(base + given, top)
+  top
 }
 
 // A link that's used during a setup may lead to or through a module that goes on to fail. It's then
 // provisional, so that it can be undone, and a linked read never has to ask whether that happened.
 pub fn Machine.run(edit self, is_provisional: Bool = false) -> Stop fails Fault {
+  require @depth() > 0
+  claim never panics
+
   var position = @frames[@frames.size - 1].position, base = @frames[@frames.size - 1].base
   loop {
-    position = hot.run(
-      @code.bytes,
-      position,
-      @code.long_texts,
-      base,
-      edit @stack.tags[base..base + window_size],
-      edit @stack.numbers[base..base + window_size],
-      edit @stack.texts,
-      edit @slots.bytes,
-      edit @slots.texts,
-    )
+    invariant @is_at(position, base) and stay_filled(old @slots.bytes, @slots.bytes)
 
+    position = @run_frame(position, base)
     word = @code.bytes.load_le64(position)
-    (to, callee, count) = (u8.wrap(word >> 8), base + u8.wrap(word >> 16), Int(u8.wrap(word >> 24)))
-    edit frame = @frames[@frames.size - 1]
-    frame.position = position
+    proof layout.word_is_op(@code.bytes, position)
     match u8.wrap(word) {
       ops.call => {
+        callee = base + u8.wrap(word >> 16)
         if @stack.tags[callee] != cells.function { fail :not_a_function(@value_at(callee)) }
         function = FunctionNumber { index: @stack.numbers[callee] }
-        entry = @entries[function.index]
-        if entry < 0 { return :needs_code(function) }
-        frame.position += 4
-        (position, base) = (entry + ops.header_size, frame.top)
-        @prefetch_code(function)
-        @push_frame(function, entry, count, base, to)
-        @stack.move_arguments(base, callee + 1, count)
+        if not @has_code(function) { return :needs_code(function) }
+        (position, base) =
+          @start_call(function, callee + 1, u8.wrap(word >> 24), u8.wrap(word >> 8))
       }
       ops.ret => {
-        (answer, result_to) = (base + to, frame.result_to)
-        @frames.truncate(@frames.size - 1)
-        register = result_to else return :returned(@value_at(answer))
-        caller = @frames[@frames.size - 1]
-        (position, base) = (caller.position, caller.base)
-        @stack.move(base + register, answer)
+        answer = base + u8.wrap(word >> 8)
+        register = @frames[@frames.size - 1].result_to else return :returned(@leave(answer))
+        (position, base) = @return_to_caller(answer, register)
       }
       ops.load_import => {
         link = @links[ops.operand(word)]
         if link == 0 { return :needs_link(ops.operand(word)) }
-        @code.patch(position, link | (u64(to) << 8))
-        if is_provisional { @provisional.push(Patch { position, original: word }) }
+        @rewrite(position, word, link, is_provisional)
       }
       ops.load => return :empty_slot(ops.operand(word))
       else => fail @fault_of(word, base)
@@ -189,10 +285,132 @@ pub fn Machine.run(edit self, is_provisional: Bool = false) -> Stop fails Fault 
   }
 }
 
-inline fn Machine.value_at(self, register: Size) -> Value { @stack.get(register, @origin) }
+spec fn Machine.is_at(self, position: Int, base: Int) -> Bool {
+  @frames.last() is some(last) and last.position == position and last.base == base
+}
+
+// Runs the innermost call until it comes to something that the hot loop leaves to the machine.
+inline fn Machine.run_frame(edit self, start: Size, base: Size) -> Size {
+  proved require @is_at(start, base)
+  claim never panics
+  claim @is_at(result, base) and result + ops.padding <= @code.bytes.size
+  claim hot.is_left_to_machine(@code.bytes[result])
+  claim base + op_at(@code.bytes, result).highest_register < top_of(@frames)
+
+  spec top = top_of(@frames)
+  position = hot.run(
+    @code.bytes,
+    start,
+    @code.long_texts,
+    base,
+    edit @stack.tags[base..base + window_size],
+    edit @stack.numbers[base..base + window_size],
+    edit @stack.texts,
+    edit @slots.bytes,
+    edit @slots.texts,
+    proof_only(
+      hot.Known {
+        marks: @code.marks,
+        frame_size: top - base,
+        limits: limits_of(@slots, @entries, @links),
+      }
+    ),
+  )
+
+  @frames[@frames.size - 1].position = position
+  position
+}
+
+// Makes the call that the innermost frame is at. Returns the new frame's position and base.
+inline fn Machine.start_call(
+  edit self,
+  function: FunctionNumber,
+  arguments: Size,
+  count: u8,
+  result_to: Register,
+) -> (Size, Size) fails Fault {
+  proved require @frames.last() is some(caller)
+    and op_at(@code.bytes, caller.position).opcode == ops.call
+    and arguments + count <= caller.top
+  proved require function.index < @entries.size, @has_code(function)
+  claim never panics
+  claim if succeeds { @is_at(result.0, result.1) }
+
+  entry = @entries[function.index]
+  edit frame = @frames[@frames.size - 1]
+  frame.position += 4
+  (position, base) = (entry + ops.header_size, frame.top)
+  @prefetch_code(function)
+  top = clear_frame(edit @stack, @code.bytes, entry, count, base, @max_registers)
+  @stack.move_arguments(base, arguments, count)
+  @frames.push(Frame { function, position, base, top, result_to })
+  (position, base)
+}
+
+// Ends a call that `enter` started.
+inline fn Machine.leave(edit self, answer: Size) -> Value {
+  proved require answer < top_of(@frames)
+  claim never panics
+
+  returned = @value_at(answer)
+  @frames.truncate(@frames.size - 1)
+  returned
+}
+
+// Ends a call that another made, and returns that one's position and base.
+inline fn Machine.return_to_caller(edit self, answer: Size, register: Register) -> (Size, Size) {
+  proved require @frames.size >= 2, answer < top_of(@frames)
+  claim never panics
+  claim @is_at(result.0, result.1)
+
+  @frames.truncate(@frames.size - 1)
+  caller = @frames[@frames.size - 1]
+  @stack.move(caller.base + register, answer)
+  (caller.position, caller.base)
+}
+
+// Makes an operation that loads an import load what it's linked to, into the same register.
+inline fn Machine.rewrite(
+  edit self,
+  position: Size,
+  original: u64,
+  link: u64,
+  is_provisional: Bool,
+) {
+  proved require @code.marks.get(position) is some(:op(_)),
+    op_at(@code.bytes, position) == op_of(original)
+  proved require op_of(original).opcode == ops.load_import,
+    is_link(link, limits_of(@slots, @entries, @links))
+  claim never panics
+  claim op_at(@code.bytes, position)
+    == layout.Op { ..op_of(link), highest_register: op_of(original).highest_register }
+
+  word = link | (original & 0xff00)
+  prove op_of(word)
+    == layout.Op { ..op_of(link), highest_register: op_of(original).highest_register }
+  @code.patch(position, word)
+  if is_provisional { @provisional.push(Patch { position, original }) }
+}
+
+inline fn Machine.value_at(self, register: Size) -> Value {
+  proved require register < top_of(@frames)
+  claim never panics
+
+  @stack.get(register, @origin)
+}
 
 // Says why the hot loop couldn't run an operation.
 fn Machine.fault_of(self, word: u64, base: Size) -> Fault {
+  proved require @frames.last() is some(frame)
+    and frame.base == base
+    and frame.position + 8 <= @code.bytes.size
+    and word == @code.bytes.load_le64(frame.position)
+  proved require u8.wrap(word) is ops.throw | ops.jump_if | ops.jump_unless | ops.add..=ops.less
+  claim never panics
+
+  spec position = @frames[@frames.size - 1].position
+  prove base + op_at(@code.bytes, position).highest_register < top_of(@frames)
+  prove every k in 0..4 { u8.wrap(word >> (8 * k)) == @code.bytes[position + k] }
   opcode = u8.wrap(word)
   if opcode == ops.throw { return :thrown(@value_at(base + u8.wrap(word >> 8))) }
   if opcode is ops.jump_if | ops.jump_unless {

@@ -55,7 +55,7 @@ pub const padding = 40
 // A call can name this register, as its 255th argument after register 255.
 const max_register = 510
 
-const operand_limit = 1 << 48
+pub const operand_limit = 1 << 48
 
 pub inline fn operand(word: u64) -> Size { Int(word >> 16) }
 

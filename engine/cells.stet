@@ -214,24 +214,71 @@ pub inline fn StackTexts.release(edit self) {
 pub type Slots { pub bytes: List<u8> = [], pub texts: SlotTexts = SlotTexts {} }
 
 // A slot that holds a text has its position in `held` as its number.
-pub type SlotTexts { pub readonly held: List<Held> = [], unused: List<Size> = [] }
+pub type SlotTexts { pub readonly held: List<Held> = [], pub readonly unused: List<Size> = [] }
   claim every position in @unused { position < @held.size }
+  claim every j in 0..@unused.size {
+    every i in 0..j { @unused[i] != @unused[j] }
+  }
 
 pub spec fn is_slot(bytes: [u8], at: Int) -> Bool {
   0 <= at and at % ops.slot_size == 0 and at + ops.slot_size <= bytes.size
 }
 
-// Each slot is empty or has a value, and those with texts have them in `texts`.
+// Each slot is empty or has a value, and each one with a text has a place in `texts` to itself.
 pub spec fn are_slots(bytes: [u8], texts: SlotTexts, functions: Int) -> Bool {
-  bytes.size % ops.slot_size == 0 and every at in 0..bytes.size {
-    if is_slot(bytes, at) { slot_is_sound(bytes, at, texts.held.size, functions) }
+  bytes.size % ops.slot_size == 0
+    and (every at in 0..bytes.size {
+      if is_slot(bytes, at) { slot_is_sound(bytes, at, texts.held.size, functions) }
+    })
+    and (every at in 0..bytes.size {
+      if has_text(bytes, at) {
+        every position in texts.unused { position != number_in(bytes, at) }
+      }
+    })
+    and every at in 0..bytes.size {
+      every other in 0..bytes.size {
+        if has_text(bytes, at) and has_text(bytes, other) and at != other {
+          number_in(bytes, at) != number_in(bytes, other)
+        }
+      }
+    }
+}
+
+spec fn has_text(bytes: [u8], at: Int) -> Bool { is_slot(bytes, at) and bytes[at] == text }
+
+spec fn number_in(bytes: [u8], at: Int) -> Int {
+  if is_slot(bytes, at) { Int.wrap(bytes.load_le64(at + 1)) } else { 0 }
+}
+
+// What a register or a slot holds, wherever its text is kept.
+pub spec type Content = plain(u8, Int) | text(Held) | missing
+
+pub spec fn in_slot(bytes: [u8], texts: SlotTexts, at: Int) -> Content {
+  if is_slot(bytes, at) {
+    content_of(bytes[at], number_in(bytes, at), texts.held.get(number_in(bytes, at)))
+  } else {
+    :missing
+  }
+}
+
+pub spec fn in_register(cell: Cell, texts: StackTexts) -> Content {
+  content_of(cell.tag, cell.number, texts.held.get(cell.at))
+}
+
+spec fn content_of(tag: u8, number: Int, held: Held?) -> Content {
+  if tag != text {
+    :plain(tag, number)
+  } else if held is some(content) {
+    :text(content)
+  } else {
+    :missing
   }
 }
 
 pub spec fn slot_is_sound(bytes: [u8], at: Int, texts: Int, functions: Int) -> Bool {
   require is_slot(bytes, at)
 
-  number = Int.wrap(bytes.load_le64(at + 1))
+  number = number_in(bytes, at)
   (bytes[at] != function or 0 <= number < functions) and (bytes[at] != text or 0 <= number < texts)
 }
 
@@ -272,6 +319,7 @@ pub inline fn SlotTexts.set(edit self, position: Int?, take content: Held) -> In
 }
 
 pub fn SlotTexts.remove(edit self, position: Int) {
+  proved require every vacant in @unused { vacant != position }
   claim @held.size == old @held.size
 
   @held[position] = texts.empty

@@ -1,7 +1,8 @@
 // The hot loop, which runs the operations that need only one frame's registers and the slots.
 
 import ./cells {
-  Cell, SlotTexts, StackTexts, are_slots, have_values, is_slot, stay_filled, window_size,
+  Cell, SlotTexts, StackTexts, are_slots, have_values, in_register, in_slot, is_slot, stay_filled,
+  window_size,
 }
 import ./layout { Limits, Mark, is_op, is_runnable, op_at, stays_in_tables }
 import ./ops
@@ -47,6 +48,7 @@ pub inline fn run(
 
   // It only stops where the machine has something to do.
   claim is_left_to_machine(code[result])
+  claim if code[result] == ops.load { slots[op_at(code, result).operand] == cells.empty }
 
   var at = start
   loop {
@@ -98,13 +100,12 @@ pub inline fn run(
         at += 3
       }
       ops.load => {
-        slot = slots[ops.operand(op.load_le64(0))..ops.operand(op.load_le64(0)) + ops.slot_size]
-        (tag, number) = (slot[0], Int.wrap(slot.load_le64(1)))
-        prove slot.load_le64(1) == slots.load_le64(op_at(code, at).operand + 1)
-        prove cells.slot_is_sound(slots, op_at(code, at).operand, slot_texts.held.size, functions)
-        if tag == cells.empty { return at }
-        (tags[to], numbers[to]) = (tag, number)
-        if tag == cells.text { load_text(edit stack_texts, base + to, slot_texts, number) }
+        slot = ops.operand(op.load_le64(0))
+        prove cells.slot_is_sound(slots, slot, slot_texts.held.size, functions)
+        if not load(slots, slot_texts, slot, edit tags, edit numbers, edit stack_texts, base, to) {
+          return at
+        }
+
         at += 8
       }
       ops.store => {
@@ -189,6 +190,38 @@ pub inline fn run(
   }
 }
 
+// Returns false if the slot is empty.
+inline fn load(
+  slots: [u8],
+  slot_texts: SlotTexts,
+  slot: Size,
+  edit tags: [u8],
+  edit numbers: [Int],
+  edit stack_texts: StackTexts,
+  base: Size,
+  to: u8,
+) -> Bool {
+  proved require is_slot(slots, slot),
+    base <= 1 << 48,
+    tags.size == window_size,
+    numbers.size == window_size
+
+  // A load gives what the variable holds now, and never gives anything if that's nothing.
+  claim result == (slots[slot] != cells.empty)
+  claim if result {
+    in_register(Cell { tag: tags[to], number: numbers[to], at: base + to }, stack_texts)
+      == in_slot(slots, slot_texts, slot)
+  }
+
+  bytes = slots[slot..slot + ops.slot_size]
+  prove bytes.load_le64(1) == slots.load_le64(slot + 1)
+  (tag, number) = (bytes[0], Int.wrap(bytes.load_le64(1)))
+  if tag == cells.empty { return false }
+  (tags[to], numbers[to]) = (tag, number)
+  if tag == cells.text { load_text(edit stack_texts, base + to, slot_texts, number) }
+  true
+}
+
 inline fn store(
   edit slots: [u8],
   edit slot_texts: SlotTexts,
@@ -201,6 +234,14 @@ inline fn store(
   proved require cells.is_value(source.tag, source.number, functions), stack_texts.can_show(source)
   claim never panics
   claim are_slots(slots, slot_texts, functions) and stay_filled(old slots, slots)
+
+  // A store changes that variable to the register's value, and changes no other.
+  claim in_slot(slots, slot_texts, slot) == in_register(source, stack_texts)
+  claim every other in 0..slots.size {
+    if is_slot(slots, other) and other != slot {
+      in_slot(slots, slot_texts, other) == in_slot(old slots, old slot_texts, other)
+    }
+  }
 
   var number = source.number
   if (source.tag == cells.text) | (slots[slot] == cells.text) {
@@ -255,7 +296,9 @@ fn store_text(
   source: Cell,
   stack_texts: StackTexts,
 ) -> Int {
-  proved require if position is some(at) { 0 <= at < slot_texts.held.size }
+  proved require if position is some(at) {
+    0 <= at < slot_texts.held.size and every vacant in slot_texts.unused { vacant != at }
+  }
 
   if source.tag == cells.text { return slot_texts.set(position, stack_texts.get(source.at)) }
   if position is some(replaced) { slot_texts.remove(replaced) }

@@ -159,6 +159,13 @@ pub fn Machine.link(edit self, link: Size, place: Place) {
   require link < @links.size, @has_place(place)
   claim never panics
 
+  // The import will load the exporter's own slot, and not a copy of its value.
+  claim match place {
+    :slot(slot) => op_of(@links[link]).opcode == ops.load and op_of(@links[link]).operand == slot
+    :function(function) => op_of(@links[link]).opcode == ops.load_function
+      and op_of(@links[link]).operand == function.index
+  }
+
   @links[link] = match place {
     :slot(slot) => ops.with_operand(ops.load, 0, slot)
     :function(function) => ops.with_operand(ops.load_function, 0, function.index)

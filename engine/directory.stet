@@ -24,6 +24,9 @@ pub inline fn Directory.prefetch_name(self, position: Size) {
 }
 
 pub inline fn Directory.find(self, name: [u8]) -> u32? {
+  // A module is never taken for another, whatever their hashes are.
+  claim if result is some(position) { @text.bytes[@ends[position]..@ends[position + 1]] == name }
+
   tag = names.hash(name) | 1
   var at = Int(tag >> 1)
   loop {

@@ -2,6 +2,9 @@
 
 // Spreads names over a table. It isn't secret, so a module could choose names that collide.
 pub inline fn hash(name: [u8]) -> u32 {
+  claim never panics
+  claim terminates
+
   size = name.size
   if not 8 <= size <= 32 { return hash_unusual(name) }
   front = mix(name.load_le64(0), name.load_le64(min(8, size - 8)))
@@ -28,11 +31,26 @@ inline fn mix(a: u64, b: u64) -> u64 {
 }
 
 pub inline fn same(a: [u8], b: [u8]) -> Bool {
+  claim result == (a == b)
+
   size = a.size
   if size != b.size { return false }
   if not 8 <= size <= 32 { return a == b }
   (second, third) = (min(8, size - 8), max(size - 16, 0))
   front = (a.load_le64(0) ^ b.load_le64(0)) | (a.load_le64(second) ^ b.load_le64(second))
   back = (a.load_le64(third) ^ b.load_le64(third)) | (a.load_le64(size - 8) ^ b.load_le64(size - 8))
+  proof loads_same(a, 0, b, 0)
+  proof loads_same(a, second, b, second)
+  proof loads_same(a, third, b, third)
+  proof loads_same(a, size - 8, b, size - 8)
+  prove (front | back == 0)
+    == (a.load_le64(0) == b.load_le64(0)
+      and a.load_le64(second) == b.load_le64(second)
+      and a.load_le64(third) == b.load_le64(third)
+      and a.load_le64(size - 8) == b.load_le64(size - 8))
+  prove if front | back == 0 {
+    every k in 0..size { a[k] == b[k] }
+  }
+
   front | back == 0
 }

@@ -5,7 +5,11 @@
 
 import ./memory
 import ./names
-import ./wire { Defect, Scope, Symbol }
+import ./tables {
+  are_checked, field_at, field_end, is_declared, is_dependency, is_field, is_function, is_import,
+  is_name,
+}
+import ./wire { Defect, Scope, Symbol, is_number, number_at, number_end }
 
 pub const magic = "LZLK"
 pub const version: u8 = 1
@@ -35,6 +39,13 @@ pub type Image {
   // In the order of the bytes, but with the setup as a function, and each export's symbol after it.
   offsets: Offsets = Offsets {},
 } where bytes.size >= header_size
+  claim if @offsets.all.is_empty() {
+    @dependency_count == 0
+      and @scope == Scope { variables: 0, functions: 0, imports: 0 }
+      and @export_hashes.is_empty()
+  } else {
+    are_checked(@bytes, @offsets.all, @dependency_count, @scope, @export_hashes.size)
+  }
 
 // Reads only the header.
 pub fn Image.new(take bytes: List<u8>) -> Image fails Defect {
@@ -49,14 +60,16 @@ pub fn Image.new(take bytes: List<u8>) -> Image fails Defect {
 
 pub fn Image.open(edit self) fails Defect {
   claim never panics
+  claim if succeeds { @is_open() }
 
   @prefetch()
-  tables = read_tables(@bytes)
-  @offsets = Offsets.pack(tables.offsets)
-  @export_hashes = copy tables.export_hashes[..]
-  (@forwards_any, @dependency_count, @scope) =
-    (tables.forwards_any, tables.dependencies, tables.scope)
+  found = read_tables(@bytes)
+  @offsets = Offsets.pack(found.offsets)
+  @export_hashes = copy found.export_hashes[..]
+  (@forwards_any, @dependency_count, @scope) = (found.forwards_any, found.dependencies, found.scope)
 }
+
+pub inline fn Image.is_open(self) -> Bool { not @offsets.packed.is_empty() }
 
 // Each function's entry says where the next one is, so without this they'd be fetched one by one.
 pub fn Image.prefetch(self) {
@@ -64,21 +77,32 @@ pub fn Image.prefetch(self) {
 }
 
 pub inline fn Image.prefetch_tables(self) {
+  claim never panics
+
   memory.prefetch(@export_hashes, 0, @export_hashes.size, 16, 3)
   memory.prefetch(@offsets.packed, 0, @offsets.packed.size, 64, 5)
 }
 
 pub inline fn Image.prefetch_imports(self) {
+  require @is_open()
+  claim never panics
+
   end = @offsets.get(@dependency_count + @scope.imports)
   memory.prefetch(@bytes, @offsets.get(@dependency_count), end, 64, 7)
 }
 
 pub inline fn Image.prefetch_variable(self, index: Size) {
+  require index < @scope.variables
+  claim never panics
+
   at = @offsets.get(@dependency_count + @scope.imports + index)
   memory.prefetch(@bytes, at, at + 32, 64, 1)
 }
 
 pub inline fn Image.prefetch_function(self, index: Size, with_body: Bool) {
+  require @is_open(), index <= @setup_index()
+  claim never panics
+
   at = @offsets.get(@first_function() + index)
   end = if index < @setup_index() {
     @offsets.get(@first_function() + index + 1)
@@ -91,6 +115,9 @@ pub inline fn Image.prefetch_function(self, index: Size, with_body: Bool) {
 
 pub inline fn Image.dependency(self, index: Size) -> Dependency {
   from self
+  require index < @dependency_count
+  claim never panics
+  claim is_utf8(result.name)
 
   var at = @offsets.get(index)
   name = @field(edit at)
@@ -99,6 +126,9 @@ pub inline fn Image.dependency(self, index: Size) -> Dependency {
 
 pub inline fn Image.imported(self, index: Size) -> Import {
   from self
+  require index < @scope.imports
+  claim never panics
+  claim is_utf8(result.name) and result.dependency < @dependency_count
 
   var at = @offsets.get(@dependency_count + index)
   dependency = @size(edit at)
@@ -106,6 +136,10 @@ pub inline fn Image.imported(self, index: Size) -> Import {
 }
 
 pub inline fn Image.variable_name(self, index: Size) -> [u8] {
+  require index < @scope.variables
+  claim never panics
+  claim is_utf8(result)
+
   var at = @offsets.get(@dependency_count + @scope.imports + index)
   @field(edit at)
 }
@@ -115,12 +149,20 @@ pub inline fn Image.variable_name(self, index: Size) -> [u8] {
 pub fn Image.setup_index(self) -> Size { @scope.functions }
 
 pub inline fn Image.function_name(self, index: Size) -> [u8] {
+  require index <= @setup_index()
+  claim never panics
+  claim is_utf8(result)
+
   if index == @setup_index() { return "<setup>" }
   var at = @offsets.get(@first_function() + index)
   @field(edit at)
 }
 
 pub inline fn Image.body(self, index: Size) -> [u8] {
+  require @is_open(), index <= @setup_index()
+  claim never panics
+  claim result.size < @bytes.size
+
   var at = @offsets.get(@first_function() + index)
   if index != @setup_index() { _ = @field(edit at) }
   @field(edit at)
@@ -128,6 +170,14 @@ pub inline fn Image.body(self, index: Size) -> [u8] {
 
 pub inline fn Image.exported(self, position: Size) -> Export {
   from self
+  require position < @export_hashes.size
+  claim never panics
+  claim is_utf8(result.name)
+  claim match result.symbol {
+    :variable(index) => index < @scope.variables
+    :function(index) => index < @scope.functions
+    :imported(index) => index < @scope.imports
+  }
 
   entry = @first_function() + @scope.functions + 1 + position * 2
   var at = @offsets.get(entry)
@@ -137,6 +187,9 @@ pub inline fn Image.exported(self, position: Size) -> Export {
 
 // A name can be exported more than once. `hash` is the name's.
 pub inline fn Image.exports_named(self, name: [u8], hash: u32) -> Exports {
+  claim never panics
+  claim terminates
+
   count = @export_hashes.size
   var first: Size = if count > max_scanned { @first_export_from(name) } else { 0 }
   loop {
@@ -156,6 +209,8 @@ pub inline fn Image.exports_named(self, name: [u8], hash: u32) -> Exports {
 
 // A quicker search, which gives up if the name is exported twice or another has the same hash.
 pub inline fn Image.only_export(self, name: [u8], hash: u32) -> Symbol? {
+  claim never panics
+
   position = if @export_hashes.size > max_scanned {
     @first_export_from(name)
   } else {
@@ -186,11 +241,18 @@ inline fn Image.first_function(self) -> Size {
 }
 
 inline fn Image.size(self, edit at: Size) -> Size {
+  proved require is_number(@bytes, at), number_at(@bytes, at) <= Size.largest()
+  claim never panics
+  claim result == number_at(@bytes, old at) and at == number_end(@bytes, old at)
+
   wire.read_size(@bytes, edit at) catch _ { panic("the tables are checked on opening") }
 }
 
 inline fn Image.field(self, edit at: Size) -> [u8] {
   from self
+  proved require is_field(@bytes, at)
+  claim never panics
+  claim result == field_at(@bytes, old at) and at == field_end(@bytes, old at)
 
   size = @size(edit at)
   at += size
@@ -198,19 +260,59 @@ inline fn Image.field(self, edit at: Size) -> [u8] {
 }
 
 // Numbers that each take as few bytes as the largest needs, which is usually two.
-type Offsets { packed: List<u8> = [], width: Width = 1 }
+type Offsets {
+  packed: List<u8> = [],
+  width: Width = 1,
+  all: ProofOnly<List<Size>> = proof_only([]),
+}
+  claim @packed.is_empty() == @all.is_empty()
+  claim every index, offset in @all { is_packed(@packed, index * @width, @width, offset) }
+
+spec fn is_packed(packed: [u8], at: Int, width: Width, offset: Int) -> Bool {
+  0 <= at
+    and at + 8 <= packed.size
+    and packed.load_le64(at) & (u64.max_value() >> (64 - 8 * Int(width))) == offset
+}
+
 type Width = u8 where 1 <= it <= 8
 
 inline fn Offsets.pack(offsets: [Size]) -> Offsets {
+  proved require not offsets.is_empty()
+  claim never panics
+  claim result.all == offsets
+
   var largest: Size = 0
   for offset in offsets { largest = max(largest, offset) }
+  prove every offset in offsets { offset <= largest }
   width = max(1, u64(largest).bit_width().ceil_div(8))
+  prove largest <= Int(u64.max_value() >> (64 - 8 * width)) by { cases width }
   var packed = List.filled(offsets.size * width + 8, u8(0))
-  for index, offset in offsets { packed.store_le64(index * width, u64(offset)) }
-  Offsets { packed, width: u8(width) }
+  for index, offset in offsets {
+    invariant every done in 0..index { is_packed(packed, done * width, u8(width), offsets[done]) }
+
+    spec before = packed
+    packed.store_le64(index * width, u64(offset))
+    prove is_packed(packed, index * width, u8(width), offset) by { cases width }
+    prove every done in 0..index { is_packed(packed, done * width, u8(width), offsets[done]) } by {
+      prove done * width + width <= index * width
+      stays_packed(before, packed, done * width, u8(width), offsets[done])
+    }
+  }
+
+  Offsets { packed, width: u8(width), all: proof_only(offsets) }
+}
+
+proof fn stays_packed(before: [u8], after: [u8], at: Int, width: Width, offset: Int) {
+  require is_packed(before, at, width, offset), after.size == before.size
+  require every k in at..at + width { after[k] == before[k] }
+  claim is_packed(after, at, width, offset) by { cases width }
 }
 
 inline fn Offsets.get(self, index: Size) -> Size {
+  proved require index < @all.size
+  claim never panics
+  claim result == @all[index]
+
   Int(@packed.load_le64(index * @width) & (u64.max_value() >> (64 - 8 * Int(@width))))
 }
 
@@ -224,10 +326,20 @@ data Tables {
 
 // No list is sized by a count from the input, so a false count just runs out of bytes.
 simd fn read_tables(bytes: [u8]) -> Tables fails Defect {
+  proved require bytes.size >= header_size
+  claim never panics
+  claim if succeeds {
+    are_checked(bytes, result.offsets, result.dependencies, result.scope, result.export_hashes.size)
+  }
+
   var at: Size = header_size, offsets = List<Size>(), forwards_any = false
   offsets.reserve(192)
   dependencies = wire.read_size(bytes, edit at)
-  for _ in 0..dependencies {
+  for done in 0..dependencies {
+    invariant at <= bytes.size
+      and offsets.size == done
+      and every offset in offsets { is_dependency(bytes, offset) }
+
     offsets.push(at)
     _ = read_name(bytes, edit at)
     if to_flag(bytes.get(at) else fail :truncated) { forwards_any = true }
@@ -235,31 +347,57 @@ simd fn read_tables(bytes: [u8]) -> Tables fails Defect {
   }
 
   imports = wire.read_size(bytes, edit at)
-  for _ in 0..imports {
+  spec with_dependencies = offsets
+  for done in 0..imports {
+    invariant at <= bytes.size
+      and with_dependencies.is_prefix_of(offsets)
+      and offsets.size == dependencies + done
+    invariant every k in dependencies..offsets.size { is_import(bytes, offsets[k], dependencies) }
+
     offsets.push(at)
     if wire.read_size(bytes, edit at) >= dependencies { fail :unknown_dependency }
     _ = read_name(bytes, edit at)
   }
 
   variables = wire.read_size(bytes, edit at)
-  for _ in 0..variables {
+  spec with_imports = offsets
+  for done in 0..variables {
+    invariant at <= bytes.size
+      and with_imports.is_prefix_of(offsets)
+      and offsets.size == with_imports.size + done
+    invariant every k in with_imports.size..offsets.size { is_name(bytes, offsets[k]) }
+
     offsets.push(at)
     _ = read_name(bytes, edit at)
   }
 
   functions = wire.read_size(bytes, edit at)
-  for _ in 0..functions {
+  spec with_variables = offsets
+  for done in 0..functions {
+    invariant at <= bytes.size
+      and with_variables.is_prefix_of(offsets)
+      and offsets.size == with_variables.size + done
+    invariant every k in with_variables.size..offsets.size { is_function(bytes, offsets[k]) }
+
     offsets.push(at)
     _ = read_name(bytes, edit at)
     _ = read_field(bytes, edit at)
   }
 
+  spec with_functions = offsets
   setup = offsets.size
   offsets.push(0)
   scope = Scope { variables, functions, imports }
   var export_hashes = List<u32>(), previous = Span { start: 0, end: 0 }
   export_hashes.reserve(64)
   for _ in 0..wire.read_size(bytes, edit at) {
+    invariant at <= bytes.size
+      and with_functions.is_prefix_of(offsets)
+      and offsets.size == setup + 1 + 2 * export_hashes.size
+    invariant every k in 0..export_hashes.size {
+      is_name(bytes, offsets[setup + 1 + 2 * k]) and is_declared(offsets[setup + 2 + 2 * k], scope)
+    }
+
     offsets.push(at)
     name = read_name(bytes, edit at)
     if is_before(bytes, name, previous) { fail :unsorted_exports }  // A search could miss a name.
@@ -281,6 +419,11 @@ data Span { start: Size, end: Size }
 
 // Reads some bytes that have their size in front of them.
 inline fn read_field(bytes: [u8], edit at: Size) -> Span fails Defect {
+  claim succeeds == is_field(bytes, old at)
+  claim if succeeds {
+    result.start == number_end(bytes, old at) and result.end == at == field_end(bytes, old at)
+  }
+
   size = wire.read_size(bytes, edit at)
   if size > bytes.size - at { fail :truncated }
   at += size
@@ -288,14 +431,26 @@ inline fn read_field(bytes: [u8], edit at: Size) -> Span fails Defect {
 }
 
 inline fn read_name(bytes: [u8], edit at: Size) -> Span fails Defect {
+  claim succeeds == is_name(bytes, old at)
+  claim if succeeds {
+    result.start == number_end(bytes, old at) and result.end == at == field_end(bytes, old at)
+  }
+
   if bytes.size - at > 64 and bytes[at] < 64 {
     (start, size) = (at + 1, Int(bytes[at]))
     var high_bits: u64 = 0
     for k in 0..64 {
+      invariant every j in 0..k {
+        if bytes[start + j] >= 128 { has_bit(high_bits, j) }
+      }
+
+      proof set_bit_if(high_bits, k, bytes[start + k] >= 128)
       high_bits |= if bytes[start + k] >= 128 { u64(1) << k } else { 0 }
     }
 
     if high_bits.trailing_zeros() >= size {
+      prove every j in 0..size { not has_bit(high_bits, j) }
+      proof utf8_ascii(bytes[start..start + size])
       at = start + size
       return Span { start, end: at }
     }

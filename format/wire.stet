@@ -63,11 +63,39 @@ pub fn defect_of(error: cursor.Error) -> Defect {
   }
 }
 
+// A whole varint begins here.
+pub spec fn is_number(bytes: [u8], at: Int) -> Bool { number_end(bytes, at) > at }
+
+pub spec fn number_end(bytes: [u8], at: Int) -> Int {
+  opaque
+
+  claim result == at or 0 <= at < result <= bytes.size
+
+  if 0 <= at <= bytes.size { at + leb128.end(bytes[at..], 0) } else { at }
+}
+
+pub spec fn number_at(bytes: [u8], at: Int) -> u64 {
+  opaque
+
+  if 0 <= at <= bytes.size { leb128.first(bytes[at..]) } else { 0 }
+}
+
 // Reads a varint. One of up to two bytes takes no branch on its length.
 pub inline fn read_number(bytes: [u8], edit at: Size) -> u64 fails Defect {
+  claim succeeds == is_number(bytes, old at)
+  claim if succeeds {
+    result == number_at(bytes, old at) and at == number_end(bytes, old at)
+  }
+
   if bytes.size - at >= 2 and bytes.load_le16(at) & 0x8080 != 0x8080 {
     (low, high) = (u64(bytes[at]), u64(bytes[at + 1]))
     more = low >> 7
+    prove number_end(bytes, at) == at + 1 + Int(more) by { unfold leb128.end(bytes[at..], 0) 3 }
+    prove number_at(bytes, at) == (low & 0x7f) | ((high << 7) * more) by {
+      unfold leb128.value(bytes[at..], 1 + Int(more)) 3
+      cases more == 0
+    }
+
     at += 1 + Int(more)
     return (low & 0x7f) | ((high << 7) * more)
   }

@@ -6,8 +6,8 @@
 import ./memory
 import ./names
 import ./tables {
-  are_checked, field_at, field_end, is_declared, is_dependency, is_field, is_function, is_import,
-  is_name,
+  are_checked, are_searchable, export_name, field_at, field_end, is_declared, is_dependency,
+  is_field, is_function, is_import, is_name,
 }
 import ./wire { Defect, Scope, Symbol, is_number, number_at, number_end }
 
@@ -46,6 +46,20 @@ pub type Image {
   } else {
     are_checked(@bytes, @offsets.all, @dependency_count, @scope, @export_hashes.size)
   }
+  claim are_searchable(
+    @bytes,
+    @offsets.all,
+    first_export(@dependency_count, @scope),
+    @export_hashes,
+  )
+
+spec fn first_export(dependencies: Size, scope: Scope) -> Int {
+  dependencies + scope.imports + scope.variables + scope.functions + 1
+}
+
+pub spec fn Image.name_at(self, position: Int) -> [u8] {
+  export_name(@bytes, @offsets.all, first_export(@dependency_count, @scope), position)
+}
 
 // Reads only the header.
 pub fn Image.new(take bytes: List<u8>) -> Image fails Defect {
@@ -172,7 +186,7 @@ pub inline fn Image.exported(self, position: Size) -> Export {
   from self
   require position < @export_hashes.size
   claim never panics
-  claim is_utf8(result.name)
+  claim is_utf8(result.name) and result.name == @name_at(position)
   claim match result.symbol {
     :variable(index) => index < @scope.variables
     :function(index) => index < @scope.functions
@@ -190,15 +204,33 @@ pub inline fn Image.exports_named(self, name: [u8], hash: u32) -> Exports {
   claim never panics
   claim terminates
 
+  // These are all of the exports that have the name, and no others.
+  claim if hash == names.hash(name) {
+    every at in 0..@export_hashes.size {
+      (result.first <= at < result.end) == (@name_at(at) == name)
+    }
+  }
+
   count = @export_hashes.size
   var first: Size = if count > max_scanned { @first_export_from(name) } else { 0 }
   loop {
+    invariant first <= count
+    invariant if hash == names.hash(name) {
+      every at in 0..first { @name_at(at) != name }
+    }
+
+    invariant if count > max_scanned {
+      every at in first..count { @name_at(at) >= name }
+    }
+
     if count <= max_scanned {
       first += @export_hashes[first..].find(hash) else return Exports { first: 0, end: 0 }
     }
 
     var end = first
     while end < count and @export_hashes[end] == hash and names.same(@exported(end).name, name) {
+      invariant end <= count and every at in first..end { @name_at(at) == name }
+
       end += 1
     }
 
@@ -211,6 +243,14 @@ pub inline fn Image.exports_named(self, name: [u8], hash: u32) -> Exports {
 pub inline fn Image.only_export(self, name: [u8], hash: u32) -> Symbol? {
   claim never panics
 
+  // It only answers if just one export has the name, and then with that one's symbol.
+  claim if hash == names.hash(name) and result is some(symbol) {
+    any found in 0..@export_hashes.size {
+      @exported(found).symbol == symbol
+        and every at in 0..@export_hashes.size { (at == found) == (@name_at(at) == name) }
+    }
+  }
+
   position = if @export_hashes.size > max_scanned {
     @first_export_from(name)
   } else {
@@ -222,13 +262,24 @@ pub inline fn Image.only_export(self, name: [u8], hash: u32) -> Symbol? {
   }
 
   entry = @exported(position)
+  prove if hash == names.hash(name) and entry.name == name {
+    every at in 0..@export_hashes.size { (at == position) == (@name_at(at) == name) }
+  }
+
   if names.same(entry.name, name) { entry.symbol } else { none }
 }
 
 // The position of the first export whose name isn't before this one.
 fn Image.first_export_from(self, name: [u8]) -> Size {
+  claim result <= @export_hashes.size
+  claim every at in 0..@export_hashes.size { (at < result) == (@name_at(at) < name) }
+
   var low: Size = 0, high = @export_hashes.size
   while low < high {
+    invariant low <= high <= @export_hashes.size
+    invariant every at in 0..low { @name_at(at) < name }
+    invariant every at in high..@export_hashes.size { @name_at(at) >= name }
+
     middle = (low + high) / 2
     if @exported(middle).name < name { low = middle + 1 } else { high = middle }
   }
@@ -332,6 +383,15 @@ simd fn read_tables(bytes: [u8]) -> Tables fails Defect {
     are_checked(bytes, result.offsets, result.dependencies, result.scope, result.export_hashes.size)
   }
 
+  claim if succeeds {
+    are_searchable(
+      bytes,
+      result.offsets,
+      first_export(result.dependencies, result.scope),
+      result.export_hashes,
+    )
+  }
+
   var at: Size = header_size, offsets = List<Size>(), forwards_any = false
   offsets.reserve(192)
   dependencies = wire.read_size(bytes, edit at)
@@ -398,6 +458,12 @@ simd fn read_tables(bytes: [u8]) -> Tables fails Defect {
       is_name(bytes, offsets[setup + 1 + 2 * k]) and is_declared(offsets[setup + 2 + 2 * k], scope)
     }
 
+    invariant are_searchable(bytes, offsets, setup + 1, export_hashes)
+    invariant previous.start <= previous.end <= bytes.size
+    invariant export_hashes.is_empty()
+      or bytes[previous.start..previous.end]
+        == export_name(bytes, offsets, setup + 1, export_hashes.size - 1)
+
     offsets.push(at)
     name = read_name(bytes, edit at)
     if is_before(bytes, name, previous) { fail :unsorted_exports }  // A search could miss a name.
@@ -462,14 +528,24 @@ inline fn read_name(bytes: [u8], edit at: Size) -> Span fails Defect {
 }
 
 inline fn is_before(bytes: [u8], a: Span, b: Span) -> Bool {
+  proved require a.start <= a.end <= bytes.size, b.start <= b.end <= bytes.size
+  claim result == (bytes[a.start..a.end] < bytes[b.start..b.end])
+
   if bytes.size - a.start >= 32 and bytes.size - b.start >= 32 {
     var differences: u32 = 0
     for k in 0..32 {
+      invariant every j in 0..32 {
+        has_bit32(differences, j) == (j < k and bytes[a.start + j] != bytes[b.start + j])
+      }
+
+      proof set_bit_if32(differences, k, bytes[a.start + k] != bytes[b.start + k])
       differences |= if bytes[a.start + k] != bytes[b.start + k] { u32(1) << k } else { 0 }
     }
 
     k = differences.trailing_zeros()
     if k < min(32, min(a.end - a.start, b.end - b.start)) {
+      prove has_bit32(differences, k) and every j in 0..k { not has_bit32(differences, j) }
+      proof less_past(bytes[a.start..a.end], bytes[b.start..b.end], k)
       return bytes[a.start + k] < bytes[b.start + k]
     }
   }

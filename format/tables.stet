@@ -1,5 +1,6 @@
 // What opening a module establishes about its tables. Only claims use this file.
 
+import ./names
 import ./wire { Scope, is_number, number_at, number_end }
 
 // A field is some bytes with their size in front of them.
@@ -60,5 +61,21 @@ pub spec fn are_checked(
     and is_field(bytes, offsets[setup])
     and every k in 0..exports {
       is_name(bytes, offsets[setup + 1 + 2 * k]) and is_declared(offsets[setup + 2 + 2 * k], scope)
+    }
+}
+
+// An export's name, where the exports' offsets begin at `first`.
+pub spec fn export_name(bytes: [u8], offsets: [Size], first: Int, position: Int) -> [u8] {
+  field_at(bytes, offsets.get(first + 2 * position) else 0)
+}
+
+// The exports are in order, and each hash is that of its name.
+pub spec fn are_searchable(bytes: [u8], offsets: [Size], first: Int, hashes: [u32]) -> Bool {
+  bytes.size <= 1 << 48
+    and (every k, hash in hashes { hash == names.hash(export_name(bytes, offsets, first, k)) })
+    and every j in 0..hashes.size {
+      every i in 0..j {
+        export_name(bytes, offsets, first, i) <= export_name(bytes, offsets, first, j)
+      }
     }
 }

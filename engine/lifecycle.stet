@@ -17,7 +17,7 @@ pub type Lifecycle { pub readonly status: Status }
     if old @status is :failed(_) { identical(@status, old @status) }
   }
 
-spec fn stage(status: Status) -> Int {
+pub spec fn stage(status: Status) -> Int {
   match status {
     :dormant => 0
     :waiting => 1

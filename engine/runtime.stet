@@ -38,6 +38,15 @@ pub unique type Runtime {
   route: List<ModuleId> = [],  // Only kept to save allocating it for each link.
   trace: Trace = Trace {},
 }
+  claim every method { only_advance(old @modules, @modules) }
+
+// No module is removed, none goes back to a stage that it has passed, and none loses its error.
+spec fn only_advance(before: [Module], after: [Module]) -> Bool {
+  before.size <= after.size and every id, module in before {
+    (was, now) = (module.lifecycle.status, after[id].lifecycle.status)
+    lifecycle.stage(now) >= lifecycle.stage(was) and (was is not :failed(_) or identical(now, was))
+  }
+}
 
 // The host's direct reference to an export. Only the runtime that made it will read it.
 pub type Link { origin: Origin, place: Place }
@@ -57,6 +66,10 @@ pub fn Runtime.add_bytes(edit self, name: Str, take bytes: List<u8>) fails Error
 }
 
 pub fn Runtime.initialize(edit self, module: Str) fails Error {
+  claim if (old self).status(module) is some(:failed(first)) {
+    fails error and identical(error, first.value)
+  }
+
   if not @demand(@find(module, none), :host) { _ = @run() }
 }
 
@@ -70,6 +83,10 @@ pub fn Runtime.get(edit self, module: Str, name: Str) -> Value fails Error {
 }
 
 pub fn Runtime.link(edit self, module: Str, name: Str) -> Link fails Error {
+  claim if (old self).status(module) is some(:failed(first)) {
+    fails error and identical(error, first.value)
+  }
+
   source = @find(module, none)
   loop {
     if @usable_binding(source, :given(name), :host) is some(binding) {
@@ -108,6 +125,8 @@ pub fn Runtime.call_function(edit self, function: FunctionId, arguments: [Value]
 
 // Bytecode can't catch an error, so one ends everything that's in progress.
 fn Runtime.run(edit self) -> Value fails Error {
+  claim @pending.is_empty()
+
   @run_to_end() catch error {
     @machine.abandon_calls()
     @fail_pending(error)

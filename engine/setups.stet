@@ -23,6 +23,16 @@ data Route { modules: List<ModuleId>, cause: Demand, done: Size = 0 }
 // Returns true if the module's exports can be looked at now. If it's dormant, this schedules its
 // setup and returns false, so run and then ask again.
 fn Runtime.demand(edit self, id: ModuleId, cause: Demand) -> Bool fails Error {
+  // Whoever asks for a failed module gets its error, and only a dormant one is scheduled.
+  claim match (old self).modules[id].lifecycle.status {
+    :failed(first) => fails error and identical(error, first.value)
+    :dormant => succeeds
+      and not result
+      and @pending.size == old @pending.size + 1
+      and @pending[@pending.size - 1].module == id
+    else => succeeds and result and identical(self, old self)
+  }
+
   match @modules[id].lifecycle.status {
     :waiting | :running | :ready => true
     :failed(error) => fail error.value
@@ -66,6 +76,20 @@ fn Runtime.walk_imports(edit self) fails Error {
 }
 
 fn Runtime.visit_import(edit self, importer: ModuleId, dependency: ModuleId) fails Error {
+  spec imported = (old self).modules[dependency]
+
+  // A late module is left alone. Any other takes its importer with it if it has failed, or does so.
+  claim if imported.image.timing is :late {
+    succeeds and identical(@modules, old @modules) and @pending.size == old @pending.size
+  } else {
+    @edges == old @edges + [Edge { importer, dependency }]
+      and if imported.lifecycle.status is :failed(first) {
+        fails error and identical(error, first.value)
+      } else {
+        succeeds
+      }
+  }
+
   edge = Edge { importer, dependency }
   if @modules[dependency].image.timing is :late { return @trace.records.push(:deferred(edge)) }
 
@@ -109,11 +133,32 @@ fn Runtime.finish_setup(edit self, take finished: Pending) fails Error {
 // Gives the error to each pending module, and to each module that imports a failed one. Such an
 // importer can have finished already, if the two are in a cycle.
 fn Runtime.fail_pending(edit self, error: Error) {
+  claim @pending.is_empty() and @modules.size == old @modules.size
+  claim every pending in old @pending { has_failed(@modules, pending.module) }
+  claim every edge in old @edges {
+    if has_failed(@modules, edge.dependency) and not has_failed(old @modules, edge.dependency) {
+      has_failed(@modules, edge.importer)
+    }
+  }
+
+  claim only_fail_with(old @modules, @modules, error)
+
   shared_error = Frozen.of(error)
   var failing = @pending.map(pending => pending.module)
   @pending.clear()
   importers = @edges.take().group_by(edge => edge.dependency)
   while failing.pop() is some(id) {
+    invariant @pending.is_empty() and only_fail_with(old @modules, @modules, error)
+    invariant every pending in old @pending {
+      has_failed(@modules, pending.module) or failing.has(pending.module)
+    }
+
+    invariant every edge in old @edges {
+      if has_failed(@modules, edge.dependency) and not has_failed(old @modules, edge.dependency) {
+        has_failed(@modules, edge.importer) or failing.has(edge.importer)
+      }
+    }
+
     if not @modules[id].lifecycle.mark_failed(shared_error) { continue }
     if importers.get(id) is some(edges) { failing.extend(edges.map(edge => edge.importer)) }
     @trace.records.push(:failed(id))
@@ -123,5 +168,18 @@ fn Runtime.fail_pending(edit self, error: Error) {
     for index in 0..module.image.scope.functions {
       @machine.uninstall(module.bases.function_number(index))
     }
+  }
+}
+
+spec fn has_failed(modules: [Module], id: ModuleId) -> Bool {
+  modules.get(Int(id)) is some(module) and module.lifecycle.status is :failed(_)
+}
+
+// Each module is as it was, or else has just failed, with this error.
+spec fn only_fail_with(before: [Module], after: [Module], error: Error) -> Bool {
+  before.size == after.size and every id, module in before {
+    (was, now) = (module.lifecycle.status, after[id].lifecycle.status)
+    identical(now, was)
+      or (was is not :failed(_) and now is :failed(given) and identical(given.value, error))
   }
 }

@@ -4,6 +4,19 @@ part of runtime
 
 // `route` has the modules that the read went through, ending with the variable's owner.
 fn Runtime.empty_slot_error(self, route: [ModuleId], slot: Size) -> Error {
+  spec home = route[route.size - 1]
+
+  // While the owner's setup is unfinished, the error has a cycle that begins and ends with it.
+  claim if (any pending in @pending { pending.module == home }) {
+    result is :uninitialized(early)
+      and early.cycle.size >= 2
+      and early.cycle[0] == early.variable.module
+      and early.cycle[early.cycle.size - 1] == early.variable.module
+      and early.variable.module == @name(home)
+  } else {
+    result is :unset(_)
+  }
+
   owner = route[route.size - 1]
   variable = @binding_member(Binding { owner, place: :slot(slot) })
   first = @pending.find_where(pending => pending.module == owner) else return :unset(variable)
@@ -16,6 +29,8 @@ fn Runtime.empty_slot_error(self, route: [ModuleId], slot: Size) -> Error {
 
 // The module of each import and call that's in progress, from the pending module at `first` inward.
 fn Runtime.modules_in_progress(self, first: Int) -> List<ModuleId> {
+  claim if 0 <= first < @pending.size { result.first() == @pending[first].module }
+
   var chain = List<ModuleId>()
   for at in first..@pending.size {
     if at > first and @pending[at].route is some(route) {
@@ -33,6 +48,8 @@ fn Runtime.modules_in_progress(self, first: Int) -> List<ModuleId> {
 // Leaves out the steps within one module, and the laps that a recursion makes through several. Each
 // step that remains, from one module to the next, is one of the chain's.
 fn without_repeats(chain: [ModuleId]) -> List<ModuleId> {
+  claim result.first() == chain.first() and result.last() == chain.last()
+
   var kept = copy chain[..1], steps = Set<(ModuleId, ModuleId)>()
   for next in chain {
     step = (kept[kept.size - 1], next)

@@ -32,6 +32,10 @@ inline fn Runtime.wanted_name(self, wanted: Wanted) -> [u8] {
 // Returns a binding that has a value, and always will, or none if it had to schedule a setup.
 fn Runtime.usable_binding(edit self, source: ModuleId, wanted: Wanted, cause: Demand) -> Binding?
     fails Error {
+  claim if succeeds and result is some(binding) and binding.place is :slot(slot) {
+    not @machine.is_empty(slot)
+  }
+
   @prefetch_exports(source)
 
   // This comes first so that a failed module gives its error, whatever name it's asked for.

@@ -260,6 +260,16 @@ pub fn Machine.run(edit self, is_provisional: Bool = false) -> Stop fails Fault 
   require @depth() > 0
   claim never panics
 
+  // It only asks for a function or a link when the operation that it has come to needs it.
+  claim if succeeds {
+    match result {
+      :needs_code(function) => not @has_code(function) and @is_calling(function)
+      :needs_link(link) => @links[link] == 0 and @is_stopped_at(ops.load_import, link)
+      :empty_slot(slot) => @is_empty(slot) and @is_stopped_at(ops.load, slot)
+      :returned(_) => true
+    }
+  }
+
   var position = @frames[@frames.size - 1].position, base = @frames[@frames.size - 1].base
   loop {
     invariant @is_at(position, base) and stay_filled(old @slots.bytes, @slots.bytes)
@@ -292,6 +302,18 @@ pub fn Machine.run(edit self, is_provisional: Bool = false) -> Stop fails Fault 
   }
 }
 
+spec fn Machine.is_calling(self, function: FunctionNumber) -> Bool {
+  @frames.last() is some(frame)
+    and @code.bytes[frame.position] == ops.call
+    and @stack.numbers[frame.base + @code.bytes[frame.position + 2]] == function.index
+}
+
+spec fn Machine.is_stopped_at(self, opcode: u8, operand: Int) -> Bool {
+  @frames.last() is some(frame)
+    and op_at(@code.bytes, frame.position).opcode == opcode
+    and op_at(@code.bytes, frame.position).operand == operand
+}
+
 spec fn Machine.is_at(self, position: Int, base: Int) -> Bool {
   @frames.last() is some(last) and last.position == position and last.base == base
 }
@@ -302,6 +324,7 @@ inline fn Machine.run_frame(edit self, start: Size, base: Size) -> Size {
   claim never panics
   claim @is_at(result, base) and result + ops.padding <= @code.bytes.size
   claim hot.is_left_to_machine(@code.bytes[result])
+  claim if @code.bytes[result] == ops.load { @is_empty(op_at(@code.bytes, result).operand) }
   claim base + op_at(@code.bytes, result).highest_register < top_of(@frames)
 
   spec top = top_of(@frames)

@@ -74,6 +74,9 @@ inline fn only_exporter(listing: Listing, hash: u32, edit route: List<ModuleId>)
 // ambiguous. No query is made twice, so forwards can go round in a circle.
 fn Runtime.search(edit self, source: ModuleId, wanted: Str, edit route: List<ModuleId>) -> Binding
     fails Error {
+  // Looking for a name decodes, links and sets up nothing.
+  claim Machine.install never called and Machine.link never called and Runtime.demand never called
+
   // `queries` and `found` hold the position of the query that first led to the key.
   var queries = Map<Query, Size?>(), found = Map<Binding, Size>(), hashes = Map<Text, u32>()
   hashes[wanted] = names.hash(wanted)

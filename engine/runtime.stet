@@ -56,6 +56,15 @@ pub fn Runtime.new(max_registers: Size, origin: Origin) -> Runtime {
 }
 
 pub fn Runtime.add_bytes(edit self, name: Str, take bytes: List<u8>) fails Error {
+  // Nothing is opened, decoded, linked or set up.
+  claim Image.open never called
+    and identical(@machine, old @machine)
+    and identical(@pending, old @pending)
+  claim identical(@modules[..old @modules.size], old @modules)
+  claim if succeeds {
+    @modules.last() is some(added) and added.lifecycle.status is :dormant
+  }
+
   if @directory.find(name) is not none { fail :duplicate_module(name) }
   image = Image(bytes) catch defect {
     fail :malformed(Malformed { module: name, function: none, defect })
@@ -114,6 +123,13 @@ pub fn Runtime.call(edit self, module: Str, name: Str, arguments: [Value]) -> Va
 
 pub fn Runtime.call_function(edit self, function: FunctionId, arguments: [Value]) -> Value
     fails Error {
+  claim if function.origin != old @machine.origin
+      or (any argument in arguments {
+        argument is :function(id) and id.origin != old @machine.origin
+      }) {
+    fails :foreign_function and identical(self, old self)
+  }
+
   if @machine.is_foreign(:function(function))
       or arguments.any(argument => @machine.is_foreign(argument)) {
     fail :foreign_function

@@ -66,6 +66,21 @@ fn Runtime.is_walking_imports(self) -> Bool {
 
 // Visits the next dependency of the innermost pending module, or starts its setup if that was all.
 fn Runtime.walk_imports(edit self) fails Error {
+  // Its imports are visited one at a time, in the order it lists them, and then its setup starts.
+  spec innermost = old @pending[@pending.size - 1]
+
+  claim before Runtime.dependency(_, importer, index) {
+    importer == innermost.module and index == innermost.visited
+  }
+
+  claim before Runtime.visit_import(now, _, _) {
+    now.pending[now.pending.size - 1].visited == innermost.visited + 1
+  }
+
+  claim before Runtime.start_setup(now, started) {
+    started == innermost.module and innermost.visited == now.modules[started].image.dependency_count
+  }
+
   top = @pending.size - 1
   Pending { module: id, visited, .. } = @pending[top]
   @open(id)

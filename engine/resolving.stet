@@ -77,40 +77,127 @@ fn Runtime.search(edit self, source: ModuleId, wanted: Str, edit route: List<Mod
   // Looking for a name decodes, links and sets up nothing.
   claim Machine.install never called and Machine.link never called and Runtime.demand never called
 
-  // `queries` and `found` hold the position of the query that first led to the key.
+  // It never chooses: it only succeeds if its answer is all that was found.
+  claim if succeeds {
+    last Runtime.explore returned all and (every binding, _ in all.found { binding == result })
+  }
+
+  findings = @explore(source, wanted)
+  if findings.found.size != 1 {
+    fail @resolution_error(source, wanted, findings.found.keys())
+  }
+
+  route = route_to(findings.found.value_at(0), findings.queries)
+  findings.found.key_at(0)
+}
+
+// `queries` and `found` hold the position of the query that first led to the key.
+data Findings { queries: Map<Query, Size?>, found: Map<Binding, Size>, hashes: Map<Text, u32> }
+
+fn Runtime.explore(edit self, source: ModuleId, wanted: Str) -> Findings fails Error {
+  claim if succeeds {
+    result.queries.has(Query { module: source, name: 0 }) and result.hashes.key_at(0) == wanted
+  }
+
+  claim if succeeds {
+    every at in 0..result.queries.size {
+      is_answered(@modules, result.queries.key_at(at), result.hashes, result.found)
+    }
+  }
+
   var queries = Map<Query, Size?>(), found = Map<Binding, Size>(), hashes = Map<Text, u32>()
   hashes[wanted] = names.hash(wanted)
   queries[Query { module: source, name: 0 }] = none
 
   var at: Size = 0
   while at < queries.size {
-    Query { module: id, name } = queries.key_at(at)
-    @open(id)
-    exports = @modules[id].image.exports_named(hashes.key_at(name), hashes.value_at(name))
-    for position in exports.first..exports.end {
-      symbol = @modules[id].image.exported(position).symbol
-      if symbol is :imported(index) {
-        module = @import_source(id, index)
-        original = names.text(@modules[id].image.imported(index).name)
-        renamed = hashes.position_or_insert(original, names.hash(original))
-        _ = queries.position_or_insert(Query { module, name: renamed }, at)
-      } else {
-        _ = found.position_or_insert(@own_binding(id, symbol), at)
-      }
-    }
+    invariant at <= queries.size
+      and queries.has(Query { module: source, name: 0 })
+      and hashes.size > 0
+      and hashes.key_at(0) == wanted
+    invariant every text, hash in hashes { hash == names.hash(text) }
+    invariant every done in 0..at { is_answered(@modules, queries.key_at(done), hashes, found) }
 
-    if exports.first == exports.end and @modules[id].image.forwards_any {
-      for module in @forwarded_modules(id, hashes.value_at(name)) {
-        _ = queries.position_or_insert(Query { module, name }, at)
-      }
-    }
-
+    @ask(at, edit queries, edit found, edit hashes)
     at += 1
   }
 
-  if found.size != 1 { fail @resolution_error(source, wanted, found.keys()) }
-  route = route_to(found.value_at(0), queries)
-  found.key_at(0)
+  Findings { queries, found, hashes }
+}
+
+// Adds what the query at `at` finds, and the queries that it leads to.
+inline fn Runtime.ask(
+  edit self,
+  at: Size,
+  edit queries: Map<Query, Size?>,
+  edit found: Map<Binding, Size>,
+  edit hashes: Map<Text, u32>,
+) fails Error {
+  proved require every text, hash in hashes { hash == names.hash(text) }
+  claim every text, hash in hashes { hash == names.hash(text) }
+  claim (old queries).keys().is_prefix_of(queries.keys())
+    and (old hashes).keys().is_prefix_of(hashes.keys())
+  claim every binding, _ in old found { found.has(binding) }
+  claim if succeeds { is_answered(@modules, queries.key_at(at), hashes, found) }
+
+  Query { module: id, name } = queries.key_at(at)
+  @open(id)
+  spec opened = @modules
+  exports = @modules[id].image.exports_named(hashes.key_at(name), hashes.value_at(name))
+  for position in exports.first..exports.end {
+    invariant stay_in_place(opened, @modules)
+    invariant every text, hash in hashes { hash == names.hash(text) }
+    invariant (old queries).keys().is_prefix_of(queries.keys())
+      and (old hashes).keys().is_prefix_of(hashes.keys())
+    invariant every binding, _ in old found { found.has(binding) }
+    invariant every done in exports.first..position { is_found(id, opened[Int(id)], done, found) }
+
+    symbol = @modules[id].image.exported(position).symbol
+    if symbol is :imported(index) {
+      module = @import_source(id, index)
+      original = names.text(@modules[id].image.imported(index).name)
+      renamed = hashes.position_or_insert(original, names.hash(original))
+      _ = queries.position_or_insert(Query { module, name: renamed }, at)
+    } else {
+      _ = found.position_or_insert(@own_binding(id, symbol), at)
+    }
+  }
+
+  if exports.first == exports.end and @modules[id].image.forwards_any {
+    for module in @forwarded_modules(id, hashes.value_at(name)) {
+      invariant (old queries).keys().is_prefix_of(queries.keys())
+
+      _ = queries.position_or_insert(Query { module, name }, at)
+    }
+  }
+}
+
+// Each of its own variables and functions that the module exports under the name has been found.
+spec fn is_answered(
+  modules: [Module],
+  query: Query,
+  hashes: Map<Text, u32>,
+  found: Map<Binding, Size>,
+) -> Bool {
+  query.name < hashes.size
+    and modules.get(Int(query.module)) is some(module)
+    and module.is_open
+    and every at in 0..module.image.export_hashes.size {
+      if module.image.name_at(at) == hashes.key_at(query.name).bytes {
+        is_found(query.module, module, at, found)
+      }
+    }
+}
+
+spec fn is_found(id: ModuleId, module: Module, position: Int, found: Map<Binding, Size>) -> Bool {
+  symbol = module.image.symbol_at(position)
+  symbol % 4 == 2 or any binding, _ in found {
+    binding.owner == id and match binding.place {
+      :slot(slot) => symbol % 4 == 0 and slot == module.bases.slot + symbol / 4 * ops.slot_size
+      :function(function) =>
+        symbol % 4 == 1 and function.index == module.bases.function + symbol / 4
+    }
+  }
 }
 
 fn route_to(last: Size, queries: Map<Query, Size?>) -> List<ModuleId> {

@@ -39,6 +39,18 @@ pub unique type Runtime {
   trace: Trace = Trace {},
 }
   claim every method { only_advance(old @modules, @modules) }
+  claim every method { stay_in_place(old @modules, @modules) }
+
+// Once a module is open, its tables don't change and its slots and functions don't move.
+spec fn stay_in_place(before: [Module], after: [Module]) -> Bool {
+  before.size <= after.size and every id, module in before {
+    if module.is_open {
+      after[id].is_open
+        and identical(after[id].image, module.image)
+        and after[id].bases == module.bases
+    }
+  }
+}
 
 // No module is removed, none goes back to a stage that it has passed, and none loses its error.
 spec fn only_advance(before: [Module], after: [Module]) -> Bool {

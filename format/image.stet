@@ -57,6 +57,11 @@ spec fn first_export(dependencies: Size, scope: Scope) -> Int {
   dependencies + scope.imports + scope.variables + scope.functions + 1
 }
 
+// An export's symbol, as the number that the module has for it.
+pub spec fn Image.symbol_at(self, position: Int) -> Int {
+  @offsets.all.get(first_export(@dependency_count, @scope) + 2 * position + 1) else 0
+}
+
 pub spec fn Image.name_at(self, position: Int) -> [u8] {
   export_name(@bytes, @offsets.all, first_export(@dependency_count, @scope), position)
 }
@@ -188,9 +193,9 @@ pub inline fn Image.exported(self, position: Size) -> Export {
   claim never panics
   claim is_utf8(result.name) and result.name == @name_at(position)
   claim match result.symbol {
-    :variable(index) => index < @scope.variables
-    :function(index) => index < @scope.functions
-    :imported(index) => index < @scope.imports
+    :variable(index) => index < @scope.variables and @symbol_at(position) == index * 4
+    :function(index) => index < @scope.functions and @symbol_at(position) == index * 4 + 1
+    :imported(index) => index < @scope.imports and @symbol_at(position) == index * 4 + 2
   }
 
   entry = @first_function() + @scope.functions + 1 + position * 2

@@ -91,6 +91,11 @@ pub fn Machine.reserve(edit self, owner: u32, scope: Scope) -> Bases {
   claim never panics
   claim @has_room(scope, result)
 
+  // No other module has any of these places.
+  claim result.slot == old @slots.bytes.size
+    and result.function == old @entries.size
+    and result.link == old @links.size
+
   bases = Bases { slot: @slots.bytes.size, function: @entries.size, link: @links.size }
   @slots.bytes.grow_by(scope.variables * ops.slot_size, cells.empty)
   @entries.grow_by(scope.functions + 1, -1 - Int(owner))

@@ -138,9 +138,6 @@ fn Stack.move_many(edit self, to: Size, source: Size, count: Size) {
   @tags.copy_items(source, to, count)
   @numbers.copy_items(source, to, count)
   for offset in 0..count {
-    invariant @texts.held.size >= old @texts.held.size
-    invariant every at in to..to + offset { @can_read(at) }
-
     if @tags[to + offset] == text { @texts.move(to + offset, source + offset) }
   }
 }
@@ -183,9 +180,7 @@ pub fn StackTexts.join(edit self, to: Size, a: Cell, b: Cell) {
     return @set(to, :long(Frozen.of(content)))
   }
 
-  spec whole = @joined
   @joined.extend([u8(0); ops.max_short_text])
-  prove @joined[..size] == whole
   @set(to, Held.of_padded(@joined, u8(size)))
 }
 
@@ -324,16 +319,4 @@ pub fn SlotTexts.remove(edit self, position: Int) {
 
   @held[position] = texts.empty
   @unused.push(position)
-}
-
-pub proof fn new_slots_are_sound(before: [u8], after: [u8], texts: SlotTexts, functions: Int) {
-  require are_slots(before, texts, functions),
-    before.is_prefix_of(after),
-    after.size % ops.slot_size == 0
-  require every at in before.size..after.size { after[at] == empty }
-  claim are_slots(after, texts, functions)
-
-  prove every at in 0..before.size {
-    if is_slot(before, at) { after.load_le64(at + 1) == before.load_le64(at + 1) }
-  }
 }

@@ -266,7 +266,6 @@ inline fn after_comparison(code: [u8], at: Size, flag: u8, is_true: Bool) -> Siz
     or (op_at(code, at).opcode is ops.jump_if | ops.jump_unless
       and (result == at + 8 or result == op_at(code, at).operand))
 
-  proof layout.word_is_op(code, at)
   word = code.load_le64(at)
   kind = u16.wrap(word) -% u16(ops.with_operand(ops.jump_if, flag, 0))
   if kind > 1 { return at }

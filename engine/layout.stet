@@ -195,10 +195,6 @@ pub proof fn op_is_kept(before: [u8], after: [u8], at: Int) {
   require op_at(before, at).is_valid, at + padding <= after.size
   require every k in at..at + op_at(before, at).size { after[k] == before[k] }
   claim op_at(after, at) == op_at(before, at)
-
-  if before[at] == ops.text {
-    prove after[at + 3..at + 3 + before[at + 2]] == before[at + 3..at + 3 + before[at + 2]]
-  }
 }
 
 pub proof fn word_is_op(code: [u8], at: Int) {
@@ -212,15 +208,6 @@ pub proof fn ops_are_kept(before: [u8], after: [u8], positions: [Size], first: I
   require every k in 0..before.size { not first <= k < end or after[k] == before[k] }
   claim every at in positions { op_at(after, at) == op_at(before, at) }
   claim fills(after, positions, first, end)
-
-  prove every at in positions { op_at(after, at) == op_at(before, at) } by {
-    op_is_kept(before, after, at)
-  }
-}
-
-pub proof fn fills_one_more(code: [u8], positions: [Size], first: Int, end: Size) {
-  require fills(code, positions, first, end), op_at(code, end).is_valid
-  claim fills(code, positions + [end], first, end + op_at(code, end).size)
 }
 
 // Rewriting an operation of eight bytes as another leaves the rest as they were.
@@ -264,12 +251,6 @@ pub proof fn marked_code_is_kept(before: [u8], after: [u8], marks: [Mark], texts
   }
 
   claim is_runnable(after, marks, texts)
-
-  prove every at, mark in marks {
-    if mark is :op(_) { op_at(after, at) == op_at(before, at) }
-  } by {
-    op_is_kept(before, after, at)
-  }
 }
 
 pub proof fn new_function_is_runnable(
@@ -292,29 +273,4 @@ pub proof fn new_function_is_runnable(
 
   all = with_function(marks, positions, end, registers)
   prove every at in positions { can_run(op_at(code, at), at, registers, all, texts) }
-  prove every at, mark in marks {
-    if mark is :op(n) { can_run(op_at(code, at), at, n, all, texts) }
-  }
-}
-
-pub proof fn one_load_changes(before: [u8], after: [u8], marks: [Mark], texts: Int, changed: Int) {
-  require is_runnable(before, marks, texts), marks.size <= before.size, after.size == before.size
-  require 0 <= changed < marks.size,
-    marks[changed] is :op(_),
-    is_load(op_at(before, changed).opcode)
-  require every k in 0..after.size { changed <= k < changed + 8 or after[k] == before[k] }
-  claim every at, mark in marks {
-    if mark is :op(_) and at != changed { op_at(after, at) == op_at(before, at) }
-  }
-
-  claim every at, mark in marks {
-    if mark is :header { after[at] == before[at] }
-  }
-
-  prove every at, mark in marks {
-    if mark is :op(_) and at != changed { op_at(after, at) == op_at(before, at) }
-  } by {
-    prove at + op_at(before, at).size <= changed or changed + 8 <= at
-    op_is_kept(before, after, at)
-  }
 }

@@ -100,7 +100,6 @@ pub fn Machine.reserve(edit self, owner: u32, scope: Scope) -> Bases {
   @slots.bytes.grow_by(scope.variables * ops.slot_size, cells.empty)
   @entries.grow_by(scope.functions + 1, -1 - Int(owner))
   @links.grow_by(scope.imports, 0)
-  proof cells.new_slots_are_sound(old @slots.bytes, @slots.bytes, @slots.texts, @entries.size)
   bases
 }
 
@@ -208,7 +207,6 @@ pub fn Machine.enter(edit self, function: FunctionNumber, arguments: [Value]) fa
   for offset, argument in arguments {
     invariant @stack.tags.size >= max(top + window_size, old @stack.tags.size)
       and @stack.has_values(base + offset, @entries.size)
-    invariant every at in base + arguments.size..top { @stack.tags[at] == cells.nil }
 
     @stack.set(base + offset, argument)
   }
@@ -445,7 +443,6 @@ fn Machine.fault_of(self, word: u64, base: Size) -> Fault {
 
   spec position = @frames[@frames.size - 1].position
   prove base + op_at(@code.bytes, position).highest_register < top_of(@frames)
-  prove every k in 0..4 { u8.wrap(word >> (8 * k)) == @code.bytes[position + k] }
   opcode = u8.wrap(word)
   if opcode == ops.throw { return :thrown(@value_at(base + u8.wrap(word >> 8))) }
   if opcode is ops.jump_if | ops.jump_unless {

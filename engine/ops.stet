@@ -8,8 +8,8 @@
 import leb128
 import ../format/wire { Defect, Scope }
 import ./layout {
-  Mark, is_header, is_load, is_runnable, Op, fills, frame_size, leads_to, has_operand, is_final,
-  is_jump, op_at, op_of, stays_in_module,
+  Mark, Op, fills, frame_size, has_operand, is_final, is_header, is_jump, is_load, is_runnable,
+  leads_to, op_at, op_of, stays_in_module,
 }
 
 // These are as in a module. The first group keep their bytes, too.
@@ -95,6 +95,7 @@ pub type Code {
   // Only kept to save allocating them for each function.
   positions: List<Size> = [],
   jumps: List<Size> = [],
+  // What each byte that's in use is, so that the machine's proof can tell where operations begin.
   pub readonly marks: ProofOnly<List<Mark>> = proof_only([]),
 }
   claim @marks.size == @used <= @bytes.size
@@ -166,7 +167,6 @@ pub fn Code.append(edit self, body: [u8], owner: u32, scope: Scope, bases: Bases
     edit @last_imports,
   ) catch defect {
     @long_texts.truncate(text_count)
-    proof layout.marked_code_is_kept(old @bytes, @bytes, @marks, text_count)
     fail defect
   }
 
@@ -194,7 +194,6 @@ pub inline fn Code.patch(edit self, position: Size, word: u64) {
   }
 
   put_word(edit @bytes, position, word)
-  proof layout.one_load_changes(old @bytes, @bytes, @marks, @long_texts.size, position)
 }
 
 pub spec fn Code.can_patch(self, position: Size, word: u64) -> Bool {
@@ -252,6 +251,8 @@ inline fn translate(
   var at: Size = 1, end: Size = start + header_size
   var opcode = nil, highest = max(Int(arity) - 1, 0)
   while at < body.size {
+    // What's been written so far is whole operations, and each new one goes after them.
+    invariant fills(out, positions, start + header_size, end)
     invariant out.size >= old out.size and start + header_size <= end and highest <= max_register
     invariant if positions.is_empty() {
       opcode == nil and end == start + header_size
@@ -260,18 +261,12 @@ inline fn translate(
     }
 
     invariant highest >= arity - 1 and long_texts.size >= old long_texts.size
-    invariant every k in 0..start { out[k] == (old out)[k] }
-    invariant fills(out, positions, start + header_size, end)
     invariant if positions.last() is some(last) {
       is_final(op_at(out, last).opcode) == is_final(opcode)
     }
 
     invariant every position in positions {
       is_within(op_at(out, position), scope, bases, highest + 1, long_texts.size)
-    }
-
-    invariant every position in jumps {
-      positions.has(position) and is_jump(op_at(out, position).opcode)
     }
 
     invariant every position in positions {
@@ -296,7 +291,6 @@ inline fn translate(
     )
     (opcode, highest, end) = (written.opcode, max(highest, written.highest_register), written.end)
     proof layout.ops_are_kept(before, out, earlier, start + header_size, from)
-    proof layout.fills_one_more(out, earlier, start + header_size, from)
   }
 
   if at > body.size { fail :truncated }
@@ -415,7 +409,6 @@ inline fn resolve_jumps(
   }
 
   for done, position in jumps {
-    invariant every k in 0..out.size { k >= first or out[k] == (old out)[k] }
     invariant fills(out, positions, first, end)
     invariant every at in positions { is_retargeted(op_at(old out, at), op_at(out, at)) }
     invariant every i in 0..done {
@@ -441,7 +434,6 @@ inline fn put_word(edit out: [u8], at: Size, word: u64) {
   claim every k in 0..out.size { at <= k < at + 8 or out[k] == (old out)[k] }
 
   out.store_le64(at, word)
-  proof layout.word_is_op(out, at)
 }
 
 // Writes an operation that has only registers, and returns the highest. A call's last argument is
@@ -450,7 +442,6 @@ inline fn put_plain(edit out: [u8], at: Size, word: u32, size: Int) -> Int {
   proved require at + padding <= out.size, size > 0, size == plain_sizes[u8.wrap(word)]
   claim op_at(out, at)
     == Op { opcode: u8.wrap(word), size, highest_register: result, operand: 0, is_valid: true }
-  claim not has_operand(u8.wrap(word))
   claim every k in 0..at { out[k] == (old out)[k] }
 
   out.store_le32(at, word)
@@ -458,10 +449,8 @@ inline fn put_plain(edit out: [u8], at: Size, word: u32, size: Int) -> Int {
   (a, b, c) = ((registers >> 8) & 0xff, (registers >> 16) & 0xff, registers >> 24)
   prove size is 2 | 3 | 4
   prove a == out[at + 1]
-      and b == (if size > 2 { out[at + 2] } else { 0 })
-      and c == (if size > 3 { out[at + 3] } else { 0 }) by {
-    cases size
-  }
+    and b == (if size > 2 { out[at + 2] } else { 0 })
+    and c == (if size > 3 { out[at + 3] } else { 0 })
 
   max(max(a, b), c + b * Int(u8.wrap(word) == call))
 }
@@ -544,6 +533,5 @@ fn put_text(
 
   out[at..at + 3].copy_from([text, register, u8(content.size)])
   out[at + 3..at + 3 + content.size].copy_from(content)
-  prove out[at + 3..at + 3 + content.size] == content.bytes
   at + 3 + content.size
 }

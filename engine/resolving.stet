@@ -145,11 +145,8 @@ inline fn Runtime.ask(
   spec opened = @modules
   exports = @modules[id].image.exports_named(hashes.key_at(name), hashes.value_at(name))
   for position in exports.first..exports.end {
-    invariant stay_in_place(opened, @modules)
-    invariant every text, hash in hashes { hash == names.hash(text) }
     invariant (old queries).keys().is_prefix_of(queries.keys())
       and (old hashes).keys().is_prefix_of(hashes.keys())
-    invariant every binding, _ in old found { found.has(binding) }
     invariant every done in exports.first..position { is_found(id, opened[Int(id)], done, found) }
 
     symbol = @modules[id].image.exported(position).symbol
@@ -165,8 +162,6 @@ inline fn Runtime.ask(
 
   if exports.first == exports.end and @modules[id].image.forwards_any {
     for module in @forwarded_modules(id, hashes.value_at(name)) {
-      invariant (old queries).keys().is_prefix_of(queries.keys())
-
       _ = queries.position_or_insert(Query { module, name }, at)
     }
   }

@@ -19,7 +19,6 @@ inline fn short(content: Str) -> Held {
 
   var bytes = [u8(0); max_short_text]
   bytes[..content.size].copy_from(content)
-  prove bytes[..content.size] == content.bytes
   :short(Short { size: u8(content.size), bytes })
 }
 
@@ -30,7 +29,6 @@ pub inline fn Held.of_padded(padded: [u8], size: u8) -> Held {
 
   var bytes = [u8(0); max_short_text]
   bytes.copy_from(padded[..max_short_text])
-  prove bytes[..size] == padded[..size]
   :short(Short { size, bytes })
 }
 

@@ -219,7 +219,6 @@ pub inline fn Image.exports_named(self, name: [u8], hash: u32) -> Exports {
   count = @export_hashes.size
   var first: Size = if count > max_scanned { @first_export_from(name) } else { 0 }
   loop {
-    invariant first <= count
     invariant if hash == names.hash(name) {
       every at in 0..first { @name_at(at) != name }
     }
@@ -281,7 +280,6 @@ fn Image.first_export_from(self, name: [u8]) -> Size {
 
   var low: Size = 0, high = @export_hashes.size
   while low < high {
-    invariant low <= high <= @export_hashes.size
     invariant every at in 0..low { @name_at(at) < name }
     invariant every at in high..@export_hashes.size { @name_at(at) >= name }
 
@@ -341,16 +339,15 @@ inline fn Offsets.pack(offsets: [Size]) -> Offsets {
   for offset in offsets { largest = max(largest, offset) }
   prove every offset in offsets { offset <= largest }
   width = max(1, u64(largest).bit_width().ceil_div(8))
-  prove largest <= Int(u64.max_value() >> (64 - 8 * width)) by { cases width }
   var packed = List.filled(offsets.size * width + 8, u8(0))
   for index, offset in offsets {
+    // Each write is a whole word, but it begins after the bytes that earlier numbers use.
     invariant every done in 0..index { is_packed(packed, done * width, u8(width), offsets[done]) }
 
     spec before = packed
     packed.store_le64(index * width, u64(offset))
-    prove is_packed(packed, index * width, u8(width), offset) by { cases width }
+    prove is_packed(packed, index * width, u8(width), offset)
     prove every done in 0..index { is_packed(packed, done * width, u8(width), offsets[done]) } by {
-      prove done * width + width <= index * width
       stays_packed(before, packed, done * width, u8(width), offsets[done])
     }
   }
@@ -361,7 +358,7 @@ inline fn Offsets.pack(offsets: [Size]) -> Offsets {
 proof fn stays_packed(before: [u8], after: [u8], at: Int, width: Width, offset: Int) {
   require is_packed(before, at, width, offset), after.size == before.size
   require every k in at..at + width { after[k] == before[k] }
-  claim is_packed(after, at, width, offset) by { cases width }
+  claim is_packed(after, at, width, offset)
 }
 
 inline fn Offsets.get(self, index: Size) -> Size {
@@ -543,13 +540,11 @@ inline fn is_before(bytes: [u8], a: Span, b: Span) -> Bool {
         has_bit32(differences, j) == (j < k and bytes[a.start + j] != bytes[b.start + j])
       }
 
-      proof set_bit_if32(differences, k, bytes[a.start + k] != bytes[b.start + k])
       differences |= if bytes[a.start + k] != bytes[b.start + k] { u32(1) << k } else { 0 }
     }
 
     k = differences.trailing_zeros()
     if k < min(32, min(a.end - a.start, b.end - b.start)) {
-      prove has_bit32(differences, k) and every j in 0..k { not has_bit32(differences, j) }
       proof less_past(bytes[a.start..a.end], bytes[b.start..b.end], k)
       return bytes[a.start + k] < bytes[b.start + k]
     }

@@ -22,6 +22,7 @@
 - A module can't be replaced or removed once it's added.
 - A setup that fails doesn't undo what it did to other modules' variables.
 - A function that a failed module had already given away gives that module's error when it's called.
+- A search for a name fails if it comes to a missing or malformed module, even if another has the name. Only the setups that were in progress fail for good.
 - A module that exports one name twice, for different things, makes it ambiguous.
 - If a name reaches its variable by several routes, only the late modules on the shortest one are set up. A tie goes to the route that's listed first.
 - A reported cycle lists the modules that forwarded the variable, but not those that forwarded a function that was called on the way. A recursion's laps are listed once.

@@ -110,15 +110,34 @@ A module that forwards others in bulk gets an index of their names, up to six le
 package.counts has the application's branch counts, which only affect speed. To take them again, run `stet build bench/application/main.stet -o tmp/app --profile --for-package -- tmp/app 2`.
 
 ## What's proved and what's tested
-**Proved:**
-- Reading a module's header or checking its tables can't panic, whatever the bytes are.
-- The decoder's check of a load or a store passes only what the module declares, and only stores into that module's own variables. Turning that into the right slot is only tested.
-- None of the methods that change a module's status moves it backward, or replaces its first error.
+The proofs are about the code that the package runs. The rules are those of NOTES.md, and no proof covers running out of memory.
 
-**Checked on every call:** a setup only starts if its module is waiting for it, so a second start would panic and not run.
+### Damaged bytes (rule 7)
+**Proved, whatever the bytes are:**
+- Reading a header, checking the tables, reading any of their entries and searching the exports can't panic. Every name that's read is UTF-8, and every export and import refers to something that the module declares.
+- Decoding a body ends, can't panic, and leaves earlier functions alone.
+- Accepted code can't jump out of its function or into the middle of an operation, or run past its end. Every slot, function and link that it names is its own module's, until an import is linked. Every register that it names is in its frame.
+- The interpreter can't panic on any code that the decoder accepted, including after imports are linked and unlinked. A call's registers start as nil, apart from its arguments.
 
-**Only tested:** that decoding a function's body can't panic, that decoded code can't jump out of its function or run past its end, reading a table's entries after they've been checked, the order of setups, who a failure reaches, live links, forwarding and ambiguity, the cycle that's named, the trace and the interpreter.
-- 2,000 random programs have to give the same answers and order of setups as a plain model, with every reported cycle a real one.
-- Another 2,000, some with damaged or missing modules, have to give the same answers, errors and trace as the untuned runtime in tests/plain/.
-- 100,000 random bodies have to be accepted or refused just as they are by the decoder in tests/plain/. That decoder is proved not to panic and to keep code inside its function and module, but the package doesn't run it.
+**Checked on every call:** what the linker passes to those parts, such as an entry's position, a module's share of the machine's tables and a link's target. A wrong one would panic.
+
+**Only tested:** that the linker, the indexes and the trace never panic, and that the linker gives the decoder the right module's share. So are which modules and bodies are accepted, that a jump lands on the instruction that it named, and what the instructions compute.
+
+### The other rules
+| Rule | Proved | Only tested |
+|-|-|-|
+| 1. A setup runs at most once | No call moves a module's status backward. That a setup only starts from `waiting` is checked on every call. | |
+| 2. One error for everyone | No call replaces a module's error. `initialize`, `link` and an importer's setup get that error when they come to the module. A failure gives one error to each unfinished setup, and to each importer that was recorded for a module that it fails. | That those records are kept for long enough, that links made during a failed setup are undone, and that a failed module's functions stop working |
+| 3. Live imports | A link names the slot that it's given, and an open module's slots never move. A load gives what its slot holds now. A store sets that slot and changes no other, even if they hold texts. A module is never taken for another that has its hash. | That a name is followed to the right slot, that a module which was added is found, and the values that the host reads |
+| 4. Order and laziness | Each step of a module's walk visits its next import, passing over a late one, and its setup starts after the last. Adding a module opens, decodes and runs nothing. A search for a name decodes, links and sets up nothing. The interpreter only asks for the function or link that it has come to. | The order of a whole program's setups, and the trace |
+| 5. No early reads | A load never takes a value from an empty slot, a name is only linked to a variable that has a value, and no variable loses its value. If the owner's setup is unfinished, the error has a cycle that begins and ends with the owner. | The modules in the middle of the cycle |
+| 6. Ambiguity | A module's exports of a name are all found, and no others, whatever their hashes are. The quick lookup only answers for a name that the module exports once. A full search only succeeds if the modules that it asked have just one variable or function for the name. | That a search asks every module that the name could come from, and the index that lets it skip some |
+| 8. Other runtimes | A link or a function that has another runtime's number is refused, and `call_function` then changes nothing. | That what a runtime gives out has its own number. Two runtimes draw the same one with a chance of 1 in 2^63 |
+
+### The tests
+- 10,000 random programs have to give the same answers, statuses and order of setups as a model that has no bytecode, slots or links (tests/model.tests). They have missing and damaged modules, modules added between calls, functions held in variables and the host's links. Each reported cycle has to be the way that the read was really reached, and nothing may be opened, decoded or linked before the model needed it.
+- Another 2,000, which use every instruction, have to give the same answers, errors and trace as the untuned runtime in tests/plain/.
+- So do 600 that are on both sides of the limits on an index's depth and on the counts of siblings, exports and renames (tests/limits.tests).
+- Names with the same hash are tried as modules, as exports and in an index.
+- 100,000 random bodies have to be accepted or refused just as they are by the decoder in tests/plain/.
 - A sample module is run with each byte changed to every value, apart from those that make an endless loop.

@@ -11,7 +11,7 @@ pub type ForwardIndex {
   unlisted: List<u32>,  // The members that could have any name, in order.
   // An entry is a member's position above `tag_bits` bits of a name's hash. They're grouped in
   // buckets by the hash's top bits, and each bucket is in order of position.
-  entries: List<u32>,
+  pub readonly entries: List<u32>,
   starts: List<u32>,
   tag_bits: Bits,
   bucket_shift: Bits,

@@ -78,3 +78,45 @@ test "many modules can forward one large library" {
     expect runtime.get("{number}", "common") fails :ambiguous(_)
   }
 }
+
+type Arrangement =
+  | large_modules    // Each folder's module has over a hundred names.
+  | shared_source    // Each folder also forwards one index that they all share.
+  | circles          // Each folder also forwards the package.
+  | second_package   // Another package forwards the same folders, and is used first.
+  | hidden_at_first  // The first search is for a name that each folder has itself.
+  | nested           // The package is asked through five others.
+
+test "every name is found in a package of very many folders, however they're arranged" {
+  arrangement = each(Arrangement.all)
+  folders = List.filled_by(size / 5, number => "folder{number}")
+  var runtime = runtime_of([("base", exporting(-1, 1)), ("shared", barrel(["base"]))])
+  for number, name in folders {
+    runtime.add("{number}", exporting(number, if arrangement is :large_modules { 128 } else { 2 }))
+    var folder = barrel(["{number}"])
+    if arrangement is :shared_source { folder.forward_all("shared") }
+    if arrangement is :circles { folder.forward_all("package") }
+    folder.export_as("version", folder.function("version", 0, [:ret(0)]))
+    runtime.add(name, folder)
+  }
+
+  for name in ["package", "other"] { runtime.add(name, barrel(folders.map(folder => folder[..]))) }
+  for level in 0..5 {
+    runtime.add("level{level}", barrel([if level == 0 { "package" } else { "level{level - 1}" }]))
+  }
+
+  if arrangement is :hidden_at_first {
+    expect runtime.get("package", "version") fails :ambiguous(_)
+  }
+
+  if arrangement is :second_package {
+    for name in ["0.0", "0.1"] { expect runtime.call("other", name) == :int(0) }
+  }
+
+  entry = if arrangement is :nested { "level4" } else { "package" }
+  for number in 0..folders.size {
+    for index in 0..2 {
+      expect runtime.call(entry, "{number}.{index}") == :int(number)
+    }
+  }
+}

@@ -1,5 +1,6 @@
 // What looking names up costs, which the host can only see as time and memory.
 
+import random { Rng }
 import ../format/builder { ModuleBuilder }
 
 // The names and modules that the indexes hold between them.
@@ -33,4 +34,90 @@ test "a library's names aren't copied for each module that forwards it along wit
   }
 
   expect runtime.indexed_items() < 20_000
+}
+
+// A module's number is its position, and also its name.
+data Node { name_count: Size = 0, sources: List<Int> = [] }
+
+// A forward takes far more work and memory than a name.
+fn size_of(nodes: [Node]) -> Int { nodes.sum(node => node.name_count + 16 * node.sources.size) }
+
+fn pick(edit rng: Rng, choices: [Size]) -> Size { choices[rng.below(choices.size)] }
+
+fn runtime_of(nodes: [Node]) -> Runtime {
+  var runtime = Runtime(max_registers: 10, origin: 0)
+  for number, node in nodes {
+    runtime.add_module("{number}", node.name_count, node.sources.map(source => "{source}"))
+  }
+
+  runtime
+}
+
+// Adds a level of modules that each forward `width` of those below, and returns them.
+fn add_level(edit nodes: List<Node>, below: [Int], width: Size) -> List<Int> {
+  var level = List<Int>()
+  for sources in below.chunks(width) {
+    level.push(nodes.size)
+    nodes.push(Node { sources: copy sources })
+  }
+
+  level
+}
+
+// The first `leaf_count` modules have the names. Returns the packages, which each forward them all.
+fn add_packages(edit nodes: List<Node>, edit rng: Rng, leaf_count: Size) -> List<Int> {
+  name_count = pick(edit rng, [1, 10, 150])
+  nodes.grow_by(leaf_count, Node { name_count })
+  folders = add_level(edit nodes, List.filled_by(leaf_count, leaf => leaf), pick(edit rng, [1, 3]))
+  var packages = List<Int>()
+  for _ in 0..1 + rng.below(3) {
+    width = pick(edit rng, [2, 8, leaf_count])
+    var level = copy folders
+    while level.size > 1 { level = add_level(edit nodes, level, width) }
+    for _ in 0..rng.below(8) { level = add_level(edit nodes, level, 1) }
+    packages.push(level[0])
+  }
+
+  // These make sources that all of the folders share, and circles.
+  for _ in 0..rng.below(3) {
+    shared = rng.below(nodes.size)
+    for folder in folders { nodes[folder].sources.push(shared) }
+  }
+
+  packages
+}
+
+test "lookups take time for the program's size and their routes, not for the two multiplied" {
+  set_time_limit(120s)
+  var rng = random.new(u64(each(0..60))), nodes = List<Node>()
+  leaf_count = 200 + rng.below(200)
+  packages = add_packages(edit nodes, edit rng, leaf_count)
+  var runtime = runtime_of(nodes), asked = 0, passed_through = 0
+  for _ in 0..3000 {
+    leaf = rng.below(leaf_count)
+    name = "{leaf}.{rng.below(nodes[leaf].name_count)}"
+    findings = runtime.explore(runtime.find("{packages[rng.below(packages.size)]}", none), name)
+    asked += findings.queries.size
+    passed_through += route_to(findings.found.value_at(0), findings.queries).size
+  }
+
+  expect asked <= size_of(nodes) + 2 * passed_through
+}
+
+test "the indexes take memory for the program's size, however many modules forward the same names" {
+  set_time_limit(120s)
+  var nodes = List.filled(each(2, 9, 20), Node { name_count: 1 })
+  nodes[0].name_count = 10_000
+  var sources = List.filled_by(nodes.size, library => library)
+  if each(true, false) { sources = add_level(edit nodes, sources, 1) }
+  forwarders = List.filled_by(100, at => nodes.size + at)
+  nodes.grow_by(forwarders.size, Node { sources })
+  package = add_level(edit nodes, forwarders, forwarders.size)
+  lookups = each(2, 600)
+
+  var runtime = runtime_of(nodes)
+  for module in if each(true, false) { package + forwarders } else { forwarders + package } {
+    for number in 0..lookups { _ = runtime.link("{module}", "0.{number}") }
+    expect runtime.indexed_items() <= 16 * size_of(nodes)
+  }
 }

@@ -1,7 +1,7 @@
 // Runs random programs on the runtime and on the plain one in plain/. Every answer, error and
 // event has to be the same, even when modules are damaged, missing or added late.
 
-import lazylink { Error, Link, Runtime, Value }
+import lazylink { Error, Link, ModuleBuilder, Runtime, Value }
 import random { Rng }
 import ./limits
 import ./plain/image { Image }
@@ -220,4 +220,57 @@ test "the runtime agrees with the plain one on 600 programs, which reach both si
   for aim in limits.every_aim() {
     expect reached.has("{aim}: text") and reached.has("{aim}: ambiguous")
   }
+}
+
+// Forwards any few modules, so that there are many routes to each. Nearly all are late, so that the
+// trace shows which route was taken.
+fn tangled_module(edit rng: Rng, module_count: Size, name_count: Size) -> List<u8> {
+  var built = ModuleBuilder(if rng.below(10) == 0 { :eager } else { :late })
+  for _ in 0..rng.below(5) { built.forward_all("{rng.below(module_count)}") }
+  for _ in 0..rng.below(3) {
+    name = "name{rng.below(name_count)}"
+    built.export_as(
+      name,
+      if rng.below(4) == 0 {
+        built.import_name("{rng.below(module_count)}", "name{rng.below(name_count)}")
+      } else {
+        built.function(name, 1, [:ret(0)])
+      },
+    )
+  }
+
+  built.to_bytes()
+}
+
+fn compare_in_tangle(seed: u64) {
+  var rng = random.new(seed), pair = Pair { real: Runtime(), plain: plain.Runtime() }
+  (module_count, name_count) = (2 + rng.below(40), 1 + rng.below(40))
+  var entry = ModuleBuilder(:late)
+  for _ in 0..2 + rng.below(12) { entry.forward_all("{rng.below(module_count)}") }
+  pair.add("entry", entry.to_bytes())
+  for module in rng.below(2)..module_count {  // Module 0 may only come later.
+    pair.add("{module}", tangled_module(edit rng, module_count, name_count))
+  }
+
+  for round in 0..12 {
+    if round == 3 {
+      pair.add("0", tangled_module(edit rng, module_count, name_count))
+    }
+
+    module = if rng.below(4) == 0 { "{rng.below(module_count)}" } else { "entry" }
+    name = "name{rng.below(name_count)}"
+
+    // Asking for one name again and again makes indexes, while most modules are still dormant.
+    for _ in 0..1 + rng.below(2) * rng.below(20) { pair.request(edit rng, module, name) }
+    pair.compare_traces()
+  }
+}
+
+test "the runtime agrees with the plain one on tangled forwards" (seed: u64) {
+  compare_in_tangle(seed)
+}
+
+test "the runtime agrees with the plain one on 2,000 tangles of forwards" {
+  set_time_limit(120s)
+  for seed in 0..2000 { compare_in_tangle(u64(seed)) }
 }

@@ -1,13 +1,15 @@
-// An index of the names that a module forwards in bulk, through several levels of forwards.
+// An index of the names that a module forwards in bulk, through every level of forwards.
 //
 // It holds hashes only, so a member that it gives for a name still has to be asked.
 
-// The members are a tree in preorder: the module itself, and below each member the modules that it
-// forwards. A member's descendants are the positions after its own, up to `end`.
-pub data Member { module: u32, parent: u32, end: u32 }
+// The members are the module itself, and then each that it reaches, once and breadth first. So
+// their `parent`s make the route that a search would find.
+pub data Member { module: u32, parent: u32 }
 
 pub type ForwardIndex {
   pub readonly members: List<Member>,
+  source_count: Size,  // This many members, after the first, are the module's own sources.
+  other_forwarders: Map<u32, List<u32>>,  // The members that forward one, besides its parent.
   unlisted: List<u32>,  // The members that could have any name, in order.
   // An entry is a member's position above `tag_bits` bits of a name's hash. They're grouped in
   // buckets by the hash's top bits, and each bucket is in order of position.
@@ -24,7 +26,11 @@ type Bits = Int where 0 <= it <= 32
 
 // `hashes` has the hashes of each member's names, or none if it's unlisted. Returns none if there
 // are too many names to number.
-pub fn ForwardIndex.new(take members: List<Member>, hashes: [[u32]?]) -> ForwardIndex? {
+pub fn ForwardIndex.new(
+  take members: List<Member>,
+  take other_forwarders: Map<u32, List<u32>>,
+  hashes: [[u32]?],
+) -> ForwardIndex? {
   count = try u32.of(hashes.sum(listed => listed?.size else 0))
   tag_bits = 32 - u32(members.size).bit_width()
   bucket_shift = 32 - (count / 4).bit_width()
@@ -46,13 +52,33 @@ pub fn ForwardIndex.new(take members: List<Member>, hashes: [[u32]?]) -> Forward
     }
   }
 
-  ForwardIndex { members, unlisted, entries, starts, tag_bits, bucket_shift }
+  source_count = members[1..].count(member => member.parent == 0)
+  ForwardIndex {
+    members,
+    source_count,
+    other_forwarders,
+    unlisted,
+    entries,
+    starts,
+    tag_bits,
+    bucket_shift,
+  }
 }
 
 inline fn tag(hash: u32, bits: Bits) -> Int { Int(hash) & ((1 << bits) - 1) }
 
-// Returns the first listed member from `first` up to `end` that may export a name with this hash.
-pub inline fn ForwardIndex.next_listed(self, hash: u32, first: Size, end: Size) -> Size? {
+pub fn ForwardIndex.is_complete(self) -> Bool { @unlisted.is_empty() }
+
+// Returns the first member from `first` on that may have a name with this hash.
+pub inline fn ForwardIndex.next_candidate(self, hash: u32, first: Size) -> Size? {
+  listed = @next_listed(hash, first)
+  if @is_complete() { return listed }
+  unlisted =
+    @unlisted.get(@unlisted.partition_point(position => position < first)) else return listed
+  min(Int(unlisted), listed else @members.size)
+}
+
+inline fn ForwardIndex.next_listed(self, hash: u32, first: Size) -> Size? {
   bucket = Int(hash) >> @bucket_shift
   var entries = @entries[@starts[bucket]..@starts[bucket + 1]]
   if entries.size > max_scanned_entries {
@@ -61,31 +87,49 @@ pub inline fn ForwardIndex.next_listed(self, hash: u32, first: Size, end: Size) 
 
   for entry in entries {
     position = Int(entry) >> @tag_bits
-    if tag(entry ^ hash, @tag_bits) == 0 and position >= first {
-      return if position < end { position } else { none }
-    }
+    if tag(entry ^ hash, @tag_bits) == 0 and position >= first { return position }
   }
 
   none
 }
 
-// Returns the first unlisted member from `first` up to `end`.
-pub inline fn ForwardIndex.next_unlisted(self, first: Size, end: Size) -> Size? {
-  if @unlisted.is_empty() { return none }
-  position = try @unlisted.get(@unlisted.partition_point(position => position < first))
-  if position < end { Int(position) } else { none }
+// The module's own sources that a search for a name with this hash has to ask, in order. Returns
+// none if it would be as quick to ask them all.
+pub fn ForwardIndex.sources_of(self, hash: u32) -> List<u32>? {
+  var member = @next_candidate(hash, 1) else return List<u32>()
+  if @next_candidate(hash, member + 1) is none {
+    // Nothing can hide a lone candidate, so only the first route to it matters.
+    while member > @source_count { member = @members[member].parent }
+    return [@members[member].module]
+  }
+
+  var reached = Set.of([u32(member)])
+  while @next_candidate(hash, member + 1) is some(next) {
+    if reached.size >= @source_count { return none }
+    reached.add(u32(next))
+    member = next
+  }
+
+  @sources_above(reached)
 }
 
-// The modules that the member forwards and that may have a name with this hash, in order.
-pub fn ForwardIndex.sources_of(self, member: Size, hash: u32) -> List<u32> {
-  var sources = List<u32>(), from = member + 1
-  end = Int(@members[member].end)
-  loop {
-    listed = @next_listed(hash, from, end) else end
-    var child = @next_unlisted(from, listed) else listed
-    if child == end { return sources }
-    while @members[child].parent != member { child = @members[child].parent }
-    sources.push(@members[child].module)
-    from = @members[child].end
+// Follows every route back from these members to the module's own sources, unless that takes more
+// steps than it has sources.
+fn ForwardIndex.sources_above(self, take reached: Set<u32>) -> List<u32>? {
+  var at: Size = 0, steps = 0, sources = List<u32>()
+  while at < reached.size {
+    member = reached.key_at(at)
+    at += 1
+    if member <= @source_count {
+      sources.push(member)
+      continue
+    }
+
+    steps += 1 + (@other_forwarders.get(member)?.size else 0)
+    if steps > @source_count { return none }
+    reached.add(@members[member].parent)
+    if @other_forwarders.get(member) is some(others) { reached.extend(others) }
   }
+
+  sources.sorted().map(source => @members[source].module)
 }

@@ -1,30 +1,32 @@
-// Decides which modules a ForwardIndex covers, and when it's made.
+// Decides when a module gets a ForwardIndex: once searches have spent as long below it as making
+// one would take. So a module that's searched often stops asking all that it reaches, whatever the
+// shape of its forwards, and one that's seldom searched copies nobody's names.
 
 part of runtime
 
-// How much is known about the modules that a module forwards in bulk.
-type Forwards =
-  | unvisited
-  | visited  // They've all been found and opened, so passing over them changes nothing.
-  | indexed(Listing)
+// Work is counted in names that could be indexed in the same time.
+const forward_cost = 16
+const asking_cost = 32
 
-data Listing { index: Frozen<ForwardIndex>, member: Size }
+// The modules that one forwards in bulk. They've all been found and opened, so passing over them
+// changes nothing.
+type Forwards {
+  sources: List<ModuleId>,
+  index: ForwardIndex? = none,
+  spent: Size = 0,     // On the searches below it, since it last got an index.
+  next_try: Size = 1,  // An index's cost isn't known beforehand, so this doubles until it's enough.
+}
 
-// An index goes this many forwards deep, which limits how often one name can be indexed.
-pub const max_index_depth = 6
-
-// Asking this many modules for a name is cheaper than indexing more than `max_cheap_names` of each.
-pub const max_unindexed = 8
-pub const max_cheap_names = 128
-
-// The modules that a name might be forwarded from in bulk, in the order they're listed. The first
-// search visits them all, so the second can index everything that the first one opened.
+// The modules that a name might be forwarded from in bulk, in the order they're listed.
 fn Runtime.forwarded_modules(edit self, id: ModuleId, hash: u32) -> List<ModuleId> fails Error {
-  if @modules[id].forwards is :visited { @index_forwards(id) }
-  if @modules[id].forwards is :indexed(listing) {
-    return listing.index.sources_of(listing.member, hash).map(module => ModuleId(module))
-  }
+  if @modules[id].forwards is none { @open_sources(id) }
+  @index_if_earned(id)
+  known = @modules[id].forwards else panic("its sources have been opened")
+  sources = known.index?.sources_of(hash) else return known.sources
+  sources.map(module => ModuleId(module))
+}
 
+fn Runtime.open_sources(edit self, id: ModuleId) fails Error {
   var sources = List<ModuleId>()
   for at in 0..@modules[id].image.dependency_count {
     if @modules[id].image.dependency(at).forwards_all { sources.push(@dependency(id, at)) }
@@ -35,84 +37,62 @@ fn Runtime.forwarded_modules(edit self, id: ModuleId, hash: u32) -> List<ModuleI
     @open(source)
   }
 
-  @modules[id].forwards = :visited
-  sources
+  @modules[id].forwards = Box.of(Forwards { sources })
 }
 
-// A member of an index that's being made.
-data Candidate { member: forwards.Member, is_listed: Bool }
-
-fn Runtime.index_forwards(edit self, root: ModuleId) {
-  var tree = List<Candidate>()
-  if not @add_listed(edit tree, root, 0, 0) { return }
-  var hashes = List<[u32]?>()
-  for candidate in tree {
-    image = @modules[ModuleId(candidate.member.module)].image
-    hashes.push(if candidate.is_listed { image.export_hashes[..] } else { none })
+// Counts a search toward the index of each module that it went through. A query counts for all of
+// the modules above it, so the deeper ones get a smaller share, or they'd all make an index at
+// once.
+fn Runtime.record_spending(edit self, queries: Map<Query, Size?>) {
+  var below = List.filled(queries.size, 0), levels = List.filled(queries.size, 1)
+  for at in reverse 0..queries.size {
+    if queries.value_at(at) is some(parent) { below[parent] += below[at] + 1 }
   }
 
-  index = Frozen.of(ForwardIndex(tree.map(candidate => candidate.member), hashes) else return)
-  for member, candidate in tree {
-    edit module = @modules[ModuleId(candidate.member.module)]
-    if candidate.is_listed and module.image.forwards_any {
-      module.forwards = :indexed(Listing { index, member })
+  for at in 0..queries.size {
+    if queries.value_at(at) is some(parent) { levels[at] = levels[parent] + 1 }
+    edit known = @modules[queries.key_at(at).module].forwards else continue
+    if known.index?.is_complete() != true { known.spent += below[at] * asking_cost / levels[at] }
+  }
+}
+
+fn Runtime.index_if_earned(edit self, id: ModuleId) {
+  Forwards { spent, next_try, .. } = (@modules[id].forwards else return).value
+  if spent < next_try { return }
+  made = @make_index(id, budget: spent)
+  edit known = @modules[id].forwards else return
+  if take made is some(index) {
+    (known.index, known.spent) = (index, 0)
+  } else {
+    known.next_try = spent * 2
+  }
+}
+
+// Returns none if it would cost more than the budget. It opens nothing, so a member whose sources
+// no search has come to is unlisted.
+fn Runtime.make_index(self, root: ModuleId, budget: Size) -> ForwardIndex? {
+  var parents = Map.of_pairs([(root, u32(0))]), other_forwarders = Map<u32, List<u32>>()
+  var hashes = List<[u32]?>(), cost = 0
+  while hashes.size < parents.size {
+    member = u32(hashes.size)
+    module = @modules[parents.key_at(member)]
+    is_listed = module.forwards is not none or not module.image.forwards_any
+    hashes.push(if is_listed { module.image.export_hashes[..] } else { none })
+    cost += module.index_cost()
+    if cost > budget { return none }
+    for source in module.forwards?.sources else continue {
+      count = parents.size
+      position = parents.position_or_insert(source, member)
+      if position < count {
+        other_forwarders.get_or_insert(u32(position), []).push(member)
+      }
     }
   }
+
+  members = parents.map((id, parent) => forwards.Member { module: u32(Int(id)), parent })
+  ForwardIndex(members, other_forwarders, hashes)
 }
 
-// Adds a module and those that it forwards. Returns false if there are too many to number.
-fn Runtime.add_listed(
-  edit self,
-  edit tree: List<Candidate>,
-  id: ModuleId,
-  parent: u32,
-  depth: Int,
-) -> Bool {
-  position = add_member(edit tree, id, parent, true) else return false
-  module = @modules[id]
-  if not module.image.forwards_any { return true }
-  var edges = List<Size>()
-  for at in 0..module.image.dependency_count {
-    if module.image.dependency(at).forwards_all { edges.push(module.first_dependency + at) }
-  }
-
-  for edge in edges {
-    source = @dependencies[edge] else panic("a visited module's sources have been found")
-    fits = if @claim_for_index(source, edge, depth + 1, edges.size) {
-      // allow(may-not-terminate): claim_for_index refuses any module at max_index_depth.
-      @add_listed(edit tree, source, position, depth + 1)
-    } else {
-      add_member(edit tree, source, position, false) is not none
-    }
-
-    if not fits { return false }
-  }
-
-  tree[position].member.end = u32(tree.size)
-  true
-}
-
-fn add_member(edit tree: List<Candidate>, id: ModuleId, parent: u32, is_listed: Bool) -> u32? {
-  end = try u32.of(tree.size + 1)
-  tree.push(Candidate { member: forwards.Member { module: u32(Int(id)), parent, end }, is_listed })
-  end - 1
-}
-
-// Says whether a source's names should go in the index. A module that forwards others is listed
-// under only one of its own forwarders, so a thousand that share it don't each copy its names.
-fn Runtime.claim_for_index(
-  edit self,
-  source: ModuleId,
-  edge: Size,
-  depth: Int,
-  siblings: Size,
-) -> Bool {
-  edit module = @modules[source]
-  if not module.image.forwards_any {
-    return siblings > max_unindexed or module.image.export_hashes.size <= max_cheap_names
-  }
-
-  if module.forwards is :unvisited or depth >= max_index_depth { return false }
-  if module.listed_under is none { module.listed_under = edge }
-  module.listed_under == edge
+fn Module.index_cost(self) -> Size {
+  @image.export_hashes.size + (@forwards?.sources.size else 0) * forward_cost
 }

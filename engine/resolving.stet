@@ -25,7 +25,7 @@ inline fn Runtime.follow(
   for _ in 0..=max_renames {
     route.push(id)
     hash = names.hash(name)
-    if @modules[id].forwards is :indexed(listing) {
+    if @modules[id].forwards is some(known) and known.index is some(listing) {
       id = try only_exporter(listing, hash, edit route)
     }
 
@@ -44,28 +44,21 @@ inline fn Runtime.follow(
   none
 }
 
-// If just one member could have the name, apart from any that it would hide, this returns that one,
-// and adds the way there to the route.
-inline fn only_exporter(listing: Listing, hash: u32, edit route: List<ModuleId>) -> ModuleId? {
-  members = listing.index.members[..]
-  end = Int(members[listing.member].end)
-  found = try listing.index.next_listed(hash, listing.member, end)
-  after = Int(members[found].end)
-  if listing.index.next_listed(hash, after, end) is not none
-      or listing.index.next_unlisted(listing.member, found) is not none
-      or listing.index.next_unlisted(after, end) is not none {
-    return none
-  }
+// If just one member could have the name, or the indexed module itself could and so would hide the
+// rest, this returns that one, and adds the way there to the route.
+inline fn only_exporter(index: ForwardIndex, hash: u32, edit route: List<ModuleId>) -> ModuleId? {
+  found = try index.next_candidate(hash, 0)
+  if found > 0 and index.next_candidate(hash, found + 1) is not none { return none }
 
   var member = found
   start = route.size
-  while member != listing.member {
-    route.push(ModuleId(members[member].module))
-    member = members[member].parent
+  while member > 0 {
+    route.push(ModuleId(index.members[member].module))
+    member = index.members[member].parent
   }
 
   route[start..].reverse()
-  ModuleId(members[found].module)
+  ModuleId(index.members[found].module)
 }
 
 // Sets `route` to the modules that the name passes through, from `source` to the owner.
@@ -118,10 +111,15 @@ fn Runtime.explore(edit self, source: ModuleId, wanted: Str) -> Findings fails E
     invariant every text, hash in hashes { hash == names.hash(text) }
     invariant every done in 0..at { is_answered(@modules, queries.key_at(done), hashes, found) }
 
-    @ask(at, edit queries, edit found, edit hashes)
+    @ask(at, edit queries, edit found, edit hashes) catch error {
+      @record_spending(queries)
+      fail error
+    }
+
     at += 1
   }
 
+  @record_spending(queries)
   Findings { queries, found, hashes }
 }
 

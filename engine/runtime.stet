@@ -22,8 +22,7 @@ type Module {
   is_open: Bool = false,
   bases: Bases = Bases { slot: 0, function: 0, link: 0 },  // Set when the module is opened.
   first_dependency: Size = 0,  // Its position in the runtime's `dependencies`.
-  forwards: Forwards = :unvisited,
-  listed_under: Size? = none,  // The position in `dependencies` of the forward that indexes use.
+  forwards: Box<Forwards>? = none,  // Set when a search first has to ask its sources.
   lifecycle: Lifecycle = Lifecycle(),
 }
 

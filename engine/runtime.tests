@@ -5,10 +5,10 @@ import ../format/builder { ModuleBuilder }
 
 // The names and modules that the indexes hold between them.
 fn Runtime.indexed_items(self) -> Int {
-  @modules.sum(module => match module.forwards {
-    :indexed(listing) if listing.member == 0 =>
-      listing.index.entries.size + listing.index.members.size
-    else => 0
+  @modules.sum(module => if module.forwards is some(known) and known.index is some(index) {
+    index.entries.size + index.members.size
+  } else {
+    0
   })
 }
 
@@ -96,9 +96,15 @@ test "lookups take time for the program's size and their routes, not for the two
   for _ in 0..3000 {
     leaf = rng.below(leaf_count)
     name = "{leaf}.{rng.below(nodes[leaf].name_count)}"
-    findings = runtime.explore(runtime.find("{packages[rng.below(packages.size)]}", none), name)
-    asked += findings.queries.size
-    passed_through += route_to(findings.found.value_at(0), findings.queries).size
+    source = runtime.find("{packages[rng.below(packages.size)]}", none)
+    var route = List<ModuleId>()
+    if runtime.follow(source, name, edit route) is none {  // As `link` does.
+      findings = runtime.explore(source, name)
+      asked += findings.queries.size
+      route = route_to(findings.found.value_at(0), findings.queries)
+    }
+
+    passed_through += route.size
   }
 
   expect asked <= size_of(nodes) + 2 * passed_through

@@ -35,6 +35,9 @@ fn exporting(wanted: [Str], fillers: Int = 0) -> ModuleBuilder {
   built
 }
 
+// This many searches earn an index for a module that forwards a few others.
+const many_searches = 20
+
 fn expect_found(edit runtime: Runtime, module: Str, name: Str) {
   expect "{runtime.call(module, name)}" == name
 }
@@ -54,8 +57,9 @@ test "a module isn't taken for another that has its hash" {
 test "an export isn't taken for a missing one that has its hash" {
   (a, b) = each_pair()
   fillers = each(0, max_scanned - 1, max_scanned)
-  var runtime = runtime_of([("m", exporting([a], fillers)), ("index", barrel(["m"]))])
-  for module in ["m", "index", "index", "index"] {  // The second search makes an index.
+  var runtime = runtime_of([("m", exporting([a], fillers)), ("index", barrel(["m", "log"]))])
+  module = each("m", "index")
+  for _ in 0..many_searches {
     expect runtime.get(module, b) fails :missing_export(member(module, b))
     expect_found(edit runtime, module, a)
   }
@@ -73,18 +77,21 @@ test "an index tells apart two modules' names that have one hash" {
   (a, b) = each_pair()
   var runtime =
     runtime_of([("a", exporting([a])), ("b", exporting([b])), ("index", barrel(["a", "b"]))])
-  for name in [a, b, a, b] { expect_found(edit runtime, "index", name) }
+  for _ in 0..many_searches {
+    for name in [a, b] { expect_found(edit runtime, "index", name) }
+  }
 }
 
 test "a forwarder's own name doesn't hide another that has its hash" {
   (a, b) = each_pair()
   var runtime = runtime_of([
     ("m", exporting([b, "other"])),
-    ("middle", forwarding(barrel(["m"]), a, "m", "other")),
-    ("index", barrel(["middle"])),
+    ("middle", forwarding(barrel(["m", "log"]), a, "m", "other")),
+    ("index", barrel(["middle", "log"])),
   ])
 
-  for module in ["index", "index", "index", "middle"] {
+  module = each("index", "middle")
+  for _ in 0..many_searches {
     expect_found(edit runtime, module, b)
     expect "{runtime.call(module, a)}" == "other"
   }

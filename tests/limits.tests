@@ -4,16 +4,16 @@
 import lazylink { ModuleBuilder }
 import random { Rng }
 import ../engine/forwards { max_scanned_entries }
-import ../engine/runtime { max_cheap_names, max_index_depth, max_renames, max_unindexed }
+import ../engine/runtime { max_renames }
 import ../format/image { max_scanned }
 import ./collisions { colliding }
 
 fn around(limit: Int) -> List<Int> { [limit - 1, limit, limit + 1, limit + 2] }
 
-// A second index begins where the first one ends, so the deepest trees reach its limit too.
-const depths = [1, 2] + around(max_index_depth) + around(2 * max_index_depth)
-const widths = around(max_unindexed) + around(max_scanned_entries)
-const export_counts = around(max_scanned) + around(max_cheap_names)
+// Depth and width decide which modules are indexed, and how soon.
+const depths = [1, 2] + around(6) + around(12)
+const widths = around(8) + around(max_scanned_entries)
+const export_counts = around(max_scanned)
 const rename_counts = around(max_renames)
 
 // A request that's worth making, and the limit that it's aimed at.

@@ -1,7 +1,7 @@
 // Import graphs that would overflow a native stack, or take minutes if some step were quadratic.
 
 import lazylink { ModuleBuilder }
-import ./helpers { barrel, counter, early_reader, error_of, runtime_of }
+import ./helpers { barrel, counter, early_reader, error_of, forwarding, runtime_of }
 
 const size = 50_000
 
@@ -86,6 +86,7 @@ type Arrangement =
   | second_package   // Another package forwards the same folders, and is used first.
   | hidden_at_first  // The first search is for a name that each folder has itself.
   | nested           // The package is asked through five others.
+  | also_by_name     // Each folder forwards one of its names by name too.
 
 test "every name is found in a package of very many folders, however they're arranged" {
   arrangement = each(Arrangement.all)
@@ -96,6 +97,10 @@ test "every name is found in a package of very many folders, however they're arr
     var folder = barrel(["{number}"])
     if arrangement is :shared_source { folder.forward_all("shared") }
     if arrangement is :circles { folder.forward_all("package") }
+    if arrangement is :also_by_name {
+      folder = forwarding(folder, "{number}.0", "{number}", "{number}.0")
+    }
+
     folder.export_as("version", folder.function("version", 0, [:ret(0)]))
     runtime.add(name, folder)
   }

@@ -17,11 +17,18 @@ type Forwards {
   next_try: Size = 1,  // An index's cost isn't known beforehand, so this doubles until it's enough.
 }
 
+// The indexes can hold this many copies of all that has been opened. It's enough for each level of
+// a deep package to have its own.
+const max_copies = 16
+
+// The modules that have an index, what making those cost, and what one of everything would.
+type IndexSpace { owners: List<ModuleId> = [], used: Size = 0, one_copy: Size = 0 }
+
 // The modules that a name might be forwarded from in bulk, in the order they're listed.
 fn Runtime.forwarded_modules(edit self, id: ModuleId, hash: u32) -> List<ModuleId> fails Error {
   if @modules[id].forwards is none { @open_sources(id) }
   @index_if_earned(id)
-  known = @modules[id].forwards else panic("its sources have been opened")
+  known = @modules[id].opened_forwards()
   sources = known.index?.sources_of(hash) else return known.sources
   sources.map(module => ModuleId(module))
 }
@@ -37,6 +44,7 @@ fn Runtime.open_sources(edit self, id: ModuleId) fails Error {
     @open(source)
   }
 
+  @index_space.one_copy += sources.size * forward_cost
   @modules[id].forwards = Box.of(Forwards { sources })
 }
 
@@ -57,22 +65,31 @@ fn Runtime.record_spending(edit self, queries: Map<Query, Size?>) {
 }
 
 fn Runtime.index_if_earned(edit self, id: ModuleId) {
-  Forwards { spent, next_try, .. } = (@modules[id].forwards else return).value
-  if spent < next_try { return }
-  made = @make_index(id, budget: spent)
-  edit known = @modules[id].forwards else return
-  if take made is some(index) {
-    (known.index, known.spent) = (index, 0)
-  } else {
-    known.next_try = spent * 2
+  spent = @modules[id].opened_forwards().spent
+  if spent < @modules[id].opened_forwards().next_try { return }
+  (index, cost) = @make_index(id, budget: spent) else {
+    @modules[id].opened_forwards().next_try = spent * 2
+    return
   }
+
+  if @index_space.used + cost > @index_space.one_copy * max_copies { @drop_indexes() }
+  @index_space.used += cost
+  @index_space.owners.push(id)
+  edit known = @modules[id].opened_forwards()
+  (known.index, known.spent) = (index, 0)
 }
 
-// Returns none if it would cost more than the budget. It opens nothing, so a member whose sources
-// no search has come to is unlisted.
-fn Runtime.make_index(self, root: ModuleId, budget: Size) -> ForwardIndex? {
+// The ones that are still wanted will be earned again.
+fn Runtime.drop_indexes(edit self) {
+  for id in @index_space.owners.take() { @modules[id].opened_forwards().index = none }
+  @index_space.used = 0
+}
+
+// Returns an index and its cost, or none if that would be more than the budget. It opens nothing,
+// so a member whose sources no search has come to is unlisted.
+fn Runtime.make_index(self, root: ModuleId, budget: Size) -> (ForwardIndex, Size)? {
   var parents = Map.of_pairs([(root, u32(0))]), other_forwarders = Map<u32, List<u32>>()
-  var hashes = List<[u32]?>(), cost = 0
+  var hashes = List<[u32]?>(), cost: Size = 0
   while hashes.size < parents.size {
     member = u32(hashes.size)
     module = @modules[parents.key_at(member)]
@@ -90,9 +107,13 @@ fn Runtime.make_index(self, root: ModuleId, budget: Size) -> ForwardIndex? {
   }
 
   members = parents.map((id, parent) => forwards.Member { module: u32(Int(id)), parent })
-  ForwardIndex(members, other_forwarders, hashes)
+  (try ForwardIndex(members, other_forwarders, hashes), cost)
 }
 
 fn Module.index_cost(self) -> Size {
   @image.export_hashes.size + (@forwards?.sources.size else 0) * forward_cost
+}
+
+inline fn Module.opened_forwards(self) -> edit Forwards {
+  (@forwards else panic("its sources have been opened")).value
 }

@@ -35,6 +35,7 @@ pub unique type Runtime {
   pending: List<Pending> = [],  // Outermost first. It's empty between the host's calls.
   edges: List<Edge> = [],  // The imports that were visited since nothing was last pending.
   route: List<ModuleId> = [],  // Only kept to save allocating it for each link.
+  index_space: IndexSpace = IndexSpace {},
   trace: Trace = Trace {},
 }
   claim every method { only_advance(old @modules, @modules) }
@@ -207,6 +208,7 @@ fn Runtime.open(edit self, id: ModuleId) fails Error {
   module.bases = @machine.reserve(u32(Int(id)), module.image.scope)
   module.first_dependency = @dependencies.size
   @dependencies.grow_by(module.image.dependency_count, none)
+  @index_space.one_copy += module.image.export_hashes.size
   module.is_open = true
   @trace.records.push(:opened(id))
 }

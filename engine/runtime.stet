@@ -155,6 +155,9 @@ pub fn Runtime.call_function(edit self, function: FunctionId, arguments: [Value]
 fn Runtime.run(edit self) -> Value fails Error {
   claim @pending.is_empty()
 
+  // The error that the modules keep is the one that this caller gets.
+  claim if fails error { Runtime.fail_pending(_, error) called }
+
   @run_to_end() catch error {
     @machine.abandon_calls()
     @fail_pending(error)

@@ -73,12 +73,19 @@ fn Runtime.walk_imports(edit self) fails Error {
     importer == innermost.module and index == innermost.visited
   }
 
-  claim before Runtime.visit_import(now, _, _) {
+  claim before Runtime.visit_import(now, importer, dependency) {
     now.pending[now.pending.size - 1].visited == innermost.visited + 1
+      and importer == innermost.module
+      and last Runtime.dependency returned found
+      and found == dependency
   }
 
   claim before Runtime.start_setup(now, started) {
     started == innermost.module and innermost.visited == now.modules[started].image.dependency_count
+  }
+
+  claim if succeeds {
+    Runtime.visit_import returned _ or Runtime.start_setup returned _
   }
 
   top = @pending.size - 1
@@ -103,6 +110,11 @@ fn Runtime.visit_import(edit self, importer: ModuleId, dependency: ModuleId) fai
       } else {
         succeeds
       }
+  }
+
+  // One that hasn't been started comes next, ahead of its importer.
+  claim if imported.image.timing is :eager and imported.lifecycle.status is :dormant {
+    @pending.size == old @pending.size + 1 and @pending[@pending.size - 1].module == dependency
   }
 
   edge = Edge { importer, dependency }

@@ -125,3 +125,23 @@ test "every name is found in a package of very many folders, however they're arr
     }
   }
 }
+
+test "searches that keep failing don't each ask all of a large package" {
+  var runtime = runtime_of([]), package = ModuleBuilder()
+  for number in 0..size / 5 {
+    runtime.add("{number}", exporting(number, 1))
+    package.forward_all("{number}")
+  }
+
+  var late = ModuleBuilder(:late)
+  late.forward_all("absent")
+  runtime.add("late", late)
+  package.forward_all("late")
+  runtime.add("package", package)
+  for _ in 0..size {
+    expect runtime.get("package", "0.0") fails :missing_module(_)
+  }
+
+  runtime.add("absent", ModuleBuilder())
+  expect runtime.call("package", "0.0") == :int(0)
+}

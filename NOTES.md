@@ -5,6 +5,10 @@
 - **What are "two different sources"?** Taken to be two different variables or functions. One variable that arrives by two routes isn't ambiguous.
 - **What does the bytecode compute with?** The spec doesn't say. It has nil, Bools, 64-bit integers, text and functions. It has no lists or objects, can't catch an error, and can't call the host.
 - **May the package use a port?** Two runtimes with the same history can only be told apart by something from outside, so `Runtime()` draws a random number. A project that already uses the package has to add `may use Random` to its entry, and `read` can now fail.
+- **Should a late module fail for good because its first use was deep in a recursion?** Today it does. Its setup shares `max_registers` with the calls in progress, so if they've nearly used them up, it gets `:stack_full` for every later caller too. A separate allowance for each setup would avoid that, but the limit would no longer cover the whole runtime.
+- **How much damage does rule 7 cover?** Taken to be damage that breaks the format. A changed constant gives a wrong answer, a changed jump can loop forever, and 148 bytes of joins take 1.5 GB. Stopping those needs a checksum in the format, and limits on steps and texts.
+- **Should a broken forward be reported when another source has the name?** Today it isn't. If one source forwards `x` from a module that doesn't export it, and a second has an `x`, the second is used.
+- **What does the trace give as the reason for a late module behind a forward?** For a host's request it says "the host asked for it", even though the host only named the forwarder. Naming that would change the public type `Reason`.
 
 ## Rules that must always hold
 1. A module's setup never runs twice.
@@ -19,6 +23,7 @@
 ## Other rules
 - An import of a module that's missing or malformed fails the importer's setup for good, even if the module is added afterward. The host's own request for a missing module can be tried again.
 - A module whose setup depends on two failed modules keeps the first error that it met.
+- A builder's symbol is just a position in its tables, so one from another builder isn't refused, and means whatever this module has there.
 - A module can't be replaced or removed once it's added.
 - A setup that fails doesn't undo what it did to other modules' variables.
 - A function that a failed module had already given away gives that module's error when it's called.

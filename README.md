@@ -69,7 +69,7 @@ Calls fail with a `lazylink.Error` (engine/errors.stet), and the runtime stays u
 - **Names.** A name that leads to two different variables or functions is `:ambiguous`. That and `:missing_export` are reported when the name is used.
 
 ## The bytecode
-It's a register machine, and format/code.stet lists its instructions. A value is nil, a Bool, a 64-bit integer, a text or a function. Overflow and wrong types are errors, and division rounds toward 0. A call has up to 256 registers. `Runtime(max_registers: n)` limits the registers of all the calls in progress, to about 4 million by default, which stops a runaway recursion. Nothing limits a script's time or the size of its texts, so this isn't a sandbox.
+It's a register machine, and format/code.stet lists its instructions. A value is nil, a Bool, a 64-bit integer, a text or a function. Overflow and wrong types are errors, and division rounds toward 0. A call has up to 256 registers. `Runtime(max_registers: n)` limits the registers of all the calls in progress, to about 4 million by default, which stops a runaway recursion. Nothing limits a script's time or the size of its texts, so this isn't a sandbox. Nor is there a checksum, so damage that leaves a module valid just runs, and may give a wrong answer or never end.
 
 A module's bytes are `LZLK`, the version 1, and a flag that says it's late. Five tables follow, each after its count, and then the setup's body. A flag is a byte that's 0 or 1. Numbers are LEB128, and names and bodies have their size in front.
 
@@ -103,14 +103,17 @@ bench/main.stet times other shapes:
 | Looking up, decoding and calling every function | 0.75 s |
 | A loop of four instructions that reads its own variable, or an imported one | 9 ns a pass |
 | Linking every name of a module that forwards 20,000 others | 15 ms |
-| Linking a name through a chain of 200,000 modules | 0.12 s |
+| Linking a name through a chain of 200,000 modules | 0.13 s, or 0.3 s if they're late |
 
-A module that forwards others in bulk gets an index of their names, up to six levels deep, the second time that it's searched. Names are found by a hash that isn't secret, so modules could be written to make lookups slow.
+A module that forwards others in bulk gets an index of all the names that it reaches, once its searches have cost as much as making one. A lookup then takes about as long as its route. These can still be slow:
+- A name that several modules export is looked for along every route to them, by each lookup. That's 0.6 ms if it comes through 4,000 folders.
+- The indexes hold at most sixteen copies of the opened modules' names and forwards. Past that they're dropped and earned again, so it's slow to use dozens of packages in turn that all forward the same very large modules.
+- Names are found by a hash that isn't secret, so modules could be written to make lookups slow.
 
 package.counts has the application's branch counts, which only affect speed. To take them again, run `stet build bench/application/main.stet -o tmp/app --profile --for-package -- tmp/app 2`.
 
 ## What's proved and what's tested
-The proofs are about the code that the package runs. The rules are those of NOTES.md, and no proof covers running out of memory.
+The proofs are about the code that the package runs. The rules are those of NOTES.md, and no proof covers running out of memory. Most of them say what a call can't do, so that a valid program gets its answer, and not an error, is only tested.
 
 ### Damaged bytes (rule 7)
 **Proved, whatever the bytes are:**
@@ -127,9 +130,9 @@ The proofs are about the code that the package runs. The rules are those of NOTE
 | Rule | Proved | Only tested |
 |-|-|-|
 | 1. A setup runs at most once | No call moves a module's status backward. That a setup only starts from `waiting` is checked on every call. | |
-| 2. One error for everyone | No call replaces a module's error. `initialize`, `link` and an importer's setup get that error when they come to the module. A failure gives one error to each unfinished setup, and to each importer that was recorded for a module that it fails. | That those records are kept for long enough, that links made during a failed setup are undone, and that a failed module's functions stop working |
+| 2. One error for everyone | No call replaces a module's error. `initialize`, `link` and an importer's setup get that error when they come to the module. A failure gives the caller's own error to each unfinished setup, and to each importer that was recorded for a module that it fails. | That those records are kept for long enough, that no other module is failed, that links made during a failed setup are undone, and that a failed module's functions stop working |
 | 3. Live imports | A link names the slot that it's given, and an open module's slots never move. A load gives what its slot holds now. A store sets that slot and changes no other, even if they hold texts. A module is never taken for another that has its hash. | That a name is followed to the right slot, that a module which was added is found, and the values that the host reads |
-| 4. Order and laziness | Each step of a module's walk visits its next import, passing over a late one, and its setup starts after the last. Adding a module opens, decodes and runs nothing. A search for a name decodes, links and sets up nothing. The interpreter only asks for the function or link that it has come to. | The order of a whole program's setups, and the trace |
+| 4. Order and laziness | A module's imports are visited in order, and none is left out. A late one is passed over, any other that hasn't been started comes next, and the module's setup starts after the last. Adding a module opens, decodes and runs nothing. A search for a name decodes, links and sets up nothing. The interpreter only asks for the function or link that it has come to. | The order of a whole program's setups, and the trace |
 | 5. No early reads | A load never takes a value from an empty slot, a name is only linked to a variable that has a value, and no variable loses its value. If the owner's setup is unfinished, the error has a cycle that begins and ends with the owner. | The modules in the middle of the cycle |
 | 6. Ambiguity | A module's exports of a name are all found, and no others, whatever their hashes are. The quick lookup only answers for a name that the module exports once. A full search only succeeds if the modules that it asked have just one variable or function for the name. | That a search asks every module that the name could come from, and the index that lets it skip some |
 | 8. Other runtimes | A link or a function that has another runtime's number is refused, and `call_function` then changes nothing. | That what a runtime gives out has its own number. Two runtimes draw the same one with a chance of 1 in 2^63 |
@@ -137,7 +140,8 @@ The proofs are about the code that the package runs. The rules are those of NOTE
 ### The tests
 - 10,000 random programs have to give the same answers, statuses and order of setups as a model that has no bytecode, slots or links (tests/model.tests). They have missing and damaged modules, modules added between calls, functions held in variables and the host's links. Each reported cycle has to be the way that the read was really reached, and nothing may be opened, decoded or linked before the model needed it.
 - Another 2,000, which use every instruction, have to give the same answers, errors and trace as the untuned runtime in tests/plain/.
-- So do 600 that are on both sides of the limits on an index's depth and on the counts of siblings, exports and renames (tests/limits.tests).
+- So do 600 deep and wide trees of forwards, on both sides of the limits on the counts of exports and renames (tests/limits.tests), and 2,000 tangles that have many routes to each module.
+- On drawn packages, the modules that lookups ask and the items that indexes hold are counted, and have to stay in proportion to the program's size and the routes' lengths (engine/runtime.tests).
 - Names with the same hash are tried as modules, as exports and in an index.
 - 100,000 random bodies have to be accepted or refused just as they are by the decoder in tests/plain/.
 - A sample module is run with each byte changed to every value, apart from those that make an endless loop.

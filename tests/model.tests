@@ -266,7 +266,7 @@ fn Model.status(self, module: Int) -> Text {
 
 // The same programs and requests, for the runtime.
 
-// Half of the modules forward these too, so that they have enough sources to be indexed.
+// Half of the modules forward these too, so that their searches soon earn an index.
 const empty_modules: List<Text> = List.filled_by(9, number => "empty{number}")
 
 fn build(module: Int, plan: Plan) -> List<u8> {

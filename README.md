@@ -69,7 +69,7 @@ Calls fail with a `lazylink.Error` (engine/errors.stet), and the runtime stays u
 - **Names.** A name that leads to two different variables or functions is `:ambiguous`. That and `:missing_export` are reported when the name is used.
 
 ## The bytecode
-It's a register machine, and format/code.stet lists its instructions. A value is nil, a Bool, a 64-bit integer, a text or a function. Overflow and wrong types are errors, and division rounds toward 0. A call has up to 256 registers. `Runtime(max_registers: n)` limits the registers of all the calls in progress, to about 4 million by default, which stops a runaway recursion. Nothing limits a script's time or the size of its texts, so this isn't a sandbox. Nor is there a checksum, so damage that leaves a module valid just runs, and may give a wrong answer or never end.
+It's a register machine, and format/code.stet lists its instructions. A value is nil, a Bool, a 64-bit integer, a text or a function. Overflow and wrong types are errors, and division rounds toward 0. A call has up to 256 registers. `Runtime(max_registers: n)` limits the registers of all the calls in progress, to about 4 million by default, which stops a runaway recursion. That covers the whole runtime, so a late setup that runs out of registers fails for good like any other, even where its callers had used most of them. Nothing limits a script's time or the size of its texts, so this isn't a sandbox. Nor is there a checksum, so damage that leaves a module valid just runs, and may give a wrong answer or never end.
 
 A module's bytes are `LZLK`, the version 1, and a flag that says it's late. Five tables follow, each after its count, and then the setup's body. A flag is a byte that's 0 or 1. Numbers are LEB128, and names and bodies have their size in front.
 
@@ -115,7 +115,7 @@ package.counts has the application's branch counts, which only affect speed. To 
 ## What's proved and what's tested
 The proofs are about the code that the package runs. The rules are those of NOTES.md, and no proof covers running out of memory. Most of them say what a call can't do, so that a valid program gets its answer, and not an error, is only tested.
 
-### Damaged bytes (rule 7)
+### Bytes that break the format (rule 7)
 **Proved, whatever the bytes are:**
 - Reading a header, checking the tables, reading any of their entries and searching the exports can't panic. Every name that's read is UTF-8, and every export and import refers to something that the module declares.
 - Decoding a body ends, can't panic, and leaves earlier functions alone.

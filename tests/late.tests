@@ -1,8 +1,8 @@
 // Modules that ask to be set up late.
 
-import lazylink { ModuleBuilder }
+import lazylink { FaultAt, ModuleBuilder, Runtime }
 import ./helpers {
-  barrel, counter, early_reader, error_of, forwarding, log_of, logging, reader, runtime_of,
+  barrel, counter, early_reader, error_of, forwarding, log_of, logging, member, reader, runtime_of,
   throwing, thrown_by,
 }
 
@@ -53,6 +53,20 @@ test "a late module's failure goes to each use of it, and only fails an importer
   }
 
   expect runtime.status("patient") == :ready and log_of(edit runtime) == "late"
+}
+
+test "a late setup fails for good if its callers have left it too few registers" {
+  var late = ModuleBuilder(:late), app = ModuleBuilder()
+  late.export_as("x", late.variable("x"))
+  late.set_setup([:int(9, 7), :store(:variable(0), 9), :ret(9)])
+  app.export_as("f", app.function("f", 0, [:load(94, app.import_name("late", "x")), :ret(94)]))
+  var runtime = Runtime(max_registers: 100)
+  runtime.add("late", late)
+  runtime.add("app", app)
+
+  full = FaultAt { function: member("late", "<setup>"), fault: :stack_full }
+  expect error_of(() => runtime.call("app", "f")) == :fault(full)
+  expect error_of(() => runtime.get("late", "x")) == :fault(full)
 }
 
 test "an import that was linked before a late module failed gives its error afterward" {

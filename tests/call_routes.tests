@@ -1,7 +1,8 @@
 // The modules that a cycle lists for a call of another module's function.
 
 import lazylink { Instruction, ModuleBuilder, Runtime, Symbol, Timing }
-import ./helpers { barrel, error_of, forwarding, member, runtime_of }
+import random { Rng }
+import ./helpers { barrel, error_of, forwarding, is_same_way, member, runtime_of }
 
 // Makes this the module `a`, whose setup runs `code` and only then stores into its export `x`.
 fn owner(take built: ModuleBuilder, code: [Instruction]) -> ModuleBuilder {
@@ -100,4 +101,112 @@ test "the forwarder is listed when a failed setup has since undone the link" {
   _ = runtime.call("middle", "first", [:bool(false)])
   expect runtime.initialize("broken") fails :fault(_)
   expect cycle_of(edit runtime) == "a middle index helper a"
+}
+
+// Drawn chains of calls. A few modules make the calls and forward each other's functions, so that
+// there are laps, and routes that overlap.
+
+const chain_modules: List<Text> = ["m0", "m1", "m2", "m3"]
+
+// How a caller comes by the function that it calls.
+type Means =
+  | imported
+  | returned     // It never uses its import of the function.
+  | undone_link  // It calls a result too, but has used the import in a setup that failed.
+
+type Chain {
+  modules: Map<Text, ModuleBuilder>,
+  failing: List<Text> = [],      // These are set up before `a`.
+  steps: List<List<Text>> = [],  // What the cycle should say of each call.
+}
+
+fn Chain.module(self, name: Str) -> edit ModuleBuilder {
+  @modules.get(name) else panic("it has been added")
+}
+
+// Forwards an export through some modules. Returns its new name, and its route from the last.
+fn Chain.forward(edit self, edit rng: Rng, home: Str, original: Str) -> (Text, List<Text>) {
+  var name: Text = original, route: List<Text> = [home]
+  for level in 0..rng.below(2) * rng.below(5) {
+    if rng.below(4) == 0 {
+      @modules["{original}/{level}"] = barrel([route[0]])
+      route.insert(0, "{original}/{level}")
+    } else {
+      route.insert(0, chain_modules[rng.below(chain_modules.size)])
+      edit built = @module(route[0])
+      built.export_as("{name}'", built.import_name(route[1], name))
+      name += "'"
+    }
+  }
+
+  (name, route)
+}
+
+// Gives `callee` a function with this body, and returns the code that `caller` calls it with.
+fn Chain.add_call(
+  edit self,
+  edit rng: Rng,
+  caller: Str,
+  callee: Str,
+  body: [Instruction],
+) -> List<Instruction> {
+  label = "f{@steps.size}"
+  edit home = @module(callee)
+  function = home.function(label, 0, body + [:ret(0)])
+  home.export_as(label, function)
+  home.export_as("pick {label}", home.function("pick", 0, [:load(0, function), :ret(0)]))
+  (name, route) = @forward(edit rng, callee, label)
+  means = Means.all[rng.below(if caller == "a" { 2 } else { 3 })]
+  step: List<Text> = if means is :returned { [caller, callee] } else { [caller] + route }
+  @steps.insert(0, step)
+
+  edit built = @module(caller)
+  (imported, pick) = (built.import_name(route[0], name), built.import_name(callee, "pick {label}"))
+  if means is :undone_link {
+    built.export_as("use {label}", built.function("use", 0, [:load(0, imported), :ret(0)]))
+    var broken = ModuleBuilder()
+    use = broken.import_name(caller, "use {label}")
+    broken.set_setup([:load(0, use), :call(0, 0, 0), :throw(0)])
+    @modules["broken {label}"] = broken
+    @failing.push("broken {label}")
+  }
+
+  if means is :imported { return [:load(0, imported), :call(0, 0, 0)] }
+  [:load(0, pick), :call(0, 0, 0), :call(0, 0, 0)]
+}
+
+fn check_chain(seed: u64) {
+  var rng = random.new(seed)
+  var chain = Chain { modules: Map.of(chain_modules, name => (name, ModuleBuilder())) }
+  chain.modules["a"] = ModuleBuilder(:late)
+  var way = List.filled_by(1 + rng.below(9), _ => copy chain_modules[rng.below(chain_modules.size)])
+  way.insert(0, "a")
+  reader = copy way[way.size - 1]
+  chain.steps.push([reader, "a"])
+  var code: List<Instruction> = [:load(0, chain.module(reader).import_name("a", "x"))]
+  for at in reverse 1..way.size { code = chain.add_call(edit rng, way[at - 1], way[at], code) }
+  chain.modules["a"] = owner(chain.module("a"), code)
+
+  var runtime = runtime_of([])
+  for name, built in chain.modules { runtime.add(name, built) }
+  for name in chain.failing { expect runtime.initialize(name) fails :fault(_) }
+  cycle = cycle_of(edit runtime) else panic("a.x is read too early")
+  expect is_same_way(
+    cycle.words().map(name => copy name),
+    chain.steps.filter(step => step.first() != step.last()),
+  )
+
+  // The innermost call makes the read at once, and explaining that is no work to trace.
+  events = runtime.take_trace()
+  innermost = events.find_last_where(event => event is :decoded(_)) else panic("there's a call")
+  expect events[innermost + 1..].all(event => event is :failed(_))
+}
+
+test "a cycle has the route of each call that was made by an import" (seed: u64) {
+  check_chain(seed)
+}
+
+test "a cycle has the route of each such call in 5,000 chains" {
+  set_time_limit(120s)
+  for seed in 0..5000 { check_chain(u64(seed)) }
 }

@@ -5,10 +5,11 @@ import lazylink {
   Error, Event, FunctionId, Instruction, Link, ModuleBuilder, Runtime, Uninitialized,
 }
 import random { Rng }
-import ./helpers { log_of, runtime_of, set_logged_setup }
+import ./helpers { is_same_way, log_of, runtime_of, set_logged_setup }
 
 // Modules are numbered. Each has the variables 0 and 1, and two functions. It exports `work`, and
-// `callback` only gets out as a value. A callback calls nothing, and returns its module's number.
+// `callback` gets out as a value or under any name. A callback calls nothing, and returns its
+// module's number.
 data Plan {
   is_late: Bool,
   imports: List<Int>,
@@ -24,13 +25,16 @@ type Damage = header | tables | setup | work | callback
 
 type Source = own(Size) | forwarded(Int, Text)
 
+// The model keeps a module's callback in this variable, which nothing stores into.
+const callback_variable = 2
+
 type Step =
   | set(Size, Int)
   | offer(Size)  // Stores the module's callback.
   | keep(Size)   // Stores `work`'s argument.
   | fetch(Size, Int, Text)
   | call(Int)          // Calls that module's `work` with this one's callback.
-  | invoke(Int, Text)  // Calls what an imported variable holds.
+  | invoke(Int, Text)  // Calls an imported callback, or what an imported variable holds.
   | call_back          // Calls `work`'s argument.
   | throw
 
@@ -54,7 +58,8 @@ fn shown(content: Content) -> Text {
 }
 
 // For an early read, `chain` is the modules from the variable's own setup to the read and back.
-data Refusal { text: Text, chain: List<Int> = [] }
+data Refusal { text: Text, chain: List<Visit> = [] }
+data Visit { module: Int, is_callback: Bool = false }
 data Found { route: List<Int>, variable: (Int, Size) }
 data Search { found: List<Found> = [], obstacles: List<Refusal> = [], visited: List<Int> = [] }
 
@@ -66,11 +71,13 @@ type Model {
   failures: Map<Int, Refusal> = Map(),
   values: Map<(Int, Size), Content> = Map(),
   invocations: Set<(Int, Int)> = Set(),  // Which modules have called which others' callbacks.
+  // The route of each import of another's callback that a module has used.
+  callback_routes: Map<(Int, Int), Set<List<Int>>> = Map(),
   links: List<(Int, Size)> = [],
   held: List<Content> = [],
   log: List<Text> = [],
-  trail: List<Int> = [],  // The module of each import, forward and call that's in progress.
-  last_chain: List<Int> = [],
+  trail: List<Visit> = [],  // Each import, forward and call that's in progress.
+  last_chain: List<Visit> = [],
   setups_in_trail: Map<Int, Size> = Map(),
   needed: Set<Text> = Set(),  // The work that the runtime has had a reason to do.
   // No rule says which is reported when a search meets several missing or damaged modules. If this
@@ -82,6 +89,7 @@ fn Model.add(edit self, module: Int) fails Refusal {
   if @added.has(module) { fail Refusal { text: "duplicate {module}" } }
   if @plans[module].damage == :header { fail malformed("{module}") }
   @added.add(module)
+  @values[(module, callback_variable)] = :callback(module)
 }
 
 fn malformed(what: Str) -> Refusal { Refusal { text: "malformed {what}" } }
@@ -97,7 +105,7 @@ fn Model.initialize(edit self, module: Int) fails Refusal {
   plan = copy @plans[module]
   @needed.add("open {module}")
   @setups_in_trail[module] = @trail.size
-  @trail.push(module)
+  @trail.push(Visit { module })
   if plan.damage == :tables { fail malformed("{module}") }
   for other in plan.imports {
     if not @added.has(other) { fail absent(other, "{module}") }
@@ -114,7 +122,7 @@ fn Model.initialize(edit self, module: Int) fails Refusal {
 fn Model.run(edit self, module: Int, function: Str, steps: [Step], argument: Content = :number(0))
     fails Refusal {
   @needed.add("decode {module}.{function}")
-  @trail.push(module)
+  @trail.push(Visit { module, is_callback: function == "callback" })
   for step in steps {
     if step is :call(source) { @needed.add("link {source}.work in {module}.{function}") }
     if step is :fetch(_, source, name) | :invoke(source, name) {
@@ -132,12 +140,17 @@ fn Model.run(edit self, module: Int, function: Str, steps: [Step], argument: Con
       :offer(variable) => @values[(module, variable)] = :callback(module)
       :keep(variable) => @values[(module, variable)] = argument
       :fetch(variable, source, name) => {
-        content = @get(source, name)
+        content = @use_import(module, source, name)
         @values[(module, variable)] = content
       }
       :call(other) => @work(other, :callback(module))
       :invoke(_, _) | :call_back => {
-        callee = if step is :invoke(source, name) { @get(source, name) } else { argument }
+        callee = if step is :invoke(source, name) {
+          @use_import(module, source, name)
+        } else {
+          argument
+        }
+
         if callee is :callback(other) { @invocations.add((module, other)) }
         _ = @invoke(callee, "{module}.{function}")
       }
@@ -163,11 +176,24 @@ fn Model.invoke(edit self, callee: Content, caller: Str) -> Int fails Refusal {
 }
 
 fn Model.get(edit self, module: Int, name: Str) -> Content fails Refusal {
-  variable = @link(module, name)
+  found = @link(module, name)
+  @values[found.variable]
+}
+
+fn Model.use_import(edit self, importer: Int, source: Int, name: Str) -> Content fails Refusal {
+  Found { route, variable } = @link(source, name)
+  if variable.1 == callback_variable {
+    @callback_routes.get_or_insert((importer, variable.0), Set()).add(route)
+  }
+
   @values[variable]
 }
 
-fn Model.link(edit self, module: Int, name: Str) -> (Int, Size) fails Refusal {
+fn variable_name(variable: Size) -> Text {
+  if variable == callback_variable { "callback" } else { "{variable}" }
+}
+
+fn Model.link(edit self, module: Int, name: Str) -> Found fails Refusal {
   @initialize(module)
   var search = Search {}
   @search(module, name, [], edit search)
@@ -177,14 +203,15 @@ fn Model.link(edit self, module: Int, name: Str) -> (Int, Size) fails Refusal {
     fail obstacles.first_where(each => each.text == @preferred_obstacle) else first
   }
 
-  sources = Set.of(found.map(each => "{each.variable.0}.{each.variable.1}")).keys().sorted()
+  sources =
+    Set.of(found.map(each => "{each.variable.0}.{variable_name(each.variable.1)}")).keys().sorted()
   if sources.size > 1 { fail Refusal { text: "ambiguous {module}.{name} {sources}" } }
   nearest = found.min_by(each => each.route.size)
     else fail Refusal { text: "missing {module}.{name}" }
   depth = @trail.size
   for other in nearest.route {
     @initialize(other)
-    @trail.push(other)
+    @trail.push(Visit { module: other })
   }
 
   if not @values.has(nearest.variable) {
@@ -194,7 +221,7 @@ fn Model.link(edit self, module: Int, name: Str) -> (Int, Size) fails Refusal {
   }
 
   @trail.truncate(depth)
-  nearest.variable
+  nearest
 }
 
 // Tries every route that doesn't repeat itself. `asked` is the route so far.
@@ -245,7 +272,7 @@ fn Model.answer(edit self, request: Request) -> Text {
         return "value {shown(content)}"
       }
       :invoke(module, name) => return "returned {@invoke(@get(module, name), "{module}.{name}")}"
-      :link(module, name) => @links.push(@link(module, name))
+      :link(module, name) => @links.push(@link(module, name).variable)
       :read(at) => if at < @links.size { return "read {shown(@values[@links[at]])}" }
       :call_held(at) => if at < @held.size { return "called {@invoke(@held[at], "")}" }
     }
@@ -280,6 +307,7 @@ fn build(module: Int, plan: Plan) -> List<u8> {
   for variable in 0..2 { _ = built.variable("{variable}") }
   for (name, source) in plan.exports {
     match source {
+      :own(variable) if variable == callback_variable => built.export_as(name, :function(0))
       :own(variable) => built.export_as(name, :variable(variable))
       :forwarded(other, original) => built.export_as(name, built.import_name("{other}", original))
     }
@@ -357,31 +385,35 @@ fn status_of(runtime: Runtime, module: Int) -> Text {
   }
 }
 
+// Each step has to be an import, or a call of a function that only came as a value.
 fn Model.is_cycle(self, cycle: [Text], owner: Str) -> Bool {
   modules = cycle.map(name => name.to_int() else panic("modules are numbered"))
   cycle.size >= 2
     and cycle.first() == owner
     and cycle.last() == owner
     and every at in 1..modules.size {
-      @plans[modules[at - 1]].imports.has(modules[at])
-        or @invocations.has((modules[at - 1], modules[at]))
+      step = (modules[at - 1], modules[at])
+      @plans[step.0].imports.has(step.1)
+        or (@invocations.has(step) and (step.0 == step.1 or not @callback_routes.has(step)))
     }
 }
 
-// The steps from one module to another, without those that stay in one.
-fn steps_of(modules: [Int]) -> List<(Int, Int)> {
-  List.filled_by(modules.size - 1, at => (modules[at], modules[at + 1])).filter(((a, b)) => a != b)
-}
+// The ways that the last early read could be told, since a call can take any import that was used.
+fn Model.last_ways(self) -> List<List<List<Text>>> {
+  var ways: List<List<List<Text>>> = [[]]
+  for at in 1..@last_chain.size {
+    (from, to) = (@last_chain[at - 1].module, @last_chain[at].module)
+    if from == to { continue }
+    var routes: List<List<Int>> = [[to]]
+    if @last_chain[at].is_callback and @callback_routes.get((from, to)) is some(used) {
+      routes = used.keys()
+    }
 
-// A cycle has to be the way that the read was really reached, less any laps that it repeated.
-fn expect_same_way(cycle: [Text], chain: [Int]) {
-  named = steps_of(cycle.map(name => name.to_int() else panic("modules are numbered")))
-  taken = steps_of(chain)
-  if Set.of(taken).size == taken.size {
-    expect named == taken
-  } else {
-    expect Set.of(named).size == named.size and Set.of(taken).has_all(Set.of(named))
+    steps = routes.map(route => ([from] + route).map(module => "{module}"))
+    ways = ways.flat_map(way => steps.map(step => way + [step]))
   }
+
+  ways
 }
 
 // Returns the work that an event reports, if it was done on one of the numbered modules.
@@ -426,7 +458,7 @@ fn random_plan(edit rng: Rng, module: Int, module_count: Size, may_be_damaged: B
     if rng.below(3) == 0 and rng.choice(imports) is some(other) {
       exports.push((name, :forwarded(other, random_name(edit rng))))
     } else {
-      exports.push((name, :own(rng.below(2))))
+      exports.push((name, :own(rng.below(callback_variable + 1))))
     }
   }
 
@@ -462,7 +494,7 @@ fn random_steps(edit rng: Rng, imports: [Int], callee_limit: Int) -> List<Step> 
     }
 
     if rng.below(4) == 0 and other < callee_limit { steps.push(:call(other)) }
-    if rng.below(12) == 0 { steps.push(:invoke(other, random_name(edit rng))) }
+    if rng.below(6) == 0 { steps.push(:invoke(other, random_name(edit rng))) }
   }
 
   if rng.below(15) == 0 { steps.push(:throw) }
@@ -508,7 +540,7 @@ fn compare(seed: u64) -> List<Text> {
     expect actual == expected
     if cycle is some(early) {
       expect model.is_cycle(early.cycle, early.variable.module)
-      expect_same_way(early.cycle, model.last_chain)
+      expect model.last_ways().any(way => is_same_way(early.cycle, way))
     }
 
     for event in host.runtime.take_trace() {

@@ -12,6 +12,8 @@
 6. A name that's forwarded from two different sources is reported as ambiguous, and never picked for me.
 7. Bytes that break the format give me an error, and never crash my program.
 8. A link or a function from another runtime gives me an error, and never some other module's value.
+9. I can follow a reported cycle: each step to another module is an import, or a call of a function that came as a value.
+10. Explaining a cycle opens, decodes, links and sets up nothing, and programs without a cycle are no slower.
 
 ## Other rules
 - A module itself asks to be late, for all of its importers. An importer can't defer one that didn't ask.
@@ -28,4 +30,5 @@
 - A forward of a name that its source doesn't export is passed over when another source has the name.
 - A module that exports one name twice, for different things, makes it ambiguous.
 - One variable or function that arrives by several routes isn't ambiguous. Only the late modules on the shortest one are set up. A tie goes to the route that's listed first.
-- A reported cycle lists the modules that forwarded the variable, but not those that forwarded a function that was called on the way. A recursion's laps are listed once.
+- A reported cycle lists a recursion's laps once, and has no step for a call within one module. A forwarder that several different steps went through is listed for each.
+- If a module has ever used an import of a function, a cycle gives that import's route for any of its calls of the function. Of several that it has used, the first in its table is given.

@@ -65,6 +65,7 @@ Calls fail with a `lazylink.Error` (engine/errors.stet), and the runtime stays u
 - **Order.** A module's imports are set up before it, depth first, in the order that it first mentioned them. An import that's already on its way is passed over, so the module that a cycle is entered by comes last. If a setup in a cycle uses a module whose turn hasn't come, that module is set up then.
 - **Late modules** are passed over too. One is set up, with its own imports, when a name that it exports or forwards is first used, or when the host asks.
 - **Reading too early.** Functions can be used before their module's setup has run. A variable can't be read until something is stored in it. The error is `:uninitialized` and names the cycle, or is `:unset` if the setup finished without storing anything.
+- **Following a cycle.** It lists each module that forwarded the variable, or a function that was called on the way, so each step is an import. The exception is a call of a function that the calling module only got as an argument, as a result or from a variable. That's one step, straight to the function's module, which the caller may not import.
 - **Failure.** A setup runs at most once. If it fails, its importers fail with the same error, even those in its cycle that had finished. A late module's importers get its error whenever they use it.
 - **Names.** A name that leads to two different variables or functions is `:ambiguous`. That and `:missing_export` are reported when the name is used.
 
@@ -133,12 +134,14 @@ The proofs are about the code that the package runs. The rules are those of NOTE
 | 2. One error for everyone | No call replaces a module's error. `initialize`, `link` and an importer's setup get that error when they come to the module. A failure gives the caller's own error to each unfinished setup, and to each importer that was recorded for a module that it fails. | That those records are kept for long enough, that no other module is failed, that links made during a failed setup are undone, and that a failed module's functions stop working |
 | 3. Live imports | A link names the slot that it's given, and an open module's slots never move. A load gives what its slot holds now. A store sets that slot and changes no other, even if they hold texts. A module is never taken for another that has its hash. | That a name is followed to the right slot, that a module which was added is found, and the values that the host reads |
 | 4. Order and laziness | A module's imports are visited in order, and none is left out. A late one is passed over, any other that hasn't been started comes next, and the module's setup starts after the last. Adding a module opens, decodes and runs nothing. A search for a name decodes, links and sets up nothing. The interpreter only asks for the function or link that it has come to. | The order of a whole program's setups, and the trace |
-| 5. No early reads | A load never takes a value from an empty slot, a name is only linked to a variable that has a value, and no variable loses its value. If the owner's setup is unfinished, the error has a cycle that begins and ends with the owner. | The modules in the middle of the cycle |
+| 5. No early reads | A load never takes a value from an empty slot, a name is only linked to a variable that has a value, and no variable loses its value. If the owner's setup is unfinished, the error has a cycle that begins and ends with the owner. | The modules in the middle of the cycle (rule 9) |
 | 6. Ambiguity | A module's exports of a name are all found, and no others, whatever their hashes are. The quick lookup only answers for a name that the module exports once. A full search only succeeds if the modules that it asked have just one variable or function for the name. | That a search asks every module that the name could come from, and the index that lets it skip some |
 | 8. Other runtimes | A link or a function that has another runtime's number is refused, and `call_function` then changes nothing. | That what a runtime gives out has its own number. Two runtimes draw the same one with a chance of 1 in 2^63 |
+| 10. Explaining a cycle | It decodes, links and sets up nothing. | That it opens nothing. Speed is only measured, by the programs in bench/. |
 
 ### The tests
 - 10,000 random programs have to give the same answers, statuses and order of setups as a model that has no bytecode, slots or links (tests/model.tests). They have missing and damaged modules, modules added between calls, functions held in variables and the host's links. Each reported cycle has to be the way that the read was really reached, and nothing may be opened, decoded or linked before the model needed it.
+- In 5,000 chains of calls, with laps, shared forwarders and links that a failure undid, the cycle has to give the route of each call (tests/call_routes.tests).
 - Another 2,000, which use every instruction, have to give the same answers, errors and trace as the untuned runtime in tests/plain/.
 - So do 600 deep and wide trees of forwards, on both sides of the limits on the counts of exports and renames (tests/limits.tests), and 2,000 tangles that have many routes to each module.
 - On drawn packages, the modules that lookups ask and the items that indexes hold are counted, and have to stay in proportion to the program's size and the routes' lengths (engine/runtime.tests).

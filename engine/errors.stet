@@ -31,8 +31,8 @@ pub data Malformed { module: Text, function: Text?, defect: Defect }
 // `sources` has each variable or function that the name could mean, nearest first.
 pub data Ambiguous { wanted: Member, sources: List<Member> }
 
-// `cycle` begins and ends with the variable's module, and each module in it imported, called or
-// read from the next.
+// `cycle` begins and ends with the variable's module, and each module in it imports the next, or
+// called a function of the next that it only got as a value.
 pub data Uninitialized { variable: Member, cycle: List<Text> }
 
 pub data FaultAt { function: Member, fault: Fault }

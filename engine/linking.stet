@@ -29,6 +29,19 @@ inline fn Runtime.wanted_name(self, wanted: Wanted) -> [u8] {
   }
 }
 
+// Sets `route` to the modules that the name passes through, from `source` to the owner.
+inline fn Runtime.resolve(
+  edit self,
+  source: ModuleId,
+  wanted: Wanted,
+  edit route: List<ModuleId>,
+) -> Binding fails Error {
+  @follow(source, @wanted_name(wanted), edit route) else {
+    name: Text = names.text(@wanted_name(wanted))
+    @search(source, name, edit route)
+  }
+}
+
 // Returns a binding that has a value, and always will, or none if it had to schedule a setup.
 fn Runtime.usable_binding(edit self, source: ModuleId, wanted: Wanted, cause: Demand) -> Binding?
     fails Error {
@@ -41,11 +54,7 @@ fn Runtime.usable_binding(edit self, source: ModuleId, wanted: Wanted, cause: De
   // This comes first so that a failed module gives its error, whatever name it's asked for.
   if not @demand(source, cause) { return none }
   var route = @route.take()
-  binding = @follow(source, @wanted_name(wanted), edit route) else {
-    name: Text = names.text(@wanted_name(wanted))
-    @search(source, name, edit route)
-  }
-
+  binding = @resolve(source, wanted, edit route)
   if route.any(id => @modules[id].lifecycle.status is :dormant | :failed(_)) {
     if not @demand_route(Route { modules: route, cause }) { return none }
   }

@@ -33,6 +33,7 @@ pub type Machine {
   entries: List<Int> = [],
   links: List<u64> = [],  // The operation that loads each import, or 0 if it isn't linked.
   provisional: List<Patch> = [],
+  undone: Map<Size, FunctionNumber> = Map(),  // What imports of functions were once linked to.
   slots: Slots = Slots(),
   stack: Stack = Stack(),
   frames: List<Frame> = [],
@@ -183,8 +184,20 @@ pub fn Machine.undo_provisional_links(edit self) {
 
   while @provisional.pop() is some(patch) {
     @code.patch(patch.position, patch.original)
-    @links[ops.operand(patch.original)] = 0
+    link = ops.operand(patch.original)
+    if @linked_function(link) is some(function) { @undone[link] = function }
+    @links[link] = 0
   }
+}
+
+// The function that an import has been linked to, even if that link has been undone since.
+pub fn Machine.linked_function(self, link: Size) -> FunctionNumber? {
+  require link < @links.size
+  claim never panics
+
+  word = @links[link]
+  if u8.wrap(word) != ops.load_function { return @undone.get(link) }
+  FunctionNumber { index: ops.operand(word) }
 }
 
 pub fn Machine.depth(self) -> Size { @frames.size }

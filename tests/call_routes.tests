@@ -103,6 +103,48 @@ test "the forwarder is listed when a failed setup has since undone the link" {
   expect cycle_of(edit runtime) == "a middle index helper a"
 }
 
+test "a function that only came as an argument or from a variable is one step" {
+  var giver = ModuleBuilder(), a = ModuleBuilder()
+  (f, held) = (giver.import_name("index", "f"), giver.variable("held"))
+  giver.set_setup([:load(0, f), :store(held, 0), :ret(0)])
+  giver.export_as("held", held)
+  pass: List<Instruction> = [:load(1, f), :call(0, 0, 1), :ret(0)]
+  giver.export_as("pass", giver.function("pass", 1, pass))
+
+  receive = a.function("receive", 1, [:bool(1, true), :call(0, 0, 1), :ret(0)])
+  is_argument = each(false, true)
+  code: List<Instruction> = if is_argument {
+    [:load(0, a.import_name("giver", "pass")), :load(1, receive), :call(0, 0, 1)]
+  } else {
+    call_with(a.import_name("giver", "held"), true)
+  }
+
+  var runtime = with_index([("a", owner(a, code)), ("giver", giver)])
+  expect cycle_of(edit runtime) == if is_argument { "a giver a helper a" } else { "a helper a" }
+}
+
+test "of several imports of one function, one that was used is listed" {
+  var a = ModuleBuilder()
+  _ = a.import_name("helper", "f")
+  code = call_with(a.import_name("index", "f"), false) + call_with(a.import_name("top", "f"), true)
+  var runtime = with_index([("a", owner(a, code)), ("top", barrel(["index"]))])
+  expect cycle_of(edit runtime) is some("a index helper a" | "a top index helper a")
+}
+
+test "a call within one module adds no step, even if the function was imported from a forwarder" {
+  var a = calling("back", "own")
+  a.export_as("own", a.function("own", 1, [:load(0, :variable(0)), :ret(0)]))
+  var runtime = runtime_of([("a", a), ("back", barrel(["a"]))])
+  expect cycle_of(edit runtime) == "a a"
+}
+
+test "a forwarder that two calls went through is listed for each" {
+  var b = ModuleBuilder()
+  b.export_as("g", b.function("g", 1, call_with(b.import_name("all", "f"), true) + [:ret(0)]))
+  var runtime = with_index([("a", calling("all", "g")), ("b", b), ("all", barrel(["b", "index"]))])
+  expect cycle_of(edit runtime) == "a all b all index helper a"
+}
+
 // Drawn chains of calls. A few modules make the calls and forward each other's functions, so that
 // there are laps, and routes that overlap.
 

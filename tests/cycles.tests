@@ -102,3 +102,20 @@ test "a recursion between modules is named once" {
   expect cycle_of([("a", counter("a", ["ping"])), ("ping", ping), ("pong", bouncer("ping"))])
     == "a ping pong a"
 }
+
+test "a recursion through forwarders is named once, however deep it is and however many they are" {
+  count = each(1, 20_000)
+  var ping = bouncer("0")
+  ping.set_setup([:load(0, :function(0)), :int(1, 200_001), :call(0, 0, 1), :ret(0)])
+  var runtime = runtime_of([
+    ("a", counter("a", ["ping"])),
+    ("ping", ping),
+    ("pong", bouncer("back")),
+    ("back", barrel(["ping"])),
+  ])
+
+  way = List.filled_by(count, number => "{number}")
+  for at, name in way { runtime.add(name, barrel([way.get(at + 1) else "pong"])) }
+  expect error_of(() => runtime.initialize("a")) is some(:uninitialized(early))
+    and early.cycle.join(" ") == "a ping {way.join(" ")} pong a"
+}

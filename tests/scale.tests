@@ -25,6 +25,38 @@ test "a long cycle is named in full, and all of it fails" {
   expect error_of(() => runtime.initialize("{size / 2}")) == error
 }
 
+// Exports the functions 0 to `size`. Each calls the next of the other side's, until the last reads.
+fn relay(other_side: Str) -> ModuleBuilder {
+  var built = ModuleBuilder()
+  for number in 0..=size {
+    next = if number < size {
+      built.import_name(other_side, "{number + 1}")
+    } else {
+      built.import_name("a", "count")
+    }
+
+    name = "{number}"
+    built.export_as(name, built.function(name, 0, [:load(0, next), :call(0, 0, 0), :ret(0)]))
+  }
+
+  built
+}
+
+test "a cycle is named when very many different imports are being called" {
+  var left = relay("to right")
+  left.set_setup([:load(0, :function(0)), :call(0, 0, 0), :ret(0)])
+  var runtime = runtime_of([
+    ("a", counter("a", ["left"])),
+    ("left", left),
+    ("to right", barrel(["right"])),
+    ("right", relay("to left")),
+    ("to left", barrel(["left"])),
+  ])
+
+  expect error_of(() => runtime.initialize("a")) is some(:uninitialized(early))
+    and early.cycle == ["a", "left", "to right", "right", "to left", "left", "a"]
+}
+
 test "every name is found in a module that forwards very many others" {
   names = List.filled_by(size, number => "{number}")
   var runtime = runtime_of([("index", barrel(names.map(name => name[..])))])

@@ -13,8 +13,10 @@ fn Runtime.link_import(edit self, importer: ModuleId, index: Size) fails Error {
     query = @import_query(importer, index)
     imported = Member { module: @modules[query.module].name, name: query.name }
     use = Use { function: @function_member(@running_function()), imported }
-    binding = @usable_binding(query.module, query.name, :used(use)) else return
+    found = @usable_binding(query.module, query.name, :used(use)) else return
+    binding = found.binding
     @modules[importer].links[index] = binding.place
+    @modules[importer].used[index] = found
     @events.push(:linked(Linking { use, target: @binding_member(binding) }))
     binding.place
   }
@@ -33,7 +35,7 @@ fn Runtime.undo_provisional_links(edit self) {
 }
 
 // Returns a binding that has a value, and always will, or none if it had to schedule a setup.
-fn Runtime.usable_binding(edit self, source: ModuleId, name: Str, reason: Reason) -> Binding?
+fn Runtime.usable_binding(edit self, source: ModuleId, name: Str, reason: Reason) -> Resolution?
     fails Error {
   // This comes first so that a failed module gives its error, whatever name it's asked for.
   if not @demand(source, reason) { return none }
@@ -44,5 +46,5 @@ fn Runtime.usable_binding(edit self, source: ModuleId, name: Str, reason: Reason
     fail @empty_slot_error(route, slot)
   }
 
-  binding
+  Resolution { binding, route }
 }

@@ -25,6 +25,7 @@ type Module {
   is_open: Bool = false,
   bases: Bases = Bases { origin: 0, slot: 0, function: 0 },  // Set when the module is opened.
   links: List<Place?> = [],  // Where each import leads, once it's been used.
+  used: List<Resolution?> = [],  // How each got there. This stays if the link is undone.
   forwards: Box<ForwardIndex>? = none,  // Made when it's first asked for a name that it lacks.
   lifecycle: Lifecycle = Lifecycle(),
   importers: List<ModuleId> = [],  // The modules that fail if this one does.
@@ -84,8 +85,8 @@ pub fn Runtime.get(edit self, module: Str, name: Str) -> Value fails Error {
 pub fn Runtime.link(edit self, module: Str, name: Str) -> Link fails Error {
   source = @find(module, none)
   loop {
-    if @usable_binding(source, name, :host) is some(binding) {
-      return Link { origin: @machine.origin, place: binding.place }
+    if @usable_binding(source, name, :host) is some(found) {
+      return Link { origin: @machine.origin, place: found.binding.place }
     }
 
     _ = @run()
@@ -167,6 +168,7 @@ fn Runtime.open(edit self, id: ModuleId) fails Error {
   function_count = module.image.setup_index() + 1
   module.bases = @machine.reserve(module.image.tables.variables.size, function_count)
   module.links = List.filled(module.image.tables.imports.size, none)
+  module.used = List.filled(module.image.tables.imports.size, none)
   module.is_open = true
   @owners.grow_by(function_count, id)
   @events.push(:opened(module.name))

@@ -1,7 +1,7 @@
 // What the host is told, which also shows what work was put off.
 
-import lazylink { Runtime }
-import ./helpers { counter, error_of, logging, reader, runtime_of, throwing, thrown_by }
+import lazylink { ModuleBuilder, Runtime, Timing }
+import ./helpers { counter, error_of, forwarding, logging, reader, runtime_of, throwing, thrown_by }
 
 fn lines_of(edit runtime: Runtime) -> List<Text> { runtime.take_trace().map(event => "{event}") }
 
@@ -56,4 +56,69 @@ test "the trace shows where a cycle was cut, and everyone that a failure reached
 
   expect error_of(() => runtime.initialize("b")) == thrown_by("a")
   expect lines_of(edit runtime) == []
+}
+
+// `config` is late, and `index` forwards all of it. `shop` exports its `rate` as `price`, and `app`
+// has a function `f` that reads it.
+fn with_config(index_timing: Timing = :eager) -> Runtime {
+  var config = ModuleBuilder(:late), index = ModuleBuilder(index_timing), app = ModuleBuilder()
+  rate = config.variable("rate")
+  config.set_setup([:int(0, 7), :store(rate, 0), :ret(0)])
+  config.export_as("rate", rate)
+  config.export_as("get_rate", config.function("get_rate", 0, [:load(0, rate), :ret(0)]))
+  index.forward_all("config")
+  app.export_as("f", app.function("f", 0, [:load(0, app.import_name("index", "rate")), :ret(0)]))
+  shop = forwarding(ModuleBuilder(), "price", "index", "rate")
+  runtime_of([("config", config), ("index", index), ("shop", shop), ("app", app)])
+}
+
+fn needs_of(edit runtime: Runtime) -> List<Text> {
+  lines_of(edit runtime).filter(line => line.starts_with("need "))
+}
+
+test "a late module behind a forward is needed by the name that the host used" {
+  var runtime = with_config()
+  if each(false, true) {
+    link = runtime.link("index", "rate")
+    expect runtime.read(link) == :int(7)
+  } else {
+    expect runtime.get("index", "rate") == :int(7)
+  }
+
+  expect needs_of(edit runtime)
+    == ["need index: the host asked for it", "need config: the host used index.rate"]
+}
+
+test "a call gives the name that the host used, even if the forwarder was set up before" {
+  var runtime = with_config()
+  runtime.initialize("index")
+  expect runtime.call("index", "get_rate") == :int(7)
+  expect needs_of(edit runtime)
+    == ["need index: the host asked for it", "need config: the host used index.get_rate"]
+}
+
+test "each late module on the route is needed by the name that the host used" {
+  var runtime = with_config(:late)
+  expect runtime.get("shop", "price") == :int(7)
+  expect needs_of(edit runtime) == [
+    "need shop: the host asked for it",
+    "need index: the host used shop.price",
+    "need config: the host used shop.price",
+  ]
+}
+
+test "a late module that the host named was asked for" {
+  var runtime = with_config()
+  expect runtime.get("config", "rate") == :int(7)
+  expect needs_of(edit runtime) == ["need config: the host asked for it"]
+}
+
+test "a late module behind a forward that a function used is needed by that function" {
+  var runtime = with_config()
+  expect runtime.call("app", "f") == :int(7)
+  expect needs_of(edit runtime) == [
+    "need app: the host asked for it",
+    "need index: app imports it",
+    "need config: app.f used index.rate",
+  ]
 }

@@ -86,10 +86,17 @@ pub fn Runtime.add_bytes(edit self, name: Str, take bytes: List<u8>) fails Error
   @directory.add(name)
 }
 
+// The trace only says that the host asked for a module if that's the one that it named.
+spec fn Runtime.is_true_cause(self, cause: Demand, id: ModuleId, named: Str) -> Bool {
+  cause is not :host or @name(id) == named
+}
+
 pub fn Runtime.initialize(edit self, module: Str) fails Error {
   claim if (old self).status(module) is some(:failed(first)) {
     fails error and identical(error, first.value)
   }
+
+  claim before Runtime.record_need(_, id, cause) { (old self).is_true_cause(cause, id, module) }
 
   if not @demand(@find(module, none), :host) { _ = @run() }
 }
@@ -107,6 +114,8 @@ pub fn Runtime.link(edit self, module: Str, name: Str) -> Link fails Error {
   claim if (old self).status(module) is some(:failed(first)) {
     fails error and identical(error, first.value)
   }
+
+  claim before Runtime.record_need(_, id, cause) { (old self).is_true_cause(cause, id, module) }
 
   source = @find(module, none)
   loop {
@@ -141,6 +150,8 @@ pub fn Runtime.call_function(edit self, function: FunctionId, arguments: [Value]
       }) {
     fails :foreign_function and identical(self, old self)
   }
+
+  claim before Runtime.record_need(_, _, cause) { cause is not :host }
 
   if @machine.is_foreign(:function(function))
       or arguments.any(argument => @machine.is_foreign(argument)) {

@@ -18,7 +18,8 @@ data Pending {
 data Edge { importer: ModuleId, dependency: ModuleId }
 
 // The modules that a name passes through, of which the first `done` have been demanded.
-data Route { modules: List<ModuleId>, cause: Demand, done: Size = 0 }
+type Route { modules: List<ModuleId>, cause: Demand, done: Size = 0 }
+  claim @cause is not :host  // The host only names the first, which is demanded on its own.
 
 // Returns true if the module's exports can be looked at now. If it's dormant, this schedules its
 // setup and returns false, so run and then ask again.

@@ -79,6 +79,7 @@ type Model {
   trail: List<Visit> = [],  // Each import, forward and call that's in progress.
   last_chain: List<Visit> = [],
   setups_in_trail: Map<Int, Size> = Map(),
+  needs: List<Text> = [],     // Why each module was set up, since the last request began.
   needed: Set<Text> = Set(),  // The work that the runtime has had a reason to do.
   // No rule says which is reported when a search meets several missing or damaged modules. If this
   // is one of them, the model chooses it.
@@ -98,18 +99,19 @@ fn absent(module: Int, importer: Str) -> Refusal {
   Refusal { text: "absent {module} for {importer}" }
 }
 
-fn Model.initialize(edit self, module: Int) fails Refusal {
+fn Model.initialize(edit self, module: Int, reason: Str) fails Refusal {
   if not @added.has(module) { fail absent(module, "the host") }
   if @failures.get(module) is some(refusal) { fail refusal }
   if not @begun.add(module) { return }
   plan = copy @plans[module]
+  @needs.push("need {module}: {reason}")
   @needed.add("open {module}")
   @setups_in_trail[module] = @trail.size
   @trail.push(Visit { module })
   if plan.damage == :tables { fail malformed("{module}") }
   for other in plan.imports {
     if not @added.has(other) { fail absent(other, "{module}") }
-    if not @plans[other].is_late { @initialize(other) }
+    if not @plans[other].is_late { @initialize(other, "{module} imports it") }
   }
 
   if plan.damage == :setup { fail malformed("{module}.<setup>") }
@@ -140,13 +142,13 @@ fn Model.run(edit self, module: Int, function: Str, steps: [Step], argument: Con
       :offer(variable) => @values[(module, variable)] = :callback(module)
       :keep(variable) => @values[(module, variable)] = argument
       :fetch(variable, source, name) => {
-        content = @use_import(module, source, name)
+        content = @use_import(module, function, source, name)
         @values[(module, variable)] = content
       }
-      :call(other) => @work(other, :callback(module))
+      :call(other) => @work(other, :callback(module), "{module}.{function}")
       :invoke(_, _) | :call_back => {
         callee = if step is :invoke(source, name) {
-          @use_import(module, source, name)
+          @use_import(module, function, source, name)
         } else {
           argument
         }
@@ -161,8 +163,19 @@ fn Model.run(edit self, module: Int, function: Str, steps: [Step], argument: Con
   _ = @trail.pop()
 }
 
-fn Model.work(edit self, module: Int, argument: Content) fails Refusal {
-  @initialize(module)
+// A `user` is a function, or none for the host.
+fn why_named(user: Str?, module: Int, name: Str) -> Text {
+  if user is none { asked_for } else { why_used(user, module, name) }
+}
+
+fn why_used(user: Str?, module: Int, name: Str) -> Text {
+  "{user else "the host"} used {module}.{name}"
+}
+
+const asked_for = "the host asked for it"
+
+fn Model.work(edit self, module: Int, argument: Content, user: Str?) fails Refusal {
+  @initialize(module, why_named(user, module, "work"))
   if @plans[module].damage == :work { fail malformed("{module}.work") }
   @run(module, "work", @plans[module].work, argument)
 }
@@ -176,12 +189,13 @@ fn Model.invoke(edit self, callee: Content, caller: Str) -> Int fails Refusal {
 }
 
 fn Model.get(edit self, module: Int, name: Str) -> Content fails Refusal {
-  found = @link(module, name)
+  found = @link(module, name, none)
   @values[found.variable]
 }
 
-fn Model.use_import(edit self, importer: Int, source: Int, name: Str) -> Content fails Refusal {
-  Found { route, variable } = @link(source, name)
+fn Model.use_import(edit self, importer: Int, function: Str, source: Int, name: Str) -> Content
+    fails Refusal {
+  Found { route, variable } = @link(source, name, "{importer}.{function}")
   if variable.1 == callback_variable {
     @callback_routes.get_or_insert((importer, variable.0), Set()).add(route)
   }
@@ -193,8 +207,8 @@ fn variable_name(variable: Size) -> Text {
   if variable == callback_variable { "callback" } else { "{variable}" }
 }
 
-fn Model.link(edit self, module: Int, name: Str) -> Found fails Refusal {
-  @initialize(module)
+fn Model.link(edit self, module: Int, name: Str, user: Str?) -> Found fails Refusal {
+  @initialize(module, why_named(user, module, name))
   var search = Search {}
   @search(module, name, [], edit search)
   Search { found, obstacles, visited } = search
@@ -210,7 +224,7 @@ fn Model.link(edit self, module: Int, name: Str) -> Found fails Refusal {
     else fail Refusal { text: "missing {module}.{name}" }
   depth = @trail.size
   for other in nearest.route {
-    @initialize(other)
+    @initialize(other, why_used(user, module, name))
     @trail.push(Visit { module: other })
   }
 
@@ -261,18 +275,19 @@ fn Model.spread(edit self, refusal: Refusal) {
 
 fn Model.answer(edit self, request: Request) -> Text {
   @trail.clear()
+  @needs.clear()
   {
     match request {
       :add(module) => @add(module)
-      :initialize(module) => @initialize(module)
-      :work(module) => @work(module, :number(-1))
+      :initialize(module) => @initialize(module, asked_for)
+      :work(module) => @work(module, :number(-1), none)
       :get(module, name) => {
         content = @get(module, name)
         if content is :callback(_) { @held.push(content) }
         return "value {shown(content)}"
       }
       :invoke(module, name) => return "returned {@invoke(@get(module, name), "{module}.{name}")}"
-      :link(module, name) => @links.push(@link(module, name).variable)
+      :link(module, name) => @links.push(@link(module, name, none).variable)
       :read(at) => if at < @links.size { return "read {shown(@values[@links[at]])}" }
       :call_held(at) => if at < @held.size { return "called {@invoke(@held[at], "")}" }
     }
@@ -543,9 +558,13 @@ fn compare(seed: u64) -> List<Text> {
       expect model.last_ways().any(way => is_same_way(early.cycle, way))
     }
 
+    var needs = List<Text>()
     for event in host.runtime.take_trace() {
       if work_of(event) is some(work) { expect model.needed.has(work) }
+      if event is :needed(need) and need.module.to_int() is not none { needs.push("{event}") }
     }
+
+    expect needs == model.needs
 
     for module in 0..module_count {
       expect status_of(host.runtime, module) == model.status(module)

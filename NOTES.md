@@ -1,7 +1,7 @@
 # Notes
 
 ## Open questions about the spec
-- **What does the trace give as the reason for a late module behind a forward?** For a host's request it says "the host asked for it", even though the host only named the forwarder. Naming that would change the public type `Reason`.
+None.
 
 ## Rules that must always hold
 1. A module's setup never runs twice.
@@ -14,6 +14,7 @@
 8. A link or a function from another runtime gives me an error, and never some other module's value.
 9. I can follow a reported cycle: each step to another module is an import, or a call of a function that came as a value.
 10. Explaining a cycle opens, decodes, links and sets up nothing, and programs without a cycle are no slower.
+11. The trace only says that the host asked for a module if I named that module.
 
 ## Other rules
 - A module itself asks to be late, for all of its importers. An importer can't defer one that didn't ask.

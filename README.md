@@ -63,7 +63,7 @@ Calls fail with a `lazylink.Error` (engine/errors.stet), and the runtime stays u
 
 ## How modules behave
 - **Order.** A module's imports are set up before it, depth first, in the order that it first mentioned them. An import that's already on its way is passed over, so the module that a cycle is entered by comes last. If a setup in a cycle uses a module whose turn hasn't come, that module is set up then.
-- **Late modules** are passed over too. One is set up, with its own imports, when a name that it exports or forwards is first used, or when the host asks.
+- **Late modules** are passed over too. One is set up, with its own imports, when a name that it exports or forwards is first used, or when the host asks. If the host's name only leads to it or through it, the trace gives the module and the name that the host used, as in `need config: the host used index.rate`. That `Reason` is `:host_used`.
 - **Reading too early.** Functions can be used before their module's setup has run. A variable can't be read until something is stored in it. The error is `:uninitialized` and names the cycle, or is `:unset` if the setup finished without storing anything.
 - **Following a cycle.** It lists each module that forwarded the variable, or a function that was called on the way, so each step is an import. The exception is a call of a function that the calling module only got as an argument, as a result or from a variable. That's one step, straight to the function's module, which the caller may not import.
 - **Failure.** A setup runs at most once. If it fails, its importers fail with the same error, even those in its cycle that had finished. A late module's importers get its error whenever they use it.
@@ -138,9 +138,10 @@ The proofs are about the code that the package runs. The rules are those of NOTE
 | 6. Ambiguity | A module's exports of a name are all found, and no others, whatever their hashes are. The quick lookup only answers for a name that the module exports once. A full search only succeeds if the modules that it asked have just one variable or function for the name. | That a search asks every module that the name could come from, and the index that lets it skip some |
 | 8. Other runtimes | A link or a function that has another runtime's number is refused, and `call_function` then changes nothing. | That what a runtime gives out has its own number. Two runtimes draw the same one with a chance of 1 in 2^63 |
 | 10. Explaining a cycle | It decodes, links and sets up nothing. | That it opens nothing. Speed is only measured, by the programs in bench/. |
+| 11. What the host asked for | A need is only recorded as the host's if it's for the module that the call named, and never by `call_function`. | That the records become the right events, and the other reasons |
 
 ### The tests
-- 10,000 random programs have to give the same answers, statuses and order of setups as a model that has no bytecode, slots or links (tests/model.tests). They have missing and damaged modules, modules added between calls, functions held in variables and the host's links. Each reported cycle has to be the way that the read was really reached, and nothing may be opened, decoded or linked before the model needed it.
+- 10,000 random programs have to give the same answers, statuses, order of setups and reasons for them as a model that has no bytecode, slots or links (tests/model.tests). They have missing and damaged modules, modules added between calls, functions held in variables and the host's links. Each reported cycle has to be the way that the read was really reached, and nothing may be opened, decoded or linked before the model needed it.
 - In 5,000 chains of calls, with laps, shared forwarders and links that a failure undid, the cycle has to give the route of each call (tests/call_routes.tests).
 - Another 2,000, which use every instruction, have to give the same answers, errors and trace as the untuned runtime in tests/plain/.
 - So do 600 deep and wide trees of forwards, on both sides of the limits on the counts of exports and renames (tests/limits.tests), and 2,000 tangles that have many routes to each module.

@@ -17,7 +17,12 @@ pub type Event =
   | linked(Linking)
 
 pub data Need { module: Text, reason: Reason }
-pub type Reason = host | imported_by(Text) | used(Use)
+
+pub type Reason =
+  | host  // The host named this module.
+  | imported_by(Text)
+  | used(Use)
+  | host_used(Member)  // The host used another module's export, which leads to or through this one.
 
 // A function's use of an import, as the function's module names it.
 pub data Use { function: Member, imported: Member }
@@ -55,6 +60,7 @@ pub Reason is Shown {
       :host => "the host asked for it"
       :imported_by(importer) => "{importer} imports it"
       :used(use) => "{use.function} used {use.imported}"
+      :host_used(wanted) => "the host used {wanted}"
     }
   }
 }

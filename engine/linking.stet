@@ -56,7 +56,13 @@ fn Runtime.usable_binding(edit self, source: ModuleId, wanted: Wanted, cause: De
   var route = @route.take()
   binding = @resolve(source, wanted, edit route)
   if route.any(id => @modules[id].lifecycle.status is :dormant | :failed(_)) {
-    if not @demand_route(Route { modules: route, cause }) { return none }
+    onward: Demand = if cause is :host {
+      :host_used(source, names.text(@wanted_name(wanted)))
+    } else {
+      cause
+    }
+
+    if not @demand_route(Route { modules: route, cause: onward }) { return none }
   }
 
   if binding.place is :slot(slot) and @machine.is_empty(slot) {

@@ -15,10 +15,10 @@ type Record =
   | decoded(ModuleId, ModuleId?)  // The modules of the function and its caller.
   | linked(Edge, ModuleId)        // The import, and the module that it leads to.
 
-type Cause = host | imported_by(ModuleId) | used(Edge)
+type Cause = host | imported_by(ModuleId) | used(Edge) | host_used(ModuleId)
 
 // Why a module is demanded. A use is by this function, of its module's import at `index`.
-type Demand = host | imported_by(ModuleId) | used(ImportUse)
+type Demand = host | imported_by(ModuleId) | used(ImportUse) | host_used(ModuleId, Text)
 data ImportUse { function: FunctionNumber, edge: Edge, index: Size }
 
 type Trace { records: List<Record> = [], names: List<u8> = [], name_ends: List<Size> = [] }
@@ -35,6 +35,10 @@ fn Runtime.record_need(edit self, id: ModuleId, demand: Demand) {
     :used(use) => {
       @record_use(use)
       :used(use.edge)
+    }
+    :host_used(source, name) => {
+      @trace.add_name(name)
+      :host_used(source)
     }
   }
 
@@ -110,6 +114,7 @@ inline fn Runtime.reason(self, cause: Cause, edit reader: NameReader) -> Reason 
     :host => :host
     :imported_by(importer) => :imported_by(@name(importer))
     :used(edge) => :used(@next_use(edge, edit reader))
+    :host_used(source) => :host_used(@next_member(source, edit reader))
   }
 }
 

@@ -1,7 +1,9 @@
 // What the host is told, which also shows what work was put off.
 
-import lazylink { ModuleBuilder, Runtime, Timing }
-import ./helpers { counter, error_of, forwarding, logging, reader, runtime_of, throwing, thrown_by }
+import lazylink { ModuleBuilder, Need, Runtime, Timing }
+import ./helpers {
+  counter, error_of, forwarding, logging, member, reader, runtime_of, throwing, thrown_by,
+}
 
 fn lines_of(edit runtime: Runtime) -> List<Text> { runtime.take_trace().map(event => "{event}") }
 
@@ -105,6 +107,13 @@ test "each late module on the route is needed by the name that the host used" {
     "need index: the host used shop.price",
     "need config: the host used shop.price",
   ]
+}
+
+test "the host can read the module and the name that it used as values" {
+  var runtime = with_config()
+  _ = runtime.get("shop", "price")
+  expect runtime.take_trace().last_where(event => event is :needed(_))
+    == :needed(Need { module: "config", reason: :host_used(member("shop", "price")) })
 }
 
 test "a late module that the host named was asked for" {

@@ -40,7 +40,9 @@ fn Runtime.usable_binding(edit self, source: ModuleId, name: Str, reason: Reason
   // This comes first so that a failed module gives its error, whatever name it's asked for.
   if not @demand(source, reason) { return none }
   Resolution { binding, route } = @resolve(source, name)
-  if not @demand_route(Route { modules: route, reason }) { return none }
+  wanted = Member { module: @modules[source].name, name }
+  onward: Reason = if reason is :host { :host_used(wanted) } else { reason }
+  if not @demand_route(Route { modules: route, reason: onward }) { return none }
 
   if binding.place is :slot(slot) and @machine.read(binding.place) is none {
     fail @empty_slot_error(route, slot)

@@ -1,7 +1,8 @@
 # Notes
 
 ## Open questions about the spec
-None.
+- `app` imports `x` and then `y`. The setup of `x` calls a host function, which initializes `y`, gets an error and carries on. Should `app` fail? Rule 13 says that a setup in progress doesn't, and rule 2 says that every importer does. For now, the request leaves `app` alone and `x` finishes. Then `app` comes to its import of `y` and fails with that error, as it would if `y` had failed at any earlier time.
+- Should a module that a host function set up fail with an outer setup that it imports, if that one is late? The ticket says "as it would in a cycle", and there a late module doesn't take its importers with it. So for now it stays ready, and gets the error whenever it uses the late module.
 
 ## Rules that must always hold
 1. A module's setup never runs twice.
@@ -12,13 +13,15 @@ None.
 6. A name that's forwarded from two different sources is reported as ambiguous, and never picked for me.
 7. Bytes that break the format give me an error, and never crash my program.
 8. A link or a function from another runtime gives me an error, and never some other module's value.
-9. I can follow a reported cycle: each step to another module is an import, or a call of a function that came as a value.
+9. I can follow a reported cycle: each step to another module is an import, a call of a function that came as a value, or goes from a host module to a module that my request named or reached.
 10. Explaining a cycle opens, decodes, links and sets up nothing, and programs without a cycle are no slower.
 11. The trace only says that the host asked for a module if I named that module.
+12. Each accepted call of a host function reaches my code exactly once, in the order that the calls were made, and its answer goes to that call alone.
+13. An error in a request that my code makes never ends a call or fails a setup that was already in progress, unless I pass it on.
 
 ## Other rules
 - A module itself asks to be late, for all of its importers. An importer can't defer one that didn't ask.
-- Bytecode has no lists or objects, can't catch an error, and can't call the host.
+- Bytecode has no lists or objects, and can't catch an error.
 - No answer, order or trace depends on a runtime's random number, which only tells runtimes apart.
 - An import of a module that's missing or malformed fails the importer's setup for good, even if the module is added afterward. The host's own request for a missing module can be tried again.
 - A module whose setup depends on two failed modules keeps the first error that it met.
@@ -33,3 +36,11 @@ None.
 - One variable or function that arrives by several routes isn't ambiguous. Only the late modules on the shortest one are set up. A tie goes to the route that's listed first.
 - A reported cycle lists a recursion's laps once, and has no step for a call within one module. A forwarder that several different steps went through is listed for each.
 - If a module has ever used an import of a function, a cycle gives that import's route for any of its calls of the function. Of several that it has used, the first in its table is given.
+- A host module is ready once it's added, and never fails. The trace only has links to it.
+- I store into a host module's variable by that module's own name. Storing through a module that forwards it is an error, like storing into anything else.
+- A host module whose first values include another runtime's function isn't added.
+- A host function that refuses, or that returns another runtime's function, gives an ordinary error to whoever called it.
+- At most 200 host calls are in progress at once. Each takes a register for each of its arguments, and at least one, from the same limit as every other call.
+- An error in a host function's request fails only the setups that the request began, and their importers.
+- If an outer setup fails, a module that a host function set up fails with it only if it imports it, as in a cycle.
+- A link to or through a module that has since failed gives that module's error. Of several, it's the first on the name's route.

@@ -7,6 +7,7 @@ pub module
 
 import ./engine/errors
 import ./engine/events
+import ./engine/host as hosting
 import ./engine/lifecycle
 import ./engine/runtime
 import ./engine/value
@@ -20,6 +21,7 @@ pub type ModuleBuilder = builder.ModuleBuilder
 pub type Timing = image.Timing
 pub type Instruction = code.Instruction
 pub type Symbol = wire.Symbol
+pub type HostModule = hosting.HostModule
 
 // Running them.
 pub type Link = runtime.Link
@@ -67,6 +69,16 @@ pub fn Runtime.add(edit self, name: Str, built: ModuleBuilder) fails Error {
 // Checks only the module's header. Modules can be added in any order, and between any two calls.
 pub fn Runtime.add_bytes(edit self, name: Str, take bytes: List<u8>) fails Error {
   @engine.add_bytes(name, bytes)
+}
+
+// Adds a module of the host's own, which is ready at once.
+pub fn Runtime.add_host_module(edit self, name: Str, module: HostModule) fails Error {
+  @engine.add_host_module(name, module)
+}
+
+// Changes a host module's variable, for every import of it and every link to it.
+pub fn Runtime.store(edit self, module: Str, name: Str, new_value: Value) fails Error {
+  @engine.store(module, name, new_value)
 }
 
 // Sets a module up, after the modules that it imports, unless that's been done.

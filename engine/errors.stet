@@ -21,6 +21,7 @@ pub type Error =
   | fault(FaultAt)
   | foreign_link  // The host gave this runtime a link that another one made.
   | foreign_function
+  | not_a_host_variable(Member)  // The host tried to store into it.
 
 // `importer` is none if the host asked for the module.
 pub data MissingModule { name: Text, importer: Text? }
@@ -59,6 +60,7 @@ pub Error is Shown {
       :fault(at) => "in {at.function}: {at.fault}"
       :foreign_link => "the link came from another runtime"
       :foreign_function => "a function came from another runtime"
+      :not_a_host_variable(target) => "{target} isn't a host module's variable"
     }
   }
 }

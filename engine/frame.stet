@@ -222,7 +222,7 @@ inline fn load(
   true
 }
 
-inline fn store(
+pub inline fn store(
   edit slots: [u8],
   edit slot_texts: SlotTexts,
   slot: Size,

@@ -29,6 +29,8 @@ pub spec fn stage(status: Status) -> Int {
 
 pub fn Lifecycle.new() -> Lifecycle { Lifecycle { status: :dormant } }
 
+pub fn Lifecycle.without_setup() -> Lifecycle { Lifecycle { status: :ready } }
+
 pub fn Lifecycle.wait_for_imports(edit self) {
   require @status is :dormant
 

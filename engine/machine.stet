@@ -4,7 +4,7 @@
 import ../format/code { Register }
 import ../format/memory
 import ../format/wire { Defect, Scope }
-import ./cells { Slots, Stack, are_slots, stay_filled, window_size }
+import ./cells { Cell, Slots, Stack, are_slots, stay_filled, window_size }
 import ./frame as hot
 import ./layout {
   Limits, frame_size, is_header, is_in_tables, is_op, op_at, op_of, stays_in_tables,
@@ -128,6 +128,24 @@ pub fn Machine.read(self, place: Place) -> Value? {
     :slot(slot) => @slots.get(slot, @origin)
     :function(function) => Value.function(FunctionId { origin: @origin, index: function.index })
   }
+}
+
+// Stores as an operation would, from a register of its own, since no call may be in progress.
+pub fn Machine.store(edit self, slot: Size, given: Value) {
+  require @has_place(:slot(slot)), not @is_foreign(given)
+
+  var scratch = Stack()
+  scratch.grow_to(1)
+  scratch.set(0, given)
+  source = Cell { tag: scratch.tags[0], number: scratch.numbers[0], at: 0 }
+  hot.store(
+    edit @slots.bytes,
+    edit @slots.texts,
+    slot,
+    source,
+    scratch.texts,
+    proof_only(@entries.size),
+  )
 }
 
 // Says whether the value is a function that this machine didn't give out.

@@ -1,7 +1,7 @@
 // Holds the modules, and does for the machine whatever it stops to ask for. The host's calls
 // are described in lazylink.stet.
 
-part setups, linking, resolving, indexing, cycles, tracing, prefetching
+part setups, linking, resolving, indexing, cycles, hosting, tracing, prefetching
 
 import ../format/image { Image }
 import ../format/names
@@ -10,6 +10,7 @@ import ./directory { Directory }
 import ./errors { Ambiguous, Error, FaultAt, Malformed, Member, MissingModule, Uninitialized }
 import ./events { Event, Failure, FirstCall, Import, Linking, Need, Reason, Use }
 import ./forwards { ForwardIndex }
+import ./host { HostModule }
 import ./lifecycle { Lifecycle, Status }
 import ./machine { Machine, Place }
 import ./ops { Bases, FunctionNumber }
@@ -20,6 +21,7 @@ type ModuleId = index of Runtime.modules
 type Module {
   image: Image,
   is_open: Bool = false,
+  is_host: Bool = false,
   bases: Bases = Bases { slot: 0, function: 0, link: 0 },  // Set when the module is opened.
   first_dependency: Size = 0,  // Its position in the runtime's `dependencies`.
   forwards: Box<Forwards>? = none,  // Set when a search first has to ask its sources.
@@ -224,7 +226,7 @@ fn Runtime.open(edit self, id: ModuleId) fails Error {
   @dependencies.grow_by(module.image.dependency_count, none)
   @index_space.one_copy += module.image.export_hashes.size
   module.is_open = true
-  @trace.records.push(:opened(id))
+  if not module.is_host { @trace.records.push(:opened(id)) }
 }
 
 fn Runtime.enter(edit self, function: FunctionNumber, arguments: [Value]) fails Error {

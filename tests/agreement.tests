@@ -33,6 +33,7 @@ fn kind_of(error: Error) -> Str {
     :fault(at) => if at.fault is :stack_full { "stack_full" } else { "fault" }
     :foreign_link => "foreign_link"
     :foreign_function => "foreign_function"
+    :not_a_host_variable(_) => "not_a_host_variable"
   }
 }
 

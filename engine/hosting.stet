@@ -1,0 +1,25 @@
+// Host modules, whose variables the host stores into.
+
+part of runtime
+
+pub fn Runtime.add_host_module(edit self, name: Str, module: HostModule) fails Error {
+  first_values = host.first_values(module)
+  if first_values.any(first => @machine.is_foreign(first)) { fail :foreign_function }
+  @add_bytes(name, host.to_bytes(module))
+  id = ModuleId(@modules.size - 1)
+  @modules[id].is_host = true
+  @modules[id].lifecycle = Lifecycle.without_setup()
+  @open(id)
+  for index, first in first_values { @machine.store(@modules[id].bases.slot_of(index), first) }
+}
+
+pub fn Runtime.store(edit self, module: Str, name: Str, given: Value) fails Error {
+  id = @find(module, none)
+  if not @modules[id].is_host { fail :not_a_host_variable(Member { module, name }) }
+  var route = List<ModuleId>()
+  :slot(slot) = @resolve(id, :given(name), edit route).place
+    else fail :not_a_host_variable(Member { module, name })
+
+  if @machine.is_foreign(given) { fail :foreign_function }
+  @machine.store(slot, given)
+}

@@ -82,19 +82,25 @@ pub fn Runtime.store(edit self, module: Str, name: Str, new_value: Value) fails 
 }
 
 // Sets a module up, after the modules that it imports, unless that's been done.
-pub fn Runtime.initialize(edit self, module: Str) fails Error { @engine.initialize(module) }
+pub fn Runtime.initialize(edit self, module: Str) fails Error {
+  if not @engine.try_initialize(module) { _ = @engine.run() }
+}
 
 // Returns none if there's no such module. The host never sees one that's waiting or running.
 pub fn Runtime.status(self, module: Str) -> Status? { @engine.status(module) }
 
 // Returns an export's current value. Like `call`, it first sets up the modules that it needs.
 pub fn Runtime.get(edit self, module: Str, name: Str) -> Value fails Error {
-  @engine.get(module, name)
+  link = @link(module, name)
+  @read(link)
 }
 
 // Does all that `get` does, but returns a reference to the export in place of its value.
 pub fn Runtime.link(edit self, module: Str, name: Str) -> Link fails Error {
-  @engine.link(module, name)
+  loop {
+    if @engine.try_link(module, name) is some(link) { return link }
+    _ = @engine.run()
+  }
 }
 
 // Returns a linked export's current value, with no lookup. Only another runtime's link fails.
@@ -103,13 +109,18 @@ pub fn Runtime.read(self, link: Link) -> Value fails Error { @engine.read(link) 
 // Calls an exported function, or the function that an exported variable holds.
 pub fn Runtime.call(edit self, module: Str, name: Str, arguments: [Value] = []) -> Value
     fails Error {
-  @engine.call(module, name, arguments)
+  callee = @get(module, name)
+  :function(function) = callee
+    else fail :fault(FaultAt { function: Member { module, name }, fault: :not_a_function(callee) })
+
+  @call_function(function, arguments)
 }
 
 // Calls a function that this runtime returned, with no lookup.
 pub fn Runtime.call_function(edit self, function: FunctionId, arguments: [Value] = []) -> Value
     fails Error {
-  @engine.call_function(function, arguments)
+  @engine.start_call(function, arguments)
+  @engine.run()
 }
 
 // Returns what has happened since the last call of this, oldest first.

@@ -1,5 +1,5 @@
-// Holds the modules, and does for the machine whatever it stops to ask for. The host's calls
-// are described in lazylink.stet.
+// Holds the modules, and does for the machine whatever it stops to ask for. The host's
+// requests are described in lazylink.stet, which starts each one here and then calls `run`.
 
 part setups, linking, resolving, indexing, cycles, hosting, tracing, prefetching
 
@@ -93,40 +93,31 @@ spec fn Runtime.is_true_cause(self, cause: Demand, id: ModuleId, named: Str) -> 
   cause is not :host or @name(id) == named
 }
 
-pub fn Runtime.initialize(edit self, module: Str) fails Error {
+// Returns false if it has scheduled the module's setup, which `run` then has to do.
+pub fn Runtime.try_initialize(edit self, module: Str) -> Bool fails Error {
   claim if (old self).status(module) is some(:failed(first)) {
     fails error and identical(error, first.value)
   }
 
   claim before Runtime.record_need(_, id, cause) { (old self).is_true_cause(cause, id, module) }
 
-  if not @demand(@find(module, none), :host) { _ = @run() }
+  @demand(@find(module, none), :host)
 }
 
 pub fn Runtime.status(self, module: Str) -> Status? {
   @modules[ModuleId(try @directory.find(module))].lifecycle.status
 }
 
-pub fn Runtime.get(edit self, module: Str, name: Str) -> Value fails Error {
-  link = @link(module, name)
-  @read(link)
-}
-
-pub fn Runtime.link(edit self, module: Str, name: Str) -> Link fails Error {
+// Returns none if it has scheduled a setup, so run and then ask again.
+pub fn Runtime.try_link(edit self, module: Str, name: Str) -> Link? fails Error {
   claim if (old self).status(module) is some(:failed(first)) {
     fails error and identical(error, first.value)
   }
 
   claim before Runtime.record_need(_, id, cause) { (old self).is_true_cause(cause, id, module) }
 
-  source = @find(module, none)
-  loop {
-    if @usable_binding(source, :given(name), :host) is some(binding) {
-      return Link { origin: @machine.origin, place: binding.place }
-    }
-
-    _ = @run()
-  }
+  binding = try @usable_binding(@find(module, none), :given(name), :host)
+  Link { origin: @machine.origin, place: binding.place }
 }
 
 pub fn Runtime.read(self, link: Link) -> Value fails Error {
@@ -136,16 +127,7 @@ pub fn Runtime.read(self, link: Link) -> Value fails Error {
   @machine.read(link.place) else panic("a Link is only made to a slot that has a value")
 }
 
-pub fn Runtime.call(edit self, module: Str, name: Str, arguments: [Value]) -> Value fails Error {
-  callee = @get(module, name)
-  :function(function) = callee
-    else fail :fault(FaultAt { function: Member { module, name }, fault: :not_a_function(callee) })
-
-  @call_function(function, arguments)
-}
-
-pub fn Runtime.call_function(edit self, function: FunctionId, arguments: [Value]) -> Value
-    fails Error {
+pub fn Runtime.start_call(edit self, function: FunctionId, arguments: [Value]) fails Error {
   claim if function.origin != old @machine.origin
       or (any argument in arguments {
         argument is :function(id) and id.origin != old @machine.origin
@@ -161,12 +143,12 @@ pub fn Runtime.call_function(edit self, function: FunctionId, arguments: [Value]
   }
 
   @enter(FunctionNumber { index: function.index }, arguments)
-  @run()
 }
 
 // Bytecode can't catch an error, so one ends everything that's in progress.
-fn Runtime.run(edit self) -> Value fails Error {
+pub fn Runtime.run(edit self) -> Value fails Error {
   claim @pending.is_empty()
+  claim before Runtime.record_need(_, _, cause) { cause is not :host }
 
   // The error that the modules keep is the one that this caller gets.
   claim if fails error { Runtime.fail_pending(_, error) called }

@@ -12,6 +12,14 @@ fn Runtime.indexed_items(self) -> Int {
   })
 }
 
+// As in lazylink.stet.
+fn Runtime.link(edit self, module: Str, name: Str) -> Link fails Error {
+  loop {
+    if @try_link(module, name) is some(link) { return link }
+    _ = @run()
+  }
+}
+
 // Exports `count` names that begin with its own, and forwards all of its sources' names.
 fn Runtime.add_module(edit self, name: Str, count: Size, sources: [Text] = []) fails Error {
   var built = ModuleBuilder()

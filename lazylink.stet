@@ -28,6 +28,7 @@ pub type Link = runtime.Link
 pub type Status = lifecycle.Status
 pub type Value = value.Value
 pub type FunctionId = value.FunctionId
+pub type HostCall = hosting.HostCall
 
 // What can go wrong.
 pub type Error = errors.Error
@@ -54,12 +55,33 @@ pub type Linking = events.Linking
 // Stops a runaway recursion at about 4 million registers.
 const default_max_registers = 1 << 22
 
+// The code of a runtime's host functions.
+pub trait Host: Owned {
+  // To refuse the call, fail with `call.refusal(why)`.
+  answer(edit self, call: HostCall) -> Value fails Error
+}
+
+// The host of a runtime that wasn't given one.
+pub data NoHost {}
+
+pub NoHost is Host {
+  fn answer(edit self, call: HostCall) -> Value fails Error {
+    fail call.refusal("the runtime was made without a host")
+  }
+}
+
 // The engine uses no port, so this gives it the random number that marks its links and functions.
-pub unique type Runtime { engine: runtime.Runtime }
+//
+// H is only a Host on the methods that run code. Otherwise a program that has added this package
+// couldn't leave out the `host` argument of `new`.
+pub unique type Runtime<H: Owned = NoHost> { engine: runtime.Runtime, pub host: H }
 
 // `max_registers` limits the registers of all the calls that are in progress at once.
-pub fn Runtime.new(max_registers: Size = default_max_registers) -> Runtime uses Random {
-  Runtime { engine: runtime.Runtime(max_registers, origin: Random.below(Int.max_value())) }
+pub fn Runtime.new(
+  max_registers: Size = default_max_registers,
+  take host: H = NoHost {},
+) -> Runtime<H> uses Random {
+  Runtime { engine: runtime.Runtime(max_registers, origin: Random.below(Int.max_value())), host }
 }
 
 pub fn Runtime.add(edit self, name: Str, built: ModuleBuilder) fails Error {
@@ -82,24 +104,24 @@ pub fn Runtime.store(edit self, module: Str, name: Str, new_value: Value) fails 
 }
 
 // Sets a module up, after the modules that it imports, unless that's been done.
-pub fn Runtime.initialize(edit self, module: Str) fails Error {
-  if not @engine.try_initialize(module) { _ = @engine.run() }
+pub fn Runtime.initialize<H: Host>(edit self, module: Str) fails Error {
+  if not @engine.try_initialize(module) { _ = @run() }
 }
 
 // Returns none if there's no such module. The host never sees one that's waiting or running.
 pub fn Runtime.status(self, module: Str) -> Status? { @engine.status(module) }
 
 // Returns an export's current value. Like `call`, it first sets up the modules that it needs.
-pub fn Runtime.get(edit self, module: Str, name: Str) -> Value fails Error {
+pub fn Runtime.get<H: Host>(edit self, module: Str, name: Str) -> Value fails Error {
   link = @link(module, name)
   @read(link)
 }
 
 // Does all that `get` does, but returns a reference to the export in place of its value.
-pub fn Runtime.link(edit self, module: Str, name: Str) -> Link fails Error {
+pub fn Runtime.link<H: Host>(edit self, module: Str, name: Str) -> Link fails Error {
   loop {
     if @engine.try_link(module, name) is some(link) { return link }
-    _ = @engine.run()
+    _ = @run()
   }
 }
 
@@ -107,7 +129,7 @@ pub fn Runtime.link(edit self, module: Str, name: Str) -> Link fails Error {
 pub fn Runtime.read(self, link: Link) -> Value fails Error { @engine.read(link) }
 
 // Calls an exported function, or the function that an exported variable holds.
-pub fn Runtime.call(edit self, module: Str, name: Str, arguments: [Value] = []) -> Value
+pub fn Runtime.call<H: Host>(edit self, module: Str, name: Str, arguments: [Value] = []) -> Value
     fails Error {
   callee = @get(module, name)
   :function(function) = callee
@@ -117,11 +139,27 @@ pub fn Runtime.call(edit self, module: Str, name: Str, arguments: [Value] = []) 
 }
 
 // Calls a function that this runtime returned, with no lookup.
-pub fn Runtime.call_function(edit self, function: FunctionId, arguments: [Value] = []) -> Value
-    fails Error {
+pub fn Runtime.call_function<H: Host>(
+  edit self,
+  function: FunctionId,
+  arguments: [Value] = [],
+) -> Value fails Error {
   @engine.start_call(function, arguments)
-  @engine.run()
+  @run()
 }
 
 // Returns what has happened since the last call of this, oldest first.
 pub fn Runtime.take_trace(edit self) -> List<Event> { @engine.take_trace() }
+
+// Runs the request that the engine has started, and gives the host each call of its functions.
+fn Runtime.run<H: Host>(edit self) -> Value fails Error {
+  loop {
+    match @engine.run() {
+      :finished(answer) => return answer
+      :needs_host(call) => {
+        answer = @host.answer(call) catch error { fail @engine.fail_host_call(error) }
+        @engine.answer_host_call(answer)
+      }
+    }
+  }
+}

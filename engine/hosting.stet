@@ -1,4 +1,4 @@
-// Host modules, whose variables the host stores into.
+// Host modules, whose variables the host stores into and whose functions are its own code.
 
 part of runtime
 
@@ -22,4 +22,21 @@ pub fn Runtime.store(edit self, module: Str, name: Str, given: Value) fails Erro
 
   if @machine.is_foreign(given) { fail :foreign_function }
   @machine.store(slot, given)
+}
+
+// The machine has stopped in a host function.
+fn Runtime.begin_host_call(self) -> HostCall {
+  HostCall { function: @function_member(@running_function()), arguments: @machine.arguments() }
+}
+
+// Has the innermost host call return this, when the request that made it is run again.
+pub fn Runtime.answer_host_call(edit self, answer: Value) fails Error {
+  if @machine.is_foreign(answer) { fail @fail_host_call(:foreign_function) }
+  @machine.finish_load(answer)
+}
+
+// Ends the request that made the innermost host call, and returns the error.
+pub fn Runtime.fail_host_call(edit self, take error: Error) -> Error {
+  @abandon_request(error)
+  error
 }

@@ -223,6 +223,23 @@ pub fn Machine.depth(self) -> Size { @frames.size }
 // The function of a call in progress, where the outermost is at depth 0.
 pub fn Machine.function_at(self, depth: Int) -> FunctionNumber { @frames[depth].function }
 
+// The innermost call's arguments, if it hasn't written to its registers yet.
+pub fn Machine.arguments(self) -> List<Value> {
+  frame = @frames[@frames.size - 1]
+  arity = @code.bytes[@entries[frame.function.index]]
+  List.filled_by(arity, offset => @stack.get(frame.base + offset, @origin))
+}
+
+// Goes on from a stop at an empty slot as if that held this value. The slot stays empty.
+pub fn Machine.finish_load(edit self, given: Value) {
+  require @frames.last() is some(last) and @code.bytes[last.position] == ops.load
+  require not @is_foreign(given)
+
+  edit frame = @frames[@frames.size - 1]
+  @stack.set(frame.base + @code.bytes[frame.position + 1], given)
+  frame.position += 8
+}
+
 pub fn Machine.abandon_calls(edit self) { @frames.clear() }
 
 // Starts a call on top of any that are stopped. `run` stops again when this one returns.

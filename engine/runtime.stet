@@ -10,7 +10,7 @@ import ./directory { Directory }
 import ./errors { Ambiguous, Error, FaultAt, Malformed, Member, MissingModule, Uninitialized }
 import ./events { Event, Failure, FirstCall, Import, Linking, Need, Reason, Use }
 import ./forwards { ForwardIndex }
-import ./host { HostModule }
+import ./host { HostCall, HostModule }
 import ./lifecycle { Lifecycle, Status }
 import ./machine { Machine, Place }
 import ./ops { Bases, FunctionNumber }
@@ -145,24 +145,31 @@ pub fn Runtime.start_call(edit self, function: FunctionId, arguments: [Value]) f
   @enter(FunctionNumber { index: function.index }, arguments)
 }
 
-// Bytecode can't catch an error, so one ends everything that's in progress.
-pub fn Runtime.run(edit self) -> Value fails Error {
-  claim @pending.is_empty()
+// After `needs_host`, answer the call and run again, or else fail the call.
+pub type Progress = finished(Value) | needs_host(HostCall)
+
+pub fn Runtime.run(edit self) -> Progress fails Error {
+  claim if fails or result is :finished(_) { @pending.is_empty() }
   claim before Runtime.record_need(_, _, cause) { cause is not :host }
 
   // The error that the modules keep is the one that this caller gets.
   claim if fails error { Runtime.fail_pending(_, error) called }
 
   @run_to_end() catch error {
-    @machine.abandon_calls()
-    @fail_pending(error)
-    @machine.undo_provisional_links()
+    @abandon_request(error)
     fail error
   }
 }
 
-// Runs until no setup is pending and no call is in progress.
-fn Runtime.run_to_end(edit self) -> Value fails Error {
+// Bytecode can't catch an error, so one ends everything that's in progress.
+fn Runtime.abandon_request(edit self, error: Error) {
+  @machine.abandon_calls()
+  @fail_pending(error)
+  @machine.undo_provisional_links()
+}
+
+// Runs until no setup is pending and no call is in progress, or until a host function is called.
+fn Runtime.run_to_end(edit self) -> Progress fails Error {
   loop {
     while @is_walking_imports() { @walk_imports() }
     stop = @machine.run(is_provisional: not @pending.is_empty()) catch fault {
@@ -172,10 +179,12 @@ fn Runtime.run_to_end(edit self) -> Value fails Error {
     match stop {
       :returned(answer) => {
         if @pending.pop() is some(finished) { @finish_setup(finished) }
-        if @pending.is_empty() and @machine.depth() == 0 { return answer }
+        if @pending.is_empty() and @machine.depth() == 0 { return :finished(answer) }
       }
       :needs_code(function) => @decode(function)
       :needs_link(link) => @link_import(link)
+      :empty_slot(_) if @modules[@running_module()].is_host =>
+        return :needs_host(@begin_host_call())
       :empty_slot(slot) => fail @empty_slot_error([@running_module()], slot)
     }
   }
@@ -233,7 +242,7 @@ fn Runtime.decode(edit self, function: FunctionNumber) fails Error {
   }
 
   @prefetch_sources(owner, @machine.last_imports())
-  if index != module.image.setup_index() {
+  if index != module.image.setup_index() and not module.is_host {
     caller = if @machine.depth() > 0 { @running_function() } else { none }
     @record_decode(function, caller)
   }

@@ -40,6 +40,7 @@ pub type Fault =
   | overflow
   | division_by_zero
   | stack_full
+  | refused(Text)  // By a host function.
 
 pub data ArgumentCount { expected: Int, given: Int }
 
@@ -55,6 +56,7 @@ pub Fault is Shown {
       :overflow => "the result doesn't fit in 64 bits"
       :division_by_zero => "division by zero"
       :stack_full => "the calls need more registers than max_registers allows"
+      :refused(why) => "the host refused: {why}"
     }
   }
 }

@@ -9,7 +9,7 @@ import ./engine/errors
 import ./engine/events
 import ./engine/host as hosting
 import ./engine/lifecycle
-import ./engine/runtime
+import ./engine/runtime as linker
 import ./engine/value
 import ./format/builder
 import ./format/code
@@ -24,7 +24,7 @@ pub type Symbol = wire.Symbol
 pub type HostModule = hosting.HostModule
 
 // Running them.
-pub type Link = runtime.Link
+pub type Link = linker.Link
 pub type Status = lifecycle.Status
 pub type Value = value.Value
 pub type FunctionId = value.FunctionId
@@ -57,15 +57,16 @@ const default_max_registers = 1 << 22
 
 // The code of a runtime's host functions.
 pub trait Host: Owned {
-  // To refuse the call, fail with `call.refusal(why)`.
-  answer(edit self, call: HostCall) -> Value fails Error
+  // The host's own state is `runtime.host`. This can make any request of the runtime, but mustn't
+  // replace it. Failing with a request's error passes that on, and `call.refusal(why)` refuses.
+  answer(edit runtime: Runtime<Self>, call: HostCall) -> Value fails Error
 }
 
 // The host of a runtime that wasn't given one.
 pub data NoHost {}
 
 pub NoHost is Host {
-  fn answer(edit self, call: HostCall) -> Value fails Error {
+  fn answer(edit _runtime: Runtime<NoHost>, call: HostCall) -> Value fails Error {
     fail call.refusal("the runtime was made without a host")
   }
 }
@@ -74,14 +75,14 @@ pub NoHost is Host {
 //
 // H is only a Host on the methods that run code. Otherwise a program that has added this package
 // couldn't leave out the `host` argument of `new`.
-pub unique type Runtime<H: Owned = NoHost> { engine: runtime.Runtime, pub host: H }
+pub unique type Runtime<H: Owned = NoHost> { engine: linker.Runtime, pub host: H }
 
 // `max_registers` limits the registers of all the calls that are in progress at once.
 pub fn Runtime.new(
   max_registers: Size = default_max_registers,
   take host: H = NoHost {},
 ) -> Runtime<H> uses Random {
-  Runtime { engine: runtime.Runtime(max_registers, origin: Random.below(Int.max_value())), host }
+  Runtime { engine: linker.Runtime(max_registers, origin: Random.below(Int.max_value())), host }
 }
 
 pub fn Runtime.add(edit self, name: Str, built: ModuleBuilder) fails Error {
@@ -108,7 +109,7 @@ pub fn Runtime.initialize<H: Host>(edit self, module: Str) fails Error {
   if not @engine.try_initialize(module) { _ = @run() }
 }
 
-// Returns none if there's no such module. The host never sees one that's waiting or running.
+// Returns none if there's no such module. Only a host function sees one that's waiting or running.
 pub fn Runtime.status(self, module: Str) -> Status? { @engine.status(module) }
 
 // Returns an export's current value. Like `call`, it first sets up the modules that it needs.
@@ -157,7 +158,7 @@ fn Runtime.run<H: Host>(edit self) -> Value fails Error {
     match @engine.run() {
       :finished(answer) => return answer
       :needs_host(call) => {
-        answer = @host.answer(call) catch error { fail @engine.fail_host_call(error) }
+        answer = H.answer(edit self, call) catch error { fail @engine.fail_host_call(error) }
         @engine.answer_host_call(answer)
       }
     }

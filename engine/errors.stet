@@ -33,7 +33,8 @@ pub data Malformed { module: Text, function: Text?, defect: Defect }
 pub data Ambiguous { wanted: Member, sources: List<Member> }
 
 // `cycle` begins and ends with the variable's module, and each module in it imports the next, or
-// called a function of the next that it only got as a value.
+// called a function of the next that it only got as a value, or is a host module whose request
+// named or reached the next.
 pub data Uninitialized { variable: Member, cycle: List<Text> }
 
 pub data FaultAt { function: Member, fault: Fault }

@@ -2,6 +2,15 @@
 
 part of runtime
 
+// Each one uses some of the native stack, since the host's code is running.
+const max_host_calls = 200
+
+// How many calls and setups were in progress when a request was made. The request works on top of
+// them, and neither finishes nor fails any.
+data Outer { calls: Size = 0, pending: Size = 0 }
+
+inline fn Runtime.outer(self) -> Outer { @host_calls.last() else Outer {} }
+
 pub fn Runtime.add_host_module(edit self, name: Str, module: HostModule) fails Error {
   first_values = host.first_values(module)
   if first_values.any(first => @machine.is_foreign(first)) { fail :foreign_function }
@@ -25,18 +34,27 @@ pub fn Runtime.store(edit self, module: Str, name: Str, given: Value) fails Erro
 }
 
 // The machine has stopped in a host function.
-fn Runtime.begin_host_call(self) -> HostCall {
-  HostCall { function: @function_member(@running_function()), arguments: @machine.arguments() }
+fn Runtime.begin_host_call(edit self) -> HostCall fails Error {
+  function = @running_function()
+  if @host_calls.size >= max_host_calls { fail @fault_in(function, :too_many_host_calls) }
+  @host_calls.push(Outer { calls: @machine.depth(), pending: @pending.size })
+  HostCall { function: @function_member(function), arguments: @machine.arguments() }
+}
+
+fn Runtime.end_host_call(edit self) {
+  _ = @host_calls.pop() else panic("a host function doesn't replace its runtime")
 }
 
 // Has the innermost host call return this, when the request that made it is run again.
 pub fn Runtime.answer_host_call(edit self, answer: Value) fails Error {
   if @machine.is_foreign(answer) { fail @fail_host_call(:foreign_function) }
+  @end_host_call()
   @machine.finish_load(answer)
 }
 
 // Ends the request that made the innermost host call, and returns the error.
 pub fn Runtime.fail_host_call(edit self, take error: Error) -> Error {
+  @end_host_call()
   @abandon_request(error)
   error
 }

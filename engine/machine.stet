@@ -197,10 +197,12 @@ pub fn Machine.link(edit self, link: Size, place: Place) {
 
 pub fn Machine.keep_provisional_links(edit self) { @provisional.clear() }
 
-pub fn Machine.undo_provisional_links(edit self) {
+pub fn Machine.provisional_count(self) -> Size { @provisional.size }
+
+pub fn Machine.undo_provisional_links(edit self, kept: Size = 0) {
   claim never panics
 
-  while @provisional.pop() is some(patch) {
+  while @provisional.size > kept and @provisional.pop() is some(patch) {
     @code.patch(patch.position, patch.original)
     link = ops.operand(patch.original)
     if @linked_function(link) is some(function) { @undone[link] = function }
@@ -240,7 +242,7 @@ pub fn Machine.finish_load(edit self, given: Value) {
   frame.position += 8
 }
 
-pub fn Machine.abandon_calls(edit self) { @frames.clear() }
+pub fn Machine.abandon_calls(edit self, kept: Size) { @frames.truncate(kept) }
 
 // Starts a call on top of any that are stopped. `run` stops again when this one returns.
 pub fn Machine.enter(edit self, function: FunctionNumber, arguments: [Value]) fails Fault {

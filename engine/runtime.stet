@@ -34,9 +34,11 @@ pub unique type Runtime {
   modules: List<Module> = [],
   directory: Directory = Directory(),
   dependencies: List<ModuleId?> = [],  // Each open module's, once they've been looked up.
-  pending: List<Pending> = [],  // Outermost first. It's empty between the host's calls.
-  edges: List<Edge> = [],  // The imports that were visited since nothing was last pending.
-  route: List<ModuleId> = [],  // Only kept to save allocating it for each link.
+  // Outermost first. It's empty between the host's outermost requests.
+  pending: List<Pending> = [],
+  host_calls: List<Outer> = [],  // What the requests of each one in progress are made on top of.
+  edges: List<Edge> = [],        // The imports that were visited since nothing was last pending.
+  route: List<ModuleId> = [],    // Only kept to save allocating it for each link.
   index_space: IndexSpace = IndexSpace {},
   trace: Trace = Trace {},
 }
@@ -149,7 +151,7 @@ pub fn Runtime.start_call(edit self, function: FunctionId, arguments: [Value]) f
 pub type Progress = finished(Value) | needs_host(HostCall)
 
 pub fn Runtime.run(edit self) -> Progress fails Error {
-  claim if fails or result is :finished(_) { @pending.is_empty() }
+  claim if fails or result is :finished(_) { @pending.size <= (old self).outer().pending }
   claim before Runtime.record_need(_, _, cause) { cause is not :host }
 
   // The error that the modules keep is the one that this caller gets.
@@ -161,15 +163,18 @@ pub fn Runtime.run(edit self) -> Progress fails Error {
   }
 }
 
-// Bytecode can't catch an error, so one ends everything that's in progress.
+// Bytecode can't catch an error, so one ends everything that the request has in progress.
 fn Runtime.abandon_request(edit self, error: Error) {
-  @machine.abandon_calls()
-  @fail_pending(error)
-  @machine.undo_provisional_links()
+  outer = @outer()
+  @machine.abandon_calls(outer.calls)
+  Pending { first_link, .. } = @pending.get(outer.pending) else return
+  @fail_pending(error, outer.pending)
+  @machine.undo_provisional_links(first_link)
 }
 
-// Runs until no setup is pending and no call is in progress, or until a host function is called.
+// Runs until the request has no setup pending and no call in progress, or calls a host function.
 fn Runtime.run_to_end(edit self) -> Progress fails Error {
+  outer = @outer()
   loop {
     while @is_walking_imports() { @walk_imports() }
     stop = @machine.run(is_provisional: not @pending.is_empty()) catch fault {
@@ -178,8 +183,13 @@ fn Runtime.run_to_end(edit self) -> Progress fails Error {
 
     match stop {
       :returned(answer) => {
-        if @pending.pop() is some(finished) { @finish_setup(finished) }
-        if @pending.is_empty() and @machine.depth() == 0 { return :finished(answer) }
+        if @pending.size > outer.pending and @pending.pop() is some(finished) {
+          @finish_setup(finished)
+        }
+
+        if @pending.size == outer.pending and @machine.depth() == outer.calls {
+          return :finished(answer)
+        }
       }
       :needs_code(function) => @decode(function)
       :needs_link(link) => @link_import(link)
@@ -243,7 +253,7 @@ fn Runtime.decode(edit self, function: FunctionNumber) fails Error {
 
   @prefetch_sources(owner, @machine.last_imports())
   if index != module.image.setup_index() and not module.is_host {
-    caller = if @machine.depth() > 0 { @running_function() } else { none }
+    caller = if @machine.depth() > @outer().calls { @running_function() } else { none }
     @record_decode(function, caller)
   }
 }

@@ -10,6 +10,8 @@ part of runtime
 data Pending {
   module: ModuleId,
   call_depth: Size,      // How many calls were in progress when it was demanded.
+  first_edge: Size,      // Only the edges from this one on can lead to it,
+  first_link: Size,      // and only the provisional links from this one on.
   visited: Size = 0,     // How many of its dependencies have been visited.
   route: Route? = none,  // Set if it was demanded because a name passes through it.
 }
@@ -39,7 +41,13 @@ fn Runtime.demand(edit self, id: ModuleId, cause: Demand) -> Bool fails Error {
     :failed(error) => fail error.value
     :dormant => {
       @modules[id].lifecycle.wait_for_imports()
-      @pending.push(Pending { module: id, call_depth: @machine.depth() })
+      @pending.push(Pending {
+        module: id,
+        call_depth: @machine.depth(),
+        first_edge: @edges.size,
+        first_link: @machine.provisional_count(),
+      })
+
       @record_need(id, cause)
       false
     }
@@ -158,12 +166,17 @@ fn Runtime.finish_setup(edit self, take finished: Pending) fails Error {
   if finished.route.take() is some(route) { _ = @demand_route(route) }
 }
 
-// Gives the error to each pending module, and to each module that imports a failed one. Such an
-// importer can have finished already, if the two are in a cycle.
-fn Runtime.fail_pending(edit self, error: Error) {
-  claim @pending.is_empty() and @modules.size == old @modules.size
-  claim every pending in old @pending { has_failed(@modules, pending.module) }
-  claim every edge in old @edges {
+// Gives the error to each pending module after the first `kept`, and to each module that imports a
+// failed one. Such an importer can have finished already, if the two are in a cycle.
+fn Runtime.fail_pending(edit self, error: Error, kept: Size) {
+  require kept < @pending.size
+
+  spec ended = old @pending[kept..]
+  spec visits = old @edges[if kept == 0 { 0 } else { @pending[kept].first_edge }..]
+
+  claim identical(@pending, old @pending[..kept]) and @modules.size == old @modules.size
+  claim every pending in ended { has_failed(@modules, pending.module) }
+  claim every edge in visits {
     if has_failed(@modules, edge.dependency) and not has_failed(old @modules, edge.dependency) {
       has_failed(@modules, edge.importer)
     }
@@ -172,16 +185,20 @@ fn Runtime.fail_pending(edit self, error: Error) {
   claim only_fail_with(old @modules, @modules, error)
 
   shared_error = Frozen.of(error)
-  var failing = @pending.map(pending => pending.module)
-  @pending.clear()
-  importers = @edges.take().group_by(edge => edge.dependency)
+  var failing = @pending[kept..].map(pending => pending.module)
+
+  // A setup that's kept may fail later, and then needs the edges too.
+  visited = if kept == 0 { @edges.take() } else { copy @edges[@pending[kept].first_edge..] }
+  importers = visited.group_by(edge => edge.dependency)
+  @pending.truncate(kept)
   while failing.pop() is some(id) {
-    invariant @pending.is_empty() and only_fail_with(old @modules, @modules, error)
-    invariant every pending in old @pending {
+    invariant identical(@pending, old @pending[..kept])
+      and only_fail_with(old @modules, @modules, error)
+    invariant every pending in ended {
       has_failed(@modules, pending.module) or failing.has(pending.module)
     }
 
-    invariant every edge in old @edges {
+    invariant every edge in visits {
       if has_failed(@modules, edge.dependency) and not has_failed(old @modules, edge.dependency) {
         has_failed(@modules, edge.importer) or failing.has(edge.importer)
       }

@@ -41,6 +41,7 @@ pub type Fault =
   | division_by_zero
   | stack_full
   | refused(Text)  // By a host function.
+  | too_many_host_calls
 
 pub data ArgumentCount { expected: Int, given: Int }
 
@@ -57,6 +58,7 @@ pub Fault is Shown {
       :division_by_zero => "division by zero"
       :stack_full => "the calls need more registers than max_registers allows"
       :refused(why) => "the host refused: {why}"
+      :too_many_host_calls => "too many host calls are in progress"
     }
   }
 }

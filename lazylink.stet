@@ -126,7 +126,8 @@ pub fn Runtime.link<H: Host>(edit self, module: Str, name: Str) -> Link fails Er
   }
 }
 
-// Returns a linked export's current value, with no lookup. Only another runtime's link fails.
+// Returns a linked export's current value, with no lookup. It fails for another runtime's link, and
+// for one that a host function made to or through a module that has failed since.
 pub fn Runtime.read(self, link: Link) -> Value fails Error { @engine.read(link) }
 
 // Calls an exported function, or the function that an exported variable holds.

@@ -38,7 +38,7 @@ pub unique type Runtime {
   pending: List<Pending> = [],
   host_calls: List<Outer> = [],  // What the requests of each one in progress are made on top of.
   edges: List<Edge> = [],        // The imports that were visited since nothing was last pending.
-  route: List<ModuleId> = [],    // Only kept to save allocating it for each link.
+  route: List<ModuleId> = [],    // The last link's. Keeping it saves allocating one for each.
   index_space: IndexSpace = IndexSpace {},
   trace: Trace = Trace {},
 }
@@ -65,7 +65,12 @@ spec fn only_advance(before: [Module], after: [Module]) -> Bool {
 }
 
 // The host's direct reference to an export. Only the runtime that made it will read it.
-pub type Link { origin: Origin, place: Place }
+pub type Link {
+  origin: Origin,
+  place: Place,
+  // The modules that it leads through and to, if it was made during a setup and so they could fail.
+  unsettled: List<ModuleId>,
+}
 
 pub fn Runtime.new(max_registers: Size, origin: Origin) -> Runtime {
   Runtime { machine: Machine(max_registers, origin) }
@@ -119,13 +124,19 @@ pub fn Runtime.try_link(edit self, module: Str, name: Str) -> Link? fails Error 
   claim before Runtime.record_need(_, id, cause) { (old self).is_true_cause(cause, id, module) }
 
   binding = try @usable_binding(@find(module, none), :given(name), :host)
-  Link { origin: @machine.origin, place: binding.place }
+  unsettled: List<ModuleId> = if @pending.is_empty() { [] } else { @route }
+  Link { origin: @machine.origin, place: binding.place, unsettled }
 }
 
 pub fn Runtime.read(self, link: Link) -> Value fails Error {
-  claim fails == (link.origin != @machine.origin)
+  claim fails
+    == (link.origin != @machine.origin or any id in link.unsettled { has_failed(@modules, id) })
 
   if link.origin != @machine.origin { fail :foreign_link }
+  for id in link.unsettled {
+    if @modules[id].lifecycle.status is :failed(error) { fail error.value }
+  }
+
   @machine.read(link.place) else panic("a Link is only made to a slot that has a value")
 }
 

@@ -114,6 +114,47 @@ test "an outer setup that fails takes only its importers with it, even after an 
     and status_of(runtime, "c") == "ready"
 }
 
+test "a kept link gives the error of a module that failed with an outer setup" {
+  var runtime = hosted([
+    ("a", scripted([:store_3, want("b", "y"), want("c", "z"), :throw_2])),
+    ("b", copying("y", "a", "x")),
+    ("c", constant("z", 9)),
+  ])
+
+  error = "in a.<setup>: threw 2"
+  expect outcome_of_initializing(edit runtime, "a") == error
+  expect status_of(runtime, "a") == error and status_of(runtime, "b") == error
+  expect outcome(() => runtime.read(runtime.host.links["b.y"])) == error
+  expect status_of(runtime, "c") == "ready" and runtime.read(runtime.host.links["c.z"]) == :int(9)
+}
+
+test "so does a link that only passes through that module, or that's to a function" {
+  var middle = barrel(["c", "sys"])
+  middle.import_module("a")
+  var late = ModuleBuilder(:late)
+  late.forward_all("c")
+  late.import_module("a")
+  steps = [
+    want("middle", "z"),
+    want("middle", "log"),
+    want("outside", "z"),
+    want("c", "z"),
+    :throw_2,
+  ]
+  var runtime = hosted([
+    ("a", scripted(steps)),
+    ("middle", middle),
+    ("outside", barrel(["late"])),
+    ("late", late),
+    ("c", constant("z", 9)),
+  ])
+
+  error = outcome_of_initializing(edit runtime, "a")
+  expect error == "in a.<setup>: threw 2" and status_of(runtime, "outside") == "ready"
+  expect runtime.host.links.map((_, link) => outcome(() => runtime.read(link)))
+    == [error, error, error, "9"]
+}
+
 test "an importer that's waiting only fails when it comes to the module that a request failed" {
   var runtime = hosted([
     ("app", barrel(["x", "y"])),

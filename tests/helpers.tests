@@ -1,9 +1,14 @@
 // Modules that write their names in a log when they're set up, so that tests see what really ran.
 
-import lazylink { Error, FaultAt, Instruction, Member, ModuleBuilder, Runtime, Timing, Value }
+import lazylink {
+  Error, FaultAt, Host, Instruction, Member, ModuleBuilder, NoHost, Runtime, Timing, Value,
+}
 
 // A runtime with these modules, and one named log that exports `note(text)` and `notes`.
-pub fn runtime_of(modules: [(Str, ModuleBuilder)]) -> Runtime {
+pub fn runtime_of<H: Owned>(
+  modules: [(Str, ModuleBuilder)],
+  take host: H = NoHost {},
+) -> Runtime<H> {
   var log = ModuleBuilder()
   notes = log.variable("notes")
   log.set_setup([:text(0, ""), :store(notes, 0), :ret(0)])
@@ -11,14 +16,14 @@ pub fn runtime_of(modules: [(Str, ModuleBuilder)]) -> Runtime {
   note = log.function("note", 1, [:load(1, notes), :join(1, 1, 0), :store(notes, 1), :ret(0)])
   log.export_as("note", note)
 
-  var runtime = Runtime()
+  var runtime = Runtime(host: host)
   runtime.add("log", log)
   for (name, built) in modules { runtime.add(name, built) }
   runtime
 }
 
 // The names that have been logged, with spaces between them.
-pub fn log_of(edit runtime: Runtime) -> Text { "{runtime.get("log", "notes")}".trim() }
+pub fn log_of<H: Host>(edit runtime: Runtime<H>) -> Text { "{runtime.get("log", "notes")}".trim() }
 
 // Makes a module's setup log `name`, and then run `rest`.
 pub fn set_logged_setup(edit built: ModuleBuilder, name: Str, rest: [Instruction] = []) {

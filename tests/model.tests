@@ -2,7 +2,8 @@
 // links: it recurses over the imports, and looks every name up again each time.
 
 import lazylink {
-  Error, Event, FunctionId, Instruction, Link, ModuleBuilder, Runtime, Uninitialized,
+  Error, Event, FunctionId, Host, HostCall, HostModule, Instruction, Link, ModuleBuilder, Runtime,
+  Uninitialized, Value,
 }
 import random { Rng }
 import ./helpers { is_same_way, log_of, runtime_of, set_logged_setup }
@@ -19,7 +20,14 @@ data Plan {
   work: List<Step>,
   callback: List<Step>,
   damage: Damage?,
+  is_host: Bool = false,  // Then both of its functions run an Errand.
 }
+
+// The host's module exports its two variables and its callback under these names.
+const host_names: List<Text> = ["x", "y", "z"]
+
+data Errand { requests: List<Request>, ending: Ending }
+type Ending = carries_on | passes_on | refuses
 
 type Damage = header | tables | setup | work | callback
 
@@ -46,6 +54,7 @@ type Request =
   | work(Int)
   | invoke(Int, Text)
   | link(Int, Text)
+  | store(Int, Text, Int)
   | read(Size)
   | call_held(Size)
 
@@ -64,6 +73,7 @@ data Found { route: List<Int>, variable: (Int, Size) }
 data Search { found: List<Found> = [], obstacles: List<Refusal> = [], visited: List<Int> = [] }
 
 type Model {
+  seed: u64,
   plans: List<Plan>,
   added: Set<Int> = Set(),
   begun: Set<Int> = Set(),
@@ -73,17 +83,18 @@ type Model {
   invocations: Set<(Int, Int)> = Set(),  // Which modules have called which others' callbacks.
   // The route of each import of another's callback that a module has used.
   callback_routes: Map<(Int, Int), Set<List<Int>>> = Map(),
-  links: List<(Int, Size)> = [],
+  links: List<Found> = [],
   held: List<Content> = [],
   log: List<Text> = [],
   trail: List<Visit> = [],  // Each import, forward and call that's in progress.
   last_chain: List<Visit> = [],
   setups_in_trail: Map<Int, Size> = Map(),
-  needs: List<Text> = [],     // Why each module was set up, since the last request began.
+  needs: List<Text> = [],     // Why each module was set up, since the last outermost request began.
   needed: Set<Text> = Set(),  // The work that the runtime has had a reason to do.
-  // No rule says which is reported when a search meets several missing or damaged modules. If this
-  // is one of them, the model chooses it.
-  preferred_obstacle: Text = "",
+  host_calls: List<Text> = [],
+  nesting: Size = 0,                 // How many of the host's functions are making a request.
+  reports: Deque<Report> = Deque(),  // The runtime's, for the requests that haven't ended here.
+  kinds: Set<Text> = Set(),
 }
 
 fn Model.add(edit self, module: Int) fails Refusal {
@@ -91,6 +102,10 @@ fn Model.add(edit self, module: Int) fails Refusal {
   if @plans[module].damage == :header { fail malformed("{module}") }
   @added.add(module)
   @values[(module, callback_variable)] = :callback(module)
+  if not @plans[module].is_host { return }
+  for variable in 0..2 { @values[(module, variable)] = :number(variable) }
+  @begun.add(module)
+  @finished.add(module)
 }
 
 fn malformed(what: Str) -> Refusal { Refusal { text: "malformed {what}" } }
@@ -176,6 +191,11 @@ const asked_for = "the host asked for it"
 
 fn Model.work(edit self, module: Int, argument: Content, user: Str?) fails Refusal {
   @initialize(module, why_named(user, module, "work"))
+  if @plans[module].is_host {
+    _ = @call_host(module, "work", [argument])
+    return
+  }
+
   if @plans[module].damage == :work { fail malformed("{module}.work") }
   @run(module, "work", @plans[module].work, argument)
 }
@@ -183,6 +203,7 @@ fn Model.work(edit self, module: Int, argument: Content, user: Str?) fails Refus
 fn Model.invoke(edit self, callee: Content, caller: Str) -> Int fails Refusal {
   :callback(module) = callee else fail Refusal { text: "uncallable {shown(callee)} in {caller}" }
   if @failures.get(module) is some(refusal) { fail refusal }
+  if @plans[module].is_host { return @call_host(module, host_names[callback_variable], []) }
   if @plans[module].damage == :callback { fail malformed("{module}.callback") }
   @run(module, "callback", @plans[module].callback)
   module
@@ -203,7 +224,8 @@ fn Model.use_import(edit self, importer: Int, function: Str, source: Int, name: 
   @values[variable]
 }
 
-fn variable_name(variable: Size) -> Text {
+fn Model.variable_name(self, module: Int, variable: Size) -> Text {
+  if @plans[module].is_host { return host_names[variable] }
   if variable == callback_variable { "callback" } else { "{variable}" }
 }
 
@@ -212,13 +234,21 @@ fn Model.link(edit self, module: Int, name: Str, user: Str?) -> Found fails Refu
   var search = Search {}
   @search(module, name, [], edit search)
   Search { found, obstacles, visited } = search
-  for other in visited { @needed.add("open {other}") }
-  if obstacles.first() is some(first) {
-    fail obstacles.first_where(each => each.text == @preferred_obstacle) else first
+  for other in visited {
+    if not @plans[other].is_host { @needed.add("open {other}") }
   }
 
-  sources =
-    Set.of(found.map(each => "{each.variable.0}.{variable_name(each.variable.1)}")).keys().sorted()
+  // No rule says which is reported when a search meets several missing or damaged modules. If the
+  // runtime's is one of them, the model chooses it.
+  if obstacles.first() is some(first) {
+    fail obstacles.first_where(each => each.text == @reports.first()?.answer) else first
+  }
+
+  sources = Set.of(
+    found.map(each => "{each.variable.0}.{@variable_name(each.variable.0, each.variable.1)}")
+  )
+    .keys()
+    .sorted()
   if sources.size > 1 { fail Refusal { text: "ambiguous {module}.{name} {sources}" } }
   nearest = found.min_by(each => each.route.size)
     else fail Refusal { text: "missing {module}.{name}" }
@@ -260,10 +290,51 @@ fn Model.search(self, module: Int, name: Str, asked: List<(Int, Text)>, edit sea
   }
 }
 
-// Every setup that was cut short has failed, and so has whoever imports a failed module.
-fn Model.spread(edit self, refusal: Refusal) {
+fn Model.store(edit self, module: Int, name: Str, number: Int) fails Refusal {
+  if not @added.has(module) { fail absent(module, "the host") }
+  variable = host_names.find(name) else panic("a request has one of these names")
+  if not @plans[module].is_host or variable == callback_variable {
+    fail Refusal { text: "unstorable {module}.{name}" }
+  }
+
+  @values[(module, variable)] = :number(number)
+}
+
+fn Model.read(self, link: Found) -> Content fails Refusal {
+  for module in link.route {
+    if @failures.get(module) is some(refusal) { fail refusal }
+  }
+
+  @values[link.variable]
+}
+
+// Returns the call's number.
+fn Model.call_host(edit self, module: Int, function: Str, arguments: [Content]) -> Int
+    fails Refusal {
+  @trail.push(Visit { module, is_callback: function != "work" })
+  number = @host_calls.size
+  @host_calls.push("{module}.{function} {arguments.map(argument => shown(argument))}")
+  errand = random_errand(@seed, number, @nesting, @plans.size)
+  for request in errand.requests {
+    @nesting += 1
+    refusal = @attempt(request)
+    @nesting -= 1
+    if refusal is some(passed_on) and errand.ending is :passes_on { fail passed_on }
+  }
+
+  if errand.ending is :refuses {
+    fail Refusal { text: "refused {number} in {module}.{function}" }
+  }
+
+  _ = @trail.pop()
+  number
+}
+
+// Every setup that the request began and cut short has failed, and so has whichever of those that
+// it began imports a failed module.
+fn Model.spread(edit self, refusal: Refusal, begun_earlier: Size) {
   for _ in @plans {
-    for module in @begun {
+    for module in @begun.keys()[begun_earlier..] {
       has_failed_import =
         @plans[module].imports.any(other => not @plans[other].is_late and @failures.has(other))
       if has_failed_import or not @finished.has(module) {
@@ -273,37 +344,55 @@ fn Model.spread(edit self, refusal: Refusal) {
   }
 }
 
-fn Model.answer(edit self, request: Request) -> Text {
-  @trail.clear()
-  @needs.clear()
-  {
-    match request {
-      :add(module) => @add(module)
-      :initialize(module) => @initialize(module, asked_for)
-      :work(module) => @work(module, :number(-1), none)
-      :get(module, name) => {
-        content = @get(module, name)
-        if content is :callback(_) { @held.push(content) }
-        return "value {shown(content)}"
-      }
-      :invoke(module, name) => return "returned {@invoke(@get(module, name), "{module}.{name}")}"
-      :link(module, name) => @links.push(@link(module, name, none).variable)
-      :read(at) => if at < @links.size { return "read {shown(@values[@links[at]])}" }
-      :call_held(at) => if at < @held.size { return "called {@invoke(@held[at], "")}" }
+fn Model.answer(edit self, request: Request) -> Text fails Refusal {
+  match request {
+    :add(module) => @add(module)
+    :initialize(module) => @initialize(module, asked_for)
+    :work(module) => @work(module, :number(-1), none)
+    :get(module, name) => {
+      content = @get(module, name)
+      if content is :callback(_) { @held.push(content) }
+      return "value {shown(content)}"
     }
-  } catch refusal {
-    @spread(refusal)
-    @last_chain = refusal.chain
-    return refusal.text
+    :invoke(module, name) => return "returned {@invoke(@get(module, name), "{module}.{name}")}"
+    :link(module, name) => @links.push(@link(module, name, none))
+    :store(module, name, number) => @store(module, name, number)
+    :read(at) => if at < @links.size { return "read {shown(@read(@links[at]))}" }
+    :call_held(at) => if at < @held.size { return "called {@invoke(@held[at], "")}" }
   }
 
   "done"
 }
 
+// Makes a request, and expects it to end as the runtime's did.
+fn Model.attempt(edit self, request: Request) -> Refusal? {
+  (trail_size, begun_earlier) = (@trail.size, @begun.size)
+  var refused: Refusal? = none
+  expected = @answer(request) catch refusal {
+    @spread(refusal, begun_earlier)
+    @trail.truncate(trail_size)
+    @last_chain = refusal.chain
+    refused = refusal
+    refusal.text
+  }
+
+  report = @reports.pop_front() else panic("the runtime's host made as many requests")
+  expect report.answer == expected
+  expect report.statuses == List.filled_by(@plans.size, module => @status(module))
+  if report.cycle is some(early) {
+    expect @is_cycle(early.cycle, early.variable.module)
+    expect @last_ways().any(way => is_same_way(early.cycle, way))
+  }
+
+  @kinds.add("{if @nesting > 0 { "inner-" } else { "" }}{expected.cut(' ').0}")
+  refused
+}
+
 fn Model.status(self, module: Int) -> Text {
   if not @added.has(module) { return "absent" }
   if @failures.get(module) is some(refusal) { return refusal.text }
-  if @finished.has(module) { "ready" } else { "dormant" }
+  if @finished.has(module) { return "ready" }
+  if @begun.has(module) { "unfinished" } else { "dormant" }
 }
 
 // The same programs and requests, for the runtime.
@@ -370,28 +459,85 @@ fn compile(
   code + [:int(1, module), if is_damaged { :jump(1000) } else { :ret(1) }]
 }
 
-type Host { runtime: Runtime, links: List<Link> = [], held: List<FunctionId> = [] }
+fn host_module() -> HostModule {
+  var module = HostModule()
+  for variable in 0..2 { module.variable(host_names[variable], :int(variable)) }
+  module.function(host_names[callback_variable], 0)
+  module.function("work", 1)
+  module
+}
 
-fn Host.answer(edit self, request: Request, plans: [Plan]) -> Text fails Error {
+// How a request ended.
+data Report { answer: Text, cycle: Uninitialized?, statuses: List<Text> }
+
+type Driver {
+  seed: u64,
+  plans: List<Plan>,
+  links: List<Link> = [],
+  held: List<FunctionId> = [],
+  calls: List<Text> = [],
+  nesting: Size = 0,
+  reports: Deque<Report> = Deque(),
+}
+
+Driver is Host {
+  fn answer(edit runtime: Runtime<Driver>, call: HostCall) -> Value fails Error {
+    number = runtime.host.calls.size
+    runtime.host.calls.push("{call.function} {call.arguments.map(argument => "{argument}")}")
+    errand = random_errand(runtime.host.seed, number, runtime.host.nesting, runtime.host.plans.size)
+    for request in errand.requests {
+      runtime.host.nesting += 1
+      error = attempt(edit runtime, request)
+      runtime.host.nesting -= 1
+      if error is some(passed_on) and errand.ending is :passes_on { fail passed_on }
+    }
+
+    if errand.ending is :refuses { fail call.refusal("{number}") }
+    :int(number)
+  }
+}
+
+fn attempt(edit runtime: Runtime<Driver>, request: Request) -> Error? {
+  var failure: Error? = none
+  answer = perform(edit runtime, request) catch error {
+    failure = error
+    describe(error)
+  }
+
+  cycle = if failure is some(:uninitialized(early)) { early } else { none }
+  statuses = List.filled_by(runtime.host.plans.size, module => status_of(runtime, module))
+  runtime.host.reports.push_back(Report { answer, cycle, statuses })
+  failure
+}
+
+fn perform(edit runtime: Runtime<Driver>, request: Request) -> Text fails Error {
   match request {
-    :add(module) => @runtime.add_bytes("{module}", build(module, plans[module]))
-    :initialize(module) => @runtime.initialize("{module}")
-    :work(module) => _ = @runtime.call("{module}", "work", [:int(-1)])
+    :add(module) if runtime.host.plans[module].is_host =>
+      runtime.add_host_module("{module}", host_module())
+    :add(module) => runtime.add_bytes("{module}", build(module, runtime.host.plans[module]))
+    :initialize(module) => runtime.initialize("{module}")
+    :work(module) => _ = runtime.call("{module}", "work", [:int(-1)])
     :get(module, name) => {
-      content = @runtime.get("{module}", name)
-      if content is :function(id) { @held.push(id) }
+      content = runtime.get("{module}", name)
+      if content is :function(id) { runtime.host.held.push(id) }
       return "value {content}"
     }
-    :invoke(module, name) => return "returned {@runtime.call("{module}", name)}"
-    :link(module, name) => @links.push(@runtime.link("{module}", name))
-    :read(at) => if at < @links.size { return "read {@runtime.read(@links[at])}" }
-    :call_held(at) => if at < @held.size { return "called {@runtime.call_function(@held[at])}" }
+    :invoke(module, name) => return "returned {runtime.call("{module}", name)}"
+    :link(module, name) => {
+      link = runtime.link("{module}", name)
+      runtime.host.links.push(link)
+    }
+    :store(module, name, number) => runtime.store("{module}", name, :int(number))
+    :read(at) => if runtime.host.links.get(at) is some(link) { return "read {runtime.read(link)}" }
+    :call_held(at) => if runtime.host.held.get(at) is some(id) {
+      return "called {runtime.call_function(id)}"
+    }
   }
 
   "done"
 }
 
-fn status_of(runtime: Runtime, module: Int) -> Text {
+fn status_of(runtime: Runtime<Driver>, module: Int) -> Text {
   match runtime.status("{module}") else return "absent" {
     :dormant => "dormant"
     :waiting | :running => "unfinished"
@@ -400,7 +546,7 @@ fn status_of(runtime: Runtime, module: Int) -> Text {
   }
 }
 
-// Each step has to be an import, or a call of a function that only came as a value.
+// Each step has to be an import, a call of a function that only came as a value, or the host's.
 fn Model.is_cycle(self, cycle: [Text], owner: Str) -> Bool {
   modules = cycle.map(name => name.to_int() else panic("modules are numbered"))
   cycle.size >= 2
@@ -409,6 +555,7 @@ fn Model.is_cycle(self, cycle: [Text], owner: Str) -> Bool {
     and every at in 1..modules.size {
       step = (modules[at - 1], modules[at])
       @plans[step.0].imports.has(step.1)
+        or @plans[step.0].is_host
         or (@invocations.has(step) and (step.0 == step.1 or not @callback_routes.has(step)))
     }
 }
@@ -447,6 +594,8 @@ fn describe(error: Error) -> Text {
   match error {
     :fault(at) if at.fault is :thrown(_) => "thrown {at.function}"
     :fault(at) if at.fault is :not_a_function(callee) => "uncallable {callee} in {at.function}"
+    :fault(at) if at.fault is :refused(why) => "refused {why} in {at.function}"
+    :not_a_host_variable(target) => "unstorable {target}"
     :ambiguous(clash) => "ambiguous {clash.wanted} {clash.sources.map(each => "{each}").sorted()}"
     :missing_export(wanted) => "missing {wanted}"
     :unset(variable) => "unset {variable}"
@@ -530,59 +679,104 @@ fn random_request(edit rng: Rng, module_count: Size) -> Request {
   }
 }
 
+fn random_request_with_host(edit rng: Rng, module_count: Size) -> Request {
+  if rng.below(10) > 0 { return random_request(edit rng, module_count) }
+  :store(rng.below(2) * rng.below(module_count), random_name(edit rng), rng.below(1000))
+}
+
+// Makes module 0 the host's, and has about half of the others call it.
+fn add_host(edit rng: Rng, edit plans: List<Plan>) {
+  plans[0] = Plan {
+    is_late: false,
+    imports: [],
+    forwards_all: [],
+    exports: List.filled_by(3, variable => (copy host_names[variable], Source.own(variable))),
+    setup: [],
+    work: [],
+    callback: [],
+    damage: none,
+    is_host: true,
+  }
+
+  for edit plan in plans[1..] {
+    if rng.below(3) == 0 { continue }
+    plan.imports.push_unique(0)
+    if rng.below(4) > 0 { plan.setup.insert(rng.below(plan.setup.size + 1), :call(0)) }
+    if rng.below(4) == 0 { plan.work.insert(rng.below(plan.work.size + 1), :call(0)) }
+  }
+}
+
+// What the host does for the call that has this number. It stops a recursion by doing nothing.
+fn random_errand(seed: u64, number: Int, nesting: Size, module_count: Size) -> Errand {
+  var rng = random.new(seed *% 1_000_003 +% u64(number))
+  count = if nesting < 3 { rng.below(5) } else { 0 }
+  Errand {
+    requests: List.filled_by(count, _ => random_request_with_host(edit rng, module_count)),
+    ending: match rng.below(10) {
+      0 => :refuses
+      1..=2 => :passes_on
+      else => :carries_on
+    },
+  }
+}
+
 // Returns the first word of each answer.
-fn compare(seed: u64) -> List<Text> {
+fn compare(seed: u64, has_host: Bool = false) -> Set<Text> {
   var rng = random.new(seed)
-  module_count = 1 + rng.below(7)
+  module_count = 1 + rng.below(7) + Int(has_host)
   (has_damage, has_gaps) = (rng.below(3) == 0, rng.below(3) == 0)
-  plans =
+  var plans =
     List.filled_by(module_count, module => random_plan(edit rng, module, module_count, has_damage))
-  var model = Model { plans }, host = Host { runtime: runtime_of([]) }
-  for name in empty_modules { host.runtime.add(name, ModuleBuilder()) }
+  if has_host { add_host(edit rng, edit plans) }
+  var model = Model { seed, plans }, runtime = runtime_of([], Driver { seed, plans })
+  for name in empty_modules { runtime.add(name, ModuleBuilder()) }
   var requests = List.filled_by(module_count, module => Request.add(module))
   if has_gaps { requests.retain(_ => rng.below(4) > 0) }
-  for _ in 0..60 { requests.push(random_request(edit rng, module_count)) }
-
-  requests.map(request => {
-    var cycle: Uninitialized? = none
-    actual = host.answer(request, plans) catch error {
-      if error is :uninitialized(early) { cycle = early }
-      describe(error)
+  if has_host {
+    for _ in 0..20 {
+      requests.push(random_request_with_host(edit rng, module_count))
     }
+  } else {
+    for _ in 0..60 { requests.push(random_request(edit rng, module_count)) }
+  }
 
-    model.preferred_obstacle = actual
-    expected = model.answer(request)
-    expect actual == expected
-    if cycle is some(early) {
-      expect model.is_cycle(early.cycle, early.variable.module)
-      expect model.last_ways().any(way => is_same_way(early.cycle, way))
-    }
+  for request in requests {
+    _ = attempt(edit runtime, request)
+    model.reports = replace(edit runtime.host.reports, Deque())
+    model.needs.clear()
+    _ = model.attempt(request)
+    expect model.reports.is_empty() and runtime.host.calls == model.host_calls
 
     var needs = List<Text>()
-    for event in host.runtime.take_trace() {
+    for event in runtime.take_trace() {
       if work_of(event) is some(work) { expect model.needed.has(work) }
       if event is :needed(need) and need.module.to_int() is not none { needs.push("{event}") }
     }
 
     expect needs == model.needs
 
-    for module in 0..module_count {
-      expect status_of(host.runtime, module) == model.status(module)
-    }
-
-    log = log_of(edit host.runtime)
+    log = log_of(edit runtime)
     expect log == model.log.join(" ")
     expect Set.of(log.words().list()).size == log.words().count()  // No setup ran twice.
-    "{expected.cut(' ').0}"
-  })
+  }
+
+  model.kinds
 }
 
-test "the runtime agrees with the model" (seed: u64) { _ = compare(seed) }
+test "the runtime agrees with the model" (seed: u64, has_host: Bool) { _ = compare(seed, has_host) }
 
 test "the runtime agrees with the model on 10,000 programs, which give every kind of answer" {
   set_time_limit(120s)
   var kinds = Set<Text>()
-  for seed in 0..10_000 { kinds.extend(compare(u64(seed))) }
+  for seed in 0..10_000 { kinds.add_all(compare(u64(seed))) }
   expect kinds.keys().sorted().join(" ")
     == "absent ambiguous called done duplicate malformed missing read returned thrown uncallable uninitialized unset value"
+}
+
+test "it agrees on 10,000 with a host that calls back, and is given every kind of answer too" {
+  set_time_limit(120s)
+  var kinds = Set<Text>()
+  for seed in 0..10_000 { kinds.add_all(compare(u64(seed), has_host: true)) }
+  every_kind = "absent ambiguous called done duplicate malformed missing read refused returned thrown uncallable uninitialized unset unstorable value"
+  expect kinds == Set.of(every_kind.words().list().flat_map(kind => ["{kind}", "inner-{kind}"]))
 }

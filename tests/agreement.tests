@@ -1,18 +1,146 @@
 // Runs random programs on the runtime and on the plain one in plain/. Every answer, error and
 // event has to be the same, even when modules are damaged, missing or added late.
 
-import lazylink { Error, Link, ModuleBuilder, Runtime, Value }
+import lazylink {
+  Error, FunctionId, Host, HostCall, HostModule, Link, ModuleBuilder, Runtime, Value,
+}
 import random { Rng }
 import ./limits
 import ./plain/image { Image }
 import ./plain/runtime as plain
-import ./programs { export_name, module_name, random_exporter }
+import ./programs { Shape, export_name, module_name, random_exporter }
 
 type Pair {
-  real: Runtime,
+  real: Runtime<Server>,
   plain: plain.Runtime,
   links: List<(Link, plain.Link)> = [],  // Every one that the host has been given.
   kinds: Set<Text> = Set(),
+}
+
+fn Pair.new(
+  max_registers: Size = plain.default_max_registers,
+  seed: u64 = 0,
+  shape: Shape = Shape { module_count: 1, name_count: 1, is_tree: false },
+) -> Pair {
+  Pair {
+    real: Runtime(max_registers, host: Server { seed, shape }),
+    plain: plain.Runtime(max_registers, answer_plainly(_, _, seed, shape)),
+  }
+}
+
+// The host's code, which is the same for both. It notes each call, and how each request ended.
+
+data Server { seed: u64, shape: Shape, notes: List<Text> = [] }
+
+type Request =
+  | initialize(Text)
+  | get(Text, Text)
+  | call(Text, Text, Value)
+  | store(Text, Text, Value)
+  | call_function(FunctionId)
+
+// Each request is given the last one's answer. After 500 notes it makes none, so that it ends.
+fn serve(
+  call: HostCall,
+  seed: u64,
+  shape: Shape,
+  note_count: Size,
+  perform: fn(Request) -> Value fails Error,
+) -> Value fails Error {
+  var rng = random.new(seed *% 1_000_003 +% u64(note_count)), answer = call.arguments[0]
+  for _ in 0..if note_count < 500 { rng.below(4) } else { 0 } {
+    number = rng.below(shape.name_count)
+    (module, name) = (module_name(random_exporter(edit rng, number, shape)), export_name(number))
+    request: Request = match rng.below(6) {
+      0 => :initialize(module)
+      1 => :get(module, name)
+      2 => :store(module, name, answer)
+      3 if answer is :function(function) => :call_function(function)
+      else => :call(module, name, answer)
+    }
+
+    answer = perform(request) catch error {
+      if rng.below(8) == 0 { fail error }
+      :int(0)
+    }
+  }
+
+  if rng.below(30) == 0 { fail call.refusal("no") }
+  answer
+}
+
+fn note_of(call: HostCall) -> Text { "{call.function}({call.arguments[0]})" }
+
+Server is Host {
+  fn answer(edit runtime: Runtime<Server>, call: HostCall) -> Value fails Error {
+    runtime.host.notes.push(note_of(call))
+    (seed, shape, count) = (runtime.host.seed, runtime.host.shape, runtime.host.notes.size)
+    serve(call, seed, shape, count, request => {
+      answer = perform(edit runtime, request) catch error {
+        runtime.host.notes.push("{error}")
+        fail error
+      }
+
+      runtime.host.notes.push("{answer}")
+      answer
+    })
+  }
+}
+
+fn perform(edit runtime: Runtime<Server>, request: Request) -> Value fails Error {
+  match request {
+    :initialize(module) => runtime.initialize(module)
+    :store(module, name, given) => runtime.store(module, name, given)
+    :get(module, name) => return runtime.get(module, name)
+    :call(module, name, given) => return runtime.call(module, name, [given])
+    :call_function(function) => return runtime.call_function(function, [:int(2)])
+  }
+
+  :nil
+}
+
+fn answer_plainly(edit runtime: plain.Runtime, call: HostCall, seed: u64, shape: Shape) -> Value
+    fails Error {
+  runtime.notes.push(note_of(call))
+  count = runtime.notes.size
+  serve(call, seed, shape, count, request => {
+    answer = perform_plainly(edit runtime, request) catch error {
+      runtime.notes.push("{error}")
+      fail error
+    }
+
+    runtime.notes.push("{answer}")
+    answer
+  })
+}
+
+fn perform_plainly(edit runtime: plain.Runtime, request: Request) -> Value fails Error {
+  match request {
+    :initialize(module) => runtime.initialize(module)
+    :store(module, name, given) => runtime.store(module, name, given)
+    :get(module, name) => return runtime.get(module, name)
+    :call(module, name, given) => return runtime.call(module, name, [given])
+    :call_function(function) => return runtime.call_function(function, [:int(2)])
+  }
+
+  :nil
+}
+
+// Adds a host module, in which each of these names is a variable or a function.
+fn Pair.add_host_module(edit self, module: Str, names: [Text], is_function: fn() -> Bool) {
+  var built = HostModule(), variables = List<(Text, Value)>(), functions = List<(Text, u8)>()
+  for number, name in names {
+    if is_function() {
+      built.function(name, 1)
+      functions.push((name, 1))
+    } else {
+      built.variable(name, :int(number))
+      variables.push((name, :int(number)))
+    }
+  }
+
+  @real.add_host_module(module, built)
+  @plain.add_host_module(module, variables, functions)
 }
 
 // The two number their functions differently, so their answers are compared as text.
@@ -121,6 +249,7 @@ fn status_text(status: lazylink.Status) -> Text {
 }
 
 fn Pair.compare_traces(edit self) {
+  expect @real.host.notes == @plain.notes
   expect @real.take_trace().map(event => "{event}") == @plain.take_trace().map(event => "{event}")
 }
 
@@ -154,13 +283,26 @@ fn damaged(edit rng: Rng, bytes: [u8]) -> List<u8> {
 }
 
 // Returns the kinds of answer that were given.
-fn compare(seed: u64) -> Set<Text> {
+fn compare(seed: u64, calls_host: Bool = false) -> Set<Text> {
   var rng = random.new(seed)
-  shape = programs.random_shape(edit rng)
+  shape = Shape { ..programs.random_shape(edit rng), calls_host }
   max_registers = 200 + rng.below(400)
-  var pair = Pair { real: Runtime(max_registers), plain: plain.Runtime(max_registers) }
+  var pair = Pair(max_registers, seed, shape)
   is_flawed = rng.below(3) == 0
+  if calls_host { pair.add_host_module("sys", ["serve"], () => true) }
   for module in 0..shape.module_count {
+    if calls_host and rng.below(5) == 0 {
+      numbers = List
+        .filled_by(shape.name_count, name => name)
+        .filter(name => name % shape.module_count == module)
+      pair.add_host_module(
+        module_name(module),
+        numbers.map(name => export_name(name)),
+        () => rng.below(2) == 0,
+      )
+      continue
+    }
+
     bytes = programs.random_module(edit rng, module, shape)
     match if is_flawed { rng.below(shape.module_count + 1) } else { -1 } {
       0 => {}
@@ -183,7 +325,9 @@ fn compare(seed: u64) -> Set<Text> {
   pair.kinds
 }
 
-test "the runtime agrees with the plain one" (seed: u64) { _ = compare(seed) }
+test "the runtime agrees with the plain one" (seed: u64, calls_host: Bool) {
+  _ = compare(seed, calls_host)
+}
 
 test "the runtime agrees with the plain one on 2,000 programs, which give every kind of answer" {
   set_time_limit(120s)
@@ -193,11 +337,19 @@ test "the runtime agrees with the plain one on 2,000 programs, which give every 
     == "ambiguous duplicate fault foreign_function malformed missing_export missing_module stack_full text uninitialized unset value"
 }
 
+test "the runtime agrees with the plain one on 2,000 programs that call the host" {
+  set_time_limit(120s)
+  var kinds = Set<Text>()
+  for seed in 0..2000 { kinds.add_all(compare(u64(seed), calls_host: true)) }
+  expect kinds.keys().sorted().join(" ")
+    == "ambiguous duplicate fault foreign_function malformed missing_export missing_module not_a_host_variable stack_full text uninitialized unset value"
+}
+
 // Returns the program's aims, each with the kinds of answer that a request for it was given.
 fn compare_at_limits(seed: u64) -> Set<Text> {
   var rng = random.new(seed), reached = Set<Text>()
   program = limits.random_program(edit rng)
-  var pair = Pair { real: Runtime(), plain: plain.Runtime() }
+  var pair = Pair()
   for (name, bytes) in program.modules { pair.add(name, bytes) }
   for _ in 0..60 {
     probe = program.probes[rng.below(program.probes.size)]
@@ -244,7 +396,7 @@ fn tangled_module(edit rng: Rng, module_count: Size, name_count: Size) -> List<u
 }
 
 fn compare_in_tangle(seed: u64) {
-  var rng = random.new(seed), pair = Pair { real: Runtime(), plain: plain.Runtime() }
+  var rng = random.new(seed), pair = Pair()
   (module_count, name_count) = (2 + rng.below(40), 1 + rng.below(40))
   var entry = ModuleBuilder(:late)
   for _ in 0..2 + rng.below(12) { entry.forward_all("{rng.below(module_count)}") }

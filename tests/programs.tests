@@ -6,7 +6,7 @@ import random { Rng }
 // Module number m is called `module_name(m)`, and has as many variables as functions.
 const member_count = 3
 
-pub data Shape { module_count: Size, name_count: Size, is_tree: Bool }
+pub data Shape { module_count: Size, name_count: Size, is_tree: Bool, calls_host: Bool = false }
 
 pub fn random_shape(edit rng: Rng) -> Shape {
   module_count = 1 + rng.below(if rng.below(2) == 0 { 6 } else { 30 })
@@ -45,6 +45,7 @@ pub fn random_module(edit rng: Rng, module: Int, shape: Shape) -> List<u8> {
     )
   }
 
+  if shape.calls_host { symbols.push(built.import_name("sys", "serve")) }
   for name in 0..shape.name_count {
     is_home = name % shape.module_count == module
     while rng.below(shape.module_count * 12) == 0 or is_home and rng.below(20) == 0 {
@@ -60,7 +61,7 @@ pub fn random_module(edit rng: Rng, module: Int, shape: Shape) -> List<u8> {
     built.define(:function(index), 1, random_code(edit rng, symbols))
   }
 
-  built.set_setup(random_setup(edit rng, symbols))
+  built.set_setup(random_setup(edit rng, symbols, shape))
   built.to_bytes()
 }
 
@@ -72,12 +73,17 @@ pub fn random_exporter(edit rng: Rng, name: Int, shape: Shape) -> Int {
   module
 }
 
-fn random_setup(edit rng: Rng, symbols: [Symbol]) -> List<Instruction> {
+// If it calls the host, that's by the last symbol.
+fn random_setup(edit rng: Rng, symbols: [Symbol], shape: Shape) -> List<Instruction> {
   var code = List<Instruction>()
   for index in 0..member_count {
     if rng.below(12) == 0 { code.extend([:load(0, symbols[rng.below(symbols.size)])]) }
     if rng.below(60) == 0 {
       code.extend([:int(1, 2), :load(0, :function(index)), :call(0, 0, 1)])
+    }
+
+    if shape.calls_host and rng.below(4) == 0 {
+      code.extend([:load(1, :function(index)), :load(0, symbols[symbols.size - 1]), :call(0, 0, 1)])
     }
 
     if rng.below(10) > 0 {

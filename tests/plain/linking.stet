@@ -27,8 +27,8 @@ fn Runtime.link_import(edit self, importer: ModuleId, index: Size) fails Error {
   }
 }
 
-fn Runtime.undo_provisional_links(edit self) {
-  while @provisional.pop() is some(link) {
+fn Runtime.undo_provisional_links(edit self, kept: Size) {
+  while @provisional.size > kept and @provisional.pop() is some(link) {
     @modules[link.importer].links[link.index] = none
     @machine.unlink(link.patch)
   }

@@ -33,6 +33,7 @@ type Op =
   | call(Register, Register, u8)
   | ret(Register)
   | throw(Register)
+  | call_host(u8)  // With that many of the first registers. The answer goes to register 0.
 
 // Where a module's variables and functions begin in the machine's tables.
 pub data Bases { origin: Origin, slot: Size, function: Size }
@@ -45,7 +46,12 @@ pub fn Bases.function_id(self, index: Size) -> FunctionId {
 pub type Place = slot(Size) | function(FunctionId)
 
 // Why `run` stopped. An import or a slot belongs to the module of the innermost call.
-pub type Stop = returned(Value) | needs_code(FunctionId) | needs_link(Size) | empty_slot(Size)
+pub type Stop =
+  | returned(Value)
+  | needs_code(FunctionId)
+  | needs_link(Size)
+  | empty_slot(Size)
+  | needs_host(List<Value>)
 
 // What it takes to undo a link.
 pub type Patch { position: Size, original: Op }
@@ -106,6 +112,20 @@ pub fn Machine.install(edit self, function: FunctionId, body: Body, bases: Bases
   }
 }
 
+pub fn Machine.install_host(edit self, function: FunctionId, arity: u8) {
+  @entries[value.index_of(function)] = Entry { start: @ops.size, frame_size: max(arity, 1), arity }
+  @ops.extend([:call_host(arity), :ret(0)])
+}
+
+// Goes on from `needs_host`.
+pub fn Machine.answer(edit self, answer: Value) {
+  edit frame = @frames[@frames.size - 1]
+  @registers[frame.base] = answer
+  frame.position += 1
+}
+
+pub fn Machine.store(edit self, slot: Size, given: Value) { @slots[slot] = given }
+
 // Makes each later call of the function stop with `needs_code`.
 pub fn Machine.uninstall(edit self, function: FunctionId) {
   @entries[value.index_of(function)] = none
@@ -131,7 +151,7 @@ pub fn Machine.depth(self) -> Size { @frames.size }
 // The function of a call in progress, where the outermost is at depth 0.
 pub fn Machine.function_at(self, depth: Int) -> FunctionId { @frames[depth].function }
 
-pub fn Machine.abandon_calls(edit self) { @frames.clear() }
+pub fn Machine.abandon_calls(edit self, kept: Size) { @frames.truncate(kept) }
 
 // Starts a call on top of any that are stopped. `run` stops again when this one returns.
 pub fn Machine.enter(edit self, function: FunctionId, arguments: [Value]) fails Fault {
@@ -196,6 +216,7 @@ pub fn Machine.run(edit self) -> Stop fails Fault {
       }
       :load_import(_, index) => return :needs_link(index)
       :load(_, slot) => return :empty_slot(slot)
+      :call_host(count) => return :needs_host(copy @registers[base..base + count])
       else => panic("run_frame runs every other instruction")
     }
   }
@@ -240,7 +261,7 @@ inline fn run_frame(
       :jump_if(flag, target) => if is_true(registers[flag]) { next = target }
       :jump_unless(flag, target) => if not is_true(registers[flag]) { next = target }
       :throw(source) => fail :thrown(registers[source])
-      :call(_, _, _) | :ret(_) | :load_import(_, _) => return position
+      :call(_, _, _) | :ret(_) | :load_import(_, _) | :call_host(_) => return position
     }
   }
 }

@@ -1,7 +1,7 @@
 // The runtime as it was before it was tuned. tests/agreement.tests compares the real one with it,
 // so keep this folder simple, and change it only when a rule changes.
 
-part setups, linking, resolving, cycles
+part setups, linking, resolving, cycles, hosting
 
 import ../../format/builder { ModuleBuilder }
 import ./image { Image }
@@ -10,6 +10,7 @@ import ../../engine/errors {
   Ambiguous, Error, FaultAt, Malformed, Member, MissingModule, Uninitialized,
 }
 import ../../engine/events { Event, Failure, FirstCall, Import, Linking, Need, Reason, Use }
+import ../../engine/host { HostCall }
 import ../../engine/lifecycle { Lifecycle, Status }
 import ./machine { Bases, Machine, Patch, Place }
 import ../../engine/value { Fault, FunctionId, Origin, Value }
@@ -23,6 +24,7 @@ type Module {
   name: Text,
   image: Image,
   is_open: Bool = false,
+  is_host: Bool = false,
   bases: Bases = Bases { origin: 0, slot: 0, function: 0 },  // Set when the module is opened.
   links: List<Place?> = [],  // Where each import leads, once it's been used.
   used: List<Resolution?> = [],  // How each got there. This stays if the link is undone.
@@ -37,17 +39,23 @@ pub unique type Runtime {
   modules: List<Module> = [],
   ids: Map<Text, ModuleId> = Map(),
   owners: List<ModuleId> = [],  // Each function's module, by FunctionId.
-  pending: List<Pending> = [],  // Outermost first. It's empty between the host's calls.
+  pending: List<Pending> = [],  // Outermost first.
   provisional: List<ProvisionalLink> = [],
   events: List<Event> = [],
+  host: fn(edit Runtime, HostCall) -> Value fails Error,
+  host_calls: Size = 0,
+  pub notes: List<Text> = [],  // For the host's code.
 }
 
 // The host's direct reference to an export. Only the runtime that made it will read it.
-pub type Link { origin: Origin, place: Place }
+pub type Link { origin: Origin, place: Place, route: List<ModuleId> }
 
 // `max_registers` limits the registers of all the calls that are in progress at once.
-pub fn Runtime.new(max_registers: Size = default_max_registers) -> Runtime {
-  Runtime { machine: Machine(max_registers) }
+pub fn Runtime.new(
+  max_registers: Size = default_max_registers,
+  take host: fn(edit Runtime, HostCall) -> Value fails Error = no_host,
+) -> Runtime {
+  Runtime { machine: Machine(max_registers), host }
 }
 
 pub fn Runtime.add(edit self, name: Str, built: ModuleBuilder) fails Error {
@@ -67,10 +75,10 @@ pub fn Runtime.add_bytes(edit self, name: Str, take bytes: List<u8>) fails Error
 
 // Sets a module up, after the modules that it imports, unless that's been done.
 pub fn Runtime.initialize(edit self, module: Str) fails Error {
-  if not @demand(@find(module, none), :host) { _ = @run() }
+  if not @demand(@find(module, none), :host) { _ = @run(@machine.depth(), @pending.size - 1) }
 }
 
-// Returns none if there's no such module. The host never sees one that's waiting or running.
+// Returns none if there's no such module.
 pub fn Runtime.status(self, module: Str) -> Status? {
   @modules[try @ids.get(module)].lifecycle.status
 }
@@ -86,16 +94,20 @@ pub fn Runtime.link(edit self, module: Str, name: Str) -> Link fails Error {
   source = @find(module, none)
   loop {
     if @usable_binding(source, name, :host) is some(found) {
-      return Link { origin: @machine.origin, place: found.binding.place }
+      return Link { origin: @machine.origin, place: found.binding.place, route: found.route }
     }
 
-    _ = @run()
+    _ = @run(@machine.depth(), @pending.size - 1)
   }
 }
 
 // Returns a linked export's current value, with no lookup.
 pub fn Runtime.read(self, link: Link) -> Value fails Error {
   if link.origin != @machine.origin { fail :foreign_link }
+  for id in link.route {
+    if @modules[id].lifecycle.status is :failed(error) { fail error.value }
+  }
+
   @machine.read(link.place) else panic("a Link is only made to a slot that has a value")
 }
 
@@ -112,39 +124,41 @@ pub fn Runtime.call(edit self, module: Str, name: Str, arguments: [Value] = []) 
 // Calls a function that this runtime returned, with no lookup.
 pub fn Runtime.call_function(edit self, function: FunctionId, arguments: [Value] = []) -> Value
     fails Error {
-  for given in [Value.function(function)] + arguments {
-    if given is :function(id) and value.origin_of(id) != @machine.origin { fail :foreign_function }
-  }
-
+  for given in [Value.function(function)] + arguments { @refuse_foreign(given) }
   @enter(function, arguments)
-  @run()
+  @run(@machine.depth() - 1, @pending.size)
+}
+
+fn Runtime.refuse_foreign(self, given: Value) fails Error {
+  if given is :function(id) and value.origin_of(id) != @machine.origin { fail :foreign_function }
 }
 
 // Returns what has happened since the last call of this, oldest first.
 pub fn Runtime.take_trace(edit self) -> List<Event> { replace(edit @events, []) }
 
-// Bytecode can't catch an error, so one ends everything that's in progress.
-fn Runtime.run(edit self) -> Value fails Error {
-  @run_to_end() catch error {
-    @machine.abandon_calls()
-    @fail_pending(error)
-    @undo_provisional_links()
+// Bytecode can't catch an error, so one ends all but the calls and setups from before the request.
+fn Runtime.run(edit self, calls: Size, setups: Size) -> Value fails Error {
+  @run_to_end(calls, setups) catch error {
+    @machine.abandon_calls(calls)
+    if @pending.size > setups { @undo_provisional_links(@pending[setups].earlier_links) }
+    @fail_pending(error, setups)
     fail error
   }
 }
 
-// Runs until no setup is pending and no call is in progress.
-fn Runtime.run_to_end(edit self) -> Value fails Error {
+// Runs until only this many calls are in progress and setups are pending.
+fn Runtime.run_to_end(edit self, calls: Size, setups: Size) -> Value fails Error {
   loop {
     while @is_walking_imports() { @walk_imports() }
     stop = @machine.run() catch fault { fail @fault_in(@running_function(), fault) }
     match stop {
       :returned(answer) => {
-        if @pending.pop() is some(finished) { @finish_setup(finished) }
-        if @pending.is_empty() and @machine.depth() == 0 { return answer }
+        if @pending.size > setups and @pending.pop() is some(finished) { @finish_setup(finished) }
+        if @pending.size == setups and @machine.depth() == calls { return answer }
       }
       :needs_code(function) => @decode(function)
       :needs_link(index) => @link_import(@running_module(), index)
+      :needs_host(arguments) => @call_host(arguments)
       :empty_slot(slot) => fail @empty_slot_error([@running_module()], slot)
     }
   }
@@ -171,7 +185,7 @@ fn Runtime.open(edit self, id: ModuleId) fails Error {
   module.used = List.filled(module.image.tables.imports.size, none)
   module.is_open = true
   @owners.grow_by(function_count, id)
-  @events.push(:opened(module.name))
+  if not module.is_host { @events.push(:opened(module.name)) }
 }
 
 fn Runtime.enter(edit self, function: FunctionId, arguments: [Value]) fails Error {
@@ -190,7 +204,8 @@ fn Runtime.decode(edit self, function: FunctionId) fails Error {
 
   @machine.install(function, body, module.bases)
   if index != module.image.setup_index() {
-    caller = if @machine.depth() > 0 { @function_member(@running_function()) } else { none }
+    is_from_script = @machine.depth() > 0 and not @modules[@running_module()].is_host
+    caller = if is_from_script { @function_member(@running_function()) } else { none }
     @events.push(:decoded(FirstCall { function: @function_member(function), caller }))
   }
 }

@@ -10,6 +10,7 @@ part of runtime
 data Pending {
   module: ModuleId,
   call_depth: Size,      // How many calls were in progress when it was demanded.
+  earlier_links: Size,   // And how many links were provisional.
   visited: Size = 0,     // How many of its dependencies have been visited.
   route: Route? = none,  // Set if it was demanded because a name passes through it.
 }
@@ -25,7 +26,12 @@ fn Runtime.demand(edit self, id: ModuleId, reason: Reason) -> Bool fails Error {
     :failed(error) => fail error.value
     :dormant => {
       @modules[id].lifecycle.wait_for_imports()
-      @pending.push(Pending { module: id, call_depth: @machine.depth() })
+      @pending.push(Pending {
+        module: id,
+        call_depth: @machine.depth(),
+        earlier_links: @provisional.size,
+      })
+
       @events.push(:needed(Need { module: @modules[id].name, reason }))
       false
     }
@@ -97,12 +103,11 @@ fn Runtime.finish_setup(edit self, take finished: Pending) fails Error {
   if finished.route.take() is some(route) { _ = @demand_route(route) }
 }
 
-// Gives the error to each pending module, and to each module that imports a failed one. Such an
-// importer can have finished already, if the two are in a cycle.
-fn Runtime.fail_pending(edit self, error: Error) {
+// Gives the error to each pending module after the first `kept`, and to each module that imports a
+// failed one. Such an importer can have finished already, if the two are in a cycle.
+fn Runtime.fail_pending(edit self, error: Error, kept: Size) {
   shared_error = Frozen.of(error)
-  var failing = @pending.map(pending => pending.module)
-  @pending.clear()
+  var failing = @pending.split_off(kept).map(pending => pending.module)
   while failing.pop() is some(id) {
     edit module = @modules[id]
     if not module.lifecycle.mark_failed(shared_error) { continue }

@@ -242,7 +242,18 @@ pub fn Machine.finish_load(edit self, given: Value) {
   frame.position += 8
 }
 
-pub fn Machine.abandon_calls(edit self, kept: Size) { @frames.truncate(kept) }
+pub fn Machine.abandon_calls(edit self, kept: Size) {
+  proof tops_rise(@frames, kept)
+  @frames.truncate(kept)
+}
+
+proof fn tops_rise(frames: [Frame], kept: Size) {
+  require every depth in 1..frames.size { frames[depth - 1].top <= frames[depth].top }
+  claim if 0 < kept <= frames.size { frames[kept - 1].top <= top_of(frames) }
+  decreases frames.size - kept
+
+  if kept < frames.size { tops_rise(frames, kept + 1) }
+}
 
 // Starts a call on top of any that are stopped. `run` stops again when this one returns.
 pub fn Machine.enter(edit self, function: FunctionNumber, arguments: [Value]) fails Fault {

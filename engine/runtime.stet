@@ -148,7 +148,7 @@ pub fn Runtime.start_call(edit self, function: FunctionId, arguments: [Value]) f
     fails :foreign_function and identical(self, old self)
   }
 
-  claim before Runtime.record_need(_, _, cause) { cause is not :host }
+  claim Runtime.record_need never called
 
   if @machine.is_foreign(:function(function))
       or arguments.any(argument => @machine.is_foreign(argument)) {
@@ -166,7 +166,7 @@ pub fn Runtime.run(edit self) -> Progress fails Error {
   claim before Runtime.record_need(_, _, cause) { cause is not :host }
 
   // The error that the modules keep is the one that this caller gets.
-  claim if fails error { Runtime.fail_pending(_, error) called }
+  claim if fails error { Runtime.abandon_request(_, error) called }
 
   @run_to_end() catch error {
     @abandon_request(error)
@@ -176,6 +176,10 @@ pub fn Runtime.run(edit self) -> Progress fails Error {
 
 // Bytecode can't catch an error, so one ends everything that the request has in progress.
 fn Runtime.abandon_request(edit self, error: Error) {
+  claim if old @pending.size > (old self).outer().pending {
+    Runtime.fail_pending(_, error, (old self).outer().pending) called
+  }
+
   outer = @outer()
   @machine.abandon_calls(outer.calls)
   Pending { first_link, .. } = @pending.get(outer.pending) else return

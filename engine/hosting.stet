@@ -12,6 +12,13 @@ data Outer { calls: Size = 0, pending: Size = 0 }
 inline fn Runtime.outer(self) -> Outer { @host_calls.last() else Outer {} }
 
 pub fn Runtime.add_host_module(edit self, name: Str, module: HostModule) fails Error {
+  claim if succeeds {
+    @modules.size == old @modules.size + 1
+      and @modules.last() is some(added)
+      and added.lifecycle.status is :ready
+      and identical(@trace, old @trace)
+  }
+
   first_values = host.first_values(module)
   if first_values.any(first => @machine.is_foreign(first)) { fail :foreign_function }
   @add_bytes(name, host.to_bytes(module))
@@ -23,6 +30,16 @@ pub fn Runtime.add_host_module(edit self, name: Str, module: HostModule) fails E
 }
 
 pub fn Runtime.store(edit self, module: Str, name: Str, given: Value) fails Error {
+  // Nothing is stored into a script's module, and nothing at all by a call that fails.
+  claim if succeeds {
+    (old self).directory.find(module) is some(position)
+      and (old @modules).get(position) is some(owner)
+      and owner.is_host
+  }
+
+  claim before Machine.store(_, _, stored) { stored == given }
+  claim succeeds == (Machine.store called)
+
   id = @find(module, none)
   if not @modules[id].is_host { fail :not_a_host_variable(Member { module, name }) }
   var route = List<ModuleId>()
@@ -47,6 +64,8 @@ fn Runtime.end_host_call(edit self) {
 
 // Has the innermost host call return this, when the request that made it is run again.
 pub fn Runtime.answer_host_call(edit self, answer: Value) fails Error {
+  claim if answer is :function(id) and id.origin != old @machine.origin { fails :foreign_function }
+
   if @machine.is_foreign(answer) { fail @fail_host_call(:foreign_function) }
   @end_host_call()
   @machine.finish_load(answer)

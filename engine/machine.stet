@@ -133,6 +133,16 @@ pub fn Machine.read(self, place: Place) -> Value? {
 // Stores as an operation would, from a register of its own, since no call may be in progress.
 pub fn Machine.store(edit self, slot: Size, given: Value) {
   require @has_place(:slot(slot)), not @is_foreign(given)
+  claim never panics
+
+  // The slot has the value, and no other changes.
+  claim given is :text(_) or @read(:slot(slot)) == given
+  claim every other in 0..@slots.bytes.size {
+    if cells.is_slot(@slots.bytes, other) and other != slot {
+      cells.in_slot(@slots.bytes, @slots.texts, other)
+        == cells.in_slot(old @slots.bytes, old @slots.texts, other)
+    }
+  }
 
   var scratch = Stack()
   scratch.grow_to(1)
@@ -236,6 +246,14 @@ pub fn Machine.arguments(self) -> List<Value> {
 pub fn Machine.finish_load(edit self, given: Value) {
   require @frames.last() is some(last) and @code.bytes[last.position] == ops.load
   require not @is_foreign(given)
+  claim never panics
+
+  // Only the innermost call gets the value.
+  claim identical(@slots, old @slots) and @frames.size == old @frames.size
+  claim identical(@frames[..@frames.size - 1], old @frames[..@frames.size - 1])
+  claim every at in 0..@frames[@frames.size - 1].base {
+    @stack.tags[at] == (old @stack.tags)[at] and @stack.numbers[at] == (old @stack.numbers)[at]
+  }
 
   edit frame = @frames[@frames.size - 1]
   @stack.set(frame.base + @code.bytes[frame.position + 1], given)
@@ -243,6 +261,8 @@ pub fn Machine.finish_load(edit self, given: Value) {
 }
 
 pub fn Machine.abandon_calls(edit self, kept: Size) {
+  claim identical(@frames, (old @frames).first_items(kept)) and identical(@stack, old @stack)
+
   proof tops_rise(@frames, kept)
   @frames.truncate(kept)
 }

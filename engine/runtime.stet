@@ -42,6 +42,7 @@ pub unique type Runtime {
   index_space: IndexSpace = IndexSpace {},
   trace: Trace = Trace {},
 }
+  claim @host_calls.size <= 200
   claim every method { only_advance(old @modules, @modules) }
   claim every method { stay_in_place(old @modules, @modules) }
 
@@ -132,6 +133,14 @@ pub fn Runtime.read(self, link: Link) -> Value fails Error {
   claim fails
     == (link.origin != @machine.origin or any id in link.unsettled { has_failed(@modules, id) })
 
+  claim if link.origin == @machine.origin and fails error {
+    any id in link.unsettled {
+      @modules.get(Int(id)) is some(module)
+        and module.lifecycle.status is :failed(first)
+        and identical(error, first.value)
+    }
+  }
+
   if link.origin != @machine.origin { fail :foreign_link }
   for id in link.unsettled {
     if @modules[id].lifecycle.status is :failed(error) { fail error.value }
@@ -179,6 +188,10 @@ fn Runtime.abandon_request(edit self, error: Error) {
   claim if old @pending.size > (old self).outer().pending {
     Runtime.fail_pending(_, error, (old self).outer().pending) called
   }
+
+  // The calls and setups that were in progress when the request was made still are.
+  claim @machine.depth() == min((old @machine).depth(), (old self).outer().calls)
+  claim identical(@pending, (old @pending).first_items((old self).outer().pending))
 
   outer = @outer()
   @machine.abandon_calls(outer.calls)

@@ -184,6 +184,9 @@ fn Runtime.fail_pending(edit self, error: Error, kept: Size) {
 
   claim only_fail_with(old @modules, @modules, error)
 
+  // No other module fails.
+  claim only_change_involved(old @modules, @modules, ended, visits)
+
   shared_error = Frozen.of(error)
   var failing = @pending[kept..].map(pending => pending.module)
 
@@ -204,6 +207,9 @@ fn Runtime.fail_pending(edit self, error: Error, kept: Size) {
       }
     }
 
+    invariant every other in failing { is_involved(Int(other), ended, visits) }
+    invariant only_change_involved(old @modules, @modules, ended, visits)
+
     if not @modules[id].lifecycle.mark_failed(shared_error) { continue }
     if importers.get(id) is some(edges) { failing.extend(edges.map(edge => edge.importer)) }
     @trace.records.push(:failed(id))
@@ -218,6 +224,22 @@ fn Runtime.fail_pending(edit self, error: Error, kept: Size) {
 
 spec fn has_failed(modules: [Module], id: ModuleId) -> Bool {
   modules.get(Int(id)) is some(module) and module.lifecycle.status is :failed(_)
+}
+
+spec fn is_involved(id: Int, ended: [Pending], visits: [Edge]) -> Bool {
+  (any pending in ended { Int(pending.module) == id })
+    or any edge in visits { Int(edge.importer) == id }
+}
+
+spec fn only_change_involved(
+  before: [Module],
+  after: [Module],
+  ended: [Pending],
+  visits: [Edge],
+) -> Bool {
+  before.size == after.size and every id, module in before {
+    identical(after[id].lifecycle.status, module.lifecycle.status) or is_involved(id, ended, visits)
+  }
 }
 
 // Each module is as it was, or else has just failed, with this error.

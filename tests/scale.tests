@@ -1,7 +1,8 @@
 // Import graphs that would overflow a native stack, or take minutes if some step were quadratic.
 
-import lazylink { ModuleBuilder }
+import lazylink { HostModule, ModuleBuilder }
 import ./helpers { barrel, counter, early_reader, error_of, forwarding, runtime_of }
+import ./sys { hosted, outcome_of_initializing, scripted, status_of, throwing }
 
 const size = 50_000
 
@@ -176,4 +177,39 @@ test "searches that keep failing don't each ask all of a large package" {
 
   runtime.add("absent", ModuleBuilder())
   expect runtime.call("package", "0.0") == :int(0)
+}
+
+test "a setup loads very many plugins, of which half fail, and then fails with the rest" {
+  loads = List.filled_by(size, number => sys.Step.call("load", "{number}"))
+  var runtime = hosted([("app", scripted(loads + [:throw_2]))])
+  for number in 0..size {
+    plugin = scripted([:call("log", "")])
+    runtime.host.plugins["{number}"] =
+      importing("app", if number % 2 == 0 { plugin } else { throwing(1) })
+  }
+
+  expect outcome_of_initializing(edit runtime, "app") == "in app.<setup>: threw 2"
+  expect runtime.host.log.size == size / 2
+  expect status_of(runtime, "0") == "in app.<setup>: threw 2"
+  expect status_of(runtime, "1") == "in 1.<setup>: threw 1"
+}
+
+fn importing(source: Str, take built: ModuleBuilder) -> ModuleBuilder {
+  built.import_module(source)
+  built
+}
+
+test "a host module has very many functions and variables" {
+  var runtime = hosted([("all", barrel(["big"]))]), big = HostModule()
+  for number in 0..size {
+    big.function("f{number}", 1)
+    big.variable("v{number}", :nil)
+  }
+
+  runtime.add_host_module("big", big)
+  for number in 0..size {
+    runtime.store("big", "v{number}", runtime.call("all", "f{number}", [:int(number)]))
+  }
+
+  for number in 0..size { expect runtime.get("all", "v{number}") == :int(number) }
 }

@@ -142,7 +142,7 @@ pub fn throwing(number: Int, take built: ModuleBuilder = ModuleBuilder()) -> Mod
 }
 
 // One step of `scripted`'s setup.
-pub type Step = store_3 | call(Str, Str) | call_with_two(Str, Str, Str) | throw_2
+pub type Step = store_3 | call(Text, Text) | call_with_two(Text, Text, Text) | throw_2
 
 // Exports `x`, and only imports the functions of `sys` that its setup calls.
 pub fn scripted(steps: [Step], timing: Timing = :eager) -> ModuleBuilder {

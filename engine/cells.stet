@@ -288,7 +288,7 @@ pub fn Slots.new() -> Slots { Slots {} }
 
 pub inline fn Slots.is_empty(self, slot: Size) -> Bool { @bytes[slot] == empty }
 
-pub fn Slots.get(self, slot: Size, origin: Origin) -> Value? {
+pub inline fn Slots.get(self, slot: Size, origin: Origin) -> Value? {
   (tag, number) = (@bytes[slot], Int.wrap(@bytes.load_le64(slot + 1)))
   match tag {
     cells.empty => none

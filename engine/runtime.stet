@@ -142,11 +142,15 @@ pub fn Runtime.read(self, link: Link) -> Value fails Error {
   }
 
   if link.origin != @machine.origin { fail :foreign_link }
-  for id in link.unsettled {
+  if not link.unsettled.is_empty() { @refuse_failed(link.unsettled) }
+  @machine.read(link.place) else panic("a Link is only made to a slot that has a value")
+}
+
+// It's apart from `read` so that the links of a program with no host module don't pay for the loop.
+fn Runtime.refuse_failed(self, route: [ModuleId]) fails Error {
+  for id in route {
     if @modules[id].lifecycle.status is :failed(error) { fail error.value }
   }
-
-  @machine.read(link.place) else panic("a Link is only made to a slot that has a value")
 }
 
 pub fn Runtime.start_call(edit self, function: FunctionId, arguments: [Value]) fails Error {
@@ -211,10 +215,8 @@ fn Runtime.run_to_end(edit self) -> Progress fails Error {
 
     match stop {
       :returned(answer) => {
-        if @pending.size > outer.pending and @pending.pop() is some(finished) {
-          @finish_setup(finished)
-        }
-
+        if @pending.size == outer.pending { return :finished(answer) }
+        @finish_setup(@pending.pop() else panic("what returned was a setup"))
         if @pending.size == outer.pending and @machine.depth() == outer.calls {
           return :finished(answer)
         }

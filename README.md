@@ -57,15 +57,81 @@ demo/main.stet also shows forwarding, a cycle and an ambiguous name. Build it wi
 | `call(module, name, arguments)`, `get(module, name)` | Use an export, after any setups that it needs. |
 | `link(module, name)`, `read(link)`, `call_function(id, arguments)` | Look a name up once, and use it many times. Another runtime's link is refused with `:foreign_link`, and its function with `:foreign_function`, even as an argument. To tell them apart, each runtime draws a 63-bit number from `Random`, which is the only port that the package uses. |
 | `initialize(module)`, `status(module)` | Run a module's setup now, and ask how it went. |
+| `add_host_module(name, module)`, `store(module, name, value)` | Add a module of your own, and change one of its variables. |
 | `take_trace()` | Returns the events since it was last called, as values that also print. |
 
 Calls fail with a `lazylink.Error` (engine/errors.stet), and the runtime stays usable afterward.
+
+## Host modules
+A `HostModule` has your own functions and variables, which scripts import like any others. The functions' code is a `Host` that you give to the runtime. It's passed the runtime, so it can make any request of it, and its own state is `runtime.host`. It uses your program's console and files, and the package needs no grant for that.
+
+```stet
+import local/lazylink { Error, Host, HostCall, HostModule, ModuleBuilder, Runtime, Value }
+
+data Shell { calls: Int = 0 }
+
+Shell is Host {
+  fn answer(edit runtime: Runtime<Shell>, call: HostCall) -> Value fails Error {
+    runtime.host.calls += 1
+    if call.function.name == "print" {
+      Console.print("{call.arguments[0]}")
+      return :nil
+    }
+
+    // This is twice(f, x). It calls back, and passes any error on.
+    :function(f) = call.arguments[0] else fail call.refusal("that isn't a function")
+    once = runtime.call_function(f, [call.arguments[1]])
+    runtime.call_function(f, [once])
+  }
+}
+
+fn main() {
+  var sys = HostModule()
+  sys.function("print", 1)
+  sys.function("twice", 2)
+  sys.variable("start", :int(3))
+
+  // The setup is print(twice(square, start)).
+  var app = ModuleBuilder()
+  square = app.function("square", 1, [:multiply(0, 0, 0), :ret(0)])
+  app.set_setup([
+    :load(0, app.import_name("sys", "print")),
+    :load(1, app.import_name("sys", "twice")),
+    :load(2, square),
+    :load(3, app.import_name("sys", "start")),
+    :call(1, 1, 2),
+    :call(0, 0, 1),
+    :ret(0),
+  ])
+
+  var runtime = Runtime(host: Shell {})
+  runtime.add_host_module("sys", sys)
+  runtime.add("app", app)
+  runtime.initialize("app")
+  _ = runtime.call("sys", "twice", [:nil, :nil]) catch error { Console.print("{error}") }
+  Console.print("{runtime.host.calls} calls")
+}
+```
+```text
+81
+in sys.twice: the host refused: that isn't a function
+3 calls
+```
+
+demo/plugins.stet loads plugins from inside a setup. Run it with `stet run demo/plugins.stet`.
+
+- **Calls.** `call.function` has the module and the name that you declared, however the script came by it, and there are always as many arguments as you declared. A `Runtime()` that was given no host refuses every call. Don't assign to `runtime` itself in `answer`, which panics.
+- **Variables.** `store` takes the host module's own name, and fails with `:not_a_host_variable` for a function or for any other module. Another runtime's function is refused as a first value, a stored value or an answer.
+- **Setups under way** are treated as in a cycle. Their status is `:waiting` or `:running`, initializing them does nothing, and their functions and stored variables can be used. A cycle steps from a host module to whichever module your request named or reached.
+- **An error ends only your request,** and fails only the setups that it began, with their importers. Catch it to carry on, or fail with it to pass it on. An outer module that has yet to come to its import of a failed module still fails when it does.
+- **If an outer setup fails later,** the modules that your request set up fail with it if they import it, as in a cycle, and the others stay ready. A link that you made to or through a failed module gives its error. So reading a link that was made during a setup looks at each module on its route.
+- **Limits.** At most 200 host calls can be in progress. Each takes a register for each argument, or one if it has none, and `max_registers` covers inner and outer calls together.
 
 ## How modules behave
 - **Order.** A module's imports are set up before it, depth first, in the order that it first mentioned them. An import that's already on its way is passed over, so the module that a cycle is entered by comes last. If a setup in a cycle uses a module whose turn hasn't come, that module is set up then.
 - **Late modules** are passed over too. One is set up, with its own imports, when a name that it exports or forwards is first used, or when the host asks. If the host's name only leads to it or through it, the trace gives the module and the name that the host used, as in `need config: the host used index.rate`. That `Reason` is `:host_used`.
 - **Reading too early.** Functions can be used before their module's setup has run. A variable can't be read until something is stored in it. The error is `:uninitialized` and names the cycle, or is `:unset` if the setup finished without storing anything.
-- **Following a cycle.** It lists each module that forwarded the variable, or a function that was called on the way, so each step is an import. The exception is a call of a function that the calling module only got as an argument, as a result or from a variable. That's one step, straight to the function's module, which the caller may not import.
+- **Following a cycle.** It lists each module that forwarded the variable, or a function that was called on the way, so each step is an import. The exception is a call of a function that the calling module only got as an argument, as a result or from a variable. That's one step, straight to the function's module, which the caller may not import. Nor need a step out of a host module be an import.
 - **Failure.** A setup runs at most once. If it fails, its importers fail with the same error, even those in its cycle that had finished. A late module's importers get its error whenever they use it.
 - **Names.** A name that leads to two different variables or functions is `:ambiguous`. That and `:missing_export` are reported when the name is used.
 
@@ -125,25 +191,28 @@ The proofs are about the code that the package runs. The rules are those of NOTE
 
 **Checked on every call:** what the linker passes to those parts, such as an entry's position, a module's share of the machine's tables and a link's target. A wrong one would panic.
 
-**Only tested:** that the linker, the indexes and the trace never panic, and that the linker gives the decoder the right module's share. So are which modules and bodies are accepted, that a jump lands on the instruction that it named, and what the instructions compute.
+**Only tested:** that the linker, the indexes, the trace and host calls never panic, and that the linker gives the decoder the right module's share. So are which modules and bodies are accepted, that a jump lands on the instruction that it named, and what the instructions compute.
 
 ### The other rules
 | Rule | Proved | Only tested |
 |-|-|-|
 | 1. A setup runs at most once | No call moves a module's status backward. That a setup only starts from `waiting` is checked on every call. | |
-| 2. One error for everyone | No call replaces a module's error. `initialize`, `link` and an importer's setup get that error when they come to the module. A failure gives the caller's own error to each unfinished setup, and to each importer that was recorded for a module that it fails. | That those records are kept for long enough, that no other module is failed, that links made during a failed setup are undone, and that a failed module's functions stop working |
-| 3. Live imports | A link names the slot that it's given, and an open module's slots never move. A load gives what its slot holds now. A store sets that slot and changes no other, even if they hold texts. A module is never taken for another that has its hash. | That a name is followed to the right slot, that a module which was added is found, and the values that the host reads |
+| 2. One error for everyone | No call replaces a module's error. `initialize`, `link` and an importer's setup get that error when they come to the module. A failure gives the caller's own error to each of its request's unfinished setups, and to each importer that was recorded for a module that it fails, once the first of those setups was needed. Reading a link gives a failed module's error if the link lists one. | That those records are kept for long enough and none is earlier, that no other module is failed, that a link lists its route, that links made during a failed setup are undone, and that a failed module's functions stop working |
+| 3. Live imports | A link names the slot that it's given, and an open module's slots never move. A load gives what its slot holds now. A store sets that slot and changes no other, even if they hold texts. The host's `store` only succeeds for a host module, and stores nothing if it fails. A module is never taken for another that has its hash. | That a name is followed to the right slot, that a module which was added is found, the values that the host reads, and the texts that it stores |
 | 4. Order and laziness | A module's imports are visited in order, and none is left out. A late one is passed over, any other that hasn't been started comes next, and the module's setup starts after the last. Adding a module opens, decodes and runs nothing. A search for a name decodes, links and sets up nothing. The interpreter only asks for the function or link that it has come to. | The order of a whole program's setups, and the trace |
 | 5. No early reads | A load never takes a value from an empty slot, a name is only linked to a variable that has a value, and no variable loses its value. If the owner's setup is unfinished, the error has a cycle that begins and ends with the owner. | The modules in the middle of the cycle (rule 9) |
 | 6. Ambiguity | A module's exports of a name are all found, and no others, whatever their hashes are. The quick lookup only answers for a name that the module exports once. A full search only succeeds if the modules that it asked have just one variable or function for the name. | That a search asks every module that the name could come from, and the index that lets it skip some |
-| 8. Other runtimes | A link or a function that has another runtime's number is refused, and `call_function` then changes nothing. | That what a runtime gives out has its own number. Two runtimes draw the same one with a chance of 1 in 2^63 |
+| 8. Other runtimes | A link or a function that has another runtime's number is refused, and `call_function` then changes nothing. So is a host function's answer that has one. | That it's refused as a host variable's value, and that what a runtime gives out has its own number. Two runtimes draw the same one with a chance of 1 in 2^63 |
 | 10. Explaining a cycle | It decodes, links and sets up nothing. | That it opens nothing. Speed is only measured, by the programs in bench/. |
 | 11. What the host asked for | A need is only recorded as the host's if it's for the module that the call named, and never by `call_function`. | That the records become the right events, and the other reasons |
+| 12. Host calls | An answer changes no variable, and no call but the innermost. At most 200 host calls are recorded as in progress. | That each call reaches the host once and in order, that the innermost call is the one that asked, and that 200 are allowed |
+| 13. An inner error | Ending a failed request leaves the calls and pending setups that it was made on top of. It changes the status of no module but its own unfinished ones, and the importers that were recorded since the first of those was needed. | That the request left the outer calls alone while it ran, that they were counted rightly, and that no outer setup is among those importers |
 
 ### The tests
 - 10,000 random programs have to give the same answers, statuses, order of setups and reasons for them as a model that has no bytecode, slots or links (tests/model.tests). They have missing and damaged modules, modules added between calls, functions held in variables and the host's links. Each reported cycle has to be the way that the read was really reached, and nothing may be opened, decoded or linked before the model needed it.
+- Another 10,000 have a host module, whose functions make random requests up to three deep, and then answer, refuse or pass an error on. The model has to agree on each call that reaches the host, and on the answer and every status after each inner request.
 - In 5,000 chains of calls, with laps, shared forwarders and links that a failure undid, the cycle has to give the route of each call (tests/call_routes.tests).
-- Another 2,000, which use every instruction, have to give the same answers, errors and trace as the untuned runtime in tests/plain/.
+- Another 2,000, which use every instruction, have to give the same answers, errors and trace as the untuned runtime in tests/plain/, and so do 2,000 with host modules that call back.
 - So do 600 deep and wide trees of forwards, on both sides of the limits on the counts of exports and renames (tests/limits.tests), and 2,000 tangles that have many routes to each module.
 - On drawn packages, the modules that lookups ask and the items that indexes hold are counted, and have to stay in proportion to the program's size and the routes' lengths (engine/runtime.tests).
 - Names with the same hash are tried as modules, as exports and in an index.

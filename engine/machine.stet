@@ -255,6 +255,10 @@ pub fn Machine.finish_load(edit self, given: Value) {
     @stack.tags[at] == (old @stack.tags)[at] and @stack.numbers[at] == (old @stack.numbers)[at]
   }
 
+  claim every at, held in old @stack.texts.held {
+    at >= @frames[@frames.size - 1].base or identical(@stack.texts.held[at], held)
+  }
+
   edit frame = @frames[@frames.size - 1]
   @stack.set(frame.base + @code.bytes[frame.position + 1], given)
   frame.position += 8

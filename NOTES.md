@@ -34,7 +34,7 @@
 - A forward of a name that its source doesn't export is passed over when another source has the name.
 - A module that exports one name twice, for different things, makes it ambiguous.
 - One variable or function that arrives by several routes isn't ambiguous. Only the late modules on the shortest one are set up. A tie goes to the route that's listed first.
-- A reported cycle lists a recursion's laps once, and has no step for a call within one module. A forwarder that several different steps went through is listed for each.
+- A reported cycle lists a recursion's laps once, and has no step for a call within one module. A forwarder that several different steps went through is listed for each. A host module that's only in a lap that's left out goes with it, like any other.
 - If a module has ever used an import of a function, a cycle gives that import's route for any of its calls of the function. Of several that it has used, the first in its table is given.
 - A host module is ready once it's added, and never fails. The trace only has links to it.
 - I store into a host module's variable by that module's own name. Storing through a module that forwards it is an error, like storing into anything else.

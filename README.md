@@ -71,6 +71,7 @@ import local/lazylink { Error, Host, HostCall, HostModule, ModuleBuilder, Runtim
 data Shell { calls: Int = 0 }
 
 Shell is Host {
+  // allow(may-not-terminate): the runtime lets at most 200 host calls be in progress.
   fn answer(edit runtime: Runtime<Shell>, call: HostCall) -> Value fails Error {
     runtime.host.calls += 1
     if call.function.name == "print" {

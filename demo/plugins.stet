@@ -6,6 +6,7 @@ import lazylink { Error, Host, HostCall, HostModule, ModuleBuilder, Runtime, Val
 data Shell { plugins: Map<Text, ModuleBuilder> }
 
 Shell is Host {
+  // allow(may-not-terminate): the runtime lets at most 200 host calls be in progress.
   fn answer(edit runtime: Runtime<Shell>, call: HostCall) -> Value fails Error {
     argument = "{call.arguments[0]}"
     if call.function.name == "print" {

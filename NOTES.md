@@ -1,8 +1,7 @@
 # Notes
 
 ## Open questions about the spec
-- `app` imports `x` and then `y`. The setup of `x` calls a host function, which initializes `y`, gets an error and carries on. Should `app` fail? Rule 13 says that a setup in progress doesn't, and rule 2 says that every importer does. For now, the request leaves `app` alone and `x` finishes. Then `app` comes to its import of `y` and fails with that error, as it would if `y` had failed at any earlier time.
-- Should a module that a host function set up fail with an outer setup that it imports, if that one is late? The ticket says "as it would in a cycle", and there a late module doesn't take its importers with it. So for now it stays ready, and gets the error whenever it uses the late module.
+- Should the steps of a request that a host function makes also count against the request that called that function? For now they don't: the ticket gives each request the whole limit, and if they did, a plugin's endless loop would use up the steps of the setup that loaded it and fail that too, against rule 13. The price is that nesting multiplies the work. With a limit of L, a loop around a host function that calls back can take about L × L steps, and a script that recurses through it can take about L^200. That still ends, as rule 14 asks, but not in a lifetime. A host function prevents it by lowering the limit for its requests, or by refusing to nest.
 
 ## Rules that must always hold
 1. A module's setup never runs twice.
@@ -18,12 +17,16 @@
 11. The trace only says that the host asked for a module if I named that module.
 12. Each accepted call of a host function reaches my code exactly once, in the order that the calls were made, and its answer goes to that call alone.
 13. An error in a request that my code makes never ends a call or fails a setup that was already in progress, unless I pass it on.
+14. With a step limit set, a script that would loop or recurse forever stops with an error.
+15. A request that stays within the step limit gives the same answer and trace as with no limit.
 
 ## Other rules
 - A module itself asks to be late, for all of its importers. An importer can't defer one that didn't ask.
 - Bytecode has no lists or objects, and can't catch an error.
 - No answer, order or trace depends on a runtime's random number, which only tells runtimes apart.
 - An import of a module that's missing or malformed fails the importer's setup for good, even if the module is added afterward. The host's own request for a missing module can be tried again.
+- A waiting module fails when it comes to its import of a failed one, however that one failed.
+- A late module that fails doesn't take its importers with it.
 - A module whose setup depends on two failed modules keeps the first error that it met.
 - A builder's symbol is just a position in its tables, so one from another builder isn't refused, and means whatever this module has there.
 - A module can't be replaced or removed once it's added.
@@ -44,3 +47,8 @@
 - An error in a host function's request fails only the setups that the request began, and their importers.
 - If an outer setup fails, a module that a host function set up fails with it only if it imports it, as in a cycle.
 - A link to or through a module that has since failed gives that module's error. Of several, it's the first on the name's route.
+- A runtime has no step limit at first. Setting, changing or removing one only affects the requests that begin afterward, even from a host function.
+- A step is a call that a script makes, or a jump that it takes to the same or an earlier instruction. A conditional jump on something that isn't true or false isn't taken, so it gives its usual error.
+- Each request may take as many steps as the limit, with those of the setups that it needs. The step that would go over isn't taken, and its error comes before any other that the step would have given.
+- A request that a host function makes has the whole limit, and neither uses nor renews the steps of the requests around it. For rule 15, those stay within the limit only if it does too.
+- A setup that reaches the step limit fails for good like any other, even if the request had used most of its steps elsewhere, and even if the limit is then removed.

@@ -7,17 +7,19 @@ import ./cells {
 import ./layout { Limits, Mark, is_op, is_runnable, op_at, stays_in_tables }
 import ./ops
 import ./texts { Held }
+import ./value { StepCount }
 
 // What the machine knows for the hot loop's proof.
 pub spec data Known { marks: List<Mark>, frame_size: Int, limits: Limits }
 
 pub spec fn is_left_to_machine(opcode: u8) -> Bool {
-  opcode is ops.call | ops.ret | ops.throw | ops.load_import | ops.load | ops.jump_if
+  opcode is ops.call | ops.ret | ops.throw | ops.load_import | ops.load | ops.jump | ops.jump_if
     | ops.jump_unless | ops.add..=ops.less
 }
 
 // Returns the position of the first operation that it leaves to the machine: a call, a return, an
-// import that isn't linked, an empty slot or a fault. The registers are those from `base`.
+// import that isn't linked, an empty slot, a fault or a jump back that there's no step left for.
+// The registers are those from `base`.
 pub inline fn run(
   code: [u8],
   start: Size,
@@ -28,6 +30,7 @@ pub inline fn run(
   edit stack_texts: StackTexts,
   edit slots: [u8],
   edit slot_texts: SlotTexts,
+  edit steps_left: StepCount,
   known: ProofOnly<Known>,
 ) -> Size {
   require tags.size == window_size, numbers.size == window_size
@@ -152,7 +155,7 @@ pub inline fn run(
         if not are_ints(tags[a], tags[b]) { return at }
         is_less = numbers[a] < numbers[b]
         (tags[to], numbers[to]) = (cells.bool, Int(is_less))
-        at = after_comparison(code, at + 4, to, is_less)
+        at = after_comparison(code, at + 4, to, is_less, edit steps_left)
       }
       ops.equal => {
         tag = tags[a]
@@ -165,7 +168,7 @@ pub inline fn run(
         }
 
         (tags[to], numbers[to]) = (cells.bool, Int(is_equal))
-        at = after_comparison(code, at + 4, to, is_equal)
+        at = after_comparison(code, at + 4, to, is_equal, edit steps_left)
       }
       ops.join => {
         stack_texts.join(
@@ -176,14 +179,22 @@ pub inline fn run(
         tags[to] = cells.text
         at += 4
       }
-      ops.jump => at = ops.operand(op.load_le64(0))
+      ops.jump => at = jump(at, op.load_le64(0), edit steps_left) else return at
       ops.jump_if => {
         if tags[to] != cells.bool { return at }
-        at = if numbers[to] != 0 { ops.operand(op.load_le64(0)) } else { at + 8 }
+        at = if numbers[to] != 0 {
+          jump(at, op.load_le64(0), edit steps_left) else return at
+        } else {
+          at + 8
+        }
       }
       ops.jump_unless => {
         if tags[to] != cells.bool { return at }
-        at = if numbers[to] == 0 { ops.operand(op.load_le64(0)) } else { at + 8 }
+        at = if numbers[to] == 0 {
+          jump(at, op.load_le64(0), edit steps_left) else return at
+        } else {
+          at + 8
+        }
       }
       else => return at
     }
@@ -259,8 +270,26 @@ pub inline fn store(
   }
 }
 
+// Takes the jump at `at`, and returns its target, or none if it needs a step and there's none left.
+inline fn jump(at: Size, word: u64, edit steps_left: StepCount) -> Size? {
+  target = ops.operand(word)
+  if target <= at {
+    if steps_left == 0 { return none }
+    steps_left -= 1
+  }
+
+  target
+}
+
 // A jump on a comparison's result usually comes next, and is made here to save dispatching it.
-inline fn after_comparison(code: [u8], at: Size, flag: u8, is_true: Bool) -> Size {
+// One that there's no step left for is dispatched after all, and stops the loop.
+inline fn after_comparison(
+  code: [u8],
+  at: Size,
+  flag: u8,
+  is_true: Bool,
+  edit steps_left: StepCount,
+) -> Size {
   proved require op_at(code, at).is_valid
   claim result == at
     or (op_at(code, at).opcode is ops.jump_if | ops.jump_unless
@@ -269,7 +298,7 @@ inline fn after_comparison(code: [u8], at: Size, flag: u8, is_true: Bool) -> Siz
   word = code.load_le64(at)
   kind = u16.wrap(word) -% u16(ops.with_operand(ops.jump_if, flag, 0))
   if kind > 1 { return at }
-  if is_true == (kind == 0) { ops.operand(word) } else { at + 8 }
+  if is_true == (kind == 0) { jump(at, word, edit steps_left) else at } else { at + 8 }
 }
 
 inline fn are_ints(a: u8, b: u8) -> Bool { a == cells.int and b == cells.int }

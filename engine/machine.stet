@@ -10,7 +10,7 @@ import ./layout {
   Limits, frame_size, is_header, is_in_tables, is_op, op_at, op_of, stays_in_tables,
 }
 import ./ops { Bases, Code, FunctionNumber }
-import ./value { ArgumentCount, Fault, FunctionId, Origin, Value }
+import ./value { ArgumentCount, Fault, FunctionId, Origin, StepCount, Value }
 
 // What an import refers to once it's linked.
 pub type Place = slot(Size) | function(FunctionNumber)
@@ -25,6 +25,9 @@ data Patch { position: Size, original: u64 }
 // or out of `run` if it was started by `enter`.
 data Frame { function: FunctionNumber, position: Size, base: Size, top: Size, result_to: Register? }
 
+// At a nanosecond each, these would last for 292 years. Counting them saves testing for a limit.
+pub const unlimited_steps: StepCount = Int.max_value()
+
 pub type Machine {
   max_registers: Size,
   pub readonly origin: Origin,
@@ -37,6 +40,7 @@ pub type Machine {
   slots: Slots = Slots(),
   stack: Stack = Stack(),
   frames: List<Frame> = [],
+  pub steps_left: StepCount = unlimited_steps,
 }
   // These are what let the machine run decoded code without checking it again.
   claim stays_in_tables(@code.bytes, @code.marks, limits_of(@slots, @entries, @links))
@@ -367,10 +371,12 @@ pub fn Machine.run(edit self, is_provisional: Bool = false) -> Stop fails Fault 
     proof layout.word_is_op(@code.bytes, position)
     match u8.wrap(word) {
       ops.call => {
+        if @steps_left == 0 { fail :step_limit_reached }
         callee = base + u8.wrap(word >> 16)
         if @stack.tags[callee] != cells.function { fail :not_a_function(@value_at(callee)) }
         function = FunctionNumber { index: @stack.numbers[callee] }
         if not @has_code(function) { return :needs_code(function) }
+        @steps_left -= 1  // Not before that stop, after which the call is run again.
         (position, base) =
           @start_call(function, callee + 1, u8.wrap(word >> 24), u8.wrap(word >> 8))
       }
@@ -426,6 +432,7 @@ inline fn Machine.run_frame(edit self, start: Size, base: Size) -> Size {
     edit @stack.texts,
     edit @slots.bytes,
     edit @slots.texts,
+    edit @steps_left,
     proof_only(
       hot.Known {
         marks: @code.marks,
@@ -523,15 +530,18 @@ fn Machine.fault_of(self, word: u64, base: Size) -> Fault {
     and frame.base == base
     and frame.position + 8 <= @code.bytes.size
     and word == @code.bytes.load_le64(frame.position)
-  proved require u8.wrap(word) is ops.throw | ops.jump_if | ops.jump_unless | ops.add..=ops.less
+  proved require u8.wrap(word) is ops.throw | ops.jump | ops.jump_if | ops.jump_unless
+    | ops.add..=ops.less
   claim never panics
 
   spec position = @frames[@frames.size - 1].position
   prove base + op_at(@code.bytes, position).highest_register < top_of(@frames)
   opcode = u8.wrap(word)
   if opcode == ops.throw { return :thrown(@value_at(base + u8.wrap(word >> 8))) }
+  if opcode == ops.jump { return :step_limit_reached }
   if opcode is ops.jump_if | ops.jump_unless {
-    return :not_a_bool(@value_at(base + u8.wrap(word >> 8)))
+    flag = @value_at(base + u8.wrap(word >> 8))
+    return if flag is :bool(_) { :step_limit_reached } else { :not_a_bool(flag) }
   }
 
   (a, b) = (@value_at(base + u8.wrap(word >> 16)), @value_at(base + u8.wrap(word >> 24)))

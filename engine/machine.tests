@@ -202,3 +202,59 @@ test "a jump after a comparison tests its own register, and the result is kept" 
   is_taken = (truth or flag == 3) == jumps_on
   expect result_of(code, [:int(a), :int(b)]) == if is_taken { Value.bool(truth) } else { :nil }
 }
+
+// The code returns with this many steps, and uses them all. It's stopped with any fewer.
+fn expect_steps(code: [Instruction], needed: StepCount) {
+  for given in 0..=needed {
+    var machine = started(code)
+    machine.define(second, 0, [:ret(0)])
+    machine.steps_left = given
+    if given < needed {
+      expect machine.run() fails :step_limit_reached
+    } else {
+      expect machine.run() is :returned(_)
+    }
+
+    expect machine.steps_left == 0
+  }
+}
+
+test "each jump back is a step, whether or not it comes straight after its comparison" {
+  gap = List.filled(each(0, 1), Instruction.nil(4))
+  ending: List<Instruction> = each(
+    [Instruction.less(3, 0, 2)] + gap + [:jump_if(3, 3)],
+    [Instruction.equal(3, 0, 2)] + gap + [:jump_unless(3, 3)],
+    [Instruction.equal(3, 0, 2)] + gap + [:jump_if(3, 7 + gap.size), :jump(3)],
+  )
+
+  counting: List<Instruction> = [:int(0, 0), :int(1, 1), :int(2, 4), :add(0, 0, 1)]
+  expect_steps(counting + ending + [:ret(0)], 3)
+}
+
+test "a jump to itself is a step, and one that goes forward or isn't taken is none" {
+  var machine = started(
+    [:less(2, 0, 1), each(Instruction.jump(1), :jump_if(2, 1)), :ret(0)],
+    [:int(0), :int(1)],
+  )
+  machine.steps_left = each(0, 5)
+  expect machine.run() fails :step_limit_reached
+
+  expect_steps([:jump(1), :bool(0, true), :jump_if(0, 3), :jump_unless(0, 0), :ret(0)], 0)
+}
+
+test "a jump back on something that isn't true or false gives that fault, even with no step left" {
+  var machine = started([each(Instruction.jump_if(0, 0), :jump_unless(0, 0)), :ret(0)])
+  machine.steps_left = 0
+  expect machine.run() fails :not_a_bool(:nil)
+}
+
+test "a call is one step, even if the machine had to stop for its code" {
+  code: List<Instruction> = [:load(0, :function(1)), :call(1, 0, 0), :call(1, 0, 0), :ret(1)]
+  expect_steps(code, 2)
+
+  var machine = started(code)
+  machine.steps_left = 2
+  expect machine.run() == :needs_code(second)
+  machine.define(second, 0, [:ret(0)])
+  expect machine.run() == :returned(:nil) and machine.steps_left == 0
+}

@@ -31,6 +31,9 @@ pub Value is Shown {
   }
 }
 
+// A step is a call that bytecode makes, or a jump that it takes to the same or an earlier place.
+pub type StepCount = Int where it >= 0
+
 pub type Fault =
   | thrown(Value)
   | not_an_int(Value)
@@ -42,6 +45,7 @@ pub type Fault =
   | stack_full
   | refused(Text)  // By a host function.
   | too_many_host_calls
+  | step_limit_reached
 
 pub data ArgumentCount { expected: Int, given: Int }
 
@@ -59,6 +63,7 @@ pub Fault is Shown {
       :stack_full => "the calls need more registers than max_registers allows"
       :refused(why) => "the host refused: {why}"
       :too_many_host_calls => "too many host calls are in progress"
+      :step_limit_reached => "the step limit was reached"
     }
   }
 }

@@ -29,6 +29,7 @@ pub type Status = lifecycle.Status
 pub type Value = value.Value
 pub type FunctionId = value.FunctionId
 pub type HostCall = hosting.HostCall
+pub type StepCount = value.StepCount
 
 // What can go wrong.
 pub type Error = errors.Error
@@ -104,8 +105,13 @@ pub fn Runtime.store(edit self, module: Str, name: Str, new_value: Value) fails 
   @engine.store(module, name, new_value)
 }
 
+// Limits the steps of each request that's made from now on, or with none, removes the limit. A step
+// is a call that a script makes, or a jump that it takes to the same or an earlier instruction.
+pub fn Runtime.set_step_limit(edit self, limit: StepCount?) { @engine.set_step_limit(limit) }
+
 // Sets a module up, after the modules that it imports, unless that's been done.
 pub fn Runtime.initialize<H: Host>(edit self, module: Str) fails Error {
+  @engine.allow_steps()
   if not @engine.try_initialize(module) { _ = @run() }
 }
 
@@ -120,6 +126,7 @@ pub fn Runtime.get<H: Host>(edit self, module: Str, name: Str) -> Value fails Er
 
 // Does all that `get` does, but returns a reference to the export in place of its value.
 pub fn Runtime.link<H: Host>(edit self, module: Str, name: Str) -> Link fails Error {
+  @engine.allow_steps()
   loop {
     if @engine.try_link(module, name) is some(link) { return link }
     _ = @run()
@@ -137,7 +144,9 @@ pub fn Runtime.call<H: Host>(edit self, module: Str, name: Str, arguments: [Valu
   :function(function) = callee
     else fail :fault(FaultAt { function: Member { module, name }, fault: :not_a_function(callee) })
 
-  @call_function(function, arguments)
+  // This is the same request, so it has the steps that the setups left.
+  @engine.start_call(function, arguments)
+  @run()
 }
 
 // Calls a function that this runtime returned, with no lookup.
@@ -147,6 +156,7 @@ pub fn Runtime.call_function<H: Host>(
   arguments: [Value] = [],
 ) -> Value fails Error {
   @engine.start_call(function, arguments)
+  @engine.allow_steps()
   @run()
 }
 

@@ -6,8 +6,8 @@ part of runtime
 const max_host_calls = 200
 
 // How many calls and setups were in progress when a request was made. The request works on top of
-// them, and neither finishes nor fails any.
-data Outer { calls: Size = 0, pending: Size = 0 }
+// them, and neither finishes nor fails any. It has its own steps, so theirs are put aside here.
+data Outer { calls: Size = 0, pending: Size = 0, steps_left: StepCount = 0 }
 
 inline fn Runtime.outer(self) -> Outer { @host_calls.last() else Outer {} }
 
@@ -54,12 +54,18 @@ pub fn Runtime.store(edit self, module: Str, name: Str, given: Value) fails Erro
 fn Runtime.begin_host_call(edit self) -> HostCall fails Error {
   function = @running_function()
   if @host_calls.size >= max_host_calls { fail @fault_in(function, :too_many_host_calls) }
-  @host_calls.push(Outer { calls: @machine.depth(), pending: @pending.size })
+  @host_calls.push(Outer {
+    calls: @machine.depth(),
+    pending: @pending.size,
+    steps_left: @machine.steps_left,
+  })
+
   HostCall { function: @function_member(function), arguments: @machine.arguments() }
 }
 
 fn Runtime.end_host_call(edit self) {
-  _ = @host_calls.pop() else panic("a host function doesn't replace its runtime")
+  outer = @host_calls.pop() else panic("a host function doesn't replace its runtime")
+  @machine.steps_left = outer.steps_left
 }
 
 // Has the innermost host call return this, when the request that made it is run again.

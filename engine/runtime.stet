@@ -14,7 +14,7 @@ import ./host { HostCall, HostModule }
 import ./lifecycle { Lifecycle, Status }
 import ./machine { Machine, Place }
 import ./ops { Bases, FunctionNumber }
-import ./value { Fault, FunctionId, Origin, Value }
+import ./value { Fault, FunctionId, Origin, StepCount, Value }
 
 type ModuleId = index of Runtime.modules
 
@@ -31,6 +31,7 @@ type Module {
 // It's unique because a copy could run a setup that the original then runs again.
 pub unique type Runtime {
   machine: Machine,
+  step_limit: StepCount? = none,
   modules: List<Module> = [],
   directory: Directory = Directory(),
   dependencies: List<ModuleId?> = [],  // Each open module's, once they've been looked up.
@@ -94,6 +95,13 @@ pub fn Runtime.add_bytes(edit self, name: Str, take bytes: List<u8>) fails Error
 
   @modules.push(Module { image })
   @directory.add(name)
+}
+
+pub fn Runtime.set_step_limit(edit self, limit: StepCount?) { @step_limit = limit }
+
+// Each request does this once, before it first runs.
+pub fn Runtime.allow_steps(edit self) {
+  @machine.steps_left = @step_limit else machine.unlimited_steps
 }
 
 // The trace only says that the host asked for a module if that's the one that it named.

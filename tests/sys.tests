@@ -38,6 +38,10 @@ pub Sys is Host {
         runtime.host.log.push(answer)
         answer
       }
+      "limit" => {
+        runtime.set_step_limit(texts[0].to_int())
+        :nil
+      }
       "status" => {
         runtime.host.log.push(Value.of_text(status_of(runtime, texts[0])))
         :nil
@@ -64,7 +68,7 @@ pub fn hosted(modules: [(Str, ModuleBuilder)], max_registers: Size = 10_000) -> 
   var sys = HostModule()
   sys.variable("level", :int(1))
   sys.function("last", 0)
-  for name in ["log", "fetch", "load", "status"] { sys.function(name, 1) }
+  for name in ["log", "fetch", "load", "status", "limit"] { sys.function(name, 1) }
   for name in ["want", "apply", "attempt"] { sys.function(name, 2) }
 
   var runtime = Runtime(max_registers, host: Sys {})

@@ -38,6 +38,7 @@ type Request =
   | call(Text, Text, Value)
   | store(Text, Text, Value)
   | call_function(FunctionId)
+  | limit(Size)
 
 // Each request is given the last one's answer. After 500 notes it makes none, so that it ends.
 fn serve(
@@ -56,6 +57,7 @@ fn serve(
       1 => :get(module, name)
       2 => :store(module, name, answer)
       3 if answer is :function(function) => :call_function(function)
+      4 if shape.has_loops => :limit(random_limit(edit rng))
       else => :call(module, name, answer)
     }
 
@@ -68,6 +70,8 @@ fn serve(
   if rng.below(30) == 0 { fail call.refusal("no") }
   answer
 }
+
+fn random_limit(edit rng: Rng) -> Size { rng.below([4, 20][rng.below(2)]) }
 
 fn note_of(call: HostCall) -> Text { "{call.function}({call.arguments[0]})" }
 
@@ -89,6 +93,7 @@ Server is Host {
 
 fn perform(edit runtime: Runtime<Server>, request: Request) -> Value fails Error {
   match request {
+    :limit(steps) => runtime.set_step_limit(steps)
     :initialize(module) => runtime.initialize(module)
     :store(module, name, given) => runtime.store(module, name, given)
     :get(module, name) => return runtime.get(module, name)
@@ -116,6 +121,7 @@ fn answer_plainly(edit runtime: plain.Runtime, call: HostCall, seed: u64, shape:
 
 fn perform_plainly(edit runtime: plain.Runtime, request: Request) -> Value fails Error {
   match request {
+    :limit(steps) => runtime.step_limit = steps
     :initialize(module) => runtime.initialize(module)
     :store(module, name, given) => runtime.store(module, name, given)
     :get(module, name) => return runtime.get(module, name)
@@ -158,6 +164,7 @@ fn kind_of(error: Error) -> Str {
     :ambiguous(_) => "ambiguous"
     :uninitialized(_) => "uninitialized"
     :unset(_) => "unset"
+    :fault(at) if at.fault is :step_limit_reached => "step_limit"
     :fault(at) => if at.fault is :stack_full { "stack_full" } else { "fault" }
     :foreign_link => "foreign_link"
     :foreign_function => "foreign_function"
@@ -282,10 +289,10 @@ fn damaged(edit rng: Rng, bytes: [u8]) -> List<u8> {
   if has_loop(result) { bytes } else { result }
 }
 
-// Returns the kinds of answer that were given.
-fn compare(seed: u64, calls_host: Bool = false) -> Set<Text> {
+// Returns the kinds of answer that were given. A program with loops always has a step limit.
+fn compare(seed: u64, calls_host: Bool = false, has_loops: Bool = false) -> Set<Text> {
   var rng = random.new(seed)
-  shape = Shape { ..programs.random_shape(edit rng), calls_host }
+  shape = Shape { ..programs.random_shape(edit rng), calls_host, has_loops }
   max_registers = 200 + rng.below(400)
   var pair = Pair(max_registers, seed, shape)
   is_flawed = rng.below(3) == 0
@@ -311,7 +318,13 @@ fn compare(seed: u64, calls_host: Bool = false) -> Set<Text> {
     }
   }
 
-  for _ in 0..80 {
+  for round in 0..80 {
+    if has_loops and round % 8 == 0 {
+      limit = random_limit(edit rng)
+      pair.real.set_step_limit(limit)
+      pair.plain.step_limit = limit
+    }
+
     name = rng.below(shape.name_count + 1)
     pair.request(edit rng, module_name(random_exporter(edit rng, name, shape)), export_name(name))
     if rng.below(3) == 0 { pair.compare_traces() }
@@ -325,8 +338,8 @@ fn compare(seed: u64, calls_host: Bool = false) -> Set<Text> {
   pair.kinds
 }
 
-test "the runtime agrees with the plain one" (seed: u64, calls_host: Bool) {
-  _ = compare(seed, calls_host)
+test "the runtime agrees with the plain one" (seed: u64, calls_host: Bool, has_loops: Bool) {
+  _ = compare(seed, calls_host, has_loops)
 }
 
 test "the runtime agrees with the plain one on 2,000 programs, which give every kind of answer" {
@@ -343,6 +356,57 @@ test "the runtime agrees with the plain one on 2,000 programs that call the host
   for seed in 0..2000 { kinds.add_all(compare(u64(seed), calls_host: true)) }
   expect kinds.keys().sorted().join(" ")
     == "ambiguous duplicate fault foreign_function malformed missing_export missing_module not_a_host_variable stack_full text uninitialized unset value"
+}
+
+test "the runtime agrees with the plain one on 2,000 programs with loops and step limits" {
+  set_time_limit(120s)
+  stopped = List
+    .filled_by(2000, seed => compare(u64(seed), calls_host: seed % 2 == 0, has_loops: true))
+    .count(kinds => kinds.has("step_limit"))
+  expect stopped > 1000
+}
+
+// Gives one runtime a limit and another none, and compares them until the limit is first reached.
+// Returns how many requests stayed within it.
+fn compare_with_no_limit(seed: u64) -> Size {
+  var rng = random.new(seed)
+  shape = Shape { ..programs.random_shape(edit rng), calls_host: rng.below(2) == 0 }
+  var limited = Runtime(400, host: Server { seed, shape })
+  var free = Runtime(400, host: Server { seed, shape })
+  var sys = HostModule()
+  sys.function("serve", 1)
+  limited.add_host_module("sys", sys)
+  free.add_host_module("sys", sys)
+  for module in 0..shape.module_count {
+    bytes = programs.random_module(edit rng, module, Shape { ..shape, has_loops: true })
+    limited.add_bytes(module_name(module), bytes)
+    free.add_bytes(module_name(module), bytes)
+  }
+
+  limited.set_step_limit(random_limit(edit rng))
+  for done in 0..80 {
+    name = rng.below(shape.name_count)
+    request = Request.call(
+      module_name(random_exporter(edit rng, name, shape)),
+      export_name(name),
+      :int(rng.below(5)),
+    )
+    answer = outcome(() => perform(edit limited, request))
+    if (limited.host.notes + [answer]).any(note => note.ends_with("the step limit was reached")) {
+      return done
+    }
+
+    expect answer == outcome(() => perform(edit free, request))
+    expect limited.host.notes == free.host.notes
+    expect limited.take_trace().map(event => "{event}") == free.take_trace().map(event => "{event}")
+  }
+
+  80
+}
+
+test "requests that stay within the limit give the same answers and trace as with none" {
+  set_time_limit(120s)
+  expect List.filled_by(1000, seed => compare_with_no_limit(u64(seed))).sum() > 20_000
 }
 
 // Returns the program's aims, each with the kinds of answer that a request for it was given.

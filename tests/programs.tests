@@ -6,7 +6,13 @@ import random { Rng }
 // Module number m is called `module_name(m)`, and has as many variables as functions.
 const member_count = 3
 
-pub data Shape { module_count: Size, name_count: Size, is_tree: Bool, calls_host: Bool = false }
+pub data Shape {
+  module_count: Size,
+  name_count: Size,
+  is_tree: Bool,
+  calls_host: Bool = false,
+  has_loops: Bool = false,
+}
 
 pub fn random_shape(edit rng: Rng) -> Shape {
   module_count = 1 + rng.below(if rng.below(2) == 0 { 6 } else { 30 })
@@ -58,7 +64,7 @@ pub fn random_module(edit rng: Rng, module: Int, shape: Shape) -> List<u8> {
   }
 
   for index in 0..member_count {
-    built.define(:function(index), 1, random_code(edit rng, symbols))
+    built.define(:function(index), 1, random_code(edit rng, symbols, shape))
   }
 
   built.set_setup(random_setup(edit rng, symbols, shape))
@@ -94,14 +100,15 @@ fn random_setup(edit rng: Rng, symbols: [Symbol], shape: Shape) -> List<Instruct
   code + [if rng.below(80) == 0 { :throw(0) } else { :ret(0) }]
 }
 
-// Jumps only go forward, so the code ends, at the latest when a recursion fills the stack.
-fn random_code(edit rng: Rng, symbols: [Symbol]) -> List<Instruction> {
+// Without loops, jumps only go forward, so the code ends, at the latest when it fills the stack.
+fn random_code(edit rng: Rng, symbols: [Symbol], shape: Shape) -> List<Instruction> {
   var code: List<Instruction> = [:int(1, random_number(edit rng)), :int(2, rng.below(5))]
   size = if rng.below(40) == 0 { 150 } else { 3 + rng.below(12) }
   while code.size < size {
     (to, a, b) = (random_register(edit rng), random_register(edit rng), random_register(edit rng))
     symbol = symbols[rng.below(symbols.size)]
-    target = min(size + 3, code.size + 2 + rng.below(size))
+    var target = min(size + 3, code.size + 2 + rng.below(size))
+    if shape.has_loops and rng.below(2) == 0 { target = rng.below(code.size + 2) }
     match rng.below(24) {
       0 => code.push([Instruction.nil(3), :bool(3, true), :bool(3, false), :throw(a)][rng.below(4)])
       1 => code.push(:int(to, random_number(edit rng)))

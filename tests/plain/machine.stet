@@ -63,6 +63,21 @@ data Entry { start: Size, frame_size: u16, arity: u8 }
 // or out of `run` if it was started by `enter`.
 data Frame { function: FunctionId, position: Size, base: Size, top: Size, result_to: Register? }
 
+// One request's.
+pub type Steps { limit: Int?, taken: Int = 0 }
+
+pub fn Steps.new(limit: Int?) -> Steps { Steps { limit } }
+
+fn Steps.take_one(edit self) fails Fault {
+  if @limit == @taken { fail :step_limit_reached }
+  @taken += 1
+}
+
+fn Steps.jump(edit self, from: Size, to: Size) -> Size fails Fault {
+  if to <= from { @take_one() }
+  to
+}
+
 pub type Machine {
   max_registers: Size,
   pub readonly origin: Origin,
@@ -182,7 +197,7 @@ inline fn Machine.push_frame(
   @frames.push(Frame { function, position: entry.start, base, top, result_to })
 }
 
-pub fn Machine.run(edit self) -> Stop fails Fault {
+pub fn Machine.run(edit self, edit steps: Steps) -> Stop fails Fault {
   loop {
     edit frame = @frames[@frames.size - 1]
     base = frame.base
@@ -192,14 +207,20 @@ pub fn Machine.run(edit self) -> Stop fails Fault {
       @constants,
       edit @slots,
       edit @registers[base..base + window_size],
+      edit steps,
     )
 
     match @ops[frame.position] {
       :call(to, callee, count) => {
+        steps.take_one()
         :function(function) =
           @registers[base + callee] else fail :not_a_function(@registers[base + callee])
 
-        entry = @entries[value.index_of(function)] else return :needs_code(function)
+        entry = @entries[value.index_of(function)] else {
+          steps.taken -= 1  // It's taken again when there's code.
+          return :needs_code(function)
+        }
+
         frame.position += 1
         top = frame.top
         @push_frame(function, entry, count, top, to)
@@ -230,6 +251,7 @@ inline fn run_frame(
   constants: [Value],
   edit slots: [Value?],
   edit registers: [Value],
+  edit steps: Steps,
 ) -> Size fails Fault {
   require registers.size == window_size
 
@@ -257,9 +279,11 @@ inline fn run_frame(
       :less(to, a, b) => registers[to] = :bool(int(registers[a]) < int(registers[b]))
       :equal(to, a, b) => registers[to] = :bool(registers[a] == registers[b])
       :join(to, a, b) => registers[to] = joined(registers[a], registers[b])
-      :jump(target) => next = target
-      :jump_if(flag, target) => if is_true(registers[flag]) { next = target }
-      :jump_unless(flag, target) => if not is_true(registers[flag]) { next = target }
+      :jump(target) => next = steps.jump(position, target)
+      :jump_if(flag, target) => if is_true(registers[flag]) { next = steps.jump(position, target) }
+      :jump_unless(flag, target) => if not is_true(registers[flag]) {
+        next = steps.jump(position, target)
+      }
       :throw(source) => fail :thrown(registers[source])
       :call(_, _, _) | :ret(_) | :load_import(_, _) | :call_host(_) => return position
     }

@@ -12,7 +12,7 @@ import ../../engine/errors {
 import ../../engine/events { Event, Failure, FirstCall, Import, Linking, Need, Reason, Use }
 import ../../engine/host { HostCall }
 import ../../engine/lifecycle { Lifecycle, Status }
-import ./machine { Bases, Machine, Patch, Place }
+import ./machine { Bases, Machine, Patch, Place, Steps }
 import ../../engine/value { Fault, FunctionId, Origin, Value }
 
 // Stops a runaway recursion at 64 MB of registers.
@@ -44,6 +44,7 @@ pub unique type Runtime {
   events: List<Event> = [],
   host: fn(edit Runtime, HostCall) -> Value fails Error,
   host_calls: Size = 0,
+  pub step_limit: Int? = none,
   pub notes: List<Text> = [],  // For the host's code.
 }
 
@@ -75,7 +76,10 @@ pub fn Runtime.add_bytes(edit self, name: Str, take bytes: List<u8>) fails Error
 
 // Sets a module up, after the modules that it imports, unless that's been done.
 pub fn Runtime.initialize(edit self, module: Str) fails Error {
-  if not @demand(@find(module, none), :host) { _ = @run(@machine.depth(), @pending.size - 1) }
+  var steps = Steps(@step_limit)
+  if not @demand(@find(module, none), :host) {
+    _ = @run(@machine.depth(), @pending.size - 1, edit steps)
+  }
 }
 
 // Returns none if there's no such module.
@@ -91,13 +95,18 @@ pub fn Runtime.get(edit self, module: Str, name: Str) -> Value fails Error {
 
 // Does all that `get` does, but returns a reference to the export in place of its value.
 pub fn Runtime.link(edit self, module: Str, name: Str) -> Link fails Error {
+  var steps = Steps(@step_limit)
+  @link_within(module, name, edit steps)
+}
+
+fn Runtime.link_within(edit self, module: Str, name: Str, edit steps: Steps) -> Link fails Error {
   source = @find(module, none)
   loop {
     if @usable_binding(source, name, :host) is some(found) {
       return Link { origin: @machine.origin, place: found.binding.place, route: found.route }
     }
 
-    _ = @run(@machine.depth(), @pending.size - 1)
+    _ = @run(@machine.depth(), @pending.size - 1, edit steps)
   }
 }
 
@@ -114,19 +123,31 @@ pub fn Runtime.read(self, link: Link) -> Value fails Error {
 // Calls an exported function, or the function that an exported variable holds.
 pub fn Runtime.call(edit self, module: Str, name: Str, arguments: [Value] = []) -> Value
     fails Error {
-  callee = @get(module, name)
+  var steps = Steps(@step_limit)
+  link = @link_within(module, name, edit steps)
+  callee = @read(link)
   :function(function) = callee
     else fail :fault(FaultAt { function: Member { module, name }, fault: :not_a_function(callee) })
 
-  @call_function(function, arguments)
+  @call_within(function, arguments, edit steps)
 }
 
 // Calls a function that this runtime returned, with no lookup.
 pub fn Runtime.call_function(edit self, function: FunctionId, arguments: [Value] = []) -> Value
     fails Error {
+  var steps = Steps(@step_limit)
+  @call_within(function, arguments, edit steps)
+}
+
+fn Runtime.call_within(
+  edit self,
+  function: FunctionId,
+  arguments: [Value],
+  edit steps: Steps,
+) -> Value fails Error {
   for given in [Value.function(function)] + arguments { @refuse_foreign(given) }
   @enter(function, arguments)
-  @run(@machine.depth() - 1, @pending.size)
+  @run(@machine.depth() - 1, @pending.size, edit steps)
 }
 
 fn Runtime.refuse_foreign(self, given: Value) fails Error {
@@ -137,8 +158,8 @@ fn Runtime.refuse_foreign(self, given: Value) fails Error {
 pub fn Runtime.take_trace(edit self) -> List<Event> { replace(edit @events, []) }
 
 // Bytecode can't catch an error, so one ends all but the calls and setups from before the request.
-fn Runtime.run(edit self, calls: Size, setups: Size) -> Value fails Error {
-  @run_to_end(calls, setups) catch error {
+fn Runtime.run(edit self, calls: Size, setups: Size, edit steps: Steps) -> Value fails Error {
+  @run_to_end(calls, setups, edit steps) catch error {
     @machine.abandon_calls(calls)
     if @pending.size > setups { @undo_provisional_links(@pending[setups].earlier_links) }
     @fail_pending(error, setups)
@@ -147,10 +168,11 @@ fn Runtime.run(edit self, calls: Size, setups: Size) -> Value fails Error {
 }
 
 // Runs until only this many calls are in progress and setups are pending.
-fn Runtime.run_to_end(edit self, calls: Size, setups: Size) -> Value fails Error {
+fn Runtime.run_to_end(edit self, calls: Size, setups: Size, edit steps: Steps) -> Value
+    fails Error {
   loop {
     while @is_walking_imports() { @walk_imports() }
-    stop = @machine.run() catch fault { fail @fault_in(@running_function(), fault) }
+    stop = @machine.run(edit steps) catch fault { fail @fault_in(@running_function(), fault) }
     match stop {
       :returned(answer) => {
         if @pending.size > setups and @pending.pop() is some(finished) { @finish_setup(finished) }

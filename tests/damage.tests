@@ -1,7 +1,6 @@
 // Damaged bytes, all the way through the runtime.
 
 import lazylink { ModuleBuilder, Runtime }
-import ./plain/image { Image }
 import ./helpers { error_of }
 
 // It imports itself, so that one module has every part of the format.
@@ -27,22 +26,9 @@ fn sample() -> List<u8> {
 
 fn call_sample(bytes: [u8]) -> lazylink.Value {
   var runtime = Runtime(max_registers: 300)
+  runtime.set_step_limit(1000)  // Damage can make a valid endless loop.
   runtime.add_bytes("m", bytes)
   runtime.call("m", "f", [:int(1)])
-}
-
-// Damage can make a valid endless loop, which the runtime would rightly run forever.
-fn has_loop(bytes: [u8]) -> Bool {
-  var image = Image(bytes) catch _ { return false }
-  image.open() catch _ { return false }
-  for index in 0..=image.setup_index() {
-    body = image.decode(index) catch _ { continue }
-    for at, instruction in body.code {
-      if instruction is :jump(target) and target <= at { return true }
-    }
-  }
-
-  false
 }
 
 test "no value of any one byte causes a panic" {
@@ -51,7 +37,7 @@ test "no value of any one byte causes a panic" {
     var bytes = sample()
     for byte in 0..256 {
       bytes[at] = u8(byte)
-      if not has_loop(bytes) { _ = error_of(() => call_sample(bytes)) }
+      _ = error_of(() => call_sample(bytes))
     }
   }
 }

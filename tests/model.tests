@@ -55,6 +55,7 @@ type Request =
   | invoke(Int, Text)
   | link(Int, Text)
   | store(Int, Text, Int)
+  | limit(Size?)
   | read(Size)
   | call_held(Size)
 
@@ -75,6 +76,9 @@ data Search { found: List<Found> = [], obstacles: List<Refusal> = [], visited: L
 type Model {
   seed: u64,
   plans: List<Plan>,
+  has_limits: Bool,
+  limit: Size? = none,
+  allowances: List<Size?> = [],  // The steps that each request in progress has left.
   added: Set<Int> = Set(),
   begun: Set<Int> = Set(),
   finished: Set<Int> = Set(),
@@ -130,10 +134,18 @@ fn Model.initialize(edit self, module: Int, reason: Str) fails Refusal {
   }
 
   if plan.damage == :setup { fail malformed("{module}.<setup>") }
+  @take_step(module, "<setup>")  // It calls the log.
   @log.push("{module}")
   @run(module, "<setup>", plan.setup)
   @finished.add(module)
   _ = @trail.pop()
+}
+
+// These programs have no loops, so each step is a call.
+fn Model.take_step(edit self, module: Int, function: Str) fails Refusal {
+  left = @allowances[@allowances.size - 1] else return
+  if left == 0 { fail Refusal { text: "stopped {module}.{function}" } }
+  @allowances[@allowances.size - 1] = left - 1
 }
 
 fn Model.run(edit self, module: Int, function: Str, steps: [Step], argument: Content = :number(0))
@@ -160,7 +172,11 @@ fn Model.run(edit self, module: Int, function: Str, steps: [Step], argument: Con
         content = @use_import(module, function, source, name)
         @values[(module, variable)] = content
       }
-      :call(other) => @work(other, :callback(module), "{module}.{function}")
+      :call(other) => {
+        @initialize(other, why_used("{module}.{function}", other, "work"))
+        @take_step(module, function)
+        @work(other, :callback(module))
+      }
       :invoke(_, _) | :call_back => {
         callee = if step is :invoke(source, name) {
           @use_import(module, function, source, name)
@@ -168,6 +184,7 @@ fn Model.run(edit self, module: Int, function: Str, steps: [Step], argument: Con
           argument
         }
 
+        @take_step(module, function)
         if callee is :callback(other) { @invocations.add((module, other)) }
         _ = @invoke(callee, "{module}.{function}")
       }
@@ -189,8 +206,7 @@ fn why_used(user: Str?, module: Int, name: Str) -> Text {
 
 const asked_for = "the host asked for it"
 
-fn Model.work(edit self, module: Int, argument: Content, user: Str?) fails Refusal {
-  @initialize(module, why_named(user, module, "work"))
+fn Model.work(edit self, module: Int, argument: Content) fails Refusal {
   if @plans[module].is_host {
     _ = @call_host(module, "work", [argument])
     return
@@ -314,7 +330,7 @@ fn Model.call_host(edit self, module: Int, function: Str, arguments: [Content]) 
   @trail.push(Visit { module, is_callback: function != "work" })
   number = @host_calls.size
   @host_calls.push("{module}.{function} {arguments.map(argument => shown(argument))}")
-  errand = random_errand(@seed, number, @nesting, @plans.size)
+  errand = random_errand(@seed, number, @nesting, @plans.size, @has_limits)
   for request in errand.requests {
     @nesting += 1
     refusal = @attempt(request)
@@ -348,7 +364,10 @@ fn Model.answer(edit self, request: Request) -> Text fails Refusal {
   match request {
     :add(module) => @add(module)
     :initialize(module) => @initialize(module, asked_for)
-    :work(module) => @work(module, :number(-1), none)
+    :work(module) => {
+      @initialize(module, asked_for)
+      @work(module, :number(-1))
+    }
     :get(module, name) => {
       content = @get(module, name)
       if content is :callback(_) { @held.push(content) }
@@ -357,6 +376,7 @@ fn Model.answer(edit self, request: Request) -> Text fails Refusal {
     :invoke(module, name) => return "returned {@invoke(@get(module, name), "{module}.{name}")}"
     :link(module, name) => @links.push(@link(module, name, none))
     :store(module, name, number) => @store(module, name, number)
+    :limit(steps) => @limit = steps
     :read(at) => if at < @links.size { return "read {shown(@read(@links[at]))}" }
     :call_held(at) => if at < @held.size { return "called {@invoke(@held[at], "")}" }
   }
@@ -368,6 +388,7 @@ fn Model.answer(edit self, request: Request) -> Text fails Refusal {
 fn Model.attempt(edit self, request: Request) -> Refusal? {
   (trail_size, begun_earlier) = (@trail.size, @begun.size)
   var refused: Refusal? = none
+  @allowances.push(@limit)
   expected = @answer(request) catch refusal {
     @spread(refusal, begun_earlier)
     @trail.truncate(trail_size)
@@ -376,6 +397,7 @@ fn Model.attempt(edit self, request: Request) -> Refusal? {
     refusal.text
   }
 
+  _ = @allowances.pop()
   report = @reports.pop_front() else panic("the runtime's host made as many requests")
   expect report.answer == expected
   expect report.statuses == List.filled_by(@plans.size, module => @status(module))
@@ -473,6 +495,7 @@ data Report { answer: Text, cycle: Uninitialized?, statuses: List<Text> }
 type Driver {
   seed: u64,
   plans: List<Plan>,
+  has_limits: Bool,
   links: List<Link> = [],
   held: List<FunctionId> = [],
   calls: List<Text> = [],
@@ -484,7 +507,10 @@ Driver is Host {
   fn answer(edit runtime: Runtime<Driver>, call: HostCall) -> Value fails Error {
     number = runtime.host.calls.size
     runtime.host.calls.push("{call.function} {call.arguments.map(argument => "{argument}")}")
-    errand = random_errand(runtime.host.seed, number, runtime.host.nesting, runtime.host.plans.size)
+    errand = random_errand(
+      runtime.host.seed, number, runtime.host.nesting, runtime.host.plans.size,
+      runtime.host.has_limits,
+    )
     for request in errand.requests {
       runtime.host.nesting += 1
       error = attempt(edit runtime, request)
@@ -528,6 +554,7 @@ fn perform(edit runtime: Runtime<Driver>, request: Request) -> Text fails Error 
       runtime.host.links.push(link)
     }
     :store(module, name, number) => runtime.store("{module}", name, :int(number))
+    :limit(steps) => runtime.set_step_limit(steps)
     :read(at) => if runtime.host.links.get(at) is some(link) { return "read {runtime.read(link)}" }
     :call_held(at) => if runtime.host.held.get(at) is some(id) {
       return "called {runtime.call_function(id)}"
@@ -595,6 +622,7 @@ fn describe(error: Error) -> Text {
     :fault(at) if at.fault is :thrown(_) => "thrown {at.function}"
     :fault(at) if at.fault is :not_a_function(callee) => "uncallable {callee} in {at.function}"
     :fault(at) if at.fault is :refused(why) => "refused {why} in {at.function}"
+    :fault(at) if at.fault is :step_limit_reached => "stopped {at.function}"
     :not_a_host_variable(target) => "unstorable {target}"
     :ambiguous(clash) => "ambiguous {clash.wanted} {clash.sources.map(each => "{each}").sorted()}"
     :missing_export(wanted) => "missing {wanted}"
@@ -684,6 +712,20 @@ fn random_request_with_host(edit rng: Rng, module_count: Size) -> Request {
   :store(rng.below(2) * rng.below(module_count), random_name(edit rng), rng.below(1000))
 }
 
+// Sets, changes or removes the step limit ahead of some of the requests.
+fn with_limits(edit rng: Rng, requests: [Request]) -> List<Request> {
+  var mixed = List<Request>()
+  for request in requests {
+    if rng.below(4) == 0 {
+      mixed.push(:limit(if rng.below(5) == 0 { none } else { rng.below(10) }))
+    }
+
+    mixed.push(request)
+  }
+
+  mixed
+}
+
 // Makes module 0 the host's, and has about half of the others call it.
 fn add_host(edit rng: Rng, edit plans: List<Plan>) {
   plans[0] = Plan {
@@ -707,11 +749,18 @@ fn add_host(edit rng: Rng, edit plans: List<Plan>) {
 }
 
 // What the host does for the call that has this number. It stops a recursion by doing nothing.
-fn random_errand(seed: u64, number: Int, nesting: Size, module_count: Size) -> Errand {
+fn random_errand(
+  seed: u64,
+  number: Int,
+  nesting: Size,
+  module_count: Size,
+  has_limits: Bool,
+) -> Errand {
   var rng = random.new(seed *% 1_000_003 +% u64(number))
   count = if nesting < 3 { rng.below(5) } else { 0 }
+  requests = List.filled_by(count, _ => random_request_with_host(edit rng, module_count))
   Errand {
-    requests: List.filled_by(count, _ => random_request_with_host(edit rng, module_count)),
+    requests: if has_limits { with_limits(edit rng, requests) } else { requests },
     ending: match rng.below(10) {
       0 => :refuses
       1..=2 => :passes_on
@@ -721,14 +770,15 @@ fn random_errand(seed: u64, number: Int, nesting: Size, module_count: Size) -> E
 }
 
 // Returns the first word of each answer.
-fn compare(seed: u64, has_host: Bool = false) -> Set<Text> {
+fn compare(seed: u64, has_host: Bool = false, has_limits: Bool = false) -> Set<Text> {
   var rng = random.new(seed)
   module_count = 1 + rng.below(7) + Int(has_host)
   (has_damage, has_gaps) = (rng.below(3) == 0, rng.below(3) == 0)
   var plans =
     List.filled_by(module_count, module => random_plan(edit rng, module, module_count, has_damage))
   if has_host { add_host(edit rng, edit plans) }
-  var model = Model { seed, plans }, runtime = runtime_of([], Driver { seed, plans })
+  var model = Model { seed, plans, has_limits }
+  var runtime = runtime_of([], Driver { seed, plans, has_limits })
   for name in empty_modules { runtime.add(name, ModuleBuilder()) }
   var requests = List.filled_by(module_count, module => Request.add(module))
   if has_gaps { requests.retain(_ => rng.below(4) > 0) }
@@ -740,6 +790,7 @@ fn compare(seed: u64, has_host: Bool = false) -> Set<Text> {
     for _ in 0..60 { requests.push(random_request(edit rng, module_count)) }
   }
 
+  if has_limits { requests = with_limits(edit rng, requests) }
   for request in requests {
     _ = attempt(edit runtime, request)
     model.reports = replace(edit runtime.host.reports, Deque())
@@ -763,7 +814,9 @@ fn compare(seed: u64, has_host: Bool = false) -> Set<Text> {
   model.kinds
 }
 
-test "the runtime agrees with the model" (seed: u64, has_host: Bool) { _ = compare(seed, has_host) }
+test "the runtime agrees with the model" (seed: u64, has_host: Bool, has_limits: Bool) {
+  _ = compare(seed, has_host, has_limits)
+}
 
 test "the runtime agrees with the model on 10,000 programs, which give every kind of answer" {
   set_time_limit(120s)
@@ -779,4 +832,14 @@ test "it agrees on 10,000 with a host that calls back, and is given every kind o
   for seed in 0..10_000 { kinds.add_all(compare(u64(seed), has_host: true)) }
   every_kind = "absent ambiguous called done duplicate malformed missing read refused returned thrown uncallable uninitialized unset unstorable value"
   expect kinds == Set.of(every_kind.words().list().flat_map(kind => ["{kind}", "inner-{kind}"]))
+}
+
+test "it agrees on 5,000 with step limits, which stop both outer and inner requests" {
+  set_time_limit(120s)
+  var kinds = Set<Text>()
+  for seed in 0..5000 {
+    kinds.add_all(compare(u64(seed), has_host: seed % 4 > 0, has_limits: true))
+  }
+
+  expect kinds.has("stopped") and kinds.has("inner-stopped")
 }

@@ -17,6 +17,11 @@ pub spec fn is_left_to_machine(opcode: u8) -> Bool {
     | ops.jump_unless | ops.add..=ops.less
 }
 
+// A jump with nothing wrong with it. `tag` is that of the register that it names.
+pub spec fn is_sound_jump(opcode: u8, tag: u8) -> Bool {
+  opcode == ops.jump or (opcode is ops.jump_if | ops.jump_unless and tag == cells.bool)
+}
+
 // Returns the position of the first operation that it leaves to the machine: a call, a return, an
 // import that isn't linked, an empty slot, a fault or a jump back that there's no step left for.
 // The registers are those from `base`.
@@ -52,9 +57,18 @@ pub inline fn run(
   // It only stops where the machine has something to do.
   claim is_left_to_machine(code[result])
   claim if code[result] == ops.load { slots[op_at(code, result).operand] == cells.empty }
+  claim if is_sound_jump(code[result], tags[code[result + 1]]) {
+    steps_left == 0 and op_at(code, result).operand <= result
+  }
+
+  // It can't get back to where it has been without using a step.
+  claim terminates
+  claim steps_left < old steps_left or (steps_left == old steps_left and result >= start)
 
   var at = start
   loop {
+    decreases (steps_left, code.size - at)
+    invariant steps_left < old steps_left or (steps_left == old steps_left and at >= start)
     invariant is_op(known.marks, at, known.frame_size)
     invariant have_values(tags, numbers, registers, base, stack_texts, functions)
     invariant stack_texts.held.size >= old stack_texts.held.size
@@ -272,6 +286,11 @@ pub inline fn store(
 
 // Takes the jump at `at`, and returns its target, or none if it needs a step and there's none left.
 inline fn jump(at: Size, word: u64, edit steps_left: StepCount) -> Size? {
+  spec goes_back = layout.op_of(word).operand <= at
+
+  claim result == if goes_back and old steps_left == 0 { none } else { layout.op_of(word).operand }
+  claim steps_left == old steps_left - Int(goes_back and result is not none)
+
   target = ops.operand(word)
   if target <= at {
     if steps_left == 0 { return none }
@@ -294,6 +313,7 @@ inline fn after_comparison(
   claim result == at
     or (op_at(code, at).opcode is ops.jump_if | ops.jump_unless
       and (result == at + 8 or result == op_at(code, at).operand))
+  claim steps_left == old steps_left - 1 or (steps_left == old steps_left and result >= at)
 
   word = code.load_le64(at)
   kind = u16.wrap(word) -% u16(ops.with_operand(ops.jump_if, flag, 0))

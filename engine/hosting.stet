@@ -52,6 +52,8 @@ pub fn Runtime.store(edit self, module: Str, name: Str, given: Value) fails Erro
 
 // The machine has stopped in a host function.
 fn Runtime.begin_host_call(edit self) -> HostCall fails Error {
+  claim if succeeds { @outer().steps_left == old @machine.steps_left }
+
   function = @running_function()
   if @host_calls.size >= max_host_calls { fail @fault_in(function, :too_many_host_calls) }
   @host_calls.push(Outer {
@@ -71,6 +73,9 @@ fn Runtime.end_host_call(edit self) {
 // Has the innermost host call return this, when the request that made it is run again.
 pub fn Runtime.answer_host_call(edit self, answer: Value) fails Error {
   claim if answer is :function(id) and id.origin != old @machine.origin { fails :foreign_function }
+
+  // The request goes on with the steps that were put aside, whatever the host's own requests did.
+  claim @machine.steps_left == (old self).outer().steps_left
 
   if @machine.is_foreign(answer) { fail @fail_host_call(:foreign_function) }
   @end_host_call()

@@ -362,8 +362,20 @@ pub fn Machine.run(edit self, is_provisional: Bool = false) -> Stop fails Fault 
     }
   }
 
+  // No code can keep it running without using up its steps, and none is stopped while it has any.
+  claim terminates
+  claim @steps_left <= old @steps_left
+  claim if fails :step_limit_reached { @steps_left == 0 }
+
   var position = @frames[@frames.size - 1].position, base = @frames[@frames.size - 1].base
   loop {
+    decreases (
+      @steps_left,
+      @frames.size,
+      @code.bytes.size - position,
+      Int(@code.bytes[position] == ops.load_import),
+    )
+    invariant @steps_left <= old @steps_left
     invariant @is_at(position, base) and stay_filled(old @slots.bytes, @slots.bytes)
 
     position = @run_frame(position, base)
@@ -420,6 +432,10 @@ inline fn Machine.run_frame(edit self, start: Size, base: Size) -> Size {
   claim hot.is_left_to_machine(@code.bytes[result])
   claim if @code.bytes[result] == ops.load { @is_empty(op_at(@code.bytes, result).operand) }
   claim base + op_at(@code.bytes, result).highest_register < top_of(@frames)
+  claim @steps_left < old @steps_left or (@steps_left == old @steps_left and result >= start)
+  claim if hot.is_sound_jump(@code.bytes[result], @stack.tags[base + @code.bytes[result + 1]]) {
+    @steps_left == 0
+  }
 
   spec top = top_of(@frames)
   position = hot.run(

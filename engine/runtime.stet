@@ -97,7 +97,12 @@ pub fn Runtime.add_bytes(edit self, name: Str, take bytes: List<u8>) fails Error
   @directory.add(name)
 }
 
-pub fn Runtime.set_step_limit(edit self, limit: StepCount?) { @step_limit = limit }
+pub fn Runtime.set_step_limit(edit self, limit: StepCount?) {
+  // The requests in progress keep the steps that they have.
+  claim identical(self, Runtime { ..old self, step_limit: limit })
+
+  @step_limit = limit
+}
 
 // Each request does this once, before it first runs.
 pub fn Runtime.allow_steps(edit self) {

@@ -369,6 +369,7 @@ pub fn Machine.run(edit self, is_provisional: Bool = false) -> Stop fails Fault 
 
   var position = @frames[@frames.size - 1].position, base = @frames[@frames.size - 1].base
   loop {
+    // A call or a jump back uses a step, a return ends a frame, and an import is rewritten once.
     decreases (
       @steps_left,
       @frames.size,
@@ -376,6 +377,8 @@ pub fn Machine.run(edit self, is_provisional: Bool = false) -> Stop fails Fault 
       Int(@code.bytes[position] == ops.load_import),
     )
     invariant @steps_left <= old @steps_left
+
+    // The two variables are a copy of the innermost frame's.
     invariant @is_at(position, base) and stay_filled(old @slots.bytes, @slots.bytes)
 
     position = @run_frame(position, base)

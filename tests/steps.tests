@@ -236,6 +236,21 @@ test "a recursion through the host is stopped by the limit on host calls" {
       + List.filled(199, stopped_in("app.f"))
 }
 
+test "a host that passes errors on ends an endless loop and recursion through it at once" {
+  var app = ModuleBuilder()
+  apply = app.import_name("sys", "apply")
+  define(
+    edit app,
+    "f",
+    [:load(0, apply), :load(1, :function(0)), :call(0, 0, 2), :jump(0)],
+    arity: 1,
+  )
+  var runtime = limited(1_000_000, app)
+  expect outcome(() => runtime.call("app", "f", [:nil]))
+    == "in sys.apply: too many host calls are in progress"
+  expect runtime.host.calls.size == 200
+}
+
 test "a limit that a host function sets is only for later requests" {
   var runtime =
     limited(none, scripted([:call("limit", "1"), attempt("other", "pair"), :call("log", "done")]))

@@ -1,7 +1,7 @@
 # Notes
 
 ## Open questions about the spec
-- Should the steps of a request that a host function makes also count against the request that called that function? For now they don't: the ticket gives each request the whole limit, and if they did, a plugin's endless loop would use up the steps of the setup that loaded it and fail that too, against rule 13. The price is that nesting multiplies the work. With a limit of L, a loop around a host function that calls back can take about L × L steps, and a script that recurses through it can take about L^200. That still ends, as rule 14 asks, but not in a lifetime. A host function prevents it by lowering the limit for its requests, or by refusing to nest.
+- Should the steps of a request that a host function makes also count against the request that called that function? For now they don't: the ticket gives each request the whole limit, and if they did, a plugin's endless loop would use up the steps of the setup that loaded it and fail that too, against rule 13. The price is that nesting multiplies the work. With a limit of L, a loop around a host function that calls back can take about L × L steps. If that function also catches errors and carries on, a script that loops and recurses through it can take about L^200. That ends, as rule 14 asks, but not in a lifetime, even if L is 3. README.md says what a host can do about it.
 
 ## Rules that must always hold
 1. A module's setup never runs twice.

@@ -58,6 +58,7 @@ demo/main.stet also shows forwarding, a cycle and an ambiguous name. Build it wi
 | `link(module, name)`, `read(link)`, `call_function(id, arguments)` | Look a name up once, and use it many times. Another runtime's link is refused with `:foreign_link`, and its function with `:foreign_function`, even as an argument. To tell them apart, each runtime draws a 63-bit number from `Random`, which is the only port that the package uses. |
 | `initialize(module)`, `status(module)` | Run a module's setup now, and ask how it went. |
 | `add_host_module(name, module)`, `store(module, name, value)` | Add a module of your own, and change one of its variables. |
+| `set_step_limit(steps)` | Limits the steps of each later request, or with `none`, removes the limit. |
 | `take_trace()` | Returns the events since it was last called, as values that also print. |
 
 Calls fail with a `lazylink.Error` (engine/errors.stet), and the runtime stays usable afterward.
@@ -128,6 +129,35 @@ demo/plugins.stet loads plugins from inside a setup. Run it with `stet run demo/
 - **If an outer setup fails later,** the modules that your request set up fail with it if they import it, as in a cycle, and the others stay ready. A link that you made to or through a failed module gives its error. So reading a link that was made during a setup looks at each module on its route.
 - **Limits.** At most 200 host calls can be in progress. Each takes a register for each argument, or one if it has none, and `max_registers` covers inner and outer calls together. A call of a host function that does nothing takes about 100 ns.
 
+## Stopping a script that runs too long
+A runtime has no step limit until you set one. It counts steps and not seconds, so a run stops at the same place every time.
+
+```stet
+import local/lazylink { ModuleBuilder, Runtime }
+
+fn main() {
+  var app = ModuleBuilder()
+  app.export_as("spin", app.function("spin", 0, [:jump(0)]))
+
+  var runtime = Runtime()
+  runtime.add("app", app)
+  runtime.set_step_limit(1000)
+  _ = runtime.call("app", "spin") catch error {
+    if error is :fault(at) and at.fault is :step_limit_reached { Console.print("{error}") }
+  }
+}
+```
+```text
+in app.spin: the step limit was reached
+```
+
+- **A step** is a call that a script makes, of any function, or a jump that it takes to the same or an earlier instruction. Nothing else counts, such as your own call, starting a setup, decoding or linking.
+- **Each request** may take as many steps as the limit, which can be 0. `initialize`, `get`, `link`, `call` and `call_function` are each one request, and the steps of the setups that it needs count too. Setting, changing or removing the limit only affects later requests, even from a host function.
+- **The step that would go over isn't taken.** Its error names the function that tried it, and comes before any other that the step would have given. What the script had stored stays stored.
+- **A setup that's stopped fails for good,** with its importers, since it can't run twice. That's so even if the request had used most of its steps elsewhere, and even if you then remove the limit.
+- **A host function's request has the whole limit,** and neither uses nor renews the steps of the requests around it. So a setup that loads a plugin can carry on when the plugin is stopped.
+- **So calling back multiplies the work** that a limit allows, at each of up to 200 levels. If a host function calls back and ignores every error, a script that loops and recurses through it won't end in any useful time. Pass on `:too_many_host_calls`, and `:step_limit_reached` unless you mean to carry on. Against a hostile script, also refuse to nest deeply, or lower the limit for the inner requests.
+
 ## How modules behave
 - **Order.** A module's imports are set up before it, depth first, in the order that it first mentioned them. An import that's already on its way is passed over, so the module that a cycle is entered by comes last. If a setup in a cycle uses a module whose turn hasn't come, that module is set up then.
 - **Late modules** are passed over too. One is set up, with its own imports, when a name that it exports or forwards is first used, or when the host asks. If the host's name only leads to it or through it, the trace gives the module and the name that the host used, as in `need config: the host used index.rate`. That `Reason` is `:host_used`.
@@ -137,7 +167,7 @@ demo/plugins.stet loads plugins from inside a setup. Run it with `stet run demo/
 - **Names.** A name that leads to two different variables or functions is `:ambiguous`. That and `:missing_export` are reported when the name is used.
 
 ## The bytecode
-It's a register machine, and format/code.stet lists its instructions. A value is nil, a Bool, a 64-bit integer, a text or a function. Overflow and wrong types are errors, and division rounds toward 0. A call has up to 256 registers. `Runtime(max_registers: n)` limits the registers of all the calls in progress, to about 4 million by default, which stops a runaway recursion. That covers the whole runtime, so a late setup that runs out of registers fails for good like any other, even where its callers had used most of them. Nothing limits a script's time or the size of its texts, so this isn't a sandbox. Nor is there a checksum, so damage that leaves a module valid just runs, and may give a wrong answer or never end.
+It's a register machine, and format/code.stet lists its instructions. A value is nil, a Bool, a 64-bit integer, a text or a function. Overflow and wrong types are errors, and division rounds toward 0. A call has up to 256 registers. `Runtime(max_registers: n)` limits the registers of all the calls in progress, to about 4 million by default, which stops a runaway recursion. That covers the whole runtime, so a late setup that runs out of registers fails for good like any other, even where its callers had used most of them. A step limit stops an endless loop, but nothing limits the size of a script's texts or the time that they take, so this isn't a sandbox. Nor is there a checksum, so damage that leaves a module valid just runs, and may give a wrong answer or, with no step limit, never end.
 
 A module's bytes are `LZLK`, the version 1, and a flag that says it's late. Five tables follow, each after its count, and then the setup's body. A flag is a byte that's 0 or 1. Numbers are LEB128, and names and bodies have their size in front.
 
@@ -208,14 +238,18 @@ The proofs are about the code that the package runs. The rules are those of NOTE
 | 11. What the host asked for | A need is only recorded as the host's if it's for the module that the call named, and never by `call_function`. | That the records become the right events, and the other reasons |
 | 12. Host calls | An answer changes no variable, and no call but the innermost. At most 200 host calls are recorded as in progress. | That each call reaches the host once and in order, that the innermost call is the one that asked, and that 200 are allowed |
 | 13. An inner error | Ending a failed request leaves the calls and pending setups that it was made on top of. It changes the status of no module but its own unfinished ones, and the importers that were recorded since the first of those was needed. | That the request left the outer calls alone while it ran, that they were counted rightly, and that no outer setup is among those importers |
+| 14. Endless scripts | Whatever the code is, the interpreter can't run forever on the steps that it has, and never gains any. A host call puts its request's steps aside, and the answer gives back the ones that it finds there. | That each request starts with the limit, once, that inner requests leave what was put aside alone, and that a whole request ends, with its setups, links and host calls |
+| 15. Within the limit | The interpreter only gives the limit's error when it has no step left. Setting the limit changes nothing else, such as the steps of a request in progress. | That exactly the right operations use a step, and that the answers and the trace are the same as with no limit |
 
 ### The tests
 - 10,000 random programs have to give the same answers, statuses, order of setups and reasons for them as a model that has no bytecode, slots or links (tests/model.tests). They have missing and damaged modules, modules added between calls, functions held in variables and the host's links. Each reported cycle has to be the way that the read was really reached, and nothing may be opened, decoded or linked before the model needed it.
 - Another 10,000 have a host module, whose functions make random requests up to three deep, and then answer, refuse or pass an error on. The model has to agree on each call that reaches the host, and on the answer and every status after each inner request.
+- Another 5,000 have step limits, which the host sets, changes and removes between and during requests.
 - In 5,000 chains of calls, with laps, shared forwarders and links that a failure undid, the cycle has to give the route of each call (tests/call_routes.tests).
-- Another 2,000, which use every instruction, have to give the same answers, errors and trace as the untuned runtime in tests/plain/, and so do 2,000 with host modules that call back.
+- Another 2,000, which use every instruction, have to give the same answers, errors and trace as the untuned runtime in tests/plain/, and so do 2,000 with host modules that call back, and 2,000 with loops and step limits.
 - So do 600 deep and wide trees of forwards, on both sides of the limits on the counts of exports and renames (tests/limits.tests), and 2,000 tangles that have many routes to each module.
+- 1,000 programs with loops have to give the same answers and trace with a limit as with none, until it's first reached.
 - On drawn packages, the modules that lookups ask and the items that indexes hold are counted, and have to stay in proportion to the program's size and the routes' lengths (engine/runtime.tests).
 - Names with the same hash are tried as modules, as exports and in an index.
 - 100,000 random bodies have to be accepted or refused just as they are by the decoder in tests/plain/.
-- A sample module is run with each byte changed to every value, apart from those that make an endless loop.
+- A sample module is run with each byte changed to every value, under a step limit.

@@ -47,8 +47,5 @@
 - An error in a host function's request fails only the setups that the request began, and their importers.
 - If an outer setup fails, a module that a host function set up fails with it only if it imports it, as in a cycle.
 - A link to or through a module that has since failed gives that module's error. Of several, it's the first on the name's route.
-- A runtime has no step limit at first. Setting, changing or removing one only affects the requests that begin afterward, even from a host function.
-- A step is a call that a script makes, or a jump that it takes to the same or an earlier instruction. A conditional jump on something that isn't true or false isn't taken, so it gives its usual error.
-- Each request may take as many steps as the limit, with those of the setups that it needs. The step that would go over isn't taken, and its error comes before any other that the step would have given.
-- A request that a host function makes has the whole limit, and neither uses nor renews the steps of the requests around it. For rule 15, those stay within the limit only if it does too.
-- A setup that reaches the step limit fails for good like any other, even if the request had used most of its steps elsewhere, and even if the limit is then removed.
+- A conditional jump on something that isn't true or false isn't taken, so it's no step, and gives its usual error even with no step left.
+- For rule 15, a request only stays within the limit if those that its host functions make do too. A host function that catches the limit's error can answer differently.

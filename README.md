@@ -211,35 +211,83 @@ A module that forwards others in bulk gets an index of all the names that it rea
 package.counts has the application's branch counts, which only affect speed. To take them again, run `stet build bench/application/main.stet -o tmp/app --profile --for-package -- tmp/app 2`.
 
 ## What's proved and what's tested
-The proofs are about the code that the package runs. The rules are those of NOTES.md, and no proof covers running out of memory. Most of them say what a call can't do, so that a valid program gets its answer, and not an error, is only tested.
+The rules are those of NOTES.md. The proofs are about the code that the package runs, but each covers one part of it, such as the decoder or one step of linking. These gaps apply to every rule:
+- That your calls in lazylink.stet put those parts together rightly is only tested.
+- Most proofs say what can't happen. That a valid program gets its answer, and not an error, is only tested.
+- No proof covers running out of memory, or how long a call takes.
 
 ### Bytes that break the format (rule 7)
 **Proved, whatever the bytes are:**
-- Reading a header, checking the tables, reading any of their entries and searching the exports can't panic. Every name that's read is UTF-8, and every export and import refers to something that the module declares.
-- Decoding a body ends, can't panic, and leaves earlier functions alone.
-- Accepted code can't jump out of its function or into the middle of an operation, or run past its end. Every slot, function and link that it names is its own module's, until an import is linked. Every register that it names is in its frame.
-- The interpreter can't panic on any code that the decoder accepted, including after imports are linked and unlinked. A call's registers start as nil, apart from its arguments.
+- Reading a module's header and tables, and searching its exports, can't panic. Every name that's read is UTF-8, and every export and import refers to something that the module declares.
+- Decoding a function ends, can't panic, and leaves earlier functions alone.
+- Code that the decoder accepts can't jump out of its function or into the middle of an instruction, or run past its end. It only names its own call's registers, and its own module's variables, functions and imports.
+- The interpreter can't panic on that code, even after imports are linked and unlinked. A call's registers start as nil, apart from its arguments.
 
-**Checked on every call:** what the linker passes to those parts, such as an entry's position, a module's share of the machine's tables and a link's target. A wrong one would panic.
+**Checked on every call:** that the positions which the linker gives those parts are in range. One that wasn't would panic.
 
-**Only tested:** that the linker, the indexes, the trace and host calls never panic, and that the linker gives the decoder the right module's share. So are which modules and bodies are accepted, that a jump lands on the instruction that it named, and what the instructions compute.
+**Only tested:**
+- that linking, the indexes of forwarded names, the trace and host calls never panic
+- that the linker tells the decoder rightly which variables, functions and imports are the module's own
+- which modules and functions are accepted
+- that a jump lands on the instruction that it named, and what the instructions compute
 
 ### The other rules
-| Rule | Proved | Only tested |
-|-|-|-|
-| 1. A setup runs at most once | No call moves a module's status backward. That a setup only starts from `waiting` is checked on every call. | |
-| 2. One error for everyone | No call replaces a module's error. `initialize`, `link` and an importer's setup get that error when they come to the module. A failure gives the caller's own error to each of its request's unfinished setups, and to each importer that was recorded for a module that it fails, once the first of those setups was needed. Reading a link gives a failed module's error if the link lists one. | That those records are kept for long enough and none is earlier, that no other module is failed, that a link lists its route, that links made during a failed setup are undone, and that a failed module's functions stop working |
-| 3. Live imports | A link names the slot that it's given, and an open module's slots never move. A load gives what its slot holds now. A store sets that slot and changes no other, even if they hold texts. The host's `store` only succeeds for a host module, and stores nothing if it fails. A module is never taken for another that has its hash. | That a name is followed to the right slot, that a module which was added is found, the values that the host reads, and the texts that it stores |
-| 4. Order and laziness | A module's imports are visited in order, and none is left out. A late one is passed over, any other that hasn't been started comes next, and the module's setup starts after the last. Adding a module opens, decodes and runs nothing. A search for a name decodes, links and sets up nothing. The interpreter only asks for the function or link that it has come to. | The order of a whole program's setups, and the trace |
-| 5. No early reads | A load never takes a value from an empty slot, a name is only linked to a variable that has a value, and no variable loses its value. If the owner's setup is unfinished, the error has a cycle that begins and ends with the owner. | The modules in the middle of the cycle (rule 9) |
-| 6. Ambiguity | A module's exports of a name are all found, and no others, whatever their hashes are. The quick lookup only answers for a name that the module exports once. A full search only succeeds if the modules that it asked have just one variable or function for the name. | That a search asks every module that the name could come from, and the index that lets it skip some |
-| 8. Other runtimes | A link or a function that has another runtime's number is refused, and `call_function` then changes nothing. So is a host function's answer that has one. | That it's refused as a host variable's value, and that what a runtime gives out has its own number. Two runtimes draw the same one with a chance of 1 in 2^63 |
-| 10. Explaining a cycle | It decodes, links and sets up nothing. | That it opens nothing. Speed is only measured, by the programs in bench/. |
-| 11. What the host asked for | A need is only recorded as the host's if it's for the module that the call named, and never by `call_function`. | That the records become the right events, and the other reasons |
-| 12. Host calls | An answer changes no variable, and no call but the innermost. At most 200 host calls are recorded as in progress. | That each call reaches the host once and in order, that the innermost call is the one that asked, and that 200 are allowed |
-| 13. An inner error | Ending a failed request leaves the calls and pending setups that it was made on top of. It changes the status of no module but its own unfinished ones, and the importers that were recorded since the first of those was needed. | That the request left the outer calls alone while it ran, that they were counted rightly, and that no outer setup is among those importers |
-| 14. Endless scripts | Whatever the code is, the interpreter can't run forever on the steps that it has, and never gains any. A host call puts its request's steps aside, and the answer gives back the ones that it finds there. | That each request starts with the limit, once, that inner requests leave what was put aside alone, and that a whole request ends, with its setups, links and host calls |
-| 15. Within the limit | The interpreter only gives the limit's error when it has no step left. Setting the limit changes nothing else, such as the steps of a request in progress. | That exactly the right operations use a step, and that the answers and the trace are the same as with no limit |
+**1. A setup runs at most once.**
+- Proved: a module's status never goes backward.
+- Checked on every call: a module only starts running from `:waiting`.
+- Only tested: that its setup's code is run just once, at that point.
+
+**2. Every importer of a failed module gets the same error.**
+- Proved: a module's error never changes. You get it if you name that module to `initialize` or `link`. Unless the module is late, so does an importer that comes to it.
+- Proved: when a request fails, its unfinished setups fail with the same error, and so do the importers that the runtime has noted for them. Reading a link fails if a module that it lists has failed.
+- Only tested: that the runtime notes the right importers, and that a link lists the right modules. That using an import, a forwarded name or a function of a failed module gives its error, even if the import was linked before the failure.
+
+**3. An import shows the exporter's current value.**
+- Proved: a linked import reads the variable itself, and not a copy. A script's read gives what the variable holds now, and a store changes that variable and no other.
+- Proved: your `store` only succeeds for a host module, and stores nothing if it fails. Looking a module up by name never gives a different one.
+- Only tested: that an import is linked to the right variable, and that a module which was added is found. The values that you read, and the texts that you store.
+
+**4. Setups run in order, and nothing is done before it's needed.**
+- Proved: setup goes from each of a module's imports to the next, and only starts the module after the last. A late import is passed over, and any other that hasn't been started comes next.
+- Proved: adding a script's module opens, decodes and runs nothing. Searching for a name decodes, links and sets up nothing. The interpreter only asks for a function or an import when it comes to it.
+- Only tested: that no import is left out, the order of a whole program's setups, and the trace.
+
+**5. Reading too early gives an error that names the cycle.**
+- Proved: a variable that has no value can't be read or linked to, and one that has a value never loses it. While a module's setup is unfinished, the error for its variable has a cycle that begins and ends with that module.
+- Only tested: that a variable starts with no value, and that the error is about the variable that was read.
+
+**6. A name with two sources is ambiguous.**
+- Proved: looking in one module finds all of its exports of the name, and no others. A search never chooses between two variables or functions of the modules that it asked.
+- Only tested: that it asks every module that the name could come from, including when it uses an index or takes a shortcut. That the error is `:ambiguous`, and lists the sources.
+
+**8. Another runtime's links and functions are refused.**
+- Proved: a link or a function that has another runtime's number is refused, including as an argument or as a host function's answer. A `call_function` that's refused for this changes nothing.
+- Only tested: that it's refused as a host variable's value, and that what a runtime gives out has its own number. Two runtimes draw the same number with a chance of 1 in 2^63.
+
+**9 and 10. You can follow a reported cycle, and explaining it does no other work.**
+- Proved: explaining a cycle decodes, links and sets up nothing.
+- Only tested: the modules between the cycle's two ends, and that explaining it opens nothing. Speed is only measured, by the programs in bench/.
+
+**11. The trace only says that you asked for a module if you named it.**
+- Proved: the runtime never records that reason for another module, or for a `call_function`.
+- Only tested: that `take_trace` reports what was recorded, and the other reasons.
+
+**12. Each host call reaches your code once, and gets its own answer.**
+- Proved: handing your answer to the script changes no variable, and no call but the innermost. The runtime's list of host calls in progress never has more than 200.
+- Only tested: that each call reaches you once and in order, that the innermost call is the one that asked, and that 200 are allowed.
+
+**13. An error in a host function's request ends only that request.**
+- Proved: cleaning up after the error keeps the calls and setups that the runtime had noted as already in progress. It only fails the request's own unfinished setups, and modules that came to an import since the first of those was needed.
+- Only tested: that the runtime noted them rightly, that the request left them alone while it ran, and that no outer setup is among the modules that fail.
+
+**14. With a step limit, an endless script stops.**
+- Proved: whatever the code is, the interpreter can't run forever on the steps that it has, and never gains any. A host call puts its request's steps aside, and the answer restores whatever is there.
+- Only tested: that each request is given the limit just once, that inner requests leave the steps put aside alone, and that a whole request ends, with its setups, links and host calls.
+- If a host function calls back, a request may not end in any useful time. See "Stopping a script that runs too long".
+
+**15. A request that stays within the limit behaves as with none.**
+- Proved: the interpreter only gives the limit's error when it has no step left. Setting the limit changes nothing else, such as the steps of a request in progress.
+- Only tested: what counts as a step, and that the answer and the trace are the same as with no limit.
 
 ### The tests
 - 10,000 random programs have to give the same answers, statuses, order of setups and reasons for them as a model that has no bytecode, slots or links (tests/model.tests). They have missing and damaged modules, modules added between calls, functions held in variables and the host's links. Each reported cycle has to be the way that the read was really reached, and nothing may be opened, decoded or linked before the model needed it.

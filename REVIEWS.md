@@ -72,3 +72,77 @@ In a copy, I made these five slips together. `stet prove` still proved all 390 c
 - Each module's first import is skipped.
 - Variables start as nil, so an early read is no error.
 - A name with two sources is reported as missing.
+
+## 2027-01-07, at 5f79904
+This second review looked where the first didn't: at memory, repeated failures, long runs and tasks. I called the package from a separate project, built with `stet build`. I found two bugs, both about memory, and no wrong answer or panic. The code hasn't changed since the first review, so its bug is still open.
+
+### Bug 1: a recursion that returns a 1 MB text takes 10 GB
+**Input.** `report(n)` returns an empty text if `n` is 0, and otherwise `report(n - 1)` joined to a line of 50 bytes.
+
+```stet
+var app = ModuleBuilder()
+report = app.declare("report")
+app.define(report, 1, [
+  :int(1, 0), :equal(1, 0, 1), :jump_unless(1, 5), :text(0, ""), :ret(0),
+  :load(1, report), :int(2, 1), :subtract(2, 0, 2), :call(0, 1, 1),
+  :text(1, "x".repeat(50)), :join(0, 0, 1), :ret(0),
+])
+app.export_as("report", report)
+
+var runtime = Runtime()
+runtime.add("app", app)
+_ = runtime.call("app", "report", [:int(20_000)])
+```
+
+**The right answer** is the text, in about 10 MB of memory. The script ends, is far within `max_registers`, and never has a use for more than two long texts at once. The untuned runtime in tests/plain/ runs it in 10 MB and 1.2 s. This isn't the first review's gap 2, where a runaway script really holds that much text.
+
+**What it did.** It gave the right text, but took 9.9 GB and 5.3 s. Twice the lines take four times the memory, so a machine with 8 GB hasn't room for this one.
+
+| Lines | The answer | By recursion | By a loop |
+|-:|-:|-:|-:|
+| 5,000 | 0.25 MB | 646 MB | 4 MB |
+| 10,000 | 0.5 MB | 2,518 MB | 6 MB |
+| 20,000 | 1 MB | 9,904 MB | 7 MB |
+
+The memory was still held after the call had returned, until my next call. A script that called `report(10_000)` once, dropped the answer and went into its main loop held 2.5 GB for as long as that ran.
+
+### Bug 2: one ambiguous import takes 8 GB when 10,000 plugins fail with it
+**Input.** An index forwards 10,000 modules that each export `version`, and `config` imports that name by mistake. The host starts 10,000 plugins that import `config`, and carries on past each failure.
+
+```stet
+count = 10_000
+var runtime = Runtime(), index = ModuleBuilder(), config = ModuleBuilder()
+for k in 0..count {
+  var part = ModuleBuilder(), plugin = ModuleBuilder()
+  part.export_as("version", part.function("version", 0, [:ret(0)]))
+  runtime.add("part{k}", part)
+  index.forward_all("part{k}")
+  plugin.import_module("config")
+  runtime.add("plugin{k}", plugin)
+}
+
+config.set_setup([:load(0, config.import_name("index", "version")), :ret(0)])
+runtime.add("index", index)
+runtime.add("config", config)
+for k in 0..count { runtime.initialize("plugin{k}") catch _ {} }
+```
+
+**The right answer** is the same error for each plugin, in about 11 MB. That's what the program takes if the name is missing instead, or if the host asks for `config` itself 10,000 times. SPEC.md promises both the report of an ambiguous name and one error for every importer, in large applications. One wrong import shouldn't use up the machine's memory when the host keeps none of the errors.
+
+**What it did.** It took 7.9 GB and 6 s. With `count` at 2,500 and 5,000, it took 0.5 GB and 2 GB, so it's quadratic too. A long cycle's error does the same: 20,000 modules that each import four at random, with an early read, took 2.2 GB when I initialized each in turn.
+
+### For the owner to decide
+These are in addition to the first review's six.
+1. **Each failed setup makes a sound library link its imports again, and the trace repeats them.** `lib` was ready, and had a function that uses 1,000 imports. 2,000 plugins called it in their setups and then threw. That left 2 million events in the trace, and took 578 MB with taking it. engine/events.stet says that only first-use work is recorded, and README.md doesn't say that a `link` event can repeat. Should it?
+2. **A damaged module behind an index is slow at every lookup.** With a late module of 20,000 functions that lacked its last byte, one call of each through an index took 8.8 s to give 20,000 errors. README.md's slow cases don't list it.
+3. **A name that's passed on by a long chain of modules, which all use it, is quadratic.** README.md says that a lookup takes as long as its route. A chain of 5,000 took 0.8 s to start, and one of 20,000 took 16 s. A bushy tree of 20,000 took 0.1 s, so few real programs would meet this.
+
+### What else I tried, and found right
+- The project's own comparisons, on new seeds: 300,000 programs against the model, and 60,000 programs and 40,000 tangles of forwards against the untuned runtime.
+- A main loop in a setup, with 10 million host calls that each stored a long text and caught an early read's error. It stayed under 2 MB, and the trace had 7 events.
+- 200 nested host calls that each wait, in 50 tasks at once with a runtime each, and in `tasks.isolated`. Each gave `:too_many_host_calls`, and then allowed 200 again.
+- A setup with 20,000 imports that loads 20,000 plugins, which all read it too early (1.2 s).
+- 100,000 calls by name through an index of 20,000 modules that share 30 other names (0.14 s).
+- Both demos build and run by README.md's commands.
+
+As the issue asked, I didn't go through what README.md calls proved.

@@ -1,0 +1,145 @@
+// The limit on what the requests inside a limited one take together.
+
+import lazylink {
+  Error, Host, HostCall, HostModule, Instruction, ModuleBuilder, Runtime, StepCount, Value,
+}
+import ./sys { outcome }
+
+data Caller { sets_limit: StepCount? = none }
+
+Caller is Host {
+  fn answer(edit runtime: Runtime<Caller>, call: HostCall) -> Value fails Error {
+    if runtime.host.sets_limit is some(limit) { runtime.set_step_limit(limit) }
+    match (call.function.name[..], call.arguments.first()) {
+      ("try", some(:function(function))) => {
+        _ = runtime.call_function(function) catch _ {}
+        :nil
+      }
+      ("apply", some(:function(function))) => runtime.call_function(function, call.arguments[1..])
+      ("many", some(:int(count))) => {
+        var successes = 0
+        for _ in 0..count {
+          _ = runtime.call("app", "ten") catch _ { continue }
+          successes += 1
+        }
+
+        :int(successes)
+      }
+      ("load", some(:int(count))) => {
+        for number in 0..count {
+          runtime.initialize("plugin{number}") catch _ {}
+        }
+
+        :nil
+      }
+      else => panic("the scripts make no other call")
+    }
+  }
+}
+
+// Takes `count` steps, and leaves register 0 alone. `start` is its position in the function.
+fn burning(count: Int, start: Size) -> List<Instruction> {
+  [:int(1, -1), :int(2, 1), :int(3, count), :add(1, 1, 2), :less(4, 1, 3), :jump_if(4, start + 3)]
+}
+
+fn application() -> ModuleBuilder {
+  var app = ModuleBuilder()
+  (attempt, apply) = (app.import_name("sys", "try"), app.import_name("sys", "apply"))
+  many = app.import_name("sys", "many")
+  (again, twice, down) = (app.declare("again"), app.declare("twice"), app.declare("down"))
+  app.define(again, 0, [:load(0, attempt), :load(1, again), :call(0, 0, 1), :jump(0)])
+  app.define(twice, 0, [
+    :load(1, attempt),
+    :load(2, twice),
+    :call(3, 1, 1),
+    :call(3, 1, 1),
+    :ret(0),
+  ])
+  app.define(down, 1, [
+    :int(1, 0),
+    :less(1, 1, 0),
+    :jump_unless(1, 9),
+    :load(1, apply),
+    :load(2, down),
+    :int(3, 1),
+    :subtract(3, 0, 3),
+    :call(4, 1, 2),
+    :call(4, 1, 2),
+    :ret(5),
+  ])
+
+  for (name, function) in [("again", again), ("twice", twice), ("down", down)] {
+    app.export_as(name, function)
+  }
+
+  app.export_as("ten", app.function("ten", 0, burning(10, start: 0) + [:ret(0)]))
+  asking: List<Instruction> = [:load(1, many), :move(2, 0), :call(0, 1, 1)]
+  app.export_as("go", app.function("go", 1, asking + burning(9, start: 3) + [:ret(0)]))
+  app
+}
+
+fn limited(limit: StepCount?) -> Runtime<Caller> {
+  var sys = HostModule(), runtime = Runtime(host: Caller {})
+  for name in ["try", "many", "load"] { sys.function(name, 1) }
+  sys.function("apply", 2)
+  runtime.add_host_module("sys", sys)
+  runtime.add("app", application())
+  runtime.set_step_limit(limit)
+  runtime
+}
+
+fn call(edit runtime: Runtime<Caller>, name: Str, number: Int? = none) -> Text {
+  arguments: List<Value> = if number is some(given) { [:int(given)] } else { [] }
+  outcome(() => runtime.call("app", name, arguments))
+}
+
+fn stopped_in(function: Str) -> Text { "in {function}: the step limit was reached" }
+
+test "a handler that loops on raising its own event is stopped, though the host ignores its errors" {
+  var runtime = limited(each(3, 1000))
+  expect call(edit runtime, "again") == stopped_in("app.again")
+}
+
+test "one that raises it twice has the steps to return" {
+  var runtime = limited(1000)
+  expect call(edit runtime, "twice") == "nil"
+}
+
+test "a recursion that branches through the host is stopped" {
+  var runtime = limited(2)
+  expect call(edit runtime, "down", 6) == "nil"
+  for depth in [7, 100] {
+    expect call(edit runtime, "down", depth) == stopped_in("app.down")
+  }
+}
+
+test "inner requests share 100 times the limit, and the outer one keeps its own steps" {
+  var runtime = limited(10)
+  for count in [100, 150, 150] { expect call(edit runtime, "go", count) == "100" }
+}
+
+test "the requests inside an unlimited one share nothing" {
+  var runtime = limited(none)
+  runtime.host.sets_limit = 10
+  expect call(edit runtime, "go", 150) == "150"
+}
+
+test "each endless plugin fails with its own error, and one that takes no step is still set up" {
+  var runtime = limited(10), loader = ModuleBuilder()
+  for number in 0..=150 {
+    var plugin = ModuleBuilder()
+    plugin.set_setup([if number < 150 { :jump(0) } else { :ret(0) }])
+    runtime.add("plugin{number}", plugin)
+  }
+
+  load = loader.import_name("sys", "load")
+  loader.set_setup([:load(0, load), :int(1, 151), :call(0, 0, 1), :ret(0)])
+  runtime.add("loader", loader)
+  runtime.initialize("loader")
+  for number in 0..150 {
+    expect runtime.status("plugin{number}") is some(:failed(error))
+      and "{error.value}" == stopped_in("plugin{number}.<setup>")
+  }
+
+  expect runtime.status("plugin150") is some(:ready) and runtime.status("loader") is some(:ready)
+}

@@ -3,6 +3,7 @@
 import lazylink {
   Error, Host, HostCall, HostModule, Instruction, ModuleBuilder, Runtime, StepCount, Value,
 }
+import random { Rng }
 import ./sys { outcome }
 
 data Caller { sets_limit: StepCount? = none }
@@ -142,4 +143,69 @@ test "each endless plugin fails with its own error, and one that takes no step i
   }
 
   expect runtime.status("plugin150") is some(:ready) and runtime.status("loader") is some(:ready)
+}
+
+// Any script, with any host that keeps a limit set.
+
+const handler_count = 3
+
+// It calls back a few times, may change the limit first, and ignores errors or passes them on.
+data Relay { rng: Rng, largest_limit: Size, changes_limit: Bool, is_strict: Bool, calls: Int = 0 }
+
+Relay is Host {
+  fn answer(edit runtime: Runtime<Relay>, _call: HostCall) -> Value fails Error {
+    // Each of these calls is a step. The 301 are the outermost request's own, the 100 that the
+    // inner ones share, and those of the 200 that can be under way when that's used up.
+    runtime.host.calls += 1
+    expect runtime.host.calls <= 301 * runtime.host.largest_limit
+
+    for _ in 0..1 + runtime.host.rng.below(3) {
+      if runtime.host.changes_limit {
+        limit = runtime.host.rng.below(runtime.host.largest_limit + 1)
+        runtime.set_step_limit(limit)
+      }
+
+      handler = "handler{runtime.host.rng.below(handler_count)}"
+      _ = runtime.call("app", handler) catch error {
+        if runtime.host.is_strict { fail error }
+      }
+    }
+
+    :nil
+  }
+}
+
+// Calls the host or another handler a few times, and then returns, throws or starts again.
+fn random_handler(edit rng: Rng, edit app: ModuleBuilder) -> List<Instruction> {
+  var code = List<Instruction>()
+  for _ in 0..rng.below(4) {
+    callee = if rng.below(5) > 0 {
+      app.import_name("sys", "raise")
+    } else {
+      :function(rng.below(handler_count))
+    }
+
+    code.extend([:load(0, callee), :call(0, 0, 0)])
+  }
+
+  code + [[Instruction.ret(0), :ret(0), :throw(0), :jump(0)][rng.below(4)]]
+}
+
+test "a request and those inside it take at most 301 times the largest of their limits" {
+  var rng = random.new(u64(each(0..300))), app = ModuleBuilder(), sys = HostModule()
+  for number in 0..handler_count {
+    code = random_handler(edit rng, edit app)
+    app.export_as("handler{number}", app.function("handler{number}", 0, code))
+  }
+
+  (largest_limit, changes_limit, is_strict) = (rng.below(12), rng.below(2) == 0, rng.below(3) == 0)
+  var runtime = Runtime(host: Relay { rng, largest_limit, changes_limit, is_strict })
+  sys.function("raise", 0)
+  runtime.add_host_module("sys", sys)
+  runtime.add("app", app)
+  for number in 0..handler_count {
+    runtime.host.calls = 0
+    runtime.set_step_limit(largest_limit)
+    _ = runtime.call("app", "handler{number}") catch _ {}
+  }
 }

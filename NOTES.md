@@ -1,7 +1,7 @@
 # Notes
 
 ## Open questions about the spec
-- Should the steps of a request that a host function makes also count against the request that called that function? For now they don't: the ticket gives each request the whole limit, and if they did, a plugin's endless loop would use up the steps of the setup that loaded it and fail that too, against rule 13. The price is that nesting multiplies the work. With a limit of L, a loop around a host function that calls back can take about L × L steps. If that function also catches errors and carries on, a script that loops and recurses through it can take about L^200. That ends, as rule 14 asks, but not in a lifetime, even if L is 3. README.md says what a host can do about it.
+- Should a limited request that's inside another also bound its own inner requests? For now only the outermost does, as the ticket's rule says, so rule 16 is about that one and the limited requests inside it. If a request with a limit of a million lowers the limit to 3 and calls a plugin, the plugin's requests can take 100 million steps, which is no fixed multiple of 3. Bounding each request would stop that sooner, but would also refuse steps that the ticket's rule allows.
 
 ## Rules that must always hold
 1. A module's setup never runs twice.
@@ -19,6 +19,7 @@
 13. An error in a request that my code makes never ends a call or fails a setup that was already in progress, unless I pass it on.
 14. With a step limit set, a script that would loop or recurse forever stops with an error.
 15. A request that stays within the step limit gives the same answer and trace as with no limit.
+16. The steps of a limited request and of the limited requests inside it, all together, are at most a fixed multiple of the largest of their limits.
 
 ## Other rules
 - A module itself asks to be late, for all of its importers. An importer can't defer one that didn't ask.
@@ -48,4 +49,5 @@
 - If an outer setup fails, a module that a host function set up fails with it only if it imports it, as in a cycle.
 - A link to or through a module that has since failed gives that module's error. Of several, it's the first on the name's route.
 - A conditional jump on something that isn't true or false isn't taken, so it's no step, and gives its usual error even with no step left.
-- For rule 15, a request only stays within the limit if those that its host functions make do too. A host function that catches the limit's error can answer differently.
+- For rule 15, a request only stays within the limit if those that its host functions make do too. One that started with no steps, and needed one, hasn't. A host function that catches the limit's error can answer differently.
+- The steps of an unlimited inner request count toward the 100 times, though it's never stopped. Inside a request whose limit is 0, every limited request starts with no steps.

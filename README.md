@@ -156,7 +156,8 @@ in app.spin: the step limit was reached
 - **The step that would go over isn't taken.** Its error names the function that tried it, and comes before any other that the step would have given. What the script had stored stays stored.
 - **A setup that's stopped fails for good,** with its importers, since it can't run twice. That's so even if the request had used most of its steps elsewhere, and even if you then remove the limit.
 - **A host function's request has the whole limit,** and neither uses nor renews the steps of the requests around it. So a setup that loads a plugin can carry on when the plugin is stopped.
-- **So calling back multiplies the work** that a limit allows, at each of up to 200 levels. If a host function calls back and ignores every error, a script that loops and recurses through it won't end in any useful time. Pass on `:too_many_host_calls`, and `:step_limit_reached` unless you mean to carry on. Against a hostile script, also refuse to nest deeply, or lower the limit for the inner requests.
+- **But the inner requests share 100 times the limit.** Once the requests inside the outermost limited one, at any depth, have together taken 100 times its limit, each further limited request inside it starts with no steps. Those already under way keep theirs. So all of them take at most 301 times the largest of their limits, even if a host function calls back and ignores every error. A sound plugin that's loaded after that point fails for good if its setup takes a step.
+- **The limit doesn't stop your own code.** A host function that repeats a callback until it succeeds never ends, and nor need a request that you make with the limit removed. Nor does it bound the time of one step, or of the code between two.
 
 ## How modules behave
 - **Order.** A module's imports are set up before it, depth first, in the order that it first mentioned them. An import that's already on its way is passed over, so the module that a cycle is entered by comes last. If a setup in a cycle uses a module whose turn hasn't come, that module is set up then.
@@ -283,16 +284,20 @@ The rules are those of NOTES.md. The proofs are about the code that the package 
 **14. With a step limit, an endless script stops.**
 - Proved: whatever the code is, the interpreter can't run forever on the steps that it has, and never gains any. A host call puts its request's steps aside, and the answer restores whatever is there.
 - Only tested: that each request is given the limit just once, that inner requests leave the steps put aside alone, and that a whole request ends, with its setups, links and host calls.
-- If a host function calls back, a request may not end in any useful time. See "Stopping a script that runs too long".
 
 **15. A request that stays within the limit behaves as with none.**
 - Proved: the interpreter only gives the limit's error when it has no step left. Setting the limit changes nothing else, such as the steps of a request in progress.
 - Only tested: what counts as a step, and that the answer and the trace are the same as with no limit.
 
+**16. A limited request and those inside it take a fixed multiple of their largest limit.**
+- Proved: a limited request starts with the whole limit, or with no steps if the runtime has counted 100 times the outermost limit inside that request. Starting an inner request never resets that count.
+- Only tested: that the count is right and belongs to the outermost limited request, and so the bound of 301 itself.
+
 ### The tests
 - 10,000 random programs have to give the same answers, statuses, order of setups and reasons for them as a model that has no bytecode, slots or links (tests/model.tests). They have missing and damaged modules, modules added between calls, functions held in variables and the host's links. Each reported cycle has to be the way that the read was really reached, and nothing may be opened, decoded or linked before the model needed it.
 - Another 10,000 have a host module, whose functions make random requests up to three deep, and then answer, refuse or pass an error on. The model has to agree on each call that reaches the host, and on the answer and every status after each inner request.
 - Another 5,000 have step limits, which the host sets, changes and removes between and during requests.
+- 300 drawn scripts and hosts that call each other back have to keep within rule 16's bound (tests/inner_steps.tests).
 - In 5,000 chains of calls, with laps, shared forwarders and links that a failure undid, the cycle has to give the route of each call (tests/call_routes.tests).
 - Another 2,000, which use every instruction, have to give the same answers, errors and trace as the untuned runtime in tests/plain/, and so do 2,000 with host modules that call back, and 2,000 with loops and step limits.
 - So do 600 deep and wide trees of forwards, on both sides of the limits on the counts of exports and renames (tests/limits.tests), and 2,000 tangles that have many routes to each module.

@@ -107,6 +107,8 @@ pub fn Runtime.store(edit self, module: Str, name: Str, new_value: Value) fails 
 
 // Limits the steps of each request that's made from now on, or with none, removes the limit. A step
 // is a call that a script makes, or a jump that it takes to the same or an earlier instruction.
+// Once the requests inside the outermost limited one have taken 100 times its limit between them,
+// each further limited one inside it starts with no steps.
 pub fn Runtime.set_step_limit(edit self, limit: StepCount?) { @engine.set_step_limit(limit) }
 
 // Sets a module up, after the modules that it imports, unless that's been done.

@@ -1,7 +1,7 @@
 // Holds the modules, and does for the machine whatever it stops to ask for. The host's
 // requests are described in lazylink.stet, which starts each one here and then calls `run`.
 
-part setups, linking, resolving, indexing, cycles, hosting, tracing, prefetching
+part setups, linking, resolving, indexing, cycles, hosting, allowances, tracing, prefetching
 
 import ../format/image { Image }
 import ../format/names
@@ -32,6 +32,7 @@ type Module {
 pub unique type Runtime {
   machine: Machine,
   step_limit: StepCount? = none,
+  pool: Pool? = none,
   modules: List<Module> = [],
   directory: Directory = Directory(),
   dependencies: List<ModuleId?> = [],  // Each open module's, once they've been looked up.
@@ -95,18 +96,6 @@ pub fn Runtime.add_bytes(edit self, name: Str, take bytes: List<u8>) fails Error
 
   @modules.push(Module { image })
   @directory.add(name)
-}
-
-pub fn Runtime.set_step_limit(edit self, limit: StepCount?) {
-  // The requests in progress keep the steps that they have.
-  claim identical(self, Runtime { ..old self, step_limit: limit })
-
-  @step_limit = limit
-}
-
-// Each request does this once, before it first runs.
-pub fn Runtime.allow_steps(edit self) {
-  @machine.steps_left = @step_limit else machine.unlimited_steps
 }
 
 // The trace only says that the host asked for a module if that's the one that it named.
@@ -222,10 +211,13 @@ fn Runtime.run_to_end(edit self) -> Progress fails Error {
   outer = @outer()
   loop {
     while @is_walking_imports() { @walk_imports() }
+    had = @machine.steps_left
     stop = @machine.run(is_provisional: not @pending.is_empty()) catch fault {
+      @count_steps(had)
       fail @fault_in(@running_function(), fault)
     }
 
+    @count_steps(had)
     match stop {
       :returned(answer) => {
         if @pending.size == outer.pending { return :finished(answer) }

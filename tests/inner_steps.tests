@@ -6,11 +6,12 @@ import lazylink {
 import random { Rng }
 import ./sys { outcome }
 
-data Caller { sets_limit: StepCount? = none }
+// `limits` has the limit that it sets at each of its next calls.
+data Caller { limits: Deque<StepCount?> = Deque() }
 
 Caller is Host {
   fn answer(edit runtime: Runtime<Caller>, call: HostCall) -> Value fails Error {
-    if runtime.host.sets_limit is some(limit) { runtime.set_step_limit(limit) }
+    if runtime.host.limits.pop_front() is some(limit) { runtime.set_step_limit(limit) }
     match (call.function.name[..], call.arguments.first()) {
       ("try", some(:function(function))) => {
         _ = runtime.call_function(function) catch _ {}
@@ -74,8 +75,16 @@ fn application() -> ModuleBuilder {
   }
 
   app.export_as("ten", app.function("ten", 0, burning(10, start: 0) + [:ret(0)]))
+  go = app.declare("go")
   asking: List<Instruction> = [:load(1, many), :move(2, 0), :call(0, 1, 1)]
-  app.export_as("go", app.function("go", 1, asking + burning(9, start: 3) + [:ret(0)]))
+  app.define(go, 1, asking + burning(9, start: 3) + [:ret(0)])
+  app.export_as("go", go)
+
+  // through(n) has the host call go(n). both(n) calls sys.many(n) twice, and gives the second
+  // answer.
+  through: List<Instruction> = [:load(1, apply), :load(2, go), :move(3, 0), :call(0, 1, 2), :ret(0)]
+  app.export_as("through", app.function("through", 1, through))
+  app.export_as("both", app.function("both", 1, asking + [:call(0, 1, 1), :ret(0)]))
   app
 }
 
@@ -121,7 +130,42 @@ test "inner requests share 100 times the limit, and the outer one keeps its own 
 
 test "the requests inside an unlimited one share nothing" {
   var runtime = limited(none)
-  runtime.host.sets_limit = 10
+  runtime.host.limits.push_back(10)
+  expect call(edit runtime, "go", 150) == "150"
+}
+
+test "an inner request that's under way keeps its steps" {
+  var runtime = limited(10)
+  expect call(edit runtime, "through", 150) == "100"
+}
+
+test "the outermost limit sets what's shared, whatever the inner ones are" {
+  var runtime = limited(20)
+  runtime.host.limits.push_back(each(10, 1_000_000))
+  expect call(edit runtime, "go", 250) == "200"
+}
+
+test "the outermost limited request can be inside an unlimited one" {
+  var runtime = limited(none)
+  runtime.host.limits.push_back(10)
+  expect call(edit runtime, "through", 150) == "100"
+}
+
+test "an unlimited inner request is never stopped, but its steps count" {
+  var runtime = limited(10)
+  runtime.host.limits.push_back(none)
+  expect call(edit runtime, "go", 150) == "150"
+
+  runtime.set_step_limit(10)
+  for limit in [none, some(10)] { runtime.host.limits.push_back(limit) }
+  expect call(edit runtime, "both", 70) == "30"
+}
+
+test "a limit of 0 leaves nothing to share, and the largest leaves plenty" {
+  var runtime = limited(0)
+  runtime.host.limits.push_back(10)
+  expect runtime.call("sys", "many", [:int(3)]) == :int(0)
+  runtime.set_step_limit(Int.max_value())
   expect call(edit runtime, "go", 150) == "150"
 }
 

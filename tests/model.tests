@@ -73,12 +73,15 @@ data Visit { module: Int, is_callback: Bool = false }
 data Found { route: List<Int>, variable: (Int, Size) }
 data Search { found: List<Found> = [], obstacles: List<Refusal> = [], visited: List<Int> = [] }
 
+// `inner` counts the steps of the requests inside this one.
+data Allowance { limit: Size?, taken: Size = 0, inner: Size = 0 }
+
 type Model {
   seed: u64,
   plans: List<Plan>,
   has_limits: Bool,
   limit: Size? = none,
-  allowances: List<Size?> = [],  // The steps that each request in progress has left.
+  allowances: List<Allowance> = [],  // One for each request in progress.
   added: Set<Int> = Set(),
   begun: Set<Int> = Set(),
   finished: Set<Int> = Set(),
@@ -143,9 +146,24 @@ fn Model.initialize(edit self, module: Int, reason: Str) fails Refusal {
 
 // These programs have no loops, so each step is a call.
 fn Model.take_step(edit self, module: Int, function: Str) fails Refusal {
-  left = @allowances[@allowances.size - 1] else return
-  if left == 0 { fail Refusal { text: "stopped {module}.{function}" } }
-  @allowances[@allowances.size - 1] = left - 1
+  last = @allowances.size - 1
+  if @allowances[last].limit == @allowances[last].taken {
+    fail Refusal { text: "stopped {module}.{function}" }
+  }
+
+  @allowances[last].taken += 1
+  for edit outer in @allowances[..last] { outer.inner += 1 }
+}
+
+fn Model.next_limit(self) -> Size? {
+  limit = try @limit
+  for outer in @allowances {
+    if outer.limit is some(first) {
+      return if outer.inner >= 100 * first { 0 } else { limit }
+    }
+  }
+
+  limit
 }
 
 fn Model.run(edit self, module: Int, function: Str, steps: [Step], argument: Content = :number(0))
@@ -388,7 +406,7 @@ fn Model.answer(edit self, request: Request) -> Text fails Refusal {
 fn Model.attempt(edit self, request: Request) -> Refusal? {
   (trail_size, begun_earlier) = (@trail.size, @begun.size)
   var refused: Refusal? = none
-  @allowances.push(@limit)
+  @allowances.push(Allowance { limit: @next_limit() })
   expected = @answer(request) catch refusal {
     @spread(refusal, begun_earlier)
     @trail.truncate(trail_size)

@@ -229,11 +229,16 @@ test "a recursion through the host is stopped by the limit on host calls" {
   var app = ModuleBuilder()
   again = calling(edit app, "sys", "attempt", ["app", "f"]) + [:jump(0)]
   define(edit app, "f", again)
-  var runtime = limited(1, app)
+  var runtime = limited(2, app)
   expect call(edit runtime, "f") == stopped_in("app.f")
   expect log_of(runtime)
     == ["in sys.attempt: too many host calls are in progress"]
       + List.filled(199, stopped_in("app.f"))
+
+  // The steps of requests that are still under way count, so here the 101st starts with none.
+  runtime = limited(1, app)
+  expect call(edit runtime, "f") == stopped_in("app.f")
+  expect log_of(runtime) == List.filled(101, stopped_in("app.f"))
 }
 
 test "a host that passes errors on ends an endless loop and recursion through it at once" {

@@ -37,18 +37,24 @@ pub fn Runtime.store(edit self, module: Str, name: Str, given: Value) fails Erro
   fail :not_a_host_variable(Member { module, name })
 }
 
-fn Runtime.call_host(edit self, take arguments: List<Value>) fails Error {
+fn Runtime.call_host(edit self, take arguments: List<Value>, edit steps: Steps) fails Error {
   function = @running_function()
   if @host_calls == 200 { fail @fault_in(function, :too_many_host_calls) }
   call = HostCall { function: @function_member(function), arguments }
   code = copy @host
+  (earlier, outer_cutoff) = (@steps_taken, @cutoff)
+  if @cutoff is none and steps.limit is some(limit) {
+    @cutoff = earlier + 100 * limit - steps.inner
+  }
+
   @host_calls += 1
   answer = code(edit self, call) catch error {
-    @host_calls -= 1
+    (@host_calls, @cutoff) = (@host_calls - 1, outer_cutoff)
     fail error
   }
 
-  @host_calls -= 1
+  (@host_calls, @cutoff) = (@host_calls - 1, outer_cutoff)
+  steps.inner += @steps_taken - earlier
   @refuse_foreign(answer)
   @machine.answer(answer)
 }

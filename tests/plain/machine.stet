@@ -63,8 +63,8 @@ data Entry { start: Size, frame_size: u16, arity: u8 }
 // or out of `run` if it was started by `enter`.
 data Frame { function: FunctionId, position: Size, base: Size, top: Size, result_to: Register? }
 
-// One request's.
-pub type Steps { limit: Int?, taken: Int = 0 }
+// One request's. `inner` is what the requests of its finished host calls took, at any depth.
+pub type Steps { pub readonly limit: Int?, pub readonly taken: Int = 0, pub inner: Int = 0 }
 
 pub fn Steps.new(limit: Int?) -> Steps { Steps { limit } }
 

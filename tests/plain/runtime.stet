@@ -45,6 +45,8 @@ pub unique type Runtime {
   host: fn(edit Runtime, HostCall) -> Value fails Error,
   host_calls: Size = 0,
   pub step_limit: Int? = none,
+  steps_taken: Int = 0,  // By every request so far.
+  cutoff: Int? = none,  // A limited request gets no steps once `steps_taken` has reached this.
   pub notes: List<Text> = [],  // For the host's code.
 }
 
@@ -76,7 +78,7 @@ pub fn Runtime.add_bytes(edit self, name: Str, take bytes: List<u8>) fails Error
 
 // Sets a module up, after the modules that it imports, unless that's been done.
 pub fn Runtime.initialize(edit self, module: Str) fails Error {
-  var steps = Steps(@step_limit)
+  var steps = @new_steps()
   if not @demand(@find(module, none), :host) {
     _ = @run(@machine.depth(), @pending.size - 1, edit steps)
   }
@@ -95,7 +97,7 @@ pub fn Runtime.get(edit self, module: Str, name: Str) -> Value fails Error {
 
 // Does all that `get` does, but returns a reference to the export in place of its value.
 pub fn Runtime.link(edit self, module: Str, name: Str) -> Link fails Error {
-  var steps = Steps(@step_limit)
+  var steps = @new_steps()
   @link_within(module, name, edit steps)
 }
 
@@ -123,7 +125,7 @@ pub fn Runtime.read(self, link: Link) -> Value fails Error {
 // Calls an exported function, or the function that an exported variable holds.
 pub fn Runtime.call(edit self, module: Str, name: Str, arguments: [Value] = []) -> Value
     fails Error {
-  var steps = Steps(@step_limit)
+  var steps = @new_steps()
   link = @link_within(module, name, edit steps)
   callee = @read(link)
   :function(function) = callee
@@ -135,7 +137,7 @@ pub fn Runtime.call(edit self, module: Str, name: Str, arguments: [Value] = []) 
 // Calls a function that this runtime returned, with no lookup.
 pub fn Runtime.call_function(edit self, function: FunctionId, arguments: [Value] = []) -> Value
     fails Error {
-  var steps = Steps(@step_limit)
+  var steps = @new_steps()
   @call_within(function, arguments, edit steps)
 }
 
@@ -148,6 +150,11 @@ fn Runtime.call_within(
   for given in [Value.function(function)] + arguments { @refuse_foreign(given) }
   @enter(function, arguments)
   @run(@machine.depth() - 1, @pending.size, edit steps)
+}
+
+fn Runtime.new_steps(self) -> Steps {
+  is_cut_off = @cutoff is some(cutoff) and @steps_taken >= cutoff
+  Steps(@step_limit.map(limit => if is_cut_off { 0 } else { limit }))
 }
 
 fn Runtime.refuse_foreign(self, given: Value) fails Error {
@@ -172,7 +179,13 @@ fn Runtime.run_to_end(edit self, calls: Size, setups: Size, edit steps: Steps) -
     fails Error {
   loop {
     while @is_walking_imports() { @walk_imports() }
-    stop = @machine.run(edit steps) catch fault { fail @fault_in(@running_function(), fault) }
+    earlier = steps.taken
+    stop = @machine.run(edit steps) catch fault {
+      @steps_taken += steps.taken - earlier
+      fail @fault_in(@running_function(), fault)
+    }
+
+    @steps_taken += steps.taken - earlier
     match stop {
       :returned(answer) => {
         if @pending.size > setups and @pending.pop() is some(finished) { @finish_setup(finished) }
@@ -180,7 +193,7 @@ fn Runtime.run_to_end(edit self, calls: Size, setups: Size, edit steps: Steps) -
       }
       :needs_code(function) => @decode(function)
       :needs_link(index) => @link_import(@running_module(), index)
-      :needs_host(arguments) => @call_host(arguments)
+      :needs_host(arguments) => @call_host(arguments, edit steps)
       :empty_slot(slot) => fail @empty_slot_error([@running_module()], slot)
     }
   }

@@ -297,7 +297,7 @@ The rules are those of NOTES.md. The proofs are about the code that the package 
 - 10,000 random programs have to give the same answers, statuses, order of setups and reasons for them as a model that has no bytecode, slots or links (tests/model.tests). They have missing and damaged modules, modules added between calls, functions held in variables and the host's links. Each reported cycle has to be the way that the read was really reached, and nothing may be opened, decoded or linked before the model needed it.
 - Another 10,000 have a host module, whose functions make random requests up to three deep, and then answer, refuse or pass an error on. The model has to agree on each call that reaches the host, and on the answer and every status after each inner request.
 - Another 5,000 have step limits, which the host sets, changes and removes between and during requests.
-- 300 drawn scripts and hosts that call each other back have to keep within rule 16's bound (tests/inner_steps.tests).
+- 300 drawn scripts and hosts that call each other back have to keep within rule 16's bound, and stop just where they do on the untuned runtime (tests/inner_steps.tests).
 - In 5,000 chains of calls, with laps, shared forwarders and links that a failure undid, the cycle has to give the route of each call (tests/call_routes.tests).
 - Another 2,000, which use every instruction, have to give the same answers, errors and trace as the untuned runtime in tests/plain/, and so do 2,000 with host modules that call back, and 2,000 with loops and step limits.
 - So do 600 deep and wide trees of forwards, on both sides of the limits on the counts of exports and renames (tests/limits.tests), and 2,000 tangles that have many routes to each module.

@@ -4,6 +4,7 @@ import lazylink {
   Error, Host, HostCall, HostModule, Instruction, ModuleBuilder, Runtime, StepCount, Value,
 }
 import random { Rng }
+import ./plain/runtime as plain
 import ./sys { outcome }
 
 // `limits` has the limit that it sets at each of its next calls.
@@ -193,30 +194,48 @@ test "each endless plugin fails with its own error, and one that takes no step i
 
 const handler_count = 3
 
-// It calls back a few times, may change the limit first, and ignores errors or passes them on.
-data Relay { rng: Rng, largest_limit: Size, changes_limit: Bool, is_strict: Bool, calls: Int = 0 }
+data Habits { seed: u64, largest_limit: Size, changes_limit: Bool, is_strict: Bool }
+
+// Calls back a few times, perhaps under a new limit, and ignores errors or passes them on.
+fn relay(habits: Habits, number: Size, request: fn(Size, Str) -> Value fails Error) -> Value
+    fails Error {
+  var rng = random.new(habits.seed *% 1_000_003 +% u64(number))
+  for _ in 0..1 + rng.below(3) {
+    largest = habits.largest_limit
+    limit = if habits.changes_limit { rng.below(largest + 1) } else { largest }
+    _ = request(limit, "handler{rng.below(handler_count)}") catch error {
+      if habits.is_strict { fail error }
+    }
+  }
+
+  :nil
+}
+
+data Relay { habits: Habits, calls: Size = 0, earlier_calls: Size = 0 }
 
 Relay is Host {
   fn answer(edit runtime: Runtime<Relay>, _call: HostCall) -> Value fails Error {
+    runtime.host.calls += 1
+    Relay { habits, calls, earlier_calls } = runtime.host
+
     // Each of these calls is a step. The 301 are the outermost request's own, the 100 that the
     // inner ones share, and those of the 200 that can be under way when that's used up.
-    runtime.host.calls += 1
-    expect runtime.host.calls <= 301 * runtime.host.largest_limit
-
-    for _ in 0..1 + runtime.host.rng.below(3) {
-      if runtime.host.changes_limit {
-        limit = runtime.host.rng.below(runtime.host.largest_limit + 1)
-        runtime.set_step_limit(limit)
-      }
-
-      handler = "handler{runtime.host.rng.below(handler_count)}"
-      _ = runtime.call("app", handler) catch error {
-        if runtime.host.is_strict { fail error }
-      }
-    }
-
-    :nil
+    expect calls - earlier_calls <= 301 * habits.largest_limit
+    relay(habits, calls, (limit, handler) => {
+      runtime.set_step_limit(limit)
+      runtime.call("app", handler)
+    })
   }
+}
+
+fn relay_plainly(edit runtime: plain.Runtime, _call: HostCall, habits: Habits) -> Value
+    fails Error {
+  runtime.notes.push("raise")
+  calls = runtime.notes.size
+  relay(habits, calls, (limit, handler) => {
+    runtime.step_limit = limit
+    runtime.call("app", handler)
+  })
 }
 
 // Calls the host or another handler a few times, and then returns, throws or starts again.
@@ -235,21 +254,32 @@ fn random_handler(edit rng: Rng, edit app: ModuleBuilder) -> List<Instruction> {
   code + [[Instruction.ret(0), :ret(0), :throw(0), :jump(0)][rng.below(4)]]
 }
 
-test "a request and those inside it take at most 301 times the largest of their limits" {
-  var rng = random.new(u64(each(0..300))), app = ModuleBuilder(), sys = HostModule()
+test "requests take at most 301 times their largest limit, and stop where the plain runtime's do" {
+  set_time_limit(120s)
+  seed = u64(each(0..300))
+  var rng = random.new(seed), app = ModuleBuilder(), sys = HostModule()
   for number in 0..handler_count {
     code = random_handler(edit rng, edit app)
     app.export_as("handler{number}", app.function("handler{number}", 0, code))
   }
 
   (largest_limit, changes_limit, is_strict) = (rng.below(12), rng.below(2) == 0, rng.below(3) == 0)
-  var runtime = Runtime(host: Relay { rng, largest_limit, changes_limit, is_strict })
+  habits = Habits { seed, largest_limit, changes_limit, is_strict }
+  var runtime = Runtime(host: Relay { habits })
   sys.function("raise", 0)
   runtime.add_host_module("sys", sys)
   runtime.add("app", app)
+
+  var expected = plain.Runtime(host: relay_plainly(_, _, habits))
+  expected.add_host_module("sys", [], [("raise", 0)])
+  expected.add("app", app)
   for number in 0..handler_count {
-    runtime.host.calls = 0
+    runtime.host.earlier_calls = runtime.host.calls
     runtime.set_step_limit(largest_limit)
-    _ = runtime.call("app", "handler{number}") catch _ {}
+    expected.step_limit = largest_limit
+    handler = "handler{number}"
+    expect outcome(() => runtime.call("app", handler))
+      == outcome(() => expected.call("app", handler))
+    expect runtime.host.calls == expected.notes.size
   }
 }

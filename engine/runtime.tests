@@ -135,3 +135,50 @@ test "the indexes take memory for the program's size, however many modules forwa
     expect runtime.indexed_items() <= 16 * size_of(nodes)
   }
 }
+
+// Each module forwards a few of those just before it, and in a circular one, perhaps a later one.
+fn random_web(edit rng: Rng, count: Size) -> List<Node> {
+  (reach, is_circular) = (pick(edit rng, [4, 30, 200]), rng.below(3) == 0)
+  List.filled_by(count, number => {
+    var sources = List.filled_by(2 + rng.below(3), _ => max(0, number - 1 - rng.below(reach)))
+    if is_circular and rng.below(4) == 0 { sources.push(rng.below(count)) }
+    Node { name_count: 1 + rng.below(3), sources: Set.of(sources).keys() }
+  })
+}
+
+// How many modules are within this many forwards of one.
+fn count_near(nodes: [Node], module: Int, distance: Size) -> Size {
+  var near = Set.of([module])
+  for _ in 0..distance {
+    near.extend(near.keys().flat_map(other => nodes[other].sources))
+  }
+
+  near.size
+}
+
+test "a name with at most one exporter costs the modules near it, whichever module is asked" {
+  set_time_limit(120s)
+  var rng = random.new(u64(each(0..24)))
+  nodes = random_web(edit rng, 2000)
+  var order = List.filled_by(nodes.size, module => module)
+  match rng.below(3) {
+    0 => order.reverse()
+    1 => rng.shuffle(edit order)
+    else => {}
+  }
+
+  // None of the modules has been opened, and each is only asked a few times.
+  var runtime = runtime_of(nodes), asked = 0, near = 0
+  for module in order {
+    for distance in 0..3 {
+      var exporter = module
+      for _ in 0..distance { exporter = try rng.choice(nodes[exporter].sources) }
+      name = if distance == 0 { "absent" } else { "{exporter}.0" }
+      findings = runtime.explore(runtime.find("{module}", none), name)
+      expect findings.found.size == min(distance, 1)
+      asked += findings.queries.size
+      near += count_near(nodes, module, distance)
+      expect asked <= size_of(nodes) + 2 * near
+    }
+  }
+}

@@ -204,7 +204,9 @@ bench/main.stet times other shapes:
 | Linking every name of a module that forwards 20,000 others | 15 ms |
 | Linking a name through a chain of 200,000 modules | 0.13 s, or 0.3 s if they're late |
 
-A module that forwards others in bulk gets an index of all the names that it reaches, once its searches have cost as much as making one. A lookup then takes about as long as its route. These can still be slow:
+A module that forwards others in bulk gets an index of all the names that it reaches, once its searches have cost as much as making one. A lookup then takes about as long as its route. Where each module is asked too seldom for that, a table of who exports what lets a search stop at a name's only exporter, so it only asks the modules that are as near as that one. 20,000 modules that each forward four others, and call through them, start in about 0.2 s. These can still be slow:
+- A name that's many forwards away, when it's asked of many different modules. Those 20,000 take 0.7 s if each name is four forwards away, and 10 s if it's six.
+- A search can't stop early above a forwarded module that nothing has opened, such as a late one that's hidden behind the exporter of every name that's asked for.
 - A name that several modules export is looked for along every route to them, by each lookup. That's 0.6 ms if it comes through 4,000 folders.
 - The indexes hold at most sixteen copies of the opened modules' names and forwards. Past that they're dropped and earned again, so it's slow to use dozens of packages in turn that all forward the same very large modules.
 - Names are found by a hash that isn't secret, so modules could be written to make lookups slow.
@@ -259,7 +261,7 @@ The rules are those of NOTES.md. The proofs are about the code that the package 
 
 **6. A name with two sources is ambiguous.**
 - Proved: looking in one module finds all of its exports of the name, and no others. A search never chooses between two variables or functions of the modules that it asked.
-- Only tested: that it asks every module that the name could come from, including when it uses an index or takes a shortcut. That the error is `:ambiguous`, and lists the sources.
+- Only tested: that it asks every module that the name could come from, including when it uses an index, takes a shortcut or stops at a name's only exporter. That the error is `:ambiguous`, and lists the sources.
 
 **8. Another runtime's links and functions are refused.**
 - Proved: a link or a function that has another runtime's number is refused, including as an argument or as a host function's answer. A `call_function` that's refused for this changes nothing.
@@ -302,7 +304,7 @@ The rules are those of NOTES.md. The proofs are about the code that the package 
 - Another 2,000, which use every instruction, have to give the same answers, errors and trace as the untuned runtime in tests/plain/, and so do 2,000 with host modules that call back, and 2,000 with loops and step limits.
 - So do 600 deep and wide trees of forwards, on both sides of the limits on the counts of exports and renames (tests/limits.tests), and 2,000 tangles that have many routes to each module.
 - 1,000 programs with loops have to give the same answers and trace with a limit as with none, until it's first reached.
-- On drawn packages, the modules that lookups ask and the items that indexes hold are counted, and have to stay in proportion to the program's size and the routes' lengths (engine/runtime.tests).
+- On drawn packages, the modules that lookups ask and the items that indexes hold are counted, and have to stay in proportion to the program's size and the routes' lengths. On drawn webs of forwards, a name with one exporter may only cost the modules near it (engine/runtime.tests).
 - Names with the same hash are tried as modules, as exports and in an index.
 - 100,000 random bodies have to be accepted or refused just as they are by the decoder in tests/plain/.
 - A sample module is run with each byte changed to every value, under a step limit.

@@ -44,13 +44,17 @@ fn Runtime.open_sources(edit self, id: ModuleId) fails Error {
     @open(source)
   }
 
+  @set_forwards(id, sources)
+}
+
+fn Runtime.set_forwards(edit self, id: ModuleId, take sources: List<ModuleId>) {
   @index_space.one_copy += sources.size * forward_cost
   @modules[id].forwards = Box.of(Forwards { sources })
 }
 
 // Counts a search toward the index of each module that it went through. A query counts for all of
 // the modules above it, so the deeper ones get a smaller share, or they'd all make an index at
-// once.
+// once. It counts toward a survey too.
 fn Runtime.record_spending(edit self, queries: Map<Query, Size?>) {
   var below = List.filled(queries.size, 0), levels = List.filled(queries.size, 1)
   for at in reverse 0..queries.size {
@@ -62,6 +66,8 @@ fn Runtime.record_spending(edit self, queries: Map<Query, Size?>) {
     edit known = @modules[queries.key_at(at).module].forwards else continue
     if known.index?.is_complete() != true { known.spent += below[at] * asking_cost / levels[at] }
   }
+
+  @survey_if_earned(queries)
 }
 
 fn Runtime.index_if_earned(edit self, id: ModuleId) {

@@ -159,6 +159,7 @@ inline fn Runtime.ask(
   }
 
   if exports.first == exports.end and @modules[id].image.forwards_any {
+    if @is_dead_end(queries.key_at(at), hashes.value_at(name), queries) { return }
     for module in @forwarded_modules(id, hashes.value_at(name)) {
       _ = queries.position_or_insert(Query { module, name }, at)
     }

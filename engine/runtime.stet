@@ -1,7 +1,16 @@
 // Holds the modules, and does for the machine whatever it stops to ask for. The host's
 // requests are described in lazylink.stet, which starts each one here and then calls `run`.
 
-part setups, linking, resolving, indexing, cycles, hosting, allowances, tracing, prefetching
+part setups
+part linking
+part resolving
+part indexing
+part surveying
+part cycles
+part hosting
+part allowances
+part tracing
+part prefetching
 
 import ../format/image { Image }
 import ../format/names
@@ -22,6 +31,7 @@ type Module {
   image: Image,
   is_open: Bool = false,
   is_host: Bool = false,
+  is_surveyed: Bool = false,
   bases: Bases = Bases { slot: 0, function: 0, link: 0 },  // Set when the module is opened.
   first_dependency: Size = 0,  // Its position in the runtime's `dependencies`.
   forwards: Box<Forwards>? = none,  // Set when a search first has to ask its sources.
@@ -42,6 +52,7 @@ pub unique type Runtime {
   edges: List<Edge> = [],        // The imports that were visited since nothing was last pending.
   route: List<ModuleId> = [],    // The last link's. Keeping it saves allocating one for each.
   index_space: IndexSpace = IndexSpace {},
+  survey: Survey = Survey {},
   trace: Trace = Trace {},
 }
   claim @host_calls.size <= 200

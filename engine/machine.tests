@@ -1,3 +1,4 @@
+import random { Rng }
 import ../format/code as format { Instruction }
 
 const first = FunctionNumber { index: 0 }
@@ -257,4 +258,61 @@ test "a call is one step, even if the machine had to stop for its code" {
   expect machine.run() == :needs_code(second)
   machine.define(second, 0, [:ret(0)])
   expect machine.run() == :returned(:nil) and machine.steps_left == 0
+}
+
+// Makes, passes and overwrites texts, and stops at empty slots. It only stops at variable 1 just
+// after it has made a long text.
+fn random_text_code(edit rng: Rng) -> List<Instruction> {
+  var code = List<Instruction>()
+  for _ in 0..rng.below(12) {
+    (to, source) = (u8(rng.below(5)), u8(rng.below(5)))
+    match rng.below(7) {
+      0 => code.push(:text(to, "a".repeat([1, 40][rng.below(2)])))
+      1 => code.push([Instruction.nil(to), :int(to, 1), :equal(to, to, source)][rng.below(3)])
+      2 => code.push(:move(to, source))
+      3 => code.extend([:text(to, "b".repeat(40)), :join(to, to, source), :load(5, :variable(1))])
+      4 => code.push(:load(to, :variable(0)))
+      else => code.extend([:load(source, :function(rng.below(2))), :call(to, source, 1)])
+    }
+  }
+
+  last = u8(rng.below(5))
+  code + [if rng.below(8) == 0 { :throw(last) } else { :ret(last) }]
+}
+
+// The registers that keep a long text in memory, though no call in progress can read it there.
+fn Machine.wasteful_registers(self) -> List<Size> {
+  top = @frames.last()?.top else 0
+  List.filled_by(@stack.texts.held.size, at => Size(at)).filter(at => {
+    @stack.texts.held[at] is :long(_) and (at >= top or @stack.tags[at] != cells.text)
+  })
+}
+
+test "a text that can't be read any more is let go, before the script makes or is given another" {
+  var rng = random.new(u64(each(0..1000))), machine = started([:ret(0)])
+  expect machine.run() is :returned(_)
+  for function in [first, second] { machine.define(function, 1, random_text_code(edit rng)) }
+
+  given = Value.of_text("c".repeat(40))
+  machine.steps_left = 30
+  machine.enter(first, [given])
+  while machine.depth() > 0 {
+    stop = machine.run() catch _ {
+      machine.abandon_calls(rng.below(machine.depth()))
+      continue
+    }
+
+    // The innermost call may have overwritten some since its last long join or call.
+    :empty_slot(slot) = stop else continue
+    frame = try machine.frames.last()
+    expect machine.wasteful_registers().all(at => slot == 0 and frame.base <= at < frame.top)
+    if machine.steps_left > 0 and rng.below(8) == 0 {
+      machine.steps_left -= 1
+      machine.enter(second, [given])  // As for a late module's setup.
+    } else {
+      machine.finish_load(if slot == 0 { given } else { :nil })
+    }
+  }
+
+  expect machine.wasteful_registers().is_empty()
 }

@@ -51,3 +51,4 @@
 - A conditional jump on something that isn't true or false isn't taken, so it's no step, and gives its usual error even with no step left.
 - For rule 15, a request only stays within the limit if those that its host functions make do too. One that started with no steps, and needed one, hasn't. A host function that catches the limit's error can answer differently.
 - The steps of an unlimited inner request count toward the 100 times, though it's never stopped. Inside a request whose limit is 0, every limited request starts with no steps.
+- A script can still use a text, and so it takes memory, while it's in a variable or in a register of a call in progress, even one that the call won't read again. One that's overwritten in a register is let go by that call's next call, long join or return.

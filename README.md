@@ -305,6 +305,7 @@ The rules are those of NOTES.md. The proofs are about the code that the package 
 - So do 600 deep and wide trees of forwards, on both sides of the limits on the counts of exports and renames (tests/limits.tests), and 2,000 tangles that have many routes to each module.
 - 1,000 programs with loops have to give the same answers and trace with a limit as with none, until it's first reached.
 - On drawn packages, the modules that lookups ask and the items that indexes hold are counted, and have to stay in proportion to the program's size and the routes' lengths. On drawn webs of forwards, a name with one exporter may only cost the modules near it (engine/runtime.tests).
+- In 1,000 drawn programs, the interpreter may keep no text of a call that has ended, nor one that was overwritten before the last call or long join (engine/machine.tests).
 - Names with the same hash are tried as modules, as exports and in an index.
 - 100,000 random bodies have to be accepted or refused just as they are by the decoder in tests/plain/.
 - A sample module is run with each byte changed to every value, under a step limit.

@@ -44,12 +44,13 @@ pub type Stack {
   pub texts: StackTexts = StackTexts {},
 }
 
-// By register. A text stays here until another replaces it, or until `release`.
+// By register. A text stays here until another replaces it, or if it's long, until it's swept.
 pub type StackTexts {
   pub readonly held: List<Held> = [],
-  has_long: Bool = false,
+  long_end: Size = 0,  // This saves sweeping the calls that have no long text.
   joined: List<u8> = [],
 }
+  claim @long_end <= @held.size and every at in @long_end..@held.size { @held[at] is :short(_) }
 
 pub spec fn Stack.has_values(self, count: Int, functions: Int) -> Bool {
   have_values(@tags, @numbers, count, 0, @texts, functions)
@@ -76,6 +77,10 @@ pub inline fn Stack.clear(edit self, first: Size, end: Size) {
 
   @tags[first..first + 32].fill(nil)
   if end - first > 32 { @tags[first..end].fill(nil) }
+}
+
+pub inline fn Stack.sweep(edit self, base: Size, top: Size) {
+  if @texts.long_end > base { @texts.sweep(base, @tags[base..top]) }
 }
 
 pub inline fn Stack.get(self, at: Size, origin: Origin) -> Value {
@@ -157,7 +162,7 @@ pub inline fn StackTexts.set(edit self, at: Size, take content: Held) {
   claim @held.size == max(old @held.size, at + 1)
 
   if at >= @held.size { @held.grow_to(at + 1, texts.empty) }
-  if content is :long(_) { @has_long = true }
+  if content is :long(_) { @long_end = max(@long_end, at + 1) }
   @held[at] = content
 }
 
@@ -166,7 +171,8 @@ pub fn StackTexts.move(edit self, to: Size, source: Size) { @set(to, @held[sourc
 // A register's value, and where it is on the stack.
 pub data Cell { tag: u8, number: Int, at: Size }
 
-pub fn StackTexts.join(edit self, to: Size, a: Cell, b: Cell) {
+// `tags` are those of the innermost call's registers, which begin at `base`.
+pub fn StackTexts.join(edit self, to: Size, a: Cell, b: Cell, base: Size, tags: [u8]) {
   proved require @can_show(a), @can_show(b), to < Size.largest()
   claim never panics
   claim @held.size == max(old @held.size, to + 1)
@@ -176,6 +182,7 @@ pub fn StackTexts.join(edit self, to: Size, a: Cell, b: Cell) {
   @append(b)
   size = @joined.size
   if size > ops.max_short_text {
+    @sweep(base, tags)
     content = @joined.take().into_text() else panic("two texts join into a text")
     return @set(to, :long(Frozen.of(content)))
   }
@@ -201,9 +208,32 @@ inline fn StackTexts.append(edit self, cell: Cell) {
   }
 }
 
-// Lets go of the long texts, when no call is in progress.
-pub inline fn StackTexts.release(edit self) {
-  if @has_long { self = StackTexts {} }
+// Lets go of the texts of the calls that have ended, whose registers were those from `first` on.
+pub inline fn StackTexts.release(edit self, first: Size) {
+  if @long_end > first { @sweep(first, []) }
+}
+
+// Lets go of each long text from `base` on that can't be read. `tags` begin there, and cover the
+// innermost call's registers. It's done before each call and each long join, since only those bring
+// in another text, and so overwriting a text can cost nothing.
+fn StackTexts.sweep(edit self, base: Size, tags: [u8]) {
+  claim never panics
+  claim @held.size == old @held.size
+  claim every at, held in @held {
+    if at < base or tags.get(at - base) == text {
+      identical(held, (old @held)[at])
+    } else {
+      held is :short(_)
+    }
+  }
+
+  var end = min(base, @long_end)
+  for at in base..@long_end {
+    if @held[at] is :short(_) { continue }
+    if tags.get(at - base) == text { end = at + 1 } else { @held[at] = texts.empty }
+  }
+
+  @long_end = end
 }
 
 pub type Slots { pub bytes: List<u8> = [], pub texts: SlotTexts = SlotTexts {} }

@@ -189,6 +189,8 @@ pub inline fn run(
           base + to,
           Cell { tag: tags[a], number: numbers[a], at: base + a },
           Cell { tag: tags[b], number: numbers[b], at: base + b },
+          base,
+          tags,
         )
         tags[to] = cells.text
         at += 4

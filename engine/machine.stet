@@ -269,10 +269,22 @@ pub fn Machine.finish_load(edit self, given: Value) {
 }
 
 pub fn Machine.abandon_calls(edit self, kept: Size) {
-  claim identical(@frames, (old @frames).first_items(kept)) and identical(@stack, old @stack)
+  claim identical(@frames, (old @frames).first_items(kept))
+
+  // The calls that are kept have their registers still, and no other call's long text is held.
+  claim @stack.tags == old @stack.tags and @stack.numbers == old @stack.numbers
+  claim @stack.texts.held.size == old @stack.texts.held.size
+    and every at, held in @stack.texts.held {
+      if at < top_of(@frames) {
+        identical(held, (old @stack.texts.held)[at])
+      } else {
+        held is :short(_)
+      }
+    }
 
   proof tops_rise(@frames, kept)
   @frames.truncate(kept)
+  @stack.texts.release(@frames.last()?.top else 0)
 }
 
 proof fn tops_rise(frames: [Frame], kept: Size) {
@@ -290,7 +302,7 @@ pub fn Machine.enter(edit self, function: FunctionNumber, arguments: [Value]) fa
   claim never panics
 
   entry = @entries[function.index]
-  if @frames.is_empty() { @stack.texts.release() }
+  if @frames.last() is some(stopped) { @stack.sweep(stopped.base, stopped.top) }
   base = @frames.last()?.top else 0
   top = clear_frame(edit @stack, @code.bytes, entry, arguments.size, base, @max_registers)
   for offset, argument in arguments {
@@ -484,6 +496,7 @@ inline fn Machine.start_call(
   edit frame = @frames[@frames.size - 1]
   frame.position += 4
   (position, base) = (entry + ops.header_size, frame.top)
+  @stack.sweep(frame.base, frame.top)
   @prefetch_code(function)
   top = clear_frame(edit @stack, @code.bytes, entry, count, base, @max_registers)
   @stack.move_arguments(base, arguments, count)
@@ -497,6 +510,7 @@ inline fn Machine.leave(edit self, answer: Size) -> Value {
   claim never panics
 
   returned = @value_at(answer)
+  @stack.texts.release(@frames[@frames.size - 1].base)
   @frames.truncate(@frames.size - 1)
   returned
 }
@@ -510,6 +524,7 @@ inline fn Machine.return_to_caller(edit self, answer: Size, register: Register) 
   @frames.truncate(@frames.size - 1)
   caller = @frames[@frames.size - 1]
   @stack.move(caller.base + register, answer)
+  @stack.texts.release(caller.top)
   (caller.position, caller.base)
 }
 

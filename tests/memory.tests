@@ -1,8 +1,9 @@
 // Programs that need little memory, and would take gigabytes if the runtime kept what it needn't.
 
-import lazylink { Host, Instruction, ModuleBuilder, Runtime, Value }
+import lazylink { Error, Host, Instruction, ModuleBuilder, Runtime, Value }
 import tasks
-import ./helpers { barrel, counter, early_reader, error_of, runtime_of }
+import ./helpers { barrel, early_reader, error_of, runtime_of }
+import ./sys { hosted, scripted, want }
 
 fn within_megabytes<T: Copy + Owned, E: Copy + Owned>(
   megabytes: Size,
@@ -52,7 +53,7 @@ fn importing(source: Str) -> ModuleBuilder {
   built
 }
 
-// `index.version` could be any of `count` functions.
+// `parts.version` could be any of `count` functions.
 fn add_clash<H: Owned>(edit runtime: Runtime<H>) {
   parts = List.filled_by(count, number => "part{number}")
   for name in parts {
@@ -61,47 +62,81 @@ fn add_clash<H: Owned>(edit runtime: Runtime<H>) {
     runtime.add(name, part)
   }
 
-  runtime.add("index", barrel(parts.map(name => name[..])))
+  runtime.add("parts", barrel(parts.map(name => name[..])))
 }
 
 // `ring0.count` is read too early, in a ring of `count` modules.
 fn add_ring<H: Owned>(edit runtime: Runtime<H>) {
   for number in 0..count - 1 {
-    runtime.add("ring{number}", counter("", ["ring{number + 1}"]))
+    var built = importing("ring{number + 1}")
+    built.export_as("count", built.variable("count"))
+    runtime.add("ring{number}", built)
   }
 
   runtime.add("ring{count - 1}", early_reader("ring0", "count"))
 }
 
-// Adds `count` copies of the plugin, which all have to fail with one error. Returns its text.
-fn shared_error<H: Host>(edit runtime: Runtime<H>, plugin: ModuleBuilder) -> Text {
-  for number in 0..count { runtime.add("plugin{number}", plugin) }
-  first = error_of(() => runtime.initialize("plugin0")) else panic("the plugin fails")
-  for number in 1..count {
-    expect error_of(() => runtime.initialize("plugin{number}")) == first
+// Adds `count` plugins, which are these in turn. Each has to fail with the same error as the first
+// of its kind. Returns those errors.
+fn shared_errors<H: Host>(edit runtime: Runtime<H>, plugins: [ModuleBuilder]) -> List<Text> {
+  var errors = List<Error>()
+  for number in 0..count {
+    kind = number % plugins.size
+    runtime.add("plugin{number}", plugins[kind])
+    error = error_of(() => runtime.initialize("plugin{number}")) else panic("each plugin fails")
+    if kind == errors.size { errors.push(error) } else { expect error == errors[kind] }
   }
 
-  "{first}"
+  errors.map(error => "{error}")
 }
 
 test "an ambiguous import's error is held once, however many plugins fail with it" {
-  error = within_megabytes(10, () => {
-    var runtime = runtime_of([("config", early_reader("index", "version"))])
+  errors = within_megabytes(10, () => {
+    var runtime = runtime_of([("config", early_reader("parts", "version"))])
     add_clash(edit runtime)
-    shared_error(edit runtime, importing("config"))
+    shared_errors(edit runtime, [importing("config")])
   })
 
   sources = List.filled_by(count, number => "part{number}.version").join(" or ")
-  expect error == "index.version is ambiguous: it could be {sources}"
+  expect errors == ["parts.version is ambiguous: it could be {sources}"]
 }
 
 test "so is a long cycle's" {
-  error = within_megabytes(10, () => {
+  errors = within_megabytes(10, () => {
     var runtime = runtime_of([])
     add_ring(edit runtime)
-    shared_error(edit runtime, importing("ring0"))
+    shared_errors(edit runtime, [importing("ring0")])
   })
 
   cycle = List.filled_by(count + 1, number => "ring{number % count}").join(" -> ")
-  expect error == "ring0.count was read before it was initialized, in the cycle {cycle}"
+  expect errors == ["ring0.count was read before it was initialized, in the cycle {cycle}"]
+}
+
+// How a plugin comes by the error of an export.
+type Way = reads_it | imports_a_reader | reads_a_forward | asks_the_host
+
+test "each large error is held once, however plugins come by it, and with others in between" {
+  way = each(Way.all)
+  long_name = "x".repeat(50_000)
+  mistakes: List<(Text, Text)> = [("parts", "version"), ("ring0", "count"), ("needy", "x")]
+  errors = within_megabytes(10, () => {
+    var runtime = hosted([("needy", importing(long_name))])
+    add_clash(edit runtime)
+    add_ring(edit runtime)
+    var plugins = List<ModuleBuilder>()
+    for (module, name) in mistakes {
+      runtime.add("reader of {module}", early_reader(module, name))
+      runtime.add("forward of {module}", barrel([module]))
+      plugins.push(match way {
+        :reads_it => early_reader(module, name)
+        :imports_a_reader => importing("reader of {module}")
+        :reads_a_forward => early_reader("forward of {module}", name)
+        :asks_the_host => scripted([want(module, name)])
+      })
+    }
+
+    shared_errors(edit runtime, plugins)
+  })
+
+  expect errors.all(error => error.size > 10 * count)
 }

@@ -49,8 +49,9 @@ pub unique type Runtime {
   // Outermost first. It's empty between the host's outermost requests.
   pending: List<Pending> = [],
   host_calls: List<Outer> = [],  // What the requests of each one in progress are made on top of.
-  edges: List<Edge> = [],        // The imports that were visited since nothing was last pending.
-  route: List<ModuleId> = [],    // The last link's. Keeping it saves allocating one for each.
+  edges: List<Edge> = [],  // The imports that were visited since nothing was last pending.
+  route: List<ModuleId> = [],  // The last link's. Keeping it saves allocating one for each.
+  failures: Set<Frozen<Error>> = Set(),  // Each different error that a module has failed with.
   index_space: IndexSpace = IndexSpace {},
   survey: Survey = Survey {},
   trace: Trace = Trace {},

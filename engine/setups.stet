@@ -187,7 +187,7 @@ fn Runtime.fail_pending(edit self, error: Error, kept: Size) {
   // No other module fails.
   claim only_change_involved(old @modules, @modules, ended, visits)
 
-  shared_error = Frozen.of(error)
+  shared_error = share(edit @failures, error)
   var failing = @pending[kept..].map(pending => pending.module)
 
   // A setup that's kept may fail later, and then needs the edges too.
@@ -220,6 +220,17 @@ fn Runtime.fail_pending(edit self, error: Error, kept: Size) {
       @machine.uninstall(module.bases.function_number(index))
     }
   }
+}
+
+// An error can be as large as the program, so equal ones are held once. They're matched by content,
+// since one may have been found again, or passed on by the host.
+fn share(edit failures: Set<Frozen<Error>>, error: Error) -> Frozen<Error> {
+  claim identical(result.value, error)
+
+  fresh = Frozen.of(error)
+  if failures.position(fresh) is some(known) { return failures.key_at(known) }
+  failures.add(fresh)
+  fresh
 }
 
 spec fn has_failed(modules: [Module], id: ModuleId) -> Bool {

@@ -1,0 +1,37 @@
+// The limit on the size of a join's result.
+
+import lazylink { ModuleBuilder, Runtime, Value }
+import tasks
+import ./sys { outcome }
+
+// f() doubles its text forever, and keeps the last one in `last`. glue(a, b) joins its arguments.
+fn application() -> ModuleBuilder {
+  var app = ModuleBuilder()
+  last = app.variable("last")
+  app.export_as("last", last)
+  app.export_as("f", app.function("f", 0, [
+    :text(0, "x"),
+    :join(0, 0, 0),
+    :store(last, 0),
+    :jump(1),
+  ]))
+  app.export_as("glue", app.function("glue", 2, [:join(0, 0, 1), :ret(0)]))
+  app
+}
+
+fn glue(edit runtime: Runtime, a: Value, b: Value) -> Text {
+  outcome(() => runtime.call("app", "glue", [a, b]))
+}
+
+test "a loop that joins a text to itself gives an error, and the runtime stays usable" {
+  limit: Size? = each(none, 25, 26, 1000)
+  fault = if limit == 25 { "the step limit was reached" } else { "the text would be too long" }
+  tasks.isolated(limits: tasks.Limits { memory: 200 << 20 }, () => {
+    var runtime = Runtime()
+    runtime.add("app", application())
+    runtime.set_step_limit(limit)
+    expect outcome(() => runtime.call("app", "f")) == "in app.f: {fault}"
+    expect runtime.get("app", "last") is :text(last) and last.size == 67_108_864
+    expect glue(edit runtime, :int(1), :int(2)) == "12"
+  })
+}

@@ -10,6 +10,7 @@ import ./engine/events
 import ./engine/host as hosting
 import ./engine/lifecycle
 import ./engine/runtime as linker
+import ./engine/texts
 import ./engine/value
 import ./format/builder
 import ./format/code
@@ -78,12 +79,15 @@ pub NoHost is Host {
 // couldn't leave out the `host` argument of `new`.
 pub unique type Runtime<H: Owned = NoHost> { engine: linker.Runtime, pub host: H }
 
-// `max_registers` limits the registers of all the calls that are in progress at once.
+// `max_registers` limits the registers of all the calls that are in progress at once, and
+// `max_text_size` limits the bytes of a text that a script makes by a join.
 pub fn Runtime.new(
   max_registers: Size = default_max_registers,
   take host: H = NoHost {},
+  max_text_size: Size = texts.default_max_size,
 ) -> Runtime<H> uses Random {
-  Runtime { engine: linker.Runtime(max_registers, origin: Random.below(Int.max_value())), host }
+  origin = Random.below(Int.max_value())
+  Runtime { engine: linker.Runtime(max_registers, origin, max_text_size), host }
 }
 
 pub fn Runtime.add(edit self, name: Str, built: ModuleBuilder) fails Error {

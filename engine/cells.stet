@@ -38,14 +38,11 @@ pub spec fn have_values(
 }
 
 // The registers of all the calls in progress. A nil's number is left over from anything.
-pub type Stack {
-  pub tags: List<u8> = [],
-  pub numbers: List<Int> = [],
-  pub texts: StackTexts = StackTexts {},
-}
+pub type Stack { pub tags: List<u8> = [], pub numbers: List<Int> = [], pub texts: StackTexts }
 
 // By register. A text stays here until another replaces it, or if it's long, until it's swept.
 pub type StackTexts {
+  pub readonly max_size: Size,  // Of a join's result.
   pub readonly held: List<Held> = [],
   long_end: Size = 0,  // This saves sweeping the calls that have no long text.
   joined: List<u8> = [],
@@ -63,7 +60,9 @@ pub spec fn Stack.can_read(self, at: Int) -> Bool {
     and (@tags[at] != text or at < @texts.held.size)
 }
 
-pub fn Stack.new() -> Stack { Stack {} }
+pub fn Stack.new(max_text_size: Size) -> Stack {
+  Stack { texts: StackTexts { max_size: max_text_size } }
+}
 
 pub fn Stack.grow_to(edit self, size: Size) {
   @tags.grow_to(size, nil)
@@ -176,6 +175,9 @@ pub fn StackTexts.join(edit self, to: Size, a: Cell, b: Cell, base: Size, tags: 
   proved require @can_show(a), @can_show(b), to < Size.largest()
   claim never panics
   claim @held.size == max(old @held.size, to + 1)
+
+  // No join makes a text that's too long.
+  claim @held[to].bytes().size <= @max_size
 
   @joined.clear()
   @append(a)

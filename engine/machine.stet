@@ -10,6 +10,7 @@ import ./layout {
   Limits, frame_size, is_header, is_in_tables, is_op, op_at, op_of, stays_in_tables,
 }
 import ./ops { Bases, Code, FunctionNumber }
+import ./texts
 import ./value { ArgumentCount, Fault, FunctionId, Origin, StepCount, Value }
 
 // What an import refers to once it's linked.
@@ -38,7 +39,7 @@ pub type Machine {
   provisional: List<Patch> = [],
   undone: Map<Size, FunctionNumber> = Map(),  // What imports of functions were once linked to.
   slots: Slots = Slots(),
-  stack: Stack = Stack(),
+  stack: Stack,
   frames: List<Frame> = [],
   pub steps_left: StepCount = unlimited_steps,
 }
@@ -87,8 +88,12 @@ fn limits_of(slots: Slots, entries: [Int], links: [u64]) -> Limits {
   Limits { slot_bytes: slots.bytes.size, functions: entries.size, links: links.size }
 }
 
-pub fn Machine.new(max_registers: Size, origin: Origin) -> Machine {
-  Machine { max_registers, origin }
+pub fn Machine.new(
+  max_registers: Size,
+  origin: Origin,
+  max_text_size: Size = texts.default_max_size,
+) -> Machine {
+  Machine { max_registers, origin, stack: Stack(max_text_size) }
 }
 
 // Makes room for a module, with empty slots, no links, and no code for its functions or setup.
@@ -148,7 +153,7 @@ pub fn Machine.store(edit self, slot: Size, given: Value) {
     }
   }
 
-  var scratch = Stack()
+  var scratch = Stack(max_text_size: 0)
   scratch.grow_to(1)
   scratch.set(0, given)
   source = Cell { tag: scratch.tags[0], number: scratch.numbers[0], at: 0 }

@@ -46,6 +46,7 @@ pub type Fault =
   | refused(Text)  // By a host function.
   | too_many_host_calls
   | step_limit_reached
+  | text_too_long
 
 pub data ArgumentCount { expected: Int, given: Int }
 
@@ -64,6 +65,7 @@ pub Fault is Shown {
       :refused(why) => "the host refused: {why}"
       :too_many_host_calls => "too many host calls are in progress"
       :step_limit_reached => "the step limit was reached"
+      :text_too_long => "the text would be too long"
     }
   }
 }

@@ -1,6 +1,6 @@
 // The limit on the size of a join's result.
 
-import lazylink { ModuleBuilder, Runtime, Value }
+import lazylink { FaultAt, ModuleBuilder, Runtime, Value }
 import tasks
 import ./sys { outcome }
 
@@ -34,4 +34,31 @@ test "a loop that joins a text to itself gives an error, and the runtime stays u
     expect runtime.get("app", "last") is :text(last) and last.size == 67_108_864
     expect glue(edit runtime, :int(1), :int(2)) == "12"
   })
+}
+
+fn sized(max_text_size: Size) -> Runtime {
+  var runtime = Runtime(max_text_size: max_text_size)
+  runtime.add("app", application())
+  runtime
+}
+
+test "a join of any two values is made if its bytes fit, and otherwise refused" {
+  max_size = each(0..=64)
+  var runtime = sized(max_size)
+  var values: List<Value> = [:nil, :bool(false), :int(0), :int(123), :int(Int.min_value())]
+  values.push(runtime.get("app", "f"))
+  for size in [0, 1, 29, 30, 31, 300] { values.push(Value.of_text("a".repeat(size))) }
+  values.push(Value.of_text("ééé"))
+  for a in values {
+    for b in values {
+      if "{a}{b}".size <= max_size {
+        expect runtime.call("app", "glue", [a, b]) == Value.of_text("{a}{b}")
+      } else {
+        expect runtime.call("app", "glue", [a, b]) fails :fault(FaultAt {
+          fault: :text_too_long,
+          ..,
+        })
+      }
+    }
+  }
 }

@@ -20,6 +20,7 @@
 14. With a step limit set, a script that would loop or recurse forever stops with an error.
 15. A request that stays within the step limit gives the same answer and trace as with no limit.
 16. The steps of a limited request and of the limited requests inside it, all together, are at most a fixed multiple of the largest of their limits.
+17. No join makes a text longer than the runtime's size.
 
 ## Other rules
 - A module itself asks to be late, for all of its importers. An importer can't defer one that didn't ask.

@@ -159,6 +159,12 @@ in app.spin: the step limit was reached
 - **But the inner requests share 100 times the limit.** Once the requests inside the outermost limited one, at any depth, have together taken 100 times its limit, each further limited request inside it starts with no steps. Those already under way keep theirs. So all of them take at most 301 times the largest of their limits, even if a host function calls back and ignores every error. A sound plugin that's loaded after that point fails for good if its setup takes a step.
 - **The limit doesn't stop your own code.** A host function that repeats a callback until it succeeds never ends, and nor need a request that you make with the limit removed. Nor does it bound the time of one step, or of the code between two.
 
+## Stopping a text that grows too long
+A join whose result would be longer than 67,108,864 bytes isn't made. It gives an ordinary error, whose fault is `:text_too_long`, as in `in app.f: the text would be too long`. `Runtime(max_text_size: n)` chooses another size, which can be 0. It applies with or without a step limit.
+
+- **It only applies to joins.** A constant, or a text that you give to a script, can be longer.
+- **It doesn't bound all of a script's texts together.** Each variable, and each register of a call in progress, can hold one of that size. So a recursion that passes a growing text inward holds every version of it, and can still use up your memory. A call's texts are let go when it ends.
+
 ## How modules behave
 - **Order.** A module's imports are set up before it, depth first, in the order that it first mentioned them. An import that's already on its way is passed over, so the module that a cycle is entered by comes last. If a setup in a cycle uses a module whose turn hasn't come, that module is set up then.
 - **Late modules** are passed over too. One is set up, with its own imports, when a name that it exports or forwards is first used, or when the host asks. If the host's name only leads to it or through it, the trace gives the module and the name that the host used, as in `need config: the host used index.rate`. That `Reason` is `:host_used`.
@@ -168,7 +174,7 @@ in app.spin: the step limit was reached
 - **Names.** A name that leads to two different variables or functions is `:ambiguous`. That and `:missing_export` are reported when the name is used.
 
 ## The bytecode
-It's a register machine, and format/code.stet lists its instructions. A value is nil, a Bool, a 64-bit integer, a text or a function. Overflow and wrong types are errors, and division rounds toward 0. A call has up to 256 registers. `Runtime(max_registers: n)` limits the registers of all the calls in progress, to about 4 million by default, which stops a runaway recursion. That covers the whole runtime, so a late setup that runs out of registers fails for good like any other, even where its callers had used most of them. A step limit stops an endless loop, but nothing limits the size of a script's texts or the time that they take, so this isn't a sandbox. Nor is there a checksum, so damage that leaves a module valid just runs, and may give a wrong answer or, with no step limit, never end.
+It's a register machine, and format/code.stet lists its instructions. A value is nil, a Bool, a 64-bit integer, a text or a function. Overflow and wrong types are errors, and division rounds toward 0. A call has up to 256 registers. `Runtime(max_registers: n)` limits the registers of all the calls in progress, to about 4 million by default, which stops a runaway recursion. That covers the whole runtime, so a late setup that runs out of registers fails for good like any other, even where its callers had used most of them. A step limit stops an endless loop, and a text has a largest size, but nothing limits all of a script's memory or time, so this isn't a sandbox. Nor is there a checksum, so damage that leaves a module valid just runs, and may give a wrong answer or, with no step limit, never end.
 
 A module's bytes are `LZLK`, the version 1, and a flag that says it's late. Five tables follow, each after its count, and then the setup's body. A flag is a byte that's 0 or 1. Numbers are LEB128, and names and bodies have their size in front.
 
@@ -295,13 +301,17 @@ The rules are those of NOTES.md. The proofs are about the code that the package 
 - Proved: a limited request starts with the whole limit, or with no steps if the runtime has counted 100 times the outermost limit inside that request. Starting an inner request never resets that count.
 - Only tested: that the count is right and belongs to the outermost limited request, and so the bound of 301 itself.
 
+**17. No join makes a text longer than the runtime's size.**
+- Proved: a join only makes a text that's within the size that the interpreter holds, and always joins two texts that fit.
+- Only tested: that this is the size that you chose, that a refused join gives `:text_too_long`, and that a join of other values is made if it fits.
+
 ### The tests
 - 10,000 random programs have to give the same answers, statuses, order of setups and reasons for them as a model that has no bytecode, slots or links (tests/model.tests). They have missing and damaged modules, modules added between calls, functions held in variables and the host's links. Each reported cycle has to be the way that the read was really reached, and nothing may be opened, decoded or linked before the model needed it.
 - Another 10,000 have a host module, whose functions make random requests up to three deep, and then answer, refuse or pass an error on. The model has to agree on each call that reaches the host, and on the answer and every status after each inner request.
 - Another 5,000 have step limits, which the host sets, changes and removes between and during requests.
 - 300 drawn scripts and hosts that call each other back have to keep within rule 16's bound, and stop just where they do on the untuned runtime (tests/inner_steps.tests).
 - In 5,000 chains of calls, with laps, shared forwarders and links that a failure undid, the cycle has to give the route of each call (tests/call_routes.tests).
-- Another 2,000, which use every instruction, have to give the same answers, errors and trace as the untuned runtime in tests/plain/, and so do 2,000 with host modules that call back, and 2,000 with loops and step limits.
+- Another 2,000, which use every instruction, have to give the same answers, errors and trace as the untuned runtime in tests/plain/, and so do 2,000 with host modules that call back, and 2,000 with loops and step limits. A fifth of them have a small size for texts.
 - So do 600 deep and wide trees of forwards, on both sides of the limits on the counts of exports and renames (tests/limits.tests), and 2,000 tangles that have many routes to each module.
 - 1,000 programs with loops have to give the same answers and trace with a limit as with none, until it's first reached.
 - On drawn packages, the modules that lookups ask and the items that indexes hold are counted, and have to stay in proportion to the program's size and the routes' lengths. On drawn webs of forwards, a name with one exporter may only cost the modules near it (engine/runtime.tests).

@@ -170,27 +170,51 @@ pub fn StackTexts.move(edit self, to: Size, source: Size) { @set(to, @held[sourc
 // A register's value, and where it is on the stack.
 pub data Cell { tag: u8, number: Int, at: Size }
 
-// `tags` are those of the innermost call's registers, which begin at `base`.
-pub fn StackTexts.join(edit self, to: Size, a: Cell, b: Cell, base: Size, tags: [u8]) {
+// Room for any value that isn't a text, and for what writing a number needs to spare.
+const plain_room = 65
+
+// Returns false if the text would be too long. `tags` are those of the innermost call's registers,
+// which begin at `base`.
+pub fn StackTexts.join(edit self, to: Size, a: Cell, b: Cell, base: Size, tags: [u8]) -> Bool {
   proved require @can_show(a), @can_show(b), to < Size.largest()
   claim never panics
-  claim @held.size == max(old @held.size, to + 1)
+  claim if result { @held.size == max(old @held.size, to + 1) } else { identical(@held, old @held) }
 
-  // No join makes a text that's too long.
-  claim @held[to].bytes().size <= @max_size
+  // No join makes a text that's too long, and two texts that fit are always joined.
+  claim if result { @held[to].bytes().size <= old @max_size }
+  claim if a.tag == text and b.tag == text {
+    result == ((old @held)[a.at].bytes().size + (old @held)[b.at].bytes().size <= old @max_size)
+  }
 
+  // Long texts are refused before they're copied. Other values are short, and are measured after.
+  known = @text_size(a) + @text_size(b)
+  if known > @max_size { return false }
   @joined.clear()
+  if known > ops.max_short_text { @joined.reserve(known + plain_room) }
   @append(a)
   @append(b)
   size = @joined.size
+  if size > @max_size {
+    @joined = []
+    return false
+  }
+
   if size > ops.max_short_text {
     @sweep(base, tags)
     content = @joined.take().into_text() else panic("two texts join into a text")
-    return @set(to, :long(Frozen.of(content)))
+    @set(to, :long(Frozen.of(content)))
+  } else {
+    @joined.extend([u8(0); ops.max_short_text])
+    @set(to, Held.of_padded(@joined, u8(size)))
   }
 
-  @joined.extend([u8(0); ops.max_short_text])
-  @set(to, Held.of_padded(@joined, u8(size)))
+  true
+}
+
+inline fn StackTexts.text_size(self, cell: Cell) -> Size {
+  proved require @can_show(cell)
+
+  if cell.tag == text { @held[cell.at].bytes().size } else { 0 }
 }
 
 pub spec fn StackTexts.can_show(self, cell: Cell) -> Bool {

@@ -14,7 +14,7 @@ pub spec data Known { marks: List<Mark>, frame_size: Int, limits: Limits }
 
 pub spec fn is_left_to_machine(opcode: u8) -> Bool {
   opcode is ops.call | ops.ret | ops.throw | ops.load_import | ops.load | ops.jump | ops.jump_if
-    | ops.jump_unless | ops.add..=ops.less
+    | ops.jump_unless | ops.add..=ops.less | ops.join
 }
 
 // A jump with nothing wrong with it. `tag` is that of the register that it names.
@@ -185,13 +185,14 @@ pub inline fn run(
         at = after_comparison(code, at + 4, to, is_equal, edit steps_left)
       }
       ops.join => {
-        stack_texts.join(
+        fits = stack_texts.join(
           base + to,
           Cell { tag: tags[a], number: numbers[a], at: base + a },
           Cell { tag: tags[b], number: numbers[b], at: base + b },
           base,
           tags,
         )
+        if not fits { return at }
         tags[to] = cells.text
         at += 4
       }

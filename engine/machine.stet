@@ -570,13 +570,14 @@ fn Machine.fault_of(self, word: u64, base: Size) -> Fault {
     and frame.position + 8 <= @code.bytes.size
     and word == @code.bytes.load_le64(frame.position)
   proved require u8.wrap(word) is ops.throw | ops.jump | ops.jump_if | ops.jump_unless
-    | ops.add..=ops.less
+    | ops.add..=ops.less | ops.join
   claim never panics
 
   spec position = @frames[@frames.size - 1].position
   prove base + op_at(@code.bytes, position).highest_register < top_of(@frames)
   opcode = u8.wrap(word)
   if opcode == ops.throw { return :thrown(@value_at(base + u8.wrap(word >> 8))) }
+  if opcode == ops.join { return :text_too_long }
   if opcode == ops.jump { return :step_limit_reached }
   if opcode is ops.jump_if | ops.jump_unless {
     flag = @value_at(base + u8.wrap(word >> 8))

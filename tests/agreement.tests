@@ -21,10 +21,11 @@ fn Pair.new(
   max_registers: Size = plain.default_max_registers,
   seed: u64 = 0,
   shape: Shape = Shape { module_count: 1, name_count: 1, is_tree: false },
+  max_text_size: Size = plain.default_max_text_size,
 ) -> Pair {
   Pair {
-    real: Runtime(max_registers, host: Server { seed, shape }),
-    plain: plain.Runtime(max_registers, answer_plainly(_, _, seed, shape)),
+    real: Runtime(max_registers, host: Server { seed, shape }, max_text_size: max_text_size),
+    plain: plain.Runtime(max_registers, answer_plainly(_, _, seed, shape), max_text_size),
   }
 }
 
@@ -165,6 +166,7 @@ fn kind_of(error: Error) -> Str {
     :uninitialized(_) => "uninitialized"
     :unset(_) => "unset"
     :fault(at) if at.fault is :step_limit_reached => "step_limit"
+    :fault(at) if at.fault is :text_too_long => "too_long"
     :fault(at) => if at.fault is :stack_full { "stack_full" } else { "fault" }
     :foreign_link => "foreign_link"
     :foreign_function => "foreign_function"
@@ -294,7 +296,8 @@ fn compare(seed: u64, calls_host: Bool = false, has_loops: Bool = false) -> Set<
   var rng = random.new(seed)
   shape = Shape { ..programs.random_shape(edit rng), calls_host, has_loops }
   max_registers = 200 + rng.below(400)
-  var pair = Pair(max_registers, seed, shape)
+  max_text_size = if seed % 5 == 0 { Int(seed / 5 % 160) } else { plain.default_max_text_size }
+  var pair = Pair(max_registers, seed, shape, max_text_size)
   is_flawed = rng.below(3) == 0
   if calls_host { pair.add_host_module("sys", ["serve"], () => true) }
   for module in 0..shape.module_count {
@@ -347,7 +350,7 @@ test "the runtime agrees with the plain one on 2,000 programs, which give every 
   var kinds = Set<Text>()
   for seed in 0..2000 { kinds.add_all(compare(u64(seed))) }
   expect kinds.keys().sorted().join(" ")
-    == "ambiguous duplicate fault foreign_function malformed missing_export missing_module stack_full text uninitialized unset value"
+    == "ambiguous duplicate fault foreign_function malformed missing_export missing_module stack_full text too_long uninitialized unset value"
 }
 
 test "the runtime agrees with the plain one on 2,000 programs that call the host" {
@@ -355,7 +358,7 @@ test "the runtime agrees with the plain one on 2,000 programs that call the host
   var kinds = Set<Text>()
   for seed in 0..2000 { kinds.add_all(compare(u64(seed), calls_host: true)) }
   expect kinds.keys().sorted().join(" ")
-    == "ambiguous duplicate fault foreign_function malformed missing_export missing_module not_a_host_variable stack_full text uninitialized unset value"
+    == "ambiguous duplicate fault foreign_function malformed missing_export missing_module not_a_host_variable stack_full text too_long uninitialized unset value"
 }
 
 test "the runtime agrees with the plain one on 2,000 programs with loops and step limits" {

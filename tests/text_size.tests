@@ -1,6 +1,6 @@
 // The limit on the size of a join's result.
 
-import lazylink { FaultAt, ModuleBuilder, Runtime, Value }
+import lazylink { ModuleBuilder, Runtime, Value }
 import tasks
 import ./sys { outcome }
 
@@ -16,6 +16,7 @@ fn application() -> ModuleBuilder {
     :jump(1),
   ]))
   app.export_as("glue", app.function("glue", 2, [:join(0, 0, 1), :ret(0)]))
+  app.export_as("constant", app.function("constant", 0, [:text(0, "0123456789"), :ret(0)]))
   app
 }
 
@@ -54,11 +55,30 @@ test "a join of any two values is made if its bytes fit, and otherwise refused" 
       if "{a}{b}".size <= max_size {
         expect runtime.call("app", "glue", [a, b]) == Value.of_text("{a}{b}")
       } else {
-        expect runtime.call("app", "glue", [a, b]) fails :fault(FaultAt {
-          fault: :text_too_long,
-          ..,
-        })
+        expect runtime.call("app", "glue", [a, b]) fails :fault(at) and at.fault is :text_too_long
       }
     }
+  }
+}
+
+test "the size counts bytes, and only applies to joins" {
+  var runtime = sized(5)
+  too_long = "in app.glue: the text would be too long"
+  expect glue(edit runtime, Value.of_text("abc"), Value.of_text("de")) == "abcde"
+  expect glue(edit runtime, Value.of_text("abc"), Value.of_text("def")) == too_long
+  expect glue(edit runtime, Value.of_text("ééé"), Value.of_text("")) == too_long
+  expect glue(edit runtime, :int(123), :int(456)) == too_long
+  expect runtime.call("app", "constant") == Value.of_text("0123456789")
+}
+
+test "a setup whose join is too long fails, with its importer" {
+  var runtime = sized(5), lib = ModuleBuilder(), user = ModuleBuilder()
+  lib.set_setup([:text(0, "abc"), :text(1, "def"), :join(0, 0, 1), :ret(0)])
+  user.import_module("lib")
+  runtime.add("lib", lib)
+  runtime.add("user", user)
+  for module in ["lib", "user"] {
+    expect runtime.initialize(module) fails error
+      and "{error}" == "in lib.<setup>: the text would be too long"
   }
 }

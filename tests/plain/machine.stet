@@ -80,6 +80,7 @@ fn Steps.jump(edit self, from: Size, to: Size) -> Size fails Fault {
 
 pub type Machine {
   max_registers: Size,
+  max_text_size: Size,
   pub readonly origin: Origin,
   ops: List<Op> = [],
   constants: List<Value> = [],
@@ -89,8 +90,8 @@ pub type Machine {
   frames: List<Frame> = [],
 }
 
-pub fn Machine.new(max_registers: Size) -> Machine {
-  Machine { max_registers, origin: Random.below(Int.max_value()) }
+pub fn Machine.new(max_registers: Size, max_text_size: Size) -> Machine {
+  Machine { max_registers, max_text_size, origin: Random.below(Int.max_value()) }
 }
 
 // Makes room for a module, with empty slots and no code.
@@ -205,6 +206,7 @@ pub fn Machine.run(edit self, edit steps: Steps) -> Stop fails Fault {
       @ops,
       frame.position,
       @constants,
+      @max_text_size,
       edit @slots,
       edit @registers[base..base + window_size],
       edit steps,
@@ -249,6 +251,7 @@ inline fn run_frame(
   ops: [Op],
   start: Size,
   constants: [Value],
+  max_text_size: Size,
   edit slots: [Value?],
   edit registers: [Value],
   edit steps: Steps,
@@ -278,7 +281,7 @@ inline fn run_frame(
       :remainder(to, a, b) => registers[to] = remainder(int(registers[a]), int(registers[b]))
       :less(to, a, b) => registers[to] = :bool(int(registers[a]) < int(registers[b]))
       :equal(to, a, b) => registers[to] = :bool(registers[a] == registers[b])
-      :join(to, a, b) => registers[to] = joined(registers[a], registers[b])
+      :join(to, a, b) => registers[to] = joined(registers[a], registers[b], max_text_size)
       :jump(target) => next = steps.jump(position, target)
       :jump_if(flag, target) => if is_true(registers[flag]) { next = steps.jump(position, target) }
       :jump_unless(flag, target) => if not is_true(registers[flag]) {
@@ -312,7 +315,11 @@ fn remainder(a: Int, b: Int) -> Value fails Fault {
   :int(if b == -1 { 0 } else { a % b })  // The lowest Int can't be divided by -1.
 }
 
-fn joined(a: Value, b: Value) -> Value { Value.of_text("{a}{b}") }
+fn joined(a: Value, b: Value, max_size: Size) -> Value fails Fault {
+  both = "{a}{b}"
+  if both.size > max_size { fail :text_too_long }
+  Value.of_text(both)
+}
 
 fn lower(instruction: Instruction, start: Size, bases: Bases, edit constants: List<Value>) -> Op {
   match instruction {

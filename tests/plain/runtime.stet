@@ -17,6 +17,7 @@ import ../../engine/value { Fault, FunctionId, Origin, Value }
 
 // Stops a runaway recursion at 64 MB of registers.
 pub const default_max_registers = 1 << 22
+pub const default_max_text_size = 67_108_864
 
 type ModuleId = index of Runtime.modules
 
@@ -57,8 +58,9 @@ pub type Link { origin: Origin, place: Place, route: List<ModuleId> }
 pub fn Runtime.new(
   max_registers: Size = default_max_registers,
   take host: fn(edit Runtime, HostCall) -> Value fails Error = no_host,
+  max_text_size: Size = default_max_text_size,
 ) -> Runtime {
-  Runtime { machine: Machine(max_registers), host }
+  Runtime { machine: Machine(max_registers, max_text_size), host }
 }
 
 pub fn Runtime.add(edit self, name: Str, built: ModuleBuilder) fails Error {

@@ -171,6 +171,7 @@ A join whose result would be longer than 67,108,864 bytes isn't made. It gives a
 - **Reading too early.** Functions can be used before their module's setup has run. A variable can't be read until something is stored in it. The error is `:uninitialized` and names the cycle, or is `:unset` if the setup finished without storing anything.
 - **Following a cycle.** It lists each module that forwarded the variable, or a function that was called on the way, so each step is an import. The exception is a call of a function that the calling module only got as an argument, as a result or from a variable. That's one step, straight to the function's module, which the caller may not import. Nor need a step out of a host module be an import.
 - **Failure.** A setup runs at most once. If it fails, its importers fail with the same error, even those in its cycle that had finished. A late module's importers get its error whenever they use it.
+- **A link can be traced again.** A setup that fails undoes the links that were made while it was in progress, even those of a sound module that it called. Each is made again when it's next used, with another `link` event.
 - **Names.** A name that leads to two different variables or functions is `:ambiguous`. That and `:missing_export` are reported when the name is used.
 
 ## The bytecode
@@ -215,7 +216,14 @@ A module that forwards others in bulk gets an index of all the names that it rea
 - A search can't stop early above a forwarded module that nothing has opened, such as a late one that's hidden behind the exporter of every name that's asked for.
 - A name that several modules export is looked for along every route to them, by each lookup. That's 0.6 ms if it comes through 4,000 folders.
 - The indexes hold at most sixteen copies of the opened modules' names and forwards. Past that they're dropped and earned again, so it's slow to use dozens of packages in turn that all forward the same very large modules.
+- A lookup that comes to a malformed or missing module meets it again each time. 20,000 lookups through an index take 9 s if a module of 20,000 functions behind it is damaged.
+- A name that a long chain of modules passes on, and that each of them uses, takes its whole route each time. That's 16 s for a chain of 20,000.
 - Names are found by a hash that isn't secret, so modules could be written to make lookups slow.
+
+So can these, which aren't lookups:
+- Links are made again after each failed setup. 2,000 plugins that call a function with 1,000 imports, and then fail, leave 2 million events in the trace.
+- The runtime holds an error once, however many modules fail with it, but each request that fails gives you a copy. 10,000 failures with an ambiguous name of 10,000 sources take 4 s.
+- A join copies both texts, so building a long one from many short pieces is quadratic. 20,000 lines that make 1 MB take 0.7 s.
 
 package.counts has the application's branch counts, which only affect speed. To take them again, run `stet build bench/application/main.stet -o tmp/app --profile --for-package -- tmp/app 2`.
 

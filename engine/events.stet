@@ -1,7 +1,8 @@
 // The trace: what a runtime has done, and why.
 //
 // Only first-use work is recorded, so a trace grows with the program's size, and not with how long
-// it runs.
+// it runs. But a setup that fails undoes the links that were made during it, even a sound module's,
+// and each is recorded again when it's next used.
 
 import ./errors { Error, Member }
 

@@ -131,3 +131,16 @@ test "a late module behind a forward that a function used is needed by that func
     "need config: app.f used index.rate",
   ]
 }
+
+test "a sound module's link is traced again after a setup that used it fails" {
+  var runtime = runtime_of([("source", counter("source")), ("lib", reader("source", "count"))])
+  for name in ["first", "second"] {
+    var plugin = ModuleBuilder()
+    plugin.set_setup([:load(0, plugin.import_name("lib", "read")), :call(0, 0, 0), :throw(0)])
+    runtime.add(name, plugin)
+    expect runtime.initialize(name) fails :fault(_)
+  }
+
+  for _ in 0..2 { expect runtime.call("lib", "read") == :int(0) }
+  expect runtime.take_trace().count(event => "{event}".starts_with("link source.count")) == 3
+}

@@ -307,7 +307,7 @@ The rules are those of NOTES.md. The proofs are about the code that the package 
 
 **16. A limited request and those inside it take a fixed multiple of their largest limit.**
 - Proved: a limited request starts with the whole limit, or with no steps if the runtime has counted 100 times the outermost limit inside that request. Starting an inner request never resets that count.
-- Only tested: that the count is right and belongs to the outermost limited request, and so the bound of 301 itself.
+- Only tested: that the count is right, that it's the outermost limited request's, that a request is rightly taken to be inside that one, and so the bound of 301 itself.
 
 **17. No join makes a text longer than the runtime's size.**
 - Proved: a join only makes a text that's within the size that the interpreter holds, and always joins two texts that fit.
@@ -324,6 +324,7 @@ The rules are those of NOTES.md. The proofs are about the code that the package 
 - 1,000 programs with loops have to give the same answers and trace with a limit as with none, until it's first reached.
 - On drawn packages, the modules that lookups ask and the items that indexes hold are counted, and have to stay in proportion to the program's size and the routes' lengths. On drawn webs of forwards, a name with one exporter may only cost the modules near it (engine/runtime.tests).
 - In 1,000 drawn programs, the interpreter may keep no text of a call that has ended, nor one that was overwritten before the last call or long join (engine/machine.tests).
+- A recursion that builds a text, and plugins that fail with large errors, run under limits on memory (tests/memory.tests and test/large_errors.stet).
 - Names with the same hash are tried as modules, as exports and in an index.
 - 100,000 random bodies have to be accepted or refused just as they are by the decoder in tests/plain/.
 - A sample module is run with each byte changed to every value, under a step limit.

@@ -35,7 +35,7 @@ type Module {
   is_surveyed: Bool = false,
   bases: Bases = Bases { slot: 0, function: 0, link: 0 },  // Set when the module is opened.
   first_dependency: Size = 0,  // Its position in the runtime's `dependencies`.
-  forwards: Box<Forwards>? = none,  // Set when a search first has to ask its sources.
+  forwards: Box<Forwards>? = none,  // Set when a search or a survey first needs its sources.
   lifecycle: Lifecycle = Lifecycle(),
 }
 

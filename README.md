@@ -122,8 +122,8 @@ in sys.twice: the host refused: that isn't a function
 
 demo/plugins.stet loads plugins from inside a setup. Run it with `stet run demo/plugins.stet`.
 
-- **Calls.** `call.function` has the module and the name that you declared, however the script came by it, and there are always as many arguments as you declared. A `Runtime()` that was given no host refuses every call. Don't assign to `runtime` itself in `answer`, which panics.
-- **Variables.** `store` takes the host module's own name, and fails with `:not_a_host_variable` for a function or for any other module. Another runtime's function is refused as a first value, a stored value or an answer.
+- **Calls.** `call.function` has the module and the name that you declared, however the script came by it, and there are always as many arguments as you declared. If you refuse a call, or answer with another runtime's function, whoever made it gets an ordinary error. A `Runtime()` that was given no host refuses every call. Don't assign to `runtime` itself in `answer`, which panics.
+- **Variables.** `store` takes the host module's own name, and fails with `:not_a_host_variable` for a function or for any other module. Another runtime's function is refused as a stored value, and a module that has one as a first value isn't added.
 - **Setups under way** are treated as in a cycle. Their status is `:waiting` or `:running`, initializing them does nothing, and their functions and stored variables can be used. A cycle steps from a host module to whichever module your request named or reached.
 - **An error ends only your request,** and fails only the setups that it began, with their importers. Catch it to carry on, or fail with it to pass it on. An outer module that has yet to come to its import of a failed module still fails when it does.
 - **If an outer setup fails later,** the modules that your request set up fail with it if they import it, as in a cycle, and the others stay ready. A link that you made to or through a failed module gives its error. So reading a link that was made during a setup looks at each module on its route.
@@ -170,9 +170,9 @@ A join whose result would be longer than 67,108,864 bytes isn't made. It gives a
 - **Late modules** are passed over too. One is set up, with its own imports, when a name that it exports or forwards is first used, or when the host asks. If the host's name only leads to it or through it, the trace gives the module and the name that the host used, as in `need config: the host used index.rate`. That `Reason` is `:host_used`.
 - **Reading too early.** Functions can be used before their module's setup has run. A variable can't be read until something is stored in it. The error is `:uninitialized` and names the cycle, or is `:unset` if the setup finished without storing anything.
 - **Following a cycle.** It lists each module that forwarded the variable, or a function that was called on the way, so each step is an import. The exception is a call of a function that the calling module only got as an argument, as a result or from a variable. That's one step, straight to the function's module, which the caller may not import. Nor need a step out of a host module be an import.
-- **Failure.** A setup runs at most once. If it fails, its importers fail with the same error, even those in its cycle that had finished. A late module's importers get its error whenever they use it.
+- **Failure.** A setup runs at most once. If it fails, its importers fail with the same error, even those in its cycle that had finished. A late module doesn't take its importers with it, but they get its error whenever they use it.
 - **A link can be traced again.** A setup that fails undoes the links that were made while it was in progress, even those of a sound module that it called. Each is made again when it's next used, with another `link` event.
-- **Names.** A name that leads to two different variables or functions is `:ambiguous`. That and `:missing_export` are reported when the name is used.
+- **Names.** A name that leads to two different variables or functions is `:ambiguous`, even if one module exports both. That and `:missing_export` are reported when the name is used.
 
 ## The bytecode
 It's a register machine, and format/code.stet lists its instructions. A value is nil, a Bool, a 64-bit integer, a text or a function. Overflow and wrong types are errors, and division rounds toward 0. A call has up to 256 registers. `Runtime(max_registers: n)` limits the registers of all the calls in progress, to about 4 million by default, which stops a runaway recursion. That covers the whole runtime, so a late setup that runs out of registers fails for good like any other, even where its callers had used most of them. A step limit stops an endless loop, and a text has a largest size, but nothing limits all of a script's memory or time, so this isn't a sandbox. Nor is there a checksum, so damage that leaves a module valid just runs, and may give a wrong answer or, with no step limit, never end.
@@ -228,12 +228,12 @@ So can these, which aren't lookups:
 package.counts has the application's branch counts, which only affect speed. To take them again, run `stet build bench/application/main.stet -o tmp/app --profile --for-package -- tmp/app 2`.
 
 ## What's proved and what's tested
-The rules are those of NOTES.md. The proofs are about the code that the package runs, but each covers one part of it, such as the decoder or one step of linking. These gaps apply to every rule:
+The proofs are about the code that the package runs, but each covers one part of it, such as the decoder or one step of linking. These gaps apply to every rule:
 - That your calls in lazylink.stet put those parts together rightly is only tested.
 - Most proofs say what can't happen. That a valid program gets its answer, and not an error, is only tested.
 - No proof covers running out of memory, or how long a call takes.
 
-### Bytes that break the format (rule 7)
+### Bytes that break the format give an error, and never a crash
 **Proved, whatever the bytes are:**
 - Reading a module's header and tables, and searching its exports, can't panic. Every name that's read is UTF-8, and every export and import refers to something that the module declares.
 - Decoding a function ends, can't panic, and leaves earlier functions alone.
@@ -249,67 +249,67 @@ The rules are those of NOTES.md. The proofs are about the code that the package 
 - that a jump lands on the instruction that it named, and what the instructions compute
 
 ### The other rules
-**1. A setup runs at most once.**
+**A setup runs at most once.**
 - Proved: a module's status never goes backward.
 - Checked on every call: a module only starts running from `:waiting`.
 - Only tested: that its setup's code is run just once, at that point.
 
-**2. Every importer of a failed module gets the same error.**
+**Every importer of a failed module gets the same error.**
 - Proved: a module's error never changes. You get it if you name that module to `initialize` or `link`. Unless the module is late, so does an importer that comes to it.
 - Proved: when a request fails, its unfinished setups fail with the same error, and so do the importers that the runtime has noted for them. Reading a link fails if a module that it lists has failed.
 - Only tested: that the runtime notes the right importers, and that a link lists the right modules. That using an import, a forwarded name or a function of a failed module gives its error, even if the import was linked before the failure.
 
-**3. An import shows the exporter's current value.**
+**An import shows the exporter's current value.**
 - Proved: a linked import reads the variable itself, and not a copy. A script's read gives what the variable holds now, and a store changes that variable and no other.
 - Proved: your `store` only succeeds for a host module, and stores nothing if it fails. Looking a module up by name never gives a different one.
 - Only tested: that an import is linked to the right variable, and that a module which was added is found. The values that you read, and the texts that you store.
 
-**4. Setups run in order, and nothing is done before it's needed.**
+**Setups run in order, and nothing is done before it's needed.**
 - Proved: setup goes from each of a module's imports to the next, and only starts the module after the last. A late import is passed over, and any other that hasn't been started comes next.
 - Proved: adding a script's module opens, decodes and runs nothing. Searching for a name decodes, links and sets up nothing. The interpreter only asks for a function or an import when it comes to it.
 - Only tested: that no import is left out, the order of a whole program's setups, and the trace.
 
-**5. Reading too early gives an error that names the cycle.**
+**Reading too early gives an error that names the cycle.**
 - Proved: a variable that has no value can't be read or linked to, and one that has a value never loses it. While a module's setup is unfinished, the error for its variable has a cycle that begins and ends with that module.
 - Only tested: that a variable starts with no value, and that the error is about the variable that was read.
 
-**6. A name with two sources is ambiguous.**
+**A name with two sources is ambiguous.**
 - Proved: looking in one module finds all of its exports of the name, and no others. A search never chooses between two variables or functions of the modules that it asked.
 - Only tested: that it asks every module that the name could come from, including when it uses an index, takes a shortcut or stops at a name's only exporter. That the error is `:ambiguous`, and lists the sources.
 
-**8. Another runtime's links and functions are refused.**
+**Another runtime's links and functions are refused.**
 - Proved: a link or a function that has another runtime's number is refused, including as an argument or as a host function's answer. A `call_function` that's refused for this changes nothing.
 - Only tested: that it's refused as a host variable's value, and that what a runtime gives out has its own number. Two runtimes draw the same number with a chance of 1 in 2^63.
 
-**9 and 10. You can follow a reported cycle, and explaining it does no other work.**
+**You can follow a reported cycle, and explaining it does no other work.**
 - Proved: explaining a cycle decodes, links and sets up nothing.
 - Only tested: the modules between the cycle's two ends, and that explaining it opens nothing. Speed is only measured, by the programs in bench/.
 
-**11. The trace only says that you asked for a module if you named it.**
+**The trace only says that you asked for a module if you named it.**
 - Proved: the runtime never records that reason for another module, or for a `call_function`.
 - Only tested: that `take_trace` reports what was recorded, and the other reasons.
 
-**12. Each host call reaches your code once, and gets its own answer.**
+**Each host call reaches your code once, and gets its own answer.**
 - Proved: handing your answer to the script changes no variable, and no call but the innermost. The runtime's list of host calls in progress never has more than 200.
 - Only tested: that each call reaches you once and in order, that the innermost call is the one that asked, and that 200 are allowed.
 
-**13. An error in a host function's request ends only that request.**
+**An error in a host function's request ends only that request.**
 - Proved: cleaning up after the error keeps the calls and setups that the runtime had noted as already in progress. It only fails the request's own unfinished setups, and modules that came to an import since the first of those was needed.
 - Only tested: that the runtime noted them rightly, that the request left them alone while it ran, and that no outer setup is among the modules that fail.
 
-**14. With a step limit, an endless script stops.**
+**With a step limit, an endless script stops.**
 - Proved: whatever the code is, the interpreter can't run forever on the steps that it has, and never gains any. A host call puts its request's steps aside, and the answer restores whatever is there.
 - Only tested: that each request is given the limit just once, that inner requests leave the steps put aside alone, and that a whole request ends, with its setups, links and host calls.
 
-**15. A request that stays within the limit behaves as with none.**
+**A request that stays within the limit behaves as with none.**
 - Proved: the interpreter only gives the limit's error when it has no step left. Setting the limit changes nothing else, such as the steps of a request in progress.
 - Only tested: what counts as a step, and that the answer and the trace are the same as with no limit.
 
-**16. A limited request and those inside it take a fixed multiple of their largest limit.**
+**The outermost limited request and the limited ones inside it take a fixed multiple of their largest limit.**
 - Proved: a limited request starts with the whole limit, or with no steps if the runtime has counted 100 times the outermost limit inside that request. Starting an inner request never resets that count.
 - Only tested: that the count is right, that it's the outermost limited request's, that a request is rightly taken to be inside that one, and so the bound of 301 itself.
 
-**17. No join makes a text longer than the runtime's size.**
+**No join makes a text longer than the runtime's size.**
 - Proved: a join only makes a text that's within the size that the interpreter holds, and always joins two texts that fit.
 - Only tested: that this is the size that you chose, that a refused join gives `:text_too_long`, and that a join of other values is made if it fits.
 
@@ -317,7 +317,7 @@ The rules are those of NOTES.md. The proofs are about the code that the package 
 - 10,000 random programs have to give the same answers, statuses, order of setups and reasons for them as a model that has no bytecode, slots or links (tests/model.tests). They have missing and damaged modules, modules added between calls, functions held in variables and the host's links. Each reported cycle has to be the way that the read was really reached, and nothing may be opened, decoded or linked before the model needed it.
 - Another 10,000 have a host module, whose functions make random requests up to three deep, and then answer, refuse or pass an error on. The model has to agree on each call that reaches the host, and on the answer and every status after each inner request.
 - Another 5,000 have step limits, which the host sets, changes and removes between and during requests.
-- 300 drawn scripts and hosts that call each other back have to keep within rule 16's bound, and stop just where they do on the untuned runtime (tests/inner_steps.tests).
+- 300 drawn scripts and hosts that call each other back have to take at most 301 times their largest limit, and stop just where they do on the untuned runtime (tests/inner_steps.tests).
 - In 5,000 chains of calls, with laps, shared forwarders and links that a failure undid, the cycle has to give the route of each call (tests/call_routes.tests).
 - Another 2,000, which use every instruction, have to give the same answers, errors and trace as the untuned runtime in tests/plain/, and so do 2,000 with host modules that call back, and 2,000 with loops and step limits. A fifth of them have a small size for texts.
 - So do 600 deep and wide trees of forwards, on both sides of the limits on the counts of exports and renames (tests/limits.tests), and 2,000 tangles that have many routes to each module.

@@ -5,6 +5,7 @@ import lazylink {
   Error, FunctionId, Host, HostCall, HostModule, Link, ModuleBuilder, Runtime, Value,
 }
 import random { Rng }
+import ./helpers/sys { attempt }
 import ./limits
 import ./plain/image { Image }
 import ./plain/runtime as plain

@@ -2,7 +2,10 @@
 
 import lazylink { Instruction, ModuleBuilder, Runtime, Symbol, Timing }
 import random { Rng }
-import ./helpers { barrel, error_of, forwarding, is_same_way, member, runtime_of }
+import ./helpers/logged { runtime_of }
+import ./helpers/modules { barrel, forwarding }
+import ./helpers/outcomes { error_of, member }
+import ./helpers/ways { is_same_way }
 
 // Makes this the module `a`, whose setup runs `code` and only then stores into its export `x`.
 fn owner(take built: ModuleBuilder, code: [Instruction]) -> ModuleBuilder {

@@ -1,11 +1,9 @@
 // Requests that a host function makes of its own runtime.
 
 import lazylink { ModuleBuilder }
-import ./helpers { barrel, reader }
-import ./sys {
-  attempt, caller, calling, constant, copying, hosted, log_of, outcome, outcome_of_initializing,
-  scripted, status_of, throwing, trace_of, want,
-}
+import ./helpers/modules { barrel, caller, calling, constant, copying, reader, throwing }
+import ./helpers/outcomes { outcome, outcome_of_initializing, status_of, trace_of }
+import ./helpers/sys { attempt, host_log, hosted, scripted, want }
 
 test "a setup loads one module that fails and one that doesn't, and carries on" {
   var app = ModuleBuilder()
@@ -57,7 +55,7 @@ test "a cycle has the forwarders on the way into the host, and whatever its requ
   ])
 
   runtime.initialize("a")
-  expect log_of(runtime) == ["a.x was read before it was initialized, in the cycle {cycle}"]
+  expect host_log(runtime) == ["a.x was read before it was initialized, in the cycle {cycle}"]
 }
 
 test "a setup that's under way says so, and initializing it does nothing" {
@@ -72,7 +70,7 @@ test "a setup that's under way says so, and initializing it does nothing" {
   ]
   var runtime = hosted([("app", app), ("a", scripted(steps))])
   runtime.initialize("app")
-  expect log_of(runtime) == ["waiting", "running", "1"]
+  expect host_log(runtime) == ["waiting", "running", "1"]
   expect trace_of(edit runtime).filter(line => line.starts_with("start"))
     == ["start a", "start app"]
 }
@@ -163,7 +161,7 @@ test "an importer that's waiting only fails when it comes to the module that a r
   ])
 
   expect outcome_of_initializing(edit runtime, "app") == "in y.<setup>: threw 1"
-  expect log_of(runtime) == ["waiting"] and status_of(runtime, "x") == "ready"
+  expect host_log(runtime) == ["waiting"] and status_of(runtime, "x") == "ready"
 }
 
 test "a request's error only undoes the links that could lead to what it failed" {
@@ -176,7 +174,7 @@ test "a request's error only undoes the links that could lead to what it failed"
   ]
   var runtime = hosted([("a", scripted(steps)), ("tools", tools), ("bad", throwing(1))])
   runtime.initialize("a")
-  expect log_of(runtime) == ["in tools.throw: threw 1", "in tools.throw: threw 1"]
+  expect host_log(runtime) == ["in tools.throw: threw 1", "in tools.throw: threw 1"]
   expect trace_of(edit runtime).count(line => line.starts_with("link sys.level")) == 1
 }
 

@@ -3,7 +3,9 @@
 import lazylink { ModuleBuilder, Runtime }
 import ../format/image { max_scanned }
 import ../format/names
-import ./helpers { barrel, forwarding, member, reader, runtime_of }
+import ./helpers/logged { runtime_of }
+import ./helpers/modules { barrel, forwarding, reader }
+import ./helpers/outcomes { member }
 
 // Names are hashed and compared in one way if they have 8 to 32 bytes, and in another if not.
 pub const colliding: List<(Text, Text)> = [

@@ -1,7 +1,9 @@
 // The cycle that's named when an export is read too early.
 
 import lazylink { ModuleBuilder }
-import ./helpers { barrel, counter, early_reader, error_of, logging, member, reader, runtime_of }
+import ./helpers/logged { counter, logging, runtime_of }
+import ./helpers/modules { barrel, early_reader, reader }
+import ./helpers/outcomes { error_of, member }
 
 // Sets up the first module, which has to read the variable of the counter `a` too early.
 fn cycle_of(modules: [(Str, ModuleBuilder)]) -> Text? {

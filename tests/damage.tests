@@ -1,7 +1,7 @@
 // Damaged bytes, all the way through the runtime.
 
 import lazylink { ModuleBuilder, Runtime }
-import ./helpers { error_of }
+import ./helpers/outcomes { error_of }
 
 // It imports itself, so that one module has every part of the format.
 fn sample() -> List<u8> {

@@ -1,7 +1,8 @@
 // Links and functions that are given to the wrong runtime.
 
 import lazylink { FaultAt, ModuleBuilder, Runtime }
-import ./helpers { counter, error_of, runtime_of }
+import ./helpers/logged { counter, runtime_of }
+import ./helpers/outcomes { error_of }
 
 // Two of these number their slots and functions alike, so only their origins tell them apart.
 fn twin() -> Runtime {

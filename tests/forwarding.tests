@@ -1,7 +1,9 @@
 // Renamed and forwarded names.
 
 import lazylink { Ambiguous, ModuleBuilder }
-import ./helpers { barrel, counter, error_of, forwarding, member, reader, runtime_of }
+import ./helpers/logged { counter, runtime_of }
+import ./helpers/modules { barrel, forwarding, reader }
+import ./helpers/outcomes { error_of, member }
 
 test "a name stays live through renames and forwards" {
   var runtime = runtime_of([

@@ -1,8 +1,11 @@
 // Calls of host functions that make no requests of their own.
 
 import lazylink { HostModule, ModuleBuilder, Runtime, Value }
-import ./helpers { barrel, error_of, forwarding, member, reader }
-import ./sys { caller, calling, hosted, outcome, outcome_of_initializing, status_of, trace_of }
+import ./helpers/modules { barrel, caller, calling, forwarding, reader }
+import ./helpers/outcomes {
+  error_of, member, outcome, outcome_of_initializing, status_of, trace_of,
+}
+import ./helpers/sys { hosted }
 
 test "setups call the host in order, and the trace only has the links to it" {
   var config = ModuleBuilder(:late)

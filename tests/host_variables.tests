@@ -1,7 +1,9 @@
 // Host modules, and the variables that the host stores into.
 
 import lazylink { HostModule, ModuleBuilder, Runtime, Value }
-import ./helpers { barrel, counter, error_of, forwarding, member, reader, runtime_of, throwing }
+import ./helpers/logged { counter, logging_then_throwing, runtime_of }
+import ./helpers/modules { barrel, forwarding, reader }
+import ./helpers/outcomes { error_of, member }
 
 fn with_level(first: Value = :int(1)) -> HostModule {
   var sys = HostModule()
@@ -68,7 +70,7 @@ test "a host module can't share its name with another module" {
 }
 
 test "a host module is ready at once, never fails, and is only traced as a link's target" {
-  var runtime = hosted([("bad", throwing("bad", ["sys"]))])
+  var runtime = hosted([("bad", logging_then_throwing("bad", ["sys"]))])
   expect runtime.status("sys") is some(:ready)
   runtime.initialize("sys")
   expect runtime.initialize("bad") fails :fault(_)

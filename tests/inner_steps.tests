@@ -4,8 +4,8 @@ import lazylink {
   Error, Host, HostCall, HostModule, Instruction, ModuleBuilder, Runtime, StepCount, Value,
 }
 import random { Rng }
+import ./helpers/outcomes { outcome }
 import ./plain/runtime as plain
-import ./sys { outcome }
 
 // `limits` has the limit that it sets at each of its next calls.
 data Caller { limits: Deque<StepCount?> = Deque() }

@@ -1,10 +1,11 @@
 // Modules that ask to be set up late.
 
 import lazylink { FaultAt, ModuleBuilder, Runtime }
-import ./helpers {
-  barrel, counter, early_reader, error_of, forwarding, log_of, logging, member, reader, runtime_of,
-  throwing, thrown_by,
+import ./helpers/logged {
+  counter, logging, logging_then_throwing, runtime_of, setup_log, thrown_by,
 }
+import ./helpers/modules { barrel, early_reader, forwarding, reader }
+import ./helpers/outcomes { error_of, member }
 
 test "a late module and its imports are set up by the first use, in the middle of a call" {
   var app = logging("app")
@@ -22,10 +23,10 @@ test "a late module and its imports are set up by the first use, in the middle o
   ])
 
   runtime.initialize("app")
-  expect log_of(edit runtime) == "app"
+  expect setup_log(edit runtime) == "app"
   expect runtime.call("app", "add", [:int(10)]) == :int(11)
   expect runtime.call("app", "add", [:int(10)]) == :int(12)
-  expect log_of(edit runtime) == "app heavy late"
+  expect setup_log(edit runtime) == "app heavy late"
 }
 
 test "a forwarded name sets up the late modules that it passes through, and no others" {
@@ -37,12 +38,12 @@ test "a forwarded name sets up the late modules that it passes through, and no o
   ])
 
   expect runtime.get("index", "total") == :int(0)
-  expect log_of(edit runtime) == "middle owner"
+  expect setup_log(edit runtime) == "middle owner"
 }
 
 test "a late module's failure goes to each use of it, and only fails an importer's own setup" {
   var runtime = runtime_of([
-    ("late", throwing("late", [], :late)),
+    ("late", logging_then_throwing("late", [], :late)),
     ("patient", reader("late", "x")),
     ("hasty", early_reader("late", "x")),
   ])
@@ -52,7 +53,7 @@ test "a late module's failure goes to each use of it, and only fails an importer
     expect error_of(() => runtime.call("patient", "read")) == thrown_by("late")
   }
 
-  expect runtime.status("patient") == :ready and log_of(edit runtime) == "late"
+  expect runtime.status("patient") == :ready and setup_log(edit runtime) == "late"
 }
 
 test "a late setup fails for good if its callers have left it too few registers" {
@@ -71,7 +72,10 @@ test "a late setup fails for good if its callers have left it too few registers"
 
 test "an import that was linked before a late module failed gives its error afterward" {
   var runtime = runtime_of([
-    ("late", forwarding(throwing("late", ["app"], :late), "count", "counter", "count")),
+    (
+      "late",
+      forwarding(logging_then_throwing("late", ["app"], :late), "count", "counter", "count"),
+    ),
     ("app", early_reader("late", "count")),
     ("counter", counter("counter")),
   ])
@@ -90,5 +94,5 @@ test "a module that's used before its turn in a cycle is set up then" {
   ])
 
   runtime.initialize("index")
-  expect log_of(edit runtime) == "counter between"
+  expect setup_log(edit runtime) == "counter between"
 }

@@ -1,7 +1,9 @@
 // Imports as direct, live references.
 
 import lazylink { ModuleBuilder }
-import ./helpers { counter, early_reader, error_of, member, reader, runtime_of, thrown_by }
+import ./helpers/logged { counter, runtime_of, thrown_by }
+import ./helpers/modules { early_reader, reader }
+import ./helpers/outcomes { error_of, member }
 
 test "an import and a host's link both follow the exporter's variable" {
   var runtime = runtime_of([("counter", counter("counter")), ("app", reader("counter", "count"))])

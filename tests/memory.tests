@@ -2,8 +2,10 @@
 
 import lazylink { Error, Host, Instruction, ModuleBuilder, Runtime, Value }
 import tasks
-import ./helpers { barrel, early_reader, error_of, runtime_of }
-import ./sys { hosted, scripted, want }
+import ./helpers/logged { runtime_of }
+import ./helpers/modules { barrel, early_reader }
+import ./helpers/outcomes { error_of }
+import ./helpers/sys { hosted, scripted, want }
 
 fn within_megabytes<T: Copy + Owned, E: Copy + Owned>(
   megabytes: Size,

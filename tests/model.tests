@@ -6,7 +6,8 @@ import lazylink {
   Uninitialized, Value,
 }
 import random { Rng }
-import ./helpers { is_same_way, log_of, runtime_of, set_logged_setup }
+import ./helpers/logged { runtime_of, set_logged_setup, setup_log }
+import ./helpers/ways { is_same_way }
 
 // Modules are numbered. Each has the variables 0 and 1, and two functions. It exports `work`, and
 // `callback` gets out as a value or under any name. A callback calls nothing, and returns its
@@ -824,7 +825,7 @@ fn compare(seed: u64, has_host: Bool = false, has_limits: Bool = false) -> Set<T
 
     expect needs == model.needs
 
-    log = log_of(edit runtime)
+    log = setup_log(edit runtime)
     expect log == model.log.join(" ")
     expect Set.of(log.words().list()).size == log.words().count()  // No setup ran twice.
   }

@@ -1,8 +1,10 @@
 // Import graphs that would overflow a native stack, or take minutes if some step were quadratic.
 
 import lazylink { HostModule, ModuleBuilder }
-import ./helpers { barrel, counter, early_reader, error_of, forwarding, runtime_of }
-import ./sys { hosted, outcome_of_initializing, scripted, status_of, throwing }
+import ./helpers/logged { counter, runtime_of }
+import ./helpers/modules { barrel, early_reader, forwarding, throwing }
+import ./helpers/outcomes { error_of, outcome_of_initializing, status_of }
+import ./helpers/sys { hosted, scripted }
 
 const size = 50_000
 

@@ -1,7 +1,8 @@
 // The order of setups, and what a failed one does.
 
 import lazylink { Malformed, MissingModule, ModuleBuilder }
-import ./helpers { error_of, log_of, logging, runtime_of, throwing, thrown_by }
+import ./helpers/logged { logging, logging_then_throwing, runtime_of, setup_log, thrown_by }
+import ./helpers/outcomes { error_of }
 
 test "imports are set up first, in the order they're listed, and once each" {
   var runtime = runtime_of([
@@ -12,9 +13,9 @@ test "imports are set up first, in the order they're listed, and once each" {
     ("unused", logging("unused", ["base"])),
   ])
 
-  expect log_of(edit runtime) == ""
+  expect setup_log(edit runtime) == ""
   for name in ["app", "left", "app"] { runtime.initialize(name) }
-  expect log_of(edit runtime) == "base right left app"
+  expect setup_log(edit runtime) == "base right left app"
   expect runtime.status("app") == :ready and runtime.status("unused") == :dormant
   expect runtime.status("absent") is none
 }
@@ -28,7 +29,7 @@ test "the module that a cycle is entered by is set up last" {
   ])
 
   runtime.initialize(entry)
-  expect log_of(edit runtime) == order
+  expect setup_log(edit runtime) == order
 }
 
 test "a failed setup runs once, and gives every importer the same error" {
@@ -36,7 +37,7 @@ test "a failed setup runs once, and gives every importer the same error" {
     ("first", logging("first", ["before", "bad", "after"])),
     ("second", logging("second", ["bad"])),
     ("before", logging("before")),
-    ("bad", throwing("bad")),
+    ("bad", logging_then_throwing("bad")),
     ("after", logging("after")),
   ])
 
@@ -44,13 +45,13 @@ test "a failed setup runs once, and gives every importer the same error" {
     expect error_of(() => runtime.initialize(name)) == thrown_by("bad")
   }
 
-  expect log_of(edit runtime) == "before bad"
+  expect setup_log(edit runtime) == "before bad"
   expect runtime.status("before") == :ready and runtime.status("after") == :dormant
 }
 
 test "a failure reaches the members of its cycle that had already finished" {
   var runtime = runtime_of([
-    ("a", throwing("a", ["b"])),
+    ("a", logging_then_throwing("a", ["b"])),
     ("b", logging("b", ["c"])),
     ("c", logging("c", ["a", "outside"])),
     ("outside", logging("outside")),
@@ -60,7 +61,7 @@ test "a failure reaches the members of its cycle that had already finished" {
     expect error_of(() => runtime.initialize(name)) == thrown_by("a")
   }
 
-  expect log_of(edit runtime) == "outside c b a"
+  expect setup_log(edit runtime) == "outside c b a"
   expect runtime.status("outside") == :ready
 }
 

@@ -3,7 +3,7 @@
 
 import lazylink { Instruction, ModuleBuilder, Runtime }
 import random
-import ./helpers { error_of }
+import ./helpers/outcomes { error_of }
 
 const module_count = 20_000
 const width = 1000

@@ -1,11 +1,9 @@
 // The limit on a request's steps.
 
 import lazylink { FaultAt, Instruction, ModuleBuilder, Runtime, StepCount, Timing }
-import ./helpers { barrel }
-import ./sys {
-  Sys, attempt, calling, hosted, log_of, outcome, outcome_of_initializing, scripted, status_of,
-  trace_of,
-}
+import ./helpers/modules { barrel, calling }
+import ./helpers/outcomes { outcome, outcome_of_initializing, status_of, trace_of }
+import ./helpers/sys { Sys, attempt, host_log, hosted, scripted }
 
 fn define(edit built: ModuleBuilder, name: Str, code: [Instruction], arity: u8 = 0) {
   built.export_as(name, built.function(name, arity, code))
@@ -104,9 +102,9 @@ test "decoding and linking take no steps, and a call that isn't made decodes not
 
 test "a call of a host function is a step, and one that would go over doesn't reach the host" {
   var runtime = limited(5)
-  expect call(edit runtime, "chatter") == stopped_in("app.chatter") and log_of(runtime).size == 3
+  expect call(edit runtime, "chatter") == stopped_in("app.chatter") and host_log(runtime).size == 3
   runtime.set_step_limit(4)
-  expect call(edit runtime, "chatter") == stopped_in("app.chatter") and log_of(runtime).size == 5
+  expect call(edit runtime, "chatter") == stopped_in("app.chatter") and host_log(runtime).size == 5
 }
 
 test "a call shares its steps with the setups that it needs" {
@@ -197,7 +195,7 @@ test "an inner request doesn't renew the steps of the loop that it was made for"
   looping = calling(edit app, "sys", "attempt", ["app", name]) + [:jump(0)]
   define(edit app, "f", looping)
   var runtime = limited(5, app)
-  expect call(edit runtime, "f") == stopped_in("app.f") and log_of(runtime).size == 3
+  expect call(edit runtime, "f") == stopped_in("app.f") and host_log(runtime).size == 3
 }
 
 test "an inner request has the whole limit, even if the outer one has no step left" {
@@ -221,7 +219,7 @@ test "a plugin's endless loop doesn't fail the setup that loaded it" {
   plugin.set_setup([:jump(0)])
   runtime.host.plugins["plugin"] = plugin
   runtime.initialize("app")
-  expect log_of(runtime) == ["done"]
+  expect host_log(runtime) == ["done"]
     and status_of(runtime, "plugin") == stopped_in("plugin.<setup>")
 }
 
@@ -231,14 +229,14 @@ test "a recursion through the host is stopped by the limit on host calls" {
   define(edit app, "f", again)
   var runtime = limited(2, app)
   expect call(edit runtime, "f") == stopped_in("app.f")
-  expect log_of(runtime)
+  expect host_log(runtime)
     == ["in sys.attempt: too many host calls are in progress"]
       + List.filled(199, stopped_in("app.f"))
 
   // The steps of requests that are still under way count, so here the 101st starts with none.
   runtime = limited(1, app)
   expect call(edit runtime, "f") == stopped_in("app.f")
-  expect log_of(runtime) == List.filled(101, stopped_in("app.f"))
+  expect host_log(runtime) == List.filled(101, stopped_in("app.f"))
 }
 
 test "a host that passes errors on ends an endless loop and recursion through it at once" {
@@ -261,7 +259,7 @@ test "a limit that a host function sets is only for later requests" {
     limited(none, scripted([:call("limit", "1"), attempt("other", "pair"), :call("log", "done")]))
   runtime.add("other", application())
   runtime.initialize("app")
-  expect log_of(runtime) == [stopped_in("other.pair"), "done"]
+  expect host_log(runtime) == [stopped_in("other.pair"), "done"]
   expect outcome(() => runtime.call("other", "pair")) == stopped_in("other.pair")
 }
 

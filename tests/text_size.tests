@@ -2,7 +2,7 @@
 
 import lazylink { ModuleBuilder, Runtime, Value }
 import tasks
-import ./sys { outcome }
+import ./helpers/outcomes { outcome }
 
 // f() doubles its text forever, and keeps the last one in `last`. glue(a, b) joins its arguments.
 fn application() -> ModuleBuilder {

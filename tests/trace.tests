@@ -1,9 +1,9 @@
 // What the host is told, which also shows what work was put off.
 
 import lazylink { ModuleBuilder, Need, Runtime, Timing }
-import ./helpers {
-  counter, error_of, forwarding, logging, member, reader, runtime_of, throwing, thrown_by,
-}
+import ./helpers/logged { counter, logging, logging_then_throwing, runtime_of, thrown_by }
+import ./helpers/modules { forwarding, reader }
+import ./helpers/outcomes { error_of, member }
 
 fn lines_of(edit runtime: Runtime) -> List<Text> { runtime.take_trace().map(event => "{event}") }
 
@@ -41,7 +41,7 @@ test "each piece of work is done by its first use, and never again" {
 }
 
 test "the trace shows where a cycle was cut, and everyone that a failure reached" {
-  var runtime = runtime_of([("a", throwing("a", ["b"])), ("b", logging("b", ["a"]))])
+  var runtime = runtime_of([("a", logging_then_throwing("a", ["b"])), ("b", logging("b", ["a"]))])
   expect error_of(() => runtime.initialize("a")) == thrown_by("a")
   expect lines_of(edit runtime).filter(line => not line.contains("log")) == [
     "need a: the host asked for it",

@@ -3,7 +3,8 @@
 import lazylink {
   Error, Host, HostCall, HostModule, Instruction, Link, ModuleBuilder, Runtime, Timing, Value,
 }
-import ./helpers { barrel }
+import ./modules { barrel, calling, constant }
+import ./outcomes { outcome, status_of }
 
 pub data Sys {
   calls: List<Text> = [],  // Each that has reached this code, as in "sys.log(4)".
@@ -78,73 +79,6 @@ pub fn hosted(modules: [(Str, ModuleBuilder)], max_registers: Size = 10_000) -> 
   runtime
 }
 
-// Calls an import with some texts, and leaves the result in register 0.
-pub fn calling(
-  edit built: ModuleBuilder,
-  source: Str,
-  name: Str,
-  texts: [Str] = [],
-) -> List<Instruction> {
-  var code: List<Instruction> = [:load(0, built.import_name(source, name))]
-  for at, text in texts { code.push(:text(u8(at + 1), text)) }
-  code + [:call(0, 0, u8(texts.size))]
-}
-
-// A module whose export `f` makes that call, and whose setup may too.
-pub fn caller(source: Str, name: Str, texts: [Str] = [], in_setup: Bool = false) -> ModuleBuilder {
-  var built = ModuleBuilder()
-  code = calling(edit built, source, name, texts) + [:ret(0)]
-  built.export_as("f", built.function("f", 0, code))
-  if in_setup { built.set_setup(code) }
-  built
-}
-
-pub fn trace_of(edit runtime: Runtime<Sys>) -> List<Text> {
-  runtime.take_trace().map(event => "{event}")
-}
-
-// A failed module's status is its error.
-pub fn status_of(runtime: Runtime<Sys>, module: Str) -> Text {
-  match runtime.status(module) else return "absent" {
-    :dormant => "dormant"
-    :waiting => "waiting"
-    :running => "running"
-    :ready => "ready"
-    :failed(error) => "{error.value}"
-  }
-}
-
-// The result or the error, as it prints.
-pub fn outcome(attempt: fn() -> Value fails Error) -> Text {
-  ("{attempt()}") catch error { "{error}" }
-}
-
-pub fn outcome_of_initializing(edit runtime: Runtime<Sys>, module: Str) -> Text {
-  runtime.initialize(module) catch error { return "{error}" }
-  "done"
-}
-
-// Exports a variable, which its setup stores a number in.
-pub fn constant(name: Str, number: Int, timing: Timing = :eager) -> ModuleBuilder {
-  var built = ModuleBuilder(timing)
-  variable = built.variable(name)
-  built.export_as(name, variable)
-  built.set_setup([:int(0, number), :store(variable, 0), :ret(0)])
-  built
-}
-
-// Exports a variable, which its setup stores an import in.
-pub fn copying(name: Str, source: Str, original: Str) -> ModuleBuilder {
-  var built = constant(name, 0)
-  built.set_setup([:load(0, built.import_name(source, original)), :store(:variable(0), 0), :ret(0)])
-  built
-}
-
-pub fn throwing(number: Int, take built: ModuleBuilder = ModuleBuilder()) -> ModuleBuilder {
-  built.set_setup([:int(0, number), :throw(0)])
-  built
-}
-
 // One step of `scripted`'s setup.
 pub type Step = store_3 | call(Text, Text) | call_with_two(Text, Text, Text) | throw_2
 
@@ -169,4 +103,4 @@ pub fn want(module: Str, name: Str) -> Step { :call_with_two("want", module, nam
 // Calls the export, logs its result or its error, and carries on.
 pub fn attempt(module: Str, name: Str) -> Step { :call_with_two("attempt", module, name) }
 
-pub fn log_of(runtime: Runtime<Sys>) -> List<Text> { runtime.host.log.map(logged => "{logged}") }
+pub fn host_log(runtime: Runtime<Sys>) -> List<Text> { runtime.host.log.map(logged => "{logged}") }

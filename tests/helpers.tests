@@ -1,134 +1,0 @@
-// Modules that write their names in a log when they're set up, so that tests see what really ran.
-
-import lazylink {
-  Error, FaultAt, Host, Instruction, Member, ModuleBuilder, NoHost, Runtime, Timing, Value,
-}
-
-// A runtime with these modules, and one named log that exports `note(text)` and `notes`.
-pub fn runtime_of<H: Owned>(
-  modules: [(Str, ModuleBuilder)],
-  take host: H = NoHost {},
-) -> Runtime<H> {
-  var log = ModuleBuilder()
-  notes = log.variable("notes")
-  log.set_setup([:text(0, ""), :store(notes, 0), :ret(0)])
-  log.export_as("notes", notes)
-  note = log.function("note", 1, [:load(1, notes), :join(1, 1, 0), :store(notes, 1), :ret(0)])
-  log.export_as("note", note)
-
-  var runtime = Runtime(host: host)
-  runtime.add("log", log)
-  for (name, built) in modules { runtime.add(name, built) }
-  runtime
-}
-
-// The names that have been logged, with spaces between them.
-pub fn log_of<H: Host>(edit runtime: Runtime<H>) -> Text { "{runtime.get("log", "notes")}".trim() }
-
-// Makes a module's setup log `name`, and then run `rest`.
-pub fn set_logged_setup(edit built: ModuleBuilder, name: Str, rest: [Instruction] = []) {
-  note = built.import_name("log", "note")
-  var code: List<Instruction> = [:load(0, note), :text(1, "{name} "), :call(0, 0, 1)]
-  code.extend(rest)
-  code.push(:ret(0))
-  built.set_setup(code)
-}
-
-pub fn logging(name: Str, imports: [Str] = [], timing: Timing = :eager) -> ModuleBuilder {
-  var built = ModuleBuilder(timing)
-  for source in imports { built.import_module(source) }
-  set_logged_setup(edit built, name)
-  built
-}
-
-// A module whose setup logs its name, and then fails with `thrown_by(name)`.
-pub fn throwing(name: Str, imports: [Str] = [], timing: Timing = :eager) -> ModuleBuilder {
-  var built = logging(name, imports, timing)
-  set_logged_setup(edit built, name, [:text(0, "oops"), :throw(0)])
-  built
-}
-
-pub fn thrown_by(module: Str) -> Error {
-  :fault(FaultAt { function: member(module, "<setup>"), fault: :thrown(Value.of_text("oops")) })
-}
-
-pub fn member(module: Str, name: Str) -> Member { Member { module, name } }
-
-pub fn error_of<T>(attempt: fn() -> T fails Error) -> Error? {
-  _ = attempt() catch error { return error }
-  none
-}
-
-// Exports `count`, which starts at 0, and `bump()`, which adds 1 to it.
-pub fn counter(name: Str, imports: [Str] = [], timing: Timing = :eager) -> ModuleBuilder {
-  var built = logging(name, imports, timing)
-  count = built.variable("n")
-  set_logged_setup(edit built, name, [:int(0, 0), :store(count, 0)])
-  bump = built.function("bump", 0, [
-    :load(0, count),
-    :int(1, 1),
-    :add(0, 0, 1),
-    :store(count, 0),
-    :ret(0),
-  ])
-  built.export_as("count", count)
-  built.export_as("bump", bump)
-  built
-}
-
-// Exports `read()`, which returns the value of an import.
-pub fn reader(source: Str, name: Str) -> ModuleBuilder {
-  var built = ModuleBuilder()
-  imported = built.import_name(source, name)
-  built.export_as("read", built.function("read", 0, [:load(0, imported), :ret(0)]))
-  built
-}
-
-// Like `reader`, but its setup calls `read()` too.
-pub fn early_reader(source: Str, name: Str) -> ModuleBuilder {
-  var built = reader(source, name)
-  built.set_setup([:load(0, :function(0)), :call(0, 0, 0), :ret(0)])
-  built
-}
-
-// Forwards every name of these modules.
-pub fn barrel(sources: [Str]) -> ModuleBuilder {
-  var built = ModuleBuilder()
-  for source in sources { built.forward_all(source) }
-  built
-}
-
-// Adds an export that forwards another module's under a new name.
-pub fn forwarding(
-  take built: ModuleBuilder,
-  name: Str,
-  source: Str,
-  original: Str,
-) -> ModuleBuilder {
-  built.export_as(name, built.import_name(source, original))
-  built
-}
-
-// Says whether a cycle is the way that a read was really reached, less any laps that it repeated.
-// Each step goes from one module to another, through those that forwarded a called function.
-pub fn is_same_way(cycle: [Text], steps: [List<Text>]) -> Bool {
-  taken = steps.map(step => without_stays(step))
-  distinct = Set.of(taken).keys()
-  if distinct.size < taken.size { return is_made_of(cycle, distinct) }
-  without_stays(cycle) == without_stays(cycle[..1] + taken.flat_map(step => step))
-}
-
-fn without_stays(modules: [Text]) -> List<Text> {
-  var moves = copy modules
-  moves.dedup()
-  moves
-}
-
-// Each step can be used once.
-fn is_made_of(way: [Text], steps: [List<Text>]) -> Bool {
-  way.size == 1
-    or steps.any(
-      step => way.first_items(step.size) == step
-        and is_made_of(way[step.size - 1..], steps.filter(other => other != step))
-    )
-}

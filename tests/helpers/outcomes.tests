@@ -1,0 +1,40 @@
+// What a request did, in a form that a test can compare.
+
+import lazylink { Error, Host, Member, Runtime, Status, Value }
+import ./sys { attempt }
+
+pub fn member(module: Str, name: Str) -> Member { Member { module, name } }
+
+pub fn error_of<T>(attempt: fn() -> T fails Error) -> Error? {
+  _ = attempt() catch error { return error }
+  none
+}
+
+// The result or the error, as it prints.
+pub fn outcome(attempt: fn() -> Value fails Error) -> Text {
+  ("{attempt()}") catch error { "{error}" }
+}
+
+pub fn outcome_of_initializing<H: Host>(edit runtime: Runtime<H>, module: Str) -> Text {
+  runtime.initialize(module) catch error { return "{error}" }
+  "done"
+}
+
+pub fn status_of<H: Owned>(runtime: Runtime<H>, module: Str) -> Text {
+  shown_status(runtime.status(module))
+}
+
+// A failed module's status is its error.
+pub fn shown_status(status: Status?) -> Text {
+  match status else return "absent" {
+    :dormant => "dormant"
+    :waiting => "waiting"
+    :running => "running"
+    :ready => "ready"
+    :failed(error) => "{error.value}"
+  }
+}
+
+pub fn trace_of<H: Owned>(edit runtime: Runtime<H>) -> List<Text> {
+  runtime.take_trace().map(event => "{event}")
+}

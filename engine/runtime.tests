@@ -2,6 +2,7 @@
 
 import random { Rng }
 import ../format/builder { ModuleBuilder }
+import ../tests/helpers/choices { pick }
 
 // The names and modules that the indexes hold between them.
 fn Runtime.indexed_items(self) -> Int {
@@ -50,9 +51,7 @@ data Node { name_count: Size = 0, sources: List<Int> = [] }
 // A forward takes far more work and memory than a name.
 fn size_of(nodes: [Node]) -> Int { nodes.sum(node => node.name_count + 16 * node.sources.size) }
 
-fn pick(edit rng: Rng, choices: [Size]) -> Size { choices[rng.below(choices.size)] }
-
-fn runtime_of(nodes: [Node]) -> Runtime {
+fn with_nodes(nodes: [Node]) -> Runtime {
   var runtime = Runtime(max_registers: 10, origin: 0)
   for number, node in nodes {
     runtime.add_module("{number}", node.name_count, node.sources.map(source => "{source}"))
@@ -100,7 +99,7 @@ test "lookups take time for the program's size and their routes, not for the two
   var rng = random.new(u64(each(0..60))), nodes = List<Node>()
   leaf_count = 200 + rng.below(200)
   packages = add_packages(edit nodes, edit rng, leaf_count)
-  var runtime = runtime_of(nodes), asked = 0, passed_through = 0
+  var runtime = with_nodes(nodes), asked = 0, passed_through = 0
   for _ in 0..3000 {
     leaf = rng.below(leaf_count)
     name = "{leaf}.{rng.below(nodes[leaf].name_count)}"
@@ -129,7 +128,7 @@ test "the indexes take memory for the program's size, however many modules forwa
   package = add_level(edit nodes, forwarders, forwarders.size)
   lookups = each(2, 600)
 
-  var runtime = runtime_of(nodes)
+  var runtime = with_nodes(nodes)
   for module in if each(true, false) { package + forwarders } else { forwarders + package } {
     for number in 0..lookups { _ = runtime.link("{module}", "0.{number}") }
     expect runtime.indexed_items() <= 16 * size_of(nodes)
@@ -168,7 +167,7 @@ test "a name with at most one exporter costs the modules near it, whichever modu
   }
 
   // None of the modules has been opened, and each is only asked a few times.
-  var runtime = runtime_of(nodes), asked = 0, near = 0
+  var runtime = with_nodes(nodes), asked = 0, near = 0
   for module in order {
     for distance in 0..3 {
       var exporter = module

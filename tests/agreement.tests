@@ -5,6 +5,7 @@ import lazylink {
   Error, FunctionId, Host, HostCall, HostModule, Link, ModuleBuilder, Runtime, Value,
 }
 import random { Rng }
+import ./helpers/outcomes { shown_status, trace_of }
 import ./helpers/sys { attempt }
 import ./limits
 import ./plain/image { Image }
@@ -151,8 +152,9 @@ fn Pair.add_host_module(edit self, module: Str, names: [Text], is_function: fn()
   @plain.add_host_module(module, variables, functions)
 }
 
-// The two number their functions differently, so their answers are compared as text.
-fn outcome(attempt: fn() -> Value fails Error) -> Text {
+// The kind of answer or error, and then how it prints. The two runtimes number their functions
+// differently, so their answers can only be compared as text.
+fn classify(attempt: fn() -> Value fails Error) -> Text {
   answer = attempt() catch error { return "{kind_of(error)} {error}" }
   "{if answer is :text(_) { "text" } else { "value" }} {answer}"
 }
@@ -181,12 +183,12 @@ fn Pair.agree(edit self, real: Str, expected: Str) {
 }
 
 fn Pair.add(edit self, module: Str, bytes: [u8]) {
-  real = outcome(() => {
+  real = classify(() => {
     @real.add_bytes(module, bytes)
     :nil
   })
 
-  expected = outcome(() => {
+  expected = classify(() => {
     @plain.add_bytes(module, bytes)
     :nil
   })
@@ -198,37 +200,36 @@ fn Pair.request(edit self, edit rng: Rng, module: Str, name: Str) {
   argument: Value = if rng.below(10) == 0 { Value.of_text("é") } else { :int(rng.below(5)) }
   (real, expected) = match rng.below(9) {
     0 => (
-      outcome(() => {
+      classify(() => {
         @real.initialize(module)
         :nil
       }),
-      outcome(() => {
+      classify(() => {
         @plain.initialize(module)
         :nil
       }),
     )
-    1..=2 => (outcome(() => @real.get(module, name)), outcome(() => @plain.get(module, name)))
+    1..=2 => (classify(() => @real.get(module, name)), classify(() => @plain.get(module, name)))
     3 => @link(module, name)
     else => (
-      outcome(() => @real.call(module, name, [argument])),
-      outcome(() => @plain.call(module, name, [argument])),
+      classify(() => @real.call(module, name, [argument])),
+      classify(() => @plain.call(module, name, [argument])),
     )
   }
 
   @agree(real, expected)
-  expect @real.status(module).map(status => status_text(status))
-    == @plain.status(module).map(status => status_text(status))
+  expect shown_status(@real.status(module)) == shown_status(@plain.status(module))
   if rng.below(4) == 0 { @use_a_link(edit rng, argument) }
 }
 
 fn Pair.link(edit self, module: Str, name: Str) -> (Text, Text) {
   var made: Link? = none
-  real = outcome(() => {
+  real = classify(() => {
     made = @real.link(module, name)
     :nil
   })
 
-  expected = outcome(() => {
+  expected = classify(() => {
     link = @plain.link(module, name)
     if made is some(other) { @links.push((other, link)) }
     :nil
@@ -241,26 +242,17 @@ fn Pair.link(edit self, module: Str, name: Str) -> (Text, Text) {
 fn Pair.use_a_link(edit self, edit rng: Rng, argument: Value) {
   (real_link, plain_link) = rng.choice(@links) else return
   var real = @real.read(real_link), expected = @plain.read(plain_link)
-  @agree(outcome(() => real), outcome(() => expected))
+  @agree(classify(() => real), classify(() => expected))
   if rng.below(10) == 0 { swap(edit real, edit expected) }
   if real is :function(real_id) and expected is :function(plain_id) {
-    answer = outcome(() => @real.call_function(real_id, [argument]))
-    @agree(answer, outcome(() => @plain.call_function(plain_id, [argument])))
-  }
-}
-
-fn status_text(status: lazylink.Status) -> Text {
-  match status {
-    :dormant => "dormant"
-    :waiting | :running => "unfinished"
-    :ready => "ready"
-    :failed(error) => "{error.value}"
+    answer = classify(() => @real.call_function(real_id, [argument]))
+    @agree(answer, classify(() => @plain.call_function(plain_id, [argument])))
   }
 }
 
 fn Pair.compare_traces(edit self) {
   expect @real.host.notes == @plain.notes
-  expect @real.take_trace().map(event => "{event}") == @plain.take_trace().map(event => "{event}")
+  expect trace_of(edit @real) == @plain.take_trace().map(event => "{event}")
 }
 
 // Damage can make a valid endless loop, which a runtime would rightly run forever.
@@ -395,14 +387,14 @@ fn compare_with_no_limit(seed: u64) -> Size {
       export_name(name),
       :int(rng.below(5)),
     )
-    answer = outcome(() => perform(edit limited, request))
+    answer = classify(() => perform(edit limited, request))
     if (limited.host.notes + [answer]).any(note => note.ends_with("the step limit was reached")) {
       return done
     }
 
-    expect answer == outcome(() => perform(edit free, request))
+    expect answer == classify(() => perform(edit free, request))
     expect limited.host.notes == free.host.notes
-    expect limited.take_trace().map(event => "{event}") == free.take_trace().map(event => "{event}")
+    expect trace_of(edit limited) == trace_of(edit free)
   }
 
   80

@@ -20,7 +20,7 @@ fn call_with(function: Symbol, flag: Bool) -> List<Instruction> {
 }
 
 // An `a` that calls one import with each of these flags.
-fn calling(
+fn owner_calling(
   source: Str,
   name: Str,
   flags: [Bool] = [true],
@@ -44,14 +44,14 @@ fn with_index(modules: [(Str, ModuleBuilder)]) -> Runtime {
   runtime_of([("helper", helper()), ("index", barrel(["helper"]))] + modules)
 }
 
-fn cycle_of(edit runtime: Runtime) -> Text? {
+fn cycle_from_a(edit runtime: Runtime) -> Text? {
   :uninitialized(early) = try error_of(() => runtime.initialize("a")) else return none
   expect early.variable == member("a", "x")
   early.cycle.join(" ")
 }
 
 test "a module that forwarded a called function is in the cycle, and all of them fail" {
-  var runtime = with_index([("a", calling("index", "f"))])
+  var runtime = with_index([("a", owner_calling("index", "f"))])
   error = try error_of(() => runtime.initialize("a"))
   expect "{error}"
     == "a.x was read before it was initialized, in the cycle a -> index -> helper -> a"
@@ -62,13 +62,13 @@ test "a module that forwarded a called function is in the cycle, and all of them
 
 test "renames and bulk forwards are listed in order" {
   top = forwarding(ModuleBuilder(), "run", "index", "f")
-  var runtime = with_index([("a", calling("top", "run")), ("top", top)])
-  expect cycle_of(edit runtime) == "a top index helper a"
+  var runtime = with_index([("a", owner_calling("top", "run")), ("top", top)])
+  expect cycle_from_a(edit runtime) == "a top index helper a"
 }
 
 test "the forwarder is listed when an earlier call linked the import" {
-  var runtime = with_index([("a", calling("index", "f", [false, true]))])
-  expect cycle_of(edit runtime) == "a index helper a"
+  var runtime = with_index([("a", owner_calling("index", "f", [false, true]))])
+  expect cycle_from_a(edit runtime) == "a index helper a"
 }
 
 test "a function that only came as a result is one step, even if there's an unused import of it" {
@@ -82,7 +82,7 @@ test "a function that only came as a result is one step, even if there's an unus
     ("maker", maker),
   ])
 
-  expect cycle_of(edit runtime) == "a helper a"
+  expect cycle_from_a(edit runtime) == "a helper a"
 }
 
 test "the forwarder is listed when a failed setup has since undone the link" {
@@ -95,7 +95,7 @@ test "the forwarder is listed when a failed setup has since undone the link" {
 
   broken.set_setup(call_with(broken.import_name("middle", "second"), false) + [:throw(0)])
   var runtime = with_index([
-    ("a", calling("middle", "first", timing: :late)),
+    ("a", owner_calling("middle", "first", timing: :late)),
     ("middle", middle),
     ("broken", broken),
   ])
@@ -103,7 +103,7 @@ test "the forwarder is listed when a failed setup has since undone the link" {
   // This leaves `first` with a direct reference, so it doesn't link the import again.
   _ = runtime.call("middle", "first", [:bool(false)])
   expect runtime.initialize("broken") fails :fault(_)
-  expect cycle_of(edit runtime) == "a middle index helper a"
+  expect cycle_from_a(edit runtime) == "a middle index helper a"
 }
 
 test "a function that only came as an argument or from a variable is one step" {
@@ -123,7 +123,7 @@ test "a function that only came as an argument or from a variable is one step" {
   }
 
   var runtime = with_index([("a", owner(a, code)), ("giver", giver)])
-  expect cycle_of(edit runtime) == if is_argument { "a giver a helper a" } else { "a helper a" }
+  expect cycle_from_a(edit runtime) == if is_argument { "a giver a helper a" } else { "a helper a" }
 }
 
 test "of several imports of one function, one that was used is listed" {
@@ -131,21 +131,22 @@ test "of several imports of one function, one that was used is listed" {
   _ = a.import_name("helper", "f")
   code = call_with(a.import_name("index", "f"), false) + call_with(a.import_name("top", "f"), true)
   var runtime = with_index([("a", owner(a, code)), ("top", barrel(["index"]))])
-  expect cycle_of(edit runtime) is some("a index helper a" | "a top index helper a")
+  expect cycle_from_a(edit runtime) is some("a index helper a" | "a top index helper a")
 }
 
 test "a call within one module adds no step, even if the function was imported from a forwarder" {
-  var a = calling("back", "own")
+  var a = owner_calling("back", "own")
   a.export_as("own", a.function("own", 1, [:load(0, :variable(0)), :ret(0)]))
   var runtime = runtime_of([("a", a), ("back", barrel(["a"]))])
-  expect cycle_of(edit runtime) == "a a"
+  expect cycle_from_a(edit runtime) == "a a"
 }
 
 test "a forwarder that two calls went through is listed for each" {
   var b = ModuleBuilder()
   b.export_as("g", b.function("g", 1, call_with(b.import_name("all", "f"), true) + [:ret(0)]))
-  var runtime = with_index([("a", calling("all", "g")), ("b", b), ("all", barrel(["b", "index"]))])
-  expect cycle_of(edit runtime) == "a all b all index helper a"
+  var runtime =
+    with_index([("a", owner_calling("all", "g")), ("b", b), ("all", barrel(["b", "index"]))])
+  expect cycle_from_a(edit runtime) == "a all b all index helper a"
 }
 
 // Drawn chains of calls. A few modules make the calls and forward each other's functions, so that
@@ -235,7 +236,7 @@ fn check_chain(seed: u64) {
   var runtime = runtime_of([])
   for name, built in chain.modules { runtime.add(name, built) }
   for name in chain.failing { expect runtime.initialize(name) fails :fault(_) }
-  cycle = cycle_of(edit runtime) else panic("a.x is read too early")
+  cycle = cycle_from_a(edit runtime) else panic("a.x is read too early")
   expect is_same_way(
     cycle.words().map(name => copy name),
     chain.steps.filter(step => step.first() != step.last()),

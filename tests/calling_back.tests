@@ -3,7 +3,7 @@
 import lazylink { ModuleBuilder }
 import ./helpers/modules { barrel, caller, calling, constant, copying, reader, throwing }
 import ./helpers/outcomes { outcome, outcome_of_initializing, status_of, trace_of }
-import ./helpers/sys { attempt, host_log, hosted, scripted, want }
+import ./helpers/sys { Action, attempt, host_log, hosted, scripted, want }
 
 test "a setup loads one module that fails and one that doesn't, and carries on" {
   var app = ModuleBuilder()
@@ -40,7 +40,7 @@ test "a variable that a setup has stored can be read while it's under way" {
 }
 
 test "a cycle has the forwarders on the way into the host, and whatever its request reached" {
-  (step, cycle) = each(
+  (action, cycle) = each(
     (attempt("a", "x"), "a -> sys -> a"),
     (attempt("all", "x"), "a -> sys -> all -> a"),
     (attempt("reader", "read"), "a -> sys -> reader -> a"),
@@ -48,7 +48,7 @@ test "a cycle has the forwarders on the way into the host, and whatever its requ
   )
 
   var runtime = hosted([
-    ("a", scripted([step, :store_3])),
+    ("a", scripted([action, :store_3])),
     ("all", barrel(["a"])),
     ("reader", reader("a", "x")),
     ("wanter", caller("index", "want", ["a", "x"])),
@@ -61,14 +61,14 @@ test "a cycle has the forwarders on the way into the host, and whatever its requ
 test "a setup that's under way says so, and initializing it does nothing" {
   var app = reader("sys", "level")
   app.import_module("a")
-  steps: List<sys.Step> = [
+  actions: List<Action> = [
     :call("load", "app"),
     :call("load", "a"),
     :call("status", "app"),
     :call("status", "a"),
     attempt("app", "read"),
   ]
-  var runtime = hosted([("app", app), ("a", scripted(steps))])
+  var runtime = hosted([("app", app), ("a", scripted(actions))])
   runtime.initialize("app")
   expect host_log(runtime) == ["waiting", "running", "1"]
   expect trace_of(edit runtime).filter(line => line.starts_with("start"))
@@ -132,7 +132,7 @@ test "so does a link that only passes through that module, or that's to a functi
   var late = ModuleBuilder(:late)
   late.forward_all("c")
   late.import_module("a")
-  steps = [
+  actions = [
     want("middle", "z"),
     want("middle", "log"),
     want("outside", "z"),
@@ -140,7 +140,7 @@ test "so does a link that only passes through that module, or that's to a functi
     :throw_2,
   ]
   var runtime = hosted([
-    ("a", scripted(steps)),
+    ("a", scripted(actions)),
     ("middle", middle),
     ("outside", barrel(["late"])),
     ("late", late),
@@ -167,12 +167,12 @@ test "an importer that's waiting only fails when it comes to the module that a r
 test "a request's error only undoes the links that could lead to what it failed" {
   var tools = reader("sys", "level")
   tools.export_as("throw", tools.function("throw", 0, [:load(0, :imported(0)), :throw(0)]))
-  steps: List<sys.Step> = [
+  actions: List<Action> = [
     attempt("tools", "throw"),
     :call("load", "bad"),
     attempt("tools", "throw"),
   ]
-  var runtime = hosted([("a", scripted(steps)), ("tools", tools), ("bad", throwing(1))])
+  var runtime = hosted([("a", scripted(actions)), ("tools", tools), ("bad", throwing(1))])
   runtime.initialize("a")
   expect host_log(runtime) == ["in tools.throw: threw 1", "in tools.throw: threw 1"]
   expect trace_of(edit runtime).count(line => line.starts_with("link sys.level")) == 1

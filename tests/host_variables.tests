@@ -3,7 +3,7 @@
 import lazylink { HostModule, ModuleBuilder, Runtime, Value }
 import ./helpers/logged { counter, logging_then_throwing, runtime_of }
 import ./helpers/modules { barrel, forwarding, reader }
-import ./helpers/outcomes { error_of, member }
+import ./helpers/outcomes { error_of, member, trace_of }
 
 fn with_level(first: Value = :int(1)) -> HostModule {
   var sys = HostModule()
@@ -13,7 +13,7 @@ fn with_level(first: Value = :int(1)) -> HostModule {
 }
 
 // `index` forwards all of `sys`, and `app.read()` returns its import of `level` from there.
-fn hosted(modules: [(Str, ModuleBuilder)] = []) -> Runtime {
+fn reading_level(modules: [(Str, ModuleBuilder)] = []) -> Runtime {
   var runtime = runtime_of(modules)
   runtime.add("index", barrel(["sys"]))
   runtime.add("app", reader("index", "level"))
@@ -22,7 +22,8 @@ fn hosted(modules: [(Str, ModuleBuilder)] = []) -> Runtime {
 }
 
 test "every import and link shows a stored value at once" {
-  var runtime = hosted([("renamer", forwarding(ModuleBuilder(), "volume", "index", "level"))])
+  var runtime =
+    reading_level([("renamer", forwarding(ModuleBuilder(), "volume", "index", "level"))])
   expect runtime.call("app", "read") == :int(1)
   links = [runtime.link("index", "level"), runtime.link("renamer", "volume")]
   (short, long) = (Value.of_text("é"), Value.of_text("a".repeat(31)))
@@ -34,7 +35,7 @@ test "every import and link shows a stored value at once" {
 }
 
 test "storing into anything else is an error, and changes nothing" {
-  var runtime = hosted([("counter", counter("counter"))])
+  var runtime = reading_level([("counter", counter("counter"))])
   if each(true, false) { runtime.initialize("counter") }
   _ = runtime.take_trace()
   for (module, name) in [("counter", "count"), ("counter", "bump"), ("index", "level")] {
@@ -51,7 +52,7 @@ test "storing into anything else is an error, and changes nothing" {
 test "a host module's name can be ambiguous" {
   var other = ModuleBuilder()
   other.export_as("level", other.variable("level"))
-  var runtime = hosted([("other", other), ("both", barrel(["sys", "other"]))])
+  var runtime = reading_level([("other", other), ("both", barrel(["sys", "other"]))])
   expect "{try error_of(() => runtime.get("both", "level"))}"
     == "both.level is ambiguous: it could be sys.level or other.level"
 
@@ -63,24 +64,24 @@ test "a host module's name can be ambiguous" {
 }
 
 test "a host module can't share its name with another module" {
-  var runtime = hosted()
+  var runtime = reading_level()
   expect runtime.add_host_module(each("sys", "app"), with_level(:nil)) fails :duplicate_module(_)
   expect runtime.add("sys", ModuleBuilder()) fails :duplicate_module("sys")
   expect runtime.call("app", "read") == :int(1)
 }
 
 test "a host module is ready at once, never fails, and is only traced as a link's target" {
-  var runtime = hosted([("bad", logging_then_throwing("bad", ["sys"]))])
+  var runtime = reading_level([("bad", logging_then_throwing("bad", ["sys"]))])
   expect runtime.status("sys") is some(:ready)
   runtime.initialize("sys")
   expect runtime.initialize("bad") fails :fault(_)
   expect runtime.status("sys") is some(:ready) and runtime.call("app", "read") == :int(1)
-  expect runtime.take_trace().map(event => "{event}").filter(line => line.contains("sys"))
+  expect trace_of(edit runtime).filter(line => line.contains("sys"))
     == ["link index.level to sys.level: app.read used it"]
 }
 
 test "another runtime's function is refused as a variable's value" {
-  var runtime = hosted(), other = hosted()
+  var runtime = reading_level(), other = reading_level()
   foreign = other.get("app", "read")
   expect runtime.get("app", "read") != foreign
   expect runtime.store("sys", "level", foreign) fails :foreign_function

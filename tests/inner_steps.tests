@@ -4,7 +4,7 @@ import lazylink {
   Error, Host, HostCall, HostModule, Instruction, ModuleBuilder, Runtime, StepCount, Value,
 }
 import random { Rng }
-import ./helpers/outcomes { outcome }
+import ./helpers/outcomes { call_app, outcome, stopped_in }
 import ./plain/runtime as plain
 
 // `limits` has the limit that it sets at each of its next calls.
@@ -89,7 +89,7 @@ fn application() -> ModuleBuilder {
   app
 }
 
-fn limited(limit: StepCount?) -> Runtime<Caller> {
+fn with_caller(limit: StepCount?) -> Runtime<Caller> {
   var sys = HostModule(), runtime = Runtime(host: Caller {})
   for name in ["try", "many", "load"] { sys.function(name, 1) }
   sys.function("apply", 2)
@@ -99,79 +99,72 @@ fn limited(limit: StepCount?) -> Runtime<Caller> {
   runtime
 }
 
-fn call(edit runtime: Runtime<Caller>, name: Str, number: Int? = none) -> Text {
-  arguments: List<Value> = if number is some(given) { [:int(given)] } else { [] }
-  outcome(() => runtime.call("app", name, arguments))
-}
-
-fn stopped_in(function: Str) -> Text { "in {function}: the step limit was reached" }
-
 test "a handler that loops on raising its own event is stopped, though the host ignores its errors" {
-  var runtime = limited(each(3, 1000))
-  expect call(edit runtime, "again") == stopped_in("app.again")
+  var runtime = with_caller(limit: each(3, 1000))
+  expect call_app(edit runtime, "again") == stopped_in("app.again")
 }
 
 test "one that raises it twice has the steps to return" {
-  var runtime = limited(1000)
-  expect call(edit runtime, "twice") == "nil"
+  var runtime = with_caller(limit: 1000)
+  expect call_app(edit runtime, "twice") == "nil"
 }
 
 test "a recursion that branches through the host is stopped" {
-  var runtime = limited(2)
-  expect call(edit runtime, "down", 6) == "nil"
+  var runtime = with_caller(limit: 2)
+  expect call_app(edit runtime, "down", 6) == "nil"
   for depth in [7, 100] {
-    expect call(edit runtime, "down", depth) == stopped_in("app.down")
+    expect call_app(edit runtime, "down", depth) == stopped_in("app.down")
   }
 }
 
 test "inner requests share 100 times the limit, and the outer one keeps its own steps" {
-  var runtime = limited(10)
-  for count in [100, 150, 150] { expect call(edit runtime, "go", count) == "100" }
+  var runtime = with_caller(limit: 10)
+  for count in [100, 150, 150] { expect call_app(edit runtime, "go", count) == "100" }
 }
 
 test "the requests inside an unlimited one share nothing" {
-  var runtime = limited(none)
+  var runtime = with_caller(limit: none)
   runtime.host.limits.push_back(10)
-  expect call(edit runtime, "go", 150) == "150"
+  expect call_app(edit runtime, "go", 150) == "150"
 }
 
 test "an inner request that's under way keeps its steps" {
-  var runtime = limited(10)
-  expect call(edit runtime, "through", 150) == "100"
+  var runtime = with_caller(limit: 10)
+  expect call_app(edit runtime, "through", 150) == "100"
 }
 
 test "the outermost limit sets what's shared, whatever the inner ones are" {
-  var runtime = limited(20)
+  var runtime = with_caller(limit: 20)
   runtime.host.limits.push_back(each(10, 1_000_000))
-  expect call(edit runtime, "go", 250) == "200"
+  expect call_app(edit runtime, "go", 250) == "200"
 }
 
 test "the outermost limited request can be inside an unlimited one" {
-  var runtime = limited(none)
+  var runtime = with_caller(limit: none)
   runtime.host.limits.push_back(10)
-  expect call(edit runtime, "through", 150) == "100"
+  expect call_app(edit runtime, "through", 150) == "100"
 }
 
 test "an unlimited inner request is never stopped, but its steps count" {
-  var runtime = limited(10)
+  var runtime = with_caller(limit: 10)
   runtime.host.limits.push_back(none)
-  expect call(edit runtime, "go", 150) == "150"
+  expect call_app(edit runtime, "go", 150) == "150"
 
   runtime.set_step_limit(10)
   for limit in [none, some(10)] { runtime.host.limits.push_back(limit) }
-  expect call(edit runtime, "both", 70) == "30"
+  expect call_app(edit runtime, "both", 70) == "30"
 }
 
 test "a limit of 0 leaves nothing to share, and the largest leaves plenty" {
-  var runtime = limited(0)
+  var runtime = with_caller(limit: 0)
   runtime.host.limits.push_back(10)
   expect runtime.call("sys", "many", [:int(3)]) == :int(0)
   runtime.set_step_limit(Int.max_value())
-  expect call(edit runtime, "go", 150) == "150"
+  expect call_app(edit runtime, "go", 150) == "150"
 }
 
 test "each endless plugin fails with its own error, and one that takes no step is still set up" {
-  var runtime = limited(10), loader = ModuleBuilder()
+  var runtime = with_caller(limit: 10), loader = ModuleBuilder()
   for number in 0..=150 {
     var plugin = ModuleBuilder()
     plugin.set_setup([if number < 150 { :jump(0) } else { :ret(0) }])

@@ -7,6 +7,7 @@ import ../engine/forwards { max_scanned_entries }
 import ../engine/runtime { max_renames }
 import ../format/image { max_scanned }
 import ./collisions { colliding }
+import ./helpers/choices { pick }
 
 fn around(limit: Int) -> List<Int> { [limit - 1, limit, limit + 1, limit + 2] }
 
@@ -48,8 +49,6 @@ pub fn random_program(edit rng: Rng) -> Program {
   modules = List.filled_by(tree.nodes.size, at => ("{at}", tree.nodes[at].built.to_bytes()))
   Program { modules, probes: tree.probes }
 }
-
-fn pick(edit rng: Rng, choices: [Int]) -> Int { choices[rng.below(choices.size)] }
 
 fn Tree.any_node(self, edit rng: Rng) -> Size { rng.below(@nodes.size) }
 

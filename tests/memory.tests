@@ -3,7 +3,7 @@
 import lazylink { Error, Host, Instruction, ModuleBuilder, Runtime, Value }
 import tasks
 import ./helpers/logged { runtime_of }
-import ./helpers/modules { barrel, early_reader }
+import ./helpers/modules { barrel, early_reader, importing }
 import ./helpers/outcomes { error_of }
 import ./helpers/sys { hosted, scripted, want }
 
@@ -48,12 +48,6 @@ test "a recursion that joins a line to each answer only needs memory for the las
 // Even so, keeping each copy would take several times their limit.
 
 const count = 1000
-
-fn importing(source: Str) -> ModuleBuilder {
-  var built = ModuleBuilder()
-  built.import_module(source)
-  built
-}
 
 // `parts.version` could be any of `count` functions.
 fn add_clash<H: Owned>(edit runtime: Runtime<H>) {

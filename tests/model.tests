@@ -3,10 +3,11 @@
 
 import lazylink {
   Error, Event, FunctionId, Host, HostCall, HostModule, Instruction, Link, ModuleBuilder, Runtime,
-  Uninitialized, Value,
+  Status, Uninitialized, Value,
 }
 import random { Rng }
 import ./helpers/logged { runtime_of, set_logged_setup, setup_log }
+import ./helpers/outcomes { shown_status }
 import ./helpers/ways { is_same_way }
 
 // Modules are numbered. Each has the variables 0 and 1, and two functions. It exports `work`, and
@@ -532,7 +533,7 @@ Driver is Host {
     )
     for request in errand.requests {
       runtime.host.nesting += 1
-      error = attempt(edit runtime, request)
+      error = perform_and_report(edit runtime, request)
       runtime.host.nesting -= 1
       if error is some(passed_on) and errand.ending is :passes_on { fail passed_on }
     }
@@ -542,7 +543,7 @@ Driver is Host {
   }
 }
 
-fn attempt(edit runtime: Runtime<Driver>, request: Request) -> Error? {
+fn perform_and_report(edit runtime: Runtime<Driver>, request: Request) -> Error? {
   var failure: Error? = none
   answer = perform(edit runtime, request) catch error {
     failure = error
@@ -550,7 +551,8 @@ fn attempt(edit runtime: Runtime<Driver>, request: Request) -> Error? {
   }
 
   cycle = if failure is some(:uninitialized(early)) { early } else { none }
-  statuses = List.filled_by(runtime.host.plans.size, module => status_of(runtime, module))
+  statuses =
+    List.filled_by(runtime.host.plans.size, module => describe_status(runtime.status("{module}")))
   runtime.host.reports.push_back(Report { answer, cycle, statuses })
   failure
 }
@@ -581,15 +583,6 @@ fn perform(edit runtime: Runtime<Driver>, request: Request) -> Text fails Error 
   }
 
   "done"
-}
-
-fn status_of(runtime: Runtime<Driver>, module: Int) -> Text {
-  match runtime.status("{module}") else return "absent" {
-    :dormant => "dormant"
-    :waiting | :running => "unfinished"
-    :ready => "ready"
-    :failed(error) => describe(error.value)
-  }
 }
 
 // Each step has to be an import, a call of a function that only came as a value, or the host's.
@@ -634,6 +627,15 @@ fn work_of(event: Event) -> Text? {
   }
 
   if module.to_int() is none { none } else { work }
+}
+
+// In the model's words, which don't tell a waiting module from a running one.
+fn describe_status(status: Status?) -> Text {
+  match status {
+    some(:waiting | :running) => "unfinished"
+    some(:failed(error)) => describe(error.value)
+    else => shown_status(status)
+  }
 }
 
 fn describe(error: Error) -> Text {
@@ -811,7 +813,7 @@ fn compare(seed: u64, has_host: Bool = false, has_limits: Bool = false) -> Set<T
 
   if has_limits { requests = with_limits(edit rng, requests) }
   for request in requests {
-    _ = attempt(edit runtime, request)
+    _ = perform_and_report(edit runtime, request)
     model.reports = replace(edit runtime.host.reports, Deque())
     model.needs.clear()
     _ = model.attempt(request)

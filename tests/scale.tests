@@ -2,9 +2,9 @@
 
 import lazylink { HostModule, ModuleBuilder }
 import ./helpers/logged { counter, runtime_of }
-import ./helpers/modules { barrel, early_reader, forwarding, throwing }
+import ./helpers/modules { barrel, early_reader, forwarding, importing, throwing }
 import ./helpers/outcomes { error_of, outcome_of_initializing, status_of }
-import ./helpers/sys { hosted, scripted }
+import ./helpers/sys { Action, hosted, scripted }
 
 const size = 50_000
 
@@ -29,7 +29,7 @@ test "a long cycle is named in full, and all of it fails" {
 }
 
 // Exports the functions 0 to `size`. Each calls the next of the other side's, until the last reads.
-fn relay(other_side: Str) -> ModuleBuilder {
+fn calling_across(other_side: Str) -> ModuleBuilder {
   var built = ModuleBuilder()
   for number in 0..=size {
     next = if number < size {
@@ -46,13 +46,13 @@ fn relay(other_side: Str) -> ModuleBuilder {
 }
 
 test "a cycle is named when very many different imports are being called" {
-  var left = relay("to right")
+  var left = calling_across("to right")
   left.set_setup([:load(0, :function(0)), :call(0, 0, 0), :ret(0)])
   var runtime = runtime_of([
     ("a", counter("a", ["left"])),
     ("left", left),
     ("to right", barrel(["right"])),
-    ("right", relay("to left")),
+    ("right", calling_across("to left")),
     ("to left", barrel(["left"])),
   ])
 
@@ -73,7 +73,7 @@ test "every name is found in a module that forwards very many others" {
 }
 
 // Exports `common`, and `count` names of its own. Each is a function that returns `number`.
-fn exporting(number: Int, count: Int) -> ModuleBuilder {
+fn numbered(number: Int, count: Int) -> ModuleBuilder {
   var built = ModuleBuilder()
   function = built.function("f", 0, [:int(0, number), :ret(0)])
   built.export_as("common", function)
@@ -84,7 +84,7 @@ fn exporting(number: Int, count: Int) -> ModuleBuilder {
 test "very many modules under one index can export the same name" {
   var runtime = runtime_of([]), package = ModuleBuilder()
   for number in 0..size / 2 {
-    runtime.add("{number}", exporting(number, 1))
+    runtime.add("{number}", numbered(number, 1))
     runtime.add("folder{number}", barrel(["{number}"]))
     package.forward_all("folder{number}")
   }
@@ -100,10 +100,10 @@ test "very many modules under one index can export the same name" {
 }
 
 test "many modules can forward one large library" {
-  var runtime = runtime_of([("large", exporting(-1, size)), ("library", barrel(["large"]))])
+  var runtime = runtime_of([("large", numbered(-1, size)), ("library", barrel(["large"]))])
   source = each("large", "library")
   for number in 0..5000 {
-    runtime.add("own{number}", exporting(number, 1))
+    runtime.add("own{number}", numbered(number, 1))
     runtime.add("{number}", barrel(["own{number}", source]))
     for _ in 0..2 {
       expect runtime.call("{number}", "-1.{number}") == :int(-1)
@@ -126,9 +126,9 @@ type Arrangement =
 test "every name is found in a package of very many folders, however they're arranged" {
   arrangement = each(Arrangement.all)
   folders = List.filled_by(size / 5, number => "folder{number}")
-  var runtime = runtime_of([("base", exporting(-1, 1)), ("shared", barrel(["base"]))])
+  var runtime = runtime_of([("base", numbered(-1, 1)), ("shared", barrel(["base"]))])
   for number, name in folders {
-    runtime.add("{number}", exporting(number, if arrangement is :large_modules { 128 } else { 2 }))
+    runtime.add("{number}", numbered(number, if arrangement is :large_modules { 128 } else { 2 }))
     var folder = barrel(["{number}"])
     if arrangement is :shared_source { folder.forward_all("shared") }
     if arrangement is :circles { folder.forward_all("package") }
@@ -164,7 +164,7 @@ test "every name is found in a package of very many folders, however they're arr
 test "searches that keep failing don't each ask all of a large package" {
   var runtime = runtime_of([]), package = ModuleBuilder()
   for number in 0..size / 5 {
-    runtime.add("{number}", exporting(number, 1))
+    runtime.add("{number}", numbered(number, 1))
     package.forward_all("{number}")
   }
 
@@ -182,7 +182,7 @@ test "searches that keep failing don't each ask all of a large package" {
 }
 
 test "a setup loads very many plugins, of which half fail, and then fails with the rest" {
-  loads = List.filled_by(size, number => sys.Step.call("load", "{number}"))
+  loads = List.filled_by(size, number => Action.call("load", "{number}"))
   var runtime = hosted([("app", scripted(loads + [:throw_2]))])
   for number in 0..size {
     plugin = scripted([:call("log", "")])
@@ -194,11 +194,6 @@ test "a setup loads very many plugins, of which half fail, and then fails with t
   expect runtime.host.log.size == size / 2
   expect status_of(runtime, "0") == "in app.<setup>: threw 2"
   expect status_of(runtime, "1") == "in 1.<setup>: threw 1"
-}
-
-fn importing(source: Str, take built: ModuleBuilder) -> ModuleBuilder {
-  built.import_module(source)
-  built
 }
 
 test "a host module has very many functions and variables" {

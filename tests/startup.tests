@@ -45,7 +45,7 @@ fn row() -> Program {
 }
 
 // The first module may export a second function, under this name.
-fn runtime_of(program: Program, extra: Str? = none) -> Runtime {
+fn with_program(program: Program, extra: Str? = none) -> Runtime {
   var runtime = Runtime(), app = ModuleBuilder()
   for n, name in program.names {
     var built = ModuleBuilder(), setup = List<Instruction>()
@@ -78,13 +78,13 @@ test "a program whose modules forward what they import starts" {
     :row => row()
   }
 
-  var runtime = runtime_of(program)
+  var runtime = with_program(program)
   runtime.initialize("app")
   expect runtime.take_trace().count(event => event is :linked(_)) > 70_000
 }
 
 test "a second exporter still makes a name ambiguous, however far down it is" {
-  var runtime = runtime_of(regular_levels(), extra: "f17_0")
+  var runtime = with_program(regular_levels(), extra: "f17_0")
   error = try error_of(() => runtime.initialize("app"))
   expect "{error}" == "m18_0.f17_0 is ambiguous: it could be m17_0.f17_0 or m0_0.f17_0"
   expect runtime.status("m18_999") is some(:ready) and runtime.status("m19_0") is some(:failed(_))

@@ -2,7 +2,9 @@
 
 import lazylink { FaultAt, Instruction, ModuleBuilder, Runtime, StepCount, Timing }
 import ./helpers/modules { barrel, calling }
-import ./helpers/outcomes { outcome, outcome_of_initializing, status_of, trace_of }
+import ./helpers/outcomes {
+  call_app, outcome, outcome_of_initializing, status_of, stopped_in, trace_of,
+}
 import ./helpers/sys { Sys, attempt, host_log, hosted, scripted }
 
 fn define(edit built: ModuleBuilder, name: Str, code: [Instruction], arity: u8 = 0) {
@@ -61,71 +63,65 @@ fn limited(limit: StepCount?, app: ModuleBuilder = application()) -> Runtime<Sys
   runtime
 }
 
-fn call(edit runtime: Runtime<Sys>, name: Str) -> Text { outcome(() => runtime.call("app", name)) }
-
-fn count(edit runtime: Runtime<Sys>, n: Int) -> Text {
-  outcome(() => runtime.call("app", "count", [:int(n)]))
-}
-
-fn stopped_in(function: Str) -> Text { "in {function}: the step limit was reached" }
-
 test "an endless loop is stopped each time, and the runtime stays usable" {
   var runtime = limited(1000)
-  expect call(edit runtime, "spin") == "in app.spin: the step limit was reached"
+  expect call_app(edit runtime, "spin") == "in app.spin: the step limit was reached"
   expect runtime.call("app", "spin") fails :fault(FaultAt { fault: :step_limit_reached, .. })
-  expect call(edit runtime, "spin") == stopped_in("app.spin")
-  expect status_of(runtime, "app") == "ready" and count(edit runtime, 3) == "3"
+  expect call_app(edit runtime, "spin") == stopped_in("app.spin")
+  expect status_of(runtime, "app") == "ready" and call_app(edit runtime, "count", 3) == "3"
 }
 
 test "each request has the whole limit, and what a stopped one stored stays stored" {
   var runtime = limited(10)
-  for _ in 0..3 { expect count(edit runtime, 11) == "11" }
-  expect count(edit runtime, 5) == "5"
-  expect count(edit runtime, 12) == stopped_in("app.count")
+  for _ in 0..3 { expect call_app(edit runtime, "count", 11) == "11" }
+  expect call_app(edit runtime, "count", 5) == "5"
+  expect call_app(edit runtime, "count", 12) == stopped_in("app.count")
   expect runtime.get("app", "seen") == :int(11)
 }
 
 test "a limit can be 0, and can be removed" {
   var runtime = limited(0)
-  expect count(edit runtime, 1) == "1" and call(edit runtime, "skip") == "5"
-  expect count(edit runtime, 2) == stopped_in("app.count")
+  expect call_app(edit runtime, "count", 1) == "1" and call_app(edit runtime, "skip") == "5"
+  expect call_app(edit runtime, "count", 2) == stopped_in("app.count")
   runtime.set_step_limit(none)
-  expect count(edit runtime, 100_000) == "100000"
+  expect call_app(edit runtime, "count", 100_000) == "100000"
 }
 
 test "decoding and linking take no steps, and a call that isn't made decodes nothing" {
   limit = each(0..=2)
   var runtime = limited(limit)
-  expect call(edit runtime, "pair") == if limit == 2 { "2" } else { stopped_in("app.pair") }
+  expect call_app(edit runtime, "pair") == if limit == 2 { "2" } else { stopped_in("app.pair") }
   expect trace_of(edit runtime).any(line => line.starts_with("decode lib.one")) == (limit > 0)
 }
 
 test "a call of a host function is a step, and one that would go over doesn't reach the host" {
   var runtime = limited(5)
-  expect call(edit runtime, "chatter") == stopped_in("app.chatter") and host_log(runtime).size == 3
+  expect call_app(edit runtime, "chatter") == stopped_in("app.chatter")
+    and host_log(runtime).size == 3
   runtime.set_step_limit(4)
-  expect call(edit runtime, "chatter") == stopped_in("app.chatter") and host_log(runtime).size == 5
+  expect call_app(edit runtime, "chatter") == stopped_in("app.chatter")
+    and host_log(runtime).size == 5
 }
 
 test "a call shares its steps with the setups that it needs" {
   var runtime = limited(10, counting_to(7))
-  expect count(edit runtime, 5) == stopped_in("app.count")
+  expect call_app(edit runtime, "count", 5) == stopped_in("app.count")
   expect status_of(runtime, "app") == "ready" and runtime.get("app", "seen") == :int(4)
-  expect count(edit runtime, 5) == "5"
+  expect call_app(edit runtime, "count", 5) == "5"
 }
 
 test "the limit's error comes before any other that the step would have given" {
   var runtime = limited(0)
-  expect call(edit runtime, "bad") == stopped_in("app.bad")
+  expect call_app(edit runtime, "bad") == stopped_in("app.bad")
   runtime.set_step_limit(1)
-  expect call(edit runtime, "bad") == "in app.bad: nil isn't a function"
+  expect call_app(edit runtime, "bad") == "in app.bad: nil isn't a function"
 }
 
 test "a recursion is stopped by the limit, or with none, by its registers" {
   var runtime = limited(50)
-  expect call(edit runtime, "deep") == stopped_in("app.deep")
+  expect call_app(edit runtime, "deep") == stopped_in("app.deep")
   runtime.set_step_limit(none)
-  expect call(edit runtime, "deep")
+  expect call_app(edit runtime, "deep")
     == "in app.deep: the calls need more registers than max_registers allows"
 }
 
@@ -142,7 +138,7 @@ test "the host's own call of any function is no step, and begins a request" {
 
 test "a limit can be the largest integer" {
   var runtime = limited(Int.max_value())
-  expect count(edit runtime, 100) == "100"
+  expect call_app(edit runtime, "count", 100) == "100"
 }
 
 // Setups.
@@ -195,7 +191,7 @@ test "an inner request doesn't renew the steps of the loop that it was made for"
   looping = calling(edit app, "sys", "attempt", ["app", name]) + [:jump(0)]
   define(edit app, "f", looping)
   var runtime = limited(5, app)
-  expect call(edit runtime, "f") == stopped_in("app.f") and host_log(runtime).size == 3
+  expect call_app(edit runtime, "f") == stopped_in("app.f") and host_log(runtime).size == 3
 }
 
 test "an inner request has the whole limit, even if the outer one has no step left" {
@@ -210,7 +206,7 @@ test "an inner request has the whole limit, even if the outer one has no step le
   ])
 
   var runtime = limited(1, app)
-  expect call(edit runtime, "f") == if n == 2 { "2" } else { stopped_in("app.count") }
+  expect call_app(edit runtime, "f") == if n == 2 { "2" } else { stopped_in("app.count") }
 }
 
 test "a plugin's endless loop doesn't fail the setup that loaded it" {
@@ -228,14 +224,14 @@ test "a recursion through the host is stopped by the limit on host calls" {
   again = calling(edit app, "sys", "attempt", ["app", "f"]) + [:jump(0)]
   define(edit app, "f", again)
   var runtime = limited(2, app)
-  expect call(edit runtime, "f") == stopped_in("app.f")
+  expect call_app(edit runtime, "f") == stopped_in("app.f")
   expect host_log(runtime)
     == ["in sys.attempt: too many host calls are in progress"]
       + List.filled(199, stopped_in("app.f"))
 
   // The steps of requests that are still under way count, so here the 101st starts with none.
   runtime = limited(1, app)
-  expect call(edit runtime, "f") == stopped_in("app.f")
+  expect call_app(edit runtime, "f") == stopped_in("app.f")
   expect host_log(runtime) == List.filled(101, stopped_in("app.f"))
 }
 
@@ -268,6 +264,6 @@ test "so is its removal, even for the call that a setup was needed for" {
   setup = calling(edit app, "sys", "limit", ["none"]) + [:ret(0)]
   app.set_setup(setup)
   var runtime = limited(3, app)
-  expect count(edit runtime, 4) == stopped_in("app.count")
-  expect count(edit runtime, 4000) == "4000"
+  expect call_app(edit runtime, "count", 4) == stopped_in("app.count")
+  expect call_app(edit runtime, "count", 4000) == "4000"
 }

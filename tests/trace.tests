@@ -3,16 +3,14 @@
 import lazylink { ModuleBuilder, Need, Runtime, Timing }
 import ./helpers/logged { counter, logging, logging_then_throwing, runtime_of, thrown_by }
 import ./helpers/modules { forwarding, reader }
-import ./helpers/outcomes { error_of, member }
-
-fn lines_of(edit runtime: Runtime) -> List<Text> { runtime.take_trace().map(event => "{event}") }
+import ./helpers/outcomes { error_of, member, trace_of }
 
 test "each piece of work is done by its first use, and never again" {
   var runtime = runtime_of([("app", reader("late", "count")), ("late", counter("late", [], :late))])
-  expect lines_of(edit runtime) == []
+  expect trace_of(edit runtime) == []
 
   runtime.initialize("app")
-  expect lines_of(edit runtime) == [
+  expect trace_of(edit runtime) == [
     "need app: the host asked for it",
     "open app",
     "skip late: app imports it, but it's late",
@@ -21,7 +19,7 @@ test "each piece of work is done by its first use, and never again" {
   ]
 
   _ = runtime.call("app", "read")
-  expect lines_of(edit runtime) == [
+  expect trace_of(edit runtime) == [
     "decode app.read: the host called it",
     "need late: app.read used late.count",
     "open late",
@@ -37,13 +35,13 @@ test "each piece of work is done by its first use, and never again" {
   ]
 
   _ = runtime.call("app", "read")
-  expect lines_of(edit runtime) == []
+  expect trace_of(edit runtime) == []
 }
 
 test "the trace shows where a cycle was cut, and everyone that a failure reached" {
   var runtime = runtime_of([("a", logging_then_throwing("a", ["b"])), ("b", logging("b", ["a"]))])
   expect error_of(() => runtime.initialize("a")) == thrown_by("a")
-  expect lines_of(edit runtime).filter(line => not line.contains("log")) == [
+  expect trace_of(edit runtime).filter(line => not line.contains("log")) == [
     "need a: the host asked for it",
     "open a",
     "need b: a imports it",
@@ -57,7 +55,7 @@ test "the trace shows where a cycle was cut, and everyone that a failure reached
   ]
 
   expect error_of(() => runtime.initialize("b")) == thrown_by("a")
-  expect lines_of(edit runtime) == []
+  expect trace_of(edit runtime) == []
 }
 
 // `config` is late, and `index` forwards all of it. `shop` exports its `rate` as `price`, and `app`
@@ -75,7 +73,7 @@ fn with_config(index_timing: Timing = :eager) -> Runtime {
 }
 
 fn needs_of(edit runtime: Runtime) -> List<Text> {
-  lines_of(edit runtime).filter(line => line.starts_with("need "))
+  trace_of(edit runtime).filter(line => line.starts_with("need "))
 }
 
 test "a late module behind a forward is needed by the name that the host used" {

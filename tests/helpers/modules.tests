@@ -39,6 +39,12 @@ pub fn early_reader(source: Str, name: Str) -> ModuleBuilder {
   built
 }
 
+// Has a module import another just for its setup.
+pub fn importing(source: Str, take built: ModuleBuilder = ModuleBuilder()) -> ModuleBuilder {
+  built.import_module(source)
+  built
+}
+
 // Forwards every name of these modules.
 pub fn barrel(sources: [Str]) -> ModuleBuilder {
   var built = ModuleBuilder()

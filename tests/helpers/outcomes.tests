@@ -15,6 +15,14 @@ pub fn outcome(attempt: fn() -> Value fails Error) -> Text {
   ("{attempt()}") catch error { "{error}" }
 }
 
+// The outcome of calling a function of the module `app`, with no argument or with one.
+pub fn call_app<H: Host>(edit runtime: Runtime<H>, name: Str, number: Int? = none) -> Text {
+  arguments: List<Value> = if number is some(given) { [:int(given)] } else { [] }
+  outcome(() => runtime.call("app", name, arguments))
+}
+
+pub fn stopped_in(function: Str) -> Text { "in {function}: the step limit was reached" }
+
 pub fn outcome_of_initializing<H: Host>(edit runtime: Runtime<H>, module: Str) -> Text {
   runtime.initialize(module) catch error { return "{error}" }
   "done"

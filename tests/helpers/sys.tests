@@ -79,14 +79,14 @@ pub fn hosted(modules: [(Str, ModuleBuilder)], max_registers: Size = 10_000) -> 
   runtime
 }
 
-// One step of `scripted`'s setup.
-pub type Step = store_3 | call(Text, Text) | call_with_two(Text, Text, Text) | throw_2
+// One action of `scripted`'s setup.
+pub type Action = store_3 | call(Text, Text) | call_with_two(Text, Text, Text) | throw_2
 
 // Exports `x`, and only imports the functions of `sys` that its setup calls.
-pub fn scripted(steps: [Step], timing: Timing = :eager) -> ModuleBuilder {
+pub fn scripted(actions: [Action], timing: Timing = :eager) -> ModuleBuilder {
   var built = constant("x", 0, timing), code = List<Instruction>()
-  for step in steps {
-    match step {
+  for action in actions {
+    match action {
       :store_3 => code.extend([:int(0, 3), :store(:variable(0), 0)])
       :call(name, a) => code.extend(calling(edit built, "sys", name, [a]))
       :call_with_two(name, a, b) => code.extend(calling(edit built, "sys", name, [a, b]))
@@ -98,9 +98,9 @@ pub fn scripted(steps: [Step], timing: Timing = :eager) -> ModuleBuilder {
   built
 }
 
-pub fn want(module: Str, name: Str) -> Step { :call_with_two("want", module, name) }
+pub fn want(module: Str, name: Str) -> Action { :call_with_two("want", module, name) }
 
 // Calls the export, logs its result or its error, and carries on.
-pub fn attempt(module: Str, name: Str) -> Step { :call_with_two("attempt", module, name) }
+pub fn attempt(module: Str, name: Str) -> Action { :call_with_two("attempt", module, name) }
 
 pub fn host_log(runtime: Runtime<Sys>) -> List<Text> { runtime.host.log.map(logged => "{logged}") }

@@ -320,7 +320,7 @@ The proofs are about the code that the package runs, but each covers one part of
 - 300 drawn scripts and hosts that call each other back have to take at most 301 times their largest limit, and stop just where they do on the untuned runtime (tests/inner_steps.tests).
 - In 5,000 chains of calls, with laps, shared forwarders and links that a failure undid, the cycle has to give the route of each call (tests/call_routes.tests).
 - Another 2,000, which use every instruction, have to give the same answers, errors and trace as the untuned runtime in tests/plain/, and so do 2,000 with host modules that call back, and 2,000 with loops and step limits. A fifth of them have a small size for texts.
-- So do 600 deep and wide trees of forwards, on both sides of the limits on the counts of exports and renames (tests/limits.tests), and 2,000 tangles that have many routes to each module.
+- So do 600 deep and wide trees of forwards, on both sides of the counts of exports and renames at which a lookup changes its method (tests/drawn/thresholds.tests), and 2,000 tangles that have many routes to each module.
 - 1,000 programs with loops have to give the same answers and trace with a limit as with none, until it's first reached.
 - On drawn packages, the modules that lookups ask and the items that indexes hold are counted, and have to stay in proportion to the program's size and the routes' lengths. On drawn webs of forwards, a name with one exporter may only cost the modules near it (engine/runtime.tests).
 - In 1,000 drawn programs, the interpreter may keep no text of a call that has ended, nor one that was overwritten before the last call or long join (engine/machine.tests).

@@ -5,12 +5,11 @@ import lazylink {
   Error, FunctionId, Host, HostCall, HostModule, Link, ModuleBuilder, Runtime, Value,
 }
 import random { Rng }
+import ./drawn/programs { Shape, export_name, module_name, random_exporter }
+import ./drawn/thresholds
 import ./helpers/outcomes { shown_status, trace_of }
-import ./helpers/sys { attempt }
-import ./limits
 import ./plain/image { Image }
 import ./plain/runtime as plain
-import ./programs { Shape, export_name, module_name, random_exporter }
 
 type Pair {
   real: Runtime<Server>,
@@ -406,9 +405,9 @@ test "requests that stay within the limit give the same answers and trace as wit
 }
 
 // Returns the program's aims, each with the kinds of answer that a request for it was given.
-fn compare_at_limits(seed: u64) -> Set<Text> {
+fn compare_at_thresholds(seed: u64) -> Set<Text> {
   var rng = random.new(seed), reached = Set<Text>()
-  program = limits.random_program(edit rng)
+  program = thresholds.random_program(edit rng)
   var pair = Pair()
   for (name, bytes) in program.modules { pair.add(name, bytes) }
   for _ in 0..60 {
@@ -422,15 +421,15 @@ fn compare_at_limits(seed: u64) -> Set<Text> {
   reached
 }
 
-test "the runtime agrees with the plain one around its limits" (seed: u64) {
-  _ = compare_at_limits(seed)
+test "the runtime agrees with the plain one around its thresholds" (seed: u64) {
+  _ = compare_at_thresholds(seed)
 }
 
-test "the runtime agrees with the plain one on 600 programs, which reach both sides of each limit" {
+test "the runtime agrees with the plain one on 600 programs, on both sides of each threshold" {
   set_time_limit(120s)
   var reached = Set<Text>()
-  for seed in 0..600 { reached.add_all(compare_at_limits(u64(seed))) }
-  for aim in limits.every_aim() {
+  for seed in 0..600 { reached.add_all(compare_at_thresholds(u64(seed))) }
+  for aim in thresholds.every_aim() {
     expect reached.has("{aim}: text") and reached.has("{aim}: ambiguous")
   }
 }

@@ -1,15 +1,15 @@
-// Random programs on both sides of each limit at which a lookup changes its method. They're trees
-// of forwards, and their code is trivial, so that a request gets as far as the limit.
+// Random programs on both sides of each threshold at which a lookup changes its method. They're
+// trees of forwards, and their code is trivial, so that a request gets as far as the threshold.
 
 import lazylink { ModuleBuilder }
 import random { Rng }
-import ../engine/forwards { max_scanned_entries }
-import ../engine/runtime { max_renames }
-import ../format/image { max_scanned }
-import ./collisions { colliding }
-import ./helpers/choices { pick }
+import ../../engine/forwards { max_scanned_entries }
+import ../../engine/runtime { max_renames }
+import ../../format/image { max_scanned }
+import ../collisions { colliding }
+import ../helpers/choices { pick }
 
-fn around(limit: Int) -> List<Int> { [limit - 1, limit, limit + 1, limit + 2] }
+fn around(threshold: Int) -> List<Int> { [threshold - 1, threshold, threshold + 1, threshold + 2] }
 
 // Depth and width decide which modules are indexed, and how soon.
 const depths = [1, 2] + around(6) + around(12)
@@ -17,7 +17,7 @@ const widths = around(8) + around(max_scanned_entries)
 const export_counts = around(max_scanned)
 const rename_counts = around(max_renames)
 
-// A request that's worth making, and the limit that it's aimed at.
+// A request that's worth making, and the threshold that it's aimed at.
 pub data Probe { module: Text, name: Text, aim: Text }
 pub data Program { modules: List<(Text, List<u8>)>, probes: List<Probe> }
 

@@ -1,7 +1,6 @@
 // What a request did, in a form that a test can compare.
 
 import lazylink { Error, Host, Member, Runtime, Status, Value }
-import ./sys { attempt }
 
 pub fn member(module: Str, name: Str) -> Member { Member { module, name } }
 
@@ -45,4 +44,29 @@ pub fn shown_status(status: Status?) -> Text {
 
 pub fn trace_of<H: Owned>(edit runtime: Runtime<H>) -> List<Text> {
   runtime.take_trace().map(event => "{event}")
+}
+
+// The kind of answer or error, and then how it prints. Two runtimes can number their functions
+// differently, so their answers are compared as this text.
+pub fn classify(attempt: fn() -> Value fails Error) -> Text {
+  answer = attempt() catch error { return "{kind_of(error)} {error}" }
+  "{if answer is :text(_) { "text" } else { "value" }} {answer}"
+}
+
+fn kind_of(error: Error) -> Str {
+  match error {
+    :duplicate_module(_) => "duplicate"
+    :missing_module(_) => "missing_module"
+    :malformed(_) => "malformed"
+    :missing_export(_) => "missing_export"
+    :ambiguous(_) => "ambiguous"
+    :uninitialized(_) => "uninitialized"
+    :unset(_) => "unset"
+    :fault(at) if at.fault is :step_limit_reached => "step_limit"
+    :fault(at) if at.fault is :text_too_long => "too_long"
+    :fault(at) => if at.fault is :stack_full { "stack_full" } else { "fault" }
+    :foreign_link => "foreign_link"
+    :foreign_function => "foreign_function"
+    :not_a_host_variable(_) => "not_a_host_variable"
+  }
 }

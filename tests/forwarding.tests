@@ -2,8 +2,8 @@
 
 import lazylink { Ambiguous, ModuleBuilder }
 import ./helpers/logged { counter, runtime_of }
-import ./helpers/modules { barrel, forwarding, reader }
-import ./helpers/outcomes { error_of, member }
+import ./helpers/modules { barrel, constant, forwarding, reader }
+import ./helpers/outcomes { error_of, member, outcome, status_of }
 
 test "a name stays live through renames and forwards" {
   var runtime = runtime_of([
@@ -74,4 +74,49 @@ test "forwards can go round in a circle" {
   expect runtime.get("a", "count") == :int(0)
   name = each("ping", "other")
   expect runtime.get("a", name) fails :missing_export(member("a", name))
+}
+
+test "a forward of a name that isn't exported is passed over when another source has it" {
+  var runtime = runtime_of([
+    ("empty", ModuleBuilder()),
+    ("a", forwarding(ModuleBuilder(), "x", "empty", "x")),
+    ("b", constant("x", 7)),
+    ("index", barrel(["a", "b"])),
+  ])
+
+  expect runtime.get("index", "x") == :int(7)
+  expect outcome(() => runtime.get("a", "x")) == "a doesn't export x"
+}
+
+test "only the late modules on the first of the shortest routes are set up" {
+  var runtime = runtime_of([
+    ("base", constant("x", 7)),
+    ("left", barrel(["base"], :late)),
+    ("right", barrel(["base"], :late)),
+    ("far", barrel(["right"], :late)),
+    ("index", barrel(["far", "left", "right"])),
+  ])
+
+  expect runtime.get("index", "x") == :int(7)
+  expect ["left", "far", "right"].map(name => status_of(runtime, name))
+    == ["ready", "dormant", "dormant"]
+}
+
+test "a search meets a missing module each time, and finds its names once it's added" {
+  var runtime = runtime_of([
+    ("a", constant("x", 7)),
+    ("mid", barrel(["extra"], :late)),
+    ("index", barrel(["a", "mid"])),
+  ])
+
+  for _ in 0..1000 {
+    expect outcome(() => runtime.get("index", "x"))
+      == "mid needs the module extra, which hasn't been added"
+  }
+
+  expect status_of(runtime, "index") == "ready"
+  runtime.add("extra", constant("x", 8))
+  expect outcome(() => runtime.get("index", "x"))
+    == "index.x is ambiguous: it could be a.x or extra.x"
+  expect status_of(runtime, "mid") == "dormant" and status_of(runtime, "extra") == "dormant"
 }

@@ -35,6 +35,14 @@ Caller is Host {
 
         :nil
       }
+      ("lower", none) => {
+        runtime.set_step_limit(10)
+        runtime.call("app", "ask", [:int(150)])
+      }
+      ("retry", some(:int(count))) => {
+        outcomes = List.filled_by(count, _ => call_app(edit runtime, "bad"))
+        Value.of_text(outcomes.join("\n"))
+      }
       else => panic("the scripts make no other call")
     }
   }
@@ -80,6 +88,8 @@ fn application() -> ModuleBuilder {
   asking: List<Instruction> = [:load(1, many), :move(2, 0), :call(0, 1, 1)]
   app.define(go, 1, asking + burning(9, start: 3) + [:ret(0)])
   app.export_as("go", go)
+  app.export_as("ask", app.function("ask", 1, asking + [:ret(0)]))
+  app.export_as("bad", app.function("bad", 0, [:call(0, 0, 0), :ret(0)]))
 
   // through(n) has the host call go(n). both(n) calls sys.many(n) twice, and gives the second
   // answer.
@@ -91,7 +101,8 @@ fn application() -> ModuleBuilder {
 
 fn with_caller(limit: StepCount?) -> Runtime<Caller> {
   var sys = HostModule(), runtime = Runtime(host: Caller {})
-  for name in ["try", "many", "load"] { sys.function(name, 1) }
+  for name in ["try", "many", "load", "retry"] { sys.function(name, 1) }
+  sys.function("lower", 0)
   sys.function("apply", 2)
   runtime.add_host_module("sys", sys)
   runtime.add("app", application())
@@ -137,6 +148,18 @@ test "the outermost limit sets what's shared, whatever the inner ones are" {
   var runtime = with_caller(limit: 20)
   runtime.host.limits.push_back(each(10, 1_000_000))
   expect call_app(edit runtime, "go", 250) == "200"
+}
+
+test "an inner request whose limit was lowered doesn't bound those inside it" {
+  (limit, successes) = each((1000, 150), (10, 100), (9, 90))
+  var runtime = with_caller(limit: limit)
+  expect runtime.call("sys", "lower") == :int(successes)
+}
+
+test "a call of something that isn't a function uses none of what's shared" {
+  var runtime = with_caller(limit: 1)
+  expect "{runtime.call("sys", "retry", [:int(150)])}"
+    == List.filled(150, "in app.bad: nil isn't a function").join("\n")
 }
 
 test "the outermost limited request can be inside an unlimited one" {

@@ -1,7 +1,8 @@
 // The order of setups, and what a failed one does.
 
-import lazylink { Malformed, MissingModule, ModuleBuilder }
+import lazylink { Instruction, Malformed, MissingModule, ModuleBuilder, Value }
 import ./helpers/logged { logging, logging_then_throwing, runtime_of, setup_log, thrown_by }
+import ./helpers/modules { importing }
 import ./helpers/outcomes { error_of }
 
 test "imports are set up first, in the order they're listed, and once each" {
@@ -89,4 +90,22 @@ test "a malformed setup fails like any other" {
 
   expect runtime.status("bad") is some(:failed(_))
     and runtime.status("bad") == runtime.status("app")
+}
+
+test "two errors that print alike are kept apart" {
+  var lib = ModuleBuilder()
+  lib.export_as("boom", lib.function("boom", 1, [:throw(0)]))
+  var runtime = runtime_of([("lib", lib), ("app", importing("b", importing("a")))])
+  for (name, argument) in [("a", Instruction.int(1, 1)), ("b", :text(1, "1"))] {
+    var built = ModuleBuilder()
+    built.set_setup([:load(0, built.import_name("lib", "boom")), argument, :call(0, 0, 1), :ret(0)])
+    runtime.add(name, built)
+  }
+
+  (number, text) = (Value.int(1), Value.of_text("1"))
+  for (name, thrown) in [("b", text), ("a", number), ("app", number), ("b", text)] {
+    error = try error_of(() => runtime.initialize(name))
+    expect "{error}" == "in lib.boom: threw 1"
+    expect error is :fault(at) and at.fault == :thrown(thrown)
+  }
 }

@@ -1,7 +1,8 @@
 // The limit on the size of a join's result.
 
-import lazylink { ModuleBuilder, Runtime, Value }
+import lazylink { HostModule, ModuleBuilder, Runtime, Value }
 import tasks
+import ./helpers/modules { reader }
 import ./helpers/outcomes { outcome }
 
 // f() doubles its text forever, and keeps the last one in `last`. glue(a, b) joins its arguments.
@@ -81,4 +82,19 @@ test "a setup whose join is too long fails, with its importer" {
     expect runtime.initialize(module) fails error
       and "{error}" == "in lib.<setup>: the text would be too long"
   }
+}
+
+test "with a size of 0, a host variable's texts are read whole, and only empty texts are joined" {
+  (first, second) = (Value.of_text("a".repeat(40)), Value.of_text("b".repeat(40)))
+  var runtime = sized(0), sys = HostModule()
+  sys.variable("motto", first)
+  runtime.add_host_module("sys", sys)
+  runtime.add("reader", reader("sys", "motto"))
+  expect runtime.call("reader", "read") == first
+  runtime.store("sys", "motto", second)
+  expect runtime.call("reader", "read") == second
+
+  empty = Value.of_text("")
+  expect runtime.call("app", "glue", [empty, empty]) == empty
+  expect glue(edit runtime, empty, :nil) == "in app.glue: the text would be too long"
 }

@@ -46,8 +46,8 @@ pub fn importing(source: Str, take built: ModuleBuilder = ModuleBuilder()) -> Mo
 }
 
 // Forwards every name of these modules.
-pub fn barrel(sources: [Str]) -> ModuleBuilder {
-  var built = ModuleBuilder()
+pub fn barrel(sources: [Str], timing: Timing = :eager) -> ModuleBuilder {
+  var built = ModuleBuilder(timing)
   for source in sources { built.forward_all(source) }
   built
 }

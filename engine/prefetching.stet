@@ -6,7 +6,7 @@
 part of runtime
 
 inline fn Runtime.prefetch_unopened(self, id: ModuleId) {
-  if not @modules[id].is_open { @modules[id].image.prefetch() }
+  if not @modules[id].image.is_open() { @modules[id].image.prefetch() }
 }
 
 // A name is about to be looked up in this module.

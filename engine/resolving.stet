@@ -175,7 +175,7 @@ spec fn is_answered(
 ) -> Bool {
   query.name < hashes.size
     and modules.get(Int(query.module)) is some(module)
-    and module.is_open
+    and module.image.is_open()
     and every at in 0..module.image.export_hashes.size {
       if module.image.name_at(at) == hashes.key_at(query.name).bytes {
         is_found(query.module, module, at, found)

@@ -30,7 +30,6 @@ type ModuleId = index of Runtime.modules
 
 type Module {
   image: Image,
-  is_open: Bool = false,
   is_host: Bool = false,
   is_surveyed: Bool = false,
   bases: Bases = Bases { slot: 0, function: 0, link: 0 },  // Set when the module is opened.
@@ -64,10 +63,8 @@ pub unique type Runtime {
 // Once a module is open, its tables don't change and its slots and functions don't move.
 spec fn stay_in_place(before: [Module], after: [Module]) -> Bool {
   before.size <= after.size and every id, module in before {
-    if module.is_open {
-      after[id].is_open
-        and identical(after[id].image, module.image)
-        and after[id].bases == module.bases
+    if module.image.is_open() {
+      identical(after[id].image, module.image) and after[id].bases == module.bases
     }
   }
 }
@@ -269,7 +266,7 @@ inline fn Runtime.name(self, id: ModuleId) -> Str { @directory.name(Int(id)) }
 // Reads a module's tables and gives it its slots, unless that's been done.
 fn Runtime.open(edit self, id: ModuleId) fails Error {
   edit module = @modules[id]
-  if module.is_open { return }
+  if module.image.is_open() { return }
   module.image.open() catch defect {
     fail :malformed(Malformed { module: @name(id), function: none, defect })
   }
@@ -278,7 +275,6 @@ fn Runtime.open(edit self, id: ModuleId) fails Error {
   module.first_dependency = @dependencies.size
   @dependencies.grow_by(module.image.dependency_count, none)
   @index_space.one_copy += module.image.export_hashes.size
-  module.is_open = true
   if not module.is_host { @trace.records.push(:opened(id)) }
 }
 

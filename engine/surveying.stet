@@ -71,7 +71,7 @@ fn Runtime.survey_from(edit self, roots: [ModuleId]) {
 // its `forwards` afterward, which an index needs, and which no search may now come to set.
 fn Runtime.note_open_sources(edit self, id: ModuleId) -> Bool {
   module = @modules[id]
-  if not module.is_open { return false }
+  if not module.image.is_open() { return false }
   if module.forwards is not none or not module.image.forwards_any { return true }
 
   var sources = List<ModuleId>()
@@ -79,7 +79,7 @@ fn Runtime.note_open_sources(edit self, id: ModuleId) -> Bool {
     dependency = module.image.dependency(at)
     if not dependency.forwards_all { continue }
     source = ModuleId(@directory.find(dependency.name) else return false)
-    if not @modules[source].is_open { return false }
+    if not @modules[source].image.is_open() { return false }
     sources.push(source)
   }
 

@@ -1,135 +1,62 @@
-// An index of the names that a module forwards in bulk, through every level of forwards.
-//
-// It holds hashes only, so a member that it gives for a name still has to be asked.
+// Finds a module's sources, which are the modules that it forwards in bulk.
 
-// The members are the module itself, and then each that it reaches, once and breadth first. So
-// their `parent`s make the route that a search would find.
-pub data Member { module: u32, parent: u32 }
+part of runtime
 
-pub type ForwardIndex {
-  pub readonly members: List<Member>,
-  source_count: Size,  // This many members, after the first, are the module's own sources.
-  other_forwarders: Map<u32, List<u32>>,  // The members that forward one, besides its parent.
-  unlisted: List<u32>,  // The members that could have any name, in order.
-  // An entry is a member's position above `tag_bits` bits of a name's hash. They're grouped in
-  // buckets by the hash's top bits, and each bucket is in order of position.
-  pub readonly entries: List<u32>,
-  starts: List<u32>,
-  tag_bits: Bits,
-  bucket_shift: Bits,
+// A module only gets this once its sources have all been found and opened, so passing over them
+// changes nothing. The other fields are for indexing.stet.
+type Forwards {
+  sources: List<ModuleId>,
+  index: ForwardIndex? = none,
+  spent: Size = 0,     // On the searches below it, since it last got an index.
+  next_try: Size = 1,  // An index's cost isn't known beforehand, so this doubles until it's enough.
 }
 
-// A bucket with more entries than this is searched by halves.
-pub const max_scanned_entries = 16
-
-type Bits = Int where 0 <= it <= 32
-
-// `hashes` has the hashes of each member's names, or none if it's unlisted. Returns none if there
-// are too many names to number.
-pub fn ForwardIndex.new(
-  take members: List<Member>,
-  take other_forwarders: Map<u32, List<u32>>,
-  hashes: [[u32]?],
-) -> ForwardIndex? {
-  count = try u32.of(hashes.sum(listed => listed?.size else 0))
-  tag_bits = 32 - u32(members.size).bit_width()
-  bucket_shift = 32 - (count / 4).bit_width()
-
-  // This is a counting sort, so it's as quick when thousands of members export the same name.
-  var starts = List.filled((1 << (32 - bucket_shift)) + 2, u32(0)), unlisted = List<u32>()
-  for position, listed in hashes {
-    if listed is none { unlisted.push(u32(position)) }
-    for hash in listed else continue { starts[(Int(hash) >> bucket_shift) + 2] += 1 }
-  }
-
-  for bucket in 2..starts.size { starts[bucket] += starts[bucket - 1] }
-  var entries = List.filled(count, u32(0))
-  for position, listed in hashes {
-    for hash in listed else continue {
-      edit next = starts[(Int(hash) >> bucket_shift) + 1]
-      entries[next] = u32((position << tag_bits) | tag(hash, tag_bits))
-      next += 1
-    }
-  }
-
-  source_count = members[1..].count(member => member.parent == 0)
-  ForwardIndex {
-    members,
-    source_count,
-    other_forwarders,
-    unlisted,
-    entries,
-    starts,
-    tag_bits,
-    bucket_shift,
-  }
+inline fn Module.opened_forwards(self) -> edit Forwards {
+  (@forwards else panic("its sources have been opened")).value
 }
 
-inline fn tag(hash: u32, bits: Bits) -> Int { Int(hash) & ((1 << bits) - 1) }
-
-pub fn ForwardIndex.is_complete(self) -> Bool { @unlisted.is_empty() }
-
-// Returns the first member from `first` on that may have a name with this hash.
-pub inline fn ForwardIndex.next_candidate(self, hash: u32, first: Size) -> Size? {
-  listed = @next_listed(hash, first)
-  if @is_complete() { return listed }
-  unlisted =
-    @unlisted.get(@unlisted.partition_point(position => position < first)) else return listed
-  min(Int(unlisted), listed else @members.size)
+// The modules that a name might be forwarded from in bulk, in the order they're listed.
+fn Runtime.forwarded_modules(edit self, id: ModuleId, hash: u32) -> List<ModuleId> fails Error {
+  if @modules[id].forwards is none { @open_sources(id) }
+  @index_if_earned(id)
+  known = @modules[id].opened_forwards()
+  sources = known.index?.sources_of(hash) else return known.sources
+  sources.map(module => ModuleId(module))
 }
 
-inline fn ForwardIndex.next_listed(self, hash: u32, first: Size) -> Size? {
-  bucket = Int(hash) >> @bucket_shift
-  var entries = @entries[@starts[bucket]..@starts[bucket + 1]]
-  if entries.size > max_scanned_entries {
-    entries = entries[entries.partition_point(entry => Int(entry) >> @tag_bits < first)..]
+// For a search, which has to open them, and fails if one is missing or malformed.
+fn Runtime.open_sources(edit self, id: ModuleId) fails Error {
+  sources = @find_sources(id)
+  for position, source in sources {
+    if sources.get(position + 1) is some(next) { @prefetch_unopened(next) }
+    @open(source)
   }
 
-  for entry in entries {
-    position = Int(entry) >> @tag_bits
-    if tag(entry ^ hash, @tag_bits) == 0 and position >= first { return position }
-  }
-
-  none
+  @set_forwards(id, sources)
 }
 
-// The module's own sources that a search for a name with this hash has to ask, in order. Returns
-// none if it would be as quick to ask them all.
-pub fn ForwardIndex.sources_of(self, hash: u32) -> List<u32>? {
-  var member = @next_candidate(hash, 1) else return List<u32>()
-  if @next_candidate(hash, member + 1) is none {
-    // Nothing can hide a lone candidate, so only the first route to it matters.
-    while member > @source_count { member = @members[member].parent }
-    return [@members[member].module]
-  }
-
-  var reached = Set.of([u32(member)])
-  while @next_candidate(hash, member + 1) is some(next) {
-    if reached.size >= @source_count { return none }
-    reached.add(u32(next))
-    member = next
-  }
-
-  @sources_above(reached)
+// For a survey, which may open nothing. Says whether the module and its sources are all open. If
+// so, it has its `forwards` afterward, which an index needs, and which no search may now come to
+// set.
+fn Runtime.has_open_sources(edit self, id: ModuleId) -> Bool {
+  if not @modules[id].image.is_open() { return false }
+  if @modules[id].forwards is not none or not @modules[id].image.forwards_any { return true }
+  sources = @find_sources(id) catch _ { return false }  // A search will report the missing one.
+  if sources.any(source => not @modules[source].image.is_open()) { return false }
+  @set_forwards(id, sources)
+  true
 }
 
-// Follows every route back from these members to the module's own sources, unless that takes more
-// steps than it has sources.
-fn ForwardIndex.sources_above(self, take reached: Set<u32>) -> List<u32>? {
-  var at: Size = 0, steps = 0, sources = List<u32>()
-  while at < reached.size {
-    member = reached.key_at(at)
-    at += 1
-    if member <= @source_count {
-      sources.push(member)
-      continue
-    }
-
-    steps += 1 + (@other_forwarders.get(member)?.size else 0)
-    if steps > @source_count { return none }
-    reached.add(@members[member].parent)
-    if @other_forwarders.get(member) is some(others) { reached.extend(others) }
+inline fn Runtime.find_sources(edit self, id: ModuleId) -> List<ModuleId> fails Error {
+  var sources = List<ModuleId>()
+  for at in 0..@modules[id].image.dependency_count {
+    if @modules[id].image.dependency(at).forwards_all { sources.push(@dependency(id, at)) }
   }
 
-  sources.sorted().map(source => @members[source].module)
+  sources
+}
+
+fn Runtime.set_forwards(edit self, id: ModuleId, take sources: List<ModuleId>) {
+  @index_space.one_copy += sources.size * forward_cost
+  @modules[id].forwards = Box.of(Forwards { sources })
 }

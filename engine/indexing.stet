@@ -8,49 +8,12 @@ part of runtime
 const forward_cost = 16
 const asking_cost = 32
 
-// The modules that one forwards in bulk. They've all been found and opened, so passing over them
-// changes nothing.
-type Forwards {
-  sources: List<ModuleId>,
-  index: ForwardIndex? = none,
-  spent: Size = 0,     // On the searches below it, since it last got an index.
-  next_try: Size = 1,  // An index's cost isn't known beforehand, so this doubles until it's enough.
-}
-
 // The indexes can hold this many copies of all that has been opened. It's enough for each level of
 // a deep package to have its own.
 const max_copies = 16
 
 // The modules that have an index, what making those cost, and what one of everything would.
 type IndexSpace { owners: List<ModuleId> = [], used: Size = 0, one_copy: Size = 0 }
-
-// The modules that a name might be forwarded from in bulk, in the order they're listed.
-fn Runtime.forwarded_modules(edit self, id: ModuleId, hash: u32) -> List<ModuleId> fails Error {
-  if @modules[id].forwards is none { @open_sources(id) }
-  @index_if_earned(id)
-  known = @modules[id].opened_forwards()
-  sources = known.index?.sources_of(hash) else return known.sources
-  sources.map(module => ModuleId(module))
-}
-
-fn Runtime.open_sources(edit self, id: ModuleId) fails Error {
-  var sources = List<ModuleId>()
-  for at in 0..@modules[id].image.dependency_count {
-    if @modules[id].image.dependency(at).forwards_all { sources.push(@dependency(id, at)) }
-  }
-
-  for position, source in sources {
-    if sources.get(position + 1) is some(next) { @prefetch_unopened(next) }
-    @open(source)
-  }
-
-  @set_forwards(id, sources)
-}
-
-fn Runtime.set_forwards(edit self, id: ModuleId, take sources: List<ModuleId>) {
-  @index_space.one_copy += sources.size * forward_cost
-  @modules[id].forwards = Box.of(Forwards { sources })
-}
 
 // Counts a search toward the index of each module that it went through. A query counts for all of
 // the modules above it, so the deeper ones get a smaller share, or they'd all make an index at
@@ -92,34 +55,28 @@ fn Runtime.drop_indexes(edit self) {
 }
 
 // Returns an index and its cost, or none if that would be more than the budget. It opens nothing,
-// so a member whose sources no search has come to is unlisted.
+// so a node whose sources no search has come to is unlisted.
 fn Runtime.make_index(self, root: ModuleId, budget: Size) -> (ForwardIndex, Size)? {
   var parents = Map.of_pairs([(root, u32(0))]), other_forwarders = Map<u32, List<u32>>()
   var hashes = List<[u32]?>(), cost: Size = 0
   while hashes.size < parents.size {
-    member = u32(hashes.size)
-    module = @modules[parents.key_at(member)]
+    node = u32(hashes.size)
+    module = @modules[parents.key_at(node)]
     is_listed = module.forwards is not none or not module.image.forwards_any
     hashes.push(if is_listed { module.image.export_hashes[..] } else { none })
     cost += module.index_cost()
     if cost > budget { return none }
     for source in module.forwards?.sources else continue {
       count = parents.size
-      position = parents.position_or_insert(source, member)
-      if position < count {
-        other_forwarders.get_or_insert(u32(position), []).push(member)
-      }
+      position = parents.position_or_insert(source, node)
+      if position < count { other_forwarders.get_or_insert(u32(position), []).push(node) }
     }
   }
 
-  members = parents.map((id, parent) => forwards.Member { module: u32(Int(id)), parent })
-  (try ForwardIndex(members, other_forwarders, hashes), cost)
+  nodes = parents.map((id, parent) => forward_index.Node { module: u32(Int(id)), parent })
+  (try ForwardIndex(nodes, other_forwarders, hashes), cost)
 }
 
 fn Module.index_cost(self) -> Size {
   @image.export_hashes.size + (@forwards?.sources.size else 0) * forward_cost
-}
-
-inline fn Module.opened_forwards(self) -> edit Forwards {
-  (@forwards else panic("its sources have been opened")).value
 }

@@ -44,21 +44,21 @@ inline fn Runtime.follow(
   none
 }
 
-// If just one member could have the name, or the indexed module itself could and so would hide the
+// If just one node could have the name, or the indexed module itself could and so would hide the
 // rest, this returns that one, and adds the way there to the route.
 inline fn only_exporter(index: ForwardIndex, hash: u32, edit route: List<ModuleId>) -> ModuleId? {
   found = try index.next_candidate(hash, 0)
   if found > 0 and index.next_candidate(hash, found + 1) is not none { return none }
 
-  var member = found
+  var node = found
   start = route.size
-  while member > 0 {
-    route.push(ModuleId(index.members[member].module))
-    member = index.members[member].parent
+  while node > 0 {
+    route.push(ModuleId(index.nodes[node].module))
+    node = index.nodes[node].parent
   }
 
   route[start..].reverse()
-  ModuleId(index.members[found].module)
+  ModuleId(index.nodes[found].module)
 }
 
 // Sets `route` to the modules that the name passes through, from `source` to the owner.

@@ -4,6 +4,7 @@
 part setups
 part linking
 part resolving
+part forwards
 part indexing
 part surveying
 part cycles
@@ -18,7 +19,7 @@ import ../format/wire { Symbol }
 import ./directory { Directory }
 import ./errors { Ambiguous, Error, FaultAt, Malformed, Member, MissingModule, Uninitialized }
 import ./events { Event, Failure, FirstCall, Import, Linking, Need, Reason, Use }
-import ./forwards { ForwardIndex }
+import ./forward_index { ForwardIndex }
 import ./host { HostCall, HostModule }
 import ./lifecycle { Lifecycle, Status }
 import ./machine { Machine, Place }

@@ -7,7 +7,7 @@ import ../tests/helpers/choices { pick }
 // The names and modules that the indexes hold between them.
 fn Runtime.indexed_items(self) -> Int {
   @modules.sum(module => if module.forwards is some(known) and known.index is some(index) {
-    index.entries.size + index.members.size
+    index.entries.size + index.nodes.size
   } else {
     0
   })

@@ -45,7 +45,7 @@ fn Runtime.survey_from(edit self, roots: [ModuleId]) {
     id = forwarders.key_at(at)
     at += 1
     @survey.cost += asking_cost + @modules[id].image.dependency_count * forward_cost
-    if not @note_open_sources(id) {
+    if not @has_open_sources(id) {
       blocked.add(id)
       continue
     }
@@ -65,26 +65,6 @@ fn Runtime.survey_from(edit self, roots: [ModuleId]) {
   for id, _ in forwarders {
     if not blocked.has(id) { @add_to_survey(id) }
   }
-}
-
-// Returns false unless the module and those that it forwards in bulk are all open. Otherwise it has
-// its `forwards` afterward, which an index needs, and which no search may now come to set.
-fn Runtime.note_open_sources(edit self, id: ModuleId) -> Bool {
-  module = @modules[id]
-  if not module.image.is_open() { return false }
-  if module.forwards is not none or not module.image.forwards_any { return true }
-
-  var sources = List<ModuleId>()
-  for at in 0..module.image.dependency_count {
-    dependency = module.image.dependency(at)
-    if not dependency.forwards_all { continue }
-    source = ModuleId(@directory.find(dependency.name) else return false)
-    if not @modules[source].image.is_open() { return false }
-    sources.push(source)
-  }
-
-  @set_forwards(id, sources)
-  true
 }
 
 fn Runtime.add_to_survey(edit self, id: ModuleId) {

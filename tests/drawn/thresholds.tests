@@ -3,7 +3,7 @@
 
 import lazylink { ModuleBuilder }
 import random { Rng }
-import ../../engine/forwards { max_scanned_entries }
+import ../../engine/forward_index { max_scanned_entries }
 import ../../engine/runtime { max_renames }
 import ../../format/image { max_scanned }
 import ../collisions { colliding }

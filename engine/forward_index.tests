@@ -3,7 +3,7 @@
 fn sample(hashes: [u32], is_complete: Bool) -> ForwardIndex {
   nothing = hashes[..0]
   ForwardIndex(
-    List.filled_by(9, at => Member { module: u32(10 + at), parent: if at > 6 { 1 } else { 0 } }),
+    List.filled_by(9, at => Node { module: u32(10 + at), parent: if at > 6 { 1 } else { 0 } }),
     Map.of_pairs([(u32(8), List.filled(1, u32(2)))]),
     [
       nothing,
@@ -19,7 +19,7 @@ fn sample(hashes: [u32], is_complete: Bool) -> ForwardIndex {
   ) else panic("there are few names")
 }
 
-test "a name that one member has leads to the first source that forwards it" {
+test "a name that one node has leads to the first source that forwards it" {
   index = sample([1, 2, 3, 4], is_complete: true)
   expect index.sources_of(1) == [11] and index.sources_of(3) == [11]
   expect index.sources_of(5) == []

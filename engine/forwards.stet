@@ -57,6 +57,6 @@ inline fn Runtime.find_sources(edit self, id: ModuleId) -> List<ModuleId> fails 
 }
 
 fn Runtime.set_forwards(edit self, id: ModuleId, take sources: List<ModuleId>) {
-  @index_space.one_copy += sources.size * forward_cost
+  @budget.grow(forwards: sources.size)
   @modules[id].forwards = Box.of(Forwards { sources })
 }

@@ -19,29 +19,6 @@ fn Runtime.link_import(edit self, link: Size) fails Error {
   @record_link(use, binding)
 }
 
-// A name from the host, or that of a module's import.
-type Wanted = given(Str) | imported(ModuleId, Size)
-
-inline fn Runtime.wanted_name(self, wanted: Wanted) -> [u8] {
-  match wanted {
-    :given(name) => name
-    :imported(importer, index) => @modules[importer].image.imported(index).name
-  }
-}
-
-// Sets `route` to the modules that the name passes through, from `source` to the owner.
-inline fn Runtime.resolve(
-  edit self,
-  source: ModuleId,
-  wanted: Wanted,
-  edit route: List<ModuleId>,
-) -> Binding fails Error {
-  @follow(source, @wanted_name(wanted), edit route) else {
-    name: Text = names.text(@wanted_name(wanted))
-    @search(source, name, edit route)
-  }
-}
-
 // Returns a binding that has a value, and always will, or none if it had to schedule a setup.
 fn Runtime.usable_binding(edit self, source: ModuleId, wanted: Wanted, cause: Demand) -> Binding?
     fails Error {

@@ -1,5 +1,21 @@
 // Follows a name through renames and forwards to the variable or function that it stands for.
 // This reads modules' tables, and never runs anything.
+//
+// Each lookup begins at `resolve`. Of its four methods, `search` says what the answer is, and the
+// other three only save time. They never change an answer, a route or which modules are opened.
+//
+// - `follow` is tried first. It allocates nothing, and answers if the name has just one way to go,
+//   through modules that are already open. Most lookups end there.
+// - `search` does the rest. It asks each module that the name could come from, and opens them on
+//   the way, so by itself it would cost as much as all that a module forwards in bulk.
+// - An index (indexing.stet) helps where one module is asked for many names. It says which of the
+//   modules below that one could have a name. So `follow` can pass a bulk forward, and `search`
+//   can leave sources out.
+// - The survey (surveying.stet) helps where many modules are asked for a few names each, so that
+//   none earns an index. It says which module exports a name, so `search` can stop at that one.
+//
+// A runtime starts with no index and nothing surveyed. Searches earn both by what they cost, in
+// `learn_from`, and budget.stet keeps that in proportion to the program's size.
 
 part of runtime
 
@@ -8,6 +24,29 @@ data Binding { owner: ModuleId, place: Place }
 
 // "What does this module export under this name?" The name is a position among a search's names.
 data Query { module: ModuleId, name: Size }
+
+// A name from the host, or that of a module's import.
+type Wanted = given(Str) | imported(ModuleId, Size)
+
+inline fn Runtime.wanted_name(self, wanted: Wanted) -> [u8] {
+  match wanted {
+    :given(name) => name
+    :imported(importer, index) => @modules[importer].image.imported(index).name
+  }
+}
+
+// Sets `route` to the modules that the name passes through, from `source` to the owner.
+inline fn Runtime.resolve(
+  edit self,
+  source: ModuleId,
+  wanted: Wanted,
+  edit route: List<ModuleId>,
+) -> Binding fails Error {
+  @follow(source, @wanted_name(wanted), edit route) else {
+    name: Text = names.text(@wanted_name(wanted))
+    @search(source, name, edit route)
+  }
+}
 
 // `follow` gives up after this many renames, since it doesn't notice when they go in a circle.
 pub const max_renames = 16
@@ -112,15 +151,23 @@ fn Runtime.explore(edit self, source: ModuleId, wanted: Str) -> Findings fails E
     invariant every done in 0..at { is_answered(@modules, queries.key_at(done), hashes, found) }
 
     @ask(at, edit queries, edit found, edit hashes) catch error {
-      @record_spending(queries)
+      @learn_from(queries)
       fail error
     }
 
     at += 1
   }
 
-  @record_spending(queries)
+  @learn_from(queries)
   Findings { queries, found, hashes }
+}
+
+// A search has made these queries, whether or not it failed. They earn indexes, which the next
+// search that needs one makes, and surveys, which are made here.
+fn Runtime.learn_from(edit self, queries: Map<Query, Size?>) {
+  @count_toward_indexes(queries)
+  @budget.count_search(cost_of(queries: queries.size))
+  if @budget.has_earned_survey() { @survey_from(queries.map((query, _) => query.module)) }
 }
 
 // Adds what the query at `at` finds, and the queries that it leads to.

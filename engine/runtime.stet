@@ -16,6 +16,7 @@ part prefetching
 import ../format/image { Image }
 import ../format/names
 import ../format/wire { Symbol }
+import ./budget { Budget, cost_of }
 import ./directory { Directory }
 import ./errors { Ambiguous, Error, FaultAt, Malformed, Member, MissingModule, Uninitialized }
 import ./events { Event, Failure, FirstCall, Import, Linking, Need, Reason, Use }
@@ -53,8 +54,9 @@ pub unique type Runtime {
   edges: List<Edge> = [],  // The imports that were visited since nothing was last pending.
   route: List<ModuleId> = [],  // The last link's. Keeping it saves allocating one for each.
   failures: Set<Frozen<Error>> = Set(),  // Each different error that a module has failed with.
-  index_space: IndexSpace = IndexSpace {},
-  survey: Survey = Survey {},
+  budget: Budget = Budget(),
+  indexed: List<ModuleId> = [],            // The modules that have a ForwardIndex.
+  exporters: Map<u32, Exporters> = Map(),  // Among the surveyed modules, by the name's hash.
   trace: Trace = Trace {},
 }
   claim @host_calls.size <= 200
@@ -275,7 +277,7 @@ fn Runtime.open(edit self, id: ModuleId) fails Error {
   module.bases = @machine.reserve(u32(Int(id)), module.image.scope)
   module.first_dependency = @dependencies.size
   @dependencies.grow_by(module.image.dependency_count, none)
-  @index_space.one_copy += module.image.export_hashes.size
+  @budget.grow(names: module.image.export_hashes.size)
   if not module.is_host { @trace.records.push(:opened(id)) }
 }
 

@@ -298,8 +298,8 @@ The proofs are about the code that the package runs, but each covers one part of
 - Only tested: that the runtime noted them rightly, that the request left them alone while it ran, and that no outer setup is among the modules that fail.
 
 **With a step limit, an endless script stops.**
-- Proved: whatever the code is, the interpreter can't run forever on the steps that it has, and never gains any. A host call puts its request's steps aside, and the answer restores whatever is there.
-- Only tested: that each request is given the limit just once, that inner requests leave the steps put aside alone, and that a whole request ends, with its setups, links and host calls.
+- Proved: whatever the code is, the interpreter can't run forever on the steps that it has, and never gains any. Beginning a request puts aside the steps of the one around it, and ending it restores those. Making and answering a host call leave the steps alone.
+- Only tested: that each of your calls begins and ends just one request, and that a whole request ends, with its setups, links and host calls.
 
 **A request that stays within the limit behaves as with none.**
 - Proved: the interpreter only gives the limit's error when it has no step left. Setting the limit changes nothing else, such as the steps of a request in progress.

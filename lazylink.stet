@@ -117,8 +117,9 @@ pub fn Runtime.set_step_limit(edit self, limit: StepCount?) { @engine.set_step_l
 
 // Sets a module up, after the modules that it imports, unless that's been done.
 pub fn Runtime.initialize<H: Host>(edit self, module: Str) fails Error {
-  @engine.allow_steps()
-  if not @engine.try_initialize(module) { _ = @run() }
+  @request(runtime => {
+    if not runtime.engine.try_initialize(module) { _ = runtime.run() }
+  })
 }
 
 // Returns none if there's no such module. Only a host function sees one that's waiting or running.
@@ -132,11 +133,7 @@ pub fn Runtime.get<H: Host>(edit self, module: Str, name: Str) -> Value fails Er
 
 // Does all that `get` does, but returns a reference to the export in place of its value.
 pub fn Runtime.link<H: Host>(edit self, module: Str, name: Str) -> Link fails Error {
-  @engine.allow_steps()
-  loop {
-    if @engine.try_link(module, name) is some(link) { return link }
-    _ = @run()
-  }
+  @request(runtime => runtime.find_link(module, name))
 }
 
 // Returns a linked export's current value, with no lookup. It fails for another runtime's link, and
@@ -146,13 +143,17 @@ pub fn Runtime.read(self, link: Link) -> Value fails Error { @engine.read(link) 
 // Calls an exported function, or the function that an exported variable holds.
 pub fn Runtime.call<H: Host>(edit self, module: Str, name: Str, arguments: [Value] = []) -> Value
     fails Error {
-  callee = @get(module, name)
-  :function(function) = callee
-    else fail :fault(FaultAt { function: Member { module, name }, fault: :not_a_function(callee) })
+  @request(runtime => {
+    link = runtime.find_link(module, name)
+    callee = runtime.read(link)
+    :function(function) = callee else fail :fault(FaultAt {
+      function: Member { module, name },
+      fault: :not_a_function(callee),
+    })
 
-  // This is the same request, so it has the steps that the setups left.
-  @engine.start_call(function, arguments)
-  @run()
+    runtime.engine.start_call(function, arguments)
+    runtime.run()
+  })
 }
 
 // Calls a function that this runtime returned, with no lookup.
@@ -161,15 +162,40 @@ pub fn Runtime.call_function<H: Host>(
   function: FunctionId,
   arguments: [Value] = [],
 ) -> Value fails Error {
-  @engine.start_call(function, arguments)
-  @engine.allow_steps()
-  @run()
+  @request(runtime => {
+    runtime.engine.start_call(function, arguments)
+    runtime.run()
+  })
 }
 
 // Returns what has happened since the last call of this, oldest first.
 pub fn Runtime.take_trace(edit self) -> List<Event> { @engine.take_trace() }
 
-// Runs the request that the engine has started, and gives the host each call of its functions.
+// Each public call that can run a script does all of its work inside one of these, so that its
+// setups and its call share one allowance of steps.
+inline fn Runtime.request<H: Owned, T: Owned>(
+  edit self,
+  work: fn(edit Runtime<H>) -> T fails Error,
+) -> T fails Error {
+  around = @engine.begin_request()
+  answer = work(edit self) catch error {
+    @engine.end_request(around)
+    fail error
+  }
+
+  @engine.end_request(around)
+  answer
+}
+
+inline fn Runtime.find_link<H: Host>(edit self, module: Str, name: Str) -> Link fails Error {
+  loop {
+    if @engine.try_link(module, name) is some(link) { return link }
+    _ = @run()
+  }
+}
+
+// Runs the setups or the call that the engine has started, and gives the host each call of its
+// functions.
 fn Runtime.run<H: Host>(edit self) -> Value fails Error {
   loop {
     match @engine.run() {

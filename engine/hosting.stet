@@ -6,8 +6,8 @@ part of runtime
 const max_host_calls = 200
 
 // How many calls and setups were in progress when a request was made. The request works on top of
-// them, and neither finishes nor fails any. It has its own steps, so theirs are put aside here.
-data Outer { calls: Size = 0, pending: Size = 0, steps_left: StepCount = 0 }
+// them, and neither finishes nor fails any.
+data Outer { calls: Size = 0, pending: Size = 0 }
 
 inline fn Runtime.outer(self) -> Outer { @host_calls.last() else Outer {} }
 
@@ -50,32 +50,31 @@ pub fn Runtime.store(edit self, module: Str, name: Str, given: Value) fails Erro
   @machine.store(slot, given)
 }
 
+// The machine has no operation for calling the host. Instead `host.to_bytes` gives each host
+// function a body that reads a variable which never has a value. So a stop at an empty slot is a
+// call of the host if it's in such a function, and `answer_host_call` supplies what was read.
+inline fn Runtime.is_in_host_function(self) -> Bool { @modules[@running_module()].is_host }
+
 // The machine has stopped in a host function.
 fn Runtime.begin_host_call(edit self) -> HostCall fails Error {
-  claim if succeeds { @outer().steps_left == old @machine.steps_left }
+  claim @machine.steps_left == old @machine.steps_left
 
   function = @running_function()
   if @host_calls.size >= max_host_calls { fail @fault_in(function, :too_many_host_calls) }
-  @host_calls.push(Outer {
-    calls: @machine.depth(),
-    pending: @pending.size,
-    steps_left: @machine.steps_left,
-  })
-
+  @host_calls.push(Outer { calls: @machine.depth(), pending: @pending.size })
   HostCall { function: @function_member(function), arguments: @machine.arguments() }
 }
 
 fn Runtime.end_host_call(edit self) {
-  outer = @host_calls.pop() else panic("a host function doesn't replace its runtime")
-  @machine.steps_left = outer.steps_left
+  _ = @host_calls.pop() else panic("a host function doesn't replace its runtime")
 }
 
 // Has the innermost host call return this, when the request that made it is run again.
 pub fn Runtime.answer_host_call(edit self, answer: Value) fails Error {
   claim if answer is :function(id) and id.origin != old @machine.origin { fails :foreign_function }
 
-  // The request goes on with the steps that were put aside, whatever the host's own requests did.
-  claim @machine.steps_left == (old self).outer().steps_left
+  // The request goes on with the steps that it has.
+  claim @machine.steps_left == old @machine.steps_left
 
   if @machine.is_foreign(answer) { fail @fail_host_call(:foreign_function) }
   @end_host_call()

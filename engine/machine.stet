@@ -41,7 +41,7 @@ pub type Machine {
   slots: Slots = Slots(),
   stack: Stack,
   frames: List<Frame> = [],
-  pub steps_left: StepCount = unlimited_steps,
+  pub steps_left: StepCount = unlimited_steps,  // Set by allowances.stet, and only used up here.
 }
   // These are what let the machine run decoded code without checking it again.
   claim stays_in_tables(@code.bytes, @code.marks, limits_of(@slots, @entries, @links))

@@ -228,13 +228,10 @@ fn Runtime.run_to_end(edit self) -> Progress fails Error {
   outer = @outer()
   loop {
     while @is_walking_imports() { @walk_imports() }
-    had = @machine.steps_left
     stop = @machine.run(is_provisional: not @pending.is_empty()) catch fault {
-      @count_steps(had)
       fail @fault_in(@running_function(), fault)
     }
 
-    @count_steps(had)
     match stop {
       :returned(answer) => {
         if @pending.size == outer.pending { return :finished(answer) }
@@ -245,8 +242,7 @@ fn Runtime.run_to_end(edit self) -> Progress fails Error {
       }
       :needs_code(function) => @decode(function)
       :needs_link(link) => @link_import(link)
-      :empty_slot(_) if @modules[@running_module()].is_host =>
-        return :needs_host(@begin_host_call())
+      :empty_slot(_) if @is_in_host_function() => return :needs_host(@begin_host_call())
       :empty_slot(slot) => fail @empty_slot_error([@running_module()], slot)
     }
   }

@@ -13,7 +13,7 @@ fn Runtime.indexed_items(self) -> Int {
   })
 }
 
-// As in lazylink.stet.
+// As in lazylink.stet, with no step limit.
 fn Runtime.link(edit self, module: Str, name: Str) -> Link fails Error {
   loop {
     if @try_link(module, name) is some(link) { return link }

@@ -14,7 +14,7 @@ const max_copies = 16
 const unsurveyed_copies = 8
 
 // The cost of going through this many exported names, forwards and queries.
-pub inline fn cost_of(names: Size = 0, forwards: Size = 0, queries: Size = 0) -> Size {
+pub inline fn cost_of(names: Int = 0, forwards: Int = 0, queries: Int = 0) -> Int {
   names + forwards * forward_cost + queries * query_cost
 }
 

@@ -1,11 +1,10 @@
 // The hot loop, which runs the operations that need only one frame's registers and the slots.
 
-import ./cells {
-  Cell, SlotTexts, StackTexts, are_slots, have_values, in_register, in_slot, is_slot, stay_filled,
-  window_size,
-}
+import ./cells { Cell }
 import ./layout { Limits, Mark, is_op, is_runnable, op_at, stays_in_tables }
 import ./ops
+import ./slots { SlotTexts, are_slots, in_slot, is_slot, slot_is_sound, stay_filled }
+import ./stack { StackTexts, have_values, in_register, window_size }
 import ./texts { Held }
 import ./value { StepCount }
 
@@ -118,7 +117,7 @@ pub inline fn run(
       }
       ops.load => {
         slot = ops.operand(op.load_le64(0))
-        prove cells.slot_is_sound(slots, slot, slot_texts.held.size, functions)
+        prove slot_is_sound(slots, slot, slot_texts.held.size, functions)
         if not load(slots, slot_texts, slot, edit tags, edit numbers, edit stack_texts, base, to) {
           return at
         }

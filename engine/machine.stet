@@ -4,12 +4,14 @@
 import ../format/code { Register }
 import ../format/memory
 import ../format/wire { Defect, Scope }
-import ./cells { Cell, Slots, Stack, are_slots, stay_filled, window_size }
+import ./cells { Cell }
 import ./frame as hot
 import ./layout {
   Limits, frame_size, is_header, is_in_tables, is_op, op_at, op_of, stays_in_tables,
 }
 import ./ops { Bases, Code, FunctionNumber }
+import ./slots { Slots, are_slots, in_slot, is_slot, stay_filled }
+import ./stack { Stack, window_size }
 import ./texts
 import ./value { ArgumentCount, Fault, FunctionId, Origin, StepCount, Value }
 
@@ -147,9 +149,9 @@ pub fn Machine.store(edit self, slot: Size, given: Value) {
   // The slot has the value, and no other changes.
   claim given is :text(_) or @read(:slot(slot)) == given
   claim every other in 0..@slots.bytes.size {
-    if cells.is_slot(@slots.bytes, other) and other != slot {
-      cells.in_slot(@slots.bytes, @slots.texts, other)
-        == cells.in_slot(old @slots.bytes, old @slots.texts, other)
+    if is_slot(@slots.bytes, other) and other != slot {
+      in_slot(@slots.bytes, @slots.texts, other)
+        == in_slot(old @slots.bytes, old @slots.texts, other)
     }
   }
 

@@ -1,0 +1,242 @@
+// The registers of the calls in progress, and the texts that they hold.
+
+import ./cells { Cell, Content, content_of, is_value, plain_value }
+import ./ops
+import ./texts { Held }
+import ./value { Origin, Value }
+
+// The stack always has this many registers from a frame's base, so a Register needs no range check.
+pub const window_size = 256
+
+// These registers have values, and those with texts have them in `texts`. The lists begin at
+// `base`.
+pub spec fn have_values(
+  tags: [u8],
+  numbers: [Int],
+  count: Int,
+  base: Int,
+  texts: StackTexts,
+  functions: Int,
+) -> Bool {
+  count <= tags.size and tags.size == numbers.size and every at in 0..count {
+    is_value(tags[at], numbers[at], functions)
+      and (tags[at] != cells.text or base + at < texts.held.size)
+  }
+}
+
+// The registers of all the calls in progress. A nil's number is left over from anything.
+pub type Stack { pub tags: List<u8> = [], pub numbers: List<Int> = [], pub texts: StackTexts }
+
+// By register. A text stays here until another replaces it, or if it's long, until it's swept.
+pub type StackTexts {
+  pub readonly max_size: Size,  // Of a join's result.
+  pub readonly held: List<Held> = [],
+  long_end: Size = 0,  // This saves sweeping the calls that have no long text.
+  joined: List<u8> = [],
+}
+  claim @long_end <= @held.size and every at in @long_end..@held.size { @held[at] is :short(_) }
+
+pub spec fn Stack.has_values(self, count: Int, functions: Int) -> Bool {
+  have_values(@tags, @numbers, count, 0, @texts, functions)
+}
+
+// The register is in the stack, and if it has a text, that's there too.
+pub spec fn Stack.can_read(self, at: Int) -> Bool {
+  0 <= at < @tags.size
+    and @tags.size == @numbers.size
+    and (@tags[at] != cells.text or at < @texts.held.size)
+}
+
+pub fn Stack.new(max_text_size: Size) -> Stack {
+  Stack { texts: StackTexts { max_size: max_text_size } }
+}
+
+pub fn Stack.grow_to(edit self, size: Size) {
+  @tags.grow_to(size, cells.nil)
+  @numbers.grow_to(size, 0)
+}
+
+// Sets the registers to nil, and perhaps some of the unused ones after them.
+pub inline fn Stack.clear(edit self, first: Size, end: Size) {
+  claim every at in first..end { @tags[at] == cells.nil }
+  claim @tags.size == old @tags.size and every at in 0..first { @tags[at] == (old @tags)[at] }
+
+  @tags[first..first + 32].fill(cells.nil)
+  if end - first > 32 { @tags[first..end].fill(cells.nil) }
+}
+
+pub inline fn Stack.sweep(edit self, base: Size, top: Size) {
+  if @texts.long_end > base { @texts.sweep(base, @tags[base..top]) }
+}
+
+pub inline fn Stack.get(self, at: Size, origin: Origin) -> Value {
+  if @tags[at] == cells.text {
+    :text(@texts.held[at].shared())
+  } else {
+    plain_value(@tags[at], @numbers[at], origin)
+  }
+}
+
+pub inline fn Stack.set(edit self, at: Size, value: Value) {
+  (@tags[at], @numbers[at]) = match value {
+    :nil => (cells.nil, 0)
+    :bool(truth) => (cells.bool, Int(truth))
+    :int(number) => (cells.int, number)
+    :function(id) => (cells.function, id.index)
+    :text(content) => {
+      @texts.set(at, Held.of(content))
+      (cells.text, 0)
+    }
+  }
+}
+
+pub inline fn Stack.move(edit self, to: Size, source: Size) {
+  tag = @tags[source]
+  (@tags[to], @numbers[to]) = (tag, @numbers[source])
+  if tag == cells.text { @texts.move(to, source) }
+}
+
+// Most calls have one or two arguments, which aren't worth starting a loop for.
+pub inline fn Stack.move_arguments(edit self, to: Size, source: Size, count: Size) {
+  proved require source + count <= to, to + count <= @tags.size
+  proved require every at in source..source + count { @can_read(at) }
+  claim never panics
+  claim has_moved(old self, self, to, source, count)
+
+  if count > 0 { @move(to, source) }
+  if count > 1 { @move(to + 1, source + 1) }
+  if count > 2 { @move_many(to + 2, source + 2, count - 2) }
+}
+
+spec fn has_moved(before: Stack, after: Stack, to: Int, source: Int, count: Int) -> Bool {
+  after.tags.size == before.tags.size
+    and after.numbers.size == before.numbers.size
+    and after.texts.held.size >= before.texts.held.size
+    and every at in 0..after.tags.size {
+      from = if to <= at < to + count { source + at - to } else { at }
+      after.tags.get(at) == before.tags.get(from)
+        and after.numbers.get(at) == before.numbers.get(from)
+        and (from == at or after.can_read(at))
+    }
+}
+
+fn Stack.move_many(edit self, to: Size, source: Size, count: Size) {
+  proved require count > 0, source + count <= to, to + count <= @tags.size
+  proved require every at in source..source + count { @can_read(at) }
+  claim never panics
+  claim has_moved(old self, self, to, source, count)
+
+  @tags.copy_items(source, to, count)
+  @numbers.copy_items(source, to, count)
+  for offset in 0..count {
+    if @tags[to + offset] == cells.text { @texts.move(to + offset, source + offset) }
+  }
+}
+
+pub inline fn StackTexts.get(self, at: Size) -> read Held { @held[at] }
+
+pub inline fn StackTexts.set(edit self, at: Size, take content: Held) {
+  claim @held.size == max(old @held.size, at + 1)
+
+  if at >= @held.size { @held.grow_to(at + 1, texts.empty) }
+  if content is :long(_) { @long_end = max(@long_end, at + 1) }
+  @held[at] = content
+}
+
+pub fn StackTexts.move(edit self, to: Size, source: Size) { @set(to, @held[source]) }
+
+// Room for any value that isn't a text, and for what writing a number needs to spare.
+const plain_room = 65
+
+// Returns false if the text would be too long. `tags` are those of the innermost call's registers,
+// which begin at `base`.
+pub fn StackTexts.join(edit self, to: Size, a: Cell, b: Cell, base: Size, tags: [u8]) -> Bool {
+  proved require @can_show(a), @can_show(b), to < Size.largest()
+  claim never panics
+  claim if result { @held.size == max(old @held.size, to + 1) } else { identical(@held, old @held) }
+
+  // No join makes a text that's too long, and two texts that fit are always joined.
+  claim if result { @held[to].bytes().size <= old @max_size }
+  claim if a.tag == cells.text and b.tag == cells.text {
+    result == ((old @held)[a.at].bytes().size + (old @held)[b.at].bytes().size <= old @max_size)
+  }
+
+  // Long texts are refused before they're copied. Other values are short, and are measured after.
+  known = @text_size(a) + @text_size(b)
+  if known > @max_size { return false }
+  @joined.clear()
+  if known > ops.max_short_text { @joined.reserve(known + plain_room) }
+  @append(a)
+  @append(b)
+  size = @joined.size
+  if size > @max_size {
+    @joined = []
+    return false
+  }
+
+  if size > ops.max_short_text {
+    @sweep(base, tags)
+    content = @joined.take().into_text() else panic("two texts join into a cells.text")
+    @set(to, :long(Frozen.of(content)))
+  } else {
+    @joined.extend([u8(0); ops.max_short_text])
+    @set(to, Held.of_padded(@joined, u8(size)))
+  }
+
+  true
+}
+
+inline fn StackTexts.text_size(self, cell: Cell) -> Size {
+  proved require @can_show(cell)
+
+  if cell.tag == cells.text { @held[cell.at].bytes().size } else { 0 }
+}
+
+pub spec fn StackTexts.can_show(self, cell: Cell) -> Bool {
+  (cell.tag != cells.text or cell.at < @held.size)
+    and (cell.tag != cells.function or 0 <= cell.number <= Size.largest())
+}
+
+inline fn StackTexts.append(edit self, cell: Cell) {
+  proved require @can_show(cell), is_utf8(@joined)
+  claim never panics
+  claim is_utf8(@joined) and @held.size == old @held.size
+
+  match cell.tag {
+    cells.text => @joined.extend(@held[cell.at].bytes())
+    cells.int => @joined.extend_number(cell.number, 10)
+    else => @joined.extend("{plain_value(cell.tag, cell.number, 0)}")  // No origin is shown.
+  }
+}
+
+// Lets go of the texts of the calls that have ended, whose registers were those from `first` on.
+pub inline fn StackTexts.release(edit self, first: Size) {
+  if @long_end > first { @sweep(first, []) }
+}
+
+// Lets go of each long text from `base` on that can't be read. `tags` begin there, and cover the
+// innermost call's registers. It's done before each call and each long join, since only those bring
+// in another text, and so overwriting a text can cost nothing.
+fn StackTexts.sweep(edit self, base: Size, tags: [u8]) {
+  claim never panics
+  claim @held.size == old @held.size
+  claim every at, held in @held {
+    if at < base or tags.get(at - base) == cells.text {
+      identical(held, (old @held)[at])
+    } else {
+      held is :short(_)
+    }
+  }
+
+  var end = min(base, @long_end)
+  for at in base..@long_end {
+    if @held[at] is :short(_) { continue }
+    if tags.get(at - base) == cells.text { end = at + 1 } else { @held[at] = texts.empty }
+  }
+
+  @long_end = end
+}
+
+pub spec fn in_register(cell: Cell, texts: StackTexts) -> Content {
+  content_of(cell.tag, cell.number, texts.held.get(cell.at))
+}

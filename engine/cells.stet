@@ -30,6 +30,17 @@ pub inline fn plain_value(tag: u8, number: Int, origin: Origin) -> Value {
   }
 }
 
+// The reverse of `plain_value`. A text's content is left for the caller to keep.
+pub inline fn tag_and_number(value: Value) -> (u8, Int) {
+  match value {
+    :nil => (nil, 0)
+    :bool(truth) => (bool, Int(truth))
+    :int(number) => (int, number)
+    :function(id) => (function, id.index)
+    :text(_) => (text, 0)
+  }
+}
+
 // What a register or a slot holds, wherever its text is kept.
 pub spec type Content = plain(u8, Int) | text(Held) | missing
 

@@ -3,7 +3,10 @@
 import ./cells { Cell }
 import ./layout { Limits, Mark, is_op, is_runnable, op_at, stays_in_tables }
 import ./ops
-import ./slots { SlotTexts, are_slots, in_slot, is_slot, slot_is_sound, stay_filled }
+import ./slots {
+  SlotTexts, are_slots, in_slot, is_slot, others_are_kept, slot_is_sound, stay_filled, store_plain,
+  store_text,
+}
 import ./stack { StackTexts, have_values, in_register, window_size }
 import ./texts { Held }
 import ./value { StepCount }
@@ -249,7 +252,7 @@ inline fn load(
   true
 }
 
-pub inline fn store(
+inline fn store(
   edit slots: [u8],
   edit slot_texts: SlotTexts,
   slot: Size,
@@ -264,25 +267,12 @@ pub inline fn store(
 
   // A store changes that variable to the register's value, and changes no other.
   claim in_slot(slots, slot_texts, slot) == in_register(source, stack_texts)
-  claim every other in 0..slots.size {
-    if is_slot(slots, other) and other != slot {
-      in_slot(slots, slot_texts, other) == in_slot(old slots, old slot_texts, other)
-    }
-  }
+  claim others_are_kept(old slots, old slot_texts, slots, slot_texts, slot)
 
-  var number = source.number
-  if (source.tag == cells.text) | (slots[slot] == cells.text) {
-    position = if slots[slot] == cells.text { Int.wrap(slots.load_le64(slot + 1)) } else { none }
-    number = store_text(edit slot_texts, position, source, stack_texts)
-  }
-
-  slots[slot] = source.tag
-  slots.store_le64(slot + 1, u64.wrap(number))
-  prove every other in 0..slots.size {
-    if is_slot(slots, other) and other != slot {
-      slots[other] == (old slots)[other]
-        and slots.load_le64(other + 1) == (old slots).load_le64(other + 1)
-    }
+  if source.tag == cells.text {
+    store_text(edit slots, edit slot_texts, slot, stack_texts.get(source.at), functions)
+  } else {
+    store_plain(edit slots, edit slot_texts, slot, source.tag, source.number, functions)
   }
 }
 
@@ -337,22 +327,6 @@ fn set_long(edit stack_texts: StackTexts, to: Size, content: Frozen<Text>) {
 
 fn load_text(edit stack_texts: StackTexts, to: Size, slot_texts: SlotTexts, position: Int) {
   stack_texts.set(to, slot_texts.get(position))
-}
-
-// Stores a text, or something else in place of the one at `position`. Returns the slot's number.
-fn store_text(
-  edit slot_texts: SlotTexts,
-  position: Int?,
-  source: Cell,
-  stack_texts: StackTexts,
-) -> Int {
-  proved require if position is some(at) {
-    0 <= at < slot_texts.held.size and every vacant in slot_texts.unused { vacant != at }
-  }
-
-  if source.tag == cells.text { return slot_texts.set(position, stack_texts.get(source.at)) }
-  if position is some(replaced) { slot_texts.remove(replaced) }
-  source.number
 }
 
 fn same_text(stack_texts: StackTexts, a: Size, b: Size) -> Bool {

@@ -4,15 +4,15 @@
 import ../format/code { Register }
 import ../format/memory
 import ../format/wire { Defect, Scope }
-import ./cells { Cell }
+import ./cells
 import ./frame as hot
 import ./layout {
   Limits, frame_size, is_header, is_in_tables, is_op, op_at, op_of, stays_in_tables,
 }
 import ./ops { Bases, Code, FunctionNumber }
-import ./slots { Slots, are_slots, in_slot, is_slot, stay_filled }
+import ./slots { Slots, are_slots, stay_filled }
 import ./stack { Stack, window_size }
-import ./texts
+import ./texts { Held }
 import ./value { ArgumentCount, Fault, FunctionId, Origin, StepCount, Value }
 
 // What an import refers to once it's linked.
@@ -141,32 +141,22 @@ pub fn Machine.read(self, place: Place) -> Value? {
   }
 }
 
-// Stores as an operation would, from a register of its own, since no call may be in progress.
+// Stores a value that comes from the host.
 pub fn Machine.store(edit self, slot: Size, given: Value) {
   require @has_place(:slot(slot)), not @is_foreign(given)
   claim never panics
 
   // The slot has the value, and no other changes.
   claim given is :text(_) or @read(:slot(slot)) == given
-  claim every other in 0..@slots.bytes.size {
-    if is_slot(@slots.bytes, other) and other != slot {
-      in_slot(@slots.bytes, @slots.texts, other)
-        == in_slot(old @slots.bytes, old @slots.texts, other)
-    }
-  }
+  claim slots.others_are_kept(old @slots.bytes, old @slots.texts, @slots.bytes, @slots.texts, slot)
 
-  var scratch = Stack(max_text_size: 0)
-  scratch.grow_to(1)
-  scratch.set(0, given)
-  source = Cell { tag: scratch.tags[0], number: scratch.numbers[0], at: 0 }
-  hot.store(
-    edit @slots.bytes,
-    edit @slots.texts,
-    slot,
-    source,
-    scratch.texts,
-    proof_only(@entries.size),
-  )
+  functions: ProofOnly<Int> = proof_only(@entries.size)
+  if given is :text(content) {
+    slots.store_text(edit @slots.bytes, edit @slots.texts, slot, Held.of(content), functions)
+  } else {
+    (tag, number) = cells.tag_and_number(given)
+    slots.store_plain(edit @slots.bytes, edit @slots.texts, slot, tag, number, functions)
+  }
 }
 
 // Says whether the value is a function that this machine didn't give out.

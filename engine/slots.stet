@@ -80,10 +80,77 @@ pub inline fn Slots.get(self, slot: Size, origin: Origin) -> Value? {
   }
 }
 
+// Stores any value but a text. The hot loop holds the slots' bytes and texts apart, so this and
+// `store_text` take them that way.
+pub inline fn store_plain(
+  edit bytes: [u8],
+  edit texts: SlotTexts,
+  slot: Size,
+  tag: u8,
+  number: Int,
+  functions: ProofOnly<Int>,
+) {
+  proved require are_slots(bytes, texts, functions), is_slot(bytes, slot)
+  proved require cells.is_value(tag, number, functions), tag != cells.text
+  claim never panics
+  claim are_slots(bytes, texts, functions) and stay_filled(old bytes, bytes)
+  claim in_slot(bytes, texts, slot) == :plain(tag, number)
+  claim others_are_kept(old bytes, old texts, bytes, texts, slot)
+
+  if bytes[slot] == cells.text { texts.remove(Int.wrap(bytes.load_le64(slot + 1))) }
+  put(edit bytes, slot, tag, number)
+}
+
+pub fn store_text(
+  edit bytes: [u8],
+  edit texts: SlotTexts,
+  slot: Size,
+  content: Held,
+  functions: ProofOnly<Int>,
+) {
+  proved require are_slots(bytes, texts, functions), is_slot(bytes, slot)
+  claim never panics
+  claim are_slots(bytes, texts, functions) and stay_filled(old bytes, bytes)
+  claim in_slot(bytes, texts, slot) == :text(content)
+  claim others_are_kept(old bytes, old texts, bytes, texts, slot)
+
+  replaced = if bytes[slot] == cells.text { Int.wrap(bytes.load_le64(slot + 1)) } else { none }
+  position = texts.set(replaced, content)
+  put(edit bytes, slot, cells.text, position)
+}
+
+inline fn put(edit bytes: [u8], slot: Size, tag: u8, number: Int) {
+  proved require is_slot(bytes, slot)
+  claim bytes[slot] == tag and number_in(bytes, slot) == number
+  claim every other in 0..bytes.size {
+    if is_slot(bytes, other) and other != slot {
+      bytes[other] == (old bytes)[other] and number_in(bytes, other) == number_in(old bytes, other)
+    }
+  }
+
+  bytes[slot] = tag
+  bytes.store_le64(slot + 1, u64.wrap(number))
+}
+
+// Each slot but this one holds what it did.
+pub spec fn others_are_kept(
+  old_bytes: [u8],
+  old_texts: SlotTexts,
+  bytes: [u8],
+  texts: SlotTexts,
+  slot: Int,
+) -> Bool {
+  every other in 0..bytes.size {
+    if is_slot(bytes, other) and other != slot {
+      in_slot(bytes, texts, other) == in_slot(old_bytes, old_texts, other)
+    }
+  }
+}
+
 pub inline fn SlotTexts.get(self, position: Int) -> read Held { @held[position] }
 
 // Puts a text in a slot whose text is at `position`, if it has one. Returns its new position.
-pub inline fn SlotTexts.set(edit self, position: Int?, take content: Held) -> Int {
+inline fn SlotTexts.set(edit self, position: Int?, take content: Held) -> Int {
   proved require if position is some(at) { 0 <= at < @held.size }
   claim 0 <= result < @held.size and @held.size >= old @held.size
 
@@ -96,7 +163,7 @@ pub inline fn SlotTexts.set(edit self, position: Int?, take content: Held) -> In
   @held.size - 1
 }
 
-pub fn SlotTexts.remove(edit self, position: Int) {
+fn SlotTexts.remove(edit self, position: Int) {
   proved require every vacant in @unused { vacant != position }
   claim @held.size == old @held.size
 

@@ -78,16 +78,8 @@ pub inline fn Stack.get(self, at: Size, origin: Origin) -> Value {
 }
 
 pub inline fn Stack.set(edit self, at: Size, value: Value) {
-  (@tags[at], @numbers[at]) = match value {
-    :nil => (cells.nil, 0)
-    :bool(truth) => (cells.bool, Int(truth))
-    :int(number) => (cells.int, number)
-    :function(id) => (cells.function, id.index)
-    :text(content) => {
-      @texts.set(at, Held.of(content))
-      (cells.text, 0)
-    }
-  }
+  if value is :text(content) { @texts.set(at, Held.of(content)) }
+  (@tags[at], @numbers[at]) = cells.tag_and_number(value)
 }
 
 pub inline fn Stack.move(edit self, to: Size, source: Size) {

@@ -1,6 +1,7 @@
 // The hot loop, which runs the operations that need only one frame's registers and the slots.
 
 import ./cells { Cell }
+import ./joining { Joiner }
 import ./layout { Limits, Mark, is_op, is_runnable, op_at, stays_in_tables }
 import ./ops
 import ./slots {
@@ -37,6 +38,7 @@ pub inline fn run(
   edit stack_texts: StackTexts,
   edit slots: [u8],
   edit slot_texts: SlotTexts,
+  edit joiner: Joiner,
   edit steps_left: StepCount,
   known: ProofOnly<Known>,
 ) -> Size {
@@ -128,7 +130,7 @@ pub inline fn run(
         at += 8
       }
       ops.store => {
-        source = Cell { tag: tags[to], number: numbers[to], at: base + to }
+        source = cell_at(tags, numbers, base, to)
         store(
           edit slots,
           edit slot_texts,
@@ -187,14 +189,7 @@ pub inline fn run(
         at = after_comparison(code, at + 4, to, is_equal, edit steps_left)
       }
       ops.join => {
-        fits = stack_texts.join(
-          base + to,
-          Cell { tag: tags[a], number: numbers[a], at: base + a },
-          Cell { tag: tags[b], number: numbers[b], at: base + b },
-          base,
-          tags,
-        )
-        if not fits { return at }
+        if not join(edit joiner, edit stack_texts, tags, numbers, base, to, a, b) { return at }
         tags[to] = cells.text
         at += 4
       }
@@ -327,6 +322,41 @@ fn set_long(edit stack_texts: StackTexts, to: Size, content: Frozen<Text>) {
 
 fn load_text(edit stack_texts: StackTexts, to: Size, slot_texts: SlotTexts, position: Int) {
   stack_texts.set(to, slot_texts.get(position))
+}
+
+// Joins the registers `a` and `b`, and makes that the text of `to`. Returns false if it's too long.
+fn join(
+  edit joiner: Joiner,
+  edit stack_texts: StackTexts,
+  tags: [u8],
+  numbers: [Int],
+  base: Size,
+  to: u8,
+  a: u8,
+  b: u8,
+) -> Bool {
+  require tags.size == window_size, numbers.size == window_size, base <= 1 << 48
+  proved require stack_texts.can_show(cell_at(tags, numbers, base, a)),
+    stack_texts.can_show(cell_at(tags, numbers, base, b))
+  claim never panics
+  claim if result {
+    stack_texts.held.size == max(old stack_texts.held.size, base + to + 1)
+      and stack_texts.held[base + to].bytes().size <= old joiner.max_size
+  } else {
+    identical(stack_texts.held, old stack_texts.held)
+  }
+
+  claim result == (Joiner.join returned some(_))
+
+  (first, second) = (cell_at(tags, numbers, base, a), cell_at(tags, numbers, base, b))
+  joined = joiner.join(first, second, stack_texts) else return false
+  if joined is :long(_) { stack_texts.sweep(base, tags) }  // Another long text is coming in.
+  stack_texts.set(base + to, joined)
+  true
+}
+
+inline fn cell_at(tags: [u8], numbers: [Int], base: Size, register: u8) -> Cell {
+  Cell { tag: tags[register], number: numbers[register], at: base + register }
 }
 
 fn same_text(stack_texts: StackTexts, a: Size, b: Size) -> Bool {

@@ -6,6 +6,7 @@ import ../format/memory
 import ../format/wire { Defect, Scope }
 import ./cells
 import ./frame as hot
+import ./joining { Joiner }
 import ./layout {
   Limits, frame_size, is_header, is_in_tables, is_op, op_at, op_of, stays_in_tables,
 }
@@ -41,7 +42,8 @@ pub type Machine {
   provisional: List<Patch> = [],
   undone: Map<Size, FunctionNumber> = Map(),  // What imports of functions were once linked to.
   slots: Slots = Slots(),
-  stack: Stack,
+  stack: Stack = Stack(),
+  joiner: Joiner,
   frames: List<Frame> = [],
   pub steps_left: StepCount = unlimited_steps,  // Set by allowances.stet, and only used up here.
 }
@@ -95,7 +97,7 @@ pub fn Machine.new(
   origin: Origin,
   max_text_size: Size = texts.default_max_size,
 ) -> Machine {
-  Machine { max_registers, origin, stack: Stack(max_text_size) }
+  Machine { max_registers, origin, joiner: Joiner(max_text_size) }
 }
 
 // Makes room for a module, with empty slots, no links, and no code for its functions or setup.
@@ -460,6 +462,7 @@ inline fn Machine.run_frame(edit self, start: Size, base: Size) -> Size {
     edit @stack.texts,
     edit @slots.bytes,
     edit @slots.texts,
+    edit @joiner,
     edit @steps_left,
     proof_only(
       hot.Known {

@@ -1,7 +1,6 @@
 // The registers of the calls in progress, and the texts that they hold.
 
 import ./cells { Cell, Content, content_of, is_value, plain_value }
-import ./ops
 import ./texts { Held }
 import ./value { Origin, Value }
 
@@ -25,14 +24,16 @@ pub spec fn have_values(
 }
 
 // The registers of all the calls in progress. A nil's number is left over from anything.
-pub type Stack { pub tags: List<u8> = [], pub numbers: List<Int> = [], pub texts: StackTexts }
+pub type Stack {
+  pub tags: List<u8> = [],
+  pub numbers: List<Int> = [],
+  pub texts: StackTexts = StackTexts {},
+}
 
 // By register. A text stays here until another replaces it, or if it's long, until it's swept.
 pub type StackTexts {
-  pub readonly max_size: Size,  // Of a join's result.
   pub readonly held: List<Held> = [],
   long_end: Size = 0,  // This saves sweeping the calls that have no long text.
-  joined: List<u8> = [],
 }
   claim @long_end <= @held.size and every at in @long_end..@held.size { @held[at] is :short(_) }
 
@@ -47,9 +48,7 @@ pub spec fn Stack.can_read(self, at: Int) -> Bool {
     and (@tags[at] != cells.text or at < @texts.held.size)
 }
 
-pub fn Stack.new(max_text_size: Size) -> Stack {
-  Stack { texts: StackTexts { max_size: max_text_size } }
-}
+pub fn Stack.new() -> Stack { Stack {} }
 
 pub fn Stack.grow_to(edit self, size: Size) {
   @tags.grow_to(size, cells.nil)
@@ -137,68 +136,9 @@ pub inline fn StackTexts.set(edit self, at: Size, take content: Held) {
 
 pub fn StackTexts.move(edit self, to: Size, source: Size) { @set(to, @held[source]) }
 
-// Room for any value that isn't a text, and for what writing a number needs to spare.
-const plain_room = 65
-
-// Returns false if the text would be too long. `tags` are those of the innermost call's registers,
-// which begin at `base`.
-pub fn StackTexts.join(edit self, to: Size, a: Cell, b: Cell, base: Size, tags: [u8]) -> Bool {
-  proved require @can_show(a), @can_show(b), to < Size.largest()
-  claim never panics
-  claim if result { @held.size == max(old @held.size, to + 1) } else { identical(@held, old @held) }
-
-  // No join makes a text that's too long, and two texts that fit are always joined.
-  claim if result { @held[to].bytes().size <= old @max_size }
-  claim if a.tag == cells.text and b.tag == cells.text {
-    result == ((old @held)[a.at].bytes().size + (old @held)[b.at].bytes().size <= old @max_size)
-  }
-
-  // Long texts are refused before they're copied. Other values are short, and are measured after.
-  known = @text_size(a) + @text_size(b)
-  if known > @max_size { return false }
-  @joined.clear()
-  if known > ops.max_short_text { @joined.reserve(known + plain_room) }
-  @append(a)
-  @append(b)
-  size = @joined.size
-  if size > @max_size {
-    @joined = []
-    return false
-  }
-
-  if size > ops.max_short_text {
-    @sweep(base, tags)
-    content = @joined.take().into_text() else panic("two texts join into a cells.text")
-    @set(to, :long(Frozen.of(content)))
-  } else {
-    @joined.extend([u8(0); ops.max_short_text])
-    @set(to, Held.of_padded(@joined, u8(size)))
-  }
-
-  true
-}
-
-inline fn StackTexts.text_size(self, cell: Cell) -> Size {
-  proved require @can_show(cell)
-
-  if cell.tag == cells.text { @held[cell.at].bytes().size } else { 0 }
-}
-
 pub spec fn StackTexts.can_show(self, cell: Cell) -> Bool {
   (cell.tag != cells.text or cell.at < @held.size)
     and (cell.tag != cells.function or 0 <= cell.number <= Size.largest())
-}
-
-inline fn StackTexts.append(edit self, cell: Cell) {
-  proved require @can_show(cell), is_utf8(@joined)
-  claim never panics
-  claim is_utf8(@joined) and @held.size == old @held.size
-
-  match cell.tag {
-    cells.text => @joined.extend(@held[cell.at].bytes())
-    cells.int => @joined.extend_number(cell.number, 10)
-    else => @joined.extend("{plain_value(cell.tag, cell.number, 0)}")  // No origin is shown.
-  }
 }
 
 // Lets go of the texts of the calls that have ended, whose registers were those from `first` on.
@@ -209,7 +149,7 @@ pub inline fn StackTexts.release(edit self, first: Size) {
 // Lets go of each long text from `base` on that can't be read. `tags` begin there, and cover the
 // innermost call's registers. It's done before each call and each long join, since only those bring
 // in another text, and so overwriting a text can cost nothing.
-fn StackTexts.sweep(edit self, base: Size, tags: [u8]) {
+pub fn StackTexts.sweep(edit self, base: Size, tags: [u8]) {
   claim never panics
   claim @held.size == old @held.size
   claim every at, held in @held {

@@ -10,7 +10,6 @@ import ./engine/events
 import ./engine/host as hosting
 import ./engine/lifecycle
 import ./engine/runtime as linker
-import ./engine/texts
 import ./engine/value
 import ./format/builder
 import ./format/code
@@ -57,6 +56,9 @@ pub type Linking = events.Linking
 // Stops a runaway recursion at about 4 million registers.
 const default_max_registers = 1 << 22
 
+// Stops a text that keeps growing at 64 MiB.
+const default_max_text_size = 1 << 26
+
 // The code of a runtime's host functions.
 pub trait Host: Owned {
   // The host's own state is `runtime.host`. This can make any request of the runtime, but mustn't
@@ -84,10 +86,10 @@ pub unique type Runtime<H: Owned = NoHost> { engine: linker.Runtime, pub host: H
 pub fn Runtime.new(
   max_registers: Size = default_max_registers,
   take host: H = NoHost {},
-  max_text_size: Size = texts.default_max_size,
+  max_text_size: Size = default_max_text_size,
 ) -> Runtime<H> uses Random {
   origin = Random.below(Int.max_value())
-  Runtime { engine: linker.Runtime(max_registers, origin, max_text_size), host }
+  Runtime { engine: linker.Runtime(max_registers, max_text_size, origin), host }
 }
 
 pub fn Runtime.add(edit self, name: Str, built: ModuleBuilder) fails Error {

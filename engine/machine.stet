@@ -92,11 +92,7 @@ fn limits_of(slots: Slots, entries: [Int], links: [u64]) -> Limits {
   Limits { slot_bytes: slots.bytes.size, functions: entries.size, links: links.size }
 }
 
-pub fn Machine.new(
-  max_registers: Size,
-  origin: Origin,
-  max_text_size: Size = texts.default_max_size,
-) -> Machine {
+pub fn Machine.new(max_registers: Size, max_text_size: Size, origin: Origin) -> Machine {
   Machine { max_registers, origin, joiner: Joiner(max_text_size) }
 }
 

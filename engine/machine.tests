@@ -12,7 +12,7 @@ fn Machine.define(edit self, function: FunctionNumber, arity: u8, code: [Instruc
 
 // A machine with two slots and two functions, about to run `code` as the first one.
 fn started(code: [Instruction], arguments: [Value] = []) -> Machine {
-  var machine = Machine(1000, origin: 7)
+  var machine = Machine(max_registers: 1000, max_text_size: 1 << 26, origin: 7)
   _ = machine.reserve(0, scope)
   machine.define(first, u8(arguments.size), code)
   machine.enter(first, arguments)

@@ -25,7 +25,6 @@ import ./host { HostCall, HostModule }
 import ./lifecycle { Lifecycle, Status }
 import ./machine { Machine, Place }
 import ./ops { Bases, FunctionNumber }
-import ./texts
 import ./value { Fault, FunctionId, Origin, StepCount, Value }
 
 type ModuleId = index of Runtime.modules
@@ -88,12 +87,8 @@ pub type Link {
   unsettled: List<ModuleId>,
 }
 
-pub fn Runtime.new(
-  max_registers: Size,
-  origin: Origin,
-  max_text_size: Size = texts.default_max_size,
-) -> Runtime {
-  Runtime { machine: Machine(max_registers, origin, max_text_size) }
+pub fn Runtime.new(max_registers: Size, max_text_size: Size, origin: Origin) -> Runtime {
+  Runtime { machine: Machine(max_registers, max_text_size, origin) }
 }
 
 pub fn Runtime.add_bytes(edit self, name: Str, take bytes: List<u8>) fails Error {

@@ -31,7 +31,7 @@ fn Runtime.add_module(edit self, name: Str, count: Size, sources: [Text] = []) f
 }
 
 test "a library's names aren't copied for each module that forwards it along with others" {
-  var runtime = Runtime(max_registers: 10, origin: 0)
+  var runtime = Runtime(max_registers: 10, max_text_size: 0, origin: 0)
   sources = List.filled_by(9, number => "source{number}")
   for number, name in sources {
     runtime.add_module(name, if number == 0 { 10_000 } else { 1 })
@@ -52,7 +52,7 @@ data Node { name_count: Size = 0, sources: List<Int> = [] }
 fn size_of(nodes: [Node]) -> Int { nodes.sum(node => node.name_count + 16 * node.sources.size) }
 
 fn with_nodes(nodes: [Node]) -> Runtime {
-  var runtime = Runtime(max_registers: 10, origin: 0)
+  var runtime = Runtime(max_registers: 10, max_text_size: 0, origin: 0)
   for number, node in nodes {
     runtime.add_module("{number}", node.name_count, node.sources.map(source => "{source}"))
   }

@@ -8,9 +8,6 @@ pub type Held = short(Short) | long(Frozen<Text>)
 pub type Short { size: u8, bytes: [u8; max_short_text] }
   claim @size <= max_short_text and is_utf8(@bytes[..@size])
 
-// The longest text that a join makes, unless the host chooses another size.
-pub const default_max_size = 1 << 26
-
 pub const empty: Held = :short(Short { size: 0, bytes: [0; max_short_text] })
 
 pub fn Held.of(text: Frozen<Text>) -> Held {

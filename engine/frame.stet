@@ -302,6 +302,9 @@ inline fn after_comparison(
       and (result == at + 8 or result == op_at(code, at).operand))
   claim steps_left == old steps_left - 1 or (steps_left == old steps_left and result >= at)
 
+  // An operation's first two bytes are its opcode and its register, and `jump_unless` is the opcode
+  // after `jump_if`. So one subtraction tests both: it gives 0 for a `jump_if` on `flag`, 1 for a
+  // `jump_unless` on it, and more for anything else.
   word = code.load_le64(at)
   kind = u16.wrap(word) -% u16(ops.with_operand(ops.jump_if, flag, 0))
   if kind > 1 { return at }

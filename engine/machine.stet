@@ -581,19 +581,20 @@ fn Machine.fault_of(self, word: u64, base: Size) -> Fault {
   if b == :int(0) { :division_by_zero } else { :overflow }
 }
 
+// The size of a function's code isn't kept, so this asks for as much as a typical one has.
 pub inline fn Machine.prefetch_code(self, function: FunctionNumber) {
   entry = @entries[function.index]
   for line in 0..5 {
-    @code.bytes.prefetch(if entry < 0 { 0 } else { entry + line * 64 })
+    @code.bytes.prefetch(if entry < 0 { 0 } else { entry + line * memory.line_size })
   }
 }
 
 pub inline fn Machine.prefetch_entries(self, first: Size, count: Size) {
-  memory.prefetch(@entries, first, first + count, 8, 4)
+  memory.prefetch(@entries, first, first + count, item_size: 8, lines: 5)
 }
 
 pub inline fn Machine.prefetch_links(self, first: Size, count: Size) {
-  memory.prefetch(@links, first, first + count, 8, 3)
+  memory.prefetch(@links, first, first + count, item_size: 8, lines: 4)
 }
 
 pub inline fn Machine.prefetch_slot(self, slot: Size) { @slots.bytes.prefetch(slot) }

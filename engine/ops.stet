@@ -89,7 +89,8 @@ pub fn Bases.can_number(self, scope: Scope) -> Bool {
 pub type Code {
   pub readonly bytes: List<u8> = [],
   pub readonly long_texts: List<Frozen<Text>> = [],
-  // A bit for each of the first 64 that the last function loads.
+  // A bit for each of its module's first 64 imports that the last function loads. It's only for
+  // prefetching what they lead to.
   pub readonly last_imports: u64 = 0,
   used: Size = 0,
   // Only kept to save allocating them for each function.
@@ -370,6 +371,9 @@ inline fn put_operation(
     put_int(edit out, to, register, leb128.from_zigzag(number))
   } else if opcode == load or opcode == store {
     put_word(edit out, to, access(opcode, register, number, scope, bases))
+
+    // If the symbol is one of the first 64 imports, this sets its bit for `Code.last_imports`. It
+    // takes no branch, since which symbols are imports can't be guessed.
     imports |= u64(Int((number % 4 == 2) & (number < 256))) << Int(number / 4 % 64)
     to + 8
   } else if number > u64(Size.largest()) {

@@ -55,13 +55,17 @@ pub fn Stack.grow_to(edit self, size: Size) {
   @numbers.grow_to(size, 0)
 }
 
+// Few calls have more registers than this, and filling a fixed count takes no loop. There's always
+// room, since the stack goes on for `window_size` registers after a frame's top.
+const cleared_at_once = 32
+
 // Sets the registers to nil, and perhaps some of the unused ones after them.
 pub inline fn Stack.clear(edit self, first: Size, end: Size) {
   claim every at in first..end { @tags[at] == cells.nil }
   claim @tags.size == old @tags.size and every at in 0..first { @tags[at] == (old @tags)[at] }
 
-  @tags[first..first + 32].fill(cells.nil)
-  if end - first > 32 { @tags[first..end].fill(cells.nil) }
+  @tags[first..first + cleared_at_once].fill(cells.nil)
+  if end - first > cleared_at_once { @tags[first..end].fill(cells.nil) }
 }
 
 pub inline fn Stack.sweep(edit self, base: Size, top: Size) {

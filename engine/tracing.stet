@@ -2,8 +2,9 @@
 
 part of runtime
 
-// These stand for the cases of Event and Reason that have the same names. A function's, variable's
-// or import's name is in `record_names`, since it's cheap to copy just when it has been used.
+// These stand for the cases of Event that have the same names. A function's, variable's or import's
+// name is copied to `Trace.names`, since that's cheap just when it has been used. The names are in
+// the order of their records, and are read back in that order.
 type Record =
   | needed(ModuleId, Cause)
   | opened(ModuleId)
@@ -15,11 +16,14 @@ type Record =
   | decoded(ModuleId, ModuleId?)  // The modules of the function and its caller.
   | linked(Edge, ModuleId)        // The import, and the module that it leads to.
 
-type Cause = host | imported_by(ModuleId) | used(Edge) | host_used(ModuleId)
-
 // Why a module is demanded. A use is by this function, of its module's import at `index`.
 type Demand = host | imported_by(ModuleId) | used(ImportUse) | host_used(ModuleId, Text)
 data ImportUse { function: FunctionNumber, edge: Edge, index: Size }
+
+// What a Record keeps of a Demand, and what becomes a Reason. A Demand has what it takes to find
+// the names, since it's made for every lookup, and most set nothing up. Once those are copied, this
+// is all that's left. So each Record stays small, and owns no text that would have to be freed.
+type Cause = host | imported_by(ModuleId) | used(Edge) | host_used(ModuleId)
 
 type Trace { records: List<Record> = [], names: List<u8> = [], name_ends: List<Size> = [] }
 

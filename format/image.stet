@@ -18,6 +18,10 @@ const header_size = 6
 // Up to this many exports are searched by their hashes, and more by their order.
 pub const max_scanned = 128
 
+// How much is prefetched of a name, and of a module that's about to be opened.
+const typical_name_size = 32
+const max_prefetched = 16_384
+
 // When a module's setup runs: before its importer's, or when one of its exports is first used.
 pub type Timing = eager | late
 
@@ -92,14 +96,14 @@ pub inline fn Image.is_open(self) -> Bool { not @offsets.packed.is_empty() }
 
 // Each function's entry says where the next one is, so without this they'd be fetched one by one.
 pub fn Image.prefetch(self) {
-  for at in 0..min(@bytes.size, 16_384) by 64 { @bytes.prefetch(at) }
+  for at in 0..min(@bytes.size, max_prefetched) by memory.line_size { @bytes.prefetch(at) }
 }
 
 pub inline fn Image.prefetch_tables(self) {
   claim never panics
 
-  memory.prefetch(@export_hashes, 0, @export_hashes.size, 16, 3)
-  memory.prefetch(@offsets.packed, 0, @offsets.packed.size, 64, 5)
+  memory.prefetch(@export_hashes, 0, @export_hashes.size, item_size: 4, lines: 4)
+  memory.prefetch(@offsets.packed, 0, @offsets.packed.size, item_size: 1, lines: 6)
 }
 
 pub inline fn Image.prefetch_imports(self) {
@@ -107,7 +111,7 @@ pub inline fn Image.prefetch_imports(self) {
   claim never panics
 
   end = @offsets.get(@dependency_count + @scope.imports)
-  memory.prefetch(@bytes, @offsets.get(@dependency_count), end, 64, 7)
+  memory.prefetch(@bytes, @offsets.get(@dependency_count), end, item_size: 1, lines: 8)
 }
 
 pub inline fn Image.prefetch_variable(self, index: Size) {
@@ -115,7 +119,7 @@ pub inline fn Image.prefetch_variable(self, index: Size) {
   claim never panics
 
   at = @offsets.get(@dependency_count + @scope.imports + index)
-  memory.prefetch(@bytes, at, at + 32, 64, 1)
+  memory.prefetch(@bytes, at, at + typical_name_size, item_size: 1, lines: 2)
 }
 
 pub inline fn Image.prefetch_function(self, index: Size, with_body: Bool) {
@@ -129,7 +133,13 @@ pub inline fn Image.prefetch_function(self, index: Size, with_body: Bool) {
     @bytes.size
   }
 
-  memory.prefetch(@bytes, at, if with_body { end } else { at + 32 }, 64, 5)
+  memory.prefetch(
+    @bytes,
+    at,
+    if with_body { end } else { at + typical_name_size },
+    item_size: 1,
+    lines: 6,
+  )
 }
 
 pub inline fn Image.dependency(self, index: Size) -> Dependency {
@@ -504,6 +514,9 @@ inline fn read_name(bytes: [u8], edit at: Size) -> Span fails Defect {
     result.start == number_end(bytes, old at) and result.end == at == field_end(bytes, old at)
   }
 
+  // Most names are ASCII and under 64 bytes, so that their size takes one byte. This tests 64 bytes
+  // for their high bit, whatever the name's size is, since a fixed count becomes a few vector
+  // instructions. A name that ends before the first such byte needs no other check for UTF-8.
   if bytes.size - at > 64 and bytes[at] < 64 {
     (start, size) = (at + 1, Int(bytes[at]))
     var high_bits: u64 = 0
@@ -533,6 +546,8 @@ inline fn is_before(bytes: [u8], a: Span, b: Span) -> Bool {
   proved require a.start <= a.end <= bytes.size, b.start <= b.end <= bytes.size
   claim result == (bytes[a.start..a.end] < bytes[b.start..b.end])
 
+  // As in `read_name`, a fixed count of bytes is compared at once, even past the names' ends. If
+  // the first that differs is inside both names, which is usual, it decides their order.
   if bytes.size - a.start >= 32 and bytes.size - b.start >= 32 {
     var differences: u32 = 0
     for k in 0..32 {

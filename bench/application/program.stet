@@ -1,4 +1,9 @@
-// Makes up the application that TICKET.md describes, and the calls that its host makes.
+// Makes up a large application, and the calls that its host makes.
+//
+// Its modules are in folders, and those are in packages. Each folder and each package has an index
+// that forwards all that's in it. A module has about 30 functions and 5 variables, and imports 20
+// names, half of them through other packages' indexes. A third of the modules are late, and a few
+// are in cycles.
 
 import lazylink { ModuleBuilder, Symbol, Timing }
 import random { Rng }

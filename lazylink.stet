@@ -179,6 +179,9 @@ inline fn Runtime.request<H: Owned, T: Owned>(
   edit self,
   work: fn(edit Runtime<H>) -> T fails Error,
 ) -> T fails Error {
+  // Whatever the work does, and however it ends, the request around this one keeps its steps.
+  claim @engine.steps_left() == (old @engine).steps_left()
+
   around = @engine.begin_request()
   answer = work(edit self) catch error {
     @engine.end_request(around)

@@ -28,6 +28,9 @@ pub fn Runtime.set_step_limit(edit self, limit: StepCount?) {
   @step_limit = limit
 }
 
+// The innermost request's.
+pub spec fn Runtime.steps_left(self) -> StepCount { @machine.steps_left }
+
 // Give the result to `end_request`, however the request ends.
 pub fn Runtime.begin_request(edit self) -> PutAside {
   claim result.steps == old @machine.steps_left
